@@ -1,0 +1,23 @@
+// Tests of the whole server. Each route's own scenes are beside it, in routes/.
+import server/access_test { Customer }
+import server/request_search
+import server/scenarios
+import ./scenes { add_factory, log_in, with_server }
+
+// The next two tests find each route by themselves. If one of them can't make a request work, send
+// that route one here.
+fn set_up_desk(name: Str) -> Customer {
+  desk = log_in()
+  add_factory(desk, name, "ulm", 240)
+  Customer { people: [desk] }
+}
+
+// Coordinators work for one company, and share everything.
+test "no route lets a stranger in" with scenarios {
+  set_time_limit(5m)
+  access_test.run(with_server, set_up_desk, [:shared("/*")])
+}
+
+test "no sequence of requests breaks a rule" (seed: request_search.Seed) with scenarios {
+  request_search.run(with_server, seed, set_up_desk)
+}

@@ -1,0 +1,19 @@
+// What the scenes share. Each begins on Monday 2027-03-01, just after 09:00 UTC.
+import json
+import server/scenarios { TestClient, anonymous, as_user }
+import ./main
+
+pub fn with_server(scene: fn()) {
+  scenarios.run(main.main, settings: ["ADMIN_NAME=boss", "ADMIN_PASSWORD=boss password"], scene)
+}
+
+pub fn log_in(name: Str = "boss") -> TestClient {
+  as_user(name)
+    .with_login(anonymous().post("/login", "name={name}&password={name}+password", :form))
+}
+
+// Adds a factory that has one laser, a tx5.
+pub fn add_factory(desk: TestClient, id: Str, place: Str, promise: Int) {
+  body = json.object().put("place", place).put("models", ["tx5"]).put("response_minutes", promise)
+  expect desk.put("/factories/{id}", body.finish()).status() == 204
+}

@@ -1,0 +1,24 @@
+// The stored data, and the rules that every change to it has to pass.
+import server/saved_state { Tx }
+import server/store
+import ./roster { Factory }
+
+pub type State { pub factories: store.Table<Text, Factory> = store.Table() }
+pub State is store.Tables
+
+pub const database = saved_state.Database<State>.new()
+
+pub State is saved_state.Stored {
+  keeps_members = true
+
+  fn rules(_before: State, after: State, edit tx: Tx) {
+    // A new table won't compile until it's listed here.
+    State { factories } = after
+
+    tx.guard_rule(
+      "there are at most 1,000 factories",
+      factories.size() <= 1_000,
+      message: "There are too many factories.",
+    )
+  }
+}

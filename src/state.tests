@@ -1,0 +1,16 @@
+// These tests break each rule in `State.rules` on purpose. The routes never do, so nothing else
+// would notice if a rule were weakened or removed.
+
+fn is_allowed(before: State, make_edit: fn(edit State)) -> Bool {
+  var after = copy before, tx = saved_state.fake_tx("ann", Moment.epoch())
+  make_edit(edit after)
+  saved_state.run_rules(before, after, edit tx)
+  tx.broken_rule is none
+}
+
+test "there are at most 1,000 factories" {
+  count = each(1_000, 1_001)
+  factory = Factory { place: "ulm", models: [], response_minutes: none }
+  allowed = is_allowed(State {}, state => for i in 0..count { state.factories.put("{i}", factory) })
+  expect allowed == (count == 1_000)
+}
