@@ -2,14 +2,16 @@
 import server/access_test { Customer }
 import server/request_search
 import server/scenarios
-import ./scenes { add_factory, log_in, with_server }
+import ./scenes { add_coordinator, add_factory, log_in, with_server }
 
 // The next two tests find each route by themselves. If one of them can't make a request work, send
 // that route one here.
 fn set_up_desk(name: Str) -> Customer {
-  desk = log_in()
+  admin = log_in()
+  _ = add_coordinator(admin, name)
+  desk = log_in(name)
   add_factory(desk, name, "ulm", 240)
-  Customer { people: [desk] }
+  Customer { people: [desk], staff: [admin], staff_only: ["/coordinators/*"] }
 }
 
 // Coordinators work for one company, and share everything.

@@ -1,6 +1,6 @@
 // What the scenes share. Each begins on Monday 2027-03-01, just after 09:00 UTC.
 import json
-import server/scenarios { TestClient, anonymous, as_user }
+import server/scenarios { Reply, TestClient, anonymous, as_user }
 import ./main
 
 pub fn with_server(scene: fn()) {
@@ -10,6 +10,11 @@ pub fn with_server(scene: fn()) {
 pub fn log_in(name: Str = "boss") -> TestClient {
   as_user(name)
     .with_login(anonymous().post("/login", "name={name}&password={name}+password", :form))
+}
+
+pub fn add_coordinator(admin: TestClient, name: Str) -> Reply {
+  body = json.object().put("name", name).put("password", "{name} password")
+  admin.post("/coordinators", body.finish())
 }
 
 // Adds a factory that has one laser, a tx5.
