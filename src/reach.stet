@@ -1,0 +1,112 @@
+// Whether one engineer can reach one factory in time, for a breakdown at any minute. It works on
+// whole spans, so a month costs little more than an hour.
+import ./spans { Span, cut, cut_all, includes }
+
+// The engineer can be sent at any minute of `span`, and is at the factory `delay` minutes later.
+pub data Chance { span: Span, delay: Int }
+
+// A breakdown can wait for a chance to begin, but can't use one that has passed.
+pub spec fn is_open(chance: Chance, breakdown: Int) -> Bool { breakdown < chance.span.until }
+
+pub spec fn arrival(chance: Chance, breakdown: Int) -> Int {
+  max(breakdown, chance.span.from) + chance.delay
+}
+
+pub spec fn arrives_by(chances: [Chance], breakdown: Int, deadline: Int) -> Bool {
+  any chance in chances {
+    is_open(chance, breakdown) and arrival(chance, breakdown) <= deadline
+  }
+}
+
+// Whether `chances` bring help at least as soon as `former` would have.
+pub spec fn is_as_soon(chances: [Chance], former: [Chance], breakdown: Int) -> Bool {
+  every was in former {
+    if is_open(was, breakdown) { arrives_by(chances, breakdown, arrival(was, breakdown)) }
+  }
+}
+
+// Removes the breakdowns for which this engineer would keep the promise.
+pub fn cut_in_reach(edit breakdowns: List<Span>, chances: [Chance], promise: Int) {
+  claim every minute: Int {
+    includes(breakdowns, minute)
+      == (includes(old breakdowns, minute) and not arrives_by(chances, minute, minute + promise))
+  }
+
+  for at, chance in chances {
+    invariant every minute: Int {
+      includes(breakdowns, minute)
+        == (includes(old breakdowns, minute)
+          and not arrives_by(chances[..at], minute, minute + promise))
+    }
+
+    slack = promise - chance.delay
+    if slack >= 0 {
+      cut(edit breakdowns, Span { ..chance.span, from: chance.span.from - slack })
+    }
+  }
+}
+
+// Removes the breakdowns for which this engineer is at least as soon as `former` would have been.
+pub fn cut_as_soon(edit breakdowns: List<Span>, chances: [Chance], former: [Chance]) {
+  claim every minute: Int {
+    includes(breakdowns, minute)
+      == (includes(old breakdowns, minute) and not is_as_soon(chances, former, minute))
+  }
+
+  var as_soon = copy breakdowns
+  for at, was in former {
+    invariant every minute: Int {
+      includes(as_soon, minute)
+        == (includes(breakdowns, minute) and is_as_soon(chances, former[..at], minute))
+    }
+
+    slower = slower_than(as_soon, chances, was)
+    cut_all(edit as_soon, slower)
+  }
+
+  cut_all(edit breakdowns, as_soon)
+}
+
+// Returns the breakdowns for which `was` beats every one of `chances`.
+fn slower_than(breakdowns: [Span], chances: [Chance], was: Chance) -> List<Span> {
+  claim every minute: Int {
+    includes(result, minute)
+      == (includes(breakdowns, minute)
+        and is_open(was, minute)
+        and not arrives_by(chances, minute, arrival(was, minute)))
+  }
+
+  var slower = copy breakdowns
+  cut(edit slower, Span { from: was.span.until, until: Int.max_value() })
+  for at, chance in chances {
+    invariant every minute: Int {
+      includes(slower, minute)
+        == (includes(breakdowns, minute)
+          and is_open(was, minute)
+          and not arrives_by(chances[..at], minute, arrival(was, minute)))
+    }
+
+    if slower.is_empty() { break }
+    cut(edit slower, chance.as_soon_as(was))
+  }
+
+  slower
+}
+
+// Returns the breakdowns for which this chance is open, and arrives no later than `other`.
+fn Chance.as_soon_as(self, other: Chance) -> Span {
+  claim every minute: Int {
+    if minute >= Int.min_value() {
+      result.has(minute)
+        == (is_open(self, minute) and arrival(self, minute) <= arrival(other, minute))
+    }
+  }
+
+  lead = other.delay - @delay
+  catches_up = @span.from - lead
+  Span {
+    from: if catches_up <= other.span.from { Int.min_value() } else { catches_up },
+    // A longer trip only wins by setting off before the other can.
+    until: if lead >= 0 { @span.until } else { min(@span.until, other.span.from + lead + 1) },
+  }
+}

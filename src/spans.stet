@@ -1,0 +1,64 @@
+// Stretches of time. A time is a count of whole minutes since 1970, in UTC.
+
+pub const minutes_per_day = 24 * 60
+
+// The minutes from `from` up to, but not including, `until`.
+pub data Span { from: Int, until: Int }
+
+pub fn Span.has(self, minute: Int) -> Bool { @from <= minute < @until }
+
+pub fn Span.is_empty(self) -> Bool { @until <= @from }
+
+pub fn Span.within(self, other: Span) -> Span {
+  Span { from: max(@from, other.from), until: min(@until, other.until) }
+}
+
+pub fn Span.overlaps(self, other: Span) -> Bool { not @within(other).is_empty() }
+
+pub spec fn includes(spans: [Span], minute: Int) -> Bool {
+  any span in spans { span.from <= minute < span.until }
+}
+
+// Takes the minutes of `hole` out of `spans`, which stay in order.
+pub fn cut(edit spans: List<Span>, hole: Span) {
+  claim every minute: Int {
+    includes(spans, minute) == (includes(old spans, minute) and not hole.has(minute))
+  }
+
+  if spans.any(span => span.overlaps(hole)) { spans = without(spans, hole) }
+}
+
+fn without(spans: [Span], hole: Span) -> List<Span> {
+  require not hole.is_empty()
+  claim every minute: Int {
+    includes(result, minute) == (includes(spans, minute) and not hole.has(minute))
+  }
+
+  var left = List<Span>()
+  for at, span in spans {
+    invariant every minute: Int {
+      includes(left, minute) == (includes(spans[..at], minute) and not hole.has(minute))
+    }
+
+    earlier = Span { ..span, until: min(span.until, hole.from) }
+    later = Span { ..span, from: max(span.from, hole.until) }
+    if not earlier.is_empty() { left.push(earlier) }
+    if not later.is_empty() { left.push(later) }
+  }
+
+  left
+}
+
+pub fn cut_all(edit spans: List<Span>, holes: [Span]) {
+  claim every minute: Int {
+    includes(spans, minute) == (includes(old spans, minute) and not includes(holes, minute))
+  }
+
+  for at, hole in holes {
+    invariant every minute: Int {
+      includes(spans, minute) == (includes(old spans, minute) and not includes(holes[..at], minute))
+    }
+
+    cut(edit spans, hole)
+  }
+}

@@ -1,0 +1,16 @@
+type Small = Int where 0 <= it <= 20
+
+test "cutting leaves the other minutes, in spans that are in order, apart and not empty" (
+  holes: List<(Small, Small)>,
+) {
+  var left: List<Span> = [Span { from: 2, until: 18 }]
+  cut_all(edit left, holes.map(((from, until)) => Span { from, until }))
+
+  for minute in 0..=20 {
+    is_left = 2 <= minute < 18 and not holes.any(((from, until)) => from <= minute < until)
+    expect left.any(span => span.has(minute)) == is_left
+  }
+
+  expect left.all(span => span.from < span.until)
+  for i in 1..left.size { expect left[i - 1].until < left[i].from }
+}
