@@ -11,11 +11,13 @@ import server/members
 import server/saved_state
 import ./routes/accounts
 import ./routes/factories
+import ./routes/travel_times
 import ./state { database }
 
 fn add_routes(edit router: http.Router<Text>) {
   accounts.add_routes(edit router)
   factories.add_routes(edit router)
+  travel_times.add_routes(edit router)
   router.health("/healthz", () => true)
 }
 

@@ -22,3 +22,8 @@ pub fn add_factory(desk: TestClient, id: Str, place: Str, promise: Int) {
   body = json.object().put("place", place).put("models", ["tx5"]).put("response_minutes", promise)
   expect desk.put("/factories/{id}", body.finish()).status() == 204
 }
+
+pub fn add_leg(desk: TestClient, from: Str, to: Str, minutes: Int) {
+  leg = json.object().put("from", from).put("to", to).put("minutes", minutes).finish()
+  expect desk.post("/travel", "\{\"legs\":[{leg}]}").status() == 204
+}

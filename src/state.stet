@@ -2,8 +2,13 @@
 import server/saved_state { Tx }
 import server/store
 import ./roster { Factory }
+import ./travel { Travel }
 
-pub type State { pub factories: store.Table<Text, Factory> = store.Table() }
+pub type State {
+  pub factories: store.Table<Text, Factory> = store.Table(),
+  pub travel: Travel = Travel.new(),
+}
+
 pub State is store.Tables
 
 pub const database = saved_state.Database<State>.new()
@@ -13,12 +18,17 @@ pub State is saved_state.Stored {
 
   fn rules(_before: State, after: State, edit tx: Tx) {
     // A new table won't compile until it's listed here.
-    State { factories } = after
+    State { factories, travel } = after
 
     tx.guard_rule(
       "there are at most 1,000 factories",
       factories.size() <= 1_000,
       message: "There are too many factories.",
+    )
+    tx.guard_rule(
+      "there are at most a million travel times",
+      travel.size() <= 1_000_000,
+      message: "There are too many travel times.",
     )
   }
 }

@@ -1,0 +1,33 @@
+// Travel times. A place exists by being named.
+import error
+import json { Json }
+import server/http { Request, Response, SignedIn }
+import server/verbs { Verbs }
+import ../roster { Id }
+import ../state { database }
+import ../travel { LegMinutes }
+
+pub fn add_routes(edit router: http.Router<Text>) {
+  router.read("GET /travel/:from/:to", show)
+  router.with(http.Options { max_body: 1 << 20 }, group => group.write("POST /travel", set))
+}
+
+data Leg is Json { from: Id, to: Id, minutes: LegMinutes }
+
+fn show(_: SignedIn<Text>, from: Id, to: Id) -> Leg {
+  Leg { from, to, minutes: error.found(database.state().travel.between(from, to)) }
+}
+
+type Batch = List<Leg> where it.size <= 5_000
+data NewLegs is Json { legs: Batch }
+
+fn set(caller: SignedIn<Text>, request: Request, new: NewLegs) -> Response {
+  database.write(request, caller, (state, _) => {
+    for leg in new.legs {
+      error.check(leg.from != leg.to, "a leg has to join two different places")
+      state.travel.set(leg.from, leg.to, leg.minutes)
+    }
+
+    http.empty(204)
+  })
+}
