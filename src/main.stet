@@ -12,12 +12,14 @@ import server/saved_state
 import ./routes/accounts
 import ./routes/factories
 import ./routes/travel_times
+import ./routes/engineers
 import ./state { database }
 
 fn add_routes(edit router: http.Router<Text>) {
   accounts.add_routes(edit router)
   factories.add_routes(edit router)
   travel_times.add_routes(edit router)
+  engineers.add_routes(edit router)
   router.health("/healthz", () => true)
 }
 

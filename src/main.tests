@@ -2,7 +2,7 @@
 import server/access_test { Customer }
 import server/request_search
 import server/scenarios
-import ./scenes { add_coordinator, add_factory, add_leg, log_in, with_server }
+import ./scenes { add_coordinator, add_engineer, add_factory, add_leg, log_in, with_server }
 
 // The next two tests find each route by themselves. If one of them can't make a request work, send
 // that route one here.
@@ -11,6 +11,7 @@ fn set_up_desk(name: Str) -> Customer {
   _ = add_coordinator(admin, name)
   desk = log_in(name)
   add_factory(desk, name, "ulm", 240)
+  add_engineer(desk, name, "bonn")
   add_leg(desk, "ulm", "bonn", 60)
   _ = desk.get("/travel/ulm/bonn")
   Customer { people: [desk], staff: [admin], staff_only: ["/coordinators/*"] }

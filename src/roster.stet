@@ -1,4 +1,6 @@
 // What coordinators tell the service about the world.
+import ./duty { Shift }
+import ./spans { Span, minutes_per_day }
 
 const id_characters = ascii_set("abcdefghijklmnopqrstuvwxyz0123456789-_")
 
@@ -8,9 +10,22 @@ pub type Id = Text
   where 1 <= it.size <= 40 and it.bytes.all(byte => id_characters.has(byte)),
     "must be 1 to 40 lower-case letters, digits, hyphens or underscores"
 
-pub const longest_promise = 7 * 24 * 60
+pub const longest_promise = 7 * minutes_per_day
 pub type Promise = Int where 1 <= it <= longest_promise
 pub type InstalledModels = List<Id> where it.size <= 10
 
 // A factory without a contract has no `response_minutes`.
 pub data Factory { place: Id, models: InstalledModels, response_minutes: Promise? }
+
+pub type Training = List<Id> where it.size <= 100
+pub type Shifts = List<Shift> where it.size <= 28
+
+// `shifts` are the hours in which they can be sent somewhere, by the clocks of `zone`.
+pub data Engineer { base: Id, models: Training, zone: Text, shifts: Shifts, leave: List<Span> }
+
+pub fn Engineer.on_duty(self, horizon: Span) -> List<Span> {
+  var on: List<Span> = [horizon]
+  spans.cut_all(edit on, duty.time_off(@shifts, duty.stored_zone(@zone), horizon))
+  spans.cut_all(edit on, @leave)
+  on
+}

@@ -27,3 +27,12 @@ pub fn add_leg(desk: TestClient, from: Str, to: Str, minutes: Int) {
   leg = json.object().put("from", from).put("to", to).put("minutes", minutes).finish()
   expect desk.post("/travel", "\{\"legs\":[{leg}]}").status() == 204
 }
+
+// Adds an engineer who is trained on the tx5, and always on duty.
+pub fn add_engineer(desk: TestClient, id: Str, base: Str) {
+  body = """
+    \{"base":"{base}","models":["tx5"],"zone":"UTC","leave":[],
+    "duty":[\{"days":["mon","tue","wed","thu","fri","sat","sun"],"from":"00:00","until":"00:00"}]}
+    """
+  expect desk.put("/engineers/{id}", body).status() == 204
+}

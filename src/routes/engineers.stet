@@ -1,0 +1,58 @@
+// Engineers, with their training, duty hours and leave.
+import error
+import json { Json }
+import tzdata
+import server/http { Request, Response, SignedIn }
+import server/verbs { Verbs }
+import ../roster { Engineer, Id, Shifts, Training }
+import ../state { database }
+import ./wire { Period, WholeMinute }
+
+pub fn add_routes(edit router: http.Router<Text>) {
+  router.read("GET /engineers", list)
+  router.write("PUT /engineers/:id", put)
+}
+
+data EngineerView {
+  id: Text,
+  base: Id,
+  models: Training,
+  zone: Text,
+  duty: Shifts,
+  leave: List<Period>,
+}
+
+fn view(id: Str, engineer: Engineer) -> EngineerView {
+  Engineer { base, models, zone, shifts, leave } = engineer
+  EngineerView { id, base, models, zone, duty: shifts, leave: leave.map(wire.period_of) }
+}
+
+data Engineers is Json { engineers: List<EngineerView> }
+
+fn list(_: SignedIn<Text>, request: Request) -> Engineers {
+  database.read(request, state => {
+    Engineers { engineers: state.engineers.all().map(row => view(row.key(), row.value())) }
+  })
+}
+
+data Absence { from: WholeMinute, until: WholeMinute }
+type Leave = List<Absence> where it.size <= 200
+data NewEngineer is Json { base: Id, models: Training, zone: Text, duty: Shifts, leave: Leave }
+
+// `leave` has no default, so that forgetting it can't put someone who is away back on duty.
+fn put(caller: SignedIn<Text>, request: Request, id: Id, new: NewEngineer) -> Response {
+  _ = error.check_field("zone", tzdata.load(new.zone), "must be a time zone, such as Europe/Berlin")
+  leave = new.leave.map(absence => wire.span_of(absence.from, absence.until))
+  engineer = Engineer {
+    base: new.base,
+    models: new.models,
+    zone: new.zone,
+    shifts: new.duty,
+    leave,
+  }
+
+  database.write(request, caller, (state, _) => {
+    state.engineers.put(id, engineer)
+    http.empty(204)
+  })
+}

@@ -1,0 +1,31 @@
+// Times as clients send and receive them.
+import error
+import json { Json }
+import time { Timestamp }
+import ../duty
+import ../spans { Span }
+
+const year_2200 = 7_258_118_400
+
+pub type WholeMinute = Timestamp
+  where is_whole_minute(it), "must be a whole minute between the years 1970 and 2200"
+
+fn is_whole_minute(timestamp: Timestamp) -> Bool {
+  (seconds, nanoseconds) = timestamp.to_parts()
+  0 <= seconds <= year_2200 and seconds % 60 == 0 and nanoseconds == 0
+}
+
+pub fn minute_of(sent: WholeMinute) -> Int { duty.minute_of(sent.moment()) }
+
+pub fn time_of(minute: Int) -> Timestamp { Timestamp.of(duty.moment_of(minute)) }
+
+pub fn span_of(from: WholeMinute, until: WholeMinute) -> Span {
+  error.check(from < until, "until has to be later than from")
+  Span { from: minute_of(from), until: minute_of(until) }
+}
+
+pub data Period is Json { from: Timestamp, until: Timestamp }
+
+pub fn period_of(span: Span) -> Period {
+  Period { from: time_of(span.from), until: time_of(span.until) }
+}
