@@ -13,6 +13,7 @@ import ./routes/accounts
 import ./routes/factories
 import ./routes/travel_times
 import ./routes/engineers
+import ./routes/coverage
 import ./state { database }
 
 fn add_routes(edit router: http.Router<Text>) {
@@ -20,6 +21,7 @@ fn add_routes(edit router: http.Router<Text>) {
   factories.add_routes(edit router)
   travel_times.add_routes(edit router)
   engineers.add_routes(edit router)
+  coverage.add_routes(edit router)
   router.health("/healthz", () => true)
 }
 

@@ -14,6 +14,7 @@ fn set_up_desk(name: Str) -> Customer {
   add_engineer(desk, name, "bonn")
   add_leg(desk, "ulm", "bonn", 60)
   _ = desk.get("/travel/ulm/bonn")
+  _ = desk.get("/factories/{name}/reach")
   Customer { people: [desk], staff: [admin], staff_only: ["/coordinators/*"] }
 }
 

@@ -25,6 +25,34 @@ pub spec fn is_as_soon(chances: [Chance], former: [Chance], breakdown: Int) -> B
   }
 }
 
+// They stop what they're doing at `leaves`.
+pub data Trip { leaves: Int, arrives: Int }
+
+pub fn quickest(chances: [Chance], breakdown: Int) -> Trip? {
+  // A real breakdown gets just the response that was counted on.
+  claim every deadline: Int {
+    arrives_by(chances, breakdown, deadline) == (result is some(trip) and trip.arrives <= deadline)
+  }
+
+  var best: Trip? = none
+  for at, chance in chances {
+    invariant every deadline: Int {
+      arrives_by(chances[..at], breakdown, deadline)
+        == (best is some(trip) and trip.arrives <= deadline)
+    }
+
+    if breakdown >= chance.span.until { continue }
+    leaves = max(breakdown, chance.span.from)
+    arrives = leaves + chance.delay
+
+    // A tie goes to the later chance, so that no visit is abandoned for nothing.
+    if best is some(trip) and trip.arrives < arrives { continue }
+    best = Trip { leaves, arrives }
+  }
+
+  best
+}
+
 // Removes the breakdowns for which this engineer would keep the promise.
 pub fn cut_in_reach(edit breakdowns: List<Span>, chances: [Chance], promise: Int) {
   claim every minute: Int {

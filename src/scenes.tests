@@ -36,3 +36,14 @@ pub fn add_engineer(desk: TestClient, id: Str, base: Str) {
     """
   expect desk.put("/engineers/{id}", body).status() == 204
 }
+
+// Returns a reply's exposures in short, as in "press tx5 02T10:00 02T11:30", for times in March.
+pub fn exposed_in(reply: Reply, field: Str = "exposed") -> Text {
+  lines = List.filled_by(reply.int_at("{field}.size"), i => {
+    (factory, model) = (reply.text_at("{field}.{i}.factory"), reply.text_at("{field}.{i}.model"))
+    (from, until) = (reply.text_at("{field}.{i}.from"), reply.text_at("{field}.{i}.until"))
+    "{factory} {model} {from} {until}".replace("2027-03-", "").replace(":00Z", "")
+  })
+
+  lines.join(", ")
+}

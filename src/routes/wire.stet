@@ -1,8 +1,9 @@
-// Times as clients send and receive them.
+// Times and exposures as clients send and receive them.
 import error
 import json { Json }
 import time { Timestamp }
 import ../duty
+import ../forecast { Exposure }
 import ../spans { Span }
 
 const year_2200 = 7_258_118_400
@@ -28,4 +29,13 @@ pub data Period is Json { from: Timestamp, until: Timestamp }
 
 pub fn period_of(span: Span) -> Period {
   Period { from: time_of(span.from), until: time_of(span.until) }
+}
+
+pub data ExposureView is Json { factory: Text, model: Text, from: Timestamp, until: Timestamp }
+
+pub fn exposure_views(exposures: [Exposure]) -> List<ExposureView> {
+  exposures.map(exposure => {
+    Exposure { factory, model, span } = exposure
+    ExposureView { factory, model, from: time_of(span.from), until: time_of(span.until) }
+  })
 }

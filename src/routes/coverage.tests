@@ -1,0 +1,39 @@
+import server/scenarios
+import ../scenes { add_engineer, add_factory, add_leg, exposed_in, log_in, with_server }
+
+test "a factory is exposed unless a trained engineer is near enough" with scenarios {
+  with_server(() => {
+    desk = log_in()
+    tuesday = "from=2027-03-02T00:00:00Z&until=2027-03-03T00:00:00Z"
+    add_factory(desk, "press", "bonn", 240)
+    add_engineer(desk, "ada", "ulm")
+    expect exposed_in(desk.get("/coverage?{tuesday}")) == "press tx5 02T00:00 03T00:00"
+    add_leg(desk, "ulm", "bonn", 241)
+    expect exposed_in(desk.get("/coverage?{tuesday}")) == "press tx5 02T00:00 03T00:00"
+    add_leg(desk, "ulm", "bonn", 240)
+    expect exposed_in(desk.get("/coverage?{tuesday}")) == ""
+
+    two_models = `{"place":"bonn","models":["tx5","uv9"],"response_minutes":240}`
+    expect desk.put("/factories/press", two_models).status() == 204
+    expect exposed_in(desk.get("/coverage?{tuesday}")) == "press uv9 02T00:00 03T00:00"
+    expect desk.get("/coverage?until=2027-02-01T00:00:00Z").status() == 400
+  })
+}
+
+test "waiting for duty counts, so a weekend off breaks a promise of a day" with scenarios {
+  with_server(() => {
+    desk = log_in()
+    add_factory(desk, "press", "bonn", 1440)
+    add_leg(desk, "ulm", "bonn", 60)
+    weekdays = """
+      \{"base":"ulm","models":["tx5"],"zone":"UTC","leave":[],
+      "duty":[\{"days":["mon","tue","wed","thu","fri"],"from":"08:00","until":"17:00"}]}
+      """
+    expect desk.put("/engineers/ada", weekdays).status() == 204
+    expect exposed_in(desk.get("/coverage")) == "press tx5 05T17:00 07T09:00"
+
+    reach = desk.get("/factories/press/reach?from=2027-03-01T20:00:00Z")
+    expect reach.int_at("models.0.engineers.0.response_minutes") == 13 * 60
+    expect reach.text_at("models.0.engineers.0.in_reach.0.until") == "2027-03-05T17:00:00Z"
+  })
+}
