@@ -24,6 +24,23 @@ pub data Lateness { visit: Text, arrives: Int }
 // The stints follow one another, with no gap or overlap.
 pub data Itinerary { stints: List<Stint> = [], late: List<Lateness> = [] }
 
+// Returns the span from the first to the last minute at which the two have different whereabouts.
+pub fn Itinerary.difference(self, other: Itinerary) -> Span? {
+  var found: Span? = none, mine = 0, theirs = 0
+  while mine < @stints.size and theirs < other.stints.size {
+    (a, b) = (@stints[mine].span, other.stints[theirs].span)
+    if @stints[mine].whereabouts != other.stints[theirs].whereabouts {
+      both = a.within(b)
+      found = Span { from: found?.from else both.from, until: both.until }
+    }
+
+    if a.until <= b.until { mine += 1 }
+    if b.until <= a.until { theirs += 1 }
+  }
+
+  found
+}
+
 // How long a journey holds an engineer up, directly or by way of their base.
 pub fn journey(travel: Travel, base: Str, from: Str, to: Str) -> Int {
   by_base = base_leg(travel, base, from) + base_leg(travel, base, to)

@@ -1,0 +1,44 @@
+// Small forecasts for the tests of the core. The time is minute 100, every laser is a tx5, everyone
+// is always on duty, and each factory is named after its place.
+import ./diary { Agenda, Diary }
+import ./forecast { Exposure, Forecast, Need }
+import ./itinerary { PackUp, Site, Stop }
+import ./roster { Id, Promise }
+import ./spans { Span }
+import ./travel { Travel }
+
+// The places lie along one road, this many minutes from its start.
+const places: List<(Text, Int)> = [("bonn", 0), ("ulm", 100), ("graz", 160), ("kiel", 700)]
+
+pub fn site(place: Id) -> Site { Site { factory: place, place } }
+
+pub fn stop(place: Id, from: Int, until: Int, pack_up: PackUp? = none) -> Stop {
+  Stop { visit: "{place}-{from}", site: site(place), span: Span { from, until }, pack_up }
+}
+
+pub fn agenda(engineer: Str, base: Id, stops: List<Stop> = []) -> Agenda {
+  Agenda {
+    engineer,
+    base,
+    models: Set.of(["tx5"]),
+    on_duty: [Span { from: 0, until: 50_000 }],
+    stops,
+  }
+}
+
+pub fn world(promises: List<(Id, Promise)>, agendas: List<Agenda>) -> Forecast {
+  var travel = Travel.new()
+  for (a, a_at) in places {
+    for (b, b_at) in places {
+      if a_at < b_at { travel.set(a, b, b_at - a_at) }
+    }
+  }
+
+  needs = promises.map(((place, promise)) => Need { site: site(place), model: "tx5", promise })
+  diaries = agendas.map(each_agenda => Diary(travel, each_agenda))
+  Forecast { now: 100, travel, needs, diaries }
+}
+
+pub fn told(exposures: [Exposure]) -> Text {
+  exposures.map(gap => "{gap.factory} {gap.span.from}..{gap.span.until}").join(", ")
+}
