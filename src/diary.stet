@@ -11,8 +11,11 @@ pub data Agenda {
   base: Id,
   models: Set<Text>,
   on_duty: List<Span>,
+  leave: List<Span> = [],
   stops: List<Stop> = [],
 }
+
+pub fn Agenda.is_on_duty(self, minute: Int) -> Bool { @on_duty.any(shift => shift.has(minute)) }
 
 // `posts` are the parts of the itinerary in which they're on duty.
 pub type Diary { pub readonly agenda: Agenda, pub readonly route: Itinerary, posts: List<Stint> }

@@ -24,6 +24,10 @@ pub data Lateness { visit: Text, arrives: Int }
 // The stints follow one another, with no gap or overlap.
 pub data Itinerary { stints: List<Stint> = [], late: List<Lateness> = [] }
 
+pub fn Itinerary.at(self, minute: Int) -> Stint {
+  @stints.first_where(stint => stint.span.has(minute)) else panic("the stints cover all time")
+}
+
 // Returns the span from the first to the last minute at which the two have different whereabouts.
 pub fn Itinerary.difference(self, other: Itinerary) -> Span? {
   var found: Span? = none, mine = 0, theirs = 0

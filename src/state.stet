@@ -35,6 +35,7 @@ fn State.agenda(self, id: Str, engineer: Engineer, horizon: Span) -> Agenda {
     base: engineer.base,
     models: Set.of(engineer.models),
     on_duty: engineer.on_duty(horizon),
+    leave: engineer.leave,
   }
 }
 

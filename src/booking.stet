@@ -1,0 +1,67 @@
+// Whether a visit may be booked.
+import ./change { Change }
+import ./diary { Agenda, Diary }
+import ./forecast { Exposure, Forecast }
+import ./itinerary { Stop }
+
+pub table Obstacle | message: Str {
+  untrained        | "The engineer isn't trained on this model."
+  no_travel_time   | "There is no travel time from the engineer's base to this factory."
+  on_leave         | "The engineer is on leave during the visit."
+  off_duty         | "The visit has to start and end within the engineer's duty hours."
+  busy             | "The engineer has other work then, or couldn't travel between the two in time."
+  too_soon         | "The engineer couldn't get there by the start."
+}
+
+pub type Refusal = impossible(Obstacle) | would_expose(List<Exposure>)
+
+// Returns none if the visit may be booked.
+pub fn refusal(ahead: Forecast, diary: Diary, model: Str, stop: Stop) -> Refusal? {
+  booked = fit_in(ahead, diary, model, stop) catch obstacle { return :impossible(obstacle) }
+  exposed = booked.exposures(ahead)
+  if exposed.is_empty() { none } else { :would_expose(exposed) }
+}
+
+// Adds the visit to the engineer's diary, or fails with what would keep them from doing it.
+pub fn fit_in(ahead: Forecast, diary: Diary, model: Str, stop: Stop) -> Change {
+  claim if succeeds {
+    diary.knows(model)
+      and stop.span.from >= ahead.now
+      and every other in diary.agenda.stops { not other.span.overlaps(stop.span) }
+  }
+
+  claim if succeeds {
+    every away in diary.agenda.leave { not away.overlaps(stop.span) }
+  }
+
+  agenda = diary.agenda
+  if stop.span.from < ahead.now { fail Obstacle.too_soon }
+  if unsuited(ahead, diary, model, stop) is some(obstacle) { fail obstacle }
+  if agenda.stops.any(other => other.span.overlaps(stop.span)) { fail Obstacle.busy }
+
+  booked = Change(ahead, diary, Agenda { ..agenda, stops: agenda.stops + [stop] })
+  if booked.after.route.late != diary.route.late { fail Obstacle.busy }
+
+  // The new itinerary mustn't need them to have set off already.
+  (really, needed) = (diary.route.at(ahead.now), booked.after.route.at(ahead.now))
+  if really.whereabouts != needed.whereabouts or really.span.from != needed.span.from {
+    fail Obstacle.too_soon
+  }
+
+  booked
+}
+
+// What keeps an engineer from a visit, apart from their other work.
+fn unsuited(ahead: Forecast, diary: Diary, model: Str, stop: Stop) -> Obstacle? {
+  agenda = diary.agenda
+  if not diary.knows(model) { return :untrained }
+  if ahead.travel.between(agenda.base, stop.site.place) is none { return :no_travel_time }
+  if agenda.leave.any(away => away.overlaps(stop.span)) { return :on_leave }
+
+  // A visit may last for days, and the engineer then stays near the factory overnight.
+  if not (agenda.is_on_duty(stop.span.from) and agenda.is_on_duty(stop.span.until - 1)) {
+    return :off_duty
+  }
+
+  none
+}
