@@ -22,6 +22,11 @@ pub fn Need.window(self, span: Span) -> Span { Span { ..span, until: span.until 
 // It says nothing about the minutes before `now`.
 pub data Forecast { now: Int, travel: Travel, needs: List<Need>, diaries: List<Diary> }
 
+pub fn Forecast.diary_of(self, engineer: Str) -> read Diary {
+  @diaries.first_where(diary => diary.agenda.engineer == engineer)
+    else panic("engineers are never removed")
+}
+
 // Returns every time in `span` at which a promise couldn't be kept, whatever the cause.
 pub fn Forecast.gaps(self, span: Span) -> List<Exposure> {
   @needs.flat_map(need => need.exposures(@gaps_of(need, span)))

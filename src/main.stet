@@ -14,6 +14,7 @@ import ./routes/factories
 import ./routes/travel_times
 import ./routes/engineers
 import ./routes/coverage
+import ./routes/visits
 import ./state { database }
 
 fn add_routes(edit router: http.Router<Text>) {
@@ -22,6 +23,7 @@ fn add_routes(edit router: http.Router<Text>) {
   travel_times.add_routes(edit router)
   engineers.add_routes(edit router)
   coverage.add_routes(edit router)
+  visits.add_routes(edit router)
   router.health("/healthz", () => true)
 }
 

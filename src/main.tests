@@ -2,7 +2,9 @@
 import server/access_test { Customer }
 import server/request_search
 import server/scenarios
-import ./scenes { add_coordinator, add_engineer, add_factory, add_leg, log_in, with_server }
+import ./scenes {
+  add_coordinator, add_engineer, add_factory, add_leg, log_in, visit_body, with_server,
+}
 
 // The next two tests find each route by themselves. If one of them can't make a request work, send
 // that route one here.
@@ -15,6 +17,8 @@ fn set_up_desk(name: Str) -> Customer {
   add_leg(desk, "ulm", "bonn", 60)
   _ = desk.get("/travel/ulm/bonn")
   _ = desk.get("/factories/{name}/reach")
+  visit = desk.post("/visits", visit_body(name, name, "02T09:00", "02T15:00", 30)).text_at("id")
+  _ = desk.get("/visits/{visit}")
   Customer { people: [desk], staff: [admin], staff_only: ["/coordinators/*"] }
 }
 

@@ -47,3 +47,39 @@ pub fn exposed_in(reply: Reply, field: Str = "exposed") -> Text {
 
   lines.join(", ")
 }
+
+// Ada is the only engineer. The press is promised four hours, and the mill a day.
+//
+//     bonn (press) --- 120 --- ulm (ada) --- 60 --- graz (mill)
+pub fn small_company() -> TestClient {
+  desk = log_in()
+  add_factory(desk, "press", "bonn", 240)
+  add_factory(desk, "mill", "graz", 1440)
+  add_engineer(desk, "ada", "ulm")
+  add_leg(desk, "ulm", "bonn", 120)
+  add_leg(desk, "ulm", "graz", 60)
+  add_leg(desk, "bonn", "graz", 180)
+  desk
+}
+
+// Takes a time in March, such as "02T09:00".
+pub fn march(time: Str) -> Text { "2027-03-{time}:00Z" }
+
+pub fn visit_body(
+  engineer: Str,
+  factory: Str,
+  from: Str,
+  until: Str,
+  pack_up: Int? = none,
+) -> Text {
+  json.object()
+    .put("kind", "routine")
+    .put("factory", factory)
+    .put("model", "tx5")
+    .put("engineer", engineer)
+    .put("from", march(from))
+    .put("until", march(until))
+    .put("can_abandon", pack_up is not none)
+    .put("pack_up_minutes", pack_up)
+    .finish()
+}

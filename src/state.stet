@@ -3,15 +3,17 @@ import server/saved_state { Tx }
 import server/store
 import ./diary { Agenda, Diary }
 import ./forecast { Forecast, Need }
-import ./itinerary { Site }
-import ./roster { Engineer, Factory, longest_promise }
+import ./itinerary { Site, Stop }
+import ./roster { Engineer, Factory, Id, longest_promise }
 import ./spans { Span }
 import ./travel { Travel, longest_leg }
+import ./visit { Visit, VisitIndexes, longest_visit }
 
 pub type State {
   pub factories: store.Table<Text, Factory> = store.Table(),
   pub engineers: store.Table<Text, Engineer> = store.Table(),
   pub travel: Travel = Travel.new(),
+  pub visits: store.Table<Text, Visit, store.InMemory, VisitIndexes> = store.Table(),
 }
 
 pub State is store.Tables
@@ -36,7 +38,30 @@ fn State.agenda(self, id: Str, engineer: Engineer, horizon: Span) -> Agenda {
     models: Set.of(engineer.models),
     on_duty: engineer.on_duty(horizon),
     leave: engineer.leave,
+    stops: @stops(id, horizon),
   }
+}
+
+// Returns the engineer's visits that take up any of `span`.
+fn State.stops(self, engineer: Str, span: Span) -> List<Stop> {
+  var stops = List<Stop>()
+  latest_end = span.until + longest_visit
+  for row in @visits
+      .all_by(it => it.diary)
+      .from((engineer, span.from + 1))
+      .through((engineer, latest_end)) {
+    Visit { factory, on_site, pack_up, .. } = row.value()
+    if on_site is some(there) and there.from < span.until {
+      stops.push(Stop { visit: row.key(), site: @site(factory), span: there, pack_up })
+    }
+  }
+
+  stops
+}
+
+pub fn State.site(self, factory: Id) -> Site {
+  found = @factories.get(factory) else panic("factories are never removed")
+  Site { factory, place: found.place }
 }
 
 fn State.needs(self) -> List<Need> {
@@ -54,9 +79,17 @@ fn State.needs(self) -> List<Need> {
 pub State is saved_state.Stored {
   keeps_members = true
 
-  fn rules(_before: State, after: State, edit tx: Tx) {
+  fn rules(before: State, after: State, edit tx: Tx) {
     // A new table won't compile until it's listed here.
-    State { factories, engineers, travel } = after
+    State { factories, engineers, travel, visits } = after
+
+    is_alone = visits.all_changes(before.visits, (id, _, changed) => {
+      visit = changed else return true
+      visit.status != :booked
+        or after.stops(visit.engineer, visit.planned).all(stop => stop.visit == id)
+    })
+
+    tx.guard_rule("no engineer is booked for two visits at once", is_alone)
 
     tx.guard_rule(
       "there are at most 1,000 factories",

@@ -14,3 +14,26 @@ test "there are at most 1,000 factories" {
   allowed = is_allowed(State {}, state => for i in 0..count { state.factories.put("{i}", factory) })
   expect allowed == (count == 1_000)
 }
+
+fn add_visit(edit state: State, engineer: Str, from: Int, until: Int) {
+  planned = Span { from, until }
+  state.factories.put("mill", Factory { place: "ulm", models: ["tx5"], response_minutes: none })
+  state.visits.insert("{engineer}-{from}", Visit {
+    factory: "mill",
+    model: "tx5",
+    kind: :routine,
+    engineer,
+    planned,
+    pack_up: none,
+    status: :booked,
+    on_site: planned,
+  })
+}
+
+test "no engineer is booked for two visits at once" {
+  var before = State {}
+  add_visit(edit before, "ada", 100, 100 + longest_visit)
+  expect is_allowed(before, state => add_visit(edit state, "ada", 50, 100))
+  expect is_allowed(before, state => add_visit(edit state, "bo", 50, 101))
+  expect not is_allowed(before, state => add_visit(edit state, "ada", 50, 101))
+}

@@ -1,9 +1,10 @@
-// Times and exposures as clients send and receive them.
+// What several routes read from clients, or send to them.
 import error
 import json { Json }
 import time { Timestamp }
 import ../duty
 import ../forecast { Exposure }
+import ../itinerary { PackUp }
 import ../spans { Span }
 
 const year_2200 = 7_258_118_400
@@ -39,3 +40,13 @@ pub fn exposure_views(exposures: [Exposure]) -> List<ExposureView> {
     ExposureView { factory, model, from: time_of(span.from), until: time_of(span.until) }
   })
 }
+
+pub fn pack_up_of(can_abandon: Bool, minutes: PackUp?) -> PackUp? {
+  error.check(
+    can_abandon == (minutes is not none),
+    "send pack_up_minutes if can_abandon is true, and not otherwise",
+  )
+  minutes
+}
+
+pub type PageSize = Int where 1 <= it <= 200

@@ -1,0 +1,74 @@
+import tasks
+import server/scenarios
+import ../scenes { add_engineer, exposed_in, small_company, visit_body, with_server }
+
+test "a visit is refused unless its engineer could still keep the promise" with scenarios {
+  with_server(() => {
+    desk = small_company()
+    fixed = visit_body("ada", "mill", "02T09:00", "02T15:00")
+    reply = desk.post("/visits", fixed.replace("routine", each("routine", "installation")))
+    expect reply.status() == 409 and reply.text_at("error") == "would_expose"
+    expect exposed_in(reply) == "press tx5 02T09:01 02T14:00"
+    expect desk.post("/visits", visit_body("ada", "mill", "02T09:00", "02T15:00", 61)).status()
+      == 409
+    expect desk.get("/visits").int_at("visits.size") == 0
+
+    booked = desk.post("/visits", visit_body("ada", "mill", "02T09:00", "02T15:00", 60))
+    expect booked.status() == 201
+    expect desk.get("/visits/{booked.text_at("id")}").body == booked.body
+    expect desk.get("/visits?engineer=ada&status=booked").int_at("visits.size") == 1
+    expect desk.get("/visits?engineer=bo").int_at("visits.size") == 0
+    expect desk.post("/visits", fixed).text_at("error") == "busy"
+    expect exposed_in(desk.get("/coverage")) == ""
+  })
+}
+
+test "a visit that makes no sense is a bad request" with scenarios {
+  with_server(() => {
+    desk = small_company()
+    body = visit_body("ada", "mill", "02T09:00", "02T15:00", 60)
+    for (good, bad) in [
+      ("ada", "nobody"),
+      ("mill", "nowhere"),
+      ("tx5", "uv9"),
+      ("T15", "T09"),
+      ("03-02T15", "04-02T15"),
+      ("15:00:00", "15:00:30"),
+      ("true", "false"),
+    ] {
+      expect desk.post("/visits", body.replace(good, bad)).status() == 400
+    }
+  })
+}
+
+test "two coordinators can't each take one of the last two engineers" with scenarios {
+  with_server(() => {
+    desk = small_company()
+    add_engineer(desk, "bo", "ulm")
+    bodies = ["ada", "bo"].map(engineer => visit_body(engineer, "mill", "02T09:00", "02T15:00"))
+    statuses =
+      simulate(only: [], () => tasks.map_index(2, i => desk.post("/visits", bodies[i]).status()))
+    expect statuses.has(201) and statuses.has(409)
+  })
+}
+
+fn book_day(desk: scenarios.TestClient, day: Int) -> scenarios.Reply {
+  body = visit_body("ada", "mill", "0{day}T09:00", "0{day}T15:00", 30)
+  desk.with_header("idempotency-key", "key-{day}").post("/visits", body)
+}
+
+test "whatever fails, an acknowledged visit is kept and a retry doesn't book it twice"
+    with scenarios {
+  set_time_limit(5m)
+  with_server(() => {
+    desk = small_company()
+    replies = simulate(() => tasks.map_index(2, i => book_day(desk, 2 + i)))
+    saved = desk.get("/visits")
+    for reply in replies {
+      if reply.end is :status(201) { expect saved.contains(reply.text_at("id")) }
+    }
+
+    expect tasks.map_index(2, i => book_day(desk, 2 + i)).all(reply => reply.status() == 201)
+    expect desk.get("/visits").int_at("visits.size") == 2
+  })
+}

@@ -1,0 +1,32 @@
+// An installation or a routine visit, as it's stored.
+import server/store
+import ./itinerary { PackUp }
+import ./roster { Id }
+import ./spans { Span, minutes_per_day }
+
+pub const longest_visit = 30 * minutes_per_day
+
+pub type VisitSpan = Span where 0 <= it.from < it.until and it.until - it.from <= longest_visit
+pub type Kind = routine | installation
+pub type Status = booked
+
+// `on_site` is the time that it takes up in the engineer's diary.
+pub data Visit {
+  factory: Id,
+  model: Id,
+  kind: Kind,
+  engineer: Text,
+  planned: VisitSpan,
+  pack_up: PackUp?,
+  status: Status,
+  on_site: Span?,
+} where status != :booked or on_site == some(planned)
+
+pub data VisitIndexes { start: store.Index<Int>, diary: store.Index<(Text, Int)> }
+
+pub VisitIndexes is store.Indexes<Text, Visit> {
+  fn add_keys(edit self, _id: Text, visit: Visit) {
+    @start.add(visit.planned.from)
+    if visit.on_site is some(span) { @diary.add((visit.engineer, span.until)) }
+  }
+}
