@@ -1,9 +1,10 @@
 // Tests of the whole server. Each route's own scenes are beside it, in routes/.
+import json
 import server/access_test { Customer }
 import server/request_search
 import server/scenarios
 import ./scenes {
-  add_coordinator, add_engineer, add_factory, add_leg, log_in, visit_body, with_server,
+  add_coordinator, add_engineer, add_factory, add_leg, log_in, march, visit_body, with_server,
 }
 
 // The next two tests find each route by themselves. If one of them can't make a request work, send
@@ -19,6 +20,14 @@ fn set_up_desk(name: Str) -> Customer {
   _ = desk.get("/factories/{name}/reach")
   visit = desk.post("/visits", visit_body(name, name, "02T09:00", "02T15:00", 30)).text_at("id")
   _ = desk.get("/visits/{visit}")
+  _ = desk.post("/visits/{visit}/postpone", "")
+  new_date = json.object()
+    .put("engineer", name)
+    .put("from", march("03T09:00"))
+    .put("until", march("03T15:00"))
+  rebooked = desk.post("/visits/{visit}/rebook", new_date.finish()).text_at("id")
+  _ = desk.post("/visits/{rebooked}/cancel", "")
+  _ = desk.post("/visits", visit_body(name, name, "01T11:00", "01T15:00", 30))
   Customer { people: [desk], staff: [admin], staff_only: ["/coordinators/*"] }
 }
 

@@ -1,6 +1,7 @@
 // What the scenes share. Each begins on Monday 2027-03-01, just after 09:00 UTC.
 import json
-import server/scenarios { Reply, TestClient, anonymous, as_user }
+import time
+import server/scenarios { Reply, TestClient, anonymous, as_user, checkpoint, move_clock }
 import ./main
 
 pub fn with_server(scene: fn()) {
@@ -63,7 +64,13 @@ pub fn small_company() -> TestClient {
 }
 
 // Takes a time in March, such as "02T09:00".
-pub fn march(time: Str) -> Text { "2027-03-{time}:00Z" }
+pub fn march(when: Str) -> Text { "2027-03-{when}:00Z" }
+
+// The service rounds its clock up, so it reads as `when` for the next half minute.
+pub fn set_clock(when: Str) {
+  target = time.parse(march(when)) else panic("not a time")
+  move_clock(target - 30s - Moment.from_ms(checkpoint().at))
+}
 
 pub fn visit_body(
   engineer: Str,

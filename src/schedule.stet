@@ -1,9 +1,11 @@
 // Every change to the stored visits.
 import error
 import ./booking
+import ./forecast { Exposure }
 import ./itinerary { Stop }
 import ./state { State }
-import ./visit { Kind, Visit }
+import ./visit { Kind, Status, Visit, VisitSpan }
+import ./withdrawal
 
 // A routine visit needs a laser that's already there, but an installation may bring a new model.
 pub fn check_laser(state: State, factory_id: Str, model: Str, kind: Kind) {
@@ -32,4 +34,56 @@ pub fn book(edit state: State, id: Str, visit: Visit, now: Int) {
   }
 
   state.visits.insert(id, visit)
+}
+
+// Books the same work again, under `new_id`.
+pub fn rebook(
+  edit state: State,
+  id: Str,
+  new_id: Str,
+  engineer: Str,
+  planned: VisitSpan,
+  now: Int,
+) {
+  earlier = error.found(state.visits.get(id))
+  if not earlier.status.needs_date() { fail wrong_status(earlier.status) }
+  book(
+    edit state,
+    new_id,
+    Visit { ..earlier, engineer, planned, status: :booked, on_site: planned },
+    now,
+  )
+  state.visits.put(id, Visit { ..earlier, status: :rebooked })
+}
+
+// Returns the factories that were only in reach from the visit. They don't stop it, since a
+// customer who calls a visit off can't be refused.
+pub fn postpone(edit state: State, id: Str, now: Int) -> List<Exposure> {
+  visit = error.found(state.visits.get(id))
+  if visit.status != :booked { fail wrong_status(visit.status) }
+
+  ahead = state.forecast(now, visit.planned)
+  withdrawn = withdrawal.withdraw(ahead, ahead.diary_of(visit.engineer), id) catch hindrance {
+    fail match hindrance {
+      :already_over => error.conflict("The visit is over.", code: "already_over")
+      :cannot_abandon =>
+        error.conflict("The visit has begun, and can't be abandoned.", code: "cannot_abandon")
+    }
+  }
+
+  has_begun = withdrawn.left is some(span) and not span.is_empty()
+  status: Status = if has_begun { :abandoned } else { :postponed }
+  state.visits.put(id, Visit { ..visit, status, on_site: withdrawn.left })
+  withdrawn.change.exposures(ahead)
+}
+
+pub fn cancel(edit state: State, id: Str, now: Int) -> List<Exposure> {
+  needs_date = error.found(state.visits.get(id)).status.needs_date()
+  exposed = if needs_date { List<Exposure>() } else { postpone(edit state, id, now) }
+  _ = state.visits.update(id, visit => { visit.status = :canceled })
+  exposed
+}
+
+fn wrong_status(status: Status) -> error.Error {
+  error.conflict("The visit is {status}.", code: "wrong_status")
 }

@@ -8,7 +8,12 @@ pub const longest_visit = 30 * minutes_per_day
 
 pub type VisitSpan = Span where 0 <= it.from < it.until and it.until - it.from <= longest_visit
 pub type Kind = routine | installation
-pub type Status = booked
+
+// A visit stays `booked` once it's over. One that's `postponed` or `abandoned` still needs a date,
+// and becomes `rebooked` when a new visit takes its place.
+pub type Status = booked | postponed | abandoned | rebooked | canceled
+
+pub fn Status.needs_date(self) -> Bool { self is :postponed | :abandoned }
 
 // `on_site` is the time that it takes up in the engineer's diary.
 pub data Visit {

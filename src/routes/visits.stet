@@ -1,4 +1,4 @@
-// Booking installations and routine visits.
+// Booking, postponing and canceling installations and routine visits.
 import error
 import json { Json }
 import time { Timestamp }
@@ -9,7 +9,7 @@ import ../duty
 import ../itinerary { PackUp }
 import ../roster { Id }
 import ../schedule
-import ../state { database }
+import ../state { State, database }
 import ../visit { Kind, Status, Visit, VisitSpan }
 import ./wire { ExposureView, Period, WholeMinute }
 
@@ -17,6 +17,9 @@ pub fn add_routes(edit router: http.Router<Text>) {
   router.read("GET /visits", list)
   router.read("GET /visits/:id", show)
   router.write("POST /visits", book)
+  router.write("POST /visits/:id/postpone", postpone)
+  router.write("POST /visits/:id/cancel", cancel)
+  router.write("POST /visits/:id/rebook", rebook)
 }
 
 data VisitView is Json {
@@ -76,9 +79,9 @@ fn list(_: SignedIn<Text>, request: Request, wanted: Wanted) -> Visits {
   })
 }
 
-fn show(_: SignedIn<Text>, id: Str) -> VisitView {
-  view(id, error.found(database.state().visits.get(id)))
-}
+fn show(_: SignedIn<Text>, id: Str) -> VisitView { find(database.state(), id) }
+
+fn find(state: State, id: Str) -> VisitView { view(id, error.found(state.visits.get(id))) }
 
 data NewVisit is Json {
   kind: Kind = :routine,
@@ -113,6 +116,36 @@ fn book(caller: SignedIn<Text>, request: Request, new: NewVisit) -> Response {
     }
 
     http.json_of(201, view(id, visit))
+  })
+}
+
+data NewDate is Json { engineer: Id, from: WholeMinute, until: WholeMinute }
+
+fn rebook(caller: SignedIn<Text>, request: Request, id: Str, new: NewDate) -> Response {
+  planned = visit_span(new.from, new.until)
+  database.write(request, caller, (state, tx) => {
+    (new_id, now) = (tx.new_id(), duty.minute_of(tx.now))
+    schedule.rebook(edit state, id, new_id, new.engineer, planned, now) catch Refusal(refusal) {
+      return refused(refusal)
+    }
+
+    http.json_of(201, find(state, new_id))
+  })
+}
+
+data Withdrawn is Json { visit: VisitView, exposed: List<ExposureView> }
+
+fn postpone(caller: SignedIn<Text>, request: Request, id: Str) -> Response {
+  database.write(request, caller, (state, tx) => {
+    exposed = wire.exposure_views(schedule.postpone(edit state, id, duty.minute_of(tx.now)))
+    http.json_of(200, Withdrawn { visit: find(state, id), exposed })
+  })
+}
+
+fn cancel(caller: SignedIn<Text>, request: Request, id: Str) -> Response {
+  database.write(request, caller, (state, tx) => {
+    exposed = wire.exposure_views(schedule.cancel(edit state, id, duty.minute_of(tx.now)))
+    http.json_of(200, Withdrawn { visit: find(state, id), exposed })
   })
 }
 

@@ -1,6 +1,8 @@
 import tasks
 import server/scenarios
-import ../scenes { add_engineer, exposed_in, small_company, visit_body, with_server }
+import ../scenes {
+  add_engineer, add_factory, exposed_in, set_clock, small_company, visit_body, with_server,
+}
 
 test "a visit is refused unless its engineer could still keep the promise" with scenarios {
   with_server(() => {
@@ -70,5 +72,50 @@ test "whatever fails, an acknowledged visit is kept and a retry doesn't book it 
 
     expect tasks.map_index(2, i => book_day(desk, 2 + i)).all(reply => reply.status() == 201)
     expect desk.get("/visits").int_at("visits.size") == 2
+  })
+}
+
+test "a postponed visit frees its engineer, and is rebooked once, under the same rule"
+    with scenarios {
+  with_server(() => {
+    desk = small_company()
+    add_engineer(desk, "bo", "ulm")
+    id = desk.post("/visits", visit_body("ada", "mill", "02T09:00", "02T15:00")).text_at("id")
+    expect desk.post("/visits/{id}/postpone", "").text_at("visit.status") == "postponed"
+    expect desk.post("/visits", visit_body("bo", "mill", "02T09:00", "02T15:00")).status() == 201
+
+    tuesday = `{"engineer":"ada","from":"2027-03-02T09:00:00Z","until":"2027-03-02T15:00:00Z"}`
+    expect desk.post("/visits/{id}/rebook", tuesday).text_at("error") == "would_expose"
+    expect desk.post("/visits/{id}/rebook", tuesday.replace("02T", "03T")).status() == 201
+    expect desk.get("/visits/{id}").text_at("status") == "rebooked"
+    expect desk.post("/visits/{id}/rebook", tuesday.replace("02T", "04T")).status() == 409
+  })
+}
+
+test "a visit that has begun is stopped only if it can be abandoned" with scenarios {
+  with_server(() => {
+    desk = small_company()
+    add_engineer(desk, "bo", "ulm")
+    fixed = desk.post("/visits", visit_body("bo", "mill", "01T11:00", "01T17:00")).text_at("id")
+    loose =
+      desk.post("/visits", visit_body("ada", "mill", "01T11:00", "01T17:00", 30)).text_at("id")
+    set_clock("01T12:00")
+    expect desk.post("/visits/{fixed}/cancel", "").text_at("error") == "cannot_abandon"
+    expect desk.post("/visits/{loose}/postpone", "").text_at("visit.status") == "abandoned"
+    expect desk.post("/visits/{loose}/cancel", "").text_at("visit.status") == "canceled"
+
+    // Ada still has to pack up, and isn't home yet.
+    expect desk.get("/factories/press/reach").int_at("models.0.engineers.0.response_minutes") == 210
+    set_clock("01T17:00")
+    expect desk.post("/visits/{fixed}/cancel", "").text_at("error") == "already_over"
+  })
+}
+
+test "canceling says which factories were nearer to the visit than to the base" with scenarios {
+  with_server(() => {
+    desk = small_company()
+    id = desk.post("/visits", visit_body("ada", "mill", "02T09:00", "02T15:00", 30)).text_at("id")
+    add_factory(desk, "forge", "graz", 30)
+    expect exposed_in(desk.post("/visits/{id}/cancel", "")) == "forge tx5 02T08:01 02T15:01"
   })
 }
