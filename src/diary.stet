@@ -10,6 +10,7 @@ pub data Agenda {
   engineer: Text,
   base: Id,
   models: Set<Text>,
+  zone: Text,
   on_duty: List<Span>,
   leave: List<Span> = [],
   stops: List<Stop> = [],

@@ -15,6 +15,7 @@ import ./routes/travel_times
 import ./routes/engineers
 import ./routes/coverage
 import ./routes/visits
+import ./routes/offers
 import ./state { database }
 
 fn add_routes(edit router: http.Router<Text>) {
@@ -24,6 +25,7 @@ fn add_routes(edit router: http.Router<Text>) {
   engineers.add_routes(edit router)
   coverage.add_routes(edit router)
   visits.add_routes(edit router)
+  offers.add_routes(edit router)
   router.health("/healthz", () => true)
 }
 

@@ -28,6 +28,7 @@ fn set_up_desk(name: Str) -> Customer {
   rebooked = desk.post("/visits/{visit}/rebook", new_date.finish()).text_at("id")
   _ = desk.post("/visits/{rebooked}/cancel", "")
   _ = desk.post("/visits", visit_body(name, name, "01T11:00", "01T15:00", 30))
+  _ = desk.get("/offers?factory={name}&model=tx5&minutes=60")
   Customer { people: [desk], staff: [admin], staff_only: ["/coordinators/*"] }
 }
 

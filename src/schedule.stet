@@ -16,10 +16,14 @@ pub fn check_laser(state: State, factory_id: Str, model: Str, kind: Kind) {
   )
 }
 
+pub fn check_engineer(state: State, id: Str) {
+  _ = error.check_field("engineer", state.engineers.get(id), "isn't known")
+}
+
 // Saves the visit, or fails with a `booking.Refusal`.
 pub fn book(edit state: State, id: Str, visit: Visit, now: Int) {
   check_laser(state, visit.factory, visit.model, visit.kind)
-  _ = error.check_field("engineer", state.engineers.get(visit.engineer), "isn't known")
+  check_engineer(state, visit.engineer)
 
   ahead = state.forecast(now, visit.planned)
   stop = Stop {

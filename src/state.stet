@@ -36,6 +36,7 @@ fn State.agenda(self, id: Str, engineer: Engineer, horizon: Span) -> Agenda {
     engineer: id,
     base: engineer.base,
     models: Set.of(engineer.models),
+    zone: engineer.zone,
     on_duty: engineer.on_duty(horizon),
     leave: engineer.leave,
     stops: @stops(id, horizon),

@@ -21,6 +21,7 @@ pub fn agenda(engineer: Str, base: Id, stops: List<Stop> = []) -> Agenda {
     engineer,
     base,
     models: Set.of(["tx5"]),
+    zone: "UTC",
     on_duty: [Span { from: 0, until: 50_000 }],
     stops,
   }
