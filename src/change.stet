@@ -9,7 +9,7 @@ import ./spans { Span, includes }
 pub type Change { pub readonly before: Diary, pub readonly after: Diary, moved: Span? }
 
 pub fn Change.new(ahead: Forecast, before: Diary, take agenda: Agenda) -> Change {
-  after = Diary(ahead.travel, agenda)
+  after = Diary(ahead.travel, agenda, ahead.now)
   moved = before.route.difference(after.route)
   Change { before, after, moved }
 }

@@ -1,5 +1,5 @@
 // One engineer's work and duty hours, and the chances that those leave to send them somewhere.
-import ./itinerary { Itinerary, Site, Stint, Stop }
+import ./itinerary { Callout, Itinerary, Site, Stint, Stop }
 import ./reach { Chance }
 import ./response
 import ./roster { Id }
@@ -14,6 +14,7 @@ pub data Agenda {
   on_duty: List<Span>,
   leave: List<Span> = [],
   stops: List<Stop> = [],
+  callouts: List<Callout> = [],
 }
 
 pub fn Agenda.is_on_duty(self, minute: Int) -> Bool { @on_duty.any(shift => shift.has(minute)) }
@@ -21,8 +22,8 @@ pub fn Agenda.is_on_duty(self, minute: Int) -> Bool { @on_duty.any(shift => shif
 // `posts` are the parts of the itinerary in which they're on duty.
 pub type Diary { pub readonly agenda: Agenda, pub readonly route: Itinerary, posts: List<Stint> }
 
-pub fn Diary.new(travel: Travel, take agenda: Agenda) -> Diary {
-  route = itinerary.plan(travel, agenda.base, agenda.stops)
+pub fn Diary.new(travel: Travel, take agenda: Agenda, now: Int) -> Diary {
+  route = itinerary.plan(travel, agenda.base, agenda.stops, agenda.callouts, now)
   var posts = List<Stint>()
   for stint in route.stints {
     for shift in agenda.on_duty {

@@ -1,4 +1,5 @@
 // Where an engineer will be at each minute, given their work.
+import ./reach { Trip }
 import ./roster { Id }
 import ./spans { Span, minutes_per_day }
 import ./travel { Travel, longest_leg }
@@ -10,10 +11,26 @@ pub type PackUp = Int where 0 <= it <= minutes_per_day
 // Time on site for a visit. One that can't be abandoned has no `pack_up`.
 pub data Stop { visit: Text, site: Site, span: Span, pack_up: PackUp? }
 
+// A breakdown that an engineer has been sent to.
+pub data Callout {
+  emergency: Text,
+  site: Site,
+  trip: Trip,
+  repair: Int,
+  closed: Int? = none,
+  during: Text? = none,   // a visit that they were working on when called, and didn't abandon
+  follows: Text? = none,  // an emergency that they'll come straight from
+}
+
+// A callout's times as they now stand, which may differ from those that were expected.
+pub data Repair { emergency: Text, leaves: Int, ends: Int }
+
+// Someone who is `committed` has a breakdown to get to, and can't be sent to another first.
 pub type Whereabouts =
   | free(place: Id)
   | road(from: Id, to: Id, minutes: Int)
   | working(site: Site, pack_up: PackUp?)
+  | committed
 
 // `visit` is the one that they're at, or on the way to.
 pub data Stint { span: Span, whereabouts: Whereabouts, visit: Text? }
@@ -22,7 +39,11 @@ pub data Stint { span: Span, whereabouts: Whereabouts, visit: Text? }
 pub data Lateness { visit: Text, arrives: Int }
 
 // The stints follow one another, with no gap or overlap.
-pub data Itinerary { stints: List<Stint> = [], late: List<Lateness> = [] }
+pub data Itinerary {
+  stints: List<Stint> = [],
+  late: List<Lateness> = [],
+  repairs: List<Repair> = [],
+}
 
 pub fn Itinerary.at(self, minute: Int) -> Stint {
   @stints.first_where(stint => stint.span.has(minute)) else panic("the stints cover all time")
@@ -56,8 +77,21 @@ fn base_leg(travel: Travel, base: Str, place: Str) -> Int {
   travel.between(base, place) else longest_leg
 }
 
-pub fn plan(travel: Travel, base: Id, stops: [Stop]) -> Itinerary {
+// Callouts come before any visit. They were all made by `now`, so the result is right from then on,
+// but it's no record of the past.
+pub fn plan(
+  travel: Travel,
+  base: Id,
+  stops: [Stop],
+  callouts: [Callout] = [],
+  now: Int = 0,
+) -> Itinerary {
   var walk = Walk { base, place: base }
+  walk.underway = stops.first_where(stop => {
+    stop.span.until > now and callouts.any(callout => callout.during == stop.visit)
+  })
+
+  walk.answer(travel, callouts.sorted_by(callout => callout.trip.leaves), now)
   for stop in stops.sorted_by(stop => (stop.span.from, stop.span.until)) {
     walk.attend(travel, stop)
   }
@@ -73,6 +107,8 @@ type Walk {
   place: Id,
   free_at: Int = 0,
   written: Int = 0,
+  underway: Stop? = none,   // the visit that a callout found them at
+  called_to: Site? = none,  // where their latest work is, if it's a callout
   itinerary: Itinerary = Itinerary {},
 }
 
@@ -80,6 +116,44 @@ fn Walk.spend(edit self, until: Int, take whereabouts: Whereabouts, take visit: 
   if until <= @written { return }
   @itinerary.stints.push(Stint { span: Span { from: @written, until }, whereabouts, visit })
   @written = until
+}
+
+// A repair that's still open when it was expected to end is taken to need this much longer.
+const overrun_minutes = 60
+
+// Callouts are answered in turn, so one that runs over or ends early moves the next.
+fn Walk.answer(edit self, travel: Travel, callouts: [Callout], now: Int) {
+  var on_site_from = 0
+  for callout in callouts {
+    Callout { emergency, site, repair, closed, .. } = callout
+    is_queued = @itinerary.repairs.last() is some(previous)
+      and (previous.ends > callout.trip.leaves or callout.follows == previous.emergency)
+    trip = if is_queued {
+      Trip { leaves: @free_at, arrives: @free_at + journey(travel, @base, @place, site.place) }
+    } else {
+      callout.trip
+    }
+
+    if not (is_queued and @called_to == site) { on_site_from = trip.arrives }
+    @called_to = site
+    @place = site.place
+    @free_at = match closed {
+      some(minute) => max(minute, trip.arrives)
+      none if trip.arrives + repair > now => trip.arrives + repair
+      none => now + overrun_minutes
+    }
+
+    @itinerary.repairs.push(Repair { emergency, leaves: trip.leaves, ends: @free_at })
+  }
+
+  last = @called_to else return
+  @spend_on_callout(on_site_from, :committed)
+  @spend_on_callout(@free_at, :working(last, none))
+}
+
+fn Walk.spend_on_callout(edit self, until: Int, whereabouts: Whereabouts) {
+  if @underway is some(stop) { @spend(min(until, stop.span.until), whereabouts, stop.visit) }
+  @spend(until, whereabouts)
 }
 
 // An engineer is still free at the very minute when they leave, and already at the one when they
@@ -92,27 +166,34 @@ fn Walk.go_home(edit self, travel: Travel, until: Int) {
   @place = @base
 }
 
-// They go home between visits if there's time, and otherwise straight on. If they're late, they
-// attend what's left of the visit.
+// If they're late, they attend what's left of the visit.
 fn Walk.attend(edit self, travel: Travel, stop: Stop) {
   Stop { visit, site, span, pack_up } = stop
-  var minutes = journey(travel, @base, @place, site.place)
-  arrives = max(span.from, @free_at + minutes)
+  arrives = max(span.from, @free_at + journey(travel, @base, @place, site.place))
   if arrives > span.from {
-    @itinerary.late.push(Lateness { visit, arrives })
+    if @underway?.visit != visit { @itinerary.late.push(Lateness { visit, arrives }) }
     if arrives >= span.until { return }
   }
 
-  from_base = base_leg(travel, @base, site.place)
-  if @free_at + base_leg(travel, @base, @place) + from_base <= arrives {
-    @go_home(travel, until: arrives - from_base + 1)
-    minutes = from_base
-  }
-
-  @spend(@free_at + 1, :free(@place))
-  @spend(arrives, :road(@place, site.place, minutes), visit)
-  @spend(arrives + 1, :free(site.place), visit)
+  // After a callout within the same factory, they go straight back to the visit, and are never
+  // free.
+  is_resumed = @called_to == site and span.from < @free_at
+  if not is_resumed { @go_to(travel, stop, arrives) }
   @spend(span.until, :working(site, pack_up), visit)
   @place = site.place
   @free_at = span.until
+  @called_to = none
+}
+
+// They go home first if there's time, and otherwise straight on.
+fn Walk.go_to(edit self, travel: Travel, stop: Stop, arrives: Int) {
+  place = stop.site.place
+  leaves_base = arrives - base_leg(travel, @base, place)
+  if @free_at + base_leg(travel, @base, @place) <= leaves_base {
+    @go_home(travel, until: leaves_base + 1)
+  }
+
+  @spend(@free_at + 1, :free(@place))
+  @spend(arrives, :road(@place, place, journey(travel, @base, @place, place)), stop.visit)
+  @spend(arrives + 1, :free(place), stop.visit)
 }

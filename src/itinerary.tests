@@ -23,6 +23,7 @@ fn told(itinerary: Itinerary) -> Text {
       :free(place) => "{stint.span.from} {place}"
       :road(_, to, _) => "{stint.span.from} to {to}"
       :working(_, _) => "{stint.span.from} works"
+      :committed => "{stint.span.from} committed"
     })
 
   lines.join(", ")

@@ -44,9 +44,7 @@ pub fn quickest(chances: [Chance], breakdown: Int) -> Trip? {
     if breakdown >= chance.span.until { continue }
     leaves = max(breakdown, chance.span.from)
     arrives = leaves + chance.delay
-
-    // A tie goes to the later chance, so that no visit is abandoned for nothing.
-    if best is some(trip) and trip.arrives < arrives { continue }
+    if best is some(trip) and trip.arrives <= arrives { continue }
     best = Trip { leaves, arrives }
   }
 

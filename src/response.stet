@@ -19,6 +19,7 @@ pub fn delay(travel: Travel, whereabouts: Whereabouts, to: Site) -> Int? {
       from_road(minutes, travel.between(from, to.place), travel.between(onward, to.place))
     :working(site, _) if site.factory == to.factory => 0
     :working(site, pack_up) => (try pack_up) + (try travel.between(site.place, to.place))
+    :committed => none
   }
 }
 

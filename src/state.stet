@@ -27,7 +27,8 @@ const forecast_margin = longest_promise + 4 * longest_leg
 // Returns a forecast that can answer for breakdowns in `span`, and for changes to work in it.
 pub fn State.forecast(self, now: Int, span: Span) -> Forecast {
   horizon = Span { from: span.from - forecast_margin, until: span.until + forecast_margin }
-  diaries = @engineers.all().map(row => Diary(@travel, @agenda(row.key(), row.value(), horizon)))
+  diaries =
+    @engineers.all().map(row => Diary(@travel, @agenda(row.key(), row.value(), horizon), now))
   Forecast { now, travel: copy @travel, needs: @needs(), diaries }
 }
 

@@ -26,7 +26,7 @@ fn what_is_left(diary: Diary, stop: Stop, now: Int) -> Span? {
   match stint.whereabouts {
     :road(_, _, _) => Span { from: stint.span.until, until: stint.span.until }
     :free(_) => Span { from: now, until: now }
-    :working(_, _) => {
+    :working(_, _) | :committed => {
       pack_up = stop.pack_up else fail Hindrance.cannot_abandon
       Span { ..stop.span, until: min(stop.span.until, now + pack_up) }
     }

@@ -36,7 +36,7 @@ pub fn world(promises: List<(Id, Promise)>, agendas: List<Agenda>) -> Forecast {
   }
 
   needs = promises.map(((place, promise)) => Need { site: site(place), model: "tx5", promise })
-  diaries = agendas.map(each_agenda => Diary(travel, each_agenda))
+  diaries = agendas.map(each_agenda => Diary(travel, each_agenda, now: 100))
   Forecast { now: 100, travel, needs, diaries }
 }
 

@@ -1,0 +1,72 @@
+// Sending an engineer to a breakdown. No promise to another factory holds them back.
+import ./change { Change }
+import ./diary { Agenda, Diary }
+import ./forecast { Forecast }
+import ./itinerary { Callout, Site, Stop }
+import ./reach { Trip }
+import ./spans { Span }
+
+// `abandoned` is the visit that they break off, cut short to when they'll have packed up.
+pub data Sending { engineer: Text, callout: Callout, abandoned: Stop?, change: Change }
+
+pub data Breakdown { emergency: Text, site: Site, model: Text, repair: Int }
+
+// Sends the trained engineer who would arrive first, however late that is. A tie goes to one who
+// needn't abandon a visit.
+pub fn send_soonest(ahead: Forecast, breakdown: Breakdown) -> Sending? {
+  var able = List<(Size, Trip)>()
+  for at, diary in ahead.diaries {
+    if not diary.knows(breakdown.model) { continue }
+    able.push((at, ahead.quickest_trip(diary, breakdown.site, ahead.now) else continue))
+  }
+
+  (chosen, quickest) = try able.min_by(((at, trip)) => {
+    (trip.arrives, broken_off(ahead.diaries[at], breakdown.site, trip, ahead.now) is not none)
+  })
+
+  send(ahead, ahead.diaries[chosen], breakdown, quickest)
+}
+
+// A coordinator who names an engineer has arranged it with them, so training, duty hours and leave
+// don't count.
+pub fn send_named(ahead: Forecast, diary: Diary, breakdown: Breakdown) -> Sending? {
+  on_duty: List<Span> = [Span { from: ahead.now, until: Int.max_value() }]
+  willing = Diary(ahead.travel, Agenda { ..diary.agenda, on_duty }, ahead.now)
+  send(ahead, diary, breakdown, try ahead.quickest_trip(willing, breakdown.site, ahead.now))
+}
+
+fn send(ahead: Forecast, diary: Diary, breakdown: Breakdown, trip: Trip) -> Sending {
+  Breakdown { emergency, site, repair, .. } = breakdown
+  var agenda = copy diary.agenda, callout = Callout { emergency, site, trip, repair }
+  if diary.route.repairs.last() is some(previous) and previous.ends == trip.leaves {
+    callout.follows = previous.emergency
+  }
+
+  current = diary.route.at(ahead.now)
+  abandoned = broken_off(diary, site, trip, ahead.now)
+  if abandoned is some(shortened) {
+    agenda.stops.retain(stop => stop.visit != shortened.visit)
+    agenda.stops.push(shortened)
+  } else if current.whereabouts is :working(_, _) {
+    callout.during = current.visit
+  }
+
+  agenda.callouts.push(callout)
+  Sending { engineer: agenda.engineer, callout, abandoned, change: Change(ahead, diary, agenda) }
+}
+
+// A visit that hasn't begun stays booked, for a coordinator to postpone.
+fn broken_off(diary: Diary, to: Site, trip: Trip, now: Int) -> Stop? {
+  visit = try diary.route.at(trip.leaves).visit
+  current = diary.route.at(now)
+  if current.visit != visit or current.whereabouts is not :working(_, _) { return none }
+
+  stop = diary.agenda.stops.first_where(stop => stop.visit == visit) else panic("it's in the diary")
+  if stop.site == to { return none }
+  pack_up = stop.pack_up else panic("no trip begins at a visit that can't be abandoned")
+
+  // Packing up is the last part of any visit, so this late in one, it's as good as finished.
+  packed = trip.leaves + pack_up
+  if packed >= stop.span.until { return none }
+  Stop { ..stop, span: Span { ..stop.span, until: packed } }
+}
