@@ -3,6 +3,7 @@
 import ./diary { Agenda, Diary }
 import ./forecast { Exposure, Forecast, Need }
 import ./reach { Chance, arrives_by, is_as_soon }
+import ./roster { longest_promise }
 import ./spans { Span, includes }
 
 // `moved` covers every minute at which the engineer would be somewhere else, or doing other work.
@@ -52,8 +53,15 @@ pub fn Change.harm_to(self, ahead: Forecast, need: Need) -> List<Span> {
   moved = @moved else return []
   if not @before.knows(need.model) { return [] }
 
-  // An earlier breakdown may be waiting for the engineer, until its promise runs out.
-  at_risk = Span { ..moved, from: max(ahead.now, moved.from - need.promise) }
+  // An earlier breakdown may be waiting for the engineer. If one whose promise had run out is
+  // harmed, then so is the last of those, and only then is it worth looking back a week.
+  since = max(ahead.now, moved.from - need.promise)
+  harmed = @harm_within(ahead, need, Span { ..moved, from: since })
+  if since == ahead.now or not harmed.any(span => span.has(since)) { return harmed }
+  @harm_within(ahead, need, Span { ..moved, from: max(ahead.now, moved.from - longest_promise) })
+}
+
+fn Change.harm_within(self, ahead: Forecast, need: Need, at_risk: Span) -> List<Span> {
   if at_risk.is_empty() { return [] }
   former = @before.chances(ahead.travel, need.site, at_risk)
   slowest = former.max_by(chance => chance.delay) else return []

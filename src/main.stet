@@ -16,6 +16,7 @@ import ./routes/engineers
 import ./routes/coverage
 import ./routes/visits
 import ./routes/offers
+import ./routes/emergencies
 import ./state { database }
 
 fn add_routes(edit router: http.Router<Text>) {
@@ -26,6 +27,7 @@ fn add_routes(edit router: http.Router<Text>) {
   coverage.add_routes(edit router)
   visits.add_routes(edit router)
   offers.add_routes(edit router)
+  emergencies.add_routes(edit router)
   router.health("/healthz", () => true)
 }
 

@@ -29,6 +29,12 @@ fn set_up_desk(name: Str) -> Customer {
   _ = desk.post("/visits/{rebooked}/cancel", "")
   _ = desk.post("/visits", visit_body(name, name, "01T11:00", "01T15:00", 30))
   _ = desk.get("/offers?factory={name}&model=tx5&minutes=60")
+
+  report = json.object().put("factory", name).put("model", "tx5").put("engineer", "nobody")
+  emergency = "/emergencies/{desk.post("/emergencies", report.finish()).text_at("id")}"
+  _ = desk.post("{emergency}/dispatch", `{}`)
+  _ = desk.post("{emergency}/estimate", `{"repair_minutes":300}`)
+  _ = desk.get(emergency)
   Customer { people: [desk], staff: [admin], staff_only: ["/coordinators/*"] }
 }
 

@@ -90,3 +90,7 @@ pub fn visit_body(
     .put("pack_up_minutes", pack_up)
     .finish()
 }
+
+pub fn breakdown(desk: TestClient, factory: Str) -> Reply {
+  desk.post("/emergencies", json.object().put("factory", factory).put("model", "tx5").finish())
+}

@@ -2,8 +2,9 @@
 import server/saved_state { Tx }
 import server/store
 import ./diary { Agenda, Diary }
+import ./emergency { Assignment, Emergency, EmergencyIndexes }
 import ./forecast { Forecast, Need }
-import ./itinerary { Site, Stop }
+import ./itinerary { Callout, Site, Stop }
 import ./roster { Engineer, Factory, Id, longest_promise }
 import ./spans { Span }
 import ./travel { Travel, longest_leg }
@@ -14,6 +15,7 @@ pub type State {
   pub engineers: store.Table<Text, Engineer> = store.Table(),
   pub travel: Travel = Travel.new(),
   pub visits: store.Table<Text, Visit, store.InMemory, VisitIndexes> = store.Table(),
+  pub emergencies: store.Table<Text, Emergency, store.InMemory, EmergencyIndexes> = store.Table(),
 }
 
 pub State is store.Tables
@@ -41,6 +43,7 @@ fn State.agenda(self, id: Str, engineer: Engineer, horizon: Span) -> Agenda {
     on_duty: engineer.on_duty(horizon),
     leave: engineer.leave,
     stops: @stops(id, horizon),
+    callouts: @callouts(id, since: horizon.from),
   }
 }
 
@@ -59,6 +62,15 @@ fn State.stops(self, engineer: Str, span: Span) -> List<Stop> {
   }
 
   stops
+}
+
+fn State.callouts(self, engineer: Str, since: Int) -> List<Callout> {
+  rows = @emergencies.all_by(it => it.diary).under(engineer).from((engineer, since))
+  rows.map(row => {
+    Emergency { factory, repair, closed, answer, .. } = row.value()
+    :sent(Assignment { trip, during, follows, .. }) = answer else panic("only these are indexed")
+    Callout { emergency: row.key(), site: @site(factory), trip, repair, closed, during, follows }
+  })
 }
 
 pub fn State.site(self, factory: Id) -> Site {
@@ -83,7 +95,7 @@ pub State is saved_state.Stored {
 
   fn rules(before: State, after: State, edit tx: Tx) {
     // A new table won't compile until it's listed here.
-    State { factories, engineers, travel, visits } = after
+    State { factories, engineers, travel, visits, emergencies } = after
 
     is_alone = visits.all_changes(before.visits, (id, _, changed) => {
       visit = changed else return true
@@ -92,6 +104,13 @@ pub State is saved_state.Stored {
     })
 
     tx.guard_rule("no engineer is booked for two visits at once", is_alone)
+
+    is_kept = emergencies.all_changes(before.emergencies, (_, earlier, later) => {
+      was = earlier else return true
+      later is some(kept) and (was.answer is :nobody(_) or kept.exposed == was.exposed)
+    })
+
+    tx.guard_rule("an emergency stays on record, with what it exposed", is_kept)
 
     tx.guard_rule(
       "there are at most 1,000 factories",

@@ -1,5 +1,7 @@
 // These tests break each rule in `State.rules` on purpose. The routes never do, so nothing else
 // would notice if a rule were weakened or removed.
+import ./forecast { Exposure }
+import ./reach { Trip }
 
 fn is_allowed(before: State, make_edit: fn(edit State)) -> Bool {
   var after = copy before, tx = saved_state.fake_tx("ann", Moment.epoch())
@@ -36,4 +38,29 @@ test "no engineer is booked for two visits at once" {
   expect is_allowed(before, state => add_visit(edit state, "ada", 50, 100))
   expect is_allowed(before, state => add_visit(edit state, "bo", 50, 101))
   expect not is_allowed(before, state => add_visit(edit state, "ada", 50, 101))
+}
+
+test "an emergency stays on record, with what it exposed" {
+  trip = Trip { leaves: 0, arrives: 60 }
+  assignment = Assignment { engineer: "ada", trip, during: none, follows: none, abandoned: none }
+  exposure = Exposure { factory: "press", model: "tx5", span: Span { from: 0, until: 60 } }
+  record = Emergency {
+    factory: "mill",
+    model: "tx5",
+    reported: 0,
+    repair: 60,
+    answer: :sent(assignment),
+    exposed: [exposure],
+  }
+
+  var before = State {}
+  before.emergencies.put("e", record)
+
+  expect is_allowed(before, state => state.emergencies.put("e", Emergency { ..record, closed: 9 }))
+  expect not is_allowed(before, state => state.emergencies.put("e", Emergency {
+    ..record,
+    exposed: [],
+  }))
+
+  expect not is_allowed(before, state => state.emergencies.remove("e"))
 }

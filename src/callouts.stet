@@ -1,0 +1,109 @@
+// Every change to the stored emergencies.
+import error
+import ./change { Change }
+import ./dispatch { Breakdown, Sending }
+import ./emergency { Assignment, Emergency, RepairMinutes, Revision, Unanswered }
+import ./forecast { Forecast }
+import ./spans { Span }
+import ./state { State }
+import ./visit { longest_visit }
+
+// A callout may abandon a visit, which changes the diary for as long as that would have lasted.
+pub fn forecast_from(state: State, now: Int) -> Forecast {
+  state.forecast(now, Span { from: now, until: now + longest_visit })
+}
+
+// Sends an engineer if it can, and saves the emergency either way.
+pub fn record(edit state: State, id: Str, take emergency: Emergency, named: Text?, now: Int) {
+  claim state.emergencies.row(id) is not none
+
+  promise = state.factories.get(emergency.factory)?.response_minutes
+  emergency.promised_by = promise.map(minutes => emergency.reported + minutes)
+
+  ahead = forecast_from(state, now)
+  sending = choose(state, ahead, id, emergency, named) catch why {
+    state.emergencies.put(id, Emergency { ..emergency, answer: :nobody(why) })
+    return
+  }
+
+  if sending.abandoned is some(stop) {
+    _ = state.visits.update(stop.visit, visit => {
+      if visit.status is :booked { visit.status = :abandoned }
+      visit.on_site = stop.span
+    })
+  }
+
+  emergency.exposed = sending.change.exposures(ahead)
+  emergency.answer = :sent(Assignment {
+    engineer: sending.engineer,
+    trip: sending.callout.trip,
+    during: sending.callout.during,
+    follows: sending.callout.follows,
+    abandoned: sending.abandoned?.visit,
+  })
+
+  state.emergencies.put(id, emergency)
+}
+
+fn choose(state: State, ahead: Forecast, id: Str, emergency: Emergency, named: Text?) -> Sending {
+  Emergency { factory, model, repair, .. } = emergency
+  if not state.factories.has(factory) { fail Unanswered.unknown_factory }
+  breakdown = Breakdown { emergency: id, site: state.site(factory), model, repair }
+  sending = match named {
+    none => dispatch.send_soonest(ahead, breakdown)
+    some(engineer) if not state.engineers.has(engineer) => fail Unanswered.unknown_engineer
+    some(engineer) => dispatch.send_named(ahead, ahead.diary_of(engineer), breakdown)
+  }
+
+  sending else fail Unanswered.nobody_can_go
+}
+
+fn open_emergency(state: State, id: Str) -> Emergency {
+  emergency = error.found(state.emergencies.get(id))
+  if emergency.closed is not none {
+    fail error.conflict("The emergency is closed.", code: "closed")
+  }
+
+  emergency
+}
+
+// Tries again to send someone to an emergency that has nobody.
+pub fn retry(edit state: State, id: Str, named: Text?, now: Int) {
+  emergency = open_emergency(state, id)
+  if emergency.answer is :sent(_) {
+    fail error.conflict("An engineer has already been sent.", code: "already_sent")
+  }
+
+  record(edit state, id, emergency, named, now)
+}
+
+pub fn revise(edit state: State, id: Str, repair: RepairMinutes, now: Int) {
+  var emergency = open_emergency(state, id), revision = Revision { at: now, repair, exposed: [] }
+  if emergency.answer is :sent(assignment) {
+    ahead = forecast_from(state, now)
+    diary = ahead.diary_of(assignment.engineer)
+    var agenda = copy diary.agenda
+    for edit callout in agenda.callouts {
+      if callout.emergency == id { callout.repair = repair }
+    }
+
+    revision.exposed = Change(ahead, diary, agenda).exposures(ahead)
+  }
+
+  emergency.repair = repair
+  emergency.revisions.push(revision)
+  state.emergencies.put(id, emergency)
+}
+
+pub fn close(edit state: State, id: Str, now: Int) {
+  var emergency = open_emergency(state, id)
+  if emergency.answer is :sent(assignment) {
+    ahead = forecast_from(state, now)
+    repairs = ahead.diary_of(assignment.engineer).route.repairs
+    emergency.was_called_off =
+      repairs.any(repair => repair.emergency == id and now <= repair.leaves)
+  }
+
+  emergency.closed = now
+  state.emergencies.put(id, emergency)
+}

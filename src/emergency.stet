@@ -1,0 +1,41 @@
+// A breakdown, as it's stored.
+import server/store
+import ./forecast { Exposure }
+import ./reach { Trip }
+import ./roster { Id }
+import ./spans { minutes_per_day }
+
+pub type RepairMinutes = Int where 1 <= it <= 7 * minutes_per_day
+
+// `during` and `follows` are as in a Callout, and `abandoned` is a visit's id.
+pub data Assignment { engineer: Text, trip: Trip, during: Text?, follows: Text?, abandoned: Text? }
+
+pub type Unanswered = unknown_factory | unknown_engineer | nobody_can_go
+pub type Answer = sent(Assignment) | nobody(Unanswered)
+
+// A new estimate of the repair, and what that exposed in its turn.
+pub data Revision { at: Int, repair: RepairMinutes, exposed: List<Exposure> }
+
+pub data Emergency {
+  factory: Id,
+  model: Id,
+  reported: Int,
+  repair: RepairMinutes,
+  promised_by: Int? = none,
+  answer: Answer = :nobody(:nobody_can_go),
+  exposed: List<Exposure> = [],
+  revisions: List<Revision> = [],
+  closed: Int? = none,
+  was_called_off: Bool = false,  // It was closed before the engineer set off.
+}
+
+pub data EmergencyIndexes { diary: store.Index<(Text, Int)> }
+
+// An open emergency stays in its engineer's diary, however long ago it should have ended.
+pub EmergencyIndexes is store.Indexes<Text, Emergency> {
+  fn add_keys(edit self, _id: Text, emergency: Emergency) {
+    if emergency.answer is :sent(assignment) and not emergency.was_called_off {
+      @diary.add((assignment.engineer, emergency.closed else Int.max_value()))
+    }
+  }
+}

@@ -1,0 +1,134 @@
+// Reporting breakdowns, and following them until they're closed.
+import error
+import json { Json }
+import time { Timestamp }
+import server/http { Request, Response, SignedIn }
+import server/verbs { Verbs }
+import ../callouts
+import ../duty
+import ../emergency { Emergency, RepairMinutes, Unanswered }
+import ../roster { Id }
+import ../state { State, database }
+import ./wire { ExposureView }
+
+pub fn add_routes(edit router: http.Router<Text>) {
+  router.read("GET /emergencies", list)
+  router.read("GET /emergencies/:id", show)
+  router.write("POST /emergencies", report)
+  router.write("POST /emergencies/:id/dispatch", retry)
+  router.write("POST /emergencies/:id/estimate", revise)
+  router.write("POST /emergencies/:id/close", close)
+}
+
+data RevisionView { at: Timestamp, repair_minutes: Int, exposed: List<ExposureView> }
+
+data EmergencyView {
+  id: Text,
+  factory: Text,
+  model: Text,
+  reported: Timestamp,
+  promised_by: Timestamp?,
+  engineer: Text? = none,
+  arrives: Timestamp? = none,
+  in_time: Bool = false,
+  unanswered: Unanswered? = none,
+  abandoned_visit: Text? = none,
+  repair_minutes: Int,
+  exposed: List<ExposureView>,
+  revisions: List<RevisionView>,
+  closed: Timestamp?,
+}
+
+EmergencyView is Json { writes_null = true }
+
+fn view(id: Str, emergency: Emergency) -> EmergencyView {
+  var shown = EmergencyView {
+    id,
+    factory: emergency.factory,
+    model: emergency.model,
+    reported: wire.time_of(emergency.reported),
+    promised_by: emergency.promised_by.map(wire.time_of),
+    repair_minutes: emergency.repair,
+    exposed: wire.exposure_views(emergency.exposed),
+    revisions: emergency.revisions.map(revision => RevisionView {
+      at: wire.time_of(revision.at),
+      repair_minutes: revision.repair,
+      exposed: wire.exposure_views(revision.exposed),
+    }),
+    closed: emergency.closed.map(wire.time_of),
+  }
+
+  match emergency.answer {
+    :nobody(why) => shown.unanswered = why
+    :sent(assignment) => {
+      shown.engineer = assignment.engineer
+      shown.arrives = wire.time_of(assignment.trip.arrives)
+      shown.in_time = not (emergency.promised_by is some(due) and assignment.trip.arrives > due)
+      shown.abandoned_visit = assignment.abandoned
+    }
+  }
+
+  shown
+}
+
+fn find(state: State, id: Str) -> EmergencyView { view(id, error.found(state.emergencies.get(id))) }
+
+fn show(_: SignedIn<Text>, request: Request, id: Str) -> EmergencyView {
+  database.read(request, state => find(state, id))
+}
+
+data Wanted is http.Query { open: Bool = false, cursor: Text = "", limit: wire.PageSize = 50 }
+data Emergencies is Json { emergencies: List<EmergencyView>, next: Text? }
+
+fn list(_: SignedIn<Text>, request: Request, wanted: Wanted) -> Emergencies {
+  database.read(request, state => {
+    page = state.emergencies.all().reversed().page(wanted.cursor, wanted.limit, (id, emergency) => {
+      if wanted.open and emergency.closed is not none { none } else { some(view(id, emergency)) }
+    })
+
+    Emergencies { emergencies: page.items, next: page.next }
+  })
+}
+
+data Report is Json { factory: Id, model: Id, engineer: Text?, repair_minutes: RepairMinutes = 240 }
+
+fn report(caller: SignedIn<Text>, request: Request, new: Report) -> Response {
+  database.write(request, caller, (state, tx) => {
+    tx.allow_when_full()
+    (id, now) = (tx.new_id(), duty.minute_of(tx.now))
+    emergency = Emergency {
+      factory: new.factory,
+      model: new.model,
+      reported: now,
+      repair: new.repair_minutes,
+    }
+
+    callouts.record(edit state, id, emergency, new.engineer, now)
+    http.json_of(201, find(state, id))
+  })
+}
+
+data Choice is Json { engineer: Text? }
+
+fn retry(caller: SignedIn<Text>, request: Request, id: Str, choice: Choice) -> Response {
+  database.write(request, caller, (state, tx) => {
+    callouts.retry(edit state, id, choice.engineer, duty.minute_of(tx.now))
+    http.json_of(200, find(state, id))
+  })
+}
+
+data Estimate is Json { repair_minutes: RepairMinutes }
+
+fn revise(caller: SignedIn<Text>, request: Request, id: Str, estimate: Estimate) -> Response {
+  database.write(request, caller, (state, tx) => {
+    callouts.revise(edit state, id, estimate.repair_minutes, duty.minute_of(tx.now))
+    http.json_of(200, find(state, id))
+  })
+}
+
+fn close(caller: SignedIn<Text>, request: Request, id: Str) -> Response {
+  database.write(request, caller, (state, tx) => {
+    callouts.close(edit state, id, duty.minute_of(tx.now))
+    http.json_of(200, find(state, id))
+  })
+}
