@@ -12,9 +12,11 @@ pub data Need { site: Site, model: Id, promise: Promise }
 // A breakdown of this model at any minute of `span` wouldn't be answered as promised.
 pub data Exposure { factory: Id, model: Id, span: Span }
 
-pub fn Need.exposures(self, gaps: [Span]) -> List<Exposure> {
-  gaps.map(span => Exposure { factory: @site.factory, model: @model, span })
+pub fn Need.exposure(self, span: Span) -> Exposure {
+  Exposure { factory: @site.factory, model: @model, span }
 }
+
+pub fn Need.exposures(self, gaps: [Span]) -> List<Exposure> { gaps.map(span => @exposure(span)) }
 
 // When an engineer could set off and still be in time for a breakdown in `span`.
 pub fn Need.window(self, span: Span) -> Span { Span { ..span, until: span.until + @promise } }
@@ -22,9 +24,16 @@ pub fn Need.window(self, span: Span) -> Span { Span { ..span, until: span.until 
 // It says nothing about the minutes before `now`.
 pub data Forecast { now: Int, travel: Travel, needs: List<Need>, diaries: List<Diary> }
 
-pub fn Forecast.diary_of(self, engineer: Str) -> read Diary {
-  @diaries.first_where(diary => diary.agenda.engineer == engineer)
+fn Forecast.position_of(self, engineer: Str) -> Int {
+  @diaries.find_where(diary => diary.agenda.engineer == engineer)
     else panic("engineers are never removed")
+}
+
+pub fn Forecast.diary_of(self, engineer: Str) -> read Diary { @diaries[@position_of(engineer)] }
+
+pub fn Forecast.replace(edit self, take diary: Diary) {
+  at = @position_of(diary.agenda.engineer)
+  @diaries[at] = diary
 }
 
 // Returns every time in `span` at which a promise couldn't be kept, whatever the cause.

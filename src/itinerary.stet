@@ -49,6 +49,11 @@ pub fn Itinerary.at(self, minute: Int) -> Stint {
   @stints.first_where(stint => stint.span.has(minute)) else panic("the stints cover all time")
 }
 
+// A visit no longer counts as late once its engineer has got there.
+pub fn Itinerary.is_late_for(self, visit: Str, now: Int) -> Bool {
+  @late.any(late => late.visit == visit and late.arrives > now)
+}
+
 // Returns the span from the first to the last minute at which the two have different whereabouts.
 pub fn Itinerary.difference(self, other: Itinerary) -> Span? {
   var found: Span? = none, mine = 0, theirs = 0
@@ -72,8 +77,13 @@ pub fn journey(travel: Travel, base: Str, from: Str, to: Str) -> Int {
   if travel.between(from, to) is some(direct) { min(direct, by_base) } else { by_base }
 }
 
+pub fn has_time_at_base(travel: Travel, base: Str, first: Stop, next: Stop) -> Bool {
+  home_at = first.span.until + base_leg(travel, base, first.site.place)
+  home_at <= next.span.from - base_leg(travel, base, next.site.place)
+}
+
 // A base may have moved since the work was booked. Until the new time is given, assume the worst.
-fn base_leg(travel: Travel, base: Str, place: Str) -> Int {
+pub fn base_leg(travel: Travel, base: Str, place: Str) -> Int {
   travel.between(base, place) else longest_leg
 }
 

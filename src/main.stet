@@ -17,6 +17,7 @@ import ./routes/coverage
 import ./routes/visits
 import ./routes/offers
 import ./routes/emergencies
+import ./routes/suggestions
 import ./state { database }
 
 fn add_routes(edit router: http.Router<Text>) {
@@ -28,6 +29,7 @@ fn add_routes(edit router: http.Router<Text>) {
   visits.add_routes(edit router)
   offers.add_routes(edit router)
   emergencies.add_routes(edit router)
+  suggestions.add_routes(edit router)
   router.health("/healthz", () => true)
 }
 

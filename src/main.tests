@@ -35,6 +35,7 @@ fn set_up_desk(name: Str) -> Customer {
   _ = desk.post("{emergency}/dispatch", `{}`)
   _ = desk.post("{emergency}/estimate", `{"repair_minutes":300}`)
   _ = desk.get(emergency)
+  _ = desk.get("{emergency}/suggestions")
   Customer { people: [desk], staff: [admin], staff_only: ["/coordinators/*"] }
 }
 

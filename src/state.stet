@@ -73,6 +73,11 @@ fn State.callouts(self, engineer: Str, since: Int) -> List<Callout> {
   })
 }
 
+pub fn State.booked_visits(self, ahead: Forecast) -> List<(Text, Visit)> {
+  ids = ahead.diaries.flat_map(diary => diary.agenda.stops.map(stop => stop.visit))
+  @visits.get_all(ids).filter(((_, visit)) => visit.status is :booked)
+}
+
 pub fn State.site(self, factory: Id) -> Site {
   found = @factories.get(factory) else panic("factories are never removed")
   Site { factory, place: found.place }

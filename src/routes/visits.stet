@@ -22,7 +22,7 @@ pub fn add_routes(edit router: http.Router<Text>) {
   router.write("POST /visits/:id/rebook", rebook)
 }
 
-data VisitView is Json {
+pub data VisitView is Json {
   id: Text,
   status: Status,
   kind: Kind,
@@ -81,7 +81,7 @@ fn list(_: SignedIn<Text>, request: Request, wanted: Wanted) -> Visits {
 
 fn show(_: SignedIn<Text>, id: Str) -> VisitView { find(database.state(), id) }
 
-fn find(state: State, id: Str) -> VisitView { view(id, error.found(state.visits.get(id))) }
+pub fn find(state: State, id: Str) -> VisitView { view(id, error.found(state.visits.get(id))) }
 
 data NewVisit is Json {
   kind: Kind = :routine,
