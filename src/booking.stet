@@ -51,6 +51,12 @@ pub fn fit_in(ahead: Forecast, diary: Diary, model: Str, stop: Stop) -> Change {
   booked
 }
 
+// What has come in the way of a visit since it was booked, such as a callout or sick leave.
+pub fn later_obstacle(ahead: Forecast, diary: Diary, model: Str, stop: Stop) -> Obstacle? {
+  if diary.route.is_late_for(stop.visit, ahead.now) { return :busy }
+  unsuited(ahead, diary, model, stop)
+}
+
 // What keeps an engineer from a visit, apart from their other work.
 fn unsuited(ahead: Forecast, diary: Diary, model: Str, stop: Stop) -> Obstacle? {
   agenda = diary.agenda

@@ -2,7 +2,6 @@
 import error
 import ./booking
 import ./forecast { Exposure }
-import ./itinerary { Stop }
 import ./state { State }
 import ./visit { Kind, Status, Visit, VisitSpan }
 import ./withdrawal
@@ -26,13 +25,7 @@ pub fn book(edit state: State, id: Str, visit: Visit, now: Int) {
   check_engineer(state, visit.engineer)
 
   ahead = state.forecast(now, visit.planned)
-  stop = Stop {
-    visit: id,
-    site: state.site(visit.factory),
-    span: visit.planned,
-    pack_up: visit.pack_up,
-  }
-
+  stop = state.planned_stop(id, visit)
   if booking.refusal(ahead, ahead.diary_of(visit.engineer), visit.model, stop) is some(refusal) {
     fail refusal
   }

@@ -78,6 +78,10 @@ pub fn State.booked_visits(self, ahead: Forecast) -> List<(Text, Visit)> {
   @visits.get_all(ids).filter(((_, visit)) => visit.status is :booked)
 }
 
+pub fn State.planned_stop(self, id: Str, visit: Visit) -> Stop {
+  Stop { visit: id, site: @site(visit.factory), span: visit.planned, pack_up: visit.pack_up }
+}
+
 pub fn State.site(self, factory: Id) -> Site {
   found = @factories.get(factory) else panic("factories are never removed")
   Site { factory, place: found.place }

@@ -3,10 +3,11 @@ import error
 import json { Json }
 import server/http { Request, SignedIn }
 import server/verbs { Verbs }
+import ../booking { Obstacle }
 import ../duty
 import ../forecast { Forecast, Need }
 import ../spans { Span, minutes_per_day }
-import ../state { database }
+import ../state { State, database }
 import ./wire { ExposureView, Period, WholeMinute }
 
 pub fn add_routes(edit router: http.Router<Text>) {
@@ -25,15 +26,38 @@ fn Wanted.span(self, now: Int) -> Span {
   Span { from, until }
 }
 
-data Coverage is Json { period: Period, exposed: List<ExposureView> }
+data VisitAtRisk { visit: Text, reason: Obstacle }
+
+data Coverage is Json {
+  period: Period,
+  exposed: List<ExposureView>,
+  visits_at_risk: List<VisitAtRisk>,
+}
 
 fn show_gaps(_: SignedIn<Text>, request: Request, wanted: Wanted) -> Coverage {
   now = duty.minute_of(Clock.now())
   span = wanted.span(now)
   database.read(request, state => {
-    exposed = wire.exposure_views(state.forecast(now, span).gaps(span))
-    Coverage { period: wire.period_of(span), exposed }
+    ahead = state.forecast(now, span)
+    Coverage {
+      period: wire.period_of(span),
+      exposed: wire.exposure_views(ahead.gaps(span)),
+      visits_at_risk: visits_at_risk(state, ahead, span),
+    }
   })
+}
+
+fn visits_at_risk(state: State, ahead: Forecast, span: Span) -> List<VisitAtRisk> {
+  var found = List<VisitAtRisk>()
+  for (id, visit) in state.booked_visits(ahead) {
+    if not visit.planned.overlaps(span) { continue }
+    diary = ahead.diary_of(visit.engineer)
+    stop = state.planned_stop(id, visit)
+    reason = booking.later_obstacle(ahead, diary, visit.model, stop) else continue
+    found.push(VisitAtRisk { visit: id, reason })
+  }
+
+  found
 }
 
 // `response_minutes` is for a breakdown at the start of the period.

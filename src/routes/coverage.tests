@@ -1,5 +1,8 @@
 import server/scenarios
-import ../scenes { add_engineer, add_factory, add_leg, exposed_in, log_in, with_server }
+import ../scenes {
+  add_engineer, add_factory, add_leg, breakdown, exposed_in, log_in, small_company, visit_body,
+  with_server,
+}
 
 test "a factory is exposed unless a trained engineer is near enough" with scenarios {
   with_server(() => {
@@ -35,5 +38,27 @@ test "waiting for duty counts, so a weekend off breaks a promise of a day" with 
     reach = desk.get("/factories/press/reach?from=2027-03-01T20:00:00Z")
     expect reach.int_at("models.0.engineers.0.response_minutes") == 13 * 60
     expect reach.text_at("models.0.engineers.0.in_reach.0.until") == "2027-03-05T17:00:00Z"
+  })
+}
+
+test "a visit is flagged if a callout or sick leave comes in its way" with scenarios {
+  with_server(() => {
+    desk = small_company()
+    id = desk.post("/visits", visit_body("ada", "mill", "01T12:00", "01T18:00", 30)).text_at("id")
+    expect desk.get("/coverage").int_at("visits_at_risk.size") == 0
+
+    reason = each("busy", "on_leave")
+    if reason == "busy" {
+      _ = breakdown(desk, "press")
+    } else {
+      sick = """
+        \{"base":"ulm","models":["tx5"],"zone":"UTC","duty":[],
+        "leave":[\{"from":"2027-03-01T00:00:00Z","until":"2027-03-03T00:00:00Z"}]}
+        """
+      expect desk.put("/engineers/ada", sick).status() == 204
+    }
+
+    flagged = json.object().put("visit", id).put("reason", reason).finish()
+    expect desk.get("/coverage").json_at("visits_at_risk") == "[{flagged}]"
   })
 }
