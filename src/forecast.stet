@@ -53,8 +53,9 @@ fn Forecast.gaps_of(self, need: Need, span: Span) -> List<Span> {
   gaps
 }
 
-// Returns the parts of `span` in which this engineer is near enough to keep the promise.
+// Returns the parts of `span` in which this engineer could keep the promise.
 pub fn Forecast.in_reach(self, diary: Diary, need: Need, span: Span) -> List<Span> {
+  if not diary.knows(need.model) { return [] }
   var near: List<Span> = [span], far: List<Span> = [span]
   reach.cut_in_reach(edit far, diary.chances(@travel, need.site, need.window(span)), need.promise)
   spans.cut_all(edit near, far)

@@ -28,6 +28,7 @@ pub fn advise(edit ahead: Forecast, engineer: Str, booked: Map<Text, Kind>) -> A
     restores = close_gaps(edit gaps, ahead, freed.after)
     suggestions.push(Suggestion { visits: option.visits, reason: :restores_cover, restores })
     ahead.replace(freed.after)
+    options.retain(other => not other.visits.any(visit => option.visits.has(visit)))
   }
 
   Advice { suggestions, still_exposed: gaps.map(gap => gap.need.exposure(gap.span)) }

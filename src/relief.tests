@@ -63,3 +63,15 @@ test "a visit stays if another factory is covered from there" {
   bo = agenda("bo", "ulm", [stop("graz", 500, 1000)])
   expect advice([("bonn", 240), ("graz", 30)], [], [bo]).starts_with("leaves [bonn 501..920")
 }
+
+test "nothing is gained by freeing a colleague who isn't trained" {
+  bo = Agenda { ..agenda("bo", "ulm", [stop("graz", 500, 1000)]), models: Set() }
+  expect advice([("bonn", 240)], [], [bo]) == "leaves [bonn 100..1460]"
+}
+
+test "a visit isn't tried again once it has been suggested" {
+  trip: List<Stop> = [stop("kiel", 800, 850), stop("kiel", 850, 900)]
+  bo = Agenda { ..agenda("bo", "ulm", trip), on_duty: [Span { from: 0, until: 1000 }] }
+  expect advice([("bonn", 240)], [], [bo])
+    == "kiel-800+kiel-850 [bonn 201..1000] leaves [bonn 1000..1460]"
+}

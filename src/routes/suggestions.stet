@@ -38,5 +38,7 @@ fn advice_for(state: State, id: Str, now: Int) -> Advice {
 
   var ahead = callouts.forecast_from(state, now)
   booked = Map.of(state.booked_visits(ahead), ((visit_id, visit)) => (visit_id, visit.kind))
+
+  // allow(lost-edit): advice is a dry run, and a coordinator decides what to postpone.
   relief.advise(edit ahead, assignment.engineer, booked)
 }

@@ -1,0 +1,295 @@
+// Plays random weeks of bookings, callouts and postponements, and checks the rules in NOTES.md
+// after each step. The model tries every minute. It takes each engineer's whereabouts from the
+// service, but checks that those are physically possible, and works out the rest by itself.
+import random { Rng }
+import time
+import ./booking
+import ./dates { Wish }
+import ./duty { Shift, Weekday }
+import ./forecast { Exposure }
+import ./itinerary { PackUp, Stint, Whereabouts }
+import ./relief
+import ./roster { Engineer, Factory, Id }
+import ./schedule
+import ./visit { Visit }
+
+const day = 1440
+const monday = 30_064_320  // 2027-03-01
+const names: List<Id> = ["a", "b", "c", "d"]
+const models: List<Id> = ["tx5", "uv9"]
+
+// The places lie along one road, so many minutes from its start.
+const milestones = Map.of_pairs([("a", 0), ("b", 45), ("c", 130), ("d", 301)])
+
+fn distance(from: Str, to: Str) -> Int {
+  (
+    (milestones.get(from) else panic("no place")) - (milestones.get(to) else panic("no place"))
+  ).abs()
+}
+
+fn one_of<T: Copy>(edit rng: Rng, choices: [T]) -> T { choices[rng.below(choices.size)] }
+
+fn o_clock(hour: Int) -> time.TimeOfDay { time.TimeOfDay.of(hour, 0, 0) else panic("not an hour") }
+
+fn random_company(edit rng: Rng) -> State {
+  var state = State {}
+  for from in names {
+    for to in names {
+      if from < to { state.travel.set(from, to, distance(from, to)) }
+    }
+  }
+
+  for id in names {
+    place = one_of(edit rng, names)
+    response_minutes = one_of(edit rng, [100, 240, 240, day])
+    state.factories.put(id, Factory {
+      place,
+      models: copy models[..=rng.below(2)],
+      response_minutes,
+    })
+  }
+
+  for id in names[..3] {
+    (from, until) = one_of(edit rng, [(0, 0), (0, 0), (6, 20), (18, 10)])
+    state.engineers.put(id, Engineer {
+      base: one_of(edit rng, names),
+      models: copy models[..=rng.below(2)],
+      zone: "UTC",
+      shifts: [Shift { days: copy Weekday.all, from: o_clock(from), until: o_clock(until) }],
+      leave: [Span { from: monday + day, until: monday + day + 1 + rng.below(600) }],
+    })
+  }
+
+  state
+}
+
+fn is_on_duty(engineer: Engineer, minute: Int) -> Bool {
+  (from, until, hour) =
+    (engineer.shifts[0].from.hour, engineer.shifts[0].until.hour, minute % day / 60)
+  in_shift = if from < until { from <= hour < until } else { hour >= from or hour < until }
+  in_shift and not engineer.leave.any(away => away.from <= minute < away.until)
+}
+
+fn minutes_to(whereabouts: Whereabouts, factory: Str, place: Str) -> Int? {
+  match whereabouts {
+    :free(at) => distance(at, place)
+    :road(from, to, _) => (distance(from, to) + distance(from, place) + distance(to, place) + 1) / 2
+    :working(site, _) if site.factory == factory => 0
+    :working(site, pack_up) => (try pack_up) + distance(site.place, place)
+    :committed => none
+  }
+}
+
+const checked_minutes = 3 * day
+
+// For each factory and model, when help would arrive after a breakdown at each minute from now on.
+fn arrivals(state: State, now: Int) -> Map<(Text, Text), List<Int>> {
+  ahead = forecast_from(state, now)
+  end = now + checked_minutes + 3 * day
+  var all = Map<(Text, Text), List<Int>>()
+  for (id, factory) in state.factories.all().to_list() {
+    for model in factory.models {
+      var best = List.filled(end - now, Int.max_value())
+      for (name, engineer) in state.engineers.all().to_list() {
+        if not engineer.models.has(model) { continue }
+        for stint in ahead.diary_of(name).route.stints {
+          delay = minutes_to(stint.whereabouts, id, factory.place) else continue
+          for minute in max(now, stint.span.from)..min(end, stint.span.until) {
+            if is_on_duty(engineer, minute) {
+              best[minute - now] = min(best[minute - now], minute + delay)
+            }
+          }
+        }
+      }
+
+      for i in reverse 1..best.size { best[i - 1] = min(best[i - 1], best[i]) }
+      all[(id, model)] = best
+    }
+  }
+
+  all
+}
+
+// Every minute at which a promise can't be kept, and the wait is longer than it was.
+fn harm(before: State, after: State, now: Int) -> List<Exposure> {
+  earlier = arrivals(before, now)
+  var found = List<Exposure>()
+  for (factory, model), arrival in arrivals(after, now) {
+    was = earlier.get((factory, model)) else panic("the factories don't change")
+    promise = after.factories.get(factory)?.response_minutes else panic("all have contracts")
+    var runs = List<Span>()
+    for minute in now..now + checked_minutes {
+      if arrival[minute - now] <= max(minute + promise, was[minute - now]) { continue }
+      if runs.last()?.until != minute { runs.push(Span { from: minute, until: minute }) }
+      runs[runs.size - 1].until += 1
+    }
+
+    found.append(runs.map(span => Exposure { factory, model, span }))
+  }
+
+  found
+}
+
+fn checked_part(exposures: [Exposure], now: Int) -> List<Exposure> {
+  end = now + checked_minutes
+  exposures
+    .filter(gap => gap.span.from < end)
+    .map(gap => Exposure { ..gap, span: Span { ..gap.span, until: min(gap.span.until, end) } })
+}
+
+fn ends(stint: Stint) -> (Text, Text)? {
+  match stint.whereabouts {
+    :free(place) => (place, place)
+    :road(from, to, _) => (from, to)
+    :working(site, _) => (site.place, site.place)
+    :committed => none
+  }
+}
+
+// Nobody gets anywhere faster than the road allows, and everyone is at each visit that they're
+// booked for, unless it's flagged or a callout has held them up.
+fn check_whereabouts(state: State, now: Int) {
+  ahead = forecast_from(state, now)
+  for diary in ahead.diaries {
+    stints = diary.route.stints.filter(stint => stint.span.until > now)
+    for i in 1..stints.size {
+      (from, _) = ends(stints[i - 1]) else continue
+      (next, _) = ends(stints[i]) else continue
+      is_road = stints[i - 1].whereabouts is :road(_, _, _)
+      expect distance(from, next)
+        <= if is_road { stints[i].span.from - stints[i - 1].span.from + 1 } else { 0 }
+    }
+  }
+
+  for (id, visit) in state.visits.all().to_list() {
+    route = ahead.diary_of(visit.engineer).route
+    if visit.status != :booked or route.is_late_for(id, now) { continue }
+    for minute in max(now, visit.planned.from + 1)..visit.planned.until by 7 {
+      expect match route.at(minute).whereabouts {
+        :working(site, pack_up) =>
+          site.factory == visit.factory and (pack_up == visit.pack_up or pack_up is none)
+        :committed => true
+        :free(_) => route.late.any(late => late.visit == id and late.arrives == minute)
+        :road(_, _, _) => false
+      }
+    }
+  }
+}
+
+fn random_visit(edit rng: Rng, now: Int) -> Visit {
+  from = now + rng.below(day)
+  planned = Span { from, until: from + 1 + rng.below(one_of(edit rng, [200, 500, 1500])) }
+  Visit {
+    factory: one_of(edit rng, names),
+    model: "tx5",
+    kind: :routine,
+    engineer: one_of(edit rng, names[..3]),
+    planned,
+    pack_up: PackUp.of(rng.below(200) - 100),
+    status: :booked,
+    on_site: planned,
+  }
+}
+
+fn try_booking(edit state: State, id: Str, visit: Visit, now: Int) {
+  before = copy state
+  schedule.book(edit state, id, visit, now) catch booking.Refusal(refusal) {
+    :would_expose(exposed) = refusal else return
+    state.visits.insert(id, visit)
+    expect not exposed.is_empty() and checked_part(exposed, now) == harm(before, state, now)
+    state.visits.remove(id)
+    return
+  }
+
+  expect harm(before, state, now).is_empty()
+}
+
+fn book_an_offer(edit state: State, id: Str, visit: Visit, now: Int) {
+  wish = Wish {
+    site: state.site(visit.factory),
+    model: visit.model,
+    minutes: visit.planned.until - visit.planned.from,
+    pack_up: visit.pack_up,
+    engineer: none,
+    earliest: o_clock(0),
+    latest: o_clock(23),
+  }
+
+  for offer in dates.find(forecast_from(state, now), wish, [time.date(duty.moment_of(now))], 1) {
+    before = copy state
+    offered = Visit { ..visit, engineer: offer.engineer, planned: offer.span, on_site: offer.span }
+    schedule.book(edit state, id, offered, now)
+    expect harm(before, state, now).is_empty()
+  }
+}
+
+fn break_down(edit state: State, id: Str, factory: Id, repair: RepairMinutes, now: Int) {
+  before = copy state
+  record(edit state, id, Emergency { factory, model: "tx5", reported: now, repair }, none, now)
+  saved = state.emergencies.get(id) else panic("it wasn't recorded")
+  expect checked_part(saved.exposed, now) == harm(before, state, now)
+  counted_on = arrivals(before, now).get((factory, "tx5")).map(arrival => arrival[0])
+  expect saved.answer is :sent(assignment) and assignment.trip.arrives == counted_on
+}
+
+fn follow_advice(edit state: State, engineer: Str, now: Int) {
+  var ahead = forecast_from(state, now)
+  booked = Map.of(state.booked_visits(ahead), ((id, visit)) => (id, visit.kind))
+  for suggestion in relief.advise(edit ahead, engineer, booked).suggestions {
+    before = copy state
+    for visit in suggestion.visits { _ = schedule.postpone(edit state, visit, now) }
+    if suggestion.reason is :engineer_called_out { continue }
+
+    expect harm(before, state, now).is_empty() and not suggestion.restores.is_empty()
+    undone = harm(state, before, now)
+    for restored in checked_part(suggestion.restores, now) {
+      expect undone.any(
+        gap => gap.factory == restored.factory
+          and gap.model == restored.model
+          and gap.span.within(restored.span) == restored.span
+      )
+    }
+  }
+}
+
+fn take_step(edit state: State, edit rng: Rng, id: Str, now: Int) {
+  open = state.emergencies.all().to_list().filter(((_, emergency)) => emergency.closed is none)
+  match rng.below(10) {
+    0..=2 => try_booking(edit state, id, random_visit(edit rng, now), now)
+    3 | 4 => book_an_offer(edit state, id, random_visit(edit rng, now), now)
+    5 if open.size < 3 =>
+      break_down(edit state, id, one_of(edit rng, names), 1 + rng.below(600), now)
+    6 => for engineer in names[..3] { follow_advice(edit state, engineer, now) }
+    7 if not open.is_empty() => {
+      (before, revised) = (copy state, one_of(edit rng, open).0)
+      revise(edit state, revised, 1 + rng.below(600), now)
+      saved = state.emergencies.get(revised) else panic("it was lost")
+      expect saved.revisions.last() is some(last)
+        and checked_part(last.exposed, now) == harm(before, state, now)
+    }
+    8 if state.visits.size() > 0 => {
+      before = copy state
+      visit = one_of(edit rng, state.visits.all().keys())
+      exposed = schedule.cancel(edit state, visit, now) catch error.Error { status: 409, .. } {
+        return
+      }
+
+      expect checked_part(exposed, now) == harm(before, state, now)
+    }
+    else => if not open.is_empty() { close(edit state, one_of(edit rng, open).0, now) }
+  }
+}
+
+fn play(seed: Int) {
+  var rng = random.new(seed), state = random_company(edit rng), now = monday
+  for step in 0..30 {
+    now += one_of(edit rng, [0, 1, 30, 45, rng.below(400)])
+    take_step(edit state, edit rng, step.zero_pad(2), now)
+    check_whereabouts(state, now)
+  }
+}
+
+test "every answer agrees with a model that tries each minute" (seed: u32) {
+  set_time_limit(5m)
+  play(seed)
+}
