@@ -11,6 +11,7 @@ import ./itinerary { PackUp, Stint, Whereabouts }
 import ./relief
 import ./roster { Engineer, Factory, Id }
 import ./schedule
+import ./travel { Travel }
 import ./visit { Visit }
 
 const day = 1440
@@ -32,13 +33,14 @@ fn one_of<T: Copy>(edit rng: Rng, choices: [T]) -> T { choices[rng.below(choices
 fn o_clock(hour: Int) -> time.TimeOfDay { time.TimeOfDay.of(hour, 0, 0) else panic("not an hour") }
 
 fn random_company(edit rng: Rng) -> State {
-  var state = State {}
+  var state = State {}, travel = Travel.new()
   for from in names {
     for to in names {
-      if from < to { state.travel.set(from, to, distance(from, to)) }
+      if from < to { travel.set(from, to, distance(from, to)) }
     }
   }
 
+  state.save_travel(travel)
   for id in names {
     place = one_of(edit rng, names)
     response_minutes = one_of(edit rng, [100, 240, 240, day])

@@ -25,11 +25,17 @@ fn add_routes(edit router: http.Router<Text>) {
   factories.add_routes(edit router)
   travel_times.add_routes(edit router)
   engineers.add_routes(edit router)
-  coverage.add_routes(edit router)
-  visits.add_routes(edit router)
-  offers.add_routes(edit router)
-  emergencies.add_routes(edit router)
-  suggestions.add_routes(edit router)
+
+  // These look at every promise. The usual limit on a change would refuse an emergency in a very
+  // large company, and it's better to record that slowly.
+  router.with(http.Options { cpu: 30s }, group => {
+    coverage.add_routes(edit group)
+    visits.add_routes(edit group)
+    offers.add_routes(edit group)
+    emergencies.add_routes(edit group)
+    suggestions.add_routes(edit group)
+  })
+
   router.health("/healthz", () => true)
 }
 

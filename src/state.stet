@@ -7,13 +7,13 @@ import ./forecast { Forecast, Need }
 import ./itinerary { Callout, Site, Stop }
 import ./roster { Engineer, Factory, Id, longest_promise }
 import ./spans { Span }
-import ./travel { Travel, longest_leg }
+import ./travel { Place, Travel, longest_leg }
 import ./visit { Visit, VisitIndexes, longest_visit }
 
 pub type State {
   pub factories: store.Table<Text, Factory> = store.Table(),
   pub engineers: store.Table<Text, Engineer> = store.Table(),
-  pub travel: Travel = Travel.new(),
+  pub places: store.Table<Text, Place> = store.Table(),
   pub visits: store.Table<Text, Visit, store.InMemory, VisitIndexes> = store.Table(),
   pub emergencies: store.Table<Text, Emergency, store.InMemory, EmergencyIndexes> = store.Table(),
 }
@@ -22,6 +22,16 @@ pub State is store.Tables
 
 pub const database = saved_state.Database<State>.new()
 
+pub const max_places = 2_000
+
+pub fn State.travel(self) -> Travel { Travel { places: @places.all().to_map() } }
+
+pub fn State.save_travel(edit self, travel: Travel) {
+  for name, place in travel.places {
+    if @places.get(name) != place { @places.put(name, place) }
+  }
+}
+
 // Work changes an engineer's whereabouts for up to two legs on either side, and a promise carries
 // the effect further. Whereabouts out there hang on work up to two more legs away.
 const forecast_margin = longest_promise + 4 * longest_leg
@@ -29,9 +39,10 @@ const forecast_margin = longest_promise + 4 * longest_leg
 // Returns a forecast that can answer for breakdowns in `span`, and for changes to work in it.
 pub fn State.forecast(self, now: Int, span: Span) -> Forecast {
   horizon = Span { from: span.from - forecast_margin, until: span.until + forecast_margin }
+  travel = @travel()
   diaries =
-    @engineers.all().map(row => Diary(@travel, @agenda(row.key(), row.value(), horizon), now))
-  Forecast { now, travel: copy @travel, needs: @needs(), diaries }
+    @engineers.all().map(row => Diary(travel, @agenda(row.key(), row.value(), horizon), now))
+  Forecast { now, travel, needs: @needs(), diaries }
 }
 
 fn State.agenda(self, id: Str, engineer: Engineer, horizon: Span) -> Agenda {
@@ -104,7 +115,7 @@ pub State is saved_state.Stored {
 
   fn rules(before: State, after: State, edit tx: Tx) {
     // A new table won't compile until it's listed here.
-    State { factories, engineers, travel, visits, emergencies } = after
+    State { factories, engineers, places, visits, emergencies } = after
 
     is_alone = visits.all_changes(before.visits, (id, _, changed) => {
       visit = changed else return true
@@ -132,9 +143,9 @@ pub State is saved_state.Stored {
       message: "There are too many engineers.",
     )
     tx.guard_rule(
-      "there are at most a million travel times",
-      travel.size() <= 1_000_000,
-      message: "There are too many travel times.",
+      "there are at most 2,000 places",
+      places.size() <= max_places,
+      message: "There are too many places.",
     )
   }
 }

@@ -1,29 +1,39 @@
 // Travel times between places. Each is the same in both directions, and is never removed.
-import server/store
 import ./spans { minutes_per_day }
 
 pub const longest_leg = 2 * minutes_per_day
 pub type LegMinutes = Int where 0 <= it <= longest_leg
 
-// A key has its two places in alphabetical order.
-pub type Travel { legs: store.Table<(Text, Text), LegMinutes> = store.Table() }
-pub Travel is store.Tables
+// Places are numbered as they're first named. `minutes` has the times to the earlier places, by
+// their numbers. One check can look up millions, which is too many for a stored row per leg.
+pub data Place { number: Size, minutes: List<LegMinutes?> = [] }
 
-pub fn Travel.new() -> Travel { Travel {} }
+pub data Travel { places: Map<Text, Place> }
 
-pub fn Travel.size(self) -> Int { @legs.size() }
-
-fn key(a: Str, b: Str) -> (Text, Text) {
-  if a < b { (a, b) } else { (b, a) }
-}
+pub fn Travel.new() -> Travel { Travel { places: Map() } }
 
 pub fn Travel.set(edit self, a: Str, b: Str, minutes: LegMinutes) {
   require a != b
 
-  @legs.put(key(a, b), minutes)
+  (of_a, of_b) = (@number(a), @number(b))
+  edit later = @places.get(if of_a > of_b { a } else { b }) else panic("it has just been added")
+  later.minutes.grow_to(min(of_a, of_b) + 1, none)
+  later.minutes[min(of_a, of_b)] = minutes
+}
+
+fn Travel.number(edit self, name: Str) -> Size {
+  next = @places.size
+  @places.get_or_insert(name, Place { number: next }).number
 }
 
 // Returns none if nobody has given a time. It isn't guessed from other legs.
 pub fn Travel.between(self, a: Str, b: Str) -> LegMinutes? {
-  if a == b { 0 } else { @legs.get(key(a, b)) }
+  if a == b { return 0 }
+  from = try @places.get(a)
+  to = try @places.get(b)
+  if from.number > to.number {
+    try from.minutes.get(to.number)
+  } else {
+    try to.minutes.get(from.number)
+  }
 }

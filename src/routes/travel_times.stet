@@ -4,7 +4,7 @@ import json { Json }
 import server/http { Request, Response, SignedIn }
 import server/verbs { Verbs }
 import ../roster { Id }
-import ../state { database }
+import ../state { database, max_places }
 import ../travel { LegMinutes }
 
 pub fn add_routes(edit router: http.Router<Text>) {
@@ -15,7 +15,7 @@ pub fn add_routes(edit router: http.Router<Text>) {
 data Leg is Json { from: Id, to: Id, minutes: LegMinutes }
 
 fn show(_: SignedIn<Text>, from: Id, to: Id) -> Leg {
-  Leg { from, to, minutes: error.found(database.state().travel.between(from, to)) }
+  Leg { from, to, minutes: error.found(database.state().travel().between(from, to)) }
 }
 
 type Batch = List<Leg> where it.size <= 5_000
@@ -23,11 +23,14 @@ data NewLegs is Json { legs: Batch }
 
 fn set(caller: SignedIn<Text>, request: Request, new: NewLegs) -> Response {
   database.write(request, caller, (state, _) => {
+    var travel = state.travel()
     for leg in new.legs {
       error.check(leg.from != leg.to, "a leg has to join two different places")
-      state.travel.set(leg.from, leg.to, leg.minutes)
+      travel.set(leg.from, leg.to, leg.minutes)
+      if travel.places.size > max_places { fail error.conflict("There are too many places.") }
     }
 
+    state.save_travel(travel)
     http.empty(204)
   })
 }

@@ -21,3 +21,13 @@ test "a batch with a bad leg saves nothing" with scenarios {
     expect desk.get("/travel/a/b").status() == 404
   })
 }
+
+test "there are at most 2,000 places" with scenarios {
+  with_server(() => {
+    desk = log_in()
+    legs = List.filled_by(1_999, i => Leg { from: "hub", to: "p{i}", minutes: 5 })
+    expect desk.post("/travel", json.encode(NewLegs { legs })).status() == 204
+    expect desk.post("/travel", `{"legs":[{"from":"hub","to":"new","minutes":5}]}`).status() == 409
+    add_leg(desk, "p1", "p2", 7)
+  })
+}
