@@ -17,6 +17,8 @@ pub type Refusal = impossible(Obstacle) | would_expose(List<Exposure>)
 
 // Returns none if the visit may be booked.
 pub fn refusal(ahead: Forecast, diary: Diary, model: Str, stop: Stop) -> Refusal? {
+  claim (result is none) == (last Change.exposures returned found and found.is_empty())
+
   booked = fit_in(ahead, diary, model, stop) catch obstacle { return :impossible(obstacle) }
   exposed = booked.exposures(ahead)
   if exposed.is_empty() { none } else { :would_expose(exposed) }

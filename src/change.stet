@@ -15,36 +15,39 @@ pub fn Change.new(ahead: Forecast, before: Diary, take agenda: Agenda) -> Change
   Change { before, after, moved }
 }
 
-// An engineer makes up for the change if they keep the promise, or are no later than the changed
-// engineer would have been.
-spec fn makes_up(chances: [Chance], former: [Chance], promise: Int, breakdown: Int) -> Bool {
-  arrives_by(chances, breakdown, breakdown + promise) or is_as_soon(chances, former, breakdown)
+// What the engineer used to offer one factory. Chances to make up for it are sought in `window`.
+pub data Loss { need: Need, at_risk: Span, former: List<Chance>, window: Span }
+
+fn Loss.chances_of(self, diary: Diary, ahead: Forecast) -> List<Chance> {
+  diary.chances(ahead.travel, @need.site, @window)
 }
 
-// The harm that must never happen: "no later than before" can't excuse a promise that's newly
-// broken.
-pub proof fn kept_promise_stays_kept(
-  chances: [Chance],
-  former: [Chance],
-  promise: Int,
-  breakdown: Int,
-) {
-  require arrives_by(former, breakdown, breakdown + promise)
-  require makes_up(chances, former, promise, breakdown)
-  claim arrives_by(chances, breakdown, breakdown + promise)
+// Someone makes up for it by keeping the promise, or by being no later than the engineer was.
+spec fn Loss.remains(self, chances: [Chance], breakdown: Int) -> Bool {
+  not arrives_by(chances, breakdown, breakdown + @need.promise)
+    and not is_as_soon(chances, @former, breakdown)
 }
 
-fn cut_made_up(edit breakdowns: List<Span>, chances: [Chance], former: [Chance], promise: Int) {
+// "No later than before" can never excuse breaking a promise that was being kept.
+pub proof fn kept_promise_stays_kept(loss: Loss, chances: [Chance], breakdown: Int) {
+  require arrives_by(loss.former, breakdown, breakdown + loss.need.promise)
+  require not loss.remains(chances, breakdown)
+  claim arrives_by(chances, breakdown, breakdown + loss.need.promise)
+}
+
+fn Loss.cut_made_up(self, edit breakdowns: List<Span>, chances: [Chance]) {
   claim every minute: Int {
-    includes(breakdowns, minute)
-      == (includes(old breakdowns, minute) and not makes_up(chances, former, promise, minute))
+    includes(breakdowns, minute) == (includes(old breakdowns, minute) and @remains(chances, minute))
   }
 
-  reach.cut_in_reach(edit breakdowns, chances, promise)
-  reach.cut_as_soon(edit breakdowns, chances, former)
+  reach.cut_in_reach(edit breakdowns, chances, @need.promise)
+  reach.cut_as_soon(edit breakdowns, chances, @former)
 }
 
 pub fn Change.exposures(self, ahead: Forecast) -> List<Exposure> {
+  // No promise is left out.
+  claim result.is_empty() == every need in ahead.needs { @harm_to(ahead, need).is_empty() }
+
   ahead.needs.flat_map(need => need.exposures(@harm_to(ahead, need)))
 }
 
@@ -68,12 +71,41 @@ fn Change.harm_within(self, ahead: Forecast, need: Need, at_risk: Span) -> List<
 
   // Anyone who leaves after this is too late both for the promise and to match `former`.
   window = Span { ..at_risk, until: at_risk.until + max(need.promise, slowest.delay) }
-  var harmed: List<Span> = [at_risk]
-  cut_made_up(edit harmed, @after.chances(ahead.travel, need.site, window), former, need.promise)
-  for other in ahead.diaries {
+  @left_exposed(ahead, Loss { need, at_risk, former, window })
+}
+
+fn Change.is_colleague(self, other: Diary, need: Need) -> Bool {
+  other.agenda.engineer != @before.agenda.engineer and other.knows(need.model)
+}
+
+fn Change.left_exposed(self, ahead: Forecast, loss: Loss) -> List<Span> {
+  // A minute is listed exactly if neither the engineer nor a trained colleague makes up for it.
+  claim every minute: Int {
+    includes(result, minute)
+      == (loss.at_risk.has(minute)
+        and loss.remains(loss.chances_of(@after, ahead), minute)
+        and every other in ahead.diaries {
+          if other.agenda.engineer != @before.agenda.engineer and other.knows(loss.need.model) {
+            loss.remains(loss.chances_of(other, ahead), minute)
+          }
+        })
+  }
+
+  var harmed: List<Span> = [loss.at_risk]
+  loss.cut_made_up(edit harmed, loss.chances_of(@after, ahead))
+  spec unaided = harmed
+  for at, other in ahead.diaries {
+    invariant every minute: Int {
+      includes(harmed, minute)
+        == (includes(unaided, minute) and every asked in ahead.diaries[..at] {
+          if @is_colleague(asked, loss.need) { loss.remains(loss.chances_of(asked, ahead), minute) }
+        })
+    }
+
     if harmed.is_empty() { break }
-    if other.agenda.engineer == @before.agenda.engineer or not other.knows(need.model) { continue }
-    cut_made_up(edit harmed, other.chances(ahead.travel, need.site, window), former, need.promise)
+    if @is_colleague(other, loss.need) {
+      loss.cut_made_up(edit harmed, loss.chances_of(other, ahead))
+    }
   }
 
   harmed

@@ -21,6 +21,8 @@ pub fn check_engineer(state: State, id: Str) {
 
 // Saves the visit, or fails with a `booking.Refusal`.
 pub fn book(edit state: State, id: Str, visit: Visit, now: Int) {
+  claim if succeeds { booking.refusal returned none } else { identical(state, old state) }
+
   check_laser(state, visit.factory, visit.model, visit.kind)
   check_engineer(state, visit.engineer)
 
