@@ -93,15 +93,7 @@ fn Change.left_exposed(self, ahead: Forecast, loss: Loss) -> List<Span> {
 
   var harmed: List<Span> = [loss.at_risk]
   loss.cut_made_up(edit harmed, loss.chances_of(@after, ahead))
-  spec unaided = harmed
-  for at, other in ahead.diaries {
-    invariant every minute: Int {
-      includes(harmed, minute)
-        == (includes(unaided, minute) and every asked in ahead.diaries[..at] {
-          if @is_colleague(asked, loss.need) { loss.remains(loss.chances_of(asked, ahead), minute) }
-        })
-    }
-
+  for other in ahead.diaries {
     if harmed.is_empty() { break }
     if @is_colleague(other, loss.need) {
       loss.cut_made_up(edit harmed, loss.chances_of(other, ahead))

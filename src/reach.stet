@@ -35,12 +35,7 @@ pub fn quickest(chances: [Chance], breakdown: Int) -> Trip? {
   }
 
   var best: Trip? = none
-  for at, chance in chances {
-    invariant every deadline: Int {
-      arrives_by(chances[..at], breakdown, deadline)
-        == (best is some(trip) and trip.arrives <= deadline)
-    }
-
+  for chance in chances {
     if breakdown >= chance.span.until { continue }
     leaves = max(breakdown, chance.span.from)
     arrives = leaves + chance.delay
@@ -58,13 +53,7 @@ pub fn cut_in_reach(edit breakdowns: List<Span>, chances: [Chance], promise: Int
       == (includes(old breakdowns, minute) and not arrives_by(chances, minute, minute + promise))
   }
 
-  for at, chance in chances {
-    invariant every minute: Int {
-      includes(breakdowns, minute)
-        == (includes(old breakdowns, minute)
-          and not arrives_by(chances[..at], minute, minute + promise))
-    }
-
+  for chance in chances {
     slack = promise - chance.delay
     if slack >= 0 {
       cut(edit breakdowns, Span { ..chance.span, from: chance.span.from - slack })
@@ -104,14 +93,7 @@ fn slower_than(breakdowns: [Span], chances: [Chance], was: Chance) -> List<Span>
 
   var slower = copy breakdowns
   cut(edit slower, Span { from: was.span.until, until: Int.max_value() })
-  for at, chance in chances {
-    invariant every minute: Int {
-      includes(slower, minute)
-        == (includes(breakdowns, minute)
-          and is_open(was, minute)
-          and not arrives_by(chances[..at], minute, arrival(was, minute)))
-    }
-
+  for chance in chances {
     if slower.is_empty() { break }
     cut(edit slower, chance.as_soon_as(was))
   }

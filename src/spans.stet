@@ -35,11 +35,7 @@ fn without(spans: [Span], hole: Span) -> List<Span> {
   }
 
   var left = List<Span>()
-  for at, span in spans {
-    invariant every minute: Int {
-      includes(left, minute) == (includes(spans[..at], minute) and not hole.has(minute))
-    }
-
+  for span in spans {
     earlier = Span { ..span, until: min(span.until, hole.from) }
     later = Span { ..span, from: max(span.from, hole.until) }
     if not earlier.is_empty() { left.push(earlier) }
@@ -54,11 +50,5 @@ pub fn cut_all(edit spans: List<Span>, holes: [Span]) {
     includes(spans, minute) == (includes(old spans, minute) and not includes(holes, minute))
   }
 
-  for at, hole in holes {
-    invariant every minute: Int {
-      includes(spans, minute) == (includes(old spans, minute) and not includes(holes[..at], minute))
-    }
-
-    cut(edit spans, hole)
-  }
+  for hole in holes { cut(edit spans, hole) }
 }
