@@ -21,3 +21,45 @@
 5. An emergency is always recorded, with exactly the factories that it leaves exposed, and that
    record is never lost.
 6. Postponing visits to restore cover, as suggested, does restore some, and exposes nobody else.
+
+## Other rules that a user would notice
+
+### Reach
+- An engineer can be sent only while on duty. The trip and the repair may run past the shift's end.
+- A shift whose `until` isn't later than its `from` ends on the next day. A time that the clocks
+  repeat or skip is read as the later choice.
+- Engineers wait at their base and leave just in time for a visit, even before their shift. They go
+  home between visits if there's time, and otherwise straight on.
+- On the road they carry on or turn back. Their position isn't tracked, so the worst point is assumed.
+- Someone who is working at a factory is in reach of that factory at once, whatever the work.
+- A visit's end includes packing up, and visits end on time.
+- Travel takes the same time both ways. With no time given, one place is out of reach of the other.
+  Between two jobs the engineer then goes by way of their base, and an unknown leg to or from the
+  base takes two days.
+- The present time is rounded up to a whole minute.
+- A change to factories, engineers or travel times is never refused for what it exposes. `/coverage`
+  shows the effect. Nothing is deleted: end a contract with null, and give a leaver no duty hours.
+
+### Visits
+- A visit has one engineer. Its first and last minutes have to be on duty, and it may span nights, so
+  `minutes` in an offer is elapsed time. Offers try a start every half hour, by the engineer's clocks.
+- An installation may be for a model that the factory doesn't have. That model is promised a response
+  only once it's added to the factory.
+- A visit that has begun can be stopped only if it can be abandoned. An engineer who is on the way to
+  one that's stopped finishes the trip, and then goes home.
+- Postponing or canceling is allowed even if a factory was covered from that visit. The reply says so.
+- An exposure is traced back at most a week before the engineer's plans change.
+
+### Emergencies
+- Any well-formed report is recorded, even for an unknown factory, model or engineer.
+- The trained engineer who would arrive first is sent, however late, if they can leave within a week.
+  One who is named goes whatever their training, duty or leave, but first finishes earlier callouts
+  and any visit that can't be abandoned. To send someone else, close it and report it again.
+- A visit that they break off becomes `abandoned` at once, and stays so after a false alarm. Later
+  visits that they can't get to stay booked, and are flagged and suggested for postponing. Until then
+  they're taken to attend whatever is left of each.
+- `arrives` and `exposed` are as worked out when the engineer was sent. `/coverage` has the present.
+- An engineer is held until the emergency is closed. Past its estimate, it's always taken to need one
+  more hour.
+- Suggestions cover all of that engineer's open callouts. They prefer routine visits to installations,
+  and then the most minutes restored. They aren't always the fewest visits that would do.

@@ -17,6 +17,14 @@ test "there are at most 1,000 factories" {
   expect allowed == (count == 1_000)
 }
 
+test "there are at most 200 engineers" {
+  count = each(200, 201)
+  engineer = Engineer { base: "ulm", models: [], zone: "UTC", shifts: [], leave: [] }
+  allowed =
+    is_allowed(State {}, state => for i in 0..count { state.engineers.put("{i}", engineer) })
+  expect allowed == (count == 200)
+}
+
 fn add_visit(edit state: State, engineer: Str, from: Int, until: Int) {
   planned = Span { from, until }
   state.factories.put("mill", Factory { place: "ulm", models: ["tx5"], response_minutes: none })
