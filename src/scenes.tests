@@ -91,6 +91,17 @@ pub fn visit_body(
     .finish()
 }
 
-pub fn breakdown(desk: TestClient, factory: Str) -> Reply {
-  desk.post("/emergencies", json.object().put("factory", factory).put("model", "tx5").finish())
+pub fn breakdown(desk: TestClient, factory: Str, repair: Int? = none) -> Reply {
+  var body = json.object().put("factory", factory).put("model", "tx5")
+  if repair is some(minutes) { body = body.put("repair_minutes", minutes) }
+  desk.post("/emergencies", body.finish())
+}
+
+pub fn close_emergency(desk: TestClient, reported: Reply) {
+  expect desk.post("/emergencies/{reported.text_at("id")}/close", "").status() == 200
+}
+
+// How long the first engineer would take to answer a breakdown now.
+pub fn response_at(desk: TestClient, factory: Str) -> Int {
+  desk.get("/factories/{factory}/reach").int_at("models.0.engineers.0.response_minutes")
 }
