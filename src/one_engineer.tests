@@ -1,0 +1,185 @@
+// Plays random days of breakdowns against a model of one engineer, who is always on duty. The model
+// acts out the rules a minute at a time, and takes nothing from the service.
+import random { Rng }
+import time
+import ./callouts
+import ./duty { Shift, Weekday }
+import ./emergency { Emergency }
+import ./roster { Engineer, Factory, Id }
+import ./state { State }
+import ./travel { Travel }
+
+const monday = 30_064_320  // 2027-03-01
+const factories: List<Id> = ["press", "mill", "forge", "kiln"]
+
+// The places lie along one road, and each is named for how many minutes it is from the start.
+const places: List<Int> = [0, 20, 55, 90]
+
+table place_of(factory: Str) -> Int {
+  "press" or "kiln" => 0
+  "mill"            => 55
+  else              => 90
+}
+
+data Job { id: Text, factory: Id, repair: Int, began: Int? = none }
+
+// There's no `from` if she was on another road when she was sent.
+data Drive { from: Int?, to: Int, sets_off: Int, arrives: Int }
+
+data Ada { now: Int, base: Int, place: Int, drive: Drive? = none, queue: List<Job> = [] }
+
+// Does whatever is due at this minute.
+fn Ada.act(edit self) {
+  if @drive is some(drive) {
+    if @now < drive.arrives { return }
+    @place = drive.to
+    @drive = none
+  }
+
+  next = @queue.first().map(job => place_of(job.factory)) else @base
+  if next != @place {
+    @drive = Drive { from: @place, to: next, sets_off: @now, arrives: @now + (next - @place).abs() }
+  } else if not @queue.is_empty() and @queue[0].began is none {
+    @queue[0].began = @now
+  }
+}
+
+// The first job in her queue has changed, so she turns towards it if she's driving.
+fn Ada.turn(edit self) {
+  if @drive?.sets_off == @now { @drive = none }
+  if @drive is some(drive) and drive.from is some(from) and @queue.first() is some(job) {
+    to = place_of(job.factory)
+    worst = ((drive.to - from).abs() + (from - to).abs() + (drive.to - to).abs()).ceil_div(2)
+    if @now + worst <= drive.arrives + (drive.to - to).abs() {
+      @drive = Drive { from: none, to, sets_off: @now, arrives: @now + worst }
+    }
+  }
+
+  @act()
+}
+
+fn Ada.report(edit self, take job: Job) {
+  @queue.push(job)
+  if @queue.size == 1 { @turn() }
+}
+
+fn Ada.close(edit self, at: Int) {
+  _ = @queue.remove(at)
+  if at == 0 { @turn() }
+}
+
+fn Ada.tick(edit self) {
+  @now += 1
+  @act()
+}
+
+fn Ada.working_at(self) -> Id? {
+  if @queue.first() is some(job) and job.began is not none { job.factory } else { none }
+}
+
+// Where she's expected to be working at each minute from now, until her queue is done.
+fn Ada.outlook(self) -> List<Id?> {
+  var ada = copy self, outlook = List<Id?>()
+  while ada.queue.first() is some(job) {
+    estimate = job.began.map(began => began + job.repair)
+    ends = estimate.map(minute => if minute > @now { minute } else { @now + 60 })
+    if ends == ada.now {
+      ada.close(0)
+    } else {
+      outlook.push(ada.working_at())
+      ada.tick()
+    }
+  }
+
+  outlook
+}
+
+fn Ada.response_to(self, factory: Id) -> Int {
+  var ada = copy self
+  ada.report(Job { id: "", factory, repair: 1 })
+  ada.outlook().find_where(working => working == factory) else panic("she never got there")
+}
+
+fn one_of<T: Copy>(edit rng: Rng, choices: [T]) -> T { choices[rng.below(choices.size)] }
+
+fn company_of(ada: Ada) -> State {
+  var state = State {}, travel = Travel.new()
+  for from in places {
+    for to in places {
+      if from < to { travel.set("{from}", "{to}", to - from) }
+    }
+  }
+
+  state.save_travel(travel)
+  for id in factories {
+    state.factories.put(id, Factory {
+      place: "{place_of(id)}",
+      models: ["tx5"],
+      response_minutes: 9,
+    })
+  }
+
+  midnight = time.TimeOfDay.of(0, 0, 0) else panic("not a time")
+  always = Shift { days: copy Weekday.all, from: midnight, until: midnight }
+  state.engineers.put("ada", Engineer {
+    base: "{ada.base}",
+    models: ["tx5"],
+    zone: "UTC",
+    shifts: [always],
+    leave: [],
+  })
+
+  state
+}
+
+fn break_down(edit state: State, edit ada: Ada, job: Job) {
+  Job { id, factory, repair, .. } = job
+  emergency = Emergency { factory, model: "tx5", reported: ada.now, repair }
+  callouts.record(edit state, id, emergency, none, ada.now)
+  saved = state.emergencies.get(id) else panic("it wasn't recorded")
+  :sent(assignment) = saved.answer else panic("nobody was sent")
+  expect assignment.trip.arrives == ada.now + ada.response_to(factory)
+  ada.report(job)
+}
+
+fn Ada.other_factories(self) -> List<Id> {
+  factories.filter(factory => not @queue.any(job => job.factory == factory))
+}
+
+fn take_step(edit state: State, edit ada: Ada, edit rng: Rng, id: Str) {
+  repair = 1 + rng.below(one_of(edit rng, [20, 150]))
+  if rng.below(4) >= ada.queue.size {
+    factory = one_of(edit rng, ada.other_factories())
+    return break_down(edit state, edit ada, Job { id, factory, repair })
+  }
+
+  at = rng.below(one_of(edit rng, [1, ada.queue.size]))
+  if rng.below(4) == 0 {
+    callouts.revise(edit state, ada.queue[at].id, repair, ada.now)
+    ada.queue[at].repair = repair
+  } else if ada.queue[at].began is some(began) and began < ada.now {
+    callouts.close(edit state, ada.queue[at].id, ada.now)
+    ada.close(at)
+  }
+}
+
+fn play(seed: Int) {
+  var rng = random.new(seed)
+  base = one_of(edit rng, places)
+  var ada = Ada { now: monday, base, place: base }, state = company_of(ada)
+  for step in 0..16 {
+    for _ in 0..one_of(edit rng, [0, 0, 1, 10, 20, rng.below(100)]) { ada.tick() }
+    take_step(edit state, edit ada, edit rng, step.zero_pad(2))
+
+    ahead = callouts.forecast_from(state, ada.now)
+    for factory in ada.other_factories() {
+      trip = ahead.quickest_trip(ahead.diary_of("ada"), state.site(factory), ada.now)
+      expect trip?.arrives == ada.now + ada.response_to(factory)
+    }
+  }
+}
+
+test "each factory gets the response that acting out her day gives" (seed: u32) {
+  set_time_limit(5m)
+  for day in 0..10 { play(10 * Int(seed) + day) }
+}
