@@ -40,6 +40,7 @@ pub fn record(edit state: State, id: Str, take emergency: Emergency, named: Text
     during: sending.callout.during,
     follows: sending.callout.follows,
     abandoned: sending.abandoned?.visit,
+    turn: sending.callout.turn,
   })
 
   state.emergencies.put(id, emergency)

@@ -37,7 +37,9 @@ pub fn send_named(ahead: Forecast, diary: Diary, breakdown: Breakdown) -> Sendin
 
 fn send(ahead: Forecast, diary: Diary, breakdown: Breakdown, trip: Trip) -> Sending {
   Breakdown { emergency, site, repair, .. } = breakdown
-  var agenda = copy diary.agenda, callout = Callout { emergency, site, trip, repair }
+  var agenda = copy diary.agenda
+  turn = max(ahead.now, (agenda.callouts.last()?.turn else 0) + 1)
+  var callout = Callout { emergency, site, trip, repair, turn }
   if diary.route.repairs.last() is some(previous) and previous.ends == trip.leaves {
     callout.follows = previous.emergency
   }

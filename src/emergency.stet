@@ -7,8 +7,16 @@ import ./spans { minutes_per_day }
 
 pub type RepairMinutes = Int where 1 <= it <= 7 * minutes_per_day
 
-// `during` and `follows` are as in a Callout, and `abandoned` is a visit's id.
-pub data Assignment { engineer: Text, trip: Trip, during: Text?, follows: Text?, abandoned: Text? }
+// `abandoned` is a visit's id, and the rest are as in a Callout. Older rows lack the fields that
+// have defaults.
+pub data Assignment {
+  engineer: Text,
+  trip: Trip,
+  during: Text?,
+  follows: Text?,
+  abandoned: Text?,
+  turn: Int? = none,
+}
 
 pub type Unanswered = unknown_factory | unknown_engineer | nobody_can_go
 pub type Answer = sent(Assignment) | nobody(Unanswered)

@@ -18,6 +18,7 @@ pub data Callout {
   trip: Trip,
   repair: Int,
   closed: Int? = none,
+  turn: Int = 0,          // rises along their queue
   during: Text? = none,   // a visit that they were working on when called, and didn't abandon
   follows: Text? = none,  // an emergency that they'll come straight from
 }
@@ -87,8 +88,8 @@ pub fn base_leg(travel: Travel, base: Str, place: Str) -> Int {
   travel.between(base, place) else longest_leg
 }
 
-// Callouts come before any visit. They were all made by `now`, so the result is right from then on,
-// but it's no record of the past.
+// Callouts are in their turns, and come before any visit. They were all made by `now`, so the
+// result is right from then on, but it's no record of the past.
 pub fn plan(
   travel: Travel,
   base: Id,
@@ -101,7 +102,7 @@ pub fn plan(
     stop.span.until > now and callouts.any(callout => callout.during == stop.visit)
   })
 
-  walk.answer(travel, callouts.sorted_by(callout => callout.trip.leaves), now)
+  walk.answer(travel, callouts, now)
   for stop in stops.sorted_by(stop => (stop.span.from, stop.span.until)) {
     walk.attend(travel, stop)
   }

@@ -77,11 +77,22 @@ fn State.stops(self, engineer: Str, span: Span) -> List<Stop> {
 
 fn State.callouts(self, engineer: Str, since: Int) -> List<Callout> {
   rows = @emergencies.all_by(it => it.diary).under(engineer).from((engineer, since))
-  rows.map(row => {
+  queue = rows.map(row => {
     Emergency { factory, repair, closed, answer, .. } = row.value()
-    :sent(Assignment { trip, during, follows, .. }) = answer else panic("only these are indexed")
-    Callout { emergency: row.key(), site: @site(factory), trip, repair, closed, during, follows }
+    :sent(assignment) = answer else panic("only these are indexed")
+    Callout {
+      emergency: row.key(),
+      site: @site(factory),
+      trip: assignment.trip,
+      repair,
+      closed,
+      turn: assignment.turn else assignment.trip.leaves,
+      during: assignment.during,
+      follows: assignment.follows,
+    }
   })
+
+  queue.sorted_by(callout => callout.turn)
 }
 
 pub fn State.booked_visits(self, ahead: Forecast) -> List<(Text, Visit)> {
