@@ -29,11 +29,11 @@ pub fn add_leg(desk: TestClient, from: Str, to: Str, minutes: Int) {
   expect desk.post("/travel", "\{\"legs\":[{leg}]}").status() == 204
 }
 
-// Adds an engineer who is trained on the tx5, and always on duty.
-pub fn add_engineer(desk: TestClient, id: Str, base: Str) {
+// Adds an engineer who is trained on the tx5, and by default is always on duty.
+pub fn add_engineer(desk: TestClient, id: Str, base: Str, from: Str = "00:00", until: Str = "00:00") {
   body = """
     \{"base":"{base}","models":["tx5"],"zone":"UTC","leave":[],
-    "duty":[\{"days":["mon","tue","wed","thu","fri","sat","sun"],"from":"00:00","until":"00:00"}]}
+    "duty":[\{"days":["mon","tue","wed","thu","fri","sat","sun"],"from":"{from}","until":"{until}"}]}
     """
   expect desk.put("/engineers/{id}", body).status() == 204
 }
