@@ -295,3 +295,46 @@ test "every answer agrees with a model that tries each minute" (seed: u32) {
   set_time_limit(5m)
   play(seed)
 }
+
+// Between two repairs there's time for the drive, whatever the duty hours.
+fn check_queues(state: State, now: Int) {
+  for diary in forecast_from(state, now).diaries {
+    (queue, repairs) = (diary.agenda.callouts, diary.route.repairs)
+    for i in 1..queue.size {
+      if queue[i].closed is not none or repairs[i - 1].ends <= now { continue }
+      drive = distance(queue[i - 1].site.place, queue[i].site.place)
+      expect repairs[i - 1].ends + drive + queue[i].repair <= repairs[i].ends
+    }
+  }
+}
+
+// Books any visit that the engineer could do, and leaves out the slow model, so that there's time
+// for many more callouts.
+fn take_quick_step(edit state: State, edit rng: Rng, id: Str, now: Int) {
+  open = state.emergencies.all().to_list().filter(((_, emergency)) => emergency.closed is none)
+  if rng.below(3) == 0 {
+    (visit, ahead) = (random_visit(edit rng, now), forecast_from(state, now))
+    stop = state.planned_stop(id, visit)
+    _ = booking.fit_in(ahead, ahead.diary_of(visit.engineer), "tx5", stop) catch _ { return }
+    state.visits.insert(id, visit)
+  } else if rng.below(8) >= open.size {
+    factory = one_of(edit rng, names)
+    emergency = Emergency { factory, model: "tx5", reported: now, repair: 1 + rng.below(600) }
+    record(edit state, id, emergency, one_of(edit rng, [none, none, some("a")]), now)
+  } else if rng.below(3) == 0 {
+    revise(edit state, one_of(edit rng, open).0, 1 + rng.below(day), now)
+  } else {
+    close(edit state, one_of(edit rng, open).0, now)
+  }
+}
+
+test "in a week of many callouts, nobody's whereabouts are impossible" (seed: u32) {
+  set_time_limit(5m)
+  var rng = random.new(seed), state = random_company(edit rng), now = monday
+  for step in 0..60 {
+    now += one_of(edit rng, [0, 1, 30, 45, rng.below(400)])
+    take_quick_step(edit state, edit rng, step.zero_pad(2), now)
+    check_whereabouts(state, now)
+    check_queues(state, now)
+  }
+}

@@ -5,9 +5,12 @@ import time
 import ./callouts
 import ./duty { Shift, Weekday }
 import ./emergency { Emergency }
+import ./itinerary { PackUp }
 import ./roster { Engineer, Factory, Id }
+import ./spans { Span }
 import ./state { State }
 import ./travel { Travel }
+import ./visit { Visit }
 
 const monday = 30_064_320  // 2027-03-01
 const factories: List<Id> = ["press", "mill", "forge", "kiln"]
@@ -21,12 +24,25 @@ table place_of(factory: Str) -> Int {
   else              => 90
 }
 
-data Job { id: Text, factory: Id, repair: Int, began: Int? = none }
+// The visit that she's on when the day begins.
+data Stay { factory: Id, until: Int, pack_up: PackUp? }
+
+// How she gets away from that visit for a job.
+type Leaving = finishes | breaks_off | is_packing
+
+data Job { id: Text, factory: Id, repair: Int, leaving: Leaving = :finishes, began: Int? = none }
 
 // There's no `from` if she was on another road when she was sent.
 data Drive { from: Int?, to: Int, sets_off: Int, arrives: Int }
 
-data Ada { now: Int, base: Int, place: Int, drive: Drive? = none, queue: List<Job> = [] }
+data Ada {
+  now: Int,
+  base: Int,
+  place: Int,
+  visit: Stay,
+  drive: Drive? = none,
+  queue: List<Job> = [],
+}
 
 // Does whatever is due at this minute.
 fn Ada.act(edit self) {
@@ -35,6 +51,13 @@ fn Ada.act(edit self) {
     @place = drive.to
     @drive = none
   }
+
+  if @queue.first()?.leaving is some(:breaks_off) {
+    @queue[0].leaving = :is_packing
+    @visit.until = @packed_after(0)
+  }
+
+  if @now < @visit.until and @queue.first()?.factory != @visit.factory { return }
 
   next = @queue.first().map(job => place_of(job.factory)) else @base
   if next != @place {
@@ -58,7 +81,19 @@ fn Ada.turn(edit self) {
   @act()
 }
 
+// When she would have packed up, if she did so after the first `jobs` of her queue.
+fn Ada.packed_after(self, jobs: Int) -> Int {
+  shorter = Ada { ..copy self, queue: copy @queue[..jobs] }
+  @now + shorter.outlook().size + (@visit.pack_up else panic("it can't be abandoned"))
+}
+
 fn Ada.report(edit self, take job: Job) {
+  is_first_away = job.factory != @visit.factory and @queue.all(it => it.factory == @visit.factory)
+  if is_first_away and @visit.pack_up is not none and @packed_after(@queue.size) < @visit.until {
+    job.leaving = :breaks_off
+    @visit.until = @packed_after(@queue.size)
+  }
+
   @queue.push(job)
   if @queue.size == 1 { @turn() }
 }
@@ -74,7 +109,12 @@ fn Ada.tick(edit self) {
 }
 
 fn Ada.working_at(self) -> Id? {
-  if @queue.first() is some(job) and job.began is not none { job.factory } else { none }
+  if @queue.first() is some(job) {
+    if job.began is not none { return job.factory }
+    if job.leaving is :is_packing { return none }
+  }
+
+  if @now < @visit.until { @visit.factory } else { none }
 }
 
 // Where she's expected to be working at each minute from now, until her queue is done.
@@ -129,6 +169,18 @@ fn company_of(ada: Ada) -> State {
     leave: [],
   })
 
+  planned = Span { from: monday - 600, until: ada.visit.until }
+  state.visits.insert("visit", Visit {
+    factory: ada.visit.factory,
+    model: "tx5",
+    kind: :routine,
+    engineer: "ada",
+    planned,
+    pack_up: ada.visit.pack_up,
+    status: :booked,
+    on_site: planned,
+  })
+
   state
 }
 
@@ -143,7 +195,7 @@ fn break_down(edit state: State, edit ada: Ada, job: Job) {
 }
 
 fn Ada.other_factories(self) -> List<Id> {
-  factories.filter(factory => not @queue.any(job => job.factory == factory))
+  factories.filter(factory => @queue.last()?.factory == factory or not @outlook().has(factory))
 }
 
 fn take_step(edit state: State, edit ada: Ada, edit rng: Rng, id: Str) {
@@ -165,8 +217,16 @@ fn take_step(edit state: State, edit ada: Ada, edit rng: Rng, id: Str) {
 
 fn play(seed: Int) {
   var rng = random.new(seed)
+  visit = Stay {
+    factory: one_of(edit rng, factories),
+    until: monday + rng.below(500),
+    pack_up: one_of(edit rng, [none, some(0), some(10), some(30)]),
+  }
+
   base = one_of(edit rng, places)
-  var ada = Ada { now: monday, base, place: base }, state = company_of(ada)
+  var ada = Ada { now: monday, base, place: place_of(visit.factory), visit }
+  var state = company_of(ada)
+  ada.act()
   for step in 0..16 {
     for _ in 0..one_of(edit rng, [0, 0, 1, 10, 20, rng.below(100)]) { ada.tick() }
     take_step(edit state, edit ada, edit rng, step.zero_pad(2))
