@@ -40,7 +40,9 @@ pub fn record(edit state: State, id: Str, take emergency: Emergency, named: Text
     during: sending.callout.during,
     follows: sending.callout.follows,
     abandoned: sending.abandoned?.visit,
+    sent: sending.callout.sent,
     turn: sending.callout.turn,
+    origin: sending.callout.origin,
   })
 
   state.emergencies.put(id, emergency)
@@ -102,7 +104,7 @@ pub fn close(edit state: State, id: Str, now: Int) {
     ahead = forecast_from(state, now)
     repairs = ahead.diary_of(assignment.engineer).route.repairs
     emergency.was_called_off =
-      repairs.any(repair => repair.emergency == id and now <= repair.leaves)
+      repairs.any(repair => repair.emergency == id and now <= repair.way.leaves)
   }
 
   emergency.closed = now

@@ -39,18 +39,20 @@ fn send(ahead: Forecast, diary: Diary, breakdown: Breakdown, trip: Trip) -> Send
   Breakdown { emergency, site, repair, .. } = breakdown
   var agenda = copy diary.agenda
   turn = max(ahead.now, (agenda.callouts.last()?.turn else 0) + 1)
-  var callout = Callout { emergency, site, trip, repair, turn }
-  if diary.route.repairs.last() is some(previous) and previous.ends == trip.leaves {
+  origin = diary.route.at(trip.leaves).whereabouts.place()
+  var callout = Callout { emergency, site, trip, repair, sent: ahead.now, turn, origin }
+  if diary.route.repairs.last() is some(previous) and previous.ends >= trip.leaves {
     callout.follows = previous.emergency
   }
 
   current = diary.route.at(ahead.now)
+  if current.whereabouts is :working(_, _) { callout.during = current.visit }
+
   abandoned = broken_off(diary, site, trip, ahead.now)
   if abandoned is some(shortened) {
     agenda.stops.retain(stop => stop.visit != shortened.visit)
     agenda.stops.push(shortened)
-  } else if current.whereabouts is :working(_, _) {
-    callout.during = current.visit
+    callout.breaks_off = true
   }
 
   agenda.callouts.push(callout)

@@ -15,7 +15,9 @@ pub data Assignment {
   during: Text?,
   follows: Text?,
   abandoned: Text?,
+  sent: Int? = none,
   turn: Int? = none,
+  origin: Id? = none,
 }
 
 pub type Unanswered = unknown_factory | unknown_engineer | nobody_can_go

@@ -11,20 +11,40 @@ pub type PackUp = Int where 0 <= it <= minutes_per_day
 // Time on site for a visit. One that can't be abandoned has no `pack_up`.
 pub data Stop { visit: Text, site: Site, span: Span, pack_up: PackUp? }
 
-// A breakdown that an engineer has been sent to.
+// A breakdown that an engineer has been sent to. `trip` is as it was expected at the minute `sent`.
 pub data Callout {
   emergency: Text,
   site: Site,
   trip: Trip,
   repair: Int,
   closed: Int? = none,
-  turn: Int = 0,          // rises along their queue
-  during: Text? = none,   // a visit that they were working on when called, and didn't abandon
-  follows: Text? = none,  // an emergency that they'll come straight from
+  sent: Int = 0,
+  turn: Int = 0,             // rises along their queue
+  origin: Id? = none,        // where the trip begins, unless that's on a road
+  during: Text? = none,      // a visit that they were working on when called
+  breaks_off: Bool = false,  // whether they abandon that visit for this callout
+  follows: Text? = none,     // an emergency that they'll come straight from
 }
 
+// An engineer stops work at `leaves`, and has packed up by `sets_off`.
+pub data Way { origin: Id?, leaves: Int, sets_off: Int, arrives: Int }
+
 // A callout's times as they now stand, which may differ from those that were expected.
-pub data Repair { emergency: Text, leaves: Int, ends: Int }
+pub data Repair { emergency: Text, way: Way, ends: Int }
+
+// The way from `place`, for an engineer whom only the visit that's underway keeps after `free_at`.
+pub fn Callout.way_from(self, place: Id?, free_at: Int, underway: Stop?, driving: Int) -> Way {
+  var leaves = free_at, packing = 0
+  if underway is some(stop) and stop.site != @site {
+    if @breaks_off {
+      packing = stop.pack_up else panic("only a visit that can be abandoned is broken off")
+    } else {
+      leaves = max(free_at, stop.span.until)
+    }
+  }
+
+  Way { origin: place, leaves, sets_off: leaves + packing, arrives: leaves + packing + driving }
+}
 
 // Someone who is `committed` has a breakdown to get to, and can't be sent to another first.
 pub type Whereabouts =
@@ -32,6 +52,14 @@ pub type Whereabouts =
   | road(from: Id, to: Id, minutes: Int)
   | working(site: Site, pack_up: PackUp?)
   | committed
+
+pub fn Whereabouts.place(self) -> Id? {
+  match self {
+    :free(place) => place
+    :working(site, _) => site.place
+    :road(_, _, _) | :committed => none
+  }
+}
 
 // `visit` is the one that they're at, or on the way to.
 pub data Stint { span: Span, whereabouts: Whereabouts, visit: Text? }
@@ -98,13 +126,10 @@ pub fn plan(
   now: Int = 0,
 ) -> Itinerary {
   var walk = Walk { base, place: base }
-  walk.underway = stops.first_where(stop => {
-    stop.span.until > now and callouts.any(callout => callout.during == stop.visit)
-  })
-
-  walk.answer(travel, callouts, now)
+  walk.answer(travel, stops, callouts, now)
   for stop in stops.sorted_by(stop => (stop.span.from, stop.span.until)) {
-    walk.attend(travel, stop)
+    left = if walk.underway is some(cut) and cut.visit == stop.visit { cut } else { stop }
+    walk.attend(travel, left)
   }
 
   walk.go_home(travel, until: Int.max_value())
@@ -118,7 +143,7 @@ type Walk {
   place: Id,
   free_at: Int = 0,
   written: Int = 0,
-  underway: Stop? = none,   // the visit that a callout found them at
+  underway: Stop? = none,   // the visit that a callout found them at, up to when they set off
   called_to: Site? = none,  // where their latest work is, if it's a callout
   itinerary: Itinerary = Itinerary {},
 }
@@ -133,33 +158,58 @@ fn Walk.spend(edit self, until: Int, take whereabouts: Whereabouts, take visit: 
 const overrun_minutes = 60
 
 // Callouts are answered in turn, so one that runs over or ends early moves the next.
-fn Walk.answer(edit self, travel: Travel, callouts: [Callout], now: Int) {
+fn Walk.answer(edit self, travel: Travel, stops: [Stop], callouts: [Callout], now: Int) {
   var on_site_from = 0
   for callout in callouts {
     Callout { emergency, site, repair, closed, .. } = callout
-    is_queued = @itinerary.repairs.last() is some(previous)
-      and (previous.ends > callout.trip.leaves or callout.follows == previous.emergency)
-    trip = if is_queued {
-      Trip { leaves: @free_at, arrives: @free_at + journey(travel, @base, @place, site.place) }
-    } else {
-      callout.trip
+    if callout.during is some(visit) and @underway?.visit != visit {
+      @underway = stops.first_where(stop => stop.visit == visit)
     }
 
-    if not (is_queued and @called_to == site) { on_site_from = trip.arrives }
+    way = @way_to(travel, callout)
+    if edit @underway is some(stop) and stop.site != site {
+      stop.span.until = min(stop.span.until, way.sets_off)
+    }
+
+    if not (@called_to == site and way.arrives == @free_at) { on_site_from = way.arrives }
     @called_to = site
     @place = site.place
     @free_at = match closed {
-      some(minute) => max(minute, trip.arrives)
-      none if trip.arrives + repair > now => trip.arrives + repair
+      some(minute) => max(minute, way.arrives)
+      none if way.arrives + repair > now => way.arrives + repair
       none => now + overrun_minutes
     }
 
-    @itinerary.repairs.push(Repair { emergency, leaves: trip.leaves, ends: @free_at })
+    @itinerary.repairs.push(Repair { emergency, way, ends: @free_at })
   }
 
   last = @called_to else return
   @spend_on_callout(on_site_from, :committed)
   @spend_on_callout(@free_at, :working(last, none))
+}
+
+// They go as was expected, unless they're to come straight from the last repair, or it has kept
+// them too long for that.
+fn Walk.way_to(self, travel: Travel, callout: Callout) -> Way {
+  Callout { site, trip, origin, .. } = callout
+  expected = Way { ..callout.way_from(origin, trip.leaves, @underway, 0), arrives: trip.arrives }
+  previous = @itinerary.repairs.last() else return expected
+  driving = journey(travel, @base, @place, site.place)
+  straight = callout.way_from(@place, @free_at, @underway, driving)
+  if callout.follows == previous.emergency or previous.ends > trip.leaves { return straight }
+  if previous.ends <= callout.sent { return expected }
+
+  // They were to go somewhere else first, such as home for the night.
+  has_time = match origin {
+    some(place) => @free_at + journey(travel, @base, @place, place) <= trip.leaves
+    none => straight.arrives <= trip.arrives
+  }
+
+  if has_time {
+    expected
+  } else {
+    Way { ..straight, arrives: max(straight.arrives, trip.arrives) }
+  }
 }
 
 fn Walk.spend_on_callout(edit self, until: Int, whereabouts: Whereabouts) {

@@ -30,7 +30,13 @@ pub fn add_leg(desk: TestClient, from: Str, to: Str, minutes: Int) {
 }
 
 // Adds an engineer who is trained on the tx5, and by default is always on duty.
-pub fn add_engineer(desk: TestClient, id: Str, base: Str, from: Str = "00:00", until: Str = "00:00") {
+pub fn add_engineer(
+  desk: TestClient,
+  id: Str,
+  base: Str,
+  from: Str = "00:00",
+  until: Str = "00:00",
+) {
   body = """
     \{"base":"{base}","models":["tx5"],"zone":"UTC","leave":[],
     "duty":[\{"days":["mon","tue","wed","thu","fri","sat","sun"],"from":"{from}","until":"{until}"}]}

@@ -78,7 +78,7 @@ fn State.stops(self, engineer: Str, span: Span) -> List<Stop> {
 fn State.callouts(self, engineer: Str, since: Int) -> List<Callout> {
   rows = @emergencies.all_by(it => it.diary).under(engineer).from((engineer, since))
   queue = rows.map(row => {
-    Emergency { factory, repair, closed, answer, .. } = row.value()
+    Emergency { factory, reported, repair, closed, answer, .. } = row.value()
     :sent(assignment) = answer else panic("only these are indexed")
     Callout {
       emergency: row.key(),
@@ -86,8 +86,11 @@ fn State.callouts(self, engineer: Str, since: Int) -> List<Callout> {
       trip: assignment.trip,
       repair,
       closed,
+      sent: assignment.sent else reported,
       turn: assignment.turn else assignment.trip.leaves,
-      during: assignment.during,
+      origin: assignment.origin,
+      during: assignment.during else assignment.abandoned,
+      breaks_off: assignment.abandoned is not none,
       follows: assignment.follows,
     }
   })
