@@ -2,8 +2,8 @@
 import json
 import server/scenarios { Reply, TestClient }
 import ./scenes {
-  add_engineer, add_factory, breakdown, close_emergency, march, response_at, set_clock,
-  small_company, visit_body, with_server,
+  add_engineer, add_factory, add_leg, breakdown, close_emergency, exposed_in, log_in, march,
+  response_at, set_clock, small_company, visit_body, with_server,
 }
 
 // Puts Ada on a visit from 09:00 on the 2nd, and the clock at 10:00. Returns the visit's id.
@@ -73,5 +73,102 @@ test "a repair that leaves no time to get home holds up the morning's callout" w
     estimate(desk, press, 1170)
     set_clock("02T07:00")
     expect response_at(desk, "mill") == 30 + 180
+  })
+}
+
+//     bonn (press, ada) --- 60 --- graz (mill)
+fn company_in_bonn() -> TestClient {
+  desk = log_in()
+  add_factory(desk, "press", "bonn", 240)
+  add_factory(desk, "mill", "graz", 1440)
+  add_engineer(desk, "ada", "bonn")
+  add_leg(desk, "bonn", "graz", 60)
+  desk
+}
+
+test "a factory is covered until she leaves it, and its breakdown is repaired first"
+    with scenarios {
+  with_server(() => {
+    desk = company_in_bonn()
+    _ = begin_visit(desk, "press", "02T17:00")
+    mill = breakdown(desk, "mill")
+    expect mill.text_at("arrives") == march("02T18:00")
+    expect exposed_in(mill) == "press tx5 02T17:00 02T19:00"
+
+    (repair, exposed, to_mill) = each((30, "", 480), (540, "press tx5 02T19:00 02T21:00", 600))
+    press = breakdown(desk, "press", repair)
+    expect press.text_at("arrives") == march("02T10:00") and press.json_at("in_time") == "true"
+    expect exposed_in(press) == exposed
+    expect response_at(desk, "mill") == to_mill
+    expect desk.get("/emergencies/{mill.text_at("id")}").body == mill.body
+
+    set_clock("02T10:15")
+    close_emergency(desk, press)
+    expect response_at(desk, "mill") == 465
+  })
+}
+
+test "a factory is covered while she's there for a repair" with scenarios {
+  with_server(() => {
+    desk = company_in_bonn()
+    set_clock("02T10:00")
+    _ = breakdown(desk, "press")
+    set_clock("02T10:01")
+    mill = breakdown(desk, "mill")
+    expect mill.text_at("arrives") == march("02T15:00")
+    expect exposed_in(mill) == "press tx5 02T14:00 02T16:00"
+  })
+}
+
+test "a factory isn't covered once she has begun to pack up" with scenarios {
+  with_server(() => {
+    desk = company_in_bonn()
+    _ = begin_visit(desk, "press", "02T17:00", 30)
+    mill = breakdown(desk, "mill")
+    expect mill.text_at("arrives") == march("02T11:30")
+    expect exposed_in(mill) == "press tx5 02T10:00 02T12:30"
+    expect breakdown(desk, "press").text_at("arrives") == march("02T16:30")
+  })
+}
+
+test "a factory that's waiting for her is covered from when she gets there" with scenarios {
+  with_server(() => {
+    desk = small_company()
+    add_factory(desk, "forge", "ulm", 1440)
+    set_clock("02T10:00")
+    _ = breakdown(desk, "forge", 60)
+    _ = breakdown(desk, "mill", 60)
+    expect breakdown(desk, "press").text_at("arrives") == march("02T16:00")
+    expect breakdown(desk, "mill", 30).text_at("arrives") == march("02T12:00")
+    expect response_at(desk, "press") == 390
+  })
+}
+
+test "a factory is covered during a visit that she goes on to after a repair there" with scenarios {
+  with_server(() => {
+    desk = company_in_bonn()
+    expect desk.post("/visits", visit_body("ada", "press", "02T12:00", "02T17:00")).status() == 201
+    set_clock("02T10:00")
+    _ = breakdown(desk, "press")
+    mill = breakdown(desk, "mill")
+    expect mill.text_at("arrives") == march("02T18:00")
+    expect exposed_in(mill) == "press tx5 02T17:00 02T19:00"
+  })
+}
+
+test "once she's off duty, she stays for another repair only if she's named" with scenarios {
+  with_server(() => {
+    desk = company_in_bonn()
+    add_engineer(desk, "ada", "bonn", "08:00", "17:00")
+    set_clock("02T16:00")
+    _ = breakdown(desk, "press")
+    expect breakdown(desk, "mill").text_at("arrives") == march("03T09:00")
+    expect response_at(desk, "press") == 0
+
+    set_clock("02T17:00")
+    expect response_at(desk, "press") == 21 * 60
+    named = desk.post("/emergencies", `{"factory":"press","model":"tx5","engineer":"ada"}`)
+    expect named.text_at("arrives") == march("02T17:00")
+    expect response_at(desk, "mill") == 16 * 60
   })
 }
