@@ -149,7 +149,7 @@ fn ends(stint: Stint) -> (Text, Text)? {
 }
 
 // Nobody gets anywhere faster than the road allows, and everyone is at each visit that they're
-// booked for, unless it's flagged or a callout has held them up.
+// booked for, unless it's flagged.
 fn check_whereabouts(state: State, now: Int) {
   ahead = forecast_from(state, now)
   for diary in ahead.diaries {
@@ -170,9 +170,8 @@ fn check_whereabouts(state: State, now: Int) {
       expect match route.at(minute).whereabouts {
         :working(site, pack_up) =>
           site.factory == visit.factory and (pack_up == visit.pack_up or pack_up is none)
-        :committed => true
         :free(_) => route.late.any(late => late.visit == id and late.arrives == minute)
-        :road(_, _, _) => false
+        :road(_, _, _) | :committed => false
       }
     }
   }
@@ -296,14 +295,21 @@ test "every answer agrees with a model that tries each minute" (seed: u32) {
   play(seed)
 }
 
-// Between two repairs there's time for the drive, whatever the duty hours.
+// They're at work for the whole of each repair, and between two there's time for the drive,
+// whatever the duty hours.
 fn check_queues(state: State, now: Int) {
   for diary in forecast_from(state, now).diaries {
     (queue, repairs) = (diary.agenda.callouts, diary.route.repairs)
-    for i in 1..queue.size {
-      if queue[i].closed is not none or repairs[i - 1].ends <= now { continue }
-      drive = distance(queue[i - 1].site.place, queue[i].site.place)
-      expect repairs[i - 1].ends + drive + queue[i].repair <= repairs[i].ends
+    for i, callout in queue {
+      if callout.closed is not none { continue }
+      for minute in max(now, repairs[i].ends - callout.repair)..repairs[i].ends {
+        expect diary.route.at(minute).whereabouts == :working(callout.site, none)
+      }
+
+      if i > 0 and repairs[i - 1].ends > now {
+        drive = distance(queue[i - 1].site.place, callout.site.place)
+        expect repairs[i - 1].ends + drive + callout.repair <= repairs[i].ends
+      }
     }
   }
 }

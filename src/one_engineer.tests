@@ -5,6 +5,7 @@ import time
 import ./callouts
 import ./duty { Shift, Weekday }
 import ./emergency { Emergency }
+import ./forecast { Exposure }
 import ./itinerary { PackUp }
 import ./roster { Engineer, Factory, Id }
 import ./spans { Span }
@@ -81,6 +82,10 @@ fn Ada.turn(edit self) {
   @act()
 }
 
+fn Ada.first_job_at(self, factory: Str) -> Int {
+  @queue.find_where(job => job.factory == factory) else panic("she has no work there")
+}
+
 // When she would have packed up, if she did so after the first `jobs` of her queue.
 fn Ada.packed_after(self, jobs: Int) -> Int {
   shorter = Ada { ..copy self, queue: copy @queue[..jobs] }
@@ -88,6 +93,15 @@ fn Ada.packed_after(self, jobs: Int) -> Int {
 }
 
 fn Ada.report(edit self, take job: Job) {
+  // She doesn't leave a factory where she's to work until this is repaired too.
+  if @outlook().has(job.factory) {
+    is_on_visit = @now < @visit.until and @working_at() == job.factory
+    var at = if is_on_visit { 0 } else { @first_job_at(job.factory) }
+    while @queue.get(at)?.factory == job.factory { at += 1 }
+    @queue.insert(at, job)
+    return @act()
+  }
+
   is_first_away = job.factory != @visit.factory and @queue.all(it => it.factory == @visit.factory)
   if is_first_away and @visit.pack_up is not none and @packed_after(@queue.size) < @visit.until {
     job.leaving = :breaks_off
@@ -192,23 +206,29 @@ fn break_down(edit state: State, edit ada: Ada, job: Job) {
   :sent(assignment) = saved.answer else panic("nobody was sent")
   expect assignment.trip.arrives == ada.now + ada.response_to(factory)
   ada.report(job)
+  check_exposures(ada, saved.exposed)
 }
 
-fn Ada.other_factories(self) -> List<Id> {
-  factories.filter(factory => @queue.last()?.factory == factory or not @outlook().has(factory))
+// No factory is listed for a minute when she's working in it.
+fn check_exposures(ada: Ada, exposed: [Exposure]) {
+  for later, working in ada.outlook() {
+    expect not exposed.any(gap => gap.factory == working and gap.span.has(ada.now + later))
+  }
 }
 
 fn take_step(edit state: State, edit ada: Ada, edit rng: Rng, id: Str) {
   repair = 1 + rng.below(one_of(edit rng, [20, 150]))
-  if rng.below(4) >= ada.queue.size {
-    factory = one_of(edit rng, ada.other_factories())
+  if rng.below(5) >= ada.queue.size {
+    factory = one_of(edit rng, factories)
     return break_down(edit state, edit ada, Job { id, factory, repair })
   }
 
   at = rng.below(one_of(edit rng, [1, ada.queue.size]))
   if rng.below(4) == 0 {
     callouts.revise(edit state, ada.queue[at].id, repair, ada.now)
+    revised = state.emergencies.get(ada.queue[at].id) else panic("it was lost")
     ada.queue[at].repair = repair
+    check_exposures(ada, revised.revisions[revised.revisions.size - 1].exposed)
   } else if ada.queue[at].began is some(began) and began < ada.now {
     callouts.close(edit state, ada.queue[at].id, ada.now)
     ada.close(at)
@@ -232,7 +252,7 @@ fn play(seed: Int) {
     take_step(edit state, edit ada, edit rng, step.zero_pad(2))
 
     ahead = callouts.forecast_from(state, ada.now)
-    for factory in ada.other_factories() {
+    for factory in factories {
       trip = ahead.quickest_trip(ahead.diary_of("ada"), state.site(factory), ada.now)
       expect trip?.arrives == ada.now + ada.response_to(factory)
     }
