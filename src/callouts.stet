@@ -4,6 +4,7 @@ import ./change { Change }
 import ./dispatch { Breakdown, Sending }
 import ./emergency { Assignment, Emergency, RepairMinutes, Revision, Unanswered }
 import ./forecast { Forecast }
+import ./itinerary { Callout }
 import ./spans { Span }
 import ./state { State }
 import ./visit { longest_visit }
@@ -33,6 +34,7 @@ pub fn record(edit state: State, id: Str, take emergency: Emergency, named: Text
     })
   }
 
+  for callout in sending.behind { save_plan(edit state, callout) }
   emergency.exposed = sending.change.exposures(ahead)
   emergency.answer = :sent(Assignment {
     engineer: sending.engineer,
@@ -46,6 +48,15 @@ pub fn record(edit state: State, id: Str, take emergency: Emergency, named: Text
   })
 
   state.emergencies.put(id, emergency)
+}
+
+// What was recorded when the engineer was sent stays as it is.
+fn save_plan(edit state: State, callout: Callout) {
+  _ = state.emergencies.update(callout.emergency, emergency => {
+    :sent(assignment) = emergency.answer else panic("a callout has an engineer")
+    Callout { turn, follows, .. } = callout
+    emergency.answer = :sent(Assignment { ..assignment, turn, follows })
+  })
 }
 
 fn choose(state: State, ahead: Forecast, id: Str, emergency: Emergency, named: Text?) -> Sending {

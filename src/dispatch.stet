@@ -6,8 +6,15 @@ import ./itinerary { Callout, Site, Stop }
 import ./reach { Trip }
 import ./spans { Span }
 
-// `abandoned` is the visit that they break off, cut short to when they'll have packed up.
-pub data Sending { engineer: Text, callout: Callout, abandoned: Stop?, change: Change }
+// `abandoned` is the visit that they break off, cut short to when they'll have packed up. `behind`
+// has the callouts that this one goes ahead of, in their new turns.
+pub data Sending {
+  engineer: Text,
+  callout: Callout,
+  abandoned: Stop?,
+  behind: List<Callout>,
+  change: Change,
+}
 
 pub data Breakdown { emergency: Text, site: Site, model: Text, repair: Int }
 
@@ -38,11 +45,19 @@ pub fn send_named(ahead: Forecast, diary: Diary, breakdown: Breakdown) -> Sendin
 fn send(ahead: Forecast, diary: Diary, breakdown: Breakdown, trip: Trip) -> Sending {
   Breakdown { emergency, site, repair, .. } = breakdown
   var agenda = copy diary.agenda
-  turn = max(ahead.now, (agenda.callouts.last()?.turn else 0) + 1)
+  at = place_in_queue(diary, site, trip)
+  var behind = agenda.callouts.split_off(at)
+  var turn = max(ahead.now, (agenda.callouts.last()?.turn else 0) + 1)
   origin = diary.route.at(trip.leaves).whereabouts.place()
   var callout = Callout { emergency, site, trip, repair, sent: ahead.now, turn, origin }
-  if diary.route.repairs.last() is some(previous) and previous.ends >= trip.leaves {
-    callout.follows = previous.emergency
+  if diary.route.repairs[..at].last() is some(previous) {
+    if previous.ends >= trip.leaves { callout.follows = previous.emergency }
+    if behind.first()?.follows == previous.emergency { behind[0].follows = emergency }
+  }
+
+  for edit later in behind {
+    turn += 1
+    later.turn = turn
   }
 
   current = diary.route.at(ahead.now)
@@ -56,7 +71,22 @@ fn send(ahead: Forecast, diary: Diary, breakdown: Breakdown, trip: Trip) -> Send
   }
 
   agenda.callouts.push(callout)
-  Sending { engineer: agenda.engineer, callout, abandoned, change: Change(ahead, diary, agenda) }
+  agenda.callouts.extend(behind)
+  change = Change(ahead, diary, agenda)
+  Sending { engineer: agenda.engineer, callout, abandoned, behind, change }
+}
+
+// A trip that begins before the end of the queue is to a factory where they're working. That
+// breakdown is repaired after any others there, but before they leave.
+fn place_in_queue(diary: Diary, site: Site, trip: Trip) -> Size {
+  repairs = diary.route.repairs
+  var at = repairs.count(repair => repair.way.leaves <= trip.leaves)
+  while diary.agenda.callouts.get(at)?.site == site
+      and repairs[..at].last()?.ends == repairs[at].way.arrives {
+    at += 1
+  }
+
+  at
 }
 
 // A visit that hasn't begun stays booked, for a coordinator to postpone.

@@ -46,7 +46,8 @@ pub fn Callout.way_from(self, place: Id?, free_at: Int, underway: Stop?, driving
   Way { origin: place, leaves, sets_off: leaves + packing, arrives: leaves + packing + driving }
 }
 
-// Someone who is `committed` has a breakdown to get to, and can't be sent to another first.
+// Someone who is `committed` has stopped work to get to a breakdown, and can't be sent to another
+// first. Nor can someone who is `working` with no `pack_up`, unless it's in the same factory.
 pub type Whereabouts =
   | free(place: Id)
   | road(from: Id, to: Id, minutes: Int)
@@ -159,7 +160,6 @@ const overrun_minutes = 60
 
 // Callouts are answered in turn, so one that runs over or ends early moves the next.
 fn Walk.answer(edit self, travel: Travel, stops: [Stop], callouts: [Callout], now: Int) {
-  var on_site_from = 0
   for callout in callouts {
     Callout { emergency, site, repair, closed, .. } = callout
     if callout.during is some(visit) and @underway?.visit != visit {
@@ -167,11 +167,11 @@ fn Walk.answer(edit self, travel: Travel, stops: [Stop], callouts: [Callout], no
     }
 
     way = @way_to(travel, callout)
+    @work_on(stops, until: way.leaves)
     if edit @underway is some(stop) and stop.site != site {
       stop.span.until = min(stop.span.until, way.sets_off)
     }
 
-    if not (@called_to == site and way.arrives == @free_at) { on_site_from = way.arrives }
     @called_to = site
     @place = site.place
     @free_at = match closed {
@@ -180,12 +180,29 @@ fn Walk.answer(edit self, travel: Travel, stops: [Stop], callouts: [Callout], no
       none => now + overrun_minutes
     }
 
+    @spend_on_callout(way.arrives, :committed)
+    @spend_on_callout(@free_at, :working(site, none))
     @itinerary.repairs.push(Repair { emergency, way, ends: @free_at })
   }
+}
 
-  last = @called_to else return
-  @spend_on_callout(on_site_from, :committed)
-  @spend_on_callout(@free_at, :working(last, none))
+// Until they stop for the next callout, they carry on with a visit in the factory where they are.
+// They can't be sent anywhere else from it, since that callout comes first.
+fn Walk.work_on(edit self, stops: [Stop], until: Int) {
+  if @underway is some(stop) {
+    @spend(min(until, stop.span.until), :working(stop.site, none), stop.visit)
+  }
+
+  for stop in stops {
+    if @is_resumed(stop) and @underway?.visit != stop.visit {
+      @spend(min(until, stop.span.until), :working(stop.site, none))
+    }
+  }
+}
+
+// After a callout within the same factory, they go straight back to the visit, and are never free.
+fn Walk.is_resumed(self, stop: Stop) -> Bool {
+  @called_to == stop.site and stop.span.from < @free_at
 }
 
 // They go as was expected, unless they're to come straight from the last repair, or it has kept
@@ -236,10 +253,7 @@ fn Walk.attend(edit self, travel: Travel, stop: Stop) {
     if arrives >= span.until { return }
   }
 
-  // After a callout within the same factory, they go straight back to the visit, and are never
-  // free.
-  is_resumed = @called_to == site and span.from < @free_at
-  if not is_resumed { @go_to(travel, stop, arrives) }
+  if not @is_resumed(stop) { @go_to(travel, stop, arrives) }
   @spend(span.until, :working(site, pack_up), visit)
   @place = site.place
   @free_at = span.until

@@ -141,10 +141,12 @@ pub State is saved_state.Stored {
 
     is_kept = emergencies.all_changes(before.emergencies, (_, earlier, later) => {
       was = earlier else return true
-      later is some(kept) and (was.answer is :nobody(_) or kept.exposed == was.exposed)
+      kept = later else return false
+      :sent(first) = was.answer else return true
+      kept.exposed == was.exposed and kept.answer is :sent(still) and still.trip == first.trip
     })
 
-    tx.guard_rule("an emergency stays on record, with what it exposed", is_kept)
+    tx.guard_rule("an emergency stays on record, with its arrival and what it exposed", is_kept)
 
     tx.guard_rule(
       "there are at most 1,000 factories",

@@ -48,7 +48,7 @@ test "no engineer is booked for two visits at once" {
   expect not is_allowed(before, state => add_visit(edit state, "ada", 50, 101))
 }
 
-test "an emergency stays on record, with what it exposed" {
+test "an emergency stays on record, with its arrival and what it exposed" {
   trip = Trip { leaves: 0, arrives: 60 }
   assignment = Assignment { engineer: "ada", trip, during: none, follows: none, abandoned: none }
   exposure = Exposure { factory: "press", model: "tx5", span: Span { from: 0, until: 60 } }
@@ -70,5 +70,8 @@ test "an emergency stays on record, with what it exposed" {
     exposed: [],
   }))
 
+  later = Assignment { ..assignment, trip: Trip { leaves: 0, arrives: 61 } }
+  delayed = Emergency { ..record, answer: :sent(later) }
+  expect not is_allowed(before, state => state.emergencies.put("e", delayed))
   expect not is_allowed(before, state => state.emergencies.remove("e"))
 }
