@@ -1,6 +1,6 @@
 // Scenes in which Ada has more to do than one callout, or is stood down from one.
 import json
-import server/scenarios { Reply, TestClient }
+import server/scenarios { Reply, TestClient, power_loss, start }
 import ./scenes {
   add_engineer, add_factory, add_leg, breakdown, close_emergency, exposed_in, log_in, march,
   response_at, set_clock, small_company, visit_body, with_server,
@@ -170,5 +170,89 @@ test "once she's off duty, she stays for another repair only if she's named" wit
     named = desk.post("/emergencies", `{"factory":"press","model":"tx5","engineer":"ada"}`)
     expect named.text_at("arrives") == march("02T17:00")
     expect response_at(desk, "mill") == 16 * 60
+  })
+}
+
+test "she's free from the minute when an emergency is closed on her way to it" with scenarios {
+  with_server(() => {
+    desk = small_company()
+    set_clock("02T10:00")
+    press = breakdown(desk, "press")
+    set_clock("02T10:01")
+    close_emergency(desk, press)
+    expect breakdown(desk, "mill").text_at("arrives") == march("02T13:01")
+  })
+}
+
+test "a waiting callout gets her from the road, or by finishing the trip" with scenarios {
+  with_server(() => {
+    desk = small_company()
+    add_factory(desk, "forge", "bonn", 1440)
+    set_clock("02T10:00")
+    press = breakdown(desk, "press")
+    (factory, response) = each(("mill", 180), ("forge", 119))
+    waiting = breakdown(desk, factory)
+    set_clock("02T10:01")
+    close_emergency(desk, press)
+
+    power_loss()
+    start([])
+    expect response_at(desk, factory) == response
+    expect desk.get("/emergencies/{waiting.text_at("id")}").body == waiting.body
+  })
+}
+
+test "she never sets off if it's closed while she's packing up" with scenarios {
+  with_server(() => {
+    desk = small_company()
+    visit = begin_visit(desk, "mill", "02T15:00", 30)
+    press = breakdown(desk, "press")
+    set_clock("02T10:01")
+    close_emergency(desk, press)
+    expect breakdown(desk, "mill").text_at("arrives") == march("02T10:01")
+    expect desk.get("/visits/{visit}").text_at("status") == "abandoned"
+  })
+}
+
+test "she finishes packing up for the callout behind one that's closed" with scenarios {
+  with_server(() => {
+    desk = small_company()
+    add_factory(desk, "forge", "ulm", 1440)
+    _ = begin_visit(desk, "mill", "02T15:00", 30)
+    press = breakdown(desk, "press")
+    _ = breakdown(desk, "forge")
+    set_clock("02T10:10")
+    close_emergency(desk, press)
+    expect response_at(desk, "forge") == 20 + 60
+  })
+}
+
+test "if she was sent from a road, she finishes the trip first" with scenarios {
+  with_server(() => {
+    desk = small_company()
+    set_clock("02T10:00")
+    press = breakdown(desk, "press")
+    set_clock("02T10:01")
+    close_emergency(desk, press)
+    mill = breakdown(desk, "mill")
+    set_clock("02T10:02")
+    close_emergency(desk, mill)
+    expect breakdown(desk, "press").text_at("arrives") == march("02T16:01")
+  })
+}
+
+test "a callout that was to wait for the morning gets her only if she's on duty" with scenarios {
+  with_server(() => {
+    desk = small_company()
+    add_engineer(desk, "ada", "ulm", "08:00", "17:00")
+    set_clock("02T16:00")
+    press = breakdown(desk, "press")
+    expect breakdown(desk, "mill").text_at("arrives") == march("03T09:00")
+
+    // Off duty, she'd get to the mill at 09:00, as recorded.
+    (closed, response) = each(("02T16:59", 180), ("02T17:00", 16 * 60))
+    set_clock(closed)
+    close_emergency(desk, press)
+    expect response_at(desk, "mill") == response
   })
 }
