@@ -334,13 +334,39 @@ fn take_quick_step(edit state: State, edit rng: Rng, id: Str, now: Int) {
   }
 }
 
+data Sighting { minute: Int, place: Text }
+
+// Whatever has been reported or closed since, nobody is counted on to be anywhere sooner than they
+// could drive from where they were last known to be.
+fn check_sightings(state: State, edit seen: Map<Text, Sighting>, now: Int) {
+  for diary in forecast_from(state, now).diaries {
+    engineer = diary.agenda.engineer
+    for stint in diary.route.stints.filter(stint => stint.span.until > now) {
+      minute = max(now, stint.span.from)
+      for place in names {
+        delay = minutes_to(stint.whereabouts, "", place) else continue
+        if seen.get(engineer) is some(last) {
+          expect minute + delay >= last.minute + distance(last.place, place)
+        }
+      }
+    }
+
+    if diary.route.at(now).whereabouts.place() is some(place) {
+      seen[engineer] = Sighting { minute: now, place }
+    }
+  }
+}
+
 test "in a week of many callouts, nobody's whereabouts are impossible" (seed: u32) {
   set_time_limit(5m)
   var rng = random.new(seed), state = random_company(edit rng), now = monday
+  var seen = Map<Text, Sighting>()
   for step in 0..60 {
     now += one_of(edit rng, [0, 1, 30, 45, rng.below(400)])
+    check_sightings(state, edit seen, now)
     take_quick_step(edit state, edit rng, step.zero_pad(2), now)
     check_whereabouts(state, now)
     check_queues(state, now)
+    check_sightings(state, edit seen, now)
   }
 }

@@ -33,7 +33,7 @@ type Leaving = finishes | breaks_off | is_packing
 
 data Job { id: Text, factory: Id, repair: Int, leaving: Leaving = :finishes, began: Int? = none }
 
-// There's no `from` if she was on another road when she was sent.
+// There's no `from` if she was on another road when she was sent, which is then `turned_from`.
 data Drive { from: Int?, to: Int, sets_off: Int, arrives: Int }
 
 data Ada {
@@ -42,6 +42,7 @@ data Ada {
   place: Int,
   visit: Stay,
   drive: Drive? = none,
+  turned_from: Drive? = none,
   queue: List<Job> = [],
 }
 
@@ -70,11 +71,15 @@ fn Ada.act(edit self) {
 
 // The first job in her queue has changed, so she turns towards it if she's driving.
 fn Ada.turn(edit self) {
-  if @drive?.sets_off == @now { @drive = none }
+  if @drive is some(drive) and drive.sets_off == @now {
+    @drive = if drive.from is none { @turned_from } else { none }
+  }
+
   if @drive is some(drive) and drive.from is some(from) and @queue.first() is some(job) {
     to = place_of(job.factory)
     worst = ((drive.to - from).abs() + (from - to).abs() + (drive.to - to).abs()).ceil_div(2)
     if @now + worst <= drive.arrives + (drive.to - to).abs() {
+      @turned_from = drive
       @drive = Drive { from: none, to, sets_off: @now, arrives: @now + worst }
     }
   }
@@ -113,7 +118,16 @@ fn Ada.report(edit self, take job: Job) {
 }
 
 fn Ada.close(edit self, at: Int) {
-  _ = @queue.remove(at)
+  job = @queue.remove(at)
+
+  // The visit stays abandoned, and she packs up for the next job instead, unless that's beside it.
+  if job.leaving is :breaks_off { @visit.until = @packed_after(at) }
+  if job.leaving is :breaks_off or (job.leaving is :is_packing and @now <= @visit.until) {
+    if @queue.get(at) is some(next) and next.factory != @visit.factory {
+      @queue[at].leaving = job.leaving
+    }
+  }
+
   if at == 0 { @turn() }
 }
 
@@ -229,7 +243,7 @@ fn take_step(edit state: State, edit ada: Ada, edit rng: Rng, id: Str) {
     revised = state.emergencies.get(ada.queue[at].id) else panic("it was lost")
     ada.queue[at].repair = repair
     check_exposures(ada, revised.revisions[revised.revisions.size - 1].exposed)
-  } else if ada.queue[at].began is some(began) and began < ada.now {
+  } else {
     callouts.close(edit state, ada.queue[at].id, ada.now)
     ada.close(at)
   }
