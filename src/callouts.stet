@@ -4,8 +4,9 @@ import ./change { Change }
 import ./dispatch { Breakdown, Sending }
 import ./emergency { Assignment, Emergency, RepairMinutes, Revision, Unanswered }
 import ./forecast { Forecast }
-import ./itinerary { Callout }
+import ./itinerary { Callout, Stop }
 import ./spans { Span }
+import ./stand_down
 import ./state { State }
 import ./visit { longest_visit }
 
@@ -27,13 +28,7 @@ pub fn record(edit state: State, id: Str, take emergency: Emergency, named: Text
     return
   }
 
-  if sending.abandoned is some(stop) {
-    _ = state.visits.update(stop.visit, visit => {
-      if visit.status is :booked { visit.status = :abandoned }
-      visit.on_site = stop.span
-    })
-  }
-
+  if sending.abandoned is some(stop) { abandon(edit state, stop) }
   for callout in sending.behind { save_plan(edit state, callout) }
   emergency.exposed = sending.change.exposures(ahead)
   emergency.answer = :sent(Assignment {
@@ -50,12 +45,27 @@ pub fn record(edit state: State, id: Str, take emergency: Emergency, named: Text
   state.emergencies.put(id, emergency)
 }
 
+fn abandon(edit state: State, stop: Stop) {
+  _ = state.visits.update(stop.visit, visit => {
+    if visit.status is :booked { visit.status = :abandoned }
+    visit.on_site = stop.span
+  })
+}
+
 // What was recorded when the engineer was sent stays as it is.
 fn save_plan(edit state: State, callout: Callout) {
   _ = state.emergencies.update(callout.emergency, emergency => {
     :sent(assignment) = emergency.answer else panic("a callout has an engineer")
-    Callout { turn, follows, .. } = callout
-    emergency.answer = :sent(Assignment { ..assignment, turn, follows })
+    emergency.answer = :sent(Assignment {
+      ..assignment,
+      during: callout.during,
+      follows: callout.follows,
+      sent: callout.sent,
+      turn: callout.turn,
+      origin: callout.origin,
+      breaks_off: callout.breaks_off,
+      latest_trip: callout.trip,
+    })
   })
 }
 
@@ -113,9 +123,10 @@ pub fn close(edit state: State, id: Str, now: Int) {
   var emergency = open_emergency(state, id)
   if emergency.answer is :sent(assignment) {
     ahead = forecast_from(state, now)
-    repairs = ahead.diary_of(assignment.engineer).route.repairs
-    emergency.was_called_off =
-      repairs.any(repair => repair.emergency == id and now <= repair.way.leaves)
+    released = stand_down.release(ahead, ahead.diary_of(assignment.engineer), id)
+    emergency.was_called_off = released.is_called_off
+    if released.packed is some(stop) { abandon(edit state, stop) }
+    if released.moved_up is some(callout) { save_plan(edit state, callout) }
   }
 
   emergency.closed = now

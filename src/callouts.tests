@@ -7,7 +7,7 @@ import ./booking
 import ./dates { Wish }
 import ./duty { Shift, Weekday }
 import ./forecast { Exposure }
-import ./itinerary { PackUp, Stint, Whereabouts }
+import ./itinerary { Itinerary, PackUp, Stint, Whereabouts }
 import ./relief
 import ./roster { Engineer, Factory, Id }
 import ./schedule
@@ -148,6 +148,15 @@ fn ends(stint: Stint) -> (Text, Text)? {
   }
 }
 
+// Someone whose emergency was closed while they were driving to it was already on this road.
+fn set_off(route: Itinerary, road: Stint) -> Int {
+  closed = route.repairs.first_where(repair => {
+    road.span == Span { from: repair.ends, until: repair.way.arrives }
+  })
+
+  closed?.way.sets_off else (road.span.from - 1)
+}
+
 // Nobody gets anywhere faster than the road allows, and everyone is at each visit that they're
 // booked for, unless it's flagged.
 fn check_whereabouts(state: State, now: Int) {
@@ -158,8 +167,8 @@ fn check_whereabouts(state: State, now: Int) {
       (from, _) = ends(stints[i - 1]) else continue
       (next, _) = ends(stints[i]) else continue
       is_road = stints[i - 1].whereabouts is :road(_, _, _)
-      expect distance(from, next)
-        <= if is_road { stints[i].span.from - stints[i - 1].span.from + 1 } else { 0 }
+      driven = stints[i].span.from - set_off(diary.route, stints[i - 1])
+      expect distance(from, next) <= if is_road { driven } else { 0 }
     }
   }
 

@@ -49,10 +49,10 @@ fn send(ahead: Forecast, diary: Diary, breakdown: Breakdown, trip: Trip) -> Send
   var behind = agenda.callouts.split_off(at)
   var turn = max(ahead.now, (agenda.callouts.last()?.turn else 0) + 1)
   origin = diary.route.at(trip.leaves).whereabouts.place()
-  var callout = Callout { emergency, site, trip, repair, sent: ahead.now, turn, origin }
-  if diary.route.repairs[..at].last() is some(previous) {
-    if previous.ends >= trip.leaves { callout.follows = previous.emergency }
-    if behind.first()?.follows == previous.emergency { behind[0].follows = emergency }
+  follows = itinerary.followed_by(diary.route.repairs[..at], trip)
+  var callout = Callout { emergency, site, trip, repair, sent: ahead.now, turn, origin, follows }
+  if agenda.callouts.last() is some(previous) and behind.first()?.follows == previous.emergency {
+    behind[0].follows = emergency
   }
 
   for edit later in behind {

@@ -7,8 +7,9 @@ import ./spans { minutes_per_day }
 
 pub type RepairMinutes = Int where 1 <= it <= 7 * minutes_per_day
 
-// `abandoned` is a visit's id, and the rest are as in a Callout. Older rows lack the fields that
-// have defaults.
+// `trip` and `abandoned`, a visit's id, are as recorded when the engineer was sent. The other
+// fields are as in a Callout, and may change with the queue, as does `latest_trip`. Older rows lack
+// those that have defaults.
 pub data Assignment {
   engineer: Text,
   trip: Trip,
@@ -18,6 +19,8 @@ pub data Assignment {
   sent: Int? = none,
   turn: Int? = none,
   origin: Id? = none,
+  breaks_off: Bool = false,
+  latest_trip: Trip? = none,
 }
 
 pub type Unanswered = unknown_factory | unknown_engineer | nobody_can_go

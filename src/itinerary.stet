@@ -29,8 +29,15 @@ pub data Callout {
 // An engineer stops work at `leaves`, and has packed up by `sets_off`.
 pub data Way { origin: Id?, leaves: Int, sets_off: Int, arrives: Int }
 
-// A callout's times as they now stand, which may differ from those that were expected.
+// A callout's times as they now stand, which may differ from those that were expected. It holds the
+// engineer until `ends`, which is before they arrive if it's closed while they're on a known road.
 pub data Repair { emergency: Text, way: Way, ends: Int }
+
+// Returns the last of `repairs`, if an engineer who makes this trip comes straight from it.
+pub fn followed_by(repairs: [Repair], trip: Trip) -> Text? {
+  last = try repairs.last()
+  if last.ends >= max(last.way.arrives, trip.leaves) { last.emergency } else { none }
+}
 
 // The way from `place`, for an engineer whom only the visit that's underway keeps after `free_at`.
 pub fn Callout.way_from(self, place: Id?, free_at: Int, underway: Stop?, driving: Int) -> Way {
@@ -167,6 +174,9 @@ fn Walk.answer(edit self, travel: Travel, stops: [Stop], callouts: [Callout], no
     }
 
     way = @way_to(travel, callout)
+
+    // They may still be driving to one that's closed.
+    @spend(min(@free_at, way.leaves), :committed)
     @work_on(stops, until: way.leaves)
     if edit @underway is some(stop) and stop.site != site {
       stop.span.until = min(stop.span.until, way.sets_off)
@@ -180,9 +190,20 @@ fn Walk.answer(edit self, travel: Travel, stops: [Stop], callouts: [Callout], no
       none => now + overrun_minutes
     }
 
-    @spend_on_callout(way.arrives, :committed)
-    @spend_on_callout(@free_at, :working(site, none))
-    @itinerary.repairs.push(Repair { emergency, way, ends: @free_at })
+    ends = if closed is some(minute) and way.origin is not none {
+      max(minute, way.sets_off)
+    } else {
+      @free_at
+    }
+
+    @spend_on_callout(min(way.arrives, ends), :committed)
+    @spend_on_callout(ends, :working(site, none))
+    @itinerary.repairs.push(Repair { emergency, way, ends })
+  }
+
+  // If the last was closed before they got there, they finish the trip, but can be sent elsewhere.
+  if @itinerary.repairs.last()?.way is some(way) and way.origin is some(origin) {
+    @spend(way.arrives, :road(origin, @place, way.arrives - way.sets_off))
   }
 }
 

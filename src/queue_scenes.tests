@@ -249,10 +249,12 @@ test "a callout that was to wait for the morning gets her only if she's on duty"
     press = breakdown(desk, "press")
     expect breakdown(desk, "mill").text_at("arrives") == march("03T09:00")
 
-    // Off duty, she'd get to the mill at 09:00, as recorded.
-    (closed, response) = each(("02T16:59", 180), ("02T17:00", 16 * 60))
+    (closed, arrives) = each(("02T16:59", "02T19:59"), ("02T17:00", "03T09:00"))
     set_clock(closed)
     close_emergency(desk, press)
-    expect response_at(desk, "mill") == response
+
+    // Naming her shows when she'll be at the mill, even if that's after her shift.
+    named = desk.post("/emergencies", `{"factory":"mill","model":"tx5","engineer":"ada"}`)
+    expect named.text_at("arrives") == march(arrives)
   })
 }

@@ -83,14 +83,14 @@ fn State.callouts(self, engineer: Str, since: Int) -> List<Callout> {
     Callout {
       emergency: row.key(),
       site: @site(factory),
-      trip: assignment.trip,
+      trip: assignment.latest_trip else assignment.trip,
       repair,
       closed,
       sent: assignment.sent else reported,
       turn: assignment.turn else assignment.trip.leaves,
       origin: assignment.origin,
       during: assignment.during else assignment.abandoned,
-      breaks_off: assignment.abandoned is not none,
+      breaks_off: assignment.breaks_off or assignment.abandoned is not none,
       follows: assignment.follows,
     }
   })
