@@ -4,9 +4,10 @@ import random { Rng }
 import time
 import ./callouts
 import ./duty { Shift, Weekday }
-import ./emergency { Emergency }
+import ./emergency { Assignment, Emergency }
 import ./forecast { Exposure }
 import ./itinerary { PackUp }
+import ./reach { Trip }
 import ./roster { Engineer, Factory, Id }
 import ./spans { Span }
 import ./state { State }
@@ -249,6 +250,12 @@ fn take_step(edit state: State, edit ada: Ada, edit rng: Rng, id: Str) {
   }
 }
 
+// When the service counts on her to get to a breakdown.
+fn arrival_at(state: State, factory: Id, now: Int) -> Int? {
+  ahead = callouts.forecast_from(state, now)
+  ahead.quickest_trip(ahead.diary_of("ada"), state.site(factory), now)?.arrives
+}
+
 fn play(seed: Int) {
   var rng = random.new(seed)
   visit = Stay {
@@ -264,11 +271,8 @@ fn play(seed: Int) {
   for step in 0..16 {
     for _ in 0..one_of(edit rng, [0, 0, 1, 10, 20, rng.below(100)]) { ada.tick() }
     take_step(edit state, edit ada, edit rng, step.zero_pad(2))
-
-    ahead = callouts.forecast_from(state, ada.now)
     for factory in factories {
-      trip = ahead.quickest_trip(ahead.diary_of("ada"), state.site(factory), ada.now)
-      expect trip?.arrives == ada.now + ada.response_to(factory)
+      expect arrival_at(state, factory, ada.now) == ada.now + ada.response_to(factory)
     }
   }
 }
@@ -276,4 +280,28 @@ fn play(seed: Int) {
 test "each factory gets the response that acting out her day gives" (seed: u32) {
   set_time_limit(5m)
   for day in 0..10 { play(10 * Int(seed) + day) }
+}
+
+test "a queue that was saved without turns or origins is kept, and its trip is finished" {
+  visit = Stay { factory: "press", until: monday - 300, pack_up: none }
+  var state = company_of(Ada { now: monday, base: 20, place: 20, visit })
+  queue: List<(Text, Id, Trip, Text?)> = [
+    ("b", "forge", Trip { leaves: monday, arrives: monday + 70 }, none),
+    ("a", "mill", Trip { leaves: monday + 170, arrives: monday + 205 }, "b"),
+  ]
+
+  for (id, factory, trip, follows) in queue {
+    assignment = Assignment { engineer: "ada", trip, during: none, follows, abandoned: none }
+    state.emergencies.put(id, Emergency {
+      factory,
+      model: "tx5",
+      reported: monday,
+      repair: 100,
+      answer: :sent(assignment),
+    })
+  }
+
+  expect arrival_at(state, "forge", monday + 1) == monday + 70
+  callouts.close(edit state, "b", monday + 1)
+  expect arrival_at(state, "mill", monday + 1) == monday + 70 + 35
 }

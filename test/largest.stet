@@ -18,7 +18,7 @@ data Offer { engineer: Text, from: Text, until: Text }
 data Offers is Json { offers: List<Offer> }
 data Exposure { factory: Text, model: Text, from: Text, until: Text }
 data Coverage is Json { exposed: List<Exposure> }
-data Emergency is Json { id: Text, exposed: List<Exposure> }
+data Emergency is Json { id: Text, arrives: Text, exposed: List<Exposure> }
 data Advice is Json { still_exposed: List<Exposure> }
 
 // Starts the server, and waits until it says that it's ready.
@@ -84,6 +84,19 @@ fn book_a_month(api: web.Client) {
   }
 }
 
+// The night engineer is given a queue, kept at the first factory for a week, and then stood down.
+fn queue_and_stand_down(api: web.Client) {
+  queue = [(5, 600), (6, 600), (5, 10_080)].map(((factory, repair)) => {
+    report = json.object().put("factory", "f{factory}").put("model", "m0").put("engineer", "e0")
+    api.post_json<Emergency>("/emergencies", report.put("repair_minutes", repair).finish())
+  })
+
+  if queue[2].arrives != queue[0].arrives { panic("the second repair had to wait for the queue") }
+  for emergency in queue {
+    _ = api.post_json<Emergency>("/emergencies/{emergency.id}/close", `{}`)
+  }
+}
+
 fn main() {
   url = settings.url("URL") else panic("URL isn't set")
   var api = web.Client { site: web.site(url), timeout: 60s }, server = start()
@@ -93,6 +106,7 @@ fn main() {
   add_roster(api)
   book_a_month(api)
   if not api.get_json<Coverage>("/coverage").exposed.is_empty() { panic("a booking left a gap") }
+  queue_and_stand_down(api)
 
   report = `{"factory":"f5","model":"m0","engineer":"e0","repair_minutes":10080}`
   emergency = api.post_json<Emergency>("/emergencies", report)
