@@ -190,6 +190,7 @@ fn Walk.answer(edit self, travel: Travel, stops: [Stop], callouts: [Callout], no
       none => now + overrun_minutes
     }
 
+    // Closing it frees them on the way, but only if it's known which road they're on.
     ends = if closed is some(minute) and way.origin is not none {
       max(minute, way.sets_off)
     } else {

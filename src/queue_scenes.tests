@@ -258,3 +258,17 @@ test "a callout that was to wait for the morning gets her only if she's on duty"
     expect named.text_at("arrives") == march(arrives)
   })
 }
+
+test "the morning's callout gets her from the road once two alarms are closed" with scenarios {
+  with_server(() => {
+    desk = small_company()
+    add_engineer(desk, "ada", "ulm", "08:00", "17:00")
+    set_clock("02T10:00")
+    alarms = List.filled_by(2, _ => breakdown(desk, "press"))
+    expect breakdown(desk, "mill").text_at("arrives") == march("03T09:00")
+
+    set_clock("02T10:01")
+    for alarm in each(alarms, alarms.reversed()) { close_emergency(desk, alarm) }
+    expect response_at(desk, "mill") == 180
+  })
+}

@@ -34,22 +34,28 @@ pub fn release(ahead: Forecast, diary: Diary, emergency: Str) -> Release {
   var next = copy diary.agenda.callouts.get(at + 1) else return released
   next.during = closed.during else next.during
   if released.packed is some(stop) and stop.site != next.site { next.breaks_off = true }
-  moved =
-    move_up(ahead, Diary(ahead.travel, front, ahead.now), next, way.leaves) else return released
+  freed = Diary(ahead.travel, front, ahead.now)
+  moved = move_up(ahead, freed, next, way.leaves) else return released
 
-  // One that was waiting for their next shift doesn't take them while they're off duty.
+  // One that wasn't to come straight after, as when it's left for their next shift, moves up only
+  // if they're spared a trip, and doesn't take them while they're off duty.
   was = diary.route.repairs[at + 1].way
+  is_spared = way.leaves < way.arrives or is_driving(freed, ahead.now)
   is_due = was.leaves <= repair.ends or diary.agenda.is_on_duty(max(ahead.now, moved.trip.leaves))
-  is_next = next.follows == emergency or (way.leaves < way.arrives and is_due)
+  is_next = next.follows == emergency or (is_spared and is_due)
   if is_next and moved.trip.arrives <= was.arrives { released.moved_up = moved }
   released
+}
+
+fn is_driving(diary: Diary, minute: Int) -> Bool {
+  diary.route.at(minute).whereabouts is :road(_, _, _)
 }
 
 // Sends them to `next` in place of a callout that they were to stop work for at `leaves`. Returns
 // none if they have a trip to finish first, on a road that isn't known.
 fn move_up(ahead: Forecast, front: Diary, next: Callout, leaves: Int) -> Callout? {
   now = ahead.now
-  can_turn_now = front.route.at(now).whereabouts is :road(_, _, _) and front.agenda.is_on_duty(now)
+  can_turn_now = is_driving(front, now) and front.agenda.is_on_duty(now)
   minute = if can_turn_now { now } else { max(now, leaves) }
   stint = front.route.at(minute)
   way = if stint.whereabouts is :road(_, to, _) {
