@@ -1,37 +1,34 @@
 # Notes
 
-## Open questions for the owner
-- **Does a gap that is already there block every booking?** Here it doesn't. A visit is refused if a
-  factory would be out of reach and would wait longer than without the visit. A gap that the visit
-  has no part in refuses nothing. The same test says which factories an emergency leaves exposed.
-- **Can an installation override a promise?** Here it can't. It's refused just as a routine visit is.
-- **Do promises run at night and at weekends?** Here they do, and waiting for an engineer to come on
-  duty counts as response time. So duty hours should include hours on call.
-- **How many breakdowns at once must be covered?** Here, the next one. One engineer may be the cover
-  for several factories.
-
 ## Rules that must always hold
 1. No booking leaves my factory without an engineer who is trained on my laser and can get here in
    the time that I was promised, at any minute.
 2. Response time counts waiting for duty, packing up and travel, and nobody is counted on to leave
-   a visit that can't be abandoned.
+   a visit that can't be abandoned, or to get anywhere sooner than packing up and travel allow.
 3. A visit goes only to an engineer who is trained, on duty and able to get there. Nobody is booked
    in two places at once.
 4. A date that I'm offered can be booked, if nothing has changed since.
 5. An emergency is always recorded, with exactly the factories that it leaves exposed, and that
    record is never lost.
 6. Postponing visits to restore cover, as suggested, does restore some, and exposes nobody else.
+7. An emergency never lists my factory as exposed for a minute when an engineer who is trained on my
+   laser is on duty and working in it.
+8. A real breakdown gets the response that coverage counted on.
 
 ## Other rules that a user would notice
 
 ### Reach
+- Promises run round the clock, so duty hours should include hours on call.
+- Cover is for the next single breakdown. One engineer may be the cover for several factories.
 - An engineer can be sent only while on duty. The trip and the repair may run past the shift's end.
 - A shift whose `until` isn't later than its `from` ends on the next day. A time that the clocks
   repeat or skip is read as the later choice.
 - Engineers wait at their base and leave just in time for a visit, even before their shift. They go
   home between visits if there's time, and otherwise straight on.
 - On the road they carry on or turn back. Their position isn't tracked, so the worst point is assumed.
-- Someone who is working at a factory is in reach of that factory at once, whatever the work.
+- Someone who is on duty and working at a factory is in reach of it at once, whatever the work, and
+  even with callouts waiting. That runs from when they get there until they stop work to pack up or
+  leave for the next callout. A visit that they finish counts as work to its end.
 - A visit's end includes packing up, and visits end on time.
 - Travel takes the same time both ways. With no time given, one place is out of reach of the other.
   Between two jobs the engineer then goes by way of their base, and an unknown leg to or from the
@@ -41,6 +38,9 @@
   shows the effect. Nothing is deleted: end a contract with null, and give a leaver no duty hours.
 
 ### Visits
+- A visit is refused only if a factory would be out of reach and would wait longer than without it.
+  The same test says which factories an emergency leaves exposed.
+- An installation is judged just as a routine visit is.
 - A visit has one engineer. Its first and last minutes have to be on duty, and it may span nights, so
   `minutes` in an offer is elapsed time. Offers try a start every half hour, by the engineer's clocks.
 - An installation may be for a model that the factory doesn't have. That model is promised a response
@@ -52,14 +52,24 @@
 
 ### Emergencies
 - Any well-formed report is recorded, even for an unknown factory, model or engineer.
-- The trained engineer who would arrive first is sent, however late, if they can leave within a week.
-  One who is named goes whatever their training, duty or leave, but first finishes earlier callouts
-  and any visit that can't be abandoned. To send someone else, close it and report it again.
+- The trained engineer who would arrive first is sent, however late, if they can leave within a
+  week. One who is named goes whatever their training, duty or leave, but keeps to their queue, and
+  finishes any visit that can't be abandoned. To send someone else, close it and report it again.
+- A new callout joins the end of the engineer's queue, unless it's at a factory that they're in reach
+  of by working there. Then it's repaired before they leave, after any other repairs there, and the
+  callouts behind it move later if that keeps them.
+- A repair beside a visit doesn't free them from it. They still finish the visit, or pack up after
+  the repair if the next callout broke it off.
 - A visit that they break off becomes `abandoned` at once, and stays so after a false alarm. Later
   visits that they can't get to stay booked, and are flagged and suggested for postponing. Until then
   they're taken to attend whatever is left of each.
 - `arrives` and `exposed` are as worked out when the engineer was sent. `/coverage` has the present.
 - An engineer is held until the emergency is closed. Past its estimate, it's always taken to need one
   more hour.
+- If it's closed before they've finished packing up, they never set off. If it's closed on the way,
+  they count from that minute as on that road, and finish the trip unless they're sent elsewhere.
+- The callout that was waiting behind it then takes its place, from the road or by finishing the
+  trip, whichever is sooner. One that was waiting for their next shift does so only if they're on
+  duty.
 - Suggestions cover all of that engineer's open callouts. They prefer routine visits to installations,
   and then the most minutes restored. They aren't always the fewest visits that would do.
