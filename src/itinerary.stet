@@ -57,7 +57,7 @@ pub fn Callout.way_from(self, place: Id?, free_at: Int, underway: Stop?, driving
 // first. Nor can someone who is `working` with no `pack_up`, unless it's in the same factory.
 pub type Whereabouts =
   | free(place: Id)
-  | road(from: Id, to: Id, minutes: Int)
+  | road(from: Id, to: Id, minutes: Size)
   | working(site: Site, pack_up: PackUp?)
   | committed
 
@@ -75,11 +75,39 @@ pub data Stint { span: Span, whereabouts: Whereabouts, visit: Text? }
 // A visit whose engineer can't be there before `arrives`, which is after it starts.
 pub data Lateness { visit: Text, arrives: Int }
 
-// The stints follow one another, with no gap or overlap.
 pub data Itinerary {
   stints: List<Stint> = [],
   late: List<Lateness> = [],
   repairs: List<Repair> = [],
+}
+
+pub spec fn are_in_order(stints: [Stint]) -> Bool {
+  (every stint in stints { stint.span.from < stint.span.until }) and every i, later in stints {
+    every j in 0..i { stints[j].span.until <= later.span.from }
+  }
+}
+
+// The stints follow one another from minute 0 to `end`, with no gap or overlap.
+spec fn run_until(stints: [Stint], end: Int) -> Bool {
+  are_in_order(stints)
+    and end == start_of(stints, stints.size)
+    and every i, stint in stints { stint.span.from == start_of(stints, i) }
+}
+
+spec fn start_of(stints: [Stint], position: Int) -> Int {
+  if 0 < position <= stints.size { stints[position - 1].span.until } else { 0 }
+}
+
+pub spec fn Itinerary.covers_all_time(self) -> Bool { run_until(@stints, Int.max_value()) }
+
+pub spec fn Itinerary.whereabouts_at(self, minute: Int) -> Whereabouts? {
+  @stints.first_where(stint => stint.span.has(minute))?.whereabouts
+}
+
+pub proof fn one_place_at_a_time(route: Itinerary, position: Int, minute: Int) {
+  require route.covers_all_time(), 0 <= position < route.stints.size
+  require route.stints[position].span.has(minute)
+  claim route.whereabouts_at(minute) == route.stints[position].whereabouts
 }
 
 pub fn Itinerary.at(self, minute: Int) -> Stint {
@@ -93,9 +121,42 @@ pub fn Itinerary.is_late_for(self, visit: Str, now: Int) -> Bool {
 
 // Returns the span from the first to the last minute at which the two have different whereabouts.
 pub fn Itinerary.difference(self, other: Itinerary) -> Span? {
+  proved require @covers_all_time() and other.covers_all_time()
+  claim every minute: Int {
+    @whereabouts_at(minute) == other.whereabouts_at(minute)
+      or (result is some(span) and span.has(minute))
+  }
+
   var found: Span? = none, mine = 0, theirs = 0
   while mine < @stints.size and theirs < other.stints.size {
+    invariant 0 <= mine <= @stints.size and 0 <= theirs <= other.stints.size
+    invariant if mine < @stints.size { start_of(other.stints, theirs) < @stints[mine].span.until }
+    invariant if theirs < other.stints.size {
+      start_of(@stints, mine) < other.stints[theirs].span.until
+    }
+
+    invariant if found is some(span) {
+      span.from <= span.until <= max(start_of(@stints, mine), start_of(other.stints, theirs))
+    }
+
+    invariant every minute: Int {
+      if minute < max(start_of(@stints, mine), start_of(other.stints, theirs)) {
+        @whereabouts_at(minute) == other.whereabouts_at(minute)
+          or (found is some(span) and span.has(minute))
+      }
+    }
+
     (a, b) = (@stints[mine].span, other.stints[theirs].span)
+    prove every minute: Int {
+      if a.has(minute) and b.has(minute) {
+        @whereabouts_at(minute) == @stints[mine].whereabouts
+          and other.whereabouts_at(minute) == other.stints[theirs].whereabouts
+      }
+    } by {
+      one_place_at_a_time(self, mine, minute)
+      one_place_at_a_time(other, theirs, minute)
+    }
+
     if @stints[mine].whereabouts != other.stints[theirs].whereabouts {
       both = a.within(b)
       found = Span { from: found?.from else both.from, until: both.until }
@@ -133,6 +194,8 @@ pub fn plan(
   callouts: [Callout] = [],
   now: Int = 0,
 ) -> Itinerary {
+  claim result.covers_all_time()
+
   var walk = Walk { base, place: base }
   walk.answer(travel, stops, callouts, now)
   for stop in stops.sorted_by(stop => (stop.span.from, stop.span.until)) {
@@ -155,6 +218,7 @@ type Walk {
   called_to: Site? = none,  // where their latest work is, if it's a callout
   itinerary: Itinerary = Itinerary {},
 }
+  claim run_until(@itinerary.stints, @written)
 
 fn Walk.spend(edit self, until: Int, take whereabouts: Whereabouts, take visit: Text? = none) {
   if until <= @written { return }
@@ -203,7 +267,8 @@ fn Walk.answer(edit self, travel: Travel, stops: [Stop], callouts: [Callout], no
   }
 
   // If the last was closed before they got there, they finish the trip, but can be sent elsewhere.
-  if @itinerary.repairs.last()?.way is some(way) and way.origin is some(origin) {
+  way = @itinerary.repairs.last()?.way else return
+  if way.origin is some(origin) and way.sets_off < way.arrives {
     @spend(way.arrives, :road(origin, @place, way.arrives - way.sets_off))
   }
 }

@@ -2,8 +2,33 @@
 import ./itinerary { Site, Whereabouts }
 import ./travel { Travel }
 
+// The rules in NOTES.md, for other claims to build on.
+pub spec fn time_needed(travel: Travel, whereabouts: Whereabouts, to: Site) -> Int? {
+  claim if result is some(minutes) { minutes >= 0 }
+
+  match whereabouts {
+    :committed => none
+    :free(place) => try travel.between(place, to.place)
+    :working(site, pack_up) => if site.factory == to.factory {
+      0
+    } else {
+      (try pack_up) + (try travel.between(site.place, to.place))
+    }
+    :road(from, onward, length) =>
+      worst_case(length, travel.between(from, to.place), travel.between(onward, to.place))
+  }
+}
+
+spec fn worst_case(length: Int, from_start: Int?, from_end: Int?) -> Int? {
+  back = from_start else return length + (try from_end)
+  ahead = from_end else return length + back
+  min(min(length + back, length + ahead), (length + back + ahead + 1) / 2)
+}
+
 // Returns none if they can't be sent there.
 pub fn delay(travel: Travel, whereabouts: Whereabouts, to: Site) -> Int? {
+  claim result == time_needed(travel, whereabouts, to)
+
   // Nobody leaves work that can't be abandoned, and leaving other work takes packing up and travel.
   claim if whereabouts is :working(site, pack_up) and site.factory != to.factory {
     if pack_up is some(packing) and travel.between(site.place, to.place) is some(driving) {

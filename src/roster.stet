@@ -1,6 +1,6 @@
 // What coordinators tell the service about the world.
 import ./duty { Shift }
-import ./spans { Span, minutes_per_day }
+import ./spans { Span, includes, minutes_per_day }
 
 const id_characters = ascii_set("abcdefghijklmnopqrstuvwxyz0123456789-_")
 
@@ -24,6 +24,11 @@ pub type Shifts = List<Shift> where it.size <= 28
 pub data Engineer { base: Id, models: Training, zone: Text, shifts: Shifts, leave: List<Span> }
 
 pub fn Engineer.on_duty(self, horizon: Span) -> List<Span> {
+  claim if not horizon.is_empty() { spans.are_in_order(result) }
+  claim every minute: Int {
+    if includes(@leave, minute) { not includes(result, minute) }
+  }
+
   var on: List<Span> = [horizon]
   spans.cut_all(edit on, duty.time_off(@shifts, duty.stored_zone(@zone), horizon))
   spans.cut_all(edit on, @leave)

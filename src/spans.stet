@@ -19,11 +19,20 @@ pub spec fn includes(spans: [Span], minute: Int) -> Bool {
   any span in spans { span.from <= minute < span.until }
 }
 
+// None is empty, and each is over by the time that the next begins.
+pub spec fn are_in_order(spans: [Span]) -> Bool {
+  every i, later in spans {
+    later.from < later.until and every j in 0..i { spans[j].until <= later.from }
+  }
+}
+
 // Takes the minutes of `hole` out of `spans`, which stay in order.
 pub fn cut(edit spans: List<Span>, hole: Span) {
   claim every minute: Int {
     includes(spans, minute) == (includes(old spans, minute) and not hole.has(minute))
   }
+
+  claim if are_in_order(old spans) { are_in_order(spans) }
 
   if spans.any(span => span.overlaps(hole)) { spans = without(spans, hole) }
 }
@@ -34,8 +43,14 @@ fn without(spans: [Span], hole: Span) -> List<Span> {
     includes(result, minute) == (includes(spans, minute) and not hole.has(minute))
   }
 
+  claim if are_in_order(spans) { are_in_order(result) }
+
   var left = List<Span>()
-  for span in spans {
+  for at, span in spans {
+    invariant if are_in_order(spans) {
+      are_in_order(left) and every kept in left { at > 0 and kept.until <= spans[at - 1].until }
+    }
+
     earlier = Span { ..span, until: min(span.until, hole.from) }
     later = Span { ..span, from: max(span.from, hole.until) }
     if not earlier.is_empty() { left.push(earlier) }
@@ -49,6 +64,8 @@ pub fn cut_all(edit spans: List<Span>, holes: [Span]) {
   claim every minute: Int {
     includes(spans, minute) == (includes(old spans, minute) and not includes(holes, minute))
   }
+
+  claim if are_in_order(old spans) { are_in_order(spans) }
 
   for hole in holes { cut(edit spans, hole) }
 }
