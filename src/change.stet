@@ -1,18 +1,65 @@
 // Which factories a change to one engineer's work would leave exposed. Bookings, postponements and
 // callouts are all judged here.
+part proofs/change
+
 import ./diary { Agenda, Diary }
 import ./forecast { Exposure, Forecast, Need }
-import ./reach { Chance, arrives_by, is_as_soon }
+import ./reach { Chance, arrival, arrives_by, is_as_soon, is_open }
 import ./roster { longest_promise }
 import ./spans { Span, includes }
+import ./travel { Travel }
+import ./itinerary { Site }
 
 // `moved` covers every minute at which the engineer would be somewhere else, or doing other work.
 pub type Change { pub readonly before: Diary, pub readonly after: Diary, moved: Span? }
+  claim @before.agenda.on_duty == @after.agenda.on_duty
+  claim every minute: Int {
+    @before.route.whereabouts_at(minute) == @after.route.whereabouts_at(minute)
+      or (@moved is some(span) and span.has(minute))
+  }
 
 pub fn Change.new(ahead: Forecast, before: Diary, take agenda: Agenda) -> Change {
+  require agenda.on_duty == before.agenda.on_duty
+  claim identical(result.before, before) and identical(result.after.agenda, old agenda)
+
   after = Diary(ahead.travel, agenda, ahead.now)
   moved = before.route.difference(after.route)
   Change { before, after, moved }
+}
+
+// Whether `other` would keep the promise for a breakdown at this minute, or else be no later than
+// the engineer would have been before the change, whenever they had set off.
+pub spec fn Change.is_made_up_by(
+  self,
+  other: Diary,
+  travel: Travel,
+  need: Need,
+  breakdown: Int,
+) -> Bool {
+  other.can_reach(travel, need.site, breakdown, breakdown + need.promise) or every leaves: Int {
+    if leaves >= breakdown and @before.delay_at(travel, need.site, leaves) is some(delay) {
+      other.can_reach(travel, need.site, breakdown, leaves + delay)
+    }
+  }
+}
+
+// Neither the engineer nor any trained colleague makes up for the change.
+pub spec fn Change.harms(self, ahead: Forecast, need: Need, breakdown: Int) -> Bool {
+  @before.knows(need.model)
+    and not @is_made_up_by(@after, ahead.travel, need, breakdown)
+    and every other in ahead.diaries {
+      if other.agenda.engineer != @before.agenda.engineer and other.knows(need.model) {
+        not @is_made_up_by(other, ahead.travel, need, breakdown)
+      }
+    }
+}
+
+// Harm is traced back for a week before the engineer's plans change, and not into the past.
+pub spec fn Change.exposes(self, ahead: Forecast, need: Need, breakdown: Int) -> Bool {
+  @harms(ahead, need, breakdown)
+    and breakdown >= ahead.now
+    and @moved is some(span)
+    and breakdown >= span.from - 7 * 24 * 60
 }
 
 // What the engineer used to offer one factory. Chances to make up for it are sought in `window`.
@@ -53,8 +100,23 @@ pub fn Change.exposures(self, ahead: Forecast) -> List<Exposure> {
 
 // Returns the breakdowns for which nobody would be in reach, and help would come later than before.
 pub fn Change.harm_to(self, ahead: Forecast, need: Need) -> List<Span> {
+  claim every minute: Int { includes(result, minute) == @exposes(ahead, need, minute) }
+
   moved = @moved else return []
   if not @before.knows(need.model) { return [] }
+  prove every minute: Int {
+    if @harms(ahead, need, minute) { minute < moved.until }
+  } by {
+    harm_needs_a_move(self, ahead, need, minute)
+  }
+
+  prove every minute: Int {
+    if @harms(ahead, need, minute) and minute < moved.from - need.promise {
+      @harms(ahead, need, moved.from - need.promise)
+    }
+  } by {
+    early_harm_lasts(self, ahead, need, minute, moved.from - need.promise)
+  }
 
   // An earlier breakdown may be waiting for the engineer. If one whose promise had run out is
   // harmed, then so is the last of those, and only then is it worth looking back a week.
@@ -65,8 +127,19 @@ pub fn Change.harm_to(self, ahead: Forecast, need: Need) -> List<Span> {
 }
 
 fn Change.harm_within(self, ahead: Forecast, need: Need, at_risk: Span) -> List<Span> {
+  proved require @before.knows(need.model) and @moved?.until == at_risk.until
+  claim every minute: Int {
+    includes(result, minute) == (at_risk.has(minute) and @harms(ahead, need, minute))
+  }
+
   if at_risk.is_empty() { return [] }
   former = @before.chances(ahead.travel, need.site, at_risk)
+  prove every minute: Int {
+    if at_risk.has(minute) and @harms(ahead, need, minute) { not former.is_empty() }
+  } by {
+    harm_needs_a_move(self, ahead, need, minute)
+  }
+
   slowest = former.max_by(chance => chance.delay) else return []
 
   // Anyone who leaves after this is too late both for the promise and to match `former`.
@@ -79,24 +152,50 @@ fn Change.is_colleague(self, other: Diary, need: Need) -> Bool {
 }
 
 fn Change.left_exposed(self, ahead: Forecast, loss: Loss) -> List<Span> {
+  proved require @before.knows(loss.need.model) and loss.describes(self, ahead.travel)
+
   // A minute is listed exactly if neither the engineer nor a trained colleague makes up for it.
   claim every minute: Int {
-    includes(result, minute)
-      == (loss.at_risk.has(minute)
-        and loss.remains(loss.chances_of(@after, ahead), minute)
-        and every other in ahead.diaries {
-          if other.agenda.engineer != @before.agenda.engineer and other.knows(loss.need.model) {
-            loss.remains(loss.chances_of(other, ahead), minute)
-          }
-        })
+    includes(result, minute) == (loss.at_risk.has(minute) and @harms(ahead, loss.need, minute))
   }
 
   var harmed: List<Span> = [loss.at_risk]
-  loss.cut_made_up(edit harmed, loss.chances_of(@after, ahead))
-  for other in ahead.diaries {
+  own = loss.chances_of(@after, ahead)
+  loss.cut_made_up(edit harmed, own)
+  prove every minute: Int {
+    if loss.at_risk.has(minute) {
+      loss.remains(own, minute) == not @is_made_up_by(@after, ahead.travel, loss.need, minute)
+    }
+  } by {
+    remains_is_exact(self, ahead.travel, loss, @after, own, minute)
+  }
+
+  for at, other in ahead.diaries {
+    invariant every minute: Int {
+      includes(harmed, minute)
+        == (loss.at_risk.has(minute)
+          and not @is_made_up_by(@after, ahead.travel, loss.need, minute)
+          and every earlier in ahead.diaries[..at] {
+            if earlier.agenda.engineer != @before.agenda.engineer
+                and earlier.knows(loss.need.model) {
+              not @is_made_up_by(earlier, ahead.travel, loss.need, minute)
+            }
+          })
+    }
+
     if harmed.is_empty() { break }
     if @is_colleague(other, loss.need) {
-      loss.cut_made_up(edit harmed, loss.chances_of(other, ahead))
+      chances = loss.chances_of(other, ahead)
+      prove every minute: Int {
+        if includes(harmed, minute) {
+          loss.remains(chances, minute)
+            == not @is_made_up_by(other, ahead.travel, loss.need, minute)
+        }
+      } by {
+        remains_is_exact(self, ahead.travel, loss, other, chances, minute)
+      }
+
+      loss.cut_made_up(edit harmed, chances)
     }
   }
 

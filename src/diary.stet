@@ -1,6 +1,6 @@
 // One engineer's work and duty hours, and the chances that those leave to send them somewhere.
 import ./itinerary { Callout, Itinerary, Site, Stint, Stop }
-import ./reach { Chance }
+import ./reach { Chance, arrival, arrives_by, is_open }
 import ./response
 import ./roster { Id }
 import ./spans { Span, includes }
@@ -117,6 +117,15 @@ pub spec fn Diary.delay_at(self, travel: Travel, to: Site, minute: Int) -> Int? 
   response.time_needed(travel, try @route.whereabouts_at(minute), to)
 }
 
+// Whether they could be at a factory by `deadline`, for a breakdown at the minute `breakdown`.
+pub spec fn Diary.can_reach(self, travel: Travel, to: Site, breakdown: Int, deadline: Int) -> Bool {
+  any leaves: Int {
+    leaves >= breakdown
+      and @delay_at(travel, to, leaves) is some(delay)
+      and leaves + delay <= deadline
+  }
+}
+
 pub spec fn Diary.is_chance(self, travel: Travel, to: Site, chance: Chance) -> Bool {
   chance.span.from < chance.span.until and every minute: Int {
     if chance.span.has(minute) { @delay_at(travel, to, minute) == chance.delay }
@@ -169,4 +178,45 @@ pub fn Diary.chances(self, travel: Travel, to: Site, window: Span) -> List<Chanc
   }
 
   chances
+}
+
+// A chance that's open gets them there, at the time that it says.
+pub proof fn chance_is_real(
+  diary: Diary,
+  travel: Travel,
+  to: Site,
+  chance: Chance,
+  breakdown: Int,
+) {
+  require diary.is_chance(travel, to, chance), is_open(chance, breakdown)
+  claim diary.delay_at(travel, to, max(breakdown, chance.span.from)) == chance.delay
+  claim diary.can_reach(travel, to, breakdown, arrival(chance, breakdown))
+}
+
+// The chances in a window decide any breakdown in it, up to a deadline in it.
+pub proof fn chances_decide(
+  diary: Diary,
+  travel: Travel,
+  to: Site,
+  window: Span,
+  chances: [Chance],
+  breakdown: Int,
+  deadline: Int,
+) {
+  require diary.has_chances(travel, to, window, chances), window.from <= breakdown
+  claim if arrives_by(chances, breakdown, deadline) {
+    diary.can_reach(travel, to, breakdown, deadline)
+  }
+
+  claim if deadline < window.until and diary.can_reach(travel, to, breakdown, deadline) {
+    arrives_by(chances, breakdown, deadline)
+  }
+
+  prove every chance in chances {
+    if is_open(chance, breakdown) {
+      diary.can_reach(travel, to, breakdown, arrival(chance, breakdown))
+    }
+  } by {
+    chance_is_real(diary, travel, to, chance, breakdown)
+  }
 }
