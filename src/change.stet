@@ -6,20 +6,21 @@ import ./diary { Agenda, Diary }
 import ./forecast { Exposure, Forecast, Need }
 import ./reach { Chance, arrival, arrives_by, is_as_soon, is_open }
 import ./roster { longest_promise }
-import ./spans { Span, includes }
+import ./spans { Span, are_in_order, includes }
 import ./travel { Travel }
 import ./itinerary { Site }
 
 // `moved` covers every minute at which the engineer would be somewhere else, or doing other work.
 pub type Change { pub readonly before: Diary, pub readonly after: Diary, moved: Span? }
   claim @before.agenda.on_duty == @after.agenda.on_duty
+  claim @before.agenda.models == @after.agenda.models
   claim every minute: Int {
     @before.route.whereabouts_at(minute) == @after.route.whereabouts_at(minute)
       or (@moved is some(span) and span.has(minute))
   }
 
 pub fn Change.new(ahead: Forecast, before: Diary, take agenda: Agenda) -> Change {
-  require agenda.on_duty == before.agenda.on_duty
+  require agenda.on_duty == before.agenda.on_duty and agenda.models == before.agenda.models
   claim identical(result.before, before) and identical(result.after.agenda, old agenda)
 
   after = Diary(ahead.travel, agenda, ahead.now)
@@ -75,32 +76,82 @@ spec fn Loss.remains(self, chances: [Chance], breakdown: Int) -> Bool {
     and not is_as_soon(chances, @former, breakdown)
 }
 
-// "No later than before" can never excuse breaking a promise that was being kept.
-pub proof fn kept_promise_stays_kept(loss: Loss, chances: [Chance], breakdown: Int) {
-  require arrives_by(loss.former, breakdown, breakdown + loss.need.promise)
-  require not loss.remains(chances, breakdown)
-  claim arrives_by(chances, breakdown, breakdown + loss.need.promise)
-}
-
 fn Loss.cut_made_up(self, edit breakdowns: List<Span>, chances: [Chance]) {
   claim every minute: Int {
     includes(breakdowns, minute) == (includes(old breakdowns, minute) and @remains(chances, minute))
   }
 
+  claim if are_in_order(old breakdowns) { are_in_order(breakdowns) }
+
   reach.cut_in_reach(edit breakdowns, chances, @need.promise)
   reach.cut_as_soon(edit breakdowns, chances, @former)
 }
 
-pub fn Change.exposures(self, ahead: Forecast) -> List<Exposure> {
-  // No promise is left out.
-  claim result.is_empty() == every need in ahead.needs { @harm_to(ahead, need).is_empty() }
+// `listed` has every factory, model and minute that's exposed, and no others.
+pub spec fn Change.exposes_just(self, ahead: Forecast, listed: [Exposure]) -> Bool {
+  (every need in ahead.needs {
+    every minute: Int {
+      if @exposes(ahead, need, minute) {
+        any gap in listed { gap.is_of(need) and gap.span.has(minute) }
+      }
+    }
+  })
+    and every gap in listed {
+      not gap.span.is_empty() and any need in ahead.needs {
+        gap.is_of(need) and every minute: Int {
+          if gap.span.has(minute) { @exposes(ahead, need, minute) }
+        }
+      }
+    }
+}
 
-  ahead.needs.flat_map(need => need.exposures(@harm_to(ahead, need)))
+pub spec fn Change.exposes_nobody(self, ahead: Forecast) -> Bool {
+  every need in ahead.needs {
+    every minute: Int { not @exposes(ahead, need, minute) }
+  }
+}
+
+// Whenever the engineer could have kept a promise, they or a trained colleague still can.
+pub spec fn Change.keeps_promise(self, ahead: Forecast, need: Need, breakdown: Int) -> Bool {
+  due = breakdown + need.promise
+  if @before.knows(need.model) and @before.can_reach(ahead.travel, need.site, breakdown, due) {
+    (@after.knows(need.model) and @after.can_reach(ahead.travel, need.site, breakdown, due))
+      or any other in ahead.diaries {
+        other.agenda.engineer != @before.agenda.engineer
+          and other.knows(need.model)
+          and other.can_reach(ahead.travel, need.site, breakdown, due)
+      }
+  } else {
+    true
+  }
+}
+
+// Neither "no later than before" nor the limit on tracing back can hide a broken promise.
+pub proof fn broken_promise_is_exposed(
+  change: Change,
+  ahead: Forecast,
+  need: Need,
+  breakdown: Int,
+) {
+  require breakdown >= ahead.now
+  claim change.keeps_promise(ahead, need, breakdown) or change.exposes(ahead, need, breakdown)
+
+  same_unless_moved(change, ahead.travel, need.site)
+}
+
+pub fn Change.exposures(self, ahead: Forecast) -> List<Exposure> {
+  claim @exposes_just(ahead, result)
+  claim result.is_empty() == @exposes_nobody(ahead)
+
+  found = ahead.needs.flat_map(need => need.exposures(@harm_to(ahead, need)))
+  proof listed_if_exposed(self, ahead, found)
+  found
 }
 
 // Returns the breakdowns for which nobody would be in reach, and help would come later than before.
 pub fn Change.harm_to(self, ahead: Forecast, need: Need) -> List<Span> {
   claim every minute: Int { includes(result, minute) == @exposes(ahead, need, minute) }
+  claim are_in_order(result)
 
   moved = @moved else return []
   if not @before.knows(need.model) { return [] }
@@ -132,6 +183,8 @@ fn Change.harm_within(self, ahead: Forecast, need: Need, at_risk: Span) -> List<
     includes(result, minute) == (at_risk.has(minute) and @harms(ahead, need, minute))
   }
 
+  claim are_in_order(result)
+
   if at_risk.is_empty() { return [] }
   former = @before.chances(ahead.travel, need.site, at_risk)
   prove every minute: Int {
@@ -158,6 +211,8 @@ fn Change.left_exposed(self, ahead: Forecast, loss: Loss) -> List<Span> {
   claim every minute: Int {
     includes(result, minute) == (loss.at_risk.has(minute) and @harms(ahead, loss.need, minute))
   }
+
+  claim if not loss.at_risk.is_empty() { are_in_order(result) }
 
   var harmed: List<Span> = [loss.at_risk]
   own = loss.chances_of(@after, ahead)

@@ -1,9 +1,9 @@
 // All the promises and all the engineers over a stretch of time, and who can reach whom in it.
 import ./diary { Diary }
 import ./itinerary { Site }
-import ./reach { Trip }
+import ./reach { Chance, Trip }
 import ./roster { Id, Promise, longest_promise }
-import ./spans { Span }
+import ./spans { Span, includes }
 import ./travel { Travel }
 
 // A factory needs an engineer in reach for each of its models.
@@ -11,6 +11,10 @@ pub data Need { site: Site, model: Id, promise: Promise }
 
 // A breakdown of this model at any minute of `span` wouldn't be answered as promised.
 pub data Exposure { factory: Id, model: Id, span: Span }
+
+pub spec fn Exposure.is_of(self, need: Need) -> Bool {
+  @factory == need.site.factory and @model == need.model
+}
 
 pub fn Need.exposure(self, span: Span) -> Exposure {
   Exposure { factory: @site.factory, model: @model, span }
@@ -23,6 +27,13 @@ pub fn Need.window(self, span: Span) -> Span { Span { ..span, until: span.until 
 
 // It says nothing about the minutes before `now`.
 pub data Forecast { now: Int, travel: Travel, needs: List<Need>, diaries: List<Diary> }
+
+// Whether some trained engineer could keep the promise, for a breakdown at this minute.
+pub spec fn Forecast.covers(self, need: Need, breakdown: Int) -> Bool {
+  any one in @diaries {
+    one.knows(need.model) and one.can_reach(@travel, need.site, breakdown, breakdown + need.promise)
+  }
+}
 
 fn Forecast.position_of(self, engineer: Str) -> Int {
   @diaries.find_where(diary => diary.agenda.engineer == engineer)
@@ -42,22 +53,61 @@ pub fn Forecast.gaps(self, span: Span) -> List<Exposure> {
 }
 
 fn Forecast.gaps_of(self, need: Need, span: Span) -> List<Span> {
+  claim every minute: Int {
+    includes(result, minute) == (span.has(minute) and not @covers(need, minute))
+  }
+
   var gaps: List<Span> = [span]
-  for diary in @diaries {
+  for at, diary in @diaries {
+    invariant every minute: Int {
+      includes(gaps, minute)
+        == (span.has(minute) and not any one in @diaries[..at] {
+          one.knows(need.model) and one.can_reach(@travel, need.site, minute, minute + need.promise)
+        })
+    }
+
     if gaps.is_empty() { break }
     if not diary.knows(need.model) { continue }
-    chances = diary.chances(@travel, need.site, need.window(span))
+    chances = @chances_for(diary, need, span)
     reach.cut_in_reach(edit gaps, chances, need.promise)
   }
 
   gaps
 }
 
+fn Forecast.chances_for(self, one: Diary, need: Need, span: Span) -> List<Chance> {
+  claim every minute: Int {
+    if span.has(minute) {
+      reach.arrives_by(result, minute, minute + need.promise)
+        == one.can_reach(@travel, need.site, minute, minute + need.promise)
+    }
+  } by {
+    diary.chances_decide(
+      one,
+      @travel,
+      need.site,
+      need.window(span),
+      result,
+      minute,
+      minute + need.promise,
+    )
+  }
+
+  one.chances(@travel, need.site, need.window(span))
+}
+
 // Returns the parts of `span` in which this engineer could keep the promise.
 pub fn Forecast.in_reach(self, diary: Diary, need: Need, span: Span) -> List<Span> {
+  claim every minute: Int {
+    includes(result, minute)
+      == (span.has(minute)
+        and diary.knows(need.model)
+        and diary.can_reach(@travel, need.site, minute, minute + need.promise))
+  }
+
   if not diary.knows(need.model) { return [] }
   var near: List<Span> = [span], far: List<Span> = [span]
-  reach.cut_in_reach(edit far, diary.chances(@travel, need.site, need.window(span)), need.promise)
+  reach.cut_in_reach(edit far, @chances_for(diary, need, span), need.promise)
   spans.cut_all(edit near, far)
   near
 }

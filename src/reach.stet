@@ -1,6 +1,6 @@
 // Whether one engineer can reach one factory in time, for a breakdown at any minute. It works on
 // whole spans, so a month costs little more than an hour.
-import ./spans { Span, cut, cut_all, includes }
+import ./spans { Span, are_in_order, cut, cut_all, includes }
 
 // The engineer can be sent at any minute of `span`, and is at the factory `delay` minutes later.
 pub data Chance { span: Span, delay: Int }
@@ -53,6 +53,8 @@ pub fn cut_in_reach(edit breakdowns: List<Span>, chances: [Chance], promise: Int
       == (includes(old breakdowns, minute) and not arrives_by(chances, minute, minute + promise))
   }
 
+  claim if are_in_order(old breakdowns) { are_in_order(breakdowns) }
+
   for chance in chances {
     slack = promise - chance.delay
     if slack >= 0 {
@@ -67,6 +69,8 @@ pub fn cut_as_soon(edit breakdowns: List<Span>, chances: [Chance], former: [Chan
     includes(breakdowns, minute)
       == (includes(old breakdowns, minute) and not is_as_soon(chances, former, minute))
   }
+
+  claim if are_in_order(old breakdowns) { are_in_order(breakdowns) }
 
   var as_soon = copy breakdowns
   for at, was in former {

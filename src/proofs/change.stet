@@ -140,3 +140,13 @@ proof fn remains_is_exact(
     }
   }
 }
+
+proof fn listed_if_exposed(change: Change, ahead: Forecast, listed: [Exposure]) {
+  require change.exposes_just(ahead, listed)
+  claim listed.is_empty() == change.exposes_nobody(ahead)
+
+  if listed.first() is some(gap) {
+    prove gap.span.has(gap.span.from)
+    prove any need in ahead.needs { change.exposes(ahead, need, gap.span.from) }
+  }
+}
