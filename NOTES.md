@@ -62,7 +62,8 @@
   the repair if the next callout broke it off.
 - A visit that they break off becomes `abandoned` at once, and stays so after a false alarm. Later
   visits that they can't get to stay booked, and are flagged and suggested for postponing. Until then
-  they're taken to attend whatever is left of each.
+  they're taken to attend whatever is left of each, and a new visit has to leave time to travel to
+  and from each, even one that they'd miss altogether.
 - `arrives` and `exposed` are as worked out when the engineer was sent. `/coverage` has the present.
 - An engineer is held until the emergency is closed. Past its estimate, it's always taken to need one
   more hour.

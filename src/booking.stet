@@ -3,6 +3,7 @@ import ./change { Change }
 import ./diary { Agenda, Diary }
 import ./forecast { Exposure, Forecast }
 import ./itinerary { Stop }
+import ./travel { Travel }
 
 pub table Obstacle | message: Str {
   untrained        | "The engineer isn't trained on this model."
@@ -40,6 +41,7 @@ pub fn fit_in(ahead: Forecast, diary: Diary, model: Str, stop: Stop) -> Change {
   if stop.span.from < ahead.now { fail Obstacle.too_soon }
   if unsuited(ahead, diary, model, stop) is some(obstacle) { fail obstacle }
   if agenda.stops.any(other => other.span.overlaps(stop.span)) { fail Obstacle.busy }
+  if not has_time_to_travel(ahead, agenda, stop) { fail Obstacle.busy }
 
   booked = Change(ahead, diary, Agenda { ..agenda, stops: agenda.stops + [stop] })
   if booked.after.route.late != diary.route.late { fail Obstacle.busy }
@@ -51,6 +53,22 @@ pub fn fit_in(ahead: Forecast, diary: Diary, model: Str, stop: Stop) -> Change {
   }
 
   booked
+}
+
+// A visit that a callout would make them miss counts too, since the callout may end early.
+fn has_time_to_travel(ahead: Forecast, agenda: Agenda, stop: Stop) -> Bool {
+  to_come = agenda.stops.filter(other => other.span.until > ahead.now)
+  last_end = to_come.map(other => other.span.until).filter(end => end <= stop.span.from).max()
+  next_start = to_come.map(other => other.span.from).filter(start => start >= stop.span.until).min()
+  to_come.all(other => {
+    (other.span.until != last_end or can_follow(ahead.travel, agenda.base, other, stop))
+      and (other.span.from != next_start or can_follow(ahead.travel, agenda.base, stop, other))
+  })
+}
+
+fn can_follow(travel: Travel, base: Str, first: Stop, next: Stop) -> Bool {
+  first.span.until + itinerary.journey(travel, base, first.site.place, next.site.place)
+    <= next.span.from
 }
 
 // What has come in the way of a visit since it was booked, such as a callout or sick leave.

@@ -1,7 +1,8 @@
 import tasks
 import server/scenarios
 import ../scenes {
-  add_engineer, add_factory, exposed_in, set_clock, small_company, visit_body, with_server,
+  add_engineer, add_factory, breakdown, exposed_in, set_clock, small_company, visit_body,
+  with_server,
 }
 
 test "a visit is refused unless its engineer could still keep the promise" with scenarios {
@@ -117,5 +118,20 @@ test "canceling says which factories were nearer to the visit than to the base" 
     id = desk.post("/visits", visit_body("ada", "mill", "02T09:00", "02T15:00", 30)).text_at("id")
     add_factory(desk, "forge", "graz", 30)
     expect exposed_in(desk.post("/visits/{id}/cancel", "")) == "forge tx5 02T08:01 02T15:01"
+  })
+}
+
+test "a visit that a callout would make her miss still needs time to travel from" with scenarios {
+  with_server(() => {
+    desk = small_company()
+    missed = desk.post("/visits", visit_body("ada", "press", "02T12:00", "02T13:00", 0))
+    set_clock("02T09:00")
+    _ = breakdown(desk, "mill")
+
+    // She'll be at the mill until 14:00, but would go to the press if that were a false alarm.
+    at_the_mill = visit_body("ada", "mill", "02T15:59", "02T17:00", 0)
+    expect desk.post("/visits", at_the_mill).text_at("error") == "busy"
+    expect desk.post("/visits/{missed.text_at("id")}/postpone", "").status() == 200
+    expect desk.post("/visits", at_the_mill).status() == 201
   })
 }
