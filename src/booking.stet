@@ -3,6 +3,7 @@ import ./change { Change }
 import ./diary { Agenda, Diary }
 import ./forecast { Exposure, Forecast }
 import ./itinerary { Stop }
+import ./spans { includes }
 import ./travel { Travel }
 
 pub table Obstacle | message: Str {
@@ -16,9 +17,53 @@ pub table Obstacle | message: Str {
 
 pub type Refusal = impossible(Obstacle) | would_expose(List<Exposure>)
 
+// There's time to go directly, or by way of the base, where a leg that isn't known takes two days.
+spec fn has_time_between(travel: Travel, base: Str, first: Stop, next: Stop) -> Bool {
+  (from, to, minutes) = (first.site.place, next.site.place, next.span.from - first.span.until)
+  (travel.between(from, to) is some(direct) and direct <= minutes)
+    or (travel.between(base, from) else 2880) + (travel.between(base, to) else 2880) <= minutes
+}
+
+// Each visit that isn't over, and would be the last before this one or the first after it.
+spec fn leaves_time_to_travel(ahead: Forecast, agenda: Agenda, stop: Stop) -> Bool {
+  every other in agenda.stops {
+    is_last = ahead.now < other.span.until <= stop.span.from
+      and not any later in agenda.stops { other.span.until < later.span.until <= stop.span.from }
+    is_next = stop.span.until <= other.span.from
+      and other.span.from <= other.span.until
+      and not any sooner in agenda.stops { stop.span.until <= sooner.span.from < other.span.from }
+    (not is_last or has_time_between(ahead.travel, agenda.base, other, stop))
+      and (not is_next or has_time_between(ahead.travel, agenda.base, stop, other))
+  }
+}
+
+// Rule 3 of NOTES.md.
+pub spec fn can_do(ahead: Forecast, agenda: Agenda, model: Str, stop: Stop) -> Bool {
+  agenda.models.has(model)
+    and stop.span.from >= ahead.now
+    and includes(agenda.on_duty, stop.span.from)
+    and includes(agenda.on_duty, stop.span.until - 1)
+    and (every away in agenda.leave { not away.overlaps(stop.span) })
+    and ahead.travel.between(agenda.base, stop.site.place) is not none
+    and (every other in agenda.stops { not other.span.overlaps(stop.span) })
+    and (stop.span.is_empty() or leaves_time_to_travel(ahead, agenda, stop))
+}
+
+pub spec fn adds_visit(change: Change, diary: Diary, stop: Stop) -> Bool {
+  identical(change.before, diary)
+    and change.after.agenda.stops == diary.agenda.stops + [stop]
+    and change.after.agenda.callouts == diary.agenda.callouts
+}
+
 // Returns none if the visit may be booked.
 pub fn refusal(ahead: Forecast, diary: Diary, model: Str, stop: Stop) -> Refusal? {
-  claim (result is none) == (last Change.exposures returned found and found.is_empty())
+  claim (result is none)
+    == (fit_in(ahead, diary, model, stop) returns booked and booked.exposes_nobody(ahead))
+  claim if result is some(:would_expose(exposed)) {
+    fit_in(ahead, diary, model, stop) returns booked and booked.exposes_just(ahead, exposed)
+  }
+
+  claim if result is none { can_do(ahead, diary.agenda, model, stop) }
 
   booked = fit_in(ahead, diary, model, stop) catch obstacle { return :impossible(obstacle) }
   exposed = booked.exposures(ahead)
@@ -27,15 +72,11 @@ pub fn refusal(ahead: Forecast, diary: Diary, model: Str, stop: Stop) -> Refusal
 
 // Adds the visit to the engineer's diary, or fails with what would keep them from doing it.
 pub fn fit_in(ahead: Forecast, diary: Diary, model: Str, stop: Stop) -> Change {
-  claim if succeeds {
-    diary.knows(model)
-      and stop.span.from >= ahead.now
-      and every other in diary.agenda.stops { not other.span.overlaps(stop.span) }
-  }
+  claim if succeeds { can_do(ahead, diary.agenda, model, stop) }
+  claim if succeeds { adds_visit(result, diary, stop) }
 
-  claim if succeeds {
-    every away in diary.agenda.leave { not away.overlaps(stop.span) }
-  }
+  // They aren't late for it, and it makes them no later for anything else.
+  claim if succeeds { result.after.route.late == diary.route.late }
 
   agenda = diary.agenda
   if stop.span.from < ahead.now { fail Obstacle.too_soon }

@@ -133,8 +133,10 @@ pub proof fn broken_promise_is_exposed(
   need: Need,
   breakdown: Int,
 ) {
-  require breakdown >= ahead.now
-  claim change.keeps_promise(ahead, need, breakdown) or change.exposes(ahead, need, breakdown)
+  about change.keeps_promise(ahead, need, breakdown)
+  claim if breakdown >= ahead.now {
+    change.keeps_promise(ahead, need, breakdown) or change.exposes(ahead, need, breakdown)
+  }
 
   same_unless_moved(change, ahead.travel, need.site)
 }

@@ -19,9 +19,26 @@ pub fn check_engineer(state: State, id: Str) {
   _ = error.check_field("engineer", state.engineers.get(id), "isn't known")
 }
 
+// By the forecast from the stored rows, the engineer can do the visit, and every promise that they
+// could keep without it can still be kept, at every minute from now on.
+spec fn may_book(state: State, id: Str, visit: Visit, now: Int) -> Bool {
+  (ahead, stop) = (state.forecast(now, visit.planned), state.planned_stop(id, visit))
+  diary = ahead.diary_of(visit.engineer)
+  booking.can_do(ahead, diary.agenda, visit.model, stop)
+    and booking.fit_in(ahead, diary, visit.model, stop) returns booked
+    and every need in ahead.needs {
+      every minute: Int {
+        if minute >= now { booked.keeps_promise(ahead, need, minute) }
+      }
+    }
+}
+
 // Saves the visit, or fails with a `booking.Refusal`.
 pub fn book(edit state: State, id: Str, visit: Visit, now: Int) {
-  claim if succeeds { booking.refusal returned none } else { identical(state, old state) }
+  claim if succeeds { may_book(old state, id, visit, now) } else { identical(state, old state) }
+  claim if succeeds {
+    state.visits.row(id) == visit and state.visits.differs_only_at((old state).visits, id)
+  }
 
   check_laser(state, visit.factory, visit.model, visit.kind)
   check_engineer(state, visit.engineer)
@@ -44,6 +61,22 @@ pub fn rebook(
   planned: VisitSpan,
   now: Int,
 ) {
+  claim if fails { identical(state, old state) }
+  claim if succeeds {
+    (old state).visits.row(id) is some(earlier)
+      and earlier.status is :postponed | :abandoned
+      and state.visits.row(id)?.status == :rebooked
+      and state.visits.row(new_id) is some(visit)
+      and visit.engineer == engineer
+      and visit.planned == planned
+      and visit.status == :booked
+      and visit.factory == earlier.factory
+      and visit.model == earlier.model
+      and visit.kind == earlier.kind
+      and visit.pack_up == earlier.pack_up
+      and may_book(old state, new_id, visit, now)
+  }
+
   earlier = error.found(state.visits.get(id))
   if not earlier.status.needs_date() { fail wrong_status(earlier.status) }
   book(

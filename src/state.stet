@@ -38,6 +38,8 @@ const forecast_margin = longest_promise + 4 * longest_leg
 
 // Returns a forecast that can answer for breakdowns in `span`, and for changes to work in it.
 pub fn State.forecast(self, now: Int, span: Span) -> Forecast {
+  claim result.now == now and result.needs == @needs()
+
   horizon = Span { from: span.from - forecast_margin, until: span.until + forecast_margin }
   travel = @travel()
   diaries =
@@ -113,6 +115,27 @@ pub fn State.site(self, factory: Id) -> Site {
 }
 
 fn State.needs(self) -> List<Need> {
+  // No contract is left out, and none is made up.
+  claim every id: Text {
+    if @factories.row(id) is some(factory) and factory.response_minutes is some(promise) {
+      every model in factory.models {
+        any need in result {
+          need.site.factory == id
+            and need.site.place == factory.place
+            and need.model == model
+            and need.promise == promise
+        }
+      }
+    }
+  }
+
+  claim every need in result {
+    @factories.row(need.site.factory) is some(factory)
+      and factory.place == need.site.place
+      and factory.models.has(need.model)
+      and factory.response_minutes == need.promise
+  }
+
   var needs = List<Need>()
   for row in @factories.all() {
     factory = row.value()
