@@ -1,9 +1,10 @@
 // Sending an engineer to a breakdown. No promise to another factory holds them back.
 import ./change { Change }
 import ./diary { Agenda, Diary }
-import ./forecast { Forecast }
+import ./forecast { Forecast, Need }
 import ./itinerary { Callout, Site, Stop }
 import ./reach { Trip }
+import ./roster { Id, Promise }
 import ./spans { Span }
 
 // `abandoned` is the visit that they break off, cut short to when they'll have packed up. `behind`
@@ -16,13 +17,53 @@ pub data Sending {
   change: Change,
 }
 
-pub data Breakdown { emergency: Text, site: Site, model: Text, repair: Int }
+pub data Breakdown { emergency: Text, site: Site, model: Id, repair: Int }
+
+// The change is to this engineer's diary, and gives them a callout to the breakdown.
+pub spec fn Sending.takes(self, diary: Diary, breakdown: Breakdown) -> Bool {
+  identical(@change.before, diary)
+    and @engineer == diary.agenda.engineer
+    and @change.after.agenda.callouts.has(@callout)
+    and @callout.emergency == breakdown.emergency
+    and @callout.site == breakdown.site
+    and @callout.repair == breakdown.repair
+}
 
 // Sends the trained engineer who would arrive first, however late that is. A tie goes to one who
 // needn't abandon a visit.
 pub fn send_soonest(ahead: Forecast, breakdown: Breakdown) -> Sending? {
+  claim if result is some(sending) {
+    any diary in ahead.diaries {
+      sending.takes(diary, breakdown)
+        and diary.knows(breakdown.model)
+        and diary.can_reach(ahead.travel, breakdown.site, ahead.now, sending.callout.trip.arrives)
+    }
+  }
+
+  // A real breakdown gets the response that coverage counted on.
+  claim every promise: Promise {
+    if ahead.covers(Need { site: breakdown.site, model: breakdown.model, promise }, ahead.now) {
+      result is some(sending) and sending.callout.trip.arrives <= ahead.now + promise
+    }
+  }
+
   var able = List<(Size, Trip)>()
   for at, diary in ahead.diaries {
+    invariant every (position, trip) in able {
+      position < ahead.diaries.size
+        and ahead.diaries[position].knows(breakdown.model)
+        and ahead.diaries[position].can_reach(ahead.travel, breakdown.site, ahead.now, trip.arrives)
+    }
+
+    invariant every promise: Promise {
+      every earlier in ahead.diaries[..at] {
+        if earlier.knows(breakdown.model)
+            and earlier.can_reach(ahead.travel, breakdown.site, ahead.now, ahead.now + promise) {
+          any (_, trip) in able { trip.arrives <= ahead.now + promise }
+        }
+      }
+    }
+
     if not diary.knows(breakdown.model) { continue }
     able.push((at, ahead.quickest_trip(diary, breakdown.site, ahead.now) else continue))
   }
@@ -37,12 +78,16 @@ pub fn send_soonest(ahead: Forecast, breakdown: Breakdown) -> Sending? {
 // A coordinator who names an engineer has arranged it with them, so training, duty hours and leave
 // don't count.
 pub fn send_named(ahead: Forecast, diary: Diary, breakdown: Breakdown) -> Sending? {
+  claim if result is some(sending) { sending.takes(diary, breakdown) }
+
   on_duty: List<Span> = [Span { from: ahead.now, until: Int.max_value() }]
   willing = Diary(ahead.travel, Agenda { ..diary.agenda, on_duty }, ahead.now)
   send(ahead, diary, breakdown, try ahead.quickest_trip(willing, breakdown.site, ahead.now))
 }
 
 fn send(ahead: Forecast, diary: Diary, breakdown: Breakdown, trip: Trip) -> Sending {
+  claim result.takes(diary, breakdown) and result.callout.trip == trip
+
   Breakdown { emergency, site, repair, .. } = breakdown
   var agenda = copy diary.agenda
   at = place_in_queue(diary, site, trip)

@@ -1,5 +1,5 @@
 // All the promises and all the engineers over a stretch of time, and who can reach whom in it.
-import ./diary { Diary }
+import ./diary { Diary, chances_decide }
 import ./itinerary { Site }
 import ./reach { Chance, Trip }
 import ./roster { Id, Promise, longest_promise }
@@ -30,8 +30,9 @@ pub data Forecast { now: Int, travel: Travel, needs: List<Need>, diaries: List<D
 
 // Whether some trained engineer could keep the promise, for a breakdown at this minute.
 pub spec fn Forecast.covers(self, need: Need, breakdown: Int) -> Bool {
-  any one in @diaries {
-    one.knows(need.model) and one.can_reach(@travel, need.site, breakdown, breakdown + need.promise)
+  any diary in @diaries {
+    diary.knows(need.model)
+      and diary.can_reach(@travel, need.site, breakdown, breakdown + need.promise)
   }
 }
 
@@ -61,8 +62,9 @@ fn Forecast.gaps_of(self, need: Need, span: Span) -> List<Span> {
   for at, diary in @diaries {
     invariant every minute: Int {
       includes(gaps, minute)
-        == (span.has(minute) and not any one in @diaries[..at] {
-          one.knows(need.model) and one.can_reach(@travel, need.site, minute, minute + need.promise)
+        == (span.has(minute) and not any earlier in @diaries[..at] {
+          earlier.knows(need.model)
+            and earlier.can_reach(@travel, need.site, minute, minute + need.promise)
         })
     }
 
@@ -75,15 +77,15 @@ fn Forecast.gaps_of(self, need: Need, span: Span) -> List<Span> {
   gaps
 }
 
-fn Forecast.chances_for(self, one: Diary, need: Need, span: Span) -> List<Chance> {
+fn Forecast.chances_for(self, diary: Diary, need: Need, span: Span) -> List<Chance> {
   claim every minute: Int {
     if span.has(minute) {
       reach.arrives_by(result, minute, minute + need.promise)
-        == one.can_reach(@travel, need.site, minute, minute + need.promise)
+        == diary.can_reach(@travel, need.site, minute, minute + need.promise)
     }
   } by {
-    diary.chances_decide(
-      one,
+    chances_decide(
+      diary,
       @travel,
       need.site,
       need.window(span),
@@ -93,7 +95,7 @@ fn Forecast.chances_for(self, one: Diary, need: Need, span: Span) -> List<Chance
     )
   }
 
-  one.chances(@travel, need.site, need.window(span))
+  diary.chances(@travel, need.site, need.window(span))
 }
 
 // Returns the parts of `span` in which this engineer could keep the promise.
@@ -114,6 +116,25 @@ pub fn Forecast.in_reach(self, diary: Diary, need: Need, span: Span) -> List<Spa
 
 // Returns this engineer's quickest way to a breakdown, or none if they can't leave within a week.
 pub fn Forecast.quickest_trip(self, diary: Diary, to: Site, breakdown: Int) -> Trip? {
+  claim if result is some(trip) { diary.can_reach(@travel, to, breakdown, trip.arrives) }
+  claim every deadline: Int {
+    if deadline <= breakdown + longest_promise
+        and diary.can_reach(@travel, to, breakdown, deadline) {
+      result is some(trip) and trip.arrives <= deadline
+    }
+  }
+
   week = Span { from: breakdown, until: breakdown + longest_promise + 1 }
-  reach.quickest(diary.chances(@travel, to, week), breakdown)
+  chances = diary.chances(@travel, to, week)
+  prove every deadline: Int {
+    (not reach.arrives_by(chances, breakdown, deadline)
+        or diary.can_reach(@travel, to, breakdown, deadline))
+      and (deadline >= week.until
+        or not diary.can_reach(@travel, to, breakdown, deadline)
+        or reach.arrives_by(chances, breakdown, deadline))
+  } by {
+    chances_decide(diary, @travel, to, week, chances, breakdown, deadline)
+  }
+
+  reach.quickest(chances, breakdown)
 }
