@@ -3,8 +3,9 @@ import error
 import ./change { Change }
 import ./dispatch { Breakdown, Sending }
 import ./emergency { Assignment, Emergency, RepairMinutes, Revision, Unanswered }
-import ./forecast { Forecast }
+import ./forecast { Forecast, Need }
 import ./itinerary { Callout, Stop }
+import ./roster { Promise }
 import ./spans { Span }
 import ./stand_down
 import ./state { State }
@@ -17,19 +18,54 @@ pub fn forecast_from(state: State, now: Int) -> Forecast {
 
 // Sends an engineer if it can, and saves the emergency either way.
 pub fn record(edit state: State, id: Str, take emergency: Emergency, named: Text?, now: Int) {
-  claim state.emergencies.row(id) is not none
+  require not state.emergencies.has(id)
+  claim state.emergencies.row(id) is some(saved)
+    and is_recorded(old state, id, old emergency, named, now, saved)
 
-  promise = state.factories.get(emergency.factory)?.response_minutes
-  emergency.promised_by = promise.map(minutes => emergency.reported + minutes)
+  answer(edit state, id, emergency, named, now)
+}
+
+// `saved` is the emergency that was `reported`, with the engineer who was sent, their arrival, and
+// exactly what sending them exposes. If nobody could be sent, it has the reason.
+spec fn is_recorded(
+  before: State,
+  id: Str,
+  reported: Emergency,
+  named: Text?,
+  now: Int,
+  saved: Emergency,
+) -> Bool {
+  ahead = forecast_from(before, now)
+  Emergency { factory, model, repair, .. } = reported
+  saved.factory == factory
+    and saved.model == model
+    and saved.reported == reported.reported
+    and saved.repair == repair
+    and match saved.answer {
+      :nobody(_) =>
+        choose(before, ahead, id, reported, named) fails _ and saved.exposed == reported.exposed
+      :sent(assignment) => choose(before, ahead, id, reported, named) returns sending
+        and assignment.engineer == sending.engineer
+        and assignment.trip == sending.callout.trip
+        and sending.change.exposes_just(ahead, saved.exposed)
+    }
+}
+
+fn answer(edit state: State, id: Str, take emergency: Emergency, named: Text?, now: Int) {
+  claim state.emergencies.row(id) is some(saved)
+    and is_recorded(old state, id, old emergency, named, now, saved)
 
   ahead = forecast_from(state, now)
+  promise = state.factories.get(emergency.factory)?.response_minutes
+  promised_by = promise.map(minutes => emergency.reported + minutes)
   sending = choose(state, ahead, id, emergency, named) catch why {
-    state.emergencies.put(id, Emergency { ..emergency, answer: :nobody(why) })
+    state.emergencies.put(id, Emergency { ..emergency, promised_by, answer: :nobody(why) })
     return
   }
 
   if sending.abandoned is some(stop) { abandon(edit state, stop) }
   for callout in sending.behind { save_plan(edit state, callout) }
+  emergency.promised_by = promised_by
   emergency.exposed = sending.change.exposures(ahead)
   emergency.answer = :sent(Assignment {
     engineer: sending.engineer,
@@ -70,6 +106,29 @@ fn save_plan(edit state: State, callout: Callout) {
 }
 
 fn choose(state: State, ahead: Forecast, id: Str, emergency: Emergency, named: Text?) -> Sending {
+  claim if succeeds {
+    any diary in ahead.diaries {
+      result.takes(diary, Breakdown {
+        emergency: id,
+        site: state.site(emergency.factory),
+        model: emergency.model,
+        repair: emergency.repair,
+      })
+    }
+  }
+
+  // Unless a coordinator names someone, a factory that was covered gets its engineer in time.
+  claim every promise: Promise {
+    if named is none
+        and state.factories.row(emergency.factory) is not none
+        and ahead.covers(
+          Need { site: state.site(emergency.factory), model: emergency.model, promise },
+          ahead.now,
+        ) {
+      succeeds and result.callout.trip.arrives <= ahead.now + promise
+    }
+  }
+
   Emergency { factory, model, repair, .. } = emergency
   if not state.factories.has(factory) { fail Unanswered.unknown_factory }
   breakdown = Breakdown { emergency: id, site: state.site(factory), model, repair }
@@ -93,30 +152,54 @@ fn open_emergency(state: State, id: Str) -> Emergency {
 
 // Tries again to send someone to an emergency that has nobody.
 pub fn retry(edit state: State, id: Str, named: Text?, now: Int) {
+  claim if succeeds {
+    (old state).emergencies.row(id) is some(reported)
+      and state.emergencies.row(id) is some(saved)
+      and is_recorded(old state, id, reported, named, now, saved)
+  }
+
   emergency = open_emergency(state, id)
   if emergency.answer is :sent(_) {
     fail error.conflict("An engineer has already been sent.", code: "already_sent")
   }
 
-  record(edit state, id, emergency, named, now)
+  answer(edit state, id, emergency, named, now)
 }
 
 pub fn revise(edit state: State, id: Str, repair: RepairMinutes, now: Int) {
+  claim if succeeds {
+    ahead = forecast_from(old state, now)
+    (old state).emergencies.row(id) is some(was)
+      and state.emergencies.row(id) is some(saved)
+      and saved.repair == repair
+      and saved.revisions.last() is some(revision)
+      and saved.revisions == was.revisions + [revision]
+      and if was.answer is :sent(assignment) {
+        reestimated(ahead, assignment.engineer, id, repair).exposes_just(ahead, revision.exposed)
+      } else {
+        revision.exposed.is_empty()
+      }
+  }
+
   var emergency = open_emergency(state, id), revision = Revision { at: now, repair, exposed: [] }
   if emergency.answer is :sent(assignment) {
     ahead = forecast_from(state, now)
-    diary = ahead.diary_of(assignment.engineer)
-    var agenda = copy diary.agenda
-    for edit callout in agenda.callouts {
-      if callout.emergency == id { callout.repair = repair }
-    }
-
-    revision.exposed = Change(ahead, diary, agenda).exposures(ahead)
+    revision.exposed = reestimated(ahead, assignment.engineer, id, repair).exposures(ahead)
   }
 
   emergency.repair = repair
   emergency.revisions.push(revision)
   state.emergencies.put(id, emergency)
+}
+
+fn reestimated(ahead: Forecast, engineer: Str, id: Str, repair: RepairMinutes) -> Change {
+  diary = ahead.diary_of(engineer)
+  var agenda = copy diary.agenda
+  for edit callout in agenda.callouts {
+    if callout.emergency == id { callout.repair = repair }
+  }
+
+  Change(ahead, diary, agenda)
 }
 
 pub fn close(edit state: State, id: Str, now: Int) {
