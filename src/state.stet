@@ -147,6 +147,26 @@ fn State.needs(self) -> List<Need> {
   needs
 }
 
+// The record of an emergency can only be added to.
+fn keeps_record(was: Emergency, kept: Emergency) -> Bool {
+  is_same_report =
+    kept.factory == was.factory and kept.model == was.model and kept.reported == was.reported
+  is_same_answer = match was.answer {
+    :nobody(_) => true
+    :sent(first) => kept.answer is :sent(still)
+      and still.engineer == first.engineer
+      and still.trip == first.trip
+      and still.abandoned == first.abandoned
+      and kept.promised_by == was.promised_by
+      and kept.exposed == was.exposed
+  }
+
+  is_same_report
+    and is_same_answer
+    and kept.revisions.first_items(was.revisions.size) == was.revisions
+    and (was.closed is none or kept.closed == was.closed)
+}
+
 pub State is saved_state.Stored {
   keeps_members = true
 
@@ -162,14 +182,26 @@ pub State is saved_state.Stored {
 
     tx.guard_rule("no engineer is booked for two visits at once", is_alone)
 
+    // Otherwise a visit could get a new date or engineer without being judged as a booking.
+    has_same_terms = visits.all_changes(before.visits, (_, earlier, later) => {
+      was = earlier else return true
+      kept = later else return false
+      kept.has_terms_of(was) and (was.status is :booked or kept.status is not :booked)
+    })
+
+    kept_same_terms =
+      tx.keeps_rule("a visit keeps its terms, and is booked only once", has_same_terms)
+    proved require kept_same_terms
+
     is_kept = emergencies.all_changes(before.emergencies, (_, earlier, later) => {
       was = earlier else return true
       kept = later else return false
-      :sent(first) = was.answer else return true
-      kept.exposed == was.exposed and kept.answer is :sent(still) and still.trip == first.trip
+      keeps_record(was, kept)
     })
 
-    tx.guard_rule("an emergency stays on record, with its arrival and what it exposed", is_kept)
+    kept_is_kept =
+      tx.keeps_rule("an emergency stays on record, with its arrival and what it exposed", is_kept)
+    proved require kept_is_kept
 
     tx.guard_rule(
       "there are at most 1,000 factories",

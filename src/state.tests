@@ -1,5 +1,6 @@
 // These tests break each rule in `State.rules` on purpose. The routes never do, so nothing else
 // would notice if a rule were weakened or removed.
+import ./emergency { Revision }
 import ./forecast { Exposure }
 import ./reach { Trip }
 
@@ -48,6 +49,27 @@ test "no engineer is booked for two visits at once" {
   expect not is_allowed(before, state => add_visit(edit state, "ada", 50, 101))
 }
 
+test "a visit keeps its terms, and is booked only once" {
+  var before = State {}
+  add_visit(edit before, "ada", 100, 200)
+  booked = before.visits.get("ada-100") else panic("it was just added")
+  postponed = Visit { ..booked, status: :postponed, on_site: none }
+  expect is_allowed(before, state => state.visits.put("ada-100", postponed))
+  expect not is_allowed(before, state => state.visits.remove("ada-100"))
+
+  longer = Span { from: 100, until: 201 }
+  altered = each(
+    Visit { ..booked, planned: longer, on_site: longer },
+    Visit { ..booked, engineer: "bo" },
+    Visit { ..booked, pack_up: 30 },
+  )
+
+  expect not is_allowed(before, state => state.visits.put("ada-100", altered))
+
+  before.visits.put("ada-100", postponed)
+  expect not is_allowed(before, state => state.visits.put("ada-100", booked))
+}
+
 test "an emergency stays on record, with its arrival and what it exposed" {
   trip = Trip { leaves: 0, arrives: 60 }
   assignment = Assignment { engineer: "ada", trip, during: none, follows: none, abandoned: none }
@@ -74,4 +96,59 @@ test "an emergency stays on record, with its arrival and what it exposed" {
   delayed = Emergency { ..record, answer: :sent(later) }
   expect not is_allowed(before, state => state.emergencies.put("e", delayed))
   expect not is_allowed(before, state => state.emergencies.remove("e"))
+}
+
+test "an emergency keeps its report, its engineer, its revisions and its closing" {
+  trip = Trip { leaves: 0, arrives: 60 }
+  assignment = Assignment { engineer: "ada", trip, during: none, follows: none, abandoned: "v" }
+  exposure = Exposure { factory: "press", model: "tx5", span: Span { from: 0, until: 60 } }
+  revision = Revision { at: 5, repair: 90, exposed: [exposure] }
+  record = Emergency {
+    factory: "mill",
+    model: "tx5",
+    reported: 0,
+    repair: 90,
+    promised_by: 240,
+    answer: :sent(assignment),
+    revisions: [revision],
+    closed: 9,
+  }
+
+  var before = State {}
+  before.emergencies.put("e", record)
+  revised = Emergency { ..record, revisions: [revision, Revision { ..revision, at: 6 }] }
+  expect is_allowed(before, state => state.emergencies.put("e", revised))
+
+  altered = each(
+    Emergency { ..record, revisions: [] },
+    Emergency { ..record, revisions: [Revision { ..revision, exposed: [] }] },
+    Emergency { ..record, factory: "press" },
+    Emergency { ..record, model: "uv9" },
+    Emergency { ..record, reported: 1 },
+    Emergency { ..record, promised_by: 241 },
+    Emergency { ..record, answer: :nobody(:nobody_can_go) },
+    Emergency { ..record, answer: :sent(Assignment { ..assignment, engineer: "bo" }) },
+    Emergency { ..record, answer: :sent(Assignment { ..assignment, abandoned: none }) },
+    Emergency { ..record, closed: none },
+  )
+
+  expect not is_allowed(before, state => state.emergencies.put("e", altered))
+}
+
+test "an emergency that nobody was sent to keeps its revisions too" {
+  revision = Revision { at: 5, repair: 90, exposed: [] }
+  record = Emergency {
+    factory: "mill",
+    model: "tx5",
+    reported: 0,
+    repair: 90,
+    revisions: [revision],
+  }
+
+  var before = State {}
+  before.emergencies.put("e", record)
+  expect not is_allowed(before, state => state.emergencies.put("e", Emergency {
+    ..record,
+    revisions: [],
+  }))
 }

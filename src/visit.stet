@@ -27,6 +27,17 @@ pub data Visit {
   on_site: Span?,
 } where status != :booked or on_site == some(planned)
 
+pub fn Visit.has_terms_of(self, other: Visit) -> Bool {
+  // A new field won't compile until it's listed here.
+  Visit { factory, model, kind, engineer, planned, pack_up, status: _, on_site: _ } = other
+  @factory == factory
+    and @model == model
+    and @kind == kind
+    and @engineer == engineer
+    and @planned == planned
+    and @pack_up == pack_up
+}
+
 pub data VisitIndexes { start: store.Index<Int>, diary: store.Index<(Text, Int)> }
 
 pub VisitIndexes is store.Indexes<Text, Visit> {
