@@ -154,6 +154,7 @@ pub fn Change.exposures(self, ahead: Forecast) -> List<Exposure> {
 pub fn Change.harm_to(self, ahead: Forecast, need: Need) -> List<Span> {
   claim every minute: Int { includes(result, minute) == @exposes(ahead, need, minute) }
   claim are_in_order(result)
+  claim if result.first() is some(span) { @exposes(ahead, need, span.from) }
 
   moved = @moved else return []
   if not @before.knows(need.model) { return [] }
