@@ -1,0 +1,150 @@
+// Plays random weeks of breakdowns against the model in src/acting.tests. They have shifts that
+// end, clocks that change and travel times that are missing.
+import random { Rng }
+import time
+import ./acting { Ada, Clocks, Hours, LastJob, Outlook, Plant, Roads, day, friday }
+import ./callouts
+import ./duty { Shift, Weekday }
+import ./emergency { Emergency }
+import ./forecast { Exposure }
+import ./roster { Engineer, Factory, Promise }
+import ./spans { Span }
+import ./state { State }
+import ./travel { Travel }
+
+const places: List<Int> = [0, 20, 55, 170]
+
+table promise_to(plant: Plant) -> Promise {
+  :press => 60
+  :kiln  => 1440
+  _      => 240
+}
+
+fn one_of<T: Copy>(edit rng: Rng, choices: [T]) -> T { choices[rng.below(choices.size)] }
+
+fn o_clock(hour: Int) -> time.TimeOfDay { time.TimeOfDay.of(hour, 0, 0) else panic("not an hour") }
+
+fn random_ada(edit rng: Rng) -> Ada {
+  (from, until) = one_of(edit rng, [(8, 17), (8, 17), (6, 5), (20, 6), (0, 0)])
+  hours = Hours { clocks: one_of(edit rng, Clocks.all), from, until, rests: rng.below(4) == 0 }
+  var roads = Roads { base: one_of(edit rng, places), unknown: [] }
+  for a in places {
+    for b in places {
+      odds = if a == roads.base or b == roads.base { 15 } else { 3 }
+      if a < b and rng.below(odds) == 0 { roads.unknown.push((a, b)) }
+    }
+  }
+
+  Ada {
+    hours,
+    roads,
+    now: friday + rng.below(2 * day),
+    place: roads.base,
+    last_job: LastJob { place: roads.base },
+  }
+}
+
+fn company_of(ada: Ada) -> State {
+  var state = State {}, travel = Travel.new()
+  for a in places {
+    for b in places {
+      if a < b and ada.roads.between(a, b) is some(minutes) { travel.set("{a}", "{b}", minutes) }
+    }
+  }
+
+  state.save_travel(travel)
+  for plant in Plant.all {
+    state.factories.put(plant.name, Factory {
+      place: "{plant.place}",
+      models: ["tx5"],
+      response_minutes: promise_to(plant),
+    })
+  }
+
+  Hours { clocks, from, until, rests } = ada.hours
+  days = Weekday.all.filter(weekday => not (rests and weekday is :sat))
+  state.engineers.put("ada", Engineer {
+    base: "{ada.roads.base}",
+    models: ["tx5"],
+    zone: clocks.zone,
+    shifts: [Shift { days, from: o_clock(from), until: o_clock(until) }],
+    leave: [],
+  })
+
+  state
+}
+
+// The minutes from now to `until` at which a breakdown wouldn't be answered as promised, and would
+// wait longer than it did `before`, if that's given.
+fn gaps_in(outlook: Outlook, before: Outlook?, until: Int) -> List<Exposure> {
+  var found = List<Exposure>()
+  for plant in Plant.all.sorted_by(plant => plant.name) {
+    formerly = before.map(earlier => earlier.arrivals(plant, until)) else []
+    var runs = List<Span>()
+    for later, arrives in outlook.arrivals(plant, until) {
+      minute = outlook.ada.now + later
+      if arrives <= max(minute + promise_to(plant), formerly.get(later) else 0) { continue }
+      if runs.last()?.until != minute { runs.push(Span { from: minute, until: minute }) }
+      runs[runs.size - 1].until += 1
+    }
+
+    found.append(runs.map(span => Exposure { factory: plant.name, model: "tx5", span }))
+  }
+
+  found
+}
+
+fn check_exposed(exposed: [Exposure], before: Outlook, after: Outlook) {
+  expect exposed == gaps_in(after, before, max(before.end(), after.end()))
+}
+
+fn check_coverage(state: State, ada: Ada) {
+  (ahead, outlook) = (callouts.forecast_from(state, ada.now), ada.outlook())
+  until = outlook.end() + day
+  expect ahead.gaps(Span { from: ada.now, until }) == gaps_in(outlook, none, until)
+}
+
+fn break_down(edit state: State, edit ada: Ada, id: Str, plant: Plant, repair: Int) {
+  emergency = Emergency { factory: plant.name, model: "tx5", reported: ada.now, repair }
+  callouts.record(edit state, id, emergency, none, ada.now)
+  saved = state.emergencies.get(id) else panic("it wasn't recorded")
+  before = ada.outlook()
+  arrives = ada.report(id, plant, repair)
+  expect arrives
+    == if saved.answer is :sent(assignment) { some(assignment.trip.arrives) } else { none }
+  check_exposed(saved.exposed, before, ada.outlook())
+}
+
+fn revise(edit state: State, edit ada: Ada, at: Int, repair: Int) {
+  (before, id) = (ada.outlook(), ada.queue[at].id)
+  callouts.revise(edit state, id, repair, ada.now)
+  ada.queue[at].repair = repair
+  revision = state.emergencies.get(id)?.revisions.last() else panic("it wasn't recorded")
+  check_exposed(revision.exposed, before, ada.outlook())
+}
+
+fn take_step(edit state: State, edit ada: Ada, edit rng: Rng, id: Str) {
+  (open, repair) = (ada.open_jobs(), 1 + rng.below(one_of(edit rng, [30, 300, 900])))
+  if rng.below(5) >= open.size {
+    return break_down(edit state, edit ada, id, one_of(edit rng, Plant.all), repair)
+  }
+
+  at = open[rng.below(one_of(edit rng, [1, open.size]))]
+  if rng.below(4) == 0 { return revise(edit state, edit ada, at, repair) }
+  callouts.close(edit state, ada.queue[at].id, ada.now)
+  ada.close(at)
+}
+
+fn play(seed: Int) {
+  var rng = random.new(seed), ada = random_ada(edit rng), state = company_of(ada)
+  for step in 0..16 {
+    for _ in 0..one_of(edit rng, [0, 1, 20, rng.below(200), rng.below(700)]) { ada.tick() }
+    take_step(edit state, edit ada, edit rng, step.zero_pad(2))
+    check_coverage(state, ada)
+  }
+}
+
+test "arrivals, exposures and coverage are as acting out her week gives" (seed: u32) {
+  set_time_limit(5m)
+  play(seed)
+}
