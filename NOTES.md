@@ -60,6 +60,8 @@
   callouts behind it move later if that keeps them.
 - A repair beside a visit doesn't free them from it. They still finish the visit, or pack up after
   the repair if the next callout broke it off.
+- If the quickest way to a breakdown begins after a later visit, as when there's no travel time from
+  that factory, they do the visit first. No new visit is booked ahead of a callout.
 - A visit that they break off becomes `abandoned` at once, and stays so after a false alarm. Later
   visits that they can't get to stay booked, and are flagged and suggested for postponing. Until then
   they're taken to attend whatever is left of each, and a new visit has to leave time to travel to

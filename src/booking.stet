@@ -2,7 +2,7 @@
 import ./change { Change }
 import ./diary { Agenda, Diary }
 import ./forecast { Exposure, Forecast }
-import ./itinerary { Stop }
+import ./itinerary { Stop, can_follow }
 import ./spans { includes }
 import ./travel { Travel }
 
@@ -84,6 +84,9 @@ pub fn fit_in(ahead: Forecast, diary: Diary, model: Str, stop: Stop) -> Change {
   if agenda.stops.any(other => other.span.overlaps(stop.span)) { fail Obstacle.busy }
   if not has_time_to_travel(ahead, agenda, stop) { fail Obstacle.busy }
 
+  // No visit is fitted in ahead of a callout.
+  if diary.route.repairs.last() is some(last) and last.ends > stop.span.from { fail Obstacle.busy }
+
   booked = Change(ahead, diary, Agenda { ..agenda, stops: agenda.stops + [stop] })
   if booked.after.route.late != diary.route.late { fail Obstacle.busy }
 
@@ -105,11 +108,6 @@ fn has_time_to_travel(ahead: Forecast, agenda: Agenda, stop: Stop) -> Bool {
     (other.span.until != last_end or can_follow(ahead.travel, agenda.base, other, stop))
       and (other.span.from != next_start or can_follow(ahead.travel, agenda.base, stop, other))
   })
-}
-
-fn can_follow(travel: Travel, base: Str, first: Stop, next: Stop) -> Bool {
-  first.span.until + itinerary.journey(travel, base, first.site.place, next.site.place)
-    <= next.span.from
 }
 
 // What has come in the way of a visit since it was booked, such as a callout or sick leave.

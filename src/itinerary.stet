@@ -175,6 +175,10 @@ pub fn journey(travel: Travel, base: Str, from: Str, to: Str) -> Int {
   if travel.between(from, to) is some(direct) { min(direct, by_base) } else { by_base }
 }
 
+pub fn can_follow(travel: Travel, base: Str, first: Stop, next: Stop) -> Bool {
+  first.span.until + journey(travel, base, first.site.place, next.site.place) <= next.span.from
+}
+
 pub fn has_time_at_base(travel: Travel, base: Str, first: Stop, next: Stop) -> Bool {
   home_at = first.span.until + base_leg(travel, base, first.site.place)
   home_at <= next.span.from - base_leg(travel, base, next.site.place)
@@ -185,8 +189,8 @@ pub fn base_leg(travel: Travel, base: Str, place: Str) -> Int {
   travel.between(base, place) else longest_leg
 }
 
-// Callouts are in their turns, and come before any visit. They were all made by `now`, so the
-// result is right from then on, but it's no record of the past.
+// Callouts are in their turns, and come before any visit that they weren't to wait for. They were
+// all made by `now`, so the result is right from then on, but it's no record of the past.
 pub fn plan(
   travel: Travel,
   base: Id,
@@ -197,10 +201,10 @@ pub fn plan(
   claim result.covers_all_time()
 
   var walk = Walk { base, place: base }
-  walk.answer(travel, stops, callouts, now)
-  for stop in stops.sorted_by(stop => (stop.span.from, stop.span.until)) {
-    left = if walk.underway is some(cut) and cut.visit == stop.visit { cut } else { stop }
-    walk.attend(travel, left)
+  in_order = stops.sorted_by(stop => (stop.span.from, stop.span.until))
+  walk.answer(travel, in_order, callouts, now)
+  for stop in in_order {
+    if not walk.finished.has(stop.visit) { walk.attend(travel, walk.left_of(stop)) }
   }
 
   walk.go_home(travel, until: Int.max_value())
@@ -214,8 +218,9 @@ type Walk {
   place: Id,
   free_at: Int = 0,
   written: Int = 0,
-  underway: Stop? = none,   // the visit that a callout found them at, up to when they set off
-  called_to: Site? = none,  // where their latest work is, if it's a callout
+  underway: Stop? = none,     // the visit that a callout found them at, up to when they set off
+  called_to: Site? = none,    // where their latest work is, if it's a callout
+  finished: List<Text> = [],  // the visits that are over before they leave for a callout
   itinerary: Itinerary = Itinerary {},
 }
   claim run_until(@itinerary.stints, @written)
@@ -224,6 +229,10 @@ fn Walk.spend(edit self, until: Int, take whereabouts: Whereabouts, take visit: 
   if until <= @written { return }
   @itinerary.stints.push(Stint { span: Span { from: @written, until }, whereabouts, visit })
   @written = until
+}
+
+fn Walk.left_of(self, stop: Stop) -> Stop {
+  if @underway is some(cut) and cut.visit == stop.visit { cut } else { stop }
 }
 
 // A repair that's still open when it was expected to end is taken to need this much longer.
@@ -237,10 +246,11 @@ fn Walk.answer(edit self, travel: Travel, stops: [Stop], callouts: [Callout], no
       @underway = stops.first_where(stop => stop.visit == visit)
     }
 
-    way = @way_to(travel, callout)
+    way = @way_to(travel, stops, callout)
 
     // They may still be driving to one that's closed.
     @spend(min(@free_at, way.leaves), :committed)
+    for stop in @visits_before(travel, stops, way, site) { @finish_visit(travel, stop) }
     @work_on(stops, until: way.leaves)
     if edit @underway is some(stop) and stop.site != site {
       stop.span.until = min(stop.span.until, way.sets_off)
@@ -273,6 +283,54 @@ fn Walk.answer(edit self, travel: Travel, stops: [Stop], callouts: [Callout], no
   }
 }
 
+// Returns the visits that they can get to and finish, and still go on this way to a callout.
+fn Walk.visits_before(self, travel: Travel, stops: [Stop], way: Way, to: Site) -> List<Stop> {
+  var visits = List<Stop>()
+  for booked in reverse stops {
+    if booked.span.until <= @free_at { continue }
+    stop = @left_of(booked)
+    (place, until) = (stop.site.place, stop.span.until)
+    if until > way.leaves or @arrival_for(travel, stop) >= until { continue }
+    if (visits.last() is some(next) and can_follow(travel, @base, stop, next))
+        or @can_take(travel, stops, way, to, place, until) {
+      visits.push(stop)
+    }
+  }
+
+  visits.reversed()
+}
+
+// Whether someone who is free to leave `place` at `minute` has time to go on this way.
+fn Walk.can_take(
+  self,
+  travel: Travel,
+  stops: [Stop],
+  way: Way,
+  to: Site,
+  place: Str,
+  minute: Int,
+) -> Bool {
+  if way.origin is some(origin) {
+    return minute + journey(travel, @base, place, origin) <= way.leaves
+  }
+
+  // The way begins on a road, which may be one to a visit.
+  minute + journey(travel, @base, place, to.place) <= way.arrives or stops.any(stop => {
+    via = stop.site.place
+    minute + journey(travel, @base, place, via) + journey(travel, @base, via, to.place)
+      <= way.arrives
+  })
+}
+
+fn Walk.finish_visit(edit self, travel: Travel, stop: Stop) {
+  arrives = @arrival_for(travel, stop)
+  @note_arrival(stop, arrives)
+  if @underway?.visit != stop.visit { @spend(arrives, :committed) }
+  @spend(stop.span.until, :working(stop.site, none), stop.visit)
+  @finished.push(stop.visit)
+  @leave(stop)
+}
+
 // Until they stop for the next callout, they carry on with a visit in the factory where they are.
 // They can't be sent anywhere else from it, since that callout comes first.
 fn Walk.work_on(edit self, stops: [Stop], until: Int) {
@@ -294,7 +352,7 @@ fn Walk.is_resumed(self, stop: Stop) -> Bool {
 
 // They go as was expected, unless they're to come straight from the last repair, or it has kept
 // them too long for that.
-fn Walk.way_to(self, travel: Travel, callout: Callout) -> Way {
+fn Walk.way_to(self, travel: Travel, stops: [Stop], callout: Callout) -> Way {
   Callout { site, trip, origin, .. } = callout
   expected = Way { ..callout.way_from(origin, trip.leaves, @underway, 0), arrives: trip.arrives }
   previous = @itinerary.repairs.last() else return expected
@@ -304,10 +362,8 @@ fn Walk.way_to(self, travel: Travel, callout: Callout) -> Way {
   if previous.ends <= callout.sent { return expected }
 
   // They were to go somewhere else first, such as home for the night.
-  has_time = match origin {
-    some(place) => @free_at + journey(travel, @base, @place, place) <= trip.leaves
-    none => straight.arrives <= trip.arrives
-  }
+  has_time = @can_take(travel, stops, expected, site, @place, @free_at)
+    or not @visits_before(travel, stops, expected, site).is_empty()
 
   if has_time {
     expected
@@ -334,16 +390,28 @@ fn Walk.go_home(edit self, travel: Travel, until: Int) {
 // If they're late, they attend what's left of the visit.
 fn Walk.attend(edit self, travel: Travel, stop: Stop) {
   Stop { visit, site, span, pack_up } = stop
-  arrives = max(span.from, @free_at + journey(travel, @base, @place, site.place))
-  if arrives > span.from {
-    if @underway?.visit != visit { @itinerary.late.push(Lateness { visit, arrives }) }
-    if arrives >= span.until { return }
-  }
+  arrives = @arrival_for(travel, stop)
+  @note_arrival(stop, arrives)
+  if arrives > span.from and arrives >= span.until { return }
 
   if not @is_resumed(stop) { @go_to(travel, stop, arrives) }
   @spend(span.until, :working(site, pack_up), visit)
-  @place = site.place
-  @free_at = span.until
+  @leave(stop)
+}
+
+fn Walk.arrival_for(self, travel: Travel, stop: Stop) -> Int {
+  max(stop.span.from, @free_at + journey(travel, @base, @place, stop.site.place))
+}
+
+fn Walk.note_arrival(edit self, stop: Stop, arrives: Int) {
+  if arrives > stop.span.from and @underway?.visit != stop.visit {
+    @itinerary.late.push(Lateness { visit: stop.visit, arrives })
+  }
+}
+
+fn Walk.leave(edit self, stop: Stop) {
+  @place = stop.site.place
+  @free_at = stop.span.until
   @called_to = none
 }
 

@@ -272,3 +272,35 @@ test "the morning's callout gets her from the road once two alarms are closed" w
     expect response_at(desk, "mill") == 180
   })
 }
+
+// Ada works from 08:00 to 17:00, and has a visit at the mill from 08:00 to 12:00 on the 2nd.
+// There's no travel time from there to the press.
+//
+//     bonn (press) --- 120 --- ulm (ada) --- 60 --- graz (mill)
+fn company_with_a_missing_leg() -> (TestClient, Text) {
+  desk = log_in()
+  add_factory(desk, "press", "bonn", 1440)
+  add_factory(desk, "mill", "graz", 60)
+  add_engineer(desk, "ada", "ulm", "08:00", "17:00")
+  add_leg(desk, "ulm", "bonn", 120)
+  add_leg(desk, "ulm", "graz", 60)
+  (desk, desk.post("/visits", visit_body("ada", "mill", "02T08:00", "02T12:00")).text_at("id"))
+}
+
+test "a callout that waits for a later visit leaves her at work on it" with scenarios {
+  with_server(() => {
+    (desk, visit) = company_with_a_missing_leg()
+    set_clock("02T03:00")
+    press = breakdown(desk, "press", 60)
+    expect press.text_at("arrives") == march("02T15:00")
+    expect exposed_in(press) == "mill tx5 02T12:00 02T17:00"
+    expect desk.get("/coverage").int_at("visits_at_risk.size") == 0
+    expect desk.get("/emergencies/{press.text_at("id")}/suggestions").int_at("suggestions.size")
+      == 0
+
+    set_clock("02T09:00")
+    expect desk.post("/visits/{visit}/postpone", "").text_at("error") == "cannot_abandon"
+    expect breakdown(desk, "mill", 30).text_at("arrives") == march("02T09:00")
+    expect response_at(desk, "press") == 6 * 60
+  })
+}
