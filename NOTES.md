@@ -58,8 +58,14 @@
 - A new callout joins the end of the engineer's queue, unless it's at a factory that they're in reach
   of by working there. Then it's repaired before they leave, after any other repairs there, and the
   callouts behind it move later if that keeps them.
+- A callout that was to follow a repair does so whenever that ends, even after their shift. Any
+  other keeps its time if the repair ends early, and they pass over any visit that would keep them
+  from it.
 - A repair beside a visit doesn't free them from it. They still finish the visit, or pack up after
   the repair if the next callout broke it off.
+- A visit that falls due during a repair in the same factory hasn't begun, so a callout that follows
+  takes them at once. While a callout waits, they take the visit up if they can still get away in
+  time, and then have to pack up or finish it.
 - If the quickest way to a breakdown begins after a later visit, as when there's no travel time from
   that factory, they do the visit first. No new visit is booked ahead of a callout.
 - A visit that they break off becomes `abandoned` at once, and stays so after a false alarm. Later
@@ -71,8 +77,9 @@
   more hour.
 - If it's closed before they've finished packing up, they never set off. If it's closed on the way,
   they count from that minute as on that road, and finish the trip unless they're sent elsewhere.
+  So do they if they were waiting to go, and would otherwise have left for a visit by then.
 - The callout that was waiting behind it then takes its place, from the road or by finishing the
   trip, whichever is sooner. One that was waiting for their next shift does so only if they're on
-  duty.
+  duty. If travel times are missing, they may still drive through the closed one's factory.
 - Suggestions cover all of that engineer's open callouts. They prefer routine visits to installations,
   and then the most minutes restored. They aren't always the fewest visits that would do.

@@ -1,5 +1,6 @@
-// A model of one engineer with duty hours, who acts out the rules in NOTES.md a minute at a time.
-// It takes nothing from the service, and src/one_week.tests compares the two.
+// A model of one engineer with duty hours and visits, who acts out the rules in NOTES.md a minute
+// at a time. It takes nothing from the service, and src/one_week.tests compares the two.
+import ./itinerary { PackUp }
 
 pub const day = 1440
 pub const friday = 30_100_320  // 2027-03-26
@@ -39,14 +40,23 @@ pub fn Roads.between(self, a: Int, b: Int) -> Int? {
 
 fn Roads.home_from(self, place: Int) -> Int { @between(@base, place) else (2 * day) }
 
-fn Roads.journey(self, a: Int, b: Int) -> Int {
+pub fn Roads.journey(self, a: Int, b: Int) -> Int {
   @between(a, b) else (@home_from(a) + @home_from(b))
 }
 
-// There's no `from` if she was on another road when she was sent.
-data Drive { from: Int?, to: Int, sets_off: Int, arrives: Int }
+// She stops work at `leaves`, and has packed up by `sets_off`. There's no `from` if she was on
+// another road when she was sent. It takes `minutes`, unless she has time to spare.
+data Drive { from: Int?, to: Int, leaves: Int, sets_off: Int, arrives: Int, minutes: Int? = none }
 
-type Doing = free(Int) | driving(from: Int, to: Int, minutes: Int) | working(Plant) | called_out
+fn drive_at(minute: Int, from: Int?, to: Int, arrives: Int) -> Drive {
+  Drive { from, to, leaves: minute, sets_off: minute, arrives }
+}
+
+type Doing =
+  | free(Int)
+  | driving(from: Int, to: Int, minutes: Int)
+  | working(Plant, pack_up: Int?)
+  | called_out
 
 // How long she'd take to get to a factory, if she could be sent there.
 fn Roads.delay(self, doing: Doing, to: Plant) -> Int? {
@@ -58,134 +68,273 @@ fn Roads.delay(self, doing: Doing, to: Plant) -> Int? {
       if back is none or ahead is none { return by_one_end }
       min(by_one_end, (minutes + (try back) + (try ahead)).ceil_div(2))
     }
-    :working(plant) => if plant == to { 0 } else { none }
+    :working(plant, _) if plant == to => 0
+    :working(plant, pack_up) => (try pack_up) + (try @between(plant.place, to.place))
     :called_out => none
   }
 }
 
-type Stage = waiting | on_the_way | repairing | closed_on_the_way
+// A visit. Once she's there, she has unpacked by `unpacked`. If she `was_called` during it, it was
+// decided then whether she'd finish it.
+pub data Stay {
+  plant: Plant,
+  from: Int,
+  until: Int,
+  pack_up: PackUp?,
+  unpacked: Int = 0,
+  was_called: Bool = false,
+}
 
-// `drive` is what she was told at the minute `sent`, but if the job `follows`, she comes straight
-// from the one before.
+type Stage = waiting | on_the_way | repairing
+
+// She was `told` how to get there at the minute `sent`, but if the job `follows`, she comes
+// straight from the one before. `drive` is how she does go. She `packs` if she breaks off a visit
+// for it.
 pub data Job {
   id: Text,
   plant: Plant,
   repair: Int,
   sent: Int,
+  told: Drive,
   drive: Drive,
   follows: Bool,
+  packs: Int?,
   stage: Stage = :waiting,
+  is_closed: Bool = false,         // She still has to drive there.
+  has_cost_a_visit: Bool = false,  // She has gone another way than she would without it.
 }
 
-// Her latest job ended at `ended`, and she could leave its place at `free_at`.
-pub data LastJob { place: Int, ended: Int = 0, free_at: Int = 0 }
+// Her latest job ended at `ended`, and she could leave its factory at `free_at`.
+data LastJob { plant: Plant, ended: Int, free_at: Int }
 
-// `place` is where she is, or last was.
+// `place` is where she is, or last was, and she got there at `came`. She has begun `visit`, and
+// `visits` are the others.
 pub data Ada {
   hours: Hours,
   roads: Roads,
   now: Int,
   place: Int,
-  last_job: LastJob,
+  came: Int = 0,
+  last_job: LastJob? = none,
   drive: Drive? = none,
+  visit: Stay? = none,
+  visits: List<Stay> = [],
   queue: List<Job> = [],
+  done: List<Turn> = [],
 }
+
+fn Ada.is_on_visit(self) -> Bool { @visit is some(visit) and @now < visit.until }
 
 fn Ada.doing(self) -> Doing {
   if @queue.first() is some(job) {
-    return if job.stage is :repairing { :working(job.plant) } else { :called_out }
+    if job.stage is :repairing { return :working(job.plant, none) }
+    if @visit is some(visit) and @now < min(visit.until, job.drive.leaves) {
+      return :working(visit.plant, none)
+    }
+
+    return :called_out
   }
 
-  drive = @drive else return :free(@place)
-  :driving(
-    drive.from else panic("she finishes such a trip"),
-    drive.to,
-    drive.arrives - drive.sets_off,
-  )
+  if @visit is some(visit) and visit.unpacked <= @now < visit.until {
+    return :working(visit.plant, visit.pack_up)
+  }
+
+  Drive { from, to, sets_off, arrives, minutes, .. } = @drive else return :free(@place)
+  :driving(from else panic("she finishes such a trip"), to, minutes else (arrives - sets_off))
 }
 
 // She's still in a place at the minute when she leaves it, so she sets off as that minute ends.
 pub fn Ada.tick(edit self) {
   if @queue.first() is some(job) and job.stage is :waiting and job.drive.sets_off <= @now {
     @drive = job.drive
+    @leave_visit()
     @queue[0].stage = :on_the_way
   } else if @drive is none
       and @queue.first()?.stage is none | some(:waiting)
-      and @place != @roads.base {
-    arrives = @now + @roads.home_from(@place)
-    @drive = Drive { from: @place, to: @roads.base, sets_off: @now, arrives }
+      and not @is_on_visit() {
+    @drive = @usual_drive(@queue.first()?.drive)
+    if @drive != @usual_drive(none) { @queue[0].has_cost_a_visit = true }
   }
 
   @now += 1
   @arrive()
 }
 
-fn Ada.arrive(edit self) {
-  if @drive is some(drive) and drive.arrives <= @now {
-    @place = drive.to
-    @drive = none
+fn Ada.leave_visit(edit self) {
+  (job, visit) = (@queue[0], @visit else return)
+  if visit.plant == job.plant { return }
+  if @now < visit.until and job.packs is none {
+    // Rule 2. She comes back for what's left, since it hadn't begun when she was sent.
+    expect visit.pack_up is some(packing)
+      and job.drive.leaves + packing + (@place - job.plant.place).abs() <= job.drive.arrives
+    @visits.insert(0, visit)
   }
 
-  job = @queue.first() else return
-  if job.drive.arrives > @now { return }
-  @place = job.plant.place
-  @drive = none
-  if job.stage is :closed_on_the_way { @finish() } else { @queue[0].stage = :repairing }
+  @visit = none
+}
+
+// When she'd get to a visit, if any of it would be left.
+fn Ada.arrival_for(self, visit: Stay, place: Int, minute: Int) -> Int? {
+  arrives = max(visit.from, minute + @roads.journey(place, visit.plant.place))
+  if arrives < visit.until { arrives } else { none }
+}
+
+// She goes home if there's time, and leaves just in time for each visit, but passes over one that
+// would keep her from a drive that's `due`.
+fn Ada.usual_drive(self, due: Drive?) -> Drive? {
+  home = drive_at(@now, @place, @roads.base, @now + @roads.home_from(@place))
+  for visit in @visits {
+    arrives = @arrival_for(visit, @place, @now) else continue
+    if due is some(drive) and not @has_time_for(visit, drive) and not is_origin(visit, drive) {
+      continue
+    }
+
+    to = visit.plant.place
+    if arrives == @now { return none }
+    spare = arrives - home.arrives - @roads.home_from(to)
+    if spare > 0 or (spare == 0 and @place != @roads.base) { break }
+    return Drive { ..drive_at(@now, @place, to, arrives), minutes: @roads.journey(@place, to) }
+  }
+
+  if @place == @roads.base { none } else { home }
+}
+
+fn is_origin(visit: Stay, drive: Drive) -> Bool {
+  visit.until > drive.leaves and (drive.from is none or drive.from == visit.plant.place)
+}
+
+pub fn Ada.arrive(edit self) {
+  if @drive is some(drive) and drive.arrives <= @now {
+    (@place, @came) = (drive.to, @now)
+    @drive = none
+    if @visit?.plant.place != @place { @visit = none }
+  }
+
+  if @queue.first() is some(job) and job.drive.arrives <= @now {
+    (stage, place, is_closed) = (job.stage, job.plant.place, job.is_closed)
+    if stage is :waiting { @leave_visit() }
+    @place = place
+    if is_closed { return @finish() }
+    @queue[0].stage = :repairing
+  }
+
+  if @drive is none and not @is_on_visit() { @begin_visit() }
+}
+
+// With a job waiting, she begins only a visit that she can finish, or one where she has just made a
+// repair, if she can still get away in time.
+fn Ada.begin_visit(edit self) {
+  at = @visits.find_where(visit => visit.from <= @now < visit.until) else return
+  visit = @visits[at]
+  if visit.plant.place != @place { return }
+  is_resumed = @last_job is some(last) and last.plant == visit.plant and visit.from < last.free_at
+  if @queue.first() is some(job) {
+    if job.stage is not :waiting or job.drive.leaves <= @now { return }
+    out = job.get_away(visit, @place, job.drive.leaves, @roads.journey(@place, job.plant.place))
+    can_get_away = is_resumed and out.arrives <= job.drive.arrives
+    if not (can_get_away or @has_time_for(visit, job.drive)) { return }
+  }
+
+  @visit = Stay { ..visit, unpacked: if is_resumed { @now } else { max(visit.from, @came) + 1 } }
+  _ = @visits.remove(at)
+}
+
+// Whether she can finish a visit and still make this drive, perhaps after other visits.
+fn Ada.has_time_for(self, visit: Stay, drive: Drive) -> Bool {
+  (place, until) = (visit.plant.place, visit.until)
+  until <= drive.leaves
+    and (@can_make(drive, place, until) or @visits.any(next => {
+      next.from >= until
+        and @arrival_for(next, place, until) == next.from
+        and @has_time_for(next, drive)
+    }))
+}
+
+fn Ada.can_make(self, drive: Drive, place: Int, minute: Int) -> Bool {
+  if drive.from is some(start) { return minute + @roads.journey(place, start) <= drive.leaves }
+  ([drive.to] + @visits.map(visit => visit.plant.place)).any(via => {
+    minute + @roads.journey(place, via) + @roads.journey(via, drive.to) <= drive.arrives
+  })
+}
+
+// The first job no longer holds her, though she may have the drive to finish.
+fn Ada.stand_down(edit self) {
+  Job { plant, drive, .. } = @queue.remove(0)
+  @done.push(Turn { drive, ends: @now })
+  @last_job = LastJob { plant, ended: @now, free_at: max(@now, drive.arrives) }
+  @take_up_next()
 }
 
 fn Ada.finish(edit self) {
-  _ = @queue.remove(0)
-  @last_job = LastJob { place: @place, ended: @now, free_at: @now }
-  @take_up_next()
+  (@came, @drive) = (@now, none)
+  @stand_down()
+  @arrive()
+}
+
+// A drive for which she's free at `minute`, but for finishing a visit or packing up.
+fn Job.get_away(self, begun: Stay?, from: Int?, minute: Int, driving: Int) -> Drive {
+  var leaves = minute, packing = @packs else 0
+  if @packs is none and begun is some(visit) and visit.plant != @plant {
+    if not visit.was_called and visit.pack_up is some(minutes) and minute + minutes < visit.until {
+      packing = minutes
+    } else {
+      leaves = max(minute, visit.until)
+    }
+  }
+
+  sets_off = leaves + packing
+  Drive { from, to: @plant.place, leaves, sets_off, arrives: sets_off + driving }
 }
 
 // She keeps to what she was told if there's still time, and is never sooner unless the job follows.
 fn Ada.take_up_next(edit self) {
-  edit job = @queue.first() else return
-  (LastJob { place, ended, free_at }, told) = (@last_job, job.drive)
-  arrives = free_at + @roads.journey(place, told.to)
-  straight = Drive { from: place, to: told.to, sets_off: free_at, arrives }
-  has_time = match told.from {
-    some(start) => free_at + @roads.journey(place, start) <= told.sets_off
-    none => arrives <= told.arrives
+  job = copy @queue.first() else return
+  called_from = if @visit?.was_called == true { @visit } else { none }
+  told = Drive {
+    ..job.get_away(called_from, job.told.from, job.told.leaves, 0),
+    arrives: job.told.arrives,
   }
 
-  if job.follows or ended > told.sets_off {
-    job.drive = straight
+  @queue[0].drive = told
+  LastJob { plant, ended, free_at } = @last_job else return
+  straight = job.get_away(@visit, plant.place, free_at, @roads.journey(plant.place, told.to))
+  has_time = @can_make(told, plant.place, free_at) or @visits.any(visit => {
+    @arrival_for(visit, plant.place, free_at) is not none and @has_time_for(visit, told)
+  })
+
+  if job.follows or ended > job.told.leaves {
+    @queue[0].drive = straight
   } else if ended > job.sent and not has_time {
-    job.drive = Drive { ..straight, arrives: max(arrives, told.arrives) }
+    @queue[0].drive = Drive { ..straight, arrives: max(straight.arrives, told.arrives) }
   }
-
-  @arrive()
 }
 
 // A job as it's expected to go. It holds her until `ends`.
 data Turn { drive: Drive, ends: Int }
 
 // What she's expected to be doing at each minute from now. She's at her base after the last.
-pub data Outlook { ada: Ada, minutes: List<Doing> = [], turns: List<Turn> = [] }
+pub data Outlook { ada: Ada, minutes: List<Doing>, turns: List<Turn> }
 
 pub fn Ada.outlook(self) -> Outlook {
-  var ada = copy self, outlook = Outlook { ada: self }
-  while not ada.queue.is_empty() or ada.doing() != :free(@roads.base) {
+  var ada = Ada { ..copy self, done: [] }, minutes = List<Doing>()
+  while ada.has_work() or ada.doing() != :free(@roads.base) {
     if ada.queue.first() is some(job) and job.stage is :repairing {
       estimate = job.drive.arrives + job.repair
       if ada.now == if estimate > @now { estimate } else { @now + 60 } {
-        outlook.turns.push(Turn { drive: job.drive, ends: ada.now })
         ada.finish()
         continue
       }
-    } else if ada.queue.first() is some(job)
-        and job.stage is :closed_on_the_way
-        and ada.now + 1 == job.drive.arrives {
-      outlook.turns.push(Turn { drive: job.drive, ends: job.drive.arrives })
     }
 
-    outlook.minutes.push(ada.doing())
+    minutes.push(ada.doing())
     ada.tick()
   }
 
-  outlook
+  Outlook { ada: self, minutes, turns: ada.done }
+}
+
+fn Ada.has_work(self) -> Bool {
+  not @queue.is_empty() or @is_on_visit() or @visits.any(visit => @now < visit.until)
 }
 
 fn Outlook.at(self, minute: Int) -> Doing {
@@ -218,7 +367,7 @@ fn Outlook.quickest(self, to: Plant) -> Drive? {
     if best is some(drive) and drive.arrives <= minute { break }
     arrives = @arrival(to, minute) else continue
     if best is some(drive) and drive.arrives <= arrives { continue }
-    best = Drive { from: @at(minute).place(), to: to.place, sets_off: minute, arrives }
+    best = drive_at(minute, @at(minute).place(), to.place, arrives)
   }
 
   best
@@ -227,7 +376,7 @@ fn Outlook.quickest(self, to: Plant) -> Drive? {
 fn Doing.place(self) -> Int? {
   match self {
     :free(place) => place
-    :working(plant) => plant.place
+    :working(plant, _) => plant.place
     :driving(_, _, _) | :called_out => none
   }
 }
@@ -235,74 +384,123 @@ fn Doing.place(self) -> Int? {
 // Returns when she's expected there, or none if she can't be sent.
 pub fn Ada.report(edit self, id: Str, plant: Plant, repair: Int) -> Int? {
   outlook = @outlook()
-  (drive, turns) = (try outlook.quickest(plant), outlook.turns)
+  (told, turns) = (try outlook.quickest(plant), outlook.turns)
 
   // She doesn't leave a factory where she's working until this is repaired too.
-  var at = turns.count(turn => turn.drive.sets_off <= drive.sets_off)
+  var at = turns.count(turn => turn.drive.leaves <= told.leaves)
   while @queue.get(at)?.plant == plant and turns[..at].last()?.ends == turns[at].drive.arrives {
     at += 1
   }
 
-  follows = at > 0 and turns[at - 1].ends >= drive.sets_off
-  @queue.insert(at, Job { id, plant, repair, sent: @now, drive, follows })
+  if @visit is some(visit) and @doing() is :free(_) and @now < visit.until {
+    @visits.insert(0, visit)
+    @visit = none
+  }
+
+  if edit @visit is some(visit) and visit.until <= (turns.first()?.drive.leaves else visit.until) {
+    visit.was_called = true
+  }
+
+  follows = at > 0 and turns[at - 1].ends >= told.leaves
+  packs = @break_off(plant, told.leaves)
+  @queue.insert(at, Job { id, plant, repair, sent: @now, told, drive: told, follows, packs })
+  if at == 0 { @take_up_next() }
   @arrive()
-  drive.arrives
+  told.arrives
+}
+
+// Cuts her visit short, unless she may as well finish it. Returns how long she'll be packing up.
+fn Ada.break_off(edit self, to: Plant, leaves: Int) -> Int? {
+  edit visit = @visit else return none
+  packing = try visit.pack_up
+  if not visit.was_called { return none }
+  is_first_away = to != visit.plant and @queue.all(job => job.plant == visit.plant)
+  if not is_first_away or leaves + packing >= visit.until { return none }
+  visit.until = leaves + packing
+  packing
 }
 
 pub fn Ada.open_jobs(self) -> List<Int> {
-  List.filled_by(@queue.size, at => at).filter(at => @queue[at].stage is not :closed_on_the_way)
+  List.filled_by(@queue.size, at => at).filter(at => not @queue[at].is_closed)
 }
 
 pub fn Ada.close(edit self, at: Int) {
-  job = @queue[at]
-  if job.stage is :repairing { return @finish() }
-  if job.stage is :on_the_way and job.drive.from is none {
-    @queue[at].stage = :closed_on_the_way
-    return
+  (job, turns) = (@queue[at], @outlook().turns)
+  has_set_off = turns[at].drive.sets_off < @now
+  if has_set_off and job.stage is :repairing { return @finish() }
+  is_called_off = not has_set_off and not job.has_cost_a_visit
+  if is_called_off {
+    @call_off(at, turns[at].drive)
+  } else {
+    if not has_set_off { @set_off_now() }
+    @queue[0].is_closed = true
+    if @queue[0].drive.from is none { return }
+    @stand_down()
   }
 
-  turns = @outlook().turns
-  _ = @queue.remove(at)
-  if job.stage is :on_the_way {
-    @last_job = LastJob { place: job.drive.to, ended: @now, free_at: job.drive.arrives }
-  }
-
-  if at < @queue.size and @move_up(at, turns[at], turns[at + 1]) { return @arrive() }
+  if at < @queue.size { @move_up(at, turns[at], turns[at + 1], is_called_off) }
   if at == 0 { @take_up_next() }
+  @arrive()
+}
+
+// A visit stays abandoned, and she packs up for the next job instead.
+fn Ada.call_off(edit self, at: Int, drive: Drive) {
+  packing = @queue.remove(at).packs else return
+  edit visit = @visit else return
+  visit.until = drive.sets_off
+  if edit @queue.get(at) is some(next) and next.plant != visit.plant { next.packs = packing }
+}
+
+// She counts as on the way from where she has been waiting.
+fn Ada.set_off_now(edit self) {
+  (plant, front) = (@queue[0].plant, Ada { ..copy self, queue: [], visits: [] }.outlook())
+  var drive = drive_at(@now, @place, plant.place, @now + @roads.journey(@place, plant.place))
+  if front.off_the_road(plant, @now) is some(turned) {
+    drive = drive_at(@now, none, plant.place, turned.arrives)
+  }
+
+  @queue[0].drive = drive
+  @queue[0].stage = :on_the_way
+  @drive = drive
 }
 
 // The job at `at` takes the turn of the one that was closed, if it would gain by that.
-fn Ada.move_up(edit self, at: Int, closed: Turn, was: Turn) -> Bool {
+fn Ada.move_up(edit self, at: Int, closed: Turn, was: Turn, is_called_off: Bool) {
   (next, front) = (@queue[at], Ada { ..copy self, queue: copy @queue[..at] }.outlook())
   is_driving = front.at(@now) is :driving(_, _, _)
-  minute = if is_driving and @hours.has(@now) { @now } else { max(@now, closed.drive.sets_off) }
-  @queue[at].follows = false
-  drive = front.drive_to(next.plant, minute) else return false
-
-  is_spared = is_driving or closed.drive.sets_off < closed.drive.arrives
-  is_due = was.drive.sets_off <= closed.ends or @hours.has(drive.sets_off)
-  if not (next.follows or (is_spared and is_due)) or drive.arrives > was.drive.arrives {
-    return false
+  minute = if is_driving and @hours.has(@now) { @now } else { max(@now, closed.drive.leaves) }
+  if front.drive_to(next, minute, closed) is some(told) and told.arrives <= was.drive.arrives {
+    is_spared = is_driving or closed.drive.leaves < closed.drive.arrives
+    is_due = was.drive.leaves <= closed.ends or @hours.has(max(@now, told.leaves))
+    if not (next.follows or (is_spared and is_due)) { return }
+    follows = front.turns.last() is some(turn) and turn.ends >= told.leaves
+    @queue[at] = Job { ..next, sent: @now, told, follows }
+  } else if next.follows and is_called_off {
+    // She drives through the factory without stopping.
+    arrives = closed.drive.arrives + was.drive.arrives - was.drive.leaves
+    told = Drive { ..closed.drive, to: next.plant.place, arrives }
+    @queue[at] = Job { ..next, sent: @now, told, follows: false }
   }
-
-  @queue[at].sent = @now
-  @queue[at].drive = drive
-  @queue[at].follows = front.turns.last() is some(turn) and turn.ends >= drive.sets_off
-  true
 }
 
-// From a road, she turns off or finishes the trip, whichever is sooner.
-fn Outlook.drive_to(self, plant: Plant, minute: Int) -> Drive? {
-  (doing, roads, to) = (@at(minute), @ada.roads, plant.place)
+fn Outlook.drive_to(self, job: Job, minute: Int, in_place_of: Turn) -> Drive? {
+  place = @at(minute).place() else return @off_the_road(job.plant, minute)
+  has_begun = @at(minute - 1) is :working(_, _) and @turns.last()?.ends != minute
+  later = @ada.visits.first_where(visit => has_begun and visit.from < minute < visit.until)
+  free_at = if job.packs is none { minute } else { in_place_of.drive.leaves }
+  job.get_away(later else @ada.visit, place, free_at, @ada.roads.journey(place, job.plant.place))
+}
+
+// She turns off or finishes the trip, whichever is sooner.
+fn Outlook.off_the_road(self, plant: Plant, minute: Int) -> Drive? {
+  (road, roads) = (@at(minute), @ada.roads)
+  :driving(_, end, _) = road else return none
   var sets_off = minute
-  while doing is :driving(_, _, _) and @at(sets_off) == doing { sets_off += 1 }
-  from = try @at(sets_off).place()
-  arrives = sets_off + roads.journey(from, to)
-  if doing is :driving(_, _, _)
-      and roads.delay(doing, plant) is some(delay)
-      and minute + delay <= arrives {
-    return Drive { from: none, to, sets_off: minute, arrives: minute + delay }
+  while @at(sets_off) == road { sets_off += 1 }
+  arrives = sets_off + roads.journey(end, plant.place)
+  if roads.delay(road, plant) is some(delay) and minute + delay <= arrives {
+    return drive_at(minute, none, plant.place, minute + delay)
   }
 
-  Drive { from, to, sets_off, arrives }
+  drive_at(sets_off, end, plant.place, arrives)
 }

@@ -203,15 +203,18 @@ fn reestimated(ahead: Forecast, engineer: Str, id: Str, repair: RepairMinutes) -
 }
 
 pub fn close(edit state: State, id: Str, now: Int) {
-  var emergency = open_emergency(state, id)
-  if emergency.answer is :sent(assignment) {
+  var is_called_off = false
+  if open_emergency(state, id).answer is :sent(assignment) {
     ahead = forecast_from(state, now)
     released = stand_down.release(ahead, ahead.diary_of(assignment.engineer), id)
-    emergency.was_called_off = released.is_called_off
+    is_called_off = released.is_called_off
     if released.packed is some(stop) { abandon(edit state, stop) }
+    if released.set_off is some(callout) { save_plan(edit state, callout) }
     if released.moved_up is some(callout) { save_plan(edit state, callout) }
   }
 
-  emergency.closed = now
-  state.emergencies.put(id, emergency)
+  _ = state.emergencies.update(id, emergency => {
+    emergency.closed = now
+    emergency.was_called_off = is_called_off
+  })
 }

@@ -53,6 +53,21 @@ pub fn Callout.way_from(self, place: Id?, free_at: Int, underway: Stop?, driving
   Way { origin: place, leaves, sets_off: leaves + packing, arrives: leaves + packing + driving }
 }
 
+// The way from a visit that they began only after they were sent. They pack up at `minute`, unless
+// it can't be abandoned or it's as quick to finish.
+pub fn Stop.way_out(self, minute: Int, driving: Int) -> Way {
+  claim result.arrives == result.sets_off + driving and result.leaves >= minute
+  claim result.leaves >= @span.until
+    or (@pack_up is some(packing) and result.sets_off == result.leaves + packing)
+
+  var leaves = max(minute, @span.until), sets_off = leaves
+  if @pack_up is some(packing) and minute + packing < @span.until {
+    (leaves, sets_off) = (minute, minute + packing)
+  }
+
+  Way { origin: @site.place, leaves, sets_off, arrives: sets_off + driving }
+}
+
 // Someone who is `committed` has stopped work to get to a breakdown, and can't be sent to another
 // first. Nor can someone who is `working` with no `pack_up`, unless it's in the same factory.
 pub type Whereabouts =
@@ -218,9 +233,10 @@ type Walk {
   place: Id,
   free_at: Int = 0,
   written: Int = 0,
-  underway: Stop? = none,     // the visit that a callout found them at, up to when they set off
-  called_to: Site? = none,    // where their latest work is, if it's a callout
-  finished: List<Text> = [],  // the visits that are over before they leave for a callout
+  underway: Stop? = none,       // the visit that a callout found them at, up to when they set off
+  called_to: Site? = none,      // where their latest work is, if it's a callout
+  resumed: Stop? = none,        // a visit there that they took up while a callout was waiting
+  finished: Set<Text> = Set(),  // the visits that are over before they leave for a callout
   itinerary: Itinerary = Itinerary {},
 }
   claim run_until(@itinerary.stints, @written)
@@ -251,11 +267,12 @@ fn Walk.answer(edit self, travel: Travel, stops: [Stop], callouts: [Callout], no
     // They may still be driving to one that's closed.
     @spend(min(@free_at, way.leaves), :committed)
     for stop in @visits_before(travel, stops, way, site) { @finish_visit(travel, stop) }
-    @work_on(stops, until: way.leaves)
+    @work_on(travel, stops, way, site)
     if edit @underway is some(stop) and stop.site != site {
       stop.span.until = min(stop.span.until, way.sets_off)
     }
 
+    if @resumed?.site != site { @resumed = none }
     @called_to = site
     @place = site.place
     @free_at = match closed {
@@ -283,14 +300,14 @@ fn Walk.answer(edit self, travel: Travel, stops: [Stop], callouts: [Callout], no
   }
 }
 
-// Returns the visits that they can get to and finish, and still go on this way to a callout.
+// Returns the visits that they could finish, and still go on this way to a callout.
 fn Walk.visits_before(self, travel: Travel, stops: [Stop], way: Way, to: Site) -> List<Stop> {
   var visits = List<Stop>()
   for booked in reverse stops {
     if booked.span.until <= @free_at { continue }
     stop = @left_of(booked)
     (place, until) = (stop.site.place, stop.span.until)
-    if until > way.leaves or @arrival_for(travel, stop) >= until { continue }
+    if until > way.leaves { continue }
     if (visits.last() is some(next) and can_follow(travel, @base, stop, next))
         or @can_take(travel, stops, way, to, place, until) {
       visits.push(stop)
@@ -324,24 +341,31 @@ fn Walk.can_take(
 
 fn Walk.finish_visit(edit self, travel: Travel, stop: Stop) {
   arrives = @arrival_for(travel, stop)
+  if arrives >= stop.span.until { return }
   @note_arrival(stop, arrives)
   if @underway?.visit != stop.visit { @spend(arrives, :committed) }
   @spend(stop.span.until, :working(stop.site, none), stop.visit)
-  @finished.push(stop.visit)
+  @finished.add(stop.visit)
   @leave(stop)
 }
 
 // Until they stop for the next callout, they carry on with a visit in the factory where they are.
 // They can't be sent anywhere else from it, since that callout comes first.
-fn Walk.work_on(edit self, stops: [Stop], until: Int) {
+fn Walk.work_on(edit self, travel: Travel, stops: [Stop], way: Way, to: Site) {
+  until = way.leaves
   if @underway is some(stop) {
     @spend(min(until, stop.span.until), :working(stop.site, none), stop.visit)
   }
 
   for stop in stops {
-    if @is_resumed(stop) and @underway?.visit != stop.visit {
-      @spend(min(until, stop.span.until), :working(stop.site, none))
-    }
+    if not @is_resumed(stop) or @underway?.visit == stop.visit { continue }
+    if min(until, stop.span.until) <= @free_at { continue }
+
+    // They don't take up a visit that they couldn't get away from in time.
+    out = stop.way_out(until, journey(travel, @base, @place, to.place))
+    if stop.site != to and out.arrives > way.arrives { continue }
+    @resumed = stop
+    @spend(min(until, stop.span.until), :working(stop.site, none))
   }
 }
 
@@ -357,13 +381,20 @@ fn Walk.way_to(self, travel: Travel, stops: [Stop], callout: Callout) -> Way {
   expected = Way { ..callout.way_from(origin, trip.leaves, @underway, 0), arrives: trip.arrives }
   previous = @itinerary.repairs.last() else return expected
   driving = journey(travel, @base, @place, site.place)
-  straight = callout.way_from(@place, @free_at, @underway, driving)
+  straight = match @resumed {
+    some(stop)
+      if stop.site != site and stop.span.until > @free_at and @underway?.visit != stop.visit =>
+        stop.way_out(@free_at, driving)
+    _ => callout.way_from(@place, @free_at, @underway, driving)
+  }
+
   if callout.follows == previous.emergency or previous.ends > trip.leaves { return straight }
   if previous.ends <= callout.sent { return expected }
 
   // They were to go somewhere else first, such as home for the night.
   has_time = @can_take(travel, stops, expected, site, @place, @free_at)
-    or not @visits_before(travel, stops, expected, site).is_empty()
+    or @visits_before(travel, stops, expected, site)
+      .any(stop => @arrival_for(travel, stop) < stop.span.until)
 
   if has_time {
     expected

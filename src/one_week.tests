@@ -1,8 +1,8 @@
 // Plays random weeks of breakdowns against the model in src/acting.tests. They have shifts that
-// end, clocks that change and travel times that are missing.
+// end, clocks that change, later visits and travel times that are missing.
 import random { Rng }
 import time
-import ./acting { Ada, Clocks, Hours, LastJob, Outlook, Plant, Roads, day, friday }
+import ./acting { Ada, Clocks, Hours, Outlook, Plant, Roads, Stay, day, friday }
 import ./callouts
 import ./duty { Shift, Weekday }
 import ./emergency { Emergency }
@@ -11,6 +11,7 @@ import ./roster { Engineer, Factory, Promise }
 import ./spans { Span }
 import ./state { State }
 import ./travel { Travel }
+import ./visit { Visit }
 
 const places: List<Int> = [0, 20, 55, 170]
 
@@ -35,13 +36,26 @@ fn random_ada(edit rng: Rng) -> Ada {
     }
   }
 
-  Ada {
-    hours,
-    roads,
-    now: friday + rng.below(2 * day),
-    place: roads.base,
-    last_job: LastJob { place: roads.base },
+  now = friday + rng.below(2 * day)
+  Ada { hours, roads, now, place: roads.base, visits: random_visits(edit rng, hours, roads, now) }
+}
+
+// Visits that she could have been booked for, some of them back to back.
+fn random_visits(edit rng: Rng, hours: Hours, roads: Roads, now: Int) -> List<Stay> {
+  var visits = List<Stay>(), free_at = now, place = roads.base
+  for _ in 0..one_of(edit rng, [0, 3, 10, 10]) {
+    plant = one_of(edit rng, Plant.all)
+    var from =
+      free_at + roads.journey(place, plant.place) + one_of(edit rng, [0, 30, rng.below(700)])
+    while not hours.has(from) { from += 1 }
+    until = from + 1 + rng.below(one_of(edit rng, [200, 500, 2 * day]))
+    if roads.between(roads.base, plant.place) is none or not hours.has(until - 1) { continue }
+    pack_up = one_of(edit rng, [none, none, some(0), some(30), some(90)])
+    visits.push(Stay { plant, from, until, pack_up })
+    (free_at, place) = (until, plant.place)
   }
+
+  visits
 }
 
 fn company_of(ada: Ada) -> State {
@@ -70,6 +84,20 @@ fn company_of(ada: Ada) -> State {
     shifts: [Shift { days, from: o_clock(from), until: o_clock(until) }],
     leave: [],
   })
+
+  for at, stay in ada.visits {
+    planned = Span { from: stay.from, until: stay.until }
+    state.visits.insert("{at}", Visit {
+      factory: stay.plant.name,
+      model: "tx5",
+      kind: :routine,
+      engineer: "ada",
+      planned,
+      pack_up: stay.pack_up,
+      status: :booked,
+      on_site: planned,
+    })
+  }
 
   state
 }
@@ -137,6 +165,7 @@ fn take_step(edit state: State, edit ada: Ada, edit rng: Rng, id: Str) {
 
 fn play(seed: Int) {
   var rng = random.new(seed), ada = random_ada(edit rng), state = company_of(ada)
+  ada.arrive()
   for step in 0..16 {
     for _ in 0..one_of(edit rng, [0, 1, 20, rng.below(200), rng.below(700)]) { ada.tick() }
     take_step(edit state, edit ada, edit rng, step.zero_pad(2))
@@ -147,4 +176,8 @@ fn play(seed: Int) {
 test "arrivals, exposures and coverage are as acting out her week gives" (seed: u32) {
   set_time_limit(5m)
   play(seed)
+}
+
+test "weeks in which the service once had her where she couldn't be" {
+  play(each(443, 582, 2483, 2917, 3305))
 }

@@ -304,3 +304,69 @@ test "a callout that waits for a later visit leaves her at work on it" with scen
     expect response_at(desk, "press") == 6 * 60
   })
 }
+
+test "she packs up a visit that she went on to while a callout was waiting" with scenarios {
+  with_server(() => {
+    desk = small_company()
+    add_engineer(desk, "ada", "ulm", "08:00", "17:00")
+    expect desk.post("/visits", visit_body("ada", "press", "02T16:30", "03T12:00", 30)).status()
+      == 201
+    add_factory(desk, "forge", "ulm", 1440)
+    set_clock("02T13:00")
+    press = breakdown(desk, "press", 300)
+    mill = breakdown(desk, "mill")
+    expect mill.text_at("arrives") == march("03T11:30")
+    _ = breakdown(desk, "forge")
+
+    // She'll stop work at 08:00.
+    set_clock("02T20:00")
+    close_emergency(desk, press)
+    close_emergency(desk, mill)
+    expect response_at(desk, "forge") == 12 * 60 + 30 + 120
+  })
+}
+
+test "closing a callout doesn't put her on the road to a visit that she passed over for it"
+    with scenarios {
+  with_server(() => {
+    desk = log_in()
+    for place in ["ulm", "graz", "kiel"] { add_factory(desk, place, place, 10_080) }
+    add_engineer(desk, "ada", "ulm", "08:00", "17:00")
+    add_leg(desk, "ulm", "graz", 60)
+    add_leg(desk, "ulm", "kiel", 960)
+    expect desk.post("/visits", visit_body("ada", "kiel", "02T16:00", "02T17:00")).status() == 201
+    set_clock("01T10:00")
+    long_repair = breakdown(desk, "ulm", 1100)
+    graz = breakdown(desk, "graz")
+    expect graz.text_at("arrives") == march("02T09:00")
+    set_clock("01T17:00")
+    close_emergency(desk, long_repair)
+
+    // She'd have had to leave for kiel at midnight.
+    (closed, at_risk) = each(("02T00:00", 0), ("02T00:01", 1))
+    set_clock(closed)
+    close_emergency(desk, graz)
+    expect desk.get("/coverage").int_at("visits_at_risk.size") == at_risk
+  })
+}
+
+test "she drives through a false alarm's factory if that's the only way to the next"
+    with scenarios {
+  with_server(() => {
+    desk = small_company()
+    add_engineer(desk, "ada", "ulm", "08:00", "17:00")
+    add_factory(desk, "forge", "oslo", 1440)
+    add_leg(desk, "graz", "oslo", 30)
+    set_clock("02T03:00")
+    mill = breakdown(desk, "mill", 60)
+    forge = breakdown(desk, "forge")
+    expect forge.text_at("arrives") == march("02T10:30")
+    close_emergency(desk, mill)
+    expect response_at(desk, "forge") == 5 * 60 + 60 + 30
+
+    // She's somewhere on those 90 minutes of road, and not at her base.
+    set_clock("02T09:00")
+    close_emergency(desk, forge)
+    expect response_at(desk, "press") == 90 + 120
+  })
+}

@@ -7,8 +7,14 @@ import ./response
 import ./roster { Id }
 
 // `packed` is a visit that they were to abandon for it, with its time on site as that now stands.
-// `moved_up` is the next callout, if that takes this one's place.
-pub data Release { is_called_off: Bool, packed: Stop? = none, moved_up: Callout? = none }
+// `moved_up` is the next callout, if that takes this one's place. `set_off` is this callout, if
+// they count as leaving for it now.
+pub data Release {
+  is_called_off: Bool,
+  packed: Stop? = none,
+  set_off: Callout? = none,
+  moved_up: Callout? = none,
+}
 
 pub fn release(ahead: Forecast, diary: Diary, emergency: Str) -> Release {
   at = diary.agenda.callouts.find_where(callout => callout.emergency == emergency)
@@ -19,7 +25,11 @@ pub fn release(ahead: Forecast, diary: Diary, emergency: Str) -> Release {
 
   // What they'd do if nothing were waiting behind it.
   var front = Agenda { ..diary.agenda, callouts: copy diary.agenda.callouts[..at] }
-  if released.is_called_off {
+  if released.is_called_off
+      and from_where_they_wait(ahead, diary, front, closed, way) is some(callout) {
+    released = Release { is_called_off: false, set_off: callout }
+    front.callouts.push(Callout { ..callout, closed: ahead.now })
+  } else if released.is_called_off {
     for edit stop in front.stops {
       if not (closed.breaks_off and closed.during == stop.visit) { continue }
       stop.span.until = way.sets_off
@@ -35,16 +45,51 @@ pub fn release(ahead: Forecast, diary: Diary, emergency: Str) -> Release {
   next.during = closed.during else next.during
   if released.packed is some(stop) and stop.site != next.site { next.breaks_off = true }
   freed = Diary(ahead.travel, front, ahead.now)
-  moved = move_up(ahead, freed, next, way.leaves) else return released
+  moved = move_up(ahead, freed, next, way.leaves)
 
   // One that wasn't to come straight after, as when it's left for their next shift, moves up only
   // if they're spared a trip, and doesn't take them while they're off duty.
   was = diary.route.repairs[at + 1].way
-  is_spared = way.leaves < way.arrives or is_driving(freed, ahead.now)
-  is_due = was.leaves <= repair.ends or diary.agenda.is_on_duty(max(ahead.now, moved.trip.leaves))
-  is_next = next.follows == emergency or (is_spared and is_due)
-  if is_next and moved.trip.arrives <= was.arrives { released.moved_up = moved }
+  if moved is some(callout) and callout.trip.arrives <= was.arrives {
+    is_spared = way.leaves < way.arrives or is_driving(freed, ahead.now)
+    is_due =
+      was.leaves <= repair.ends or diary.agenda.is_on_duty(max(ahead.now, callout.trip.leaves))
+    if next.follows == emergency or (is_spared and is_due) { released.moved_up = callout }
+  } else if next.follows == emergency and released.is_called_off {
+    // For want of a travel time, the quickest way to it is still through this factory.
+    trip = Trip { leaves: way.leaves, arrives: way.arrives + was.arrives - was.leaves }
+    released.moved_up = Callout { ..next, trip, sent: ahead.now, origin: way.origin, follows: none }
+  }
+
   released
+}
+
+// Someone who has passed over a visit to wait for a callout isn't where their diary would have them
+// without it. So it stays in the diary, as a trip that begins now from where they really are.
+fn from_where_they_wait(
+  ahead: Forecast,
+  diary: Diary,
+  front: Agenda,
+  closed: Callout,
+  way: Way,
+) -> Callout? {
+  now = ahead.now
+  stops = front.stops.filter(stop => not is_passed_over(diary, stop, closed, way))
+  waiting = Diary(ahead.travel, Agenda { ..front, stops }, now)
+  supposed = Diary(ahead.travel, front, now).route.at(now)
+  if waiting.route.at(now).whereabouts == supposed.whereabouts { return none }
+
+  moved = try move_up(ahead, waiting, closed, now)
+  origin = if moved.trip.leaves == now { moved.origin } else { none }
+  Callout { ..moved, trip: Trip { ..moved.trip, leaves: now }, origin }
+}
+
+// A visit that's put off until after the callout, unless their way to the callout begins at it.
+fn is_passed_over(diary: Diary, stop: Stop, callout: Callout, way: Way) -> Bool {
+  is_origin = stop.span.until > way.leaves and (way.origin is none or way.origin == stop.site.place)
+  stop.span.until > callout.sent
+    and diary.route.is_late_for(stop.visit, way.leaves)
+    and not is_origin
 }
 
 fn is_driving(diary: Diary, minute: Int) -> Bool {
@@ -66,15 +111,25 @@ fn move_up(ahead: Forecast, front: Diary, next: Callout, leaves: Int) -> Callout
       stop.visit == next.during and (next.breaks_off or stint.visit == stop.visit)
     })
 
-    // Packing up that has begun doesn't begin again.
-    free_at = if next.breaks_off { leaves } else { minute }
     driving = itinerary.journey(ahead.travel, front.agenda.base, place, next.site.place)
-    next.way_from(place, free_at, underway, driving)
+    if underway is none and begun_by(front, minute) is some(stop) and stop.site != next.site {
+      stop.way_out(minute, driving)
+    } else {
+      // Packing up that has begun doesn't begin again.
+      next.way_from(place, if next.breaks_off { leaves } else { minute }, underway, driving)
+    }
   }
 
   trip = Trip { leaves: way.leaves, arrives: way.arrives }
   follows = itinerary.followed_by(front.route.repairs, trip)
   Callout { ..next, trip, sent: now, origin: way.origin, follows }
+}
+
+// The visit that they're working on at this minute, if they were already at the one before.
+fn begun_by(diary: Diary, minute: Int) -> Stop? {
+  stint = diary.route.at(minute)
+  if stint.whereabouts is not :working(_, _) or stint.span.from == minute { return none }
+  diary.agenda.stops.first_where(stop => stop.visit == stint.visit)
 }
 
 // They turn off at `minute`, unless it's sooner to finish the trip to `end` and go on from there.

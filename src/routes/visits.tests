@@ -1,8 +1,8 @@
 import tasks
 import server/scenarios
 import ../scenes {
-  add_engineer, add_factory, breakdown, exposed_in, set_clock, small_company, visit_body,
-  with_server,
+  add_engineer, add_factory, breakdown, close_emergency, exposed_in, set_clock, small_company,
+  visit_body, with_server,
 }
 
 test "a visit is refused unless its engineer could still keep the promise" with scenarios {
@@ -133,5 +133,19 @@ test "a visit that a callout would make her miss still needs time to travel from
     expect desk.post("/visits", at_the_mill).text_at("error") == "busy"
     expect desk.post("/visits/{missed.text_at("id")}/postpone", "").status() == 200
     expect desk.post("/visits", at_the_mill).status() == 201
+  })
+}
+
+test "no visit is fitted in ahead of a callout that waits for the morning" with scenarios {
+  with_server(() => {
+    desk = small_company()
+    add_engineer(desk, "ada", "ulm", "08:00", "17:00")
+    set_clock("01T10:00")
+    long_repair = breakdown(desk, "mill", 600)
+    _ = breakdown(desk, "press")
+    set_clock("01T12:00")
+    close_emergency(desk, long_repair)
+    afternoon = visit_body("ada", "mill", "01T14:00", "01T15:00", 0)
+    expect desk.post("/visits", afternoon).text_at("error") == "busy"
   })
 }
