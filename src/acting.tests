@@ -13,6 +13,12 @@ pub table Clocks | zone: Str       | winter: Int | summer: Int {
   lima           | "America/Lima"  | -300        | -300
 }
 
+// The minute when these clocks show `hour`, so many days after the Friday. It mustn't be skipped.
+pub fn Clocks.minute_at(self, days: Int, hour: Int) -> Int {
+  shown = friday + days * day + 60 * hour
+  if shown - @winter < clocks_change { shown - @winter } else { shown - @summer }
+}
+
 // She works from the hour `from` to the hour `until`, except on Saturdays if she `rests`.
 pub data Hours { clocks: Clocks, from: Int, until: Int, rests: Bool }
 

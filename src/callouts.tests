@@ -214,6 +214,30 @@ fn try_booking(edit state: State, id: Str, visit: Visit, now: Int) {
   expect harm(before, state, now).is_empty()
 }
 
+// Tries to book the visit today at every half hour, with each engineer from the nearest on.
+fn first_bookable(state: State, visit: Visit, now: Int) -> (Text, Int)? {
+  (place, midnight) = (state.site(visit.factory).place, now - now % day)
+  engineers = state.engineers.all().to_list()
+  for (engineer, _) in engineers.sorted_by(((_, row)) => distance(row.base, place)) {
+    for from in midnight..=midnight + 23 * 60 by 30 {
+      planned = Span { from, until: from + visit.planned.until - visit.planned.from }
+      var trial = copy state
+      schedule.book(
+        edit trial,
+        "trial",
+        Visit { ..visit, engineer, planned, on_site: planned },
+        now,
+      ) catch booking.Refusal(_) {
+        continue
+      }
+
+      return (engineer, from)
+    }
+  }
+
+  none
+}
+
 fn book_an_offer(edit state: State, id: Str, visit: Visit, now: Int) {
   wish = Wish {
     site: state.site(visit.factory),
@@ -225,7 +249,10 @@ fn book_an_offer(edit state: State, id: Str, visit: Visit, now: Int) {
     latest: o_clock(23),
   }
 
-  for offer in dates.find(forecast_from(state, now), wish, [time.date(duty.moment_of(now))], 1) {
+  offers = dates.find(forecast_from(state, now), wish, [time.date(duty.moment_of(now))], 1)
+  expect offers.first().map(offer => (offer.engineer, offer.span.from))
+    == first_bookable(state, visit, now)
+  for offer in offers {
     before = copy state
     offered = Visit { ..visit, engineer: offer.engineer, planned: offer.span, on_site: offer.span }
     schedule.book(edit state, id, offered, now)

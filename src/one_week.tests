@@ -1,13 +1,16 @@
-// Plays random weeks of breakdowns against the model in src/acting.tests. They have shifts that
-// end, clocks that change, later visits and travel times that are missing.
+// Plays random weeks of breakdowns, and random bookings, against the model in src/acting.tests.
+// They have shifts that end, clocks that change, later visits and travel times that are missing.
 import random { Rng }
 import time
 import ./acting { Ada, Clocks, Hours, Outlook, Plant, Roads, Stay, day, friday }
+import ./booking
 import ./callouts
+import ./dates { Offer, Wish }
 import ./duty { Shift, Weekday }
 import ./emergency { Emergency }
 import ./forecast { Exposure }
 import ./roster { Engineer, Factory, Promise }
+import ./schedule
 import ./spans { Span }
 import ./state { State }
 import ./travel { Travel }
@@ -85,21 +88,22 @@ fn company_of(ada: Ada) -> State {
     leave: [],
   })
 
-  for at, stay in ada.visits {
-    planned = Span { from: stay.from, until: stay.until }
-    state.visits.insert("{at}", Visit {
-      factory: stay.plant.name,
-      model: "tx5",
-      kind: :routine,
-      engineer: "ada",
-      planned,
-      pack_up: stay.pack_up,
-      status: :booked,
-      on_site: planned,
-    })
-  }
-
+  for at, stay in ada.visits { state.visits.insert("{at}", visit_of(stay)) }
   state
+}
+
+fn visit_of(stay: Stay) -> Visit {
+  planned = Span { from: stay.from, until: stay.until }
+  Visit {
+    factory: stay.plant.name,
+    model: "tx5",
+    kind: :routine,
+    engineer: "ada",
+    planned,
+    pack_up: stay.pack_up,
+    status: :booked,
+    on_site: planned,
+  }
 }
 
 // The minutes from now to `until` at which a breakdown wouldn't be answered as promised, and would
@@ -180,4 +184,69 @@ test "arrivals, exposures and coverage are as acting out her week gives" (seed: 
 
 test "weeks in which the service once had her where she couldn't be" {
   play(each(443, 582, 2483, 2917, 3305))
+}
+
+// Rules 1 and 3, for an engineer who is at her base.
+fn may_book(ada: Ada, stay: Stay) -> Bool {
+  if ada.roads.between(ada.roads.base, stay.plant.place) is none { return false }
+  if not (ada.hours.has(stay.from) and ada.hours.has(stay.until - 1)) { return false }
+  visits = (ada.visits + [stay]).sorted_by(visit => visit.from)
+  var place = ada.place, free_at = ada.now
+  for visit in visits {
+    if free_at + ada.roads.journey(place, visit.plant.place) > visit.from { return false }
+    (place, free_at) = (visit.plant.place, visit.until)
+  }
+
+  var without = copy ada, booked = Ada { ..copy ada, visits }
+  without.arrive()
+  booked.arrive()
+  (before, after) = (without.outlook(), booked.outlook())
+  gaps_in(after, before, max(before.end(), after.end())).is_empty()
+}
+
+fn is_booked(state: State, stay: Stay, now: Int) -> Bool {
+  var trial = copy state
+  schedule.book(edit trial, "new", visit_of(stay), now) catch booking.Refusal(_) { return false }
+  true
+}
+
+test "a visit is booked, and its date is offered, exactly if the model could keep every promise" (
+  seed: u32,
+) {
+  set_time_limit(5m)
+  var rng = random.new(seed)
+  ada = random_ada(edit rng)
+  (state, plant) = (company_of(ada), one_of(edit rng, Plant.all))
+  (minutes, pack_up) = (1 + rng.below(400), one_of(edit rng, [none, some(0), some(30)]))
+  hour = one_of(edit rng, [5, 7, 12, 19])
+
+  // The first start that works on each of four dates.
+  week = List.filled_by(4, days => duty.days_after(time.date(duty.moment_of(friday)), days))
+  var expected = List<Offer>()
+  for days, date in week {
+    first = ada.hours.clocks.minute_at(days, hour)
+    for from in first..=first + 3 * 60 by 30 {
+      stay = Stay { plant, from, until: from + minutes, pack_up }
+      works = may_book(ada, stay)
+      expect is_booked(state, stay, ada.now) == works
+      if works {
+        expected.push(Offer { date, engineer: "ada", span: Span { from, until: stay.until } })
+        break
+      }
+    }
+  }
+
+  wish = Wish {
+    site: state.site(plant.name),
+    model: "tx5",
+    minutes,
+    pack_up,
+    engineer: none,
+    earliest: o_clock(hour),
+    latest: o_clock(hour + 3),
+  }
+
+  limit = 1 + rng.below(4)
+  expect dates.find(callouts.forecast_from(state, ada.now), wish, week, limit)
+    == expected.first_items(limit)
 }
