@@ -50,6 +50,22 @@ pub fn Forecast.replace(edit self, take diary: Diary) {
 
 // Returns every time in `span` at which a promise couldn't be kept, whatever the cause.
 pub fn Forecast.gaps(self, span: Span) -> List<Exposure> {
+  claim every need in @needs {
+    every minute: Int {
+      if span.has(minute) and not @covers(need, minute) {
+        any gap in result { gap.is_of(need) and gap.span.has(minute) }
+      }
+    }
+  }
+
+  claim every gap in result {
+    any need in @needs {
+      gap.is_of(need) and every minute: Int {
+        if gap.span.has(minute) { span.has(minute) and not @covers(need, minute) }
+      }
+    }
+  }
+
   @needs.flat_map(need => need.exposures(@gaps_of(need, span)))
 }
 

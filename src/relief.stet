@@ -117,6 +117,12 @@ fn options_for(ahead: Forecast, gaps: [Gap], booked: Map<Text, Kind>) -> List<Op
 // Routine visits go before installations, and then those that restore the most for each visit.
 // An option that would expose some other factory is dropped.
 fn take_best(edit options: List<Option>, ahead: Forecast, gaps: [Gap]) -> (Option, Change)? {
+  claim if result is some((option, freed)) {
+    postponing(ahead, option.engineer, option.visits) is some(change)
+      and identical(change, freed)
+      and freed.exposes_nobody(ahead)
+  }
+
   if gaps.is_empty() { return none }
   for edit option in options { option.gain = gain_of(option, ahead, gaps) }
   options.retain(option => option.gain > 0)
