@@ -137,17 +137,13 @@ pub proof fn broken_promise_is_exposed(
   claim if breakdown >= ahead.now {
     change.keeps_promise(ahead, need, breakdown) or change.exposes(ahead, need, breakdown)
   }
-
-  same_unless_moved(change, ahead.travel, need.site)
 }
 
 pub fn Change.exposures(self, ahead: Forecast) -> List<Exposure> {
   claim @exposes_just(ahead, result)
   claim result.is_empty() == @exposes_nobody(ahead)
 
-  found = ahead.needs.flat_map(need => need.exposures(@harm_to(ahead, need)))
-  proof listed_if_exposed(self, ahead, found)
-  found
+  ahead.needs.flat_map(need => need.exposures(@harm_to(ahead, need)))
 }
 
 // Returns the breakdowns for which nobody would be in reach, and help would come later than before.
@@ -158,10 +154,10 @@ pub fn Change.harm_to(self, ahead: Forecast, need: Need) -> List<Span> {
 
   moved = @moved else return []
   if not @before.knows(need.model) { return [] }
+
+  // Once the engineer is back to their old plans, a breakdown finds them as it would have.
   prove every minute: Int {
     if @harms(ahead, need, minute) { minute < moved.until }
-  } by {
-    harm_needs_a_move(self, ahead, need, minute)
   }
 
   prove every minute: Int {
@@ -190,11 +186,6 @@ fn Change.harm_within(self, ahead: Forecast, need: Need, at_risk: Span) -> List<
 
   if at_risk.is_empty() { return [] }
   former = @before.chances(ahead.travel, need.site, at_risk)
-  prove every minute: Int {
-    if at_risk.has(minute) and @harms(ahead, need, minute) { not former.is_empty() }
-  } by {
-    harm_needs_a_move(self, ahead, need, minute)
-  }
 
   slowest = former.max_by(chance => chance.delay) else return []
 

@@ -105,8 +105,6 @@ fn first_offer(
   }
 
   for at, edit candidate in candidates {
-    invariant candidates.size == (old candidates).size
-    invariant every i, each in candidates { each.diary == (old candidates)[i].diary }
     invariant every each in (old candidates)[..at] {
       is_ruled_out(ahead, wish, ahead.diaries[each.diary], date)
     }

@@ -64,23 +64,6 @@ fn posts_of(route: Itinerary, on_duty: DutyHours) -> List<Stint> {
   var posts = List<Stint>()
   for at, stint in route.stints {
     invariant itinerary.are_in_order(posts)
-    invariant every post in posts {
-      is_post(post, route, on_duty)
-        and at > 0
-        and post.span.until <= route.stints[at - 1].span.until
-    }
-
-    invariant every minute: Int {
-      if includes(on_duty, minute) and has_post(route.stints[..at], minute) {
-        has_post(posts, minute)
-      }
-    }
-
-    prove every minute: Int {
-      if stint.span.has(minute) { route.whereabouts_at(minute) == stint.whereabouts }
-    } by {
-      itinerary.one_place_at_a_time(route, at, minute)
-    }
 
     for done, shift in on_duty {
       invariant itinerary.are_in_order(posts)

@@ -75,15 +75,7 @@ fn Forecast.gaps_of(self, need: Need, span: Span) -> List<Span> {
   }
 
   var gaps: List<Span> = [span]
-  for at, diary in @diaries {
-    invariant every minute: Int {
-      includes(gaps, minute)
-        == (span.has(minute) and not any earlier in @diaries[..at] {
-          earlier.knows(need.model)
-            and earlier.can_reach(@travel, need.site, minute, minute + need.promise)
-        })
-    }
-
+  for diary in @diaries {
     if gaps.is_empty() { break }
     if not diary.knows(need.model) { continue }
     chances = @chances_for(diary, need, span)

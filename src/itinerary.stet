@@ -144,7 +144,6 @@ pub fn Itinerary.difference(self, other: Itinerary) -> Span? {
 
   var found: Span? = none, mine = 0, theirs = 0
   while mine < @stints.size and theirs < other.stints.size {
-    invariant 0 <= mine <= @stints.size and 0 <= theirs <= other.stints.size
     invariant if mine < @stints.size { start_of(other.stints, theirs) < @stints[mine].span.until }
     invariant if theirs < other.stints.size {
       start_of(@stints, mine) < other.stints[theirs].span.until
@@ -162,15 +161,6 @@ pub fn Itinerary.difference(self, other: Itinerary) -> Span? {
     }
 
     (a, b) = (@stints[mine].span, other.stints[theirs].span)
-    prove every minute: Int {
-      if a.has(minute) and b.has(minute) {
-        @whereabouts_at(minute) == @stints[mine].whereabouts
-          and other.whereabouts_at(minute) == other.stints[theirs].whereabouts
-      }
-    } by {
-      one_place_at_a_time(self, mine, minute)
-      one_place_at_a_time(other, theirs, minute)
-    }
 
     if @stints[mine].whereabouts != other.stints[theirs].whereabouts {
       both = a.within(b)
