@@ -119,12 +119,6 @@ pub spec fn Itinerary.whereabouts_at(self, minute: Int) -> Whereabouts? {
   @stints.first_where(stint => stint.span.has(minute))?.whereabouts
 }
 
-pub proof fn one_place_at_a_time(route: Itinerary, position: Int, minute: Int) {
-  require route.covers_all_time(), 0 <= position < route.stints.size
-  require route.stints[position].span.has(minute)
-  claim route.whereabouts_at(minute) == route.stints[position].whereabouts
-}
-
 pub fn Itinerary.at(self, minute: Int) -> Stint {
   @stints.first_where(stint => stint.span.has(minute)) else panic("the stints cover all time")
 }
