@@ -1,5 +1,10 @@
 # Notes
 
+## Open questions
+- Should a callout that's waiting for the next shift be brought forward when the repair ahead of it
+  ends early, while the engineer is still on duty? Today it keeps its time, and they can't be sent
+  anywhere else meanwhile. Closing it and reporting it again brings it forward.
+
 ## Rules that must always hold
 1. No booking leaves my factory without an engineer who is trained on my laser and can get here in
    the time that I was promised, at any minute.
