@@ -1,6 +1,7 @@
 import server/scenarios
 import ../scenes {
-  add_engineer, breakdown, exposed_in, set_clock, small_company, visit_body, with_server,
+  add_engineer, add_factory, add_leg, breakdown, exposed_in, log_in, set_clock, small_company,
+  visit_body, with_server,
 }
 
 test "following the suggestions after a callout restores every promise" with scenarios {
@@ -27,5 +28,33 @@ test "following the suggestions after a callout restores every promise" with sce
 
     expect exposed_in(desk.get("/coverage")) == ""
     expect desk.get(path).int_at("suggestions.size") == 0
+  })
+}
+
+//     ulm (ada) --- 60 --- graz (mill) --- 240 --- kiel (forge, bo)
+test "cover that was counted on from a lost visit is restored too" with scenarios {
+  with_server(() => {
+    desk = log_in()
+    add_factory(desk, "mill", "graz", 1440)
+    add_factory(desk, "forge", "kiel", 60)
+    add_engineer(desk, "ada", "ulm")
+    add_engineer(desk, "bo", "kiel")
+    add_leg(desk, "ulm", "graz", 60)
+    add_leg(desk, "ulm", "kiel", 300)
+    add_leg(desk, "graz", "kiel", 240)
+
+    // Bo can be spared on the 3rd, because Ada will be working at the forge.
+    expect desk.post("/visits", visit_body("ada", "forge", "02T09:00", "04T17:00", 30)).status()
+      == 201
+    bos = desk.post("/visits", visit_body("bo", "mill", "03T09:00", "03T15:00")).text_at("id")
+
+    set_clock("02T10:00")
+    reported = desk.post("/emergencies", `{"factory":"mill","model":"tx5","engineer":"ada"}`)
+    expect exposed_in(reported) == "forge tx5 03T05:01 03T18:00"
+
+    advice = desk.get("/emergencies/{reported.text_at("id")}/suggestions")
+    expect advice.int_at("suggestions.size") == 1
+    expect advice.text_at("suggestions.0.postpone.0.id") == bos
+    expect exposed_in(advice, "suggestions.0.restores") == exposed_in(reported)
   })
 }
