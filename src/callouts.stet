@@ -1,10 +1,11 @@
-// Every change to the stored emergencies.
+// Every change to the stored emergencies, and the advice that follows from them.
 import error
 import ./change { Change }
 import ./dispatch { Breakdown, Sending }
 import ./emergency { Assignment, Emergency, RepairMinutes, Revision, Unanswered }
 import ./forecast { Forecast, Need }
 import ./itinerary { Callout, Stop }
+import ./relief { Advice }
 import ./roster { Promise }
 import ./spans { Span }
 import ./stand_down
@@ -217,4 +218,17 @@ pub fn close(edit state: State, id: Str, now: Int) {
     emergency.closed = now
     emergency.was_called_off = is_called_off
   })
+}
+
+// Which visits to postpone, for all the open callouts of the engineer who was sent to this one.
+pub fn advice_for(state: State, id: Str, now: Int) -> Advice {
+  emergency = error.found(state.emergencies.get(id))
+  :sent(assignment) = emergency.answer else return Advice {}
+  if emergency.closed is not none { return Advice {} }
+
+  var ahead = forecast_from(state, now)
+  booked = Map.of(state.booked_visits(ahead), ((visit_id, visit)) => (visit_id, visit.kind))
+
+  // allow(lost-edit): advice is a dry run, and a coordinator decides what to postpone.
+  relief.advise(edit ahead, assignment.engineer, booked)
 }

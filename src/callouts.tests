@@ -8,7 +8,6 @@ import ./dates { Wish }
 import ./duty { Shift, Weekday }
 import ./forecast { Exposure }
 import ./itinerary { Itinerary, PackUp, Stint, Whereabouts }
-import ./relief
 import ./roster { Engineer, Factory, Id }
 import ./schedule
 import ./travel { Travel }
@@ -269,10 +268,8 @@ fn break_down(edit state: State, id: Str, factory: Id, repair: RepairMinutes, no
   expect saved.answer is :sent(assignment) and assignment.trip.arrives == counted_on
 }
 
-fn follow_advice(edit state: State, engineer: Str, now: Int) {
-  var ahead = forecast_from(state, now)
-  booked = Map.of(state.booked_visits(ahead), ((id, visit)) => (id, visit.kind))
-  for suggestion in relief.advise(edit ahead, engineer, booked).suggestions {
+fn follow_advice(edit state: State, emergency: Str, now: Int) {
+  for suggestion in advice_for(state, emergency, now).suggestions {
     before = copy state
     for visit in suggestion.visits { _ = schedule.postpone(edit state, visit, now) }
     if suggestion.reason is :engineer_called_out { continue }
@@ -296,7 +293,7 @@ fn take_step(edit state: State, edit rng: Rng, id: Str, now: Int) {
     3 | 4 => book_an_offer(edit state, id, random_visit(edit rng, now), now)
     5 if open.size < 3 =>
       break_down(edit state, id, one_of(edit rng, names), 1 + rng.below(600), now)
-    6 => for engineer in names[..3] { follow_advice(edit state, engineer, now) }
+    6 => for (emergency, _) in open { follow_advice(edit state, emergency, now) }
     7 if not open.is_empty() => {
       (before, revised) = (copy state, one_of(edit rng, open).0)
       revise(edit state, revised, 1 + rng.below(600), now)
@@ -404,5 +401,42 @@ test "in a week of many callouts, nobody's whereabouts are impossible" (seed: u3
     check_whereabouts(state, now)
     check_queues(state, now)
     check_sightings(state, edit seen, now)
+  }
+}
+
+// Once the advice has been followed, each minute that the emergency or its estimates listed is
+// either covered again or said to be still exposed. That's so if it's asked for again, too.
+fn check_advice(state: State, id: Str, emergency: Emergency, now: Int) {
+  var followed = copy state
+  advice = advice_for(state, id, now)
+  for visit in advice.suggestions.flat_map(suggestion => suggestion.visits) {
+    _ = schedule.postpone(edit followed, visit, now)
+  }
+
+  again = advice_for(followed, id, now)
+  told_again = again.still_exposed + again.suggestions.flat_map(suggestion => suggestion.restores)
+  gaps = forecast_from(followed, now).gaps(Span { from: now, until: now + 7 * day })
+  for listed in emergency.exposed + emergency.revisions.flat_map(revision => revision.exposed) {
+    for told in [advice.still_exposed, told_again] {
+      var untold = spans_like(listed, gaps).map(span => span.within(listed.span))
+      spans.cut_all(edit untold, spans_like(listed, told))
+      expect untold.all(span => span.is_empty())
+    }
+  }
+}
+
+fn spans_like(one: Exposure, others: [Exposure]) -> List<Span> {
+  others.filter(gap => gap.factory == one.factory and gap.model == one.model).map(gap => gap.span)
+}
+
+test "the advice accounts for everything that an open emergency exposed" (seed: u32) {
+  set_time_limit(5m)
+  var rng = random.new(seed), state = random_company(edit rng), now = monday
+  for step in 0..40 {
+    now += one_of(edit rng, [0, 1, 30, 45, rng.below(400)])
+    take_quick_step(edit state, edit rng, step.zero_pad(2), now)
+    for (id, emergency) in state.emergencies.all().to_list() {
+      if emergency.closed is none { check_advice(state, id, emergency, now) }
+    }
   }
 }
