@@ -86,5 +86,6 @@
 - The callout that was waiting behind it then takes its place, from the road or by finishing the
   trip, whichever is sooner. One that was waiting for their next shift does so only if they're on
   duty. If travel times are missing, they may still drive through the closed one's factory.
-- Suggestions cover all of that engineer's open callouts. They prefer routine visits to installations,
-  and then the most minutes restored. They aren't always the fewest visits that would do.
+- Suggestions cover all of that engineer's open callouts, and whatever those listed as exposed, for as
+  long as nobody is in reach of it. They prefer routine visits to installations, and then the most
+  minutes restored. They aren't always the fewest visits that would do.

@@ -228,7 +228,10 @@ pub fn advice_for(state: State, id: Str, now: Int) -> Advice {
 
   var ahead = forecast_from(state, now)
   booked = Map.of(state.booked_visits(ahead), ((visit_id, visit)) => (visit_id, visit.kind))
+  open = ahead.diary_of(assignment.engineer).agenda.callouts.filter(one => one.closed is none)
+  listed = state.emergencies.get_all(open.map(callout => callout.emergency))
+    .flat_map(((_, saved)) => saved.all_exposed())
 
   // allow(lost-edit): advice is a dry run, and a coordinator decides what to postpone.
-  relief.advise(edit ahead, assignment.engineer, booked)
+  relief.advise(edit ahead, assignment.engineer, booked, listed)
 }

@@ -42,6 +42,10 @@ pub data Emergency {
   was_called_off: Bool = false,  // It was closed before the engineer set off.
 }
 
+pub fn Emergency.all_exposed(self) -> List<Exposure> {
+  @exposed + @revisions.flat_map(revision => revision.exposed)
+}
+
 pub data EmergencyIndexes { diary: store.Index<(Text, Int)> }
 
 // An open emergency stays in its engineer's diary, however long ago it should have ended.

@@ -69,7 +69,7 @@ pub fn Forecast.gaps(self, span: Span) -> List<Exposure> {
   @needs.flat_map(need => need.exposures(@gaps_of(need, span)))
 }
 
-fn Forecast.gaps_of(self, need: Need, span: Span) -> List<Span> {
+pub fn Forecast.gaps_of(self, need: Need, span: Span) -> List<Span> {
   claim every minute: Int {
     includes(result, minute) == (span.has(minute) and not @covers(need, minute))
   }

@@ -16,13 +16,19 @@ pub data Suggestion { visits: List<Text>, reason: Reason, restores: List<Exposur
 pub data Advice { suggestions: List<Suggestion> = [], still_exposed: List<Exposure> = [] }
 
 // Leaves `ahead` as it would be once the advice was followed.
-// `booked` has every visit in the forecast that's still booked.
-pub fn advise(edit ahead: Forecast, engineer: Str, booked: Map<Text, Kind>) -> Advice {
+// `booked` has every visit in the forecast that's still booked, and `listed` has what the
+// engineer's open emergencies were recorded as exposing.
+pub fn advise(
+  edit ahead: Forecast,
+  engineer: Str,
+  booked: Map<Text, Kind>,
+  listed: [Exposure],
+) -> Advice {
   var uncalled = copy ahead.diary_of(engineer).agenda
   uncalled.callouts.retain(callout => callout.closed is not none)
 
   var suggestions = clear_clashes(edit ahead, engineer, booked)
-  var gaps = gaps_since(ahead, Diary(ahead.travel, uncalled, ahead.now))
+  var gaps = gaps_since(ahead, Diary(ahead.travel, uncalled, ahead.now), listed)
   var options = options_for(ahead, gaps, booked)
   while take_best(edit options, ahead, gaps) is some((option, freed)) {
     restores = close_gaps(edit gaps, ahead, freed.after)
@@ -65,10 +71,23 @@ fn postponing(ahead: Forecast, engineer: Str, visits: [Text]) -> Change? {
 
 data Gap { need: Need, span: Span }
 
-// What's exposed as things stand, and wouldn't be if this were the engineer's diary.
-fn gaps_since(ahead: Forecast, former: Diary) -> List<Gap> {
+// What's exposed as things stand, and either wouldn't be if this were the engineer's diary, or is
+// `listed`. Only the list shows cover from a visit that has since been abandoned or postponed.
+fn gaps_since(ahead: Forecast, former: Diary, listed: [Exposure]) -> List<Gap> {
+  var listed_for = Map<(Text, Text), List<Span>>()
+  for Exposure { factory, model, span } in listed {
+    to_come = Span { ..span, from: max(span.from, ahead.now) }
+    listed_for.get_or_insert((factory, model), []).push(to_come)
+  }
+
   called_out = Change(ahead, former, ahead.diary_of(former.agenda.engineer).agenda)
-  ahead.needs.flat_map(need => called_out.harm_to(ahead, need).map(span => Gap { need, span }))
+  ahead.needs.flat_map(need => {
+    harmed = called_out.harm_to(ahead, need)
+    var others = spans.merged(listed_for.get((need.site.factory, need.model)) else [])
+    spans.cut_all(edit others, harmed)
+    uncovered = others.flat_map(span => ahead.gaps_of(need, span))
+    spans.merged(harmed + uncovered).map(span => Gap { need, span })
+  })
 }
 
 // Removes the times at which this engineer is in reach, and returns them.

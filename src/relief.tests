@@ -21,7 +21,7 @@ fn advice(
   }
 
   var ahead = world(promises, agendas)
-  given = advise(edit ahead, "ada", booked)
+  given = advise(edit ahead, "ada", booked, listed: [])
   steps = given.suggestions.map(step => "{step.visits.join("+")} [{told(step.restores)}] ")
   "{steps.join("")}leaves [{told(given.still_exposed)}]"
 }

@@ -69,3 +69,12 @@ pub fn cut_all(edit spans: List<Span>, holes: [Span]) {
 
   for hole in holes { cut(edit spans, hole) }
 }
+
+// Returns the same minutes, in order, with spans that overlap or meet joined up.
+pub fn merged(spans: [Span]) -> List<Span> {
+  all_time = Span { from: Int.min_value(), until: Int.max_value() }
+  var outside: List<Span> = [all_time], inside: List<Span> = [all_time]
+  cut_all(edit outside, spans)
+  cut_all(edit inside, outside)
+  inside
+}

@@ -14,3 +14,15 @@ test "cutting leaves the other minutes, in spans that are in order, apart and no
   expect left.all(span => span.from < span.until)
   for i in 1..left.size { expect left[i - 1].until < left[i].from }
 }
+
+test "merging keeps just the same minutes, in spans that are in order and apart" (
+  pairs: List<(Small, Small)>,
+) {
+  joined = merged(pairs.map(((from, until)) => Span { from, until }))
+  for minute in -1..=21 {
+    expect joined.any(span => span.has(minute))
+      == pairs.any(((from, until)) => from <= minute < until)
+  }
+
+  for i in 1..joined.size { expect joined[i - 1].until < joined[i].from }
+}
