@@ -370,3 +370,54 @@ test "she drives through a false alarm's factory if that's the only way to the n
     expect response_at(desk, "press") == 90 + 120
   })
 }
+
+// Ada works from 08:00 to 17:00, and has a visit at the press from 08:00 on the 2nd, so she leaves
+// her base at 06:00.
+fn company_with_an_early_visit() -> (TestClient, Text) {
+  desk = small_company()
+  visit = desk.post("/visits", visit_body("ada", "press", "02T08:00", "02T10:00", 0)).text_at("id")
+  add_engineer(desk, "ada", "ulm", "08:00", "17:00")
+  (desk, visit)
+}
+
+test "closing a callout doesn't put her back at her base once she has had to leave for it"
+    with scenarios {
+  with_server(() => {
+    (desk, visit) = company_with_an_early_visit()
+    set_clock(each("02T03:00", "02T07:00"))
+    press = breakdown(desk, "press")
+    expect press.text_at("arrives") == march("02T08:00")
+    expect desk.get("/emergencies/{press.text_at("id")}/suggestions").contains(visit)
+    expect desk.post("/visits/{visit}/postpone", "").status() == 200
+
+    // She's ten minutes from the press, and so over three hours from the mill by way of it.
+    set_clock("02T07:50")
+    close_emergency(desk, press)
+    expect breakdown(desk, "mill").text_at("arrives") == march("02T11:00")
+  })
+}
+
+test "she stays at her base if it's closed before she has to leave" with scenarios {
+  with_server(() => {
+    (desk, visit) = company_with_an_early_visit()
+    set_clock("02T03:00")
+    press = breakdown(desk, "press")
+    expect desk.post("/visits/{visit}/postpone", "").status() == 200
+    set_clock("02T06:00")
+    close_emergency(desk, press)
+    expect breakdown(desk, "mill").text_at("arrives") == march("02T09:00")
+  })
+}
+
+test "closing a callout doesn't undo her drive to a visit that was stopped on the way"
+    with scenarios {
+  with_server(() => {
+    (desk, visit) = company_with_an_early_visit()
+    set_clock("02T07:00")
+    expect desk.post("/visits/{visit}/postpone", "").status() == 200
+    mill = breakdown(desk, "mill")
+    expect mill.text_at("arrives") == march("02T11:00")
+    close_emergency(desk, mill)
+    expect breakdown(desk, "mill").text_at("arrives") == march("02T11:00")
+  })
+}
