@@ -21,11 +21,9 @@ const models: List<Id> = ["tx5", "uv9"]
 // The places lie along one road, so many minutes from its start.
 const milestones = Map.of_pairs([("a", 0), ("b", 45), ("c", 130), ("d", 301)])
 
-fn distance(from: Str, to: Str) -> Int {
-  (
-    (milestones.get(from) else panic("no place")) - (milestones.get(to) else panic("no place"))
-  ).abs()
-}
+fn milestone(place: Str) -> Int { milestones.get(place) else panic("no place") }
+
+fn distance(from: Str, to: Str) -> Int { (milestone(from) - milestone(to)).abs() }
 
 fn one_of<T: Copy>(edit rng: Rng, choices: [T]) -> T { choices[rng.below(choices.size)] }
 
@@ -286,8 +284,12 @@ fn follow_advice(edit state: State, emergency: Str, now: Int) {
   }
 }
 
+fn open_emergencies(state: State) -> List<(Text, Emergency)> {
+  state.emergencies.all().to_list().filter(((_, emergency)) => emergency.closed is none)
+}
+
 fn take_step(edit state: State, edit rng: Rng, id: Str, now: Int) {
-  open = state.emergencies.all().to_list().filter(((_, emergency)) => emergency.closed is none)
+  open = open_emergencies(state)
   match rng.below(10) {
     0..=2 => try_booking(edit state, id, random_visit(edit rng, now), now)
     3 | 4 => book_an_offer(edit state, id, random_visit(edit rng, now), now)
@@ -347,15 +349,19 @@ fn check_queues(state: State, now: Int) {
   }
 }
 
-// Books any visit that the engineer could do, and leaves out the slow model, so that there's time
-// for many more callouts.
+// Books the visit if its engineer could do it, whatever it exposes.
+fn try_to_fit(edit state: State, id: Str, visit: Visit, now: Int) -> Bool {
+  (ahead, stop) = (forecast_from(state, now), state.planned_stop(id, visit))
+  _ = booking.fit_in(ahead, ahead.diary_of(visit.engineer), "tx5", stop) catch _ { return false }
+  state.visits.insert(id, visit)
+  true
+}
+
+// Leaves out the slow model, so that there's time for many more callouts.
 fn take_quick_step(edit state: State, edit rng: Rng, id: Str, now: Int) {
-  open = state.emergencies.all().to_list().filter(((_, emergency)) => emergency.closed is none)
+  open = open_emergencies(state)
   if rng.below(3) == 0 {
-    (visit, ahead) = (random_visit(edit rng, now), forecast_from(state, now))
-    stop = state.planned_stop(id, visit)
-    _ = booking.fit_in(ahead, ahead.diary_of(visit.engineer), "tx5", stop) catch _ { return }
-    state.visits.insert(id, visit)
+    _ = try_to_fit(edit state, id, random_visit(edit rng, now), now)
   } else if rng.below(8) >= open.size {
     factory = one_of(edit rng, names)
     emergency = Emergency { factory, model: "tx5", reported: now, repair: 1 + rng.below(600) }
@@ -435,8 +441,65 @@ test "the advice accounts for everything that an open emergency exposed" (seed: 
   for step in 0..40 {
     now += one_of(edit rng, [0, 1, 30, 45, rng.below(400)])
     take_quick_step(edit state, edit rng, step.zero_pad(2), now)
-    for (id, emergency) in state.emergencies.all().to_list() {
-      if emergency.closed is none { check_advice(state, id, emergency, now) }
-    }
+    for (id, emergency) in open_emergencies(state) { check_advice(state, id, emergency, now) }
   }
+}
+
+// The milestones between which the engineer has to be at `now`, if all that the service has said
+// of them is true.
+data Bounds { now: Int, low: Int, high: Int }
+
+// Whatever they do next, they have to be able to get to each place where they're counted on to be.
+fn Bounds.narrow(edit self, route: Itinerary, now: Int) {
+  (@low, @high) = (@low - (now - @now), @high + (now - @now))
+  @now = now
+  for stint in route.stints.filter(stint => stint.span.until > now) {
+    (from, to) = ends(stint) else continue
+    time_left = max(stint.span.from - now, 0)
+    @low = max(@low, min(milestone(from), milestone(to)) - time_left)
+    @high = min(@high, max(milestone(from), milestone(to)) + time_left)
+    expect @low <= @high
+  }
+}
+
+// Gives the only engineer a visit soon, takes one away, or opens or closes an emergency.
+fn change_plans(edit state: State, edit rng: Rng, id: Str, now: Int) {
+  (open, visits) = (open_emergencies(state), state.visits.all().to_list())
+  booked = visits.filter(((_, visit)) => visit.status is :booked and visit.planned.until > now)
+  for _ in 0..if booked.is_empty() { 5 } else { rng.below(2) } {
+    from = now + rng.below(350)
+    planned = Span { from, until: from + 1 + rng.below(one_of(edit rng, [100, 1500])) }
+    visit = Visit { ..random_visit(edit rng, now), engineer: "a", planned, on_site: planned }
+    if try_to_fit(edit state, id, visit, now) { return }
+  }
+
+  if not booked.is_empty() and rng.below(3) == 0 {
+    (visit, _) = one_of(edit rng, booked)
+    _ = schedule.postpone(edit state, visit, now) catch error.Error { status: 409, .. } { return }
+  } else if rng.below(one_of(edit rng, [1, 3])) >= open.size {
+    factories = booked.map(((_, visit)) => visit.factory) + [one_of(edit rng, names)]
+    (factory, repair) = (one_of(edit rng, factories), 1 + rng.below(400))
+    emergency = Emergency { factory, model: "tx5", reported: now, repair }
+    record(edit state, id, emergency, one_of(edit rng, [none, none, some("a")]), now)
+  } else {
+    close(edit state, one_of(edit rng, open).0, now)
+  }
+}
+
+fn play_changes(seed: Int) {
+  var rng = random.new(seed), state = random_company(edit rng), now = monday
+  for other in names[1..3] { state.engineers.remove(other) }
+  base = milestone(state.engineers.get("a")?.base else panic("no engineer"))
+  var bounds = Bounds { now, low: base, high: base }
+  for step in 0..40 {
+    now += one_of(edit rng, [0, 10, 30, 60, rng.below(200)])
+    bounds.narrow(forecast_from(state, now).diary_of("a").route, now)
+    change_plans(edit state, edit rng, step.zero_pad(2), now)
+    bounds.narrow(forecast_from(state, now).diary_of("a").route, now)
+  }
+}
+
+test "however plans change, there's always somewhere that the engineer could be" (seed: u32) {
+  set_time_limit(5m)
+  for story in 0..5 { play_changes(5 * Int(seed) + story) }
 }
