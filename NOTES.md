@@ -82,7 +82,9 @@
   more hour.
 - If it's closed before they've finished packing up, they never set off. If it's closed on the way,
   they count from that minute as on that road, and finish the trip unless they're sent elsewhere.
-  So do they if they were waiting to go, and would otherwise have left for a visit by then.
+  So do they if they were waiting to go, and would otherwise have left for a visit by then. If they
+  have had to start out already, as when the trip was to begin at a visit that has since been
+  postponed, they finish it before they can be sent elsewhere.
 - The callout that was waiting behind it then takes its place, from the road or by finishing the
   trip, whichever is sooner. One that was waiting for their next shift does so only if they're on
   duty. If travel times are missing, they may still drive through the closed one's factory.

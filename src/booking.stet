@@ -3,6 +3,7 @@ import ./change { Change }
 import ./diary { Agenda, Diary }
 import ./forecast { Exposure, Forecast }
 import ./itinerary { Stop, can_follow }
+import ./meantime
 import ./spans { includes }
 import ./travel { Travel }
 
@@ -91,7 +92,7 @@ pub fn fit_in(ahead: Forecast, diary: Diary, model: Str, stop: Stop) -> Change {
   if booked.after.route.late != diary.route.late { fail Obstacle.busy }
 
   // The new itinerary mustn't need them to have set off already.
-  (really, needed) = (diary.route.at(ahead.now), booked.after.route.at(ahead.now))
+  (really, needed) = (meantime.doing_now(ahead, diary), meantime.doing_now(ahead, booked.after))
   if really.whereabouts != needed.whereabouts or really.span.from != needed.span.from {
     fail Obstacle.too_soon
   }

@@ -503,3 +503,7 @@ test "however plans change, there's always somewhere that the engineer could be"
   set_time_limit(5m)
   for story in 0..5 { play_changes(5 * Int(seed) + story) }
 }
+
+test "days on which the service once had the engineer where they couldn't be" {
+  play_changes(each(15, 36, 332, 456, 527, 584, 650, 1231, 3730, 16571))
+}

@@ -2,6 +2,7 @@
 import ./diary { Agenda, Diary }
 import ./forecast { Forecast }
 import ./itinerary { Callout, Stint, Stop, Way }
+import ./meantime
 import ./reach { Trip }
 import ./response
 import ./roster { Id }
@@ -25,8 +26,7 @@ pub fn release(ahead: Forecast, diary: Diary, emergency: Str) -> Release {
 
   // What they'd do if nothing were waiting behind it.
   var front = Agenda { ..diary.agenda, callouts: copy diary.agenda.callouts[..at] }
-  if released.is_called_off
-      and from_where_they_wait(ahead, diary, front, closed, way) is some(callout) {
+  if released.is_called_off and from_where_they_wait(ahead, diary, front, at) is some(callout) {
     released = Release { is_called_off: false, set_off: callout }
     front.callouts.push(Callout { ..callout, closed: ahead.now })
   } else if released.is_called_off {
@@ -64,32 +64,23 @@ pub fn release(ahead: Forecast, diary: Diary, emergency: Str) -> Release {
   released
 }
 
-// Someone who has passed over a visit to wait for a callout isn't where their diary would have them
-// without it. So it stays in the diary, as a trip that begins now from where they really are.
-fn from_where_they_wait(
-  ahead: Forecast,
-  diary: Diary,
-  front: Agenda,
-  closed: Callout,
-  way: Way,
-) -> Callout? {
-  now = ahead.now
-  stops = front.stops.filter(stop => not is_passed_over(diary, stop, closed, way))
-  waiting = Diary(ahead.travel, Agenda { ..front, stops }, now)
+// Someone who has passed over a visit to wait for a callout, or has had to start out for where its
+// trip begins, isn't where their diary would have them without it. So it stays in the diary, as a
+// trip that begins now from where they really are.
+fn from_where_they_wait(ahead: Forecast, diary: Diary, front: Agenda, at: Size) -> Callout? {
+  (now, closed, way) = (ahead.now, diary.agenda.callouts[at], diary.route.repairs[at].way)
+  waiting = meantime.before_callout(ahead, diary, at)
+  if meantime.has_had_to_leave(ahead, waiting, closed.site, way) {
+    trip = Trip { leaves: now, arrives: way.arrives }
+    return Callout { ..closed, trip, sent: now, origin: none, follows: none }
+  }
+
   supposed = Diary(ahead.travel, front, now).route.at(now)
   if waiting.route.at(now).whereabouts == supposed.whereabouts { return none }
 
   moved = try move_up(ahead, waiting, closed, now)
   origin = if moved.trip.leaves == now { moved.origin } else { none }
   Callout { ..moved, trip: Trip { ..moved.trip, leaves: now }, origin }
-}
-
-// A visit that's put off until after the callout, unless their way to the callout begins at it.
-fn is_passed_over(diary: Diary, stop: Stop, callout: Callout, way: Way) -> Bool {
-  is_origin = stop.span.until > way.leaves and (way.origin is none or way.origin == stop.site.place)
-  stop.span.until > callout.sent
-    and diary.route.is_late_for(stop.visit, way.leaves)
-    and not is_origin
 }
 
 fn is_driving(diary: Diary, minute: Int) -> Bool {

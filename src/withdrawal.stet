@@ -3,6 +3,7 @@ import ./change { Change }
 import ./diary { Agenda, Diary }
 import ./forecast { Forecast }
 import ./itinerary { Stop }
+import ./meantime
 import ./spans { Span }
 
 pub type Hindrance = already_over | cannot_abandon
@@ -13,22 +14,23 @@ pub data Withdrawal { left: Span?, change: Change }
 pub fn withdraw(ahead: Forecast, diary: Diary, visit: Str) -> Withdrawal {
   var stops = copy diary.agenda.stops
   at = stops.find_where(stop => stop.visit == visit) else panic("the visit is in this diary")
-  left = what_is_left(diary, stops[at], ahead.now)
+  left = what_is_left(ahead, diary, stops[at])
   if left is some(span) { stops[at].span = span } else { _ = stops.remove(at) }
   Withdrawal { left, change: Change(ahead, diary, Agenda { ..diary.agenda, stops }) }
 }
 
-fn what_is_left(diary: Diary, stop: Stop, now: Int) -> Span? {
+fn what_is_left(ahead: Forecast, diary: Diary, stop: Stop) -> Span? {
+  now = ahead.now
   if now >= stop.span.until { fail Hindrance.already_over }
   stint = diary.route.at(now)
-  if stint.visit != stop.visit { return none }
-
-  match stint.whereabouts {
-    :road(_, _, _) => Span { from: stint.span.until, until: stint.span.until }
-    :free(_) => Span { from: now, until: now }
-    :working(_, _) | :committed => {
-      pack_up = stop.pack_up else fail Hindrance.cannot_abandon
-      Span { ..stop.span, until: min(stop.span.until, now + pack_up) }
-    }
+  if stint.visit == stop.visit and stint.whereabouts is :working(_, _) | :committed {
+    pack_up = stop.pack_up else fail Hindrance.cannot_abandon
+    return Span { ..stop.span, until: min(stop.span.until, now + pack_up) }
   }
+
+  // They haven't begun, but they finish the trip if they're on the way.
+  going = meantime.doing_now(ahead, diary)
+  if going.visit != stop.visit { return none }
+  arrives = if going.whereabouts is :road(_, _, _) { going.span.until } else { now }
+  Span { from: arrives, until: arrives }
 }

@@ -1,0 +1,72 @@
+// Where an engineer goes while a callout is waiting for them. Their itinerary shows only that
+// they're committed.
+import ./diary { Agenda, Diary }
+import ./forecast { Forecast }
+import ./itinerary { Callout, Site, Stint, Stop, Way, Whereabouts }
+import ./response
+import ./roster { Id }
+import ./travel { Travel }
+
+// The diary that they follow until they stop for the callout at position `at` of their queue.
+pub fn before_callout(ahead: Forecast, diary: Diary, at: Size) -> Diary {
+  (callout, way) = (diary.agenda.callouts[at], diary.route.repairs[at].way)
+  stops = diary.agenda.stops.filter(stop => not is_passed_over(diary, stop, callout, way))
+  callouts = copy diary.agenda.callouts[..at]
+  Diary(ahead.travel, Agenda { ..diary.agenda, stops, callouts }, ahead.now)
+}
+
+// What they're really doing now, even if there's a callout that they have yet to stop for.
+pub fn doing_now(ahead: Forecast, diary: Diary) -> Stint {
+  for at, callout in diary.agenda.callouts {
+    if callout.closed is none and diary.route.repairs[at].way.leaves >= ahead.now {
+      return before_callout(ahead, diary, at).route.at(ahead.now)
+    }
+  }
+
+  diary.route.at(ahead.now)
+}
+
+// Whether they can no longer go on this way from anywhere in `waiting`, and so must have started
+// out. That happens if the way was to begin at a visit that has since been postponed.
+pub fn has_had_to_leave(ahead: Forecast, waiting: Diary, to: Site, way: Way) -> Bool {
+  is_next = waiting.agenda.callouts.all(earlier => earlier.closed is not none)
+  is_next and ahead.now <= way.leaves and not waiting.route.stints.any(stint => {
+    minute = max(ahead.now, stint.span.from)
+    minute < stint.span.until
+      and may_go_on(ahead.travel, waiting.agenda.base, stint.whereabouts, minute, to, way)
+  })
+}
+
+fn may_go_on(
+  travel: Travel,
+  base: Str,
+  from: Whereabouts,
+  minute: Int,
+  to: Site,
+  way: Way,
+) -> Bool {
+  if way.origin is some(origin) {
+    place = from.place() else return false
+    return minute + itinerary.journey(travel, base, place, origin) <= way.leaves
+  }
+
+  // With a travel time missing, the way may lead through some other factory.
+  ends: List<Id> = if from is :road(start, end, _) {
+    [start, end]
+  } else {
+    [from.place() else return false]
+  }
+
+  ends.any(place => travel.between(place, to.place) is none)
+    or (response.delay(travel, from, to) is some(delay) and minute + delay <= way.arrives)
+}
+
+// A visit that's put off until after the callout, unless their way to the callout begins at it. One
+// with no time on site was stopped when they were already on the way.
+fn is_passed_over(diary: Diary, stop: Stop, callout: Callout, way: Way) -> Bool {
+  is_origin = stop.span.until > way.leaves and (way.origin is none or way.origin == stop.site.place)
+  stop.span.until > callout.sent
+    and not stop.span.is_empty()
+    and diary.route.is_late_for(stop.visit, way.leaves)
+    and not is_origin
+}
