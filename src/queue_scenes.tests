@@ -421,3 +421,24 @@ test "closing a callout doesn't undo her drive to a visit that was stopped on th
     expect breakdown(desk, "mill").text_at("arrives") == march("02T11:00")
   })
 }
+
+test "a visit that she took up while a callout was waiting has begun" with scenarios {
+  with_server(() => {
+    desk = small_company()
+    visit = desk.post("/visits", visit_body("ada", "press", "02T16:30", "03T12:00", 30))
+    add_engineer(desk, "ada", "ulm", "08:00", "17:00")
+    set_clock("02T13:00")
+    press = breakdown(desk, "press", 300)
+    mill = breakdown(desk, "mill")
+    set_clock("02T20:00")
+    close_emergency(desk, press)
+
+    // She has been working on it since the repair, so she has to pack up before she drives home.
+    set_clock("02T23:00")
+    stopped = desk.post("/visits/{visit.text_at("id")}/postpone", "")
+    close_emergency(desk, mill)
+    named = desk.post("/emergencies", `{"factory":"mill","model":"tx5","engineer":"ada"}`)
+    expect named.text_at("arrives") == march("03T02:30")
+    expect stopped.text_at("visit.status") == "abandoned"
+  })
+}
