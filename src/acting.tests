@@ -131,6 +131,17 @@ pub data Ada {
 
 fn Ada.is_on_visit(self) -> Bool { @visit is some(visit) and @now < visit.until }
 
+pub fn Ada.has_unpacked(self) -> Bool { @visit is some(visit) and visit.unpacked <= @now }
+
+// When she'd begin to pack up if her visit were stopped now. She may have begun already.
+pub fn Ada.packs_up_at(self) -> Int {
+  if @queue.first() is some(job) and job.stage is :waiting {
+    min(@now, job.drive.leaves)
+  } else {
+    @now
+  }
+}
+
 fn Ada.doing(self) -> Doing {
   if @queue.first() is some(job) {
     if job.stage is :repairing { return :working(job.plant, none) }

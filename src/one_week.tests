@@ -1,5 +1,6 @@
 // Plays random weeks of breakdowns, and random bookings, against the model in src/acting.tests.
 // They have shifts that end, clocks that change, later visits and travel times that are missing.
+import error
 import random { Rng }
 import time
 import ./acting { Ada, Clocks, Hours, Outlook, Plant, Roads, Stay, day, friday }
@@ -136,6 +137,26 @@ fn check_coverage(state: State, ada: Ada) {
   expect ahead.gaps(Span { from: ada.now, until }) == gaps_in(outlook, none, until)
 }
 
+// A visit that she has begun can be stopped only by packing up, and any other can always be.
+fn check_stopping(state: State, ada: Ada) {
+  for (id, visit) in state.visits.all().to_list() {
+    if visit.status != :booked or not visit.planned.has(ada.now) { continue }
+    var trial = copy state
+    _ = schedule.postpone(edit trial, id, ada.now) catch error.Error { status: 409, .. } { [] }
+    stopped = trial.visits.get(id) else panic("it was lost")
+    if ada.visit?.from != visit.planned.from {
+      expect stopped.status != :booked
+    } else if not ada.has_unpacked() {
+      continue  // She gets there at this very minute.
+    } else if visit.pack_up is some(packing) {
+      expect stopped.status is :abandoned
+      expect stopped.on_site?.until == min(visit.planned.until, ada.packs_up_at() + packing)
+    } else {
+      expect stopped == visit
+    }
+  }
+}
+
 fn break_down(edit state: State, edit ada: Ada, id: Str, plant: Plant, repair: Int) {
   emergency = Emergency { factory: plant.name, model: "tx5", reported: ada.now, repair }
   callouts.record(edit state, id, emergency, none, ada.now)
@@ -174,6 +195,7 @@ fn play(seed: Int) {
     for _ in 0..one_of(edit rng, [0, 1, 20, rng.below(200), rng.below(700)]) { ada.tick() }
     take_step(edit state, edit ada, edit rng, step.zero_pad(2))
     check_coverage(state, ada)
+    check_stopping(state, ada)
   }
 }
 
@@ -184,6 +206,10 @@ test "arrivals, exposures and coverage are as acting out her week gives" (seed: 
 
 test "weeks in which the service once had her where she couldn't be" {
   play(each(443, 582, 2483, 2917, 3305))
+}
+
+test "weeks in which a visit that she had begun was once stopped on the spot" {
+  play(each(184, 307, 1486))
 }
 
 // Rules 1 and 3, for an engineer who is at her base.
