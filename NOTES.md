@@ -70,7 +70,7 @@
   the repair if the next callout broke it off.
 - A visit that falls due during a repair in the same factory hasn't begun, so a callout that follows
   takes them at once. While a callout waits, they take the visit up if they can still get away in
-  time, and then have to pack up or finish it.
+  time, and then have to pack up or finish it, even if it's postponed or canceled.
 - If the quickest way to a breakdown begins after a later visit, as when there's no travel time from
   that factory, they do the visit first. No new visit is booked ahead of a callout.
 - A visit that they break off becomes `abandoned` at once, and stays so after a false alarm. Later

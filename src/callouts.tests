@@ -505,5 +505,5 @@ test "however plans change, there's always somewhere that the engineer could be"
 }
 
 test "days on which the service once had the engineer where they couldn't be" {
-  play_changes(each(15, 36, 332, 456, 527, 584, 650, 1231, 3730, 16571))
+  play_changes(each(15, 36, 332, 456, 527, 584, 650, 1231, 3730, 4003, 16571))
 }

@@ -90,10 +90,13 @@ pub data Stint { span: Span, whereabouts: Whereabouts, visit: Text? }
 // A visit whose engineer can't be there before `arrives`, which is after it starts.
 pub data Lateness { visit: Text, arrives: Int }
 
+// `taken_up` has the visits that they go on to after a repair while another callout waits, each
+// from then until they've left it.
 pub data Itinerary {
   stints: List<Stint> = [],
   late: List<Lateness> = [],
   repairs: List<Repair> = [],
+  taken_up: Map<Text, Span> = Map(),
 }
 
 pub spec fn are_in_order(stints: [Stint]) -> Bool {
@@ -256,7 +259,7 @@ fn Walk.answer(edit self, travel: Travel, stops: [Stop], callouts: [Callout], no
       stop.span.until = min(stop.span.until, way.sets_off)
     }
 
-    if @resumed?.site != site { @resumed = none }
+    if @resumed?.site != site { @leave_resumed(way.leaves) }
     @called_to = site
     @place = site.place
     @free_at = match closed {
@@ -349,8 +352,16 @@ fn Walk.work_on(edit self, travel: Travel, stops: [Stop], way: Way, to: Site) {
     out = stop.way_out(until, journey(travel, @base, @place, to.place))
     if stop.site != to and out.arrives > way.arrives { continue }
     @resumed = stop
+    _ = @itinerary.taken_up.get_or_insert(stop.visit, Span { ..stop.span, from: @free_at })
     @spend(min(until, stop.span.until), :working(stop.site, none))
   }
+}
+
+// They stop work at `minute`, and then pack up or finish.
+fn Walk.leave_resumed(edit self, minute: Int) {
+  stop = @resumed.take() else return
+  edit span = @itinerary.taken_up.get(stop.visit) else panic("it's noted when it's resumed")
+  span.until = min(span.until, stop.way_out(minute, 0).sets_off)
 }
 
 // After a callout within the same factory, they go straight back to the visit, and are never free.

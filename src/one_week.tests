@@ -209,7 +209,7 @@ test "weeks in which the service once had her where she couldn't be" {
 }
 
 test "weeks in which a visit that she had begun was once stopped on the spot" {
-  play(each(184, 307, 1486))
+  play(each(184, 307, 1486, 8501))
 }
 
 // Rules 1 and 3, for an engineer who is at her base.

@@ -2,7 +2,7 @@
 import ./change { Change }
 import ./diary { Agenda, Diary }
 import ./forecast { Forecast }
-import ./itinerary { Stop }
+import ./itinerary { Itinerary, Stop }
 import ./meantime
 import ./spans { Span }
 
@@ -22,10 +22,9 @@ pub fn withdraw(ahead: Forecast, diary: Diary, visit: Str) -> Withdrawal {
 fn what_is_left(ahead: Forecast, diary: Diary, stop: Stop) -> Span? {
   now = ahead.now
   if now >= stop.span.until { fail Hindrance.already_over }
-  stint = diary.route.at(now)
-  if stint.visit == stop.visit and stint.whereabouts is :working(_, _) | :committed {
+  if at_work_until(diary.route, stop, now) is some(until) {
     pack_up = stop.pack_up else fail Hindrance.cannot_abandon
-    return Span { ..stop.span, until: min(stop.span.until, now + pack_up) }
+    return Span { ..stop.span, until: min(until, now + pack_up) }
   }
 
   // They haven't begun, but they finish the trip if they're on the way.
@@ -33,4 +32,15 @@ fn what_is_left(ahead: Forecast, diary: Diary, stop: Stop) -> Span? {
   if going.visit != stop.visit { return none }
   arrives = if going.whereabouts is :road(_, _, _) { going.span.until } else { now }
   Span { from: arrives, until: arrives }
+}
+
+// When they're to leave a visit, if they've begun it.
+fn at_work_until(route: Itinerary, stop: Stop, now: Int) -> Int? {
+  stint = route.at(now)
+  if stint.visit == stop.visit and stint.whereabouts is :working(_, _) | :committed {
+    return stop.span.until
+  }
+
+  span = try route.taken_up.get(stop.visit)
+  if span.has(now) { span.until } else { none }
 }
