@@ -442,3 +442,23 @@ test "a visit that she took up while a callout was waiting has begun" with scena
     expect stopped.text_at("visit.status") == "abandoned"
   })
 }
+
+test "a repair that ends early doesn't make her late for a callout further down the queue"
+    with scenarios {
+  with_server(() => {
+    desk = small_company()
+    add_factory(desk, "forge", "bonn", 240)
+    add_engineer(desk, "ada", "ulm", "08:00", "17:00")
+    set_clock("01T14:00")
+    long_repair = breakdown(desk, "press", 900)
+    set_clock("01T22:00")
+    expect breakdown(desk, "press", 30).text_at("arrives") == march("02T10:00")
+
+    // The first repair has overrun into her shift, so she'll go straight on to the second.
+    set_clock("02T07:45")
+    expect breakdown(desk, "forge").text_at("arrives") == march("02T09:15")
+    set_clock("02T07:50")
+    close_emergency(desk, long_repair)
+    expect response_at(desk, "forge") == 30
+  })
+}
