@@ -276,3 +276,63 @@ test "a visit is booked, and its date is offered, exactly if the model could kee
   expect dates.find(callouts.forecast_from(state, ada.now), wish, week, limit)
     == expected.first_items(limit)
 }
+
+// When the service expects her at each callout. A run of repairs in one factory has one arrival.
+fn arrivals(state: State, now: Int) -> Map<Text, Int> {
+  diary = copy callouts.forecast_from(state, now).diary_of("ada")
+  (queue, repairs) = (diary.agenda.callouts, diary.route.repairs)
+  var found = Map<Text, Int>(), arrives = 0
+  for at, repair in repairs {
+    is_there =
+      at > 0 and queue[at - 1].site == queue[at].site and repairs[at - 1].ends == repair.way.arrives
+    if not is_there { arrives = max(now, repair.way.arrives) }
+    found[repair.emergency] = arrives
+  }
+
+  found
+}
+
+// Whichever emergency is closed, she's no later for another than it was told, or than she was going
+// to be.
+fn check_closing(state: State, open: [Text], now: Int) {
+  expected = arrivals(state, now)
+  for closed in open {
+    var trial = copy state
+    callouts.close(edit trial, closed, now)
+    for id, arrives in arrivals(trial, now) {
+      if id == closed or not open.has(id) { continue }
+      expect state.emergencies.get(id)?.answer is some(:sent(assignment))
+        and expected.get(id) is some(was)
+        and arrives <= max(was, assignment.trip.arrives)
+    }
+  }
+}
+
+// Repairs are left open, so that they overrun. Every travel time is known, since otherwise the only
+// known way to one factory may be through another that's closed.
+fn play_overruns(seed: Int) {
+  var rng = random.new(seed), ada = random_ada(edit rng), open = List<Text>()
+  ada.roads.unknown = []
+  var state = company_of(ada), now = ada.now
+  for step in 0..10 {
+    now += one_of(edit rng, [0, 20, rng.below(200), rng.below(700), rng.below(700)])
+    if rng.below(6) < open.size {
+      callouts.close(edit state, open.remove(rng.below(open.size)), now)
+    }
+
+    (id, factory) = (step.zero_pad(2), one_of(edit rng, Plant.all).name)
+    emergency = Emergency { factory, model: "tx5", reported: now, repair: 1 + rng.below(600) }
+    callouts.record(edit state, id, emergency, none, now)
+    open.push(id)
+    check_closing(state, open, now)
+  }
+}
+
+test "having less to do never makes her later than a factory was told" (seed: u32) {
+  set_time_limit(5m)
+  for week in 0..5 { play_overruns(5 * Int(seed) + week) }
+}
+
+test "weeks in which closing one emergency once made her late for another" {
+  play_overruns(each(18, 64, 90, 917, 3922, 4858))
+}
