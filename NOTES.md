@@ -65,7 +65,8 @@
   callouts behind it move later if that keeps them.
 - A callout that was to follow a repair does so whenever that ends, even after their shift. Any
   other keeps its time if the repair ends early, and they pass over any visit that would keep them
-  from it.
+  from it. If an overrun has them go straight on to it, and another is queued behind on that basis,
+  it counts as following the repair from then on.
 - A repair beside a visit doesn't free them from it. They still finish the visit, or pack up after
   the repair if the next callout broke it off.
 - A visit that falls due during a repair in the same factory hasn't begun, so a callout that follows
@@ -87,7 +88,8 @@
   postponed, they finish it before they can be sent elsewhere.
 - The callout that was waiting behind it then takes its place, from the road or by finishing the
   trip, whichever is sooner. One that was waiting for their next shift does so only if they're on
-  duty. If travel times are missing, they may still drive through the closed one's factory.
+  duty. One in the same factory is never later than the closed one would have been. If travel times
+  are missing, they may still drive through the closed one's factory.
 - Suggestions cover all of that engineer's open callouts, and whatever those listed as exposed, for as
   long as nobody is in reach of it. They prefer routine visits to installations, and then the most
   minutes restored. They aren't always the fewest visits that would do.

@@ -418,6 +418,11 @@ pub fn Ada.report(edit self, id: Str, plant: Plant, repair: Int) -> Int? {
     visit.was_called = true
   }
 
+  // A job ahead that an overrun has her go straight on to is counted on to stay that way.
+  for earlier in 1..at {
+    if turns[earlier - 1].ends > @queue[earlier].told.leaves { @queue[earlier].follows = true }
+  }
+
   follows = at > 0 and turns[at - 1].ends >= told.leaves
   packs = @break_off(plant, told.leaves)
   @queue.insert(at, Job { id, plant, repair, sent: @now, told, drive: told, follows, packs })
@@ -455,7 +460,12 @@ pub fn Ada.close(edit self, at: Int) {
     @stand_down()
   }
 
-  if at < @queue.size { @move_up(at, turns[at], turns[at + 1], is_called_off) }
+  if @queue.get(at) is some(next) {
+    // One in the same factory was told when she'd get there, and not when she'd begin on it.
+    due = turns[if next.follows and next.plant == job.plant { at } else { at + 1 }].drive.arrives
+    @move_up(at, turns[at], turns[at + 1], due, is_called_off)
+  }
+
   if at == 0 { @take_up_next() }
   @arrive()
 }
@@ -482,11 +492,11 @@ fn Ada.set_off_now(edit self) {
 }
 
 // The job at `at` takes the turn of the one that was closed, if it would gain by that.
-fn Ada.move_up(edit self, at: Int, closed: Turn, was: Turn, is_called_off: Bool) {
+fn Ada.move_up(edit self, at: Int, closed: Turn, was: Turn, due: Int, is_called_off: Bool) {
   (next, front) = (@queue[at], Ada { ..copy self, queue: copy @queue[..at] }.outlook())
   is_driving = front.at(@now) is :driving(_, _, _)
   minute = if is_driving and @hours.has(@now) { @now } else { max(@now, closed.drive.leaves) }
-  if front.drive_to(next, minute, closed) is some(told) and told.arrives <= was.drive.arrives {
+  if front.drive_to(next, minute, closed) is some(told) and told.arrives <= due {
     is_spared = is_driving or closed.drive.leaves < closed.drive.arrives
     is_due = was.drive.leaves <= closed.ends or @hours.has(max(@now, told.leaves))
     if not (next.follows or (is_spared and is_due)) { return }

@@ -65,7 +65,7 @@ fn answer(edit state: State, id: Str, take emergency: Emergency, named: Text?, n
   }
 
   if sending.abandoned is some(stop) { abandon(edit state, stop) }
-  for callout in sending.behind { save_plan(edit state, callout) }
+  for callout in sending.replanned { save_plan(edit state, callout) }
   emergency.promised_by = promised_by
   emergency.exposed = sending.change.exposures(ahead)
   emergency.answer = :sent(Assignment {

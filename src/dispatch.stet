@@ -2,18 +2,18 @@
 import ./change { Change }
 import ./diary { Agenda, Diary }
 import ./forecast { Forecast, Need }
-import ./itinerary { Callout, Site, Stop }
+import ./itinerary { Callout, Repair, Site, Stop }
 import ./reach { Trip }
 import ./roster { Id, Promise }
 import ./spans { Span }
 
-// `abandoned` is the visit that they break off, cut short to when they'll have packed up. `behind`
-// has the callouts that this one goes ahead of, in their new turns.
+// `abandoned` is the visit that they break off, cut short to when they'll have packed up.
+// `replanned` has the other callouts whose turns have changed, or that now follow another.
 pub data Sending {
   engineer: Text,
   callout: Callout,
   abandoned: Stop?,
-  behind: List<Callout>,
+  replanned: List<Callout>,
   change: Change,
 }
 
@@ -92,6 +92,7 @@ fn send(ahead: Forecast, diary: Diary, breakdown: Breakdown, trip: Trip) -> Send
   var agenda = copy diary.agenda
   at = place_in_queue(diary, site, trip)
   var behind = agenda.callouts.split_off(at)
+  var replanned = keep_straight_on(edit agenda.callouts, diary.route.repairs)
   var turn = max(ahead.now, (agenda.callouts.last()?.turn else 0) + 1)
   origin = diary.route.at(trip.leaves).whereabouts.place()
   follows = itinerary.followed_by(diary.route.repairs[..at], trip)
@@ -117,8 +118,27 @@ fn send(ahead: Forecast, diary: Diary, breakdown: Breakdown, trip: Trip) -> Send
 
   agenda.callouts.push(callout)
   agenda.callouts.extend(behind)
+  replanned.append(behind)
   change = Change(ahead, diary, agenda)
-  Sending { engineer: agenda.engineer, callout, abandoned, behind, change }
+  Sending { engineer: agenda.engineer, callout, abandoned, replanned, change }
+}
+
+// A repair that overruns into the next callout's time has them go straight on to that. A new one
+// behind counts on it, so it has to hold even if the repair now ends early. Returns the callouts
+// that are changed.
+fn keep_straight_on(edit queue: List<Callout>, repairs: [Repair]) -> List<Callout> {
+  var changed = List<Callout>()
+  for at in 1..queue.size {
+    previous = repairs[at - 1]
+    edit callout = queue[at]
+    if callout.closed is not none or callout.follows == previous.emergency { continue }
+    if previous.ends > callout.trip.leaves {
+      callout.follows = previous.emergency
+      changed.push(callout)
+    }
+  }
+
+  changed
 }
 
 // A trip that begins before the end of the queue is to a factory where they're working. That

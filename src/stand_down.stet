@@ -47,16 +47,23 @@ pub fn release(ahead: Forecast, diary: Diary, emergency: Str) -> Release {
   freed = Diary(ahead.travel, front, ahead.now)
   moved = move_up(ahead, freed, next, way.leaves)
 
+  // A second breakdown in the same factory was promised the arrival of the first.
+  was = diary.route.repairs[at + 1].way
+  due = if next.follows == emergency and next.site == closed.site {
+    way.arrives
+  } else {
+    was.arrives
+  }
+
   // One that wasn't to come straight after, as when it's left for their next shift, moves up only
   // if they're spared a trip, and doesn't take them while they're off duty.
-  was = diary.route.repairs[at + 1].way
-  if moved is some(callout) and callout.trip.arrives <= was.arrives {
+  if moved is some(callout) and callout.trip.arrives <= due {
     is_spared = way.leaves < way.arrives or is_driving(freed, ahead.now)
     is_due =
       was.leaves <= repair.ends or diary.agenda.is_on_duty(max(ahead.now, callout.trip.leaves))
     if next.follows == emergency or (is_spared and is_due) { released.moved_up = callout }
   } else if next.follows == emergency and released.is_called_off {
-    // For want of a travel time, the quickest way to it is still through this factory.
+    // The quickest way to it is still through this factory, as when a travel time is missing.
     trip = Trip { leaves: way.leaves, arrives: way.arrives + was.arrives - was.leaves }
     released.moved_up = Callout { ..next, trip, sent: ahead.now, origin: way.origin, follows: none }
   }
