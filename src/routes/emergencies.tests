@@ -92,3 +92,13 @@ test "of two breakdowns at once, the one that takes the last engineer has the ex
     expect replies.count(reply => exposed_in(reply).starts_with("press")) == 1
   })
 }
+
+test "a model that the factory's contract doesn't list is promised nothing" with scenarios {
+  with_server(() => {
+    desk = small_company()
+    set_clock("01T10:00")
+    reply = desk.post("/emergencies", `{"factory":"press","model":"uv9","engineer":"ada"}`)
+    expect reply.text_at("engineer") == "ada" and reply.json_at("promised_by") == "null"
+    expect breakdown(desk, "press").text_at("promised_by") == "2027-03-01T14:00:00Z"
+  })
+}
