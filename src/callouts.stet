@@ -42,6 +42,7 @@ spec fn is_recorded(
     and saved.model == model
     and saved.reported == reported.reported
     and saved.repair == repair
+    and is_promised_as_covered(ahead, saved)
     and match saved.answer {
       :nobody(_) =>
         choose(before, ahead, id, reported, named) fails _ and saved.exposed == reported.exposed
@@ -50,6 +51,18 @@ spec fn is_recorded(
         and assignment.trip == sending.callout.trip
         and sending.change.exposes_just(ahead, saved.exposed)
     }
+}
+
+// It has a deadline exactly if coverage counts its factory and model, and that's the same promise.
+spec fn is_promised_as_covered(ahead: Forecast, saved: Emergency) -> Bool {
+  (every need in ahead.needs {
+    if need.site.factory == saved.factory and need.model == saved.model {
+      saved.promised_by == saved.reported + need.promise
+    }
+  })
+    and (saved.promised_by is none or any need in ahead.needs {
+      need.site.factory == saved.factory and need.model == saved.model
+    })
 }
 
 fn answer(edit state: State, id: Str, take emergency: Emergency, named: Text?, now: Int) {
