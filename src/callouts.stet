@@ -70,7 +70,7 @@ fn answer(edit state: State, id: Str, take emergency: Emergency, named: Text?, n
     and is_recorded(old state, id, old emergency, named, now, saved)
 
   ahead = forecast_from(state, now)
-  promise = state.factories.get(emergency.factory)?.response_minutes
+  promise = state.factories.get(emergency.factory)?.promise_for(emergency.model)
   promised_by = promise.map(minutes => emergency.reported + minutes)
   sending = choose(state, ahead, id, emergency, named) catch why {
     state.emergencies.put(id, Emergency { ..emergency, promised_by, answer: :nobody(why) })

@@ -17,6 +17,10 @@ pub type InstalledModels = List<Id> where it.size <= 10
 // A factory without a contract has no `response_minutes`.
 pub data Factory { place: Id, models: InstalledModels, response_minutes: Promise? }
 
+pub fn Factory.promise_for(self, model: Str) -> Promise? {
+  if @models.any(installed => installed == model) { @response_minutes } else { none }
+}
+
 pub type Training = List<Id> where it.size <= 100
 pub type Shifts = List<Shift> where it.size <= 28
 
