@@ -462,3 +462,22 @@ test "a repair that ends early doesn't make her late for a callout further down 
     expect response_at(desk, "forge") == 30
   })
 }
+
+test "a repair that ended early has still done so when a distant date is asked about"
+    with scenarios {
+  with_server(() => {
+    desk = small_company()
+    set_clock("01T10:00")
+    false_alarm = breakdown(desk, "press", 9000)
+    _ = breakdown(desk, "mill", 8000)
+    set_clock("01T13:00")
+    close_emergency(desk, false_alarm)
+    _ = breakdown(desk, "press", 8000)
+
+    // She'll be home on the 13th.
+    offers = desk.get("/offers?factory=press&model=tx5&minutes=60&days=17&limit=17")
+    expect offers.contains(march("17T08:00"))
+    expect desk.post("/visits", visit_body("ada", "press", "17T08:00", "17T09:00")).status() == 201
+    expect exposed_in(desk.get("/coverage?from={march("17T00:00")}")) == ""
+  })
+}
