@@ -507,3 +507,29 @@ test "however plans change, there's always somewhere that the engineer could be"
 test "days on which the service once had the engineer where they couldn't be" {
   play_changes(each(15, 36, 332, 456, 527, 584, 650, 1231, 3730, 4003, 16571))
 }
+
+// Each route loads a forecast for the dates that it's asked about, and they all have to agree.
+fn check_forecasts_agree(state: State, now: Int, days_ahead: Int) {
+  span = Span { from: now + days_ahead * day, until: now + (days_ahead + 1) * day }
+  (whole, part) = (forecast_from(state, now), state.forecast(now, span))
+  for diary in whole.diaries {
+    route = part.diary_of(diary.agenda.engineer).route
+    for minute in span.from..span.until by 60 {
+      expect route.at(minute).whereabouts == diary.route.at(minute).whereabouts
+    }
+  }
+}
+
+test "where an engineer will be doesn't depend on which dates are asked about" (seed: u32) {
+  set_time_limit(5m)
+  var rng = random.new(seed), state = random_company(edit rng), now = monday
+  for step in 0..30 {
+    now += one_of(edit rng, [0, 30, rng.below(400)])
+    take_quick_step(edit state, edit rng, step.zero_pad(2), now)
+    for (id, _) in open_emergencies(state) {
+      if rng.below(4) == 0 { revise(edit state, id, 1 + rng.below(7 * day), now) }
+    }
+
+    check_forecasts_agree(state, now, 14 + rng.below(8))
+  }
+}
