@@ -43,11 +43,15 @@ pub fn State.forecast(self, now: Int, span: Span) -> Forecast {
   horizon = Span { from: span.from - forecast_margin, until: span.until + forecast_margin }
   travel = @travel()
   diaries =
-    @engineers.all().map(row => Diary(travel, @agenda(row.key(), row.value(), horizon), now))
+    @engineers.all().map(row => Diary(travel, @agenda(row.key(), row.value(), horizon, now), now))
   Forecast { now, travel, needs: @needs(), diaries }
 }
 
-fn State.agenda(self, id: Str, engineer: Engineer, horizon: Span) -> Agenda {
+fn State.agenda(self, id: Str, engineer: Engineer, horizon: Span, now: Int) -> Agenda {
+  // A queue can run on for weeks, and its times hang on all the work from before it began.
+  since = min(horizon.from, now - forecast_margin)
+  callouts = @callouts(id, since)
+  has_queue = callouts.any(callout => callout.closed is none)
   Agenda {
     engineer: id,
     base: engineer.base,
@@ -55,8 +59,8 @@ fn State.agenda(self, id: Str, engineer: Engineer, horizon: Span) -> Agenda {
     zone: engineer.zone,
     on_duty: engineer.on_duty(horizon),
     leave: engineer.leave,
-    stops: @stops(id, horizon),
-    callouts: @callouts(id, since: horizon.from),
+    stops: @stops(id, if has_queue { Span { ..horizon, from: since } } else { horizon }),
+    callouts,
   }
 }
 
