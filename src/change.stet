@@ -11,7 +11,7 @@ import ./travel { Travel }
 import ./itinerary { Site }
 
 // `moved` covers every minute at which the engineer would be somewhere else, or doing other work.
-pub type Change { pub readonly before: Diary, pub readonly after: Diary, moved: Span? }
+pub type Change { pub readonly before: Diary, pub readonly after: Diary, pub readonly moved: Span? }
   claim @before.agenda.on_duty == @after.agenda.on_duty
   claim @before.agenda.models == @after.agenda.models
   claim every minute: Int {

@@ -155,9 +155,15 @@ fn take_best(edit options: List<Option>, ahead: Forecast, gaps: [Gap]) -> (Optio
   none
 }
 
+// Nobody is in reach of a gap now, so only one near enough to the engineer's new plans can gain.
 fn gain_of(option: Option, ahead: Forecast, gaps: [Gap]) -> Int {
   freed = postponing(ahead, option.engineer, option.visits) else return 0
-  gaps.sum(
-    gap => ahead.in_reach(freed.after, gap.need, gap.span).sum(span => span.until - span.from)
-  )
+  moved = freed.moved else return 0
+  var gain = 0
+  for Gap { need, span } in gaps {
+    if not need.window(span).overlaps(moved) { continue }
+    gain += ahead.in_reach(freed.after, need, span).sum(covered => covered.until - covered.from)
+  }
+
+  gain
 }
