@@ -11,7 +11,7 @@ const models: List<Text> = List.filled_by(10, i => "m{i}")
 
 data Session is Json { token: Text }
 data Leg is Json { from: Text, to: Text, minutes: Int }
-data Shift is Json { days: List<Text>, from: Text, until: Text }
+pub data Shift is Json { days: List<Text>, from: Text, until: Text }
 
 // Starts the server, and waits until it says that it's ready.
 pub fn start() -> exec.Child {
@@ -65,12 +65,17 @@ fn add_roster(api: web.Client) {
   }
 }
 
-// Signs in to the server that has been started, and gives it the company.
-pub fn set_up() -> web.Client {
+pub fn sign_in() -> web.Client {
   url = settings.url("URL") else panic("URL isn't set")
   var api = web.Client { site: web.site(url), timeout: 60s }
   token = api.post_json<Session>("/login", `{"name":"boss","password":"a long password"}`).token
   api.auth = web.bearer_from_secret(copy token, url)
+  api
+}
+
+// Signs in to the server that has been started, and gives it the company.
+pub fn set_up() -> web.Client {
+  api = sign_in()
   add_travel_times(api)
   add_roster(api)
   api
