@@ -14,10 +14,15 @@ import ./wire { ExposureView }
 pub fn add_routes(edit router: http.Router<Text>) {
   router.read("GET /emergencies", list)
   router.read("GET /emergencies/:id", show)
-  router.write("POST /emergencies", report)
-  router.write("POST /emergencies/:id/dispatch", retry)
   router.write("POST /emergencies/:id/estimate", revise)
-  router.write("POST /emergencies/:id/close", close)
+
+  // A record can list a great many exposures. Estimates add to it, so they keep the usual limit on
+  // memory, which leaves room to close any emergency.
+  router.with(http.Options { memory: 1 << 30 }, group => {
+    group.write("POST /emergencies", report)
+    group.write("POST /emergencies/:id/dispatch", retry)
+    group.write("POST /emergencies/:id/close", close)
+  })
 }
 
 data RevisionView { at: Timestamp, repair_minutes: Int, exposed: List<ExposureView> }
