@@ -360,6 +360,13 @@ fn Outlook.at(self, minute: Int) -> Doing {
 
 pub fn Outlook.end(self) -> Int { @ada.now + @minutes.size }
 
+// The first minute at which she'd be doing something else.
+pub fn Outlook.parts_from(self, other: Outlook) -> Int {
+  var minute = @ada.now
+  while minute < max(@end(), other.end()) and @at(minute) == other.at(minute) { minute += 1 }
+  minute
+}
+
 // When she'd get to a factory, if she were sent at this minute.
 fn Outlook.arrival(self, to: Plant, minute: Int) -> Int? {
   if not @ada.hours.has(minute) { return none }
@@ -474,7 +481,7 @@ pub fn Ada.close(edit self, at: Int) {
 fn Ada.call_off(edit self, at: Int, drive: Drive) {
   packing = @queue.remove(at).packs else return
   edit visit = @visit else return
-  visit.until = drive.sets_off
+  if drive.from == visit.plant.place { visit.until = drive.sets_off }
   if edit @queue.get(at) is some(next) and next.plant != visit.plant { next.packs = packing }
 }
 

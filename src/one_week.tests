@@ -127,8 +127,12 @@ fn gaps_in(outlook: Outlook, before: Outlook?, until: Int) -> List<Exposure> {
   found
 }
 
+// An exposure is traced back at most a week before her plans change.
 fn check_exposed(exposed: [Exposure], before: Outlook, after: Outlook) {
-  expect exposed == gaps_in(after, before, max(before.end(), after.end()))
+  traced = Span { from: after.parts_from(before) - 7 * day, until: Int.max_value() }
+  gaps = gaps_in(after, before, max(before.end(), after.end()))
+    .map(gap => Exposure { ..gap, span: gap.span.within(traced) })
+  expect exposed == gaps.filter(gap => not gap.span.is_empty())
 }
 
 fn check_coverage(state: State, ada: Ada) {
@@ -207,6 +211,8 @@ test "arrivals, exposures and coverage are as acting out her week gives" (seed: 
 test "weeks in which the service once had her where she couldn't be" {
   play(each(443, 582, 2483, 2917, 3305))
 }
+
+test "weeks in which the model was once at fault" { play(each(19_090, 24_815)) }
 
 test "weeks in which a visit that she had begun was once stopped on the spot" {
   play(each(184, 307, 1486, 8501))
