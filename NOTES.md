@@ -4,6 +4,21 @@
 - Should a callout that's waiting for the next shift be brought forward when the repair ahead of it
   ends early, while the engineer is still on duty? Today it keeps its time, and they can't be sent
   anywhere else meanwhile. Closing it and reporting it again brings it forward.
+- Should a waiting callout be flagged, or given to someone else, if its engineer then goes on leave or
+  loses those duty hours? Today it stays theirs and nothing says so. Close it and report it again.
+- Should a visit that a callout made the engineer miss altogether need a new date? Today it's flagged
+  only until its end. After that it stays `booked`, as if done, and can't be postponed or rebooked.
+- Should a false alarm give back a visit that the engineer hadn't yet stopped work on? Today a report
+  at night abandons even a month's installation, though it's closed before the morning.
+- May the drive to or from a visit fall in the engineer's leave? Today only the visit itself may not.
+- Is a second breakdown in a factory answered when the engineer is there, or when they begin on it?
+  Today it's `in_time` at once, though the repair ahead of it may take days.
+- Should a visit be refused if a factory is out of reach anyway, and would wait no longer for it?
+  Today it's booked. SPEC.md could be read as refusing it, but then one gap would stop all bookings.
+- Should a coordinator be warned when a waiting callout loses its route? With travel times missing,
+  its only known way may be through another job, and postponing or closing that can delay it by days.
+- What should be recorded if an emergency's exposures don't fit in one change? Today the report is
+  refused, against rule 5. That takes over half a million gaps, so it was left.
 
 ## Rules that must always hold
 1. No booking leaves my factory without an engineer who is trained on my laser and can get here in
@@ -47,7 +62,8 @@
   The same test says which factories an emergency leaves exposed.
 - An installation is judged just as a routine visit is.
 - A visit has one engineer. Its first and last minutes have to be on duty, and it may span nights, so
-  `minutes` in an offer is elapsed time. Offers try a start every half hour, by the engineer's clocks.
+  `minutes` in an offer is elapsed time. Offers try a start every half hour, by the engineer's clocks,
+  though the default first date is today's in UTC.
 - An installation may be for a model that the factory doesn't have. That model is promised a response
   only once it's added to the factory.
 - A visit that has begun can be stopped only if it can be abandoned. An engineer who is on the way to
@@ -79,6 +95,7 @@
   they're taken to attend whatever is left of each, and a new visit has to leave time to travel to
   and from each, even one that they'd miss altogether.
 - `arrives` and `exposed` are as worked out when the engineer was sent. `/coverage` has the present.
+  `arrives` may allow for packing up a visit that turns out not to have begun.
 - An engineer is held until the emergency is closed. Past its estimate, it's always taken to need one
   more hour.
 - If it's closed before they've finished packing up, they never set off. If it's closed on the way,
