@@ -422,6 +422,35 @@ test "closing a callout doesn't undo her drive to a visit that was stopped on th
   })
 }
 
+test "she has had to leave for where a trip begins, however long the rest of it is" with scenarios {
+  with_server(() => {
+    (desk, visit) = company_with_an_early_visit()
+    set_clock("02T03:00")
+    mill = breakdown(desk, "mill")
+    expect mill.text_at("arrives") == march("02T11:00")
+    expect desk.post("/visits/{visit}/postpone", "").status() == 200
+
+    // The trip to the mill begins at the press, and she's ten minutes from there.
+    set_clock("02T07:50")
+    close_emergency(desk, mill)
+    expect breakdown(desk, "mill").text_at("arrives") == march("02T11:00")
+  })
+}
+
+test "she finishes the drive to a stopped visit while a callout waits for her shift"
+    with scenarios {
+  with_server(() => {
+    (desk, visit) = company_with_an_early_visit()
+    add_engineer(desk, "ada", "ulm", "09:00", "17:00")
+    set_clock("02T07:00")
+    expect desk.post("/visits/{visit}/postpone", "").status() == 200
+    mill = breakdown(desk, "mill")
+    set_clock("02T07:30")
+    close_emergency(desk, mill)
+    expect breakdown(desk, "mill").text_at("arrives") == march("02T11:00")
+  })
+}
+
 test "a visit that she took up while a callout was waiting has begun" with scenarios {
   with_server(() => {
     desk = small_company()

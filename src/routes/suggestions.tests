@@ -1,4 +1,4 @@
-import server/scenarios
+import server/scenarios { TestClient }
 import ../scenes {
   add_engineer, add_factory, add_leg, breakdown, exposed_in, log_in, set_clock, small_company,
   visit_body, with_server,
@@ -31,30 +31,51 @@ test "following the suggestions after a callout restores every promise" with sce
   })
 }
 
+// It's 10:00 on the 2nd, and Ada is at work in the forge. Bo can be spared on the 3rd, because
+// she'll still be there. Returns the id of Bo's visit.
+//
 //     ulm (ada) --- 60 --- graz (mill) --- 240 --- kiel (forge, bo)
+fn company_that_counts_on_a_visit() -> (TestClient, Text) {
+  desk = log_in()
+  add_factory(desk, "mill", "graz", 1440)
+  add_factory(desk, "forge", "kiel", 60)
+  add_engineer(desk, "ada", "ulm")
+  add_engineer(desk, "bo", "kiel")
+  add_leg(desk, "ulm", "graz", 60)
+  add_leg(desk, "ulm", "kiel", 300)
+  add_leg(desk, "graz", "kiel", 240)
+  expect desk.post("/visits", visit_body("ada", "forge", "02T09:00", "04T17:00", 30)).status()
+    == 201
+  bos = desk.post("/visits", visit_body("bo", "mill", "03T09:00", "03T15:00")).text_at("id")
+  set_clock("02T10:00")
+  (desk, bos)
+}
+
+const ada_to_the_mill = `{"factory":"mill","model":"tx5","engineer":"ada"}`
+
 test "cover that was counted on from a lost visit is restored too" with scenarios {
   with_server(() => {
-    desk = log_in()
-    add_factory(desk, "mill", "graz", 1440)
-    add_factory(desk, "forge", "kiel", 60)
-    add_engineer(desk, "ada", "ulm")
-    add_engineer(desk, "bo", "kiel")
-    add_leg(desk, "ulm", "graz", 60)
-    add_leg(desk, "ulm", "kiel", 300)
-    add_leg(desk, "graz", "kiel", 240)
-
-    // Bo can be spared on the 3rd, because Ada will be working at the forge.
-    expect desk.post("/visits", visit_body("ada", "forge", "02T09:00", "04T17:00", 30)).status()
-      == 201
-    bos = desk.post("/visits", visit_body("bo", "mill", "03T09:00", "03T15:00")).text_at("id")
-
-    set_clock("02T10:00")
-    reported = desk.post("/emergencies", `{"factory":"mill","model":"tx5","engineer":"ada"}`)
+    (desk, bos) = company_that_counts_on_a_visit()
+    reported = desk.post("/emergencies", ada_to_the_mill)
     expect exposed_in(reported) == "forge tx5 03T05:01 03T18:00"
 
     advice = desk.get("/emergencies/{reported.text_at("id")}/suggestions")
     expect advice.int_at("suggestions.size") == 1
     expect advice.text_at("suggestions.0.postpone.0.id") == bos
     expect exposed_in(advice, "suggestions.0.restores") == exposed_in(reported)
+  })
+}
+
+test "the suggestions cover what another of the engineer's callouts listed" with scenarios {
+  with_server(() => {
+    (desk, bos) = company_that_counts_on_a_visit()
+    first = desk.post("/emergencies", ada_to_the_mill)
+    second = desk.post("/emergencies", ada_to_the_mill)
+    expect exposed_in(first) == "forge tx5 03T05:01 03T18:00" and exposed_in(second) == ""
+
+    advice = desk.get("/emergencies/{second.text_at("id")}/suggestions")
+    expect advice.int_at("suggestions.size") == 1
+    expect advice.text_at("suggestions.0.postpone.0.id") == bos
+    expect exposed_in(advice, "suggestions.0.restores") == exposed_in(first)
   })
 }
