@@ -27,7 +27,8 @@ pub fn record(edit state: State, id: Str, take emergency: Emergency, named: Text
 }
 
 // `saved` is the emergency that was `reported`, with the engineer who was sent, their arrival, and
-// exactly what sending them exposes. If nobody could be sent, it has the reason.
+// exactly what sending them exposes, in a list that's short enough to save. If nobody could be
+// sent, it has the reason.
 spec fn is_recorded(
   before: State,
   id: Str,
@@ -50,6 +51,7 @@ spec fn is_recorded(
         and assignment.engineer == sending.engineer
         and assignment.trip == sending.callout.trip
         and sending.change.exposes_just(ahead, saved.exposed)
+        and saved.exposed.size <= max(500_000, ahead.needs.size)
     }
 }
 
