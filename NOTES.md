@@ -17,8 +17,6 @@
   Today it's booked. SPEC.md could be read as refusing it, but then one gap would stop all bookings.
 - Should a coordinator be warned when a waiting callout loses its route? With travel times missing,
   its only known way may be through another job, and postponing or closing that can delay it by days.
-- What should be recorded if an emergency's exposures don't fit in one change? Today the report is
-  refused, against rule 5. That takes over half a million gaps, so it was left.
 
 ## Rules that must always hold
 1. No booking leaves my factory without an engineer who is trained on my laser and can get here in

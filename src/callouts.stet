@@ -5,6 +5,7 @@ import ./dispatch { Breakdown, Sending }
 import ./emergency { Assignment, Emergency, RepairMinutes, Revision, Unanswered }
 import ./forecast { Forecast, Need }
 import ./itinerary { Callout, Stop }
+import ./listing { Listing, most_exposures }
 import ./relief { Advice }
 import ./roster { Promise }
 import ./spans { Span }
@@ -27,8 +28,8 @@ pub fn record(edit state: State, id: Str, take emergency: Emergency, named: Text
 }
 
 // `saved` is the emergency that was `reported`, with the engineer who was sent, their arrival, and
-// exactly what sending them exposes, in a list that's short enough to save. If nobody could be
-// sent, it has the reason.
+// what sending them exposes, in a list that's short enough to save. If nobody could be sent, it has
+// the reason.
 spec fn is_recorded(
   before: State,
   id: Str,
@@ -45,13 +46,17 @@ spec fn is_recorded(
     and saved.repair == repair
     and is_promised_as_covered(ahead, saved)
     and match saved.answer {
-      :nobody(_) =>
-        choose(before, ahead, id, reported, named) fails _ and saved.exposed == reported.exposed
+      :nobody(_) => choose(before, ahead, id, reported, named) fails _
+        and saved.exposed == reported.exposed
+        and saved.exposed_is_partial == reported.exposed_is_partial
       :sent(assignment) => choose(before, ahead, id, reported, named) returns sending
         and assignment.engineer == sending.engineer
         and assignment.trip == sending.callout.trip
-        and sending.change.exposes_just(ahead, saved.exposed)
-        and saved.exposed.size <= max(500_000, ahead.needs.size)
+        and Listing { exposed: saved.exposed, is_partial: saved.exposed_is_partial }.is_of(
+          sending.change,
+          ahead,
+          500_000,
+        )
     }
 }
 
@@ -82,7 +87,9 @@ fn answer(edit state: State, id: Str, take emergency: Emergency, named: Text?, n
   if sending.abandoned is some(stop) { abandon(edit state, stop) }
   for callout in sending.replanned { save_plan(edit state, callout) }
   emergency.promised_by = promised_by
-  emergency.exposed = sending.change.exposures(ahead)
+  Listing { exposed, is_partial } = Listing(sending.change, ahead, most_exposures)
+  emergency.exposed = exposed
+  emergency.exposed_is_partial = is_partial
   emergency.answer = :sent(Assignment {
     engineer: sending.engineer,
     trip: sending.callout.trip,

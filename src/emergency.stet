@@ -39,7 +39,8 @@ pub data Emergency {
   exposed: List<Exposure> = [],
   revisions: List<Revision> = [],
   closed: Int? = none,
-  was_called_off: Bool = false,  // It was closed before the engineer set off.
+  was_called_off: Bool = false,      // It was closed before the engineer set off.
+  exposed_is_partial: Bool = false,  // It has only the earliest for each factory and model.
 }
 
 pub fn Emergency.all_exposed(self) -> List<Exposure> {

@@ -163,6 +163,7 @@ fn keeps_record(was: Emergency, kept: Emergency) -> Bool {
       and still.abandoned == first.abandoned
       and kept.promised_by == was.promised_by
       and kept.exposed == was.exposed
+      and kept.exposed_is_partial == was.exposed_is_partial
   }
 
   is_same_report

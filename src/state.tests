@@ -130,6 +130,7 @@ test "an emergency keeps its report, its engineer, its revisions and its closing
     Emergency { ..record, answer: :sent(Assignment { ..assignment, engineer: "bo" }) },
     Emergency { ..record, answer: :sent(Assignment { ..assignment, abandoned: none }) },
     Emergency { ..record, closed: none },
+    Emergency { ..record, exposed_is_partial: true },
   )
 
   expect not is_allowed(before, state => state.emergencies.put("e", altered))

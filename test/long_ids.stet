@@ -5,7 +5,7 @@ import web
 import ./company { Shift, factory_count, send }
 
 pub data Exposure { factory: Text, model: Text, from: Text, until: Text }
-pub data Emergency is Json { id: Text, exposed: List<Exposure>, exposed_is_partial: Bool = false }
+pub data Emergency is Json { id: Text, exposed: List<Exposure>, exposed_is_partial: Bool }
 
 pub fn long(id: Str) -> Text { id.pad_end(40, 'x') }
 

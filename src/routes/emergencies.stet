@@ -40,6 +40,7 @@ data EmergencyView {
   abandoned_visit: Text? = none,
   repair_minutes: Int,
   exposed: List<ExposureView>,
+  exposed_is_partial: Bool,
   revisions: List<RevisionView>,
   closed: Timestamp?,
 }
@@ -55,6 +56,7 @@ fn view(id: Str, emergency: Emergency) -> EmergencyView {
     promised_by: emergency.promised_by.map(wire.time_of),
     repair_minutes: emergency.repair,
     exposed: wire.exposure_views(emergency.exposed),
+    exposed_is_partial: emergency.exposed_is_partial,
     revisions: emergency.revisions.map(revision => RevisionView {
       at: wire.time_of(revision.at),
       repair_minutes: revision.repair,

@@ -13,6 +13,7 @@ test "an emergency is recorded with what it exposes, and outlasts a power failur
     expect reply.status() == 201 and reply.text_at("arrives") == "2027-03-01T11:00:00Z"
     expect exposed_in(reply) == "press tx5 01T10:00 01T14:00"
     expect exposed_in(desk.get("/coverage")) == exposed_in(reply)
+    expect reply.json_at("exposed_is_partial") == "false"
 
     power_loss()
     start([])
