@@ -72,7 +72,13 @@ spec fn is_promised_as_covered(ahead: Forecast, saved: Emergency) -> Bool {
     })
 }
 
+// Two long records may not fit in one change, so none writes another emergency's row.
+spec fn saves_only(before: State, after: State, id: Str) -> Bool {
+  after.emergencies.differs_only_at(before.emergencies, id)
+}
+
 fn answer(edit state: State, id: Str, take emergency: Emergency, named: Text?, now: Int) {
+  claim saves_only(old state, state, id)
   claim state.emergencies.row(id) is some(saved)
     and is_recorded(old state, id, old emergency, named, now, saved)
 
@@ -190,6 +196,7 @@ pub fn retry(edit state: State, id: Str, named: Text?, now: Int) {
 }
 
 pub fn revise(edit state: State, id: Str, repair: RepairMinutes, now: Int) {
+  claim saves_only(old state, state, id)
   claim if succeeds {
     ahead = forecast_from(old state, now)
     (old state).emergencies.row(id) is some(was)
@@ -226,6 +233,8 @@ fn reestimated(ahead: Forecast, engineer: Str, id: Str, repair: RepairMinutes) -
 }
 
 pub fn close(edit state: State, id: Str, now: Int) {
+  claim saves_only(old state, state, id)
+
   var is_called_off = false
   if open_emergency(state, id).answer is :sent(assignment) {
     ahead = forecast_from(state, now)
