@@ -2,7 +2,7 @@
 import error
 import ./change { Change }
 import ./dispatch { Breakdown, Sending }
-import ./emergency { Assignment, Emergency, RepairMinutes, Revision, Unanswered }
+import ./emergency { Assignment, Emergency, Plan, RepairMinutes, Revision, Unanswered }
 import ./forecast { Forecast, Need }
 import ./itinerary { Callout, Stop }
 import ./listing { Listing, most_exposures }
@@ -119,18 +119,15 @@ fn abandon(edit state: State, stop: Stop) {
 
 // What was recorded when the engineer was sent stays as it is.
 fn save_plan(edit state: State, callout: Callout) {
-  _ = state.emergencies.update(callout.emergency, emergency => {
-    :sent(assignment) = emergency.answer else panic("a callout has an engineer")
-    emergency.answer = :sent(Assignment {
-      ..assignment,
-      during: callout.during,
-      follows: callout.follows,
-      sent: callout.sent,
-      turn: callout.turn,
-      origin: callout.origin,
-      breaks_off: callout.breaks_off,
-      latest_trip: callout.trip,
-    })
+  Callout { trip, sent, turn, origin, during, breaks_off, follows, .. } = callout
+  state.new_plans.put(callout.emergency, Plan {
+    trip,
+    sent,
+    turn,
+    origin,
+    during,
+    breaks_off,
+    follows,
   })
 }
 

@@ -7,9 +7,9 @@ import ./spans { minutes_per_day }
 
 pub type RepairMinutes = Int where 1 <= it <= 7 * minutes_per_day
 
-// `trip` and `abandoned`, a visit's id, are as recorded when the engineer was sent. The other
-// fields are as in a Callout, and may change with the queue, as does `latest_trip`. Older rows lack
-// those that have defaults.
+// What was decided when the engineer was sent. `abandoned` is a visit's id, and the other fields
+// are as in a Callout. Older rows lack those that have defaults, or have a later plan written over
+// them, with its trip in `latest_trip`.
 pub data Assignment {
   engineer: Text,
   trip: Trip,
@@ -21,6 +21,30 @@ pub data Assignment {
   origin: Id? = none,
   breaks_off: Bool = false,
   latest_trip: Trip? = none,
+}
+
+// The part of a Callout that changes with the queue. It's saved apart from the emergency, since a
+// change writes the whole of each row that it touches, and an emergency's may be very long.
+pub data Plan {
+  trip: Trip,
+  sent: Int,
+  turn: Int,
+  origin: Id?,
+  during: Text?,
+  breaks_off: Bool,
+  follows: Text?,
+}
+
+pub fn Assignment.plan(self, reported: Int) -> Plan {
+  Plan {
+    trip: @latest_trip else @trip,
+    sent: @sent else reported,
+    turn: @turn else @trip.leaves,
+    origin: @origin,
+    during: @during else @abandoned,
+    breaks_off: @breaks_off or @abandoned is not none,
+    follows: @follows,
+  }
 }
 
 pub type Unanswered = unknown_factory | unknown_engineer | nobody_can_go

@@ -2,7 +2,7 @@
 import server/saved_state { Tx }
 import server/store
 import ./diary { Agenda, Diary }
-import ./emergency { Assignment, Emergency, EmergencyIndexes }
+import ./emergency { Assignment, Emergency, EmergencyIndexes, Plan }
 import ./forecast { Forecast, Need }
 import ./itinerary { Callout, Site, Stop }
 import ./roster { Engineer, Factory, Id, longest_promise }
@@ -16,6 +16,7 @@ pub type State {
   pub places: store.Table<Text, Place> = store.Table(),
   pub visits: store.Table<Text, Visit, store.InMemory, VisitIndexes> = store.Table(),
   pub emergencies: store.Table<Text, Emergency, store.InMemory, EmergencyIndexes> = store.Table(),
+  pub new_plans: store.Table<Text, Plan> = store.Table(),  // by emergency
 }
 
 pub State is store.Tables
@@ -86,18 +87,20 @@ fn State.callouts(self, engineer: Str, since: Int) -> List<Callout> {
   queue = rows.map(row => {
     Emergency { factory, reported, repair, closed, answer, .. } = row.value()
     :sent(assignment) = answer else panic("only these are indexed")
+    plan = @new_plans.get(row.key()) else assignment.plan(reported)
+    Plan { trip, sent, turn, origin, during, breaks_off, follows } = plan
     Callout {
       emergency: row.key(),
       site: @site(factory),
-      trip: assignment.latest_trip else assignment.trip,
+      trip,
       repair,
       closed,
-      sent: assignment.sent else reported,
-      turn: assignment.turn else assignment.trip.leaves,
-      origin: assignment.origin,
-      during: assignment.during else assignment.abandoned,
-      breaks_off: assignment.breaks_off or assignment.abandoned is not none,
-      follows: assignment.follows,
+      sent,
+      turn,
+      origin,
+      during,
+      breaks_off,
+      follows,
     }
   })
 
@@ -177,7 +180,7 @@ pub State is saved_state.Stored {
 
   fn rules(before: State, after: State, edit tx: Tx) {
     // A new table won't compile until it's listed here.
-    State { factories, engineers, places, visits, emergencies } = after
+    State { factories, engineers, places, visits, emergencies, new_plans: _ } = after
 
     is_alone = visits.all_changes(before.visits, (id, _, changed) => {
       visit = changed else return true
