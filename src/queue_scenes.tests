@@ -1,9 +1,8 @@
 // Scenes in which Ada has more to do than one callout, or is stood down from one.
-import json
 import server/scenarios { Reply, TestClient, power_loss, start }
 import ./scenes {
-  add_engineer, add_factory, add_leg, breakdown, close_emergency, exposed_in, log_in, march,
-  response_at, set_clock, small_company, visit_body, with_server,
+  add_engineer, add_factory, add_leg, breakdown, close_emergency, estimate, exposed_in, log_in,
+  march, response_at, set_clock, small_company, visit_body, with_server,
 }
 
 // Puts Ada on a visit from 09:00 on the 2nd, and the clock at 10:00. Returns the visit's id.
@@ -11,11 +10,6 @@ fn begin_visit(desk: TestClient, factory: Str, until: Str, pack_up: Int? = none)
   visit = desk.post("/visits", visit_body("ada", factory, "02T09:00", until, pack_up))
   set_clock("02T10:00")
   visit.text_at("id")
-}
-
-fn estimate(desk: TestClient, reported: Reply, repair: Int) {
-  body = json.object().put("repair_minutes", repair).finish()
-  expect desk.post("/emergencies/{reported.text_at("id")}/estimate", body).status() == 200
 }
 
 test "a new callout joins the end of a queue that has moved up" with scenarios {

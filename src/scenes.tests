@@ -36,9 +36,14 @@ pub fn add_engineer(
   base: Str,
   from: Str = "00:00",
   until: Str = "00:00",
+  leave: List<(Text, Text)> = [],
 ) {
+  away = leave.map(((starts, ends)) => {
+    json.object().put("from", march(starts)).put("until", march(ends)).finish()
+  })
+
   body = """
-    \{"base":"{base}","models":["tx5"],"zone":"UTC","leave":[],
+    \{"base":"{base}","models":["tx5"],"zone":"UTC","leave":[{away.join(",")}],
     "duty":[\{"days":["mon","tue","wed","thu","fri","sat","sun"],"from":"{from}","until":"{until}"}]}
     """
   expect desk.put("/engineers/{id}", body).status() == 204
@@ -105,6 +110,31 @@ pub fn breakdown(desk: TestClient, factory: Str, repair: Int? = none) -> Reply {
 
 pub fn close_emergency(desk: TestClient, reported: Reply) {
   expect desk.post("/emergencies/{reported.text_at("id")}/close", "").status() == 200
+}
+
+pub fn estimate(desk: TestClient, reported: Reply, repair: Int) {
+  body = json.object().put("repair_minutes", repair).finish()
+  expect desk.post("/emergencies/{reported.text_at("id")}/estimate", body).status() == 200
+}
+
+// An emergency as it now stands.
+pub fn latest(desk: TestClient, reported: Reply) -> Reply {
+  desk.get("/emergencies/{reported.text_at("id")}")
+}
+
+pub fn expected(desk: TestClient, reported: Reply) -> Text {
+  latest(desk, reported).text_at("expected")
+}
+
+// Returns the callouts at risk in short, by their factories, as in "press late, mill on_leave".
+pub fn at_risk(desk: TestClient, path: Str = "/coverage") -> Text {
+  reply = desk.get(path)
+  lines = List.filled_by(reply.int_at("callouts_at_risk.size"), i => {
+    emergency = desk.get("/emergencies/{reply.text_at("callouts_at_risk.{i}.emergency")}")
+    "{emergency.text_at("factory")} {reply.text_at("callouts_at_risk.{i}.reason")}"
+  })
+
+  lines.join(", ")
 }
 
 // How long the first engineer would take to answer a breakdown now.

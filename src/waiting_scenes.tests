@@ -1,0 +1,170 @@
+// Scenes in which a callout is waiting for Ada: when she's expected, and whether it's at risk.
+import server/scenarios { TestClient }
+import ./scenes {
+  add_engineer, add_factory, add_leg, at_risk, breakdown, close_emergency, estimate, expected,
+  latest, log_in, march, set_clock, small_company, visit_body, with_server,
+}
+
+fn company_on_days() -> TestClient {
+  desk = small_company()
+  add_engineer(desk, "ada", "ulm", "08:00", "17:00")
+  desk
+}
+
+test "a longer estimate puts a waiting callout at risk, and its record stays" with scenarios {
+  with_server(() => {
+    desk = small_company()
+    set_clock("02T10:00")
+    (press, mill) = (breakdown(desk, "press", 60), breakdown(desk, "mill"))
+    expect press.text_at("expected") == march("02T12:00")
+    expect mill.text_at("expected") == march("02T16:00") and at_risk(desk) == ""
+
+    set_clock("02T12:30")
+    estimate(desk, press, 1200)
+    expect expected(desk, press) == march("02T12:00") and expected(desk, mill) == march("03T11:00")
+    expect at_risk(desk, each("/coverage", "/coverage?from=2028-01-01T00:00:00Z")) == "mill late"
+    expect latest(desk, mill).text_at("arrives") == march("02T16:00")
+    expect latest(desk, mill).json_at("in_time") == "true"
+    expect desk.get("/emergencies").text_at("emergencies.0.expected") == march("03T11:00")
+
+    estimate(desk, press, 1140)
+    expect expected(desk, mill) == march("03T10:00") and at_risk(desk) == ""
+  })
+}
+
+test "a callout is at risk if she would leave for it on leave or off duty" with scenarios {
+  with_server(() => {
+    desk = company_on_days()
+    set_clock("02T20:00")
+    mill = breakdown(desk, "mill")
+    expect mill.text_at("arrives") == march("03T09:00") and at_risk(desk) == ""
+
+    reason = each("on_leave", "off_duty")
+    if reason == "on_leave" {
+      add_engineer(desk, "ada", "ulm", "08:00", "17:00", leave: [("03T00:00", "04T00:00")])
+    } else {
+      add_engineer(desk, "ada", "ulm", "10:00", "17:00")
+    }
+
+    expect latest(desk, mill).text_at("engineer") == "ada"
+    expect expected(desk, mill) == march("03T09:00")
+    set_clock("03T07:59")
+    expect at_risk(desk) == "mill {reason}"
+    set_clock("03T08:00")
+    expect at_risk(desk) == ""
+  })
+}
+
+test "a callout is listed with its first reason, oldest first, until she arrives" with scenarios {
+  with_server(() => {
+    desk = company_on_days()
+    add_factory(desk, "forge", "ulm", 60)
+    set_clock("02T20:00")
+    for factory in ["press", "forge", "press"] { _ = breakdown(desk, factory, 30) }
+    expect at_risk(desk) == "press late, forge late, press late"
+
+    // The other two follow a repair. She leaves for the press only once, and from there at 11:00.
+    add_engineer(desk, "ada", "ulm", "12:00", "17:00")
+    expect at_risk(desk) == "press off_duty, forge late, press late"
+    add_engineer(desk, "ada", "ulm", "12:00", "17:00", leave: [("03T08:00", "03T11:00")])
+    expect at_risk(desk) == "press on_leave, forge late, press on_leave"
+    add_engineer(desk, "ada", "ulm", "12:00", "17:00", leave: [("03T11:00", "03T11:01")])
+    expect at_risk(desk) == "press off_duty, forge on_leave, press late"
+
+    set_clock("03T09:59")
+    expect at_risk(desk) == "press late, forge on_leave, press late"
+    set_clock("03T10:00")
+    expect at_risk(desk) == "forge on_leave"
+  })
+}
+
+test "nobody is expected at an emergency that's closed or unanswered" with scenarios {
+  with_server(() => {
+    desk = company_on_days()
+    set_clock("02T20:00")
+    expect breakdown(desk, "nowhere").json_at("expected") == "null"
+    press = breakdown(desk, "press")
+    close_emergency(desk, press)
+    expect latest(desk, press).json_at("expected") == "null" and at_risk(desk) == ""
+  })
+}
+
+test "a second breakdown is answered once she's in the factory" with scenarios {
+  with_server(() => {
+    desk = small_company()
+    set_clock("02T10:00")
+    (first, early) = (breakdown(desk, "press", 600), breakdown(desk, "press"))
+    set_clock("02T13:00")
+    later = breakdown(desk, "press")
+    expect expected(desk, early) == march("02T12:00") and at_risk(desk) == ""
+
+    set_clock("02T14:00")
+    close_emergency(desk, each(first, early))
+    expect expected(desk, later) == march("02T13:00") and at_risk(desk) == ""
+  })
+}
+
+test "a second breakdown that has to wait for her shift is expected then" with scenarios {
+  with_server(() => {
+    desk = company_on_days()
+    set_clock("02T10:00")
+    first = breakdown(desk, "press", 1440)
+    set_clock("02T22:00")
+    second = breakdown(desk, "press")
+    expect second.text_at("arrives") == march("03T08:00")
+    expect expected(desk, second) == march("03T08:00") and at_risk(desk) == "press late"
+
+    // It follows the first repair, whenever that ends.
+    set_clock("02T23:00")
+    close_emergency(desk, first)
+    expect expected(desk, second) == march("02T23:00") and at_risk(desk) == ""
+  })
+}
+
+test "a callout isn't off duty for going on from a visit or a repair that ends after her shift"
+    with scenarios {
+  with_server(() => {
+    desk = company_on_days()
+    add_factory(desk, "forge", "ulm", 10_080)
+    add_factory(desk, "press", "bonn", 10_080)
+    expect desk.post("/visits", visit_body("ada", "mill", "02T09:00", "02T17:00", 30)).status()
+      == 201
+    set_clock("02T16:50")
+    forge = breakdown(desk, "forge")
+    press = breakdown(desk, "press")
+    expect press.text_at("expected") == march("03T10:00") and at_risk(desk) == ""
+
+    estimate(desk, forge, 1440)
+    expect expected(desk, press) == march("03T20:20") and at_risk(desk) == ""
+  })
+}
+
+test "a callout is late if it loses its route" with scenarios {
+  with_server(() => {
+    desk = log_in()
+    add_factory(desk, "mill", "graz", 1440)
+    add_factory(desk, "forge", "oslo", 1440)
+    add_engineer(desk, "ada", "ulm")
+    add_leg(desk, "ulm", "graz", 60)
+    add_leg(desk, "graz", "oslo", 30)
+    set_clock("02T10:00")
+    _ = breakdown(desk, "mill")
+    forge = breakdown(desk, "forge")
+    expect forge.text_at("expected") == march("02T15:30") and at_risk(desk) == ""
+
+    add_factory(desk, "forge", "kiel", 1440)
+    expect expected(desk, forge) == march("04T16:00") and at_risk(desk) == "forge late"
+  })
+}
+
+test "when she did arrive is still known weeks later" with scenarios {
+  with_server(() => {
+    desk = small_company()
+    set_clock("02T10:00")
+    (mill, press) = (breakdown(desk, "mill"), breakdown(desk, "press"))
+    set_clock("02T12:00")
+    close_emergency(desk, mill)
+    set_clock("28T12:00")
+    expect expected(log_in(), press) == march("02T15:00")
+  })
+}
