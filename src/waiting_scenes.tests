@@ -1,8 +1,9 @@
 // Scenes in which a callout is waiting for Ada: when she's expected, and whether it's at risk.
-import server/scenarios { TestClient }
+import random
+import server/scenarios { Reply, TestClient }
 import ./scenes {
   add_engineer, add_factory, add_leg, at_risk, breakdown, close_emergency, estimate, expected,
-  latest, log_in, march, set_clock, small_company, visit_body, with_server,
+  latest, log_in, march, response_at, set_clock, small_company, visit_body, with_server,
 }
 
 fn company_on_days() -> TestClient {
@@ -166,5 +167,48 @@ test "when she did arrive is still known weeks later" with scenarios {
     close_emergency(desk, mill)
     set_clock("28T12:00")
     expect expected(log_in(), press) == march("02T15:00")
+  })
+}
+
+// Takes the minutes since the start of the 2nd.
+fn when(minute: Int) -> Text {
+  "{(2 + minute / 1440).zero_pad(2)}T{(minute / 60 % 24).zero_pad(2)}:{(minute % 60).zero_pad(2)}"
+}
+
+// She's always on duty, so a factory's response time says when she'll next be there.
+fn check_late_ones(desk: TestClient, open: [Reply], now: Int) {
+  var late = List<Text>()
+  for reported in open {
+    factory = reported.text_at("factory")
+    (present, there) = (march(when(now)), march(when(now + response_at(desk, factory))))
+    arrives = expected(desk, reported)
+    expect if there > present { arrives == there } else { arrives <= present }
+    if there > present and there > reported.text_at("promised_by") { late.push("{factory} late") }
+  }
+
+  expect at_risk(desk) == late.join(", ")
+}
+
+test "whatever holds her up, a callout is listed exactly if she'll miss its promise" (seed: u32)
+    with scenarios {
+  set_time_limit(5m)
+  with_server(() => {
+    desk = small_company()
+    add_factory(desk, "forge", "ulm", 600)
+    var rng = random.new(seed), open = List<Reply>(), now = 0
+    for _ in 0..12 {
+      now += rng.below(300)
+      set_clock(when(now))
+      (step, repair) = (rng.below(6), 1 + rng.below(600))
+      if step < 3 or open.is_empty() {
+        open.push(breakdown(desk, ["press", "mill", "forge"][rng.below(3)], repair))
+      } else if step == 3 {
+        estimate(desk, open[rng.below(open.size)], repair)
+      } else if step == 4 {
+        close_emergency(desk, open.remove(rng.below(open.size)))
+      }
+
+      check_late_ones(desk, open, now)
+    }
   })
 }
