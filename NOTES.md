@@ -4,19 +4,15 @@
 - Should a callout that's waiting for the next shift be brought forward when the repair ahead of it
   ends early, while the engineer is still on duty? Today it keeps its time, and they can't be sent
   anywhere else meanwhile. Closing it and reporting it again brings it forward.
-- Should a waiting callout be flagged, or given to someone else, if its engineer then goes on leave or
-  loses those duty hours? Today it stays theirs and nothing says so. Close it and report it again.
 - Should a visit that a callout made the engineer miss altogether need a new date? Today it's flagged
   only until its end. After that it stays `booked`, as if done, and can't be postponed or rebooked.
 - Should a false alarm give back a visit that the engineer hadn't yet stopped work on? Today a report
   at night abandons even a month's installation, though it's closed before the morning.
 - May the drive to or from a visit fall in the engineer's leave? Today only the visit itself may not.
-- Is a second breakdown in a factory answered when the engineer is there, or when they begin on it?
-  Today it's `in_time` at once, though the repair ahead of it may take days.
 - Should a visit be refused if a factory is out of reach anyway, and would wait no longer for it?
   Today it's booked. SPEC.md could be read as refusing it, but then one gap would stop all bookings.
-- Should a coordinator be warned when a waiting callout loses its route? With travel times missing,
-  its only known way may be through another job, and postponing or closing that can delay it by days.
+- Should a new travel time, base or place move a callout that doesn't follow a repair? Today its trip
+  keeps the times that it was given, so `expected` doesn't change and it isn't listed as `late`.
 
 ## Rules that must always hold
 1. No booking leaves my factory without an engineer who is trained on my laser and can get here in
@@ -32,6 +28,7 @@
 7. An emergency never lists my factory as exposed for a minute when an engineer who is trained on my
    laser is on duty and working in it.
 8. A real breakdown gets the response that coverage counted on.
+9. An open callout that's going to miss its promise is always in `callouts_at_risk`.
 
 ## Other rules that a user would notice
 
@@ -92,8 +89,15 @@
   visits that they can't get to stay booked, and are flagged and suggested for postponing. Until then
   they're taken to attend whatever is left of each, and a new visit has to leave time to travel to
   and from each, even one that they'd miss altogether.
-- `arrives` and `exposed` are as worked out when the engineer was sent. `/coverage` has the present.
-  `arrives` may allow for packing up a visit that turns out not to have begun.
+- `arrives` may allow for packing up a visit that turns out not to have begun. `expected` doesn't.
+- A second breakdown in a factory is answered once the engineer is there, though the repair ahead of
+  it may take days. If they were to be there off duty, it's answered when their shift or its own
+  repair begins. They start for both breakdowns when they start for the first.
+- In `callouts_at_risk`, a callout follows a repair if the engineer goes straight on to it for any
+  reason, such as an overrun. Naming the engineer doesn't keep it off the list. An emergency that
+  nobody was sent to isn't a callout.
+- With travel times missing, a callout's only known way may be through another job, and postponing or
+  closing that can delay it by days.
 - An engineer is held until the emergency is closed. Past its estimate, it's always taken to need one
   more hour.
 - If it's closed before they've finished packing up, they never set off. If it's closed on the way,

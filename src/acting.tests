@@ -105,6 +105,7 @@ pub data Job {
   drive: Drive,
   follows: Bool,
   packs: Int?,
+  counts_from: Int,  // Being in the factory answers it from this minute.
   stage: Stage = :waiting,
   is_closed: Bool = false,         // She still has to drive there.
   has_cost_a_visit: Bool = false,  // She has gone another way than she would without it.
@@ -360,6 +361,30 @@ fn Outlook.at(self, minute: Int) -> Doing {
 
 pub fn Outlook.end(self) -> Int { @ada.now + @minutes.size }
 
+// When she'll be in a job's factory, to stay until she begins on it. That's now if she's there.
+pub fn Outlook.expected(self, at: Int) -> Int {
+  job = @ada.queue[at]
+  var minute = @turns[at].drive.arrives
+  while minute > max(@ada.now, job.counts_from) and @is_repairing(job.plant, minute - 1) {
+    minute -= 1
+  }
+
+  max(minute, @ada.now)
+}
+
+// Whether she has yet to start for a job, and would do so off duty, and not from a repair.
+pub fn Outlook.starts_off_duty(self, at: Int) -> Bool {
+  job = @ada.queue[at]
+  starts = min(job.told.leaves, @turns[at].drive.leaves)
+  free_at = @turns[..at].last()?.ends else @ada.last_job?.free_at else 0
+  starts > max(@ada.now, free_at) and not (job.follows or @ada.hours.has(starts))
+}
+
+fn Outlook.is_repairing(self, plant: Plant, minute: Int) -> Bool {
+  @at(minute) == :working(plant, none)
+    and @turns.any(turn => turn.drive.arrives <= minute < turn.ends)
+}
+
 // The first minute at which she'd be doing something else.
 pub fn Outlook.parts_from(self, other: Outlook) -> Int {
   var minute = @ada.now
@@ -432,7 +457,21 @@ pub fn Ada.report(edit self, id: Str, plant: Plant, repair: Int) -> Int? {
 
   follows = at > 0 and turns[at - 1].ends >= told.leaves
   packs = @break_off(plant, told.leaves)
-  @queue.insert(at, Job { id, plant, repair, sent: @now, told, drive: told, follows, packs })
+  is_there =
+    told.leaves > @now and outlook.at(told.leaves - 1) is :working(busy, _) and busy == plant
+  counts_from = if is_there { told.arrives } else { @now }
+  @queue.insert(at, Job {
+    id,
+    plant,
+    repair,
+    sent: @now,
+    told,
+    drive: told,
+    follows,
+    packs,
+    counts_from,
+  })
+
   if at == 0 { @take_up_next() }
   @arrive()
   told.arrives
@@ -495,7 +534,7 @@ fn Ada.set_off_now(edit self) {
 
   @queue[0].drive = drive
   @queue[0].stage = :on_the_way
-  @drive = drive
+  @drive = if drive.arrives > @now { drive } else { none }
 }
 
 // The job at `at` takes the turn of the one that was closed, if it would gain by that.

@@ -12,6 +12,7 @@ import ./spans { Span }
 import ./stand_down
 import ./state { State }
 import ./visit { longest_visit }
+import ./waiting { Risk }
 
 // A callout may abandon a visit, which changes the diary for as long as that would have lasted.
 pub fn forecast_from(state: State, now: Int) -> Forecast {
@@ -105,6 +106,7 @@ fn answer(edit state: State, id: Str, take emergency: Emergency, named: Text?, n
     sent: sending.callout.sent,
     turn: sending.callout.turn,
     origin: sending.callout.origin,
+    counts_from: sending.callout.counts_from,
   })
 
   state.emergencies.put(id, emergency)
@@ -119,7 +121,7 @@ fn abandon(edit state: State, stop: Stop) {
 
 // What was recorded when the engineer was sent stays as it is.
 fn save_plan(edit state: State, callout: Callout) {
-  Callout { trip, sent, turn, origin, during, breaks_off, follows, .. } = callout
+  Callout { trip, sent, turn, origin, during, breaks_off, follows, counts_from, .. } = callout
   state.new_plans.put(callout.emergency, Plan {
     trip,
     sent,
@@ -128,6 +130,7 @@ fn save_plan(edit state: State, callout: Callout) {
     during,
     breaks_off,
     follows,
+    counts_from,
   })
 }
 
@@ -246,6 +249,39 @@ pub fn close(edit state: State, id: Str, now: Int) {
     emergency.closed = now
     emergency.was_called_off = is_called_off
   })
+}
+
+// When the engineer will arrive at each of their open callouts by present plans, or did arrive.
+pub fn arrivals_of(state: State, engineer: Str, now: Int) -> Map<Text, Int> {
+  ahead = state.forecast_of(engineer, now)
+  diary = ahead.diary_of(engineer)
+  var found = Map<Text, Int>()
+  for at, callout in diary.agenda.callouts {
+    if callout.closed is none { found[callout.emergency] = waiting.expected(diary, at) }
+  }
+
+  found
+}
+
+pub data CalloutAtRisk { emergency: Text, reason: Risk }
+
+// The oldest report is first.
+pub fn at_risk(state: State, now: Int) -> List<CalloutAtRisk> {
+  var found = List<(Int, CalloutAtRisk)>()
+  for engineer in state.called_out(now) {
+    ahead = state.forecast_of(engineer, now)
+    diary = ahead.diary_of(engineer)
+    for at, Callout { emergency, closed, .. } in diary.agenda.callouts {
+      if closed is not none { continue }
+      terms = state.emergencies.read(emergency, saved => (saved.reported, saved.promised_by))
+      (reported, promised_by) = terms else panic("emergencies are never removed")
+      reason = waiting.risk_to(diary, at, promised_by, now) else continue
+      found.push((reported, CalloutAtRisk { emergency, reason }))
+    }
+  }
+
+  found.sort_by(((reported, entry)) => (reported, entry.emergency[..]))
+  found.map(((_, entry)) => entry)
 }
 
 // Which visits to postpone, for all the open callouts of the engineer who was sent to this one.

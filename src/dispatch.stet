@@ -97,6 +97,7 @@ fn send(ahead: Forecast, diary: Diary, breakdown: Breakdown, trip: Trip) -> Send
   origin = diary.route.at(trip.leaves).whereabouts.place()
   follows = itinerary.followed_by(diary.route.repairs[..at], trip)
   var callout = Callout { emergency, site, trip, repair, sent: ahead.now, turn, origin, follows }
+  callout.counts_from = if waits_for_shift(diary, site, trip) { trip.arrives } else { ahead.now }
   if agenda.callouts.last() is some(previous) and behind.first()?.follows == previous.emergency {
     behind[0].follows = emergency
   }
@@ -121,6 +122,13 @@ fn send(ahead: Forecast, diary: Diary, breakdown: Breakdown, trip: Trip) -> Send
   replanned.append(behind)
   change = Change(ahead, diary, agenda)
   Sending { engineer: agenda.engineer, callout, abandoned, replanned, change }
+}
+
+// Whether they're already working in the factory before they can be sent to it.
+fn waits_for_shift(diary: Diary, to: Site, trip: Trip) -> Bool {
+  diary.route.at(trip.leaves - 1).whereabouts is :working(site, _)
+    and site == to
+    and trip.arrives == trip.leaves
 }
 
 // A repair that overruns into the next callout's time has them go straight on to that. A new one

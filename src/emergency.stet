@@ -21,6 +21,7 @@ pub data Assignment {
   origin: Id? = none,
   breaks_off: Bool = false,
   latest_trip: Trip? = none,
+  counts_from: Int? = none,
 }
 
 // The part of a Callout that changes with the queue. It's saved apart from the emergency, since a
@@ -33,6 +34,7 @@ pub data Plan {
   during: Text?,
   breaks_off: Bool,
   follows: Text?,
+  counts_from: Int,
 }
 
 pub fn Assignment.plan(self, reported: Int) -> Plan {
@@ -44,6 +46,7 @@ pub fn Assignment.plan(self, reported: Int) -> Plan {
     during: @during else @abandoned,
     breaks_off: @breaks_off or @abandoned is not none,
     follows: @follows,
+    counts_from: @counts_from else min(@sent else reported, @trip.arrives),
   }
 }
 

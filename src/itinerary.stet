@@ -24,6 +24,7 @@ pub data Callout {
   during: Text? = none,      // a visit that they were working on when called
   breaks_off: Bool = false,  // whether they abandon that visit for this callout
   follows: Text? = none,     // an emergency that they'll come straight from
+  counts_from: Int = 0,      // the first minute at which being in the factory answers it
 }
 
 // An engineer stops work at `leaves`, and has packed up by `sets_off`.
@@ -32,6 +33,9 @@ pub data Way { origin: Id?, leaves: Int, sets_off: Int, arrives: Int }
 // A callout's times as they now stand, which may differ from those that were expected. It holds the
 // engineer until `ends`, which is before they arrive if it's closed while they're on a known road.
 pub data Repair { emergency: Text, way: Way, ends: Int }
+
+// When they can leave its factory, which is after `ends` if they have the trip to finish.
+pub fn Repair.can_go_on(self) -> Int { max(@ends, @way.arrives) }
 
 // Returns the last of `repairs`, if an engineer who makes this trip comes straight from it.
 pub fn followed_by(repairs: [Repair], trip: Trip) -> Text? {

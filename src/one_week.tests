@@ -5,7 +5,7 @@ import random { Rng }
 import time
 import ./acting { Ada, Clocks, Hours, Outlook, Plant, Roads, Stay, day, friday }
 import ./booking
-import ./callouts
+import ./callouts { CalloutAtRisk }
 import ./dates { Offer, Wish }
 import ./duty { Shift, Weekday }
 import ./emergency { Emergency }
@@ -141,6 +141,23 @@ fn check_coverage(state: State, ada: Ada) {
   expect ahead.gaps(Span { from: ada.now, until }) == gaps_in(outlook, none, until)
 }
 
+fn check_expected(state: State, ada: Ada) {
+  (outlook, found) = (ada.outlook(), callouts.arrivals_of(state, "ada", ada.now))
+  var at_risk = List<CalloutAtRisk>()
+  for at in ada.open_jobs() {
+    (job, arrives) = (ada.queue[at], outlook.expected(at))
+    expect found.get(job.id).map(minute => max(minute, ada.now)) == arrives
+    reported = state.emergencies.get(job.id)?.reported else panic("it was lost")
+    if outlook.starts_off_duty(at) {
+      at_risk.push(CalloutAtRisk { emergency: job.id, reason: :off_duty })
+    } else if arrives > max(ada.now, reported + promise_to(job.plant)) {
+      at_risk.push(CalloutAtRisk { emergency: job.id, reason: :late })
+    }
+  }
+
+  expect callouts.at_risk(state, ada.now) == at_risk.sorted_by(entry => entry.emergency)
+}
+
 // A visit that she has begun can be stopped only by packing up, and any other can always be.
 fn check_stopping(state: State, ada: Ada) {
   for (id, visit) in state.visits.all().to_list() {
@@ -199,6 +216,7 @@ fn play(seed: Int) {
     for _ in 0..one_of(edit rng, [0, 1, 20, rng.below(200), rng.below(700)]) { ada.tick() }
     take_step(edit state, edit ada, edit rng, step.zero_pad(2))
     check_coverage(state, ada)
+    check_expected(state, ada)
     check_stopping(state, ada)
   }
 }
@@ -212,7 +230,7 @@ test "weeks in which the service once had her where she couldn't be" {
   play(each(443, 582, 2483, 2917, 3305))
 }
 
-test "weeks in which the model was once at fault" { play(each(19_090, 24_815)) }
+test "weeks in which the model was once at fault" { play(each(7976, 19_090, 24_815)) }
 
 test "weeks in which a visit that she had begun was once stopped on the spot" {
   play(each(184, 307, 1486, 8501))

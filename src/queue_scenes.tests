@@ -1,8 +1,8 @@
 // Scenes in which Ada has more to do than one callout, or is stood down from one.
 import server/scenarios { Reply, TestClient, power_loss, start }
 import ./scenes {
-  add_engineer, add_factory, add_leg, breakdown, close_emergency, estimate, exposed_in, log_in,
-  march, response_at, set_clock, small_company, visit_body, with_server,
+  add_engineer, add_factory, add_leg, breakdown, close_emergency, estimate, exposed_in, latest,
+  log_in, march, response_at, set_clock, small_company, visit_body, with_server,
 }
 
 // Puts Ada on a visit from 09:00 on the 2nd, and the clock at 10:00. Returns the visit's id.
@@ -10,6 +10,11 @@ fn begin_visit(desk: TestClient, factory: Str, until: Str, pack_up: Int? = none)
   visit = desk.post("/visits", visit_body("ada", factory, "02T09:00", until, pack_up))
   set_clock("02T10:00")
   visit.text_at("id")
+}
+
+// All of an emergency but when its engineer is now expected.
+fn as_recorded(reply: Reply) -> Text {
+  reply.body.replace("\"expected\":{reply.json_at("expected")},", "")
 }
 
 test "a new callout joins the end of a queue that has moved up" with scenarios {
@@ -94,7 +99,7 @@ test "a factory is covered until she leaves it, and its breakdown is repaired fi
     expect press.text_at("arrives") == march("02T10:00") and press.json_at("in_time") == "true"
     expect exposed_in(press) == exposed
     expect response_at(desk, "mill") == to_mill
-    expect desk.get("/emergencies/{mill.text_at("id")}").body == mill.body
+    expect as_recorded(latest(desk, mill)) == as_recorded(mill)
 
     set_clock("02T10:15")
     close_emergency(desk, press)
@@ -192,7 +197,7 @@ test "a waiting callout gets her from the road, or by finishing the trip" with s
     power_loss()
     start([])
     expect response_at(desk, factory) == response
-    expect desk.get("/emergencies/{waiting.text_at("id")}").body == waiting.body
+    expect as_recorded(latest(desk, waiting)) == as_recorded(waiting)
   })
 }
 

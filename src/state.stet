@@ -48,11 +48,34 @@ pub fn State.forecast(self, now: Int, span: Span) -> Forecast {
   Forecast { now, travel, needs: @needs(), diaries }
 }
 
+// Returns a forecast from now with no promises and only this diary, which is much quicker to make.
+pub fn State.forecast_of(self, engineer: Str, now: Int) -> Forecast {
+  row = @engineers.get(engineer) else panic("engineers are never removed")
+  horizon = Span { from: now - forecast_margin, until: now + longest_visit + forecast_margin }
+  agenda = @agenda(engineer, row, horizon, now)
+  var names = Set<Text>()
+  names.add(agenda.base)
+  for stop in agenda.stops { names.add(stop.site.place) }
+  for callout in agenda.callouts {
+    names.add(callout.site.place)
+    if callout.origin is some(origin) { names.add(origin) }
+  }
+
+  travel = Travel { places: Map.of_pairs(@places.get_all(names.keys())) }
+  diary = Diary(travel, agenda, now)
+  Forecast { now, travel, needs: [], diaries: [diary] }
+}
+
+// The engineers who have a callout that's open, or was closed lately.
+pub fn State.called_out(self, now: Int) -> List<Text> {
+  @engineers.all().keys().filter(id => not @callouts(id, now - forecast_margin).is_empty())
+}
+
 fn State.agenda(self, id: Str, engineer: Engineer, horizon: Span, now: Int) -> Agenda {
   // A queue can run on for weeks, and its times hang on all the work from before it began.
-  since = min(horizon.from, now - forecast_margin)
-  callouts = @callouts(id, since)
-  has_queue = callouts.any(callout => callout.closed is none)
+  first_sent = @callouts(id, since: Int.max_value()).map(open => open.sent).min()
+  since = min(horizon.from, min(now, first_sent else now) - forecast_margin)
+  has_queue = first_sent is not none
   Agenda {
     engineer: id,
     base: engineer.base,
@@ -61,7 +84,7 @@ fn State.agenda(self, id: Str, engineer: Engineer, horizon: Span, now: Int) -> A
     on_duty: engineer.on_duty(horizon),
     leave: engineer.leave,
     stops: @stops(id, if has_queue { Span { ..horizon, from: since } } else { horizon }),
-    callouts,
+    callouts: @callouts(id, since),
   }
 }
 
@@ -88,7 +111,7 @@ fn State.callouts(self, engineer: Str, since: Int) -> List<Callout> {
     Emergency { factory, reported, repair, closed, answer, .. } = row.value()
     :sent(assignment) = answer else panic("only these are indexed")
     plan = @new_plans.get(row.key()) else assignment.plan(reported)
-    Plan { trip, sent, turn, origin, during, breaks_off, follows } = plan
+    Plan { trip, sent, turn, origin, during, breaks_off, follows, counts_from } = plan
     Callout {
       emergency: row.key(),
       site: @site(factory),
@@ -101,6 +124,7 @@ fn State.callouts(self, engineer: Str, since: Int) -> List<Callout> {
       during,
       breaks_off,
       follows,
+      counts_from,
     }
   })
 

@@ -4,6 +4,7 @@ import json { Json }
 import server/http { Request, SignedIn }
 import server/verbs { Verbs }
 import ../booking { Obstacle }
+import ../callouts { CalloutAtRisk }
 import ../duty
 import ../forecast { Forecast, Need }
 import ../spans { Span, minutes_per_day }
@@ -32,6 +33,7 @@ data Coverage is Json {
   period: Period,
   exposed: List<ExposureView>,
   visits_at_risk: List<VisitAtRisk>,
+  callouts_at_risk: List<CalloutAtRisk>,
 }
 
 fn show_gaps(_: SignedIn<Text>, request: Request, wanted: Wanted) -> Coverage {
@@ -43,6 +45,7 @@ fn show_gaps(_: SignedIn<Text>, request: Request, wanted: Wanted) -> Coverage {
       period: wire.period_of(span),
       exposed: wire.exposure_views(ahead.gaps(span)),
       visits_at_risk: visits_at_risk(state, ahead, span),
+      callouts_at_risk: callouts.at_risk(state, now),
     }
   })
 }

@@ -35,6 +35,7 @@ data EmergencyView {
   promised_by: Timestamp?,
   engineer: Text? = none,
   arrives: Timestamp? = none,
+  expected: Timestamp? = none,
   in_time: Bool = false,
   unanswered: Unanswered? = none,
   abandoned_visit: Text? = none,
@@ -47,7 +48,18 @@ data EmergencyView {
 
 EmergencyView is Json { writes_null = true }
 
-fn view(id: Str, emergency: Emergency) -> EmergencyView {
+// When each engineer is expected at their open callouts. It's worked out once for a page of them.
+type Arrivals { now: Int, by_engineer: Map<Text, Map<Text, Int>> = Map() }
+
+fn Arrivals.expected(edit self, state: State, engineer: Str, emergency: Str) -> Int {
+  now = @now
+  @by_engineer
+      .get_or_insert_by(engineer, () => callouts.arrivals_of(state, engineer, now))
+      .get(emergency)
+    else panic("an open emergency is in its engineer's diary")
+}
+
+fn view(state: State, id: Str, emergency: Emergency, edit arrivals: Arrivals) -> EmergencyView {
   var shown = EmergencyView {
     id,
     factory: emergency.factory,
@@ -72,25 +84,35 @@ fn view(id: Str, emergency: Emergency) -> EmergencyView {
       shown.arrives = wire.time_of(assignment.trip.arrives)
       shown.in_time = not (emergency.promised_by is some(due) and assignment.trip.arrives > due)
       shown.abandoned_visit = assignment.abandoned
+      if emergency.closed is none {
+        shown.expected = wire.time_of(arrivals.expected(state, assignment.engineer, id))
+      }
     }
   }
 
   shown
 }
 
-fn find(state: State, id: Str) -> EmergencyView { view(id, error.found(state.emergencies.get(id))) }
+fn find(state: State, id: Str, now: Int) -> EmergencyView {
+  var arrivals = Arrivals { now }
+  view(state, id, error.found(state.emergencies.get(id)), edit arrivals)
+}
 
 fn show(_: SignedIn<Text>, request: Request, id: Str) -> EmergencyView {
-  database.read(request, state => find(state, id))
+  now = duty.minute_of(Clock.now())
+  database.read(request, state => find(state, id, now))
 }
 
 data Wanted is http.Query { open: Bool = false, cursor: Text = "", limit: wire.PageSize = 50 }
 data Emergencies is Json { emergencies: List<EmergencyView>, next: Text? }
 
 fn list(_: SignedIn<Text>, request: Request, wanted: Wanted) -> Emergencies {
+  now = duty.minute_of(Clock.now())
   database.read(request, state => {
+    var arrivals = Arrivals { now }
     page = state.emergencies.all().reversed().page(wanted.cursor, wanted.limit, (id, emergency) => {
-      if wanted.open and emergency.closed is not none { none } else { some(view(id, emergency)) }
+      if wanted.open and emergency.closed is not none { return none }
+      some(view(state, id, emergency, edit arrivals))
     })
 
     Emergencies { emergencies: page.items, next: page.next }
@@ -111,7 +133,7 @@ fn report(caller: SignedIn<Text>, request: Request, new: Report) -> Response {
     }
 
     callouts.record(edit state, id, emergency, new.engineer, now)
-    http.json_of(201, find(state, id))
+    http.json_of(201, find(state, id, now))
   })
 }
 
@@ -119,8 +141,9 @@ data Choice is Json { engineer: Text? }
 
 fn retry(caller: SignedIn<Text>, request: Request, id: Str, choice: Choice) -> Response {
   database.write(request, caller, (state, tx) => {
-    callouts.retry(edit state, id, choice.engineer, duty.minute_of(tx.now))
-    http.json_of(200, find(state, id))
+    now = duty.minute_of(tx.now)
+    callouts.retry(edit state, id, choice.engineer, now)
+    http.json_of(200, find(state, id, now))
   })
 }
 
@@ -128,14 +151,16 @@ data Estimate is Json { repair_minutes: RepairMinutes }
 
 fn revise(caller: SignedIn<Text>, request: Request, id: Str, estimate: Estimate) -> Response {
   database.write(request, caller, (state, tx) => {
-    callouts.revise(edit state, id, estimate.repair_minutes, duty.minute_of(tx.now))
-    http.json_of(200, find(state, id))
+    now = duty.minute_of(tx.now)
+    callouts.revise(edit state, id, estimate.repair_minutes, now)
+    http.json_of(200, find(state, id, now))
   })
 }
 
 fn close(caller: SignedIn<Text>, request: Request, id: Str) -> Response {
   database.write(request, caller, (state, tx) => {
-    callouts.close(edit state, id, duty.minute_of(tx.now))
-    http.json_of(200, find(state, id))
+    now = duty.minute_of(tx.now)
+    callouts.close(edit state, id, now)
+    http.json_of(200, find(state, id, now))
   })
 }
