@@ -360,3 +360,5 @@ test "having less to do never makes her later than a factory was told" (seed: u3
 test "weeks in which closing one emergency once made her late for another" {
   play_overruns(each(18, 64, 90, 917, 3922, 4858))
 }
+
+test "a week in which she once left a visit that couldn't be abandoned" { play(6625) }

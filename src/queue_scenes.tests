@@ -509,3 +509,27 @@ test "a repair that ended early has still done so when a distant date is asked a
     expect exposed_in(desk.get("/coverage?from={march("17T00:00")}")) == ""
   })
 }
+
+test "a callout from during one visit doesn't take her from the next, once that has begun"
+    with scenarios {
+  with_server(() => {
+    desk = small_company()
+    add_factory(desk, "forge", "ulm", 1440)
+    for (from, until) in [("02T09:00", "02T12:00"), ("02T12:00", "02T17:00")] {
+      expect desk.post("/visits", visit_body("ada", "press", from, until)).status() == 201
+    }
+
+    add_engineer(desk, "ada", "ulm", "13:00", "00:00")
+    set_clock("02T10:00")
+    mill = breakdown(desk, "mill", 30)
+    expect mill.text_at("arrives") == march("02T20:00")
+
+    // This repair will outlast the second visit, so the mill comes to follow it.
+    set_clock("02T13:00")
+    press = breakdown(desk, "press", 300)
+    _ = breakdown(desk, "forge")
+    set_clock("02T14:00")
+    close_emergency(desk, press)
+    expect latest(desk, mill).text_at("expected") == march("02T20:00")
+  })
+}
