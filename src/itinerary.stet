@@ -249,9 +249,7 @@ const overrun_minutes = 60
 fn Walk.answer(edit self, travel: Travel, stops: [Stop], callouts: [Callout], now: Int) {
   for callout in callouts {
     Callout { emergency, site, repair, closed, .. } = callout
-    if callout.during is some(visit) and @underway?.visit != visit {
-      @underway = stops.first_where(stop => stop.visit == visit)
-    }
+    if callout.during is some(visit) { @note_underway(stops, visit) }
 
     way = @way_to(travel, stops, callout)
 
@@ -289,6 +287,16 @@ fn Walk.answer(edit self, travel: Travel, stops: [Stop], callouts: [Callout], no
   if way.origin is some(origin) and way.sets_off < way.arrives {
     @spend(way.arrives, :road(origin, @place, way.arrives - way.sets_off))
   }
+}
+
+// A callout that was put ahead of an older one may have found them at a later visit.
+fn Walk.note_underway(edit self, stops: [Stop], visit: Str) {
+  found = stops.first_where(stop => stop.visit == visit)
+  if @underway is some(latest) and found is some(stop) and stop.span.from <= latest.span.from {
+    return
+  }
+
+  @underway = found
 }
 
 // Returns the visits that they could finish, and still go on this way to a callout.
