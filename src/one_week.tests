@@ -362,3 +362,53 @@ test "weeks in which closing one emergency once made her late for another" {
 }
 
 test "a week in which she once left a visit that couldn't be abandoned" { play(6625) }
+
+// When she'd be expected if this callout and those behind it were closed, and it were reported
+// again. It's none if that would put it ahead of another callout.
+fn as_a_new_report(state: State, id: Str, now: Int) -> Int? {
+  var trial = copy state
+  queue = copy state.forecast_of("ada", now).diary_of("ada").agenda.callouts
+  at = queue.find_where(callout => callout.emergency == id) else panic("it isn't in the queue")
+  for callout in reverse queue[at..] { callouts.close(edit trial, callout.emergency, now) }
+
+  (factory, repair) = (queue[at].site.factory, queue[at].repair)
+  emergency = Emergency { factory, model: "tx5", reported: now, repair }
+  callouts.record(edit trial, "new", emergency, none, now)
+  last = try trial.forecast_of("ada", now).diary_of("ada").agenda.callouts.last()
+  if last.emergency == "new" { callouts.arrivals_of(trial, "ada", now).get("new") } else { none }
+}
+
+// After each breakdown, some open repair is closed or cut short.
+fn play_early_ends(seed: Int) {
+  var rng = random.new(seed), ada = random_ada(edit rng), state = company_of(ada), now = ada.now
+  for step in 0..8 {
+    now += one_of(edit rng, [0, 20, rng.below(200), rng.below(700)])
+    (id, factory) = (step.zero_pad(2), one_of(edit rng, Plant.all).name)
+    emergency = Emergency { factory, model: "tx5", reported: now, repair: 2 + rng.below(900) }
+    callouts.record(edit state, id, emergency, none, now)
+
+    now += one_of(edit rng, [0, rng.below(200)])
+    diary = copy state.forecast_of("ada", now).diary_of("ada")
+    if diary.agenda.callouts.is_empty() { continue }
+    at = rng.below(diary.agenda.callouts.size)
+    (early, arrives) = (diary.agenda.callouts[at], diary.route.repairs[at].way.arrives)
+    shorter = 1 + rng.below(early.repair)
+    if early.closed is not none { continue }
+    if shorter < early.repair and arrives + shorter > now and rng.below(2) == 0 {
+      callouts.revise(edit state, early.emergency, shorter, now)
+    } else {
+      callouts.close(edit state, early.emergency, now)
+    }
+
+    next = diary.agenda.callouts.get(at + 1)?.emergency else continue
+    soonest = as_a_new_report(state, next, now) else continue
+    expect callouts.arrivals_of(state, "ada", now).get(next) is some(minute) and minute <= soonest
+  }
+}
+
+test "when a repair ends early, the next breakdown waits no longer than a new report would" (
+  seed: u32,
+) {
+  set_time_limit(5m)
+  for week in 0..5 { play_early_ends(5 * Int(seed) + week) }
+}
