@@ -1,9 +1,6 @@
 # Notes
 
 ## Open questions
-- Should a callout that's waiting for the next shift be brought forward when the repair ahead of it
-  ends early, while the engineer is still on duty? Today it keeps its time, and they can't be sent
-  anywhere else meanwhile. Closing it and reporting it again brings it forward.
 - Should a visit that a callout made the engineer miss altogether need a new date? Today it's flagged
   only until its end. After that it stays `booked`, as if done, and can't be postponed or rebooked.
 - Should a false alarm give back a visit that the engineer hadn't yet stopped work on? Today a report
@@ -29,6 +26,8 @@
    laser is on duty and working in it.
 8. A real breakdown gets the response that coverage counted on.
 9. An open callout that's going to miss its promise is always in `callouts_at_risk`.
+10. When a repair ends early, the next breakdown waits no longer than a new report would, and
+    bringing it forward delays no other callout.
 
 ## Other rules that a user would notice
 
@@ -74,12 +73,17 @@
 - A new callout joins the end of the engineer's queue, unless it's at a factory that they're in reach
   of by working there. Then it's repaired before they leave, after any other repairs there, and the
   callouts behind it move later if that keeps them.
-- A callout that was to follow a repair does so whenever that ends, even after their shift. Any
-  other keeps its time if the repair ends early, and they pass over any visit that would keep them
+- When a repair is closed or shortened, the callout behind it gets the engineer as soon as a new
+  report would, if that's sooner, and may have them abandon a visit. If it then comes straight after
+  the repair, it follows it from then on. The same goes for each callout behind one that now ends
+  earlier. None goes ahead of another, even where a new report would, and `abandoned_visit` stays as
+  recorded. One that was to be early by going straight on from it comes to follow it.
+- A callout that follows a repair does so whenever that ends, even after their shift. Any other keeps
+  its time unless it's brought forward, and they pass over any visit that would keep them
   from it. If an overrun has them go straight on to it, and another is queued behind on that basis,
   it counts as following the repair from then on.
 - A repair beside a visit doesn't free them from it. They still finish the visit, or pack up after
-  the repair if the next callout broke it off.
+  the repair if the next callout breaks it off.
 - A visit that falls due during a repair in the same factory hasn't begun, so a callout that follows
   takes them at once. While a callout waits, they take the visit up if they can still get away in
   time, and then have to pack up or finish it, even if it's postponed or canceled.

@@ -410,9 +410,9 @@ pub fn Outlook.arrivals(self, to: Plant, until: Int) -> List<Int> {
 }
 
 // The quickest drive that she can begin within a week.
-fn Outlook.quickest(self, to: Plant) -> Drive? {
+fn Outlook.quickest(self, to: Plant, from: Int) -> Drive? {
   var best: Drive? = none
-  for minute in @ada.now..=@ada.now + 7 * day {
+  for minute in from..=from + 7 * day {
     if best is some(drive) and drive.arrives <= minute { break }
     arrives = @arrival(to, minute) else continue
     if best is some(drive) and drive.arrives <= arrives { continue }
@@ -431,9 +431,9 @@ fn Doing.place(self) -> Int? {
 }
 
 // Returns when she's expected there, or none if she can't be sent.
-pub fn Ada.report(edit self, id: Str, plant: Plant, repair: Int) -> Int? {
+pub fn Ada.report(edit self, id: Str, plant: Plant, repair: Int, from: Int = 0) -> Int? {
   outlook = @outlook()
-  (told, turns) = (try outlook.quickest(plant), outlook.turns)
+  (told, turns) = (try outlook.quickest(plant, max(from, @now)), outlook.turns)
 
   // She doesn't leave a factory where she's working until this is repaired too.
   var at = turns.count(turn => turn.drive.leaves <= told.leaves)
@@ -493,6 +493,73 @@ pub fn Ada.open_jobs(self) -> List<Int> {
 }
 
 pub fn Ada.close(edit self, at: Int) {
+  before = @outlook()
+  @let_go(at)
+  @bring_forward(before)
+}
+
+pub fn Ada.estimate(edit self, at: Int, repair: Int) {
+  before = @outlook()
+  @queue[at].repair = repair
+  @bring_forward(before)
+}
+
+// Each job behind one that now ends earlier gets her as soon as a new report would, if that's
+// sooner. It's never at the cost of another.
+fn Ada.bring_forward(edit self, before: Outlook) {
+  for was_at in 1..before.ada.queue.size {
+    (ahead, id) = (before.ada.queue[was_at - 1].id, before.ada.queue[was_at].id)
+    at = @queue.find_where(job => job.id == id and not job.is_closed) else continue
+    present = @outlook()
+    if at > 0 and @queue[at - 1].id == ahead {
+      if present.turns[at - 1].ends >= before.turns[was_at - 1].ends { continue }
+    }
+
+    if present.expected(at) == @now or present.turns[at].drive.leaves < @now { continue }
+    again = present.reported_again(at) else continue
+    arrives = again.expected(at)
+    comes_to_follow = again.ada.queue[at].follows and not @queue[at].follows
+    is_sooner =
+      arrives < present.expected(at) or (comes_to_follow and arrives < before.expected(was_at))
+    if is_sooner and @open_jobs().all(job => again.expected(job) <= present.expected(job)) {
+      self = again.ada
+    }
+  }
+}
+
+// It keeps its turn, and a job behind that's to be early by going straight on still does so.
+fn Outlook.reported_again(self, at: Int) -> Outlook? {
+  Job { id, plant, repair, .. } = @ada.queue[at]
+  var front = Ada { ..copy @ada, queue: copy @ada.queue[..=at] }
+  front.call_off(at, @turns[at].drive)
+  if at == 0 { front.arrive() }
+
+  var ada = copy front
+  _ = try ada.report(id, plant, repair)
+  if ada.queue[at].id != id {
+    ada = front
+    _ = try ada.report(id, plant, repair, from: @turns[at - 1].drive.leaves)
+  }
+
+  // A visit beside it that she wasn't going to finish is still one that she has only taken up.
+  was_to_finish =
+    @ada.visit is some(visit) and (visit.was_called or visit.until <= @turns[0].drive.leaves)
+  if copy ada.visit is some(visit) and visit.plant == plant and not was_to_finish {
+    ada.visit = Stay { ..visit, was_called: false }
+    if visit.unpacked == @ada.now {
+      ada.visits.insert(0, ada.visit.take() else panic("it was just set"))
+    }
+  }
+
+  for later in at + 1..@ada.queue.size {
+    job = @ada.queue[later]
+    ada.queue.push(Job { ..job, follows: job.follows or @expected(later) < job.told.arrives })
+  }
+
+  ada.outlook()
+}
+
+fn Ada.let_go(edit self, at: Int) {
   (job, turns) = (@queue[at], @outlook().turns)
   has_set_off = turns[at].drive.sets_off < @now
   if has_set_off and job.stage is :repairing { return @finish() }

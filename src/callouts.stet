@@ -1,9 +1,11 @@
 // Every change to the stored emergencies, and the advice that follows from them.
 import error
 import ./change { Change }
+import ./diary { Agenda, Diary }
 import ./dispatch { Breakdown, Sending }
 import ./emergency { Assignment, Emergency, Plan, RepairMinutes, Revision, Unanswered }
 import ./forecast { Forecast, Need }
+import ./forward
 import ./itinerary { Callout, Stop }
 import ./listing { Listing, most_exposures }
 import ./relief { Advice }
@@ -140,7 +142,6 @@ fn choose(state: State, ahead: Forecast, id: Str, emergency: Emergency, named: T
       result.takes(diary, Breakdown {
         emergency: id,
         site: state.site(emergency.factory),
-        model: emergency.model,
         repair: emergency.repair,
       })
     }
@@ -160,9 +161,9 @@ fn choose(state: State, ahead: Forecast, id: Str, emergency: Emergency, named: T
 
   Emergency { factory, model, repair, .. } = emergency
   if not state.factories.has(factory) { fail Unanswered.unknown_factory }
-  breakdown = Breakdown { emergency: id, site: state.site(factory), model, repair }
+  breakdown = Breakdown { emergency: id, site: state.site(factory), repair }
   sending = match named {
-    none => dispatch.send_soonest(ahead, breakdown)
+    none => dispatch.send_soonest(ahead, breakdown, model)
     some(engineer) if not state.engineers.has(engineer) => fail Unanswered.unknown_engineer
     some(engineer) => dispatch.send_named(ahead, ahead.diary_of(engineer), breakdown)
   }
@@ -214,7 +215,9 @@ pub fn revise(edit state: State, id: Str, repair: RepairMinutes, now: Int) {
   var emergency = open_emergency(state, id), revision = Revision { at: now, repair, exposed: [] }
   if emergency.answer is :sent(assignment) {
     ahead = forecast_from(state, now)
-    revision.exposed = reestimated(ahead, assignment.engineer, id, repair).exposures(ahead)
+    change = reestimated(ahead, assignment.engineer, id, repair)
+    revision.exposed = change.exposures(ahead)
+    save_changes(edit state, change.before.agenda, change.after.agenda)
   }
 
   emergency.repair = repair
@@ -229,22 +232,41 @@ fn reestimated(ahead: Forecast, engineer: Str, id: Str, repair: RepairMinutes) -
     if callout.emergency == id { callout.repair = repair }
   }
 
-  Change(ahead, diary, agenda)
+  revised = forward.bring_forward(ahead, diary, Diary(ahead.travel, agenda, ahead.now))
+  Change(ahead, diary, revised.agenda)
+}
+
+// Saves the callouts that have been brought forward, and any visit that's broken off for one.
+fn save_changes(edit state: State, was: Agenda, agenda: Agenda) {
+  for stop in agenda.stops {
+    if not was.stops.has(stop) { abandon(edit state, stop) }
+  }
+
+  for at, callout in agenda.callouts {
+    if callout != was.callouts[at] { save_plan(edit state, callout) }
+  }
 }
 
 pub fn close(edit state: State, id: Str, now: Int) {
   claim saves_only(old state, state, id)
 
-  var is_called_off = false
-  if open_emergency(state, id).answer is :sent(assignment) {
-    ahead = forecast_from(state, now)
-    released = stand_down.release(ahead, ahead.diary_of(assignment.engineer), id)
-    is_called_off = released.is_called_off
-    if released.packed is some(stop) { abandon(edit state, stop) }
-    if released.set_off is some(callout) { save_plan(edit state, callout) }
-    if released.moved_up is some(callout) { save_plan(edit state, callout) }
-  }
+  :sent(assignment) = open_emergency(state, id).answer
+    else return mark_closed(edit state, id, now, is_called_off: false)
 
+  ahead = state.forecast_of(assignment.engineer, now)
+  before = ahead.diary_of(assignment.engineer)
+  released = stand_down.release(ahead, before, id)
+  if released.packed is some(stop) { abandon(edit state, stop) }
+  if released.set_off is some(callout) { save_plan(edit state, callout) }
+  if released.moved_up is some(callout) { save_plan(edit state, callout) }
+  mark_closed(edit state, id, now, released.is_called_off)
+
+  freed = state.forecast_of(assignment.engineer, now)
+  after = freed.diary_of(assignment.engineer)
+  save_changes(edit state, after.agenda, forward.bring_forward(freed, before, after).agenda)
+}
+
+fn mark_closed(edit state: State, id: Str, now: Int, is_called_off: Bool) {
   _ = state.emergencies.update(id, emergency => {
     emergency.closed = now
     emergency.was_called_off = is_called_off

@@ -17,7 +17,7 @@ pub data Sending {
   change: Change,
 }
 
-pub data Breakdown { emergency: Text, site: Site, model: Id, repair: Int }
+pub data Breakdown { emergency: Text, site: Site, repair: Int }
 
 // The change is to this engineer's diary, and gives them a callout to the breakdown.
 pub spec fn Sending.takes(self, diary: Diary, breakdown: Breakdown) -> Bool {
@@ -31,18 +31,18 @@ pub spec fn Sending.takes(self, diary: Diary, breakdown: Breakdown) -> Bool {
 
 // Sends the trained engineer who would arrive first, however late that is. A tie goes to one who
 // needn't abandon a visit.
-pub fn send_soonest(ahead: Forecast, breakdown: Breakdown) -> Sending? {
+pub fn send_soonest(ahead: Forecast, breakdown: Breakdown, model: Id) -> Sending? {
   claim if result is some(sending) {
     any diary in ahead.diaries {
       sending.takes(diary, breakdown)
-        and diary.knows(breakdown.model)
+        and diary.knows(model)
         and diary.can_reach(ahead.travel, breakdown.site, ahead.now, sending.callout.trip.arrives)
     }
   }
 
   // A real breakdown gets the response that coverage counted on.
   claim every promise: Promise {
-    if ahead.covers(Need { site: breakdown.site, model: breakdown.model, promise }, ahead.now) {
+    if ahead.covers(Need { site: breakdown.site, model, promise }, ahead.now) {
       result is some(sending) and sending.callout.trip.arrives <= ahead.now + promise
     }
   }
@@ -51,20 +51,20 @@ pub fn send_soonest(ahead: Forecast, breakdown: Breakdown) -> Sending? {
   for at, diary in ahead.diaries {
     invariant every (position, trip) in able {
       position < ahead.diaries.size
-        and ahead.diaries[position].knows(breakdown.model)
+        and ahead.diaries[position].knows(model)
         and ahead.diaries[position].can_reach(ahead.travel, breakdown.site, ahead.now, trip.arrives)
     }
 
     invariant every promise: Promise {
       every earlier in ahead.diaries[..at] {
-        if earlier.knows(breakdown.model)
+        if earlier.knows(model)
             and earlier.can_reach(ahead.travel, breakdown.site, ahead.now, ahead.now + promise) {
           any (_, trip) in able { trip.arrives <= ahead.now + promise }
         }
       }
     }
 
-    if not diary.knows(breakdown.model) { continue }
+    if not diary.knows(model) { continue }
     able.push((at, ahead.quickest_trip(diary, breakdown.site, ahead.now) else continue))
   }
 
@@ -85,10 +85,22 @@ pub fn send_named(ahead: Forecast, diary: Diary, breakdown: Breakdown) -> Sendin
   send(ahead, diary, breakdown, try ahead.quickest_trip(willing, breakdown.site, ahead.now))
 }
 
+// Sends them to a callout as if it had just been reported, but behind all of those in this diary.
+pub fn send_again(ahead: Forecast, diary: Diary, callout: Callout) -> Sending? {
+  Callout { emergency, site, repair, .. } = callout
+  var trip = try ahead.quickest_trip(diary, site, ahead.now)
+  if diary.route.repairs.last() is some(last)
+      and place_in_queue(diary, site, trip) < diary.route.repairs.size {
+    trip = try ahead.quickest_trip(diary, site, last.way.leaves)
+  }
+
+  send(ahead, diary, Breakdown { emergency, site, repair }, trip)
+}
+
 fn send(ahead: Forecast, diary: Diary, breakdown: Breakdown, trip: Trip) -> Sending {
   claim result.takes(diary, breakdown) and result.callout.trip == trip
 
-  Breakdown { emergency, site, repair, .. } = breakdown
+  Breakdown { emergency, site, repair } = breakdown
   var agenda = copy diary.agenda
   at = place_in_queue(diary, site, trip)
   var behind = agenda.callouts.split_off(at)

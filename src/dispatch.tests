@@ -2,11 +2,11 @@ import ./roster { Id }
 import ./worlds { agenda, stop, told, world }
 
 fn breakdown_at(place: Id) -> Breakdown {
-  Breakdown { emergency: place, site: worlds.site(place), model: "tx5", repair: 200 }
+  Breakdown { emergency: place, site: worlds.site(place), repair: 200 }
 }
 
 fn call(ahead: Forecast, place: Id) -> Sending {
-  send_soonest(ahead, breakdown_at(place)) else panic("nobody was sent")
+  send_soonest(ahead, breakdown_at(place), "tx5") else panic("nobody was sent")
 }
 
 // The forecast at a later time, in a world with one engineer.
@@ -56,7 +56,7 @@ test "a breakdown beside a visit is answered at once, and doesn't free the engin
 
 test "an engineer who is off duty goes only if they're named" {
   ahead = world([], [Agenda { ..agenda("ada", "ulm"), on_duty: [] }])
-  expect send_soonest(ahead, breakdown_at("graz")) is none
+  expect send_soonest(ahead, breakdown_at("graz"), "tx5") is none
   named = send_named(ahead, ahead.diaries[0], breakdown_at("graz"))
   expect named is some(sent) and sent.callout.trip.arrives == 160
 }

@@ -132,6 +132,16 @@ fn Ada.close(edit self, at: Int) {
   if at == 0 { @turn() }
 }
 
+// Once the job ahead of the one at `at` ends early, she may do better to pack up than to finish.
+fn Ada.bring_forward(edit self, at: Int) {
+  away = @queue.find_where(job => job.factory != @visit.factory) else return
+  if away < at or @queue[away].leaving is not :finishes or @visit.pack_up is none { return }
+  if @packed_after(away) >= @visit.until { return }
+  @queue[away].leaving = :breaks_off
+  @visit.until = @packed_after(away)
+  @act()
+}
+
 fn Ada.tick(edit self) {
   @now += 1
   @act()
@@ -161,6 +171,10 @@ fn Ada.outlook(self) -> List<Id?> {
   }
 
   outlook
+}
+
+fn Ada.outlook_to(self, last: Int) -> List<Id?> {
+  Ada { ..copy self, queue: copy @queue[..=last] }.outlook()
 }
 
 fn Ada.response_to(self, factory: Id) -> Int {
@@ -242,11 +256,14 @@ fn take_step(edit state: State, edit ada: Ada, edit rng: Rng, id: Str) {
   if rng.below(4) == 0 {
     callouts.revise(edit state, ada.queue[at].id, repair, ada.now)
     revised = state.emergencies.get(ada.queue[at].id) else panic("it was lost")
+    length = ada.outlook_to(at).size
     ada.queue[at].repair = repair
+    if ada.outlook_to(at).size < length { ada.bring_forward(at + 1) }
     check_exposures(ada, revised.revisions[revised.revisions.size - 1].exposed)
   } else {
     callouts.close(edit state, ada.queue[at].id, ada.now)
     ada.close(at)
+    ada.bring_forward(at)
   }
 }
 

@@ -192,7 +192,7 @@ fn break_down(edit state: State, edit ada: Ada, id: Str, plant: Plant, repair: I
 fn revise(edit state: State, edit ada: Ada, at: Int, repair: Int) {
   (before, id) = (ada.outlook(), ada.queue[at].id)
   callouts.revise(edit state, id, repair, ada.now)
-  ada.queue[at].repair = repair
+  ada.estimate(at, repair)
   revision = state.emergencies.get(id)?.revisions.last() else panic("it wasn't recorded")
   check_exposed(revision.exposed, before, ada.outlook())
 }
@@ -411,4 +411,8 @@ test "when a repair ends early, the next breakdown waits no longer than a new re
 ) {
   set_time_limit(5m)
   for week in 0..5 { play_early_ends(5 * Int(seed) + week) }
+}
+
+test "weeks in which a callout is brought forward beside a visit that another will leave" {
+  play(each(4078, 14_480))
 }

@@ -143,9 +143,10 @@ test "no visit is fitted in ahead of a callout that waits for the morning" with 
     set_clock("01T10:00")
     long_repair = breakdown(desk, "mill", 600)
     _ = breakdown(desk, "press")
-    set_clock("01T12:00")
+    set_clock("01T17:00")
     close_emergency(desk, long_repair)
-    afternoon = visit_body("ada", "mill", "01T14:00", "01T15:00", 0)
-    expect desk.post("/visits", afternoon).text_at("error") == "busy"
+    add_engineer(desk, "ada", "ulm", "08:00", "22:00")
+    evening = visit_body("ada", "mill", "01T19:00", "01T20:00", 0)
+    expect desk.post("/visits", evening).text_at("error") == "busy"
   })
 }
