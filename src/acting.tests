@@ -128,6 +128,7 @@ pub data Ada {
   visits: List<Stay> = [],
   queue: List<Job> = [],
   done: List<Turn> = [],
+  attended: Set<Int> = Set(),  // the visits that she has worked on, by their starts
 }
 
 fn Ada.is_on_visit(self) -> Bool { @visit is some(visit) and @now < visit.until }
@@ -174,8 +175,15 @@ pub fn Ada.tick(edit self) {
     if @drive != @usual_drive(none) { @queue[0].has_cost_a_visit = true }
   }
 
+  if @visit is some(visit) and @is_attending(visit) { @attended.add(visit.from) }
   @now += 1
   @arrive()
+}
+
+// She has unpacked for it, or has got there for its last minute, and isn't leaving or on a repair.
+fn Ada.is_attending(self, visit: Stay) -> Bool {
+  min(visit.unpacked, visit.until - 1) <= @now < visit.until
+    and @queue.first()?.stage is none | some(:waiting)
 }
 
 fn Ada.leave_visit(edit self) {

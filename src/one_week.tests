@@ -178,6 +178,20 @@ fn check_stopping(state: State, ada: Ada) {
   }
 }
 
+// A visit that has ended can be postponed exactly if she never worked on it, and that was within a
+// week. Doing so changes nothing about where she is.
+fn check_missed(state: State, ada: Ada) {
+  for (id, visit) in state.visits.all().to_list() {
+    if visit.status != :booked or ada.now < visit.planned.until { continue }
+    var trial = copy state
+    _ = schedule.postpone(edit trial, id, ada.now) catch error.Error { status: 409, .. } { [] }
+    is_missed = not ada.attended.has(visit.planned.from) and ada.now < visit.planned.until + 7 * day
+    expect trial.visits.get(id)?.status == if is_missed { :postponed } else { :booked }
+    expect trial.forecast_of("ada", ada.now).diary_of("ada").route
+      == state.forecast_of("ada", ada.now).diary_of("ada").route
+  }
+}
+
 fn break_down(edit state: State, edit ada: Ada, id: Str, plant: Plant, repair: Int) {
   emergency = Emergency { factory: plant.name, model: "tx5", reported: ada.now, repair }
   callouts.record(edit state, id, emergency, none, ada.now)
@@ -218,6 +232,7 @@ fn play(seed: Int) {
     check_coverage(state, ada)
     check_expected(state, ada)
     check_stopping(state, ada)
+    check_missed(state, ada)
   }
 }
 
