@@ -1,15 +1,10 @@
 # Notes
 
 ## Open questions
-- Should a visit that a callout made the engineer miss altogether need a new date? Today it's flagged
-  only until its end. After that it stays `booked`, as if done, and can't be postponed or rebooked.
-- Should a false alarm give back a visit that the engineer hadn't yet stopped work on? Today a report
-  at night abandons even a month's installation, though it's closed before the morning.
-- May the drive to or from a visit fall in the engineer's leave? Today only the visit itself may not.
-- Should a visit be refused if a factory is out of reach anyway, and would wait no longer for it?
-  Today it's booked. SPEC.md could be read as refusing it, but then one gap would stop all bookings.
 - Should a new travel time, base or place move a callout that doesn't follow a repair? Today its trip
   keeps the times that it was given, so `expected` doesn't change and it isn't listed as `late`.
+- Should the past be fixed when a travel time, base or place changes? Today it's worked out again, so
+  such a change can alter when an engineer did arrive after a repair, or whether they got to a visit.
 
 ## Rules that must always hold
 1. No booking leaves my factory without an engineer who is trained on my laser and can get here in
@@ -19,7 +14,7 @@
 3. A visit goes only to an engineer who is trained, on duty and able to get there. Nobody is booked
    in two places at once.
 4. A date that I'm offered can be booked, if nothing has changed since.
-5. An emergency is always recorded, with exactly the factories that it leaves exposed, and that
+5. An emergency is always recorded, and names exactly the factories that it leaves exposed. That
    record is never lost.
 6. Postponing visits to restore cover, as suggested, does restore some, and exposes nobody else.
 7. An emergency never lists my factory as exposed for a minute when an engineer who is trained on my
@@ -54,6 +49,9 @@
 ### Visits
 - A visit is refused only if a factory would be out of reach and would wait longer than without it.
   The same test says which factories an emergency leaves exposed.
+- The drive to or from a visit may fall in leave. Only the visit itself may not.
+- A missed visit stays `booked` until it's postponed or canceled. One that a repair in the same factory
+  takes all of is missed, unless the engineer had begun it.
 - An installation is judged just as a routine visit is.
 - A visit has one engineer. Its first and last minutes have to be on duty, and it may span nights, so
   `minutes` in an offer is elapsed time. Offers try a start every half hour, by the engineer's clocks,
@@ -89,7 +87,8 @@
   time, and then have to pack up or finish it, even if it's postponed or canceled.
 - If the quickest way to a breakdown begins after a later visit, as when there's no travel time from
   that factory, they do the visit first. No new visit is booked ahead of a callout.
-- A visit that they break off becomes `abandoned` at once, and stays so after a false alarm. Later
+- A visit that they break off becomes `abandoned` at once, and stays so after a false alarm,
+  even one that's closed before they stop work. Later
   visits that they can't get to stay booked, and are flagged and suggested for postponing. Until then
   they're taken to attend whatever is left of each, and a new visit has to leave time to travel to
   and from each, even one that they'd miss altogether.

@@ -128,7 +128,7 @@ pub data Ada {
   visits: List<Stay> = [],
   queue: List<Job> = [],
   done: List<Turn> = [],
-  attended: Set<Int> = Set(),  // the visits that she has worked on, by their starts
+  attended: Set<Int> = Set(),  // the visits that she has begun, by their starts
 }
 
 fn Ada.is_on_visit(self) -> Bool { @visit is some(visit) and @now < visit.until }
@@ -456,6 +456,7 @@ pub fn Ada.report(edit self, id: Str, plant: Plant, repair: Int, from: Int = 0) 
 
   if edit @visit is some(visit) and visit.until <= (turns.first()?.drive.leaves else visit.until) {
     visit.was_called = true
+    @attended.add(visit.from)
   }
 
   // A job ahead that an overrun has her go straight on to is counted on to stay that way.
@@ -554,6 +555,7 @@ fn Outlook.reported_again(self, at: Int) -> Outlook? {
     @ada.visit is some(visit) and (visit.was_called or visit.until <= @turns[0].drive.leaves)
   if copy ada.visit is some(visit) and visit.plant == plant and not was_to_finish {
     ada.visit = Stay { ..visit, was_called: false }
+    ada.attended = @ada.attended
     if visit.unpacked == @ada.now {
       ada.visits.insert(0, ada.visit.take() else panic("it was just set"))
     }

@@ -8,6 +8,7 @@ import ./forecast { Forecast, Need }
 import ./forward
 import ./itinerary { Callout, Stop }
 import ./listing { Listing, most_exposures }
+import ./missed
 import ./relief { Advice }
 import ./roster { Promise }
 import ./spans { Span }
@@ -217,6 +218,7 @@ pub fn revise(edit state: State, id: Str, repair: RepairMinutes, now: Int) {
     ahead = forecast_from(state, now)
     change = reestimated(ahead, assignment.engineer, id, repair)
     revision.exposed = change.exposures(ahead)
+    missed.note(edit state, assignment.engineer, now)
     save_changes(edit state, change.before.agenda, change.after.agenda)
   }
 
@@ -253,6 +255,7 @@ pub fn close(edit state: State, id: Str, now: Int) {
   :sent(assignment) = open_emergency(state, id).answer
     else return mark_closed(edit state, id, now, is_called_off: false)
 
+  missed.note(edit state, assignment.engineer, now)
   ahead = state.forecast_of(assignment.engineer, now)
   before = ahead.diary_of(assignment.engineer)
   released = stand_down.release(ahead, before, id)

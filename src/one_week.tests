@@ -245,7 +245,7 @@ test "weeks in which the service once had her where she couldn't be" {
   play(each(443, 582, 2483, 2917, 3305))
 }
 
-test "weeks in which the model was once at fault" { play(each(7976, 19_090, 24_815)) }
+test "weeks in which the model was once at fault" { play(each(314, 2702, 7976, 19_090, 24_815)) }
 
 test "weeks in which a visit that she had begun was once stopped on the spot" {
   play(each(184, 307, 1486, 8501))

@@ -2,6 +2,7 @@
 import error
 import ./booking
 import ./forecast { Exposure }
+import ./missed
 import ./state { State }
 import ./visit { Kind, Status, Visit, VisitSpan }
 import ./withdrawal
@@ -82,7 +83,7 @@ pub fn rebook(
   book(
     edit state,
     new_id,
-    Visit { ..earlier, engineer, planned, status: :booked, on_site: planned },
+    Visit { ..earlier, engineer, planned, status: :booked, on_site: planned, was_missed: false },
     now,
   )
   state.visits.put(id, Visit { ..earlier, status: :rebooked })
@@ -93,6 +94,12 @@ pub fn rebook(
 pub fn postpone(edit state: State, id: Str, now: Int) -> List<Exposure> {
   visit = error.found(state.visits.get(id))
   if visit.status != :booked { fail wrong_status(visit.status) }
+
+  // A missed visit stays in the diary, so that the engineer's whereabouts are as they were.
+  if missed.visits_of(state, visit.engineer, now).has(id) {
+    state.visits.put(id, Visit { ..visit, status: :postponed })
+    return []
+  }
 
   ahead = state.forecast(now, visit.planned)
   withdrawn = withdrawal.withdraw(ahead, ahead.diary_of(visit.engineer), id) catch hindrance {

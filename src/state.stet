@@ -89,7 +89,7 @@ fn State.agenda(self, id: Str, engineer: Engineer, horizon: Span, now: Int) -> A
 }
 
 // Returns the engineer's visits that take up any of `span`.
-fn State.stops(self, engineer: Str, span: Span) -> List<Stop> {
+pub fn State.stops(self, engineer: Str, span: Span) -> List<Stop> {
   var stops = List<Stop>()
   latest_end = span.until + longest_visit
   for row in @visits

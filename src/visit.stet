@@ -15,7 +15,8 @@ pub type Status = booked | postponed | abandoned | rebooked | canceled
 
 pub fn Status.needs_date(self) -> Bool { self is :postponed | :abandoned }
 
-// `on_site` is the time that it takes up in the engineer's diary.
+// `on_site` is the time that it takes up in the engineer's diary. `was_missed` is set only when the
+// diary may cease to show that, so ask src/missed.stet.
 pub data Visit {
   factory: Id,
   model: Id,
@@ -25,11 +26,13 @@ pub data Visit {
   pack_up: PackUp?,
   status: Status,
   on_site: Span?,
+  was_missed: Bool = false,
 } where status != :booked or on_site == some(planned)
 
 pub fn Visit.has_terms_of(self, other: Visit) -> Bool {
   // A new field won't compile until it's listed here.
-  Visit { factory, model, kind, engineer, planned, pack_up, status: _, on_site: _ } = other
+  Visit { factory, model, kind, engineer, planned, pack_up, status: _, on_site: _, was_missed: _ } =
+    other
   @factory == factory
     and @model == model
     and @kind == kind

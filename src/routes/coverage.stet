@@ -3,10 +3,11 @@ import error
 import json { Json }
 import server/http { Request, SignedIn }
 import server/verbs { Verbs }
-import ../booking { Obstacle }
+import ../booking
 import ../callouts { CalloutAtRisk }
 import ../duty
 import ../forecast { Forecast, Need }
+import ../missed
 import ../spans { Span, minutes_per_day }
 import ../state { State, database }
 import ./wire { ExposureView, Period, WholeMinute }
@@ -27,7 +28,8 @@ fn Wanted.span(self, now: Int) -> Span {
   Span { from, until }
 }
 
-data VisitAtRisk { visit: Text, reason: Obstacle }
+// `reason` is "missed", or the name of an Obstacle.
+data VisitAtRisk { visit: Text, reason: Text }
 
 data Coverage is Json {
   period: Period,
@@ -57,7 +59,13 @@ fn visits_at_risk(state: State, ahead: Forecast, span: Span) -> List<VisitAtRisk
     diary = ahead.diary_of(visit.engineer)
     stop = state.planned_stop(id, visit)
     reason = booking.later_obstacle(ahead, diary, visit.model, stop) else continue
-    found.push(VisitAtRisk { visit: id, reason })
+    found.push(VisitAtRisk { visit: id, reason: reason.name })
+  }
+
+  for engineer in state.engineers.all().keys() {
+    for visit in missed.visits_of(state, engineer, ahead.now) {
+      found.push(VisitAtRisk { visit, reason: "missed" })
+    }
   }
 
   found
