@@ -240,6 +240,8 @@ fn reestimated(ahead: Forecast, engineer: Str, id: Str, repair: RepairMinutes) -
 
 // Saves the callouts that have been brought forward, and any visit that's broken off for one.
 fn save_changes(edit state: State, was: Agenda, agenda: Agenda) {
+  claim state.keeps_visits_of(old state)
+
   for stop in agenda.stops {
     if not was.stops.has(stop) { abandon(edit state, stop) }
   }
@@ -251,6 +253,7 @@ fn save_changes(edit state: State, was: Agenda, agenda: Agenda) {
 
 pub fn close(edit state: State, id: Str, now: Int) {
   claim saves_only(old state, state, id)
+  claim state.keeps_visits_of(old state)
 
   :sent(assignment) = open_emergency(state, id).answer
     else return mark_closed(edit state, id, now, is_called_off: false)
@@ -293,7 +296,7 @@ pub data CalloutAtRisk { emergency: Text, reason: Risk }
 // The oldest report is first.
 pub fn at_risk(state: State, now: Int) -> List<CalloutAtRisk> {
   var found = List<(Int, CalloutAtRisk)>()
-  for engineer in state.called_out(now) {
+  for engineer in state.called_out() {
     ahead = state.forecast_of(engineer, now)
     diary = ahead.diary_of(engineer)
     for at, Callout { emergency, closed, .. } in diary.agenda.callouts {

@@ -28,6 +28,8 @@ pub fn visits_of(state: State, engineer: Str, now: Int) -> List<Text> {
 // Call this before a callout is dropped or planned again, since the diary may then no longer show
 // what it kept them from.
 pub fn note(edit state: State, engineer: Str, now: Int) {
+  claim state.keeps_visits_of(old state)
+
   for id in visits_of(state, engineer, now) {
     _ = state.visits.update(id, visit => { visit.was_missed = true })
   }

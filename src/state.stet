@@ -66,14 +66,14 @@ pub fn State.forecast_of(self, engineer: Str, now: Int) -> Forecast {
   Forecast { now, travel, needs: [], diaries: [diary] }
 }
 
-// The engineers who have a callout that's open, or was closed lately.
-pub fn State.called_out(self, now: Int) -> List<Text> {
-  @engineers.all().keys().filter(id => not @callouts(id, now - forecast_margin).is_empty())
+// The engineers who have an open callout.
+pub fn State.called_out(self) -> List<Text> {
+  @engineers.all().keys().filter(id => not @open_callouts(id).is_empty())
 }
 
 fn State.agenda(self, id: Str, engineer: Engineer, horizon: Span, now: Int) -> Agenda {
   // A queue can run on for weeks, and its times hang on all the work from before it began.
-  first_sent = @callouts(id, since: Int.max_value()).map(open => open.sent).min()
+  first_sent = @open_callouts(id).map(open => open.sent).min()
   since = min(horizon.from, min(now, first_sent else now) - forecast_margin)
   has_queue = first_sent is not none
   Agenda {
@@ -103,6 +103,10 @@ pub fn State.stops(self, engineer: Str, span: Span) -> List<Stop> {
   }
 
   stops
+}
+
+fn State.open_callouts(self, engineer: Str) -> List<Callout> {
+  @callouts(engineer, Int.max_value())
 }
 
 fn State.callouts(self, engineer: Str, since: Int) -> List<Callout> {
@@ -176,6 +180,17 @@ fn State.needs(self) -> List<Need> {
   }
 
   needs
+}
+
+// What the rule about visits' terms needs of a function that edits several of them.
+pub spec fn State.keeps_visits_of(self, before: State) -> Bool {
+  every id: Text {
+    if before.visits.row(id) is some(was) {
+      @visits.row(id) is some(kept)
+        and kept.has_terms_of(was)
+        and (was.status is :booked or kept.status is not :booked)
+    }
+  }
 }
 
 // The record of an emergency can only be added to.
