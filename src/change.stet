@@ -152,6 +152,37 @@ pub fn Change.harm_to(self, ahead: Forecast, need: Need) -> List<Span> {
   claim are_in_order(result)
   claim if result.first() is some(span) { @exposes(ahead, need, span.from) }
 
+  @harm_before(ahead, need, Int.max_value())
+}
+
+// Returns the first span of `harm_to`. The cost of a list grows with the square of its length, so
+// this looks at the next few hours first.
+pub fn Change.first_harm(self, ahead: Forecast, need: Need) -> Span? {
+  claim every minute: Int {
+    if @exposes(ahead, need, minute) { result is some(span) and span.from <= minute }
+  }
+
+  claim if result is some(span) {
+    not span.is_empty() and every minute: Int {
+      if span.has(minute) { @exposes(ahead, need, minute) }
+    }
+  }
+
+  for hours in [2, 24] {
+    until = max(ahead.now, @moved?.from else ahead.now) + 60 * hours
+    if @harm_before(ahead, need, until).first() is some(span) and span.until < until { return span }
+  }
+
+  @harm_to(ahead, need).first()
+}
+
+fn Change.harm_before(self, ahead: Forecast, need: Need, until: Int) -> List<Span> {
+  claim every minute: Int {
+    includes(result, minute) == (minute < until and @exposes(ahead, need, minute))
+  }
+
+  claim are_in_order(result)
+
   moved = @moved else return []
   if not @before.knows(need.model) { return [] }
 
@@ -171,44 +202,50 @@ pub fn Change.harm_to(self, ahead: Forecast, need: Need) -> List<Span> {
   // An earlier breakdown may be waiting for the engineer. If one whose promise had run out is
   // harmed, then so is the last of those, and only then is it worth looking back a week.
   since = max(ahead.now, moved.from - need.promise)
-  harmed = @harm_within(ahead, need, Span { ..moved, from: since })
-  if since == ahead.now or not harmed.any(span => span.has(since)) { return harmed }
-  @harm_within(ahead, need, Span { ..moved, from: max(ahead.now, moved.from - longest_promise) })
+  harmed = @harm_within(ahead, need, Span { ..moved, from: since }, until)
+  if since == ahead.now or (since < until and not harmed.any(span => span.has(since))) {
+    return harmed
+  }
+
+  week = Span { ..moved, from: max(ahead.now, moved.from - longest_promise) }
+  @harm_within(ahead, need, week, until)
 }
 
-fn Change.harm_within(self, ahead: Forecast, need: Need, at_risk: Span) -> List<Span> {
+fn Change.harm_within(self, ahead: Forecast, need: Need, at_risk: Span, until: Int) -> List<Span> {
   proved require @before.knows(need.model) and @moved?.until == at_risk.until
   claim every minute: Int {
-    includes(result, minute) == (at_risk.has(minute) and @harms(ahead, need, minute))
+    includes(result, minute)
+      == (minute < until and at_risk.has(minute) and @harms(ahead, need, minute))
   }
 
   claim are_in_order(result)
 
-  if at_risk.is_empty() { return [] }
+  if at_risk.is_empty() or until <= at_risk.from { return [] }
   former = @before.chances(ahead.travel, need.site, at_risk)
 
   slowest = former.max_by(chance => chance.delay) else return []
 
   // Anyone who leaves after this is too late both for the promise and to match `former`.
   window = Span { ..at_risk, until: at_risk.until + max(need.promise, slowest.delay) }
-  @left_exposed(ahead, Loss { need, at_risk, former, window })
+  @left_exposed(ahead, Loss { need, at_risk, former, window }, until)
 }
 
 fn Change.is_colleague(self, other: Diary, need: Need) -> Bool {
   other.agenda.engineer != @before.agenda.engineer and other.knows(need.model)
 }
 
-fn Change.left_exposed(self, ahead: Forecast, loss: Loss) -> List<Span> {
+fn Change.left_exposed(self, ahead: Forecast, loss: Loss, until: Int) -> List<Span> {
   proved require @before.knows(loss.need.model) and loss.describes(self, ahead.travel)
 
   // A minute is listed exactly if neither the engineer nor a trained colleague makes up for it.
   claim every minute: Int {
-    includes(result, minute) == (loss.at_risk.has(minute) and @harms(ahead, loss.need, minute))
+    includes(result, minute)
+      == (minute < until and loss.at_risk.has(minute) and @harms(ahead, loss.need, minute))
   }
 
-  claim if not loss.at_risk.is_empty() { are_in_order(result) }
+  claim if loss.at_risk.from < min(loss.at_risk.until, until) { are_in_order(result) }
 
-  var harmed: List<Span> = [loss.at_risk]
+  var harmed: List<Span> = [Span { ..loss.at_risk, until: min(loss.at_risk.until, until) }]
   own = loss.chances_of(@after, ahead)
   loss.cut_made_up(edit harmed, own)
   prove every minute: Int {
@@ -222,7 +259,8 @@ fn Change.left_exposed(self, ahead: Forecast, loss: Loss) -> List<Span> {
   for at, other in ahead.diaries {
     invariant every minute: Int {
       includes(harmed, minute)
-        == (loss.at_risk.has(minute)
+        == (minute < until
+          and loss.at_risk.has(minute)
           and not @is_made_up_by(@after, ahead.travel, loss.need, minute)
           and every earlier in ahead.diaries[..at] {
             if earlier.agenda.engineer != @before.agenda.engineer

@@ -37,13 +37,14 @@ pub spec fn Listing.is_of(self, change: Change, ahead: Forecast, limit: Size) ->
     }
 }
 
-// The whole list may not fit in memory either, so it's built only as far as `limit`.
+// The whole list may not fit in memory either, so it's worked out only as far as `limit`.
 pub fn Listing.new(change: Change, ahead: Forecast, limit: Size) -> Listing {
   claim result.is_of(change, ahead, limit)
 
   var whole = List<Exposure>(), earliest = List<Exposure>(), count = 0
   for at, need in ahead.needs {
-    invariant count == ahead.needs[..at].sum(done => change.harm_to(ahead, done).size)
+    invariant min(count, limit + 1)
+      == min(ahead.needs[..at].sum(done => change.harm_to(ahead, done).size), limit + 1)
     invariant earliest.size <= at and (count > limit or whole.size == count)
     invariant has_earliest(earliest, change, ahead, ahead.needs[..at])
     invariant are_real(whole, change, ahead)
@@ -53,6 +54,11 @@ pub fn Listing.new(change: Change, ahead: Forecast, limit: Size) -> Listing {
           any gap in whole { gap.is_of(done) and gap.span.has(minute) }
         }
       }
+    }
+
+    if count > limit {
+      if change.first_harm(ahead, need) is some(gap) { earliest.push(need.exposure(gap)) }
+      continue
     }
 
     gaps = change.harm_to(ahead, need)
