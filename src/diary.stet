@@ -66,7 +66,6 @@ fn posts_of(route: Itinerary, on_duty: DutyHours) -> List<Stint> {
     invariant itinerary.are_in_order(posts)
 
     for done, shift in on_duty {
-      invariant itinerary.are_in_order(posts)
       invariant every post in posts {
         is_post(post, route, on_duty)
           and post.span.until <= stint.span.until

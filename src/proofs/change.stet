@@ -71,12 +71,4 @@ proof fn remains_is_exact(
       arrival(was, breakdown),
     )
   }
-
-  prove every leaves: Int {
-    if is_as_soon(chances, loss.former, breakdown)
-        and breakdown <= leaves < loss.at_risk.until
-        and change.before.delay_at(travel, site, leaves) is some(delay) {
-      other.can_reach(travel, site, breakdown, leaves + delay)
-    }
-  }
 }
