@@ -5,6 +5,8 @@
   keeps the times that it was given, so `expected` doesn't change and it isn't listed as `late`.
 - Should the past be fixed when a travel time, base or place changes? Today it's worked out again, so
   such a change can alter when an engineer did arrive after a repair, or whether they got to a visit.
+- Which half of rule 10 comes first, if a new report would go ahead of another callout? Today the one
+  that's waiting keeps its turn, so it may wait longer than that report would.
 
 ## Rules that must always hold
 1. No booking leaves my factory without an engineer who is trained on my laser and can get here in
@@ -77,9 +79,9 @@
   earlier. None goes ahead of another, even where a new report would, and `abandoned_visit` stays as
   recorded. One that was to be early by going straight on from it comes to follow it.
 - A callout that follows a repair does so whenever that ends, even after their shift. Any other keeps
-  its time unless it's brought forward, and they pass over any visit that would keep them
-  from it. If an overrun has them go straight on to it, and another is queued behind on that basis,
-  it counts as following the repair from then on.
+  its time unless it's brought forward, and they pass over any visit that would keep them from it. If
+  an overrun has them go straight on to it, and another is queued behind on that basis, it counts as
+  following the repair from then on.
 - A repair beside a visit doesn't free them from it. They still finish the visit, or pack up after
   the repair if the next callout breaks it off.
 - A visit that falls due during a repair in the same factory hasn't begun, so a callout that follows
@@ -87,12 +89,11 @@
   time, and then have to pack up or finish it, even if it's postponed or canceled.
 - If the quickest way to a breakdown begins after a later visit, as when there's no travel time from
   that factory, they do the visit first. No new visit is booked ahead of a callout.
-- A visit that they break off becomes `abandoned` at once, and stays so after a false alarm,
-  even one that's closed before they stop work. Later
-  visits that they can't get to stay booked, and are flagged and suggested for postponing. Until then
-  they're taken to attend whatever is left of each, and a new visit has to leave time to travel to
-  and from each, even one that they'd miss altogether.
-- `arrives` may allow for packing up a visit that turns out not to have begun. `expected` doesn't.
+- A visit that they break off becomes `abandoned` at once, and stays so after a false alarm, even
+  one that's closed before they stop work. Later visits that they can't get to stay booked, and are
+  flagged and suggested for postponing. Until then they're taken to attend whatever is left of each,
+  and a new visit has to leave time to travel to and from each, even one that they'd miss altogether.
+- `arrives` may allow for packing up a visit that turns out not to have begun.
 - A second breakdown in a factory is answered once the engineer is there, though the repair ahead of
   it may take days. If they were to be there off duty, it's answered when their shift or its own
   repair begins. They start for both breakdowns when they start for the first.
