@@ -1,16 +1,11 @@
 # Notes
 
 ## Open questions
-- Should a new travel time, base or place move a callout that doesn't follow a repair? Today its trip
-  keeps the times that it was given, so `expected` doesn't change and it isn't listed as `late`.
-- Should the past be fixed when a travel time, base or place changes? Today it's worked out again, so
-  such a change can alter when an engineer did arrive after a repair, or whether they got to a visit.
-- Which half of rule 10 comes first, if a new report would go ahead of another callout? Today the one
-  that's waiting keeps its turn, so it may wait longer than that report would.
+None.
 
 ## Rules that must always hold
-1. No booking leaves my factory without an engineer who is trained on my laser and can get here in
-   the time that I was promised, at any minute.
+1. No booking leaves my factory without an engineer who is trained on my laser and can get here by
+   the deadline, whenever it breaks down.
 2. Response time counts waiting for duty, packing up and travel, and nobody is counted on to leave
    a visit that can't be abandoned, or to get anywhere sooner than packing up and travel allow.
 3. A visit goes only to an engineer who is trained, on duty and able to get there. Nobody is booked
@@ -23,13 +18,28 @@
    laser is on duty and working in it.
 8. A real breakdown gets the response that coverage counted on.
 9. An open callout that's going to miss its promise is always in `callouts_at_risk`.
-10. When a repair ends early, the next breakdown waits no longer than a new report would, and
-    bringing it forward delays no other callout.
+10. Bringing a callout forward delays no other, and that comes first. When a repair ends early, the
+    next breakdown waits no longer than a new report would, except that it keeps its turn where
+    that report would go ahead of another callout.
+11. My breakdown is due exactly when my promised minutes of cover have run out, or at my limit if
+    that's sooner. Bookings, coverage and the emergency's record all use that one deadline.
+12. If I have no `cover`, every minute counts, so it's due `response_minutes` after it happens.
 
 ## Other rules that a user would notice
 
+### Deadlines
+- A contract's hours are read as duty hours are. Where they overlap, a minute counts once, and none
+  counts in a holiday. On a night when the clocks change, the minutes that really pass are counted.
+- If the minutes run out just at closing time, it's due then, and not at the next opening.
+- Hours of cover only stop the clock. A breakdown can happen outside them, so an exposure may run
+  through a night or a weekend, and an engineer may arrive or be booked outside them.
+- "Would wait longer" and an engineer's `response_minutes` are in elapsed time.
+- An emergency's `promised_by` is counted from the report, by the contract as it stood at the latest
+  try to send someone. Once someone has been sent, nothing moves it.
+- A null `holidays` or `at_most_minutes` is read as one that's left out.
+
 ### Reach
-- Promises run round the clock, so duty hours should include hours on call.
+- A promise with no `cover` runs round the clock, so duty hours should include hours on call.
 - Cover is for the next single breakdown. One engineer may be the cover for several factories.
 - An engineer can be sent only while on duty. The trip and the repair may run past the shift's end.
 - A shift whose `until` isn't later than its `from` ends on the next day. A time that the clocks
@@ -47,6 +57,8 @@
 - The present time is rounded up to a whole minute.
 - A change to factories, engineers or travel times is never refused for what it exposes. `/coverage`
   shows the effect. Nothing is deleted: end a contract with null, and give a leaver no duty hours.
+- After a new travel time, base or place, the past is worked out again. That can alter when an
+  engineer did arrive after a repair, or whether they got to a visit.
 
 ### Visits
 - A visit is refused only if a factory would be out of reach and would wait longer than without it.
