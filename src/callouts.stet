@@ -1,6 +1,7 @@
 // Every change to the stored emergencies, and the advice that follows from them.
 import error
 import ./change { Change }
+import ./contract_clock { Promise }
 import ./diary { Agenda, Diary }
 import ./dispatch { Breakdown, Sending }
 import ./emergency { Assignment, Emergency, Plan, RepairMinutes, Revision, Unanswered }
@@ -10,7 +11,6 @@ import ./itinerary { Callout, Stop }
 import ./listing { Listing, most_exposures }
 import ./missed
 import ./relief { Advice }
-import ./roster { Promise }
 import ./spans { Span }
 import ./stand_down
 import ./state { State }

@@ -2,10 +2,10 @@
 // callouts are all judged here.
 part proofs/change
 
+import ./contract_clock { longest_promise }
 import ./diary { Agenda, Diary }
 import ./forecast { Exposure, Forecast, Need }
 import ./reach { Chance, arrival, arrives_by, is_as_soon, is_open }
-import ./roster { longest_promise }
 import ./spans { Span, are_in_order, includes }
 import ./travel { Travel }
 import ./itinerary { Site }

@@ -1,10 +1,11 @@
 // Sending an engineer to a breakdown. No promise to another factory holds them back.
 import ./change { Change }
+import ./contract_clock { Promise }
 import ./diary { Agenda, Diary }
 import ./forecast { Forecast, Need }
 import ./itinerary { Callout, Repair, Site, Stop }
 import ./reach { Trip }
-import ./roster { Id, Promise }
+import ./roster { Id }
 import ./spans { Span }
 
 // `abandoned` is the visit that they break off, cut short to when they'll have packed up.

@@ -1,8 +1,9 @@
 // All the promises and all the engineers over a stretch of time, and who can reach whom in it.
+import ./contract_clock { Promise, longest_promise }
 import ./diary { Diary, chances_decide }
 import ./itinerary { Site }
 import ./reach { Chance, Trip }
-import ./roster { Id, Promise, longest_promise }
+import ./roster { Id }
 import ./spans { Span, includes }
 import ./travel { Travel }
 

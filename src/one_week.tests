@@ -6,11 +6,12 @@ import time
 import ./acting { Ada, Clocks, Hours, Outlook, Plant, Roads, Stay, day, friday }
 import ./booking
 import ./callouts { CalloutAtRisk }
+import ./contract_clock { Promise }
 import ./dates { Offer, Wish }
 import ./duty { Shift, Weekday }
 import ./emergency { Emergency }
 import ./forecast { Exposure }
-import ./roster { Engineer, Factory, Promise }
+import ./roster { Engineer, Factory }
 import ./schedule
 import ./spans { Span }
 import ./state { State }

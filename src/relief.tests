@@ -1,6 +1,7 @@
+import ./contract_clock { Promise }
 import ./itinerary { Callout }
 import ./reach { Trip }
-import ./roster { Id, Promise }
+import ./roster { Id }
 import ./worlds { agenda, stop, told, world }
 
 // Ada has been called from ulm to kiel, and is out of bonn's reach until 1460.

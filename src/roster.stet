@@ -1,6 +1,7 @@
 // What coordinators tell the service about the world.
+import ./contract_clock { Promise }
 import ./duty { Shift }
-import ./spans { Span, includes, minutes_per_day }
+import ./spans { Span, includes }
 
 const id_characters = ascii_set("abcdefghijklmnopqrstuvwxyz0123456789-_")
 
@@ -10,8 +11,6 @@ pub type Id = Text
   where 1 <= it.size <= 40 and it.bytes.all(byte => id_characters.has(byte)),
     "must be 1 to 40 lower-case letters, digits, hyphens or underscores"
 
-pub const longest_promise = 7 * minutes_per_day
-pub type Promise = Int where 1 <= it <= longest_promise
 pub type InstalledModels = List<Id> where it.size <= 10
 
 // A factory without a contract has no `response_minutes`.

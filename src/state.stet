@@ -1,11 +1,12 @@
 // The stored data, and the rules that every change to it has to pass.
 import server/saved_state { Tx }
 import server/store
+import ./contract_clock { longest_promise }
 import ./diary { Agenda, Diary }
 import ./emergency { Assignment, Emergency, EmergencyIndexes, Plan }
 import ./forecast { Forecast, Need }
 import ./itinerary { Callout, Site, Stop }
-import ./roster { Engineer, Factory, Id, longest_promise }
+import ./roster { Engineer, Factory, Id }
 import ./spans { Span }
 import ./travel { Place, Travel, longest_leg }
 import ./visit { Visit, VisitIndexes, longest_visit }

@@ -1,9 +1,10 @@
 // Small forecasts for the tests of the core. The time is minute 100, every laser is a tx5, everyone
 // is always on duty, and each factory is named after its place.
+import ./contract_clock { Promise }
 import ./diary { Agenda, Diary }
 import ./forecast { Exposure, Forecast, Need }
 import ./itinerary { PackUp, Site, Stop }
-import ./roster { Id, Promise }
+import ./roster { Id }
 import ./spans { Span }
 import ./travel { Travel }
 

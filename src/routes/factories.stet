@@ -3,7 +3,8 @@ import error
 import json { Json }
 import server/http { Request, Response, SignedIn }
 import server/verbs { Verbs }
-import ../roster { Factory, Id, InstalledModels, Promise }
+import ../contract_clock { Promise }
+import ../roster { Factory, Id, InstalledModels }
 import ../state { database }
 
 pub fn add_routes(edit router: http.Router<Text>) {
