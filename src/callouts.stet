@@ -1,7 +1,7 @@
 // Every change to the stored emergencies, and the advice that follows from them.
 import error
 import ./change { Change }
-import ./contract_clock { Promise }
+import ./contract_clock { ContractClock }
 import ./diary { Agenda, Diary }
 import ./dispatch { Breakdown, Sending }
 import ./emergency { Assignment, Emergency, Plan, RepairMinutes, Revision, Unanswered }
@@ -68,7 +68,7 @@ spec fn is_recorded(
 spec fn is_promised_as_covered(ahead: Forecast, saved: Emergency) -> Bool {
   (every need in ahead.needs {
     if need.site.factory == saved.factory and need.model == saved.model {
-      saved.promised_by == saved.reported + need.promise
+      saved.promised_by == need.clock.deadline(saved.reported)
     }
   })
     and (saved.promised_by is none or any need in ahead.needs {
@@ -149,14 +149,14 @@ fn choose(state: State, ahead: Forecast, id: Str, emergency: Emergency, named: T
   }
 
   // Unless a coordinator names someone, a factory that was covered gets its engineer in time.
-  claim every promise: Promise {
+  claim every clock: ContractClock {
     if named is none
         and state.factories.row(emergency.factory) is not none
         and ahead.covers(
-          Need { site: state.site(emergency.factory), model: emergency.model, promise },
+          Need { site: state.site(emergency.factory), model: emergency.model, clock },
           ahead.now,
         ) {
-      succeeds and result.callout.trip.arrives <= ahead.now + promise
+      succeeds and result.callout.trip.arrives <= clock.deadline(ahead.now)
     }
   }
 

@@ -37,11 +37,12 @@ pub spec fn Change.is_made_up_by(
   need: Need,
   breakdown: Int,
 ) -> Bool {
-  other.can_reach(travel, need.site, breakdown, breakdown + need.promise) or every leaves: Int {
-    if leaves >= breakdown and @before.delay_at(travel, need.site, leaves) is some(delay) {
-      other.can_reach(travel, need.site, breakdown, leaves + delay)
+  other.can_reach(travel, need.site, breakdown, need.clock.deadline(breakdown))
+    or every leaves: Int {
+      if leaves >= breakdown and @before.delay_at(travel, need.site, leaves) is some(delay) {
+        other.can_reach(travel, need.site, breakdown, leaves + delay)
+      }
     }
-  }
 }
 
 // Neither the engineer nor any trained colleague makes up for the change.
@@ -72,7 +73,7 @@ fn Loss.chances_of(self, diary: Diary, ahead: Forecast) -> List<Chance> {
 
 // Someone makes up for it by keeping the promise, or by being no later than the engineer was.
 spec fn Loss.remains(self, chances: [Chance], breakdown: Int) -> Bool {
-  not arrives_by(chances, breakdown, breakdown + @need.promise)
+  not arrives_by(chances, breakdown, @need.clock.deadline(breakdown))
     and not is_as_soon(chances, @former, breakdown)
 }
 
@@ -83,7 +84,7 @@ fn Loss.cut_made_up(self, edit breakdowns: List<Span>, chances: [Chance]) {
 
   claim if are_in_order(old breakdowns) { are_in_order(breakdowns) }
 
-  reach.cut_in_reach(edit breakdowns, chances, @need.promise)
+  reach.cut_in_reach(edit breakdowns, chances, @need.clock)
   reach.cut_as_soon(edit breakdowns, chances, @former)
 }
 
@@ -113,7 +114,7 @@ pub spec fn Change.exposes_nobody(self, ahead: Forecast) -> Bool {
 
 // Whenever the engineer could have kept a promise, they or a trained colleague still can.
 pub spec fn Change.keeps_promise(self, ahead: Forecast, need: Need, breakdown: Int) -> Bool {
-  due = breakdown + need.promise
+  due = need.clock.deadline(breakdown)
   if @before.knows(need.model) and @before.can_reach(ahead.travel, need.site, breakdown, due) {
     (@after.knows(need.model) and @after.can_reach(ahead.travel, need.site, breakdown, due))
       or any other in ahead.diaries {
@@ -191,17 +192,17 @@ fn Change.harm_before(self, ahead: Forecast, need: Need, until: Int) -> List<Spa
     if @harms(ahead, need, minute) { minute < moved.until }
   }
 
+  // This is the last breakdown that's due before the engineer's plans change.
+  last_due = need.clock.earliest_served(moved.from + 1) - 1
   prove every minute: Int {
-    if @harms(ahead, need, minute) and minute < moved.from - need.promise {
-      @harms(ahead, need, moved.from - need.promise)
-    }
+    if @harms(ahead, need, minute) and minute < last_due { @harms(ahead, need, last_due) }
   } by {
-    early_harm_lasts(self, ahead, need, minute, moved.from - need.promise)
+    early_harm_lasts(self, ahead, need, minute, last_due)
   }
 
   // An earlier breakdown may be waiting for the engineer. If one whose promise had run out is
   // harmed, then so is the last of those, and only then is it worth looking back a week.
-  since = max(ahead.now, moved.from - need.promise)
+  since = max(ahead.now, last_due)
   harmed = @harm_within(ahead, need, Span { ..moved, from: since }, until)
   if since == ahead.now or (since < until and not harmed.any(span => span.has(since))) {
     return harmed
@@ -226,7 +227,7 @@ fn Change.harm_within(self, ahead: Forecast, need: Need, at_risk: Span, until: I
   slowest = former.max_by(chance => chance.delay) else return []
 
   // Anyone who leaves after this is too late both for the promise and to match `former`.
-  window = Span { ..at_risk, until: at_risk.until + max(need.promise, slowest.delay) }
+  window = Span { ..at_risk, until: max(need.window(at_risk).until, at_risk.until + slowest.delay) }
   @left_exposed(ahead, Loss { need, at_risk, former, window }, until)
 }
 

@@ -1,6 +1,6 @@
 // Sending an engineer to a breakdown. No promise to another factory holds them back.
 import ./change { Change }
-import ./contract_clock { Promise }
+import ./contract_clock { ContractClock, Promise }
 import ./diary { Agenda, Diary }
 import ./forecast { Forecast, Need }
 import ./itinerary { Callout, Repair, Site, Stop }
@@ -42,9 +42,9 @@ pub fn send_soonest(ahead: Forecast, breakdown: Breakdown, model: Id) -> Sending
   }
 
   // A real breakdown gets the response that coverage counted on.
-  claim every promise: Promise {
-    if ahead.covers(Need { site: breakdown.site, model, promise }, ahead.now) {
-      result is some(sending) and sending.callout.trip.arrives <= ahead.now + promise
+  claim every clock: ContractClock {
+    if ahead.covers(Need { site: breakdown.site, model, clock }, ahead.now) {
+      result is some(sending) and sending.callout.trip.arrives <= clock.deadline(ahead.now)
     }
   }
 

@@ -1,5 +1,5 @@
 // All the promises and all the engineers over a stretch of time, and who can reach whom in it.
-import ./contract_clock { Promise, longest_promise }
+import ./contract_clock { ContractClock, longest_promise }
 import ./diary { Diary, chances_decide }
 import ./itinerary { Site }
 import ./reach { Chance, Trip }
@@ -8,7 +8,7 @@ import ./spans { Span, includes }
 import ./travel { Travel }
 
 // A factory needs an engineer in reach for each of its models.
-pub data Need { site: Site, model: Id, promise: Promise }
+pub data Need { site: Site, model: Id, clock: ContractClock }
 
 // A breakdown of this model at any minute of `span` wouldn't be answered as promised.
 pub data Exposure { factory: Id, model: Id, span: Span }
@@ -24,7 +24,16 @@ pub fn Need.exposure(self, span: Span) -> Exposure {
 pub fn Need.exposures(self, gaps: [Span]) -> List<Exposure> { gaps.map(span => @exposure(span)) }
 
 // When an engineer could set off and still be in time for a breakdown in `span`.
-pub fn Need.window(self, span: Span) -> Span { Span { ..span, until: span.until + @promise } }
+pub fn Need.window(self, span: Span) -> Span {
+  claim result.from == span.from and result.until == @clock.deadline(span.until - 1) + 1
+  claim every minute: Int {
+    if minute < span.until { @clock.deadline(minute) < result.until }
+  } by {
+    contract_clock.later_is_due_no_sooner(@clock, minute, span.until - 1)
+  }
+
+  Span { ..span, until: @clock.due(span.until - 1) + 1 }
+}
 
 // It says nothing about the minutes before `now`.
 pub data Forecast { now: Int, travel: Travel, needs: List<Need>, diaries: List<Diary> }
@@ -33,7 +42,7 @@ pub data Forecast { now: Int, travel: Travel, needs: List<Need>, diaries: List<D
 pub spec fn Forecast.covers(self, need: Need, breakdown: Int) -> Bool {
   any diary in @diaries {
     diary.knows(need.model)
-      and diary.can_reach(@travel, need.site, breakdown, breakdown + need.promise)
+      and diary.can_reach(@travel, need.site, breakdown, need.clock.deadline(breakdown))
   }
 }
 
@@ -80,7 +89,7 @@ pub fn Forecast.gaps_of(self, need: Need, span: Span) -> List<Span> {
     if gaps.is_empty() { break }
     if not diary.knows(need.model) { continue }
     chances = @chances_for(diary, need, span)
-    reach.cut_in_reach(edit gaps, chances, need.promise)
+    reach.cut_in_reach(edit gaps, chances, need.clock)
   }
 
   gaps
@@ -89,8 +98,8 @@ pub fn Forecast.gaps_of(self, need: Need, span: Span) -> List<Span> {
 fn Forecast.chances_for(self, diary: Diary, need: Need, span: Span) -> List<Chance> {
   claim every minute: Int {
     if span.has(minute) {
-      reach.arrives_by(result, minute, minute + need.promise)
-        == diary.can_reach(@travel, need.site, minute, minute + need.promise)
+      reach.arrives_by(result, minute, need.clock.deadline(minute))
+        == diary.can_reach(@travel, need.site, minute, need.clock.deadline(minute))
     }
   } by {
     chances_decide(
@@ -100,7 +109,7 @@ fn Forecast.chances_for(self, diary: Diary, need: Need, span: Span) -> List<Chan
       need.window(span),
       result,
       minute,
-      minute + need.promise,
+      need.clock.deadline(minute),
     )
   }
 
@@ -113,12 +122,12 @@ pub fn Forecast.in_reach(self, diary: Diary, need: Need, span: Span) -> List<Spa
     includes(result, minute)
       == (span.has(minute)
         and diary.knows(need.model)
-        and diary.can_reach(@travel, need.site, minute, minute + need.promise))
+        and diary.can_reach(@travel, need.site, minute, need.clock.deadline(minute)))
   }
 
   if not diary.knows(need.model) { return [] }
   var near: List<Span> = [span], far: List<Span> = [span]
-  reach.cut_in_reach(edit far, @chances_for(diary, need, span), need.promise)
+  reach.cut_in_reach(edit far, @chances_for(diary, need, span), need.clock)
   spans.cut_all(edit near, far)
   near
 }

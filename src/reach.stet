@@ -1,5 +1,6 @@
 // Whether one engineer can reach one factory in time, for a breakdown at any minute. It works on
 // whole spans, so a month costs little more than an hour.
+import ./contract_clock { ContractClock }
 import ./spans { Span, are_in_order, cut, cut_all, includes }
 
 // The engineer can be sent at any minute of `span`, and is at the factory `delay` minutes later.
@@ -47,20 +48,39 @@ pub fn quickest(chances: [Chance], breakdown: Int) -> Trip? {
 }
 
 // Removes the breakdowns for which this engineer would keep the promise.
-pub fn cut_in_reach(edit breakdowns: List<Span>, chances: [Chance], promise: Int) {
+pub fn cut_in_reach(edit breakdowns: List<Span>, chances: [Chance], clock: ContractClock) {
   claim every minute: Int {
     includes(breakdowns, minute)
-      == (includes(old breakdowns, minute) and not arrives_by(chances, minute, minute + promise))
+      == (includes(old breakdowns, minute)
+        and not arrives_by(chances, minute, clock.deadline(minute)))
   }
 
   claim if are_in_order(old breakdowns) { are_in_order(breakdowns) }
 
-  for chance in chances {
-    slack = promise - chance.delay
-    if slack >= 0 {
-      cut(edit breakdowns, Span { ..chance.span, from: chance.span.from - slack })
-    }
+  for chance in chances { cut_served(edit breakdowns, chance, clock) }
+}
+
+fn cut_served(edit breakdowns: List<Span>, chance: Chance, clock: ContractClock) {
+  claim every minute: Int {
+    includes(breakdowns, minute)
+      == (includes(old breakdowns, minute)
+        and not (is_open(chance, minute) and arrival(chance, minute) <= clock.deadline(minute)))
   }
+
+  claim if are_in_order(old breakdowns) { are_in_order(breakdowns) }
+
+  Chance { span, delay } = chance
+  if delay > clock.at_most { return }
+  served = Span { ..span, from: clock.earliest_served(span.from + delay) }
+  if delay <= clock.minutes { return cut(edit breakdowns, served) }
+
+  // A longer trip is in time only for the breakdowns whose clock will stop for long enough.
+  var in_time = List<Span>()
+  for gap in breakdowns {
+    if gap.overlaps(served) { in_time.append(clock.can_wait(gap.within(served), delay)) }
+  }
+
+  cut_all(edit breakdowns, in_time)
 }
 
 // Removes the breakdowns for which this engineer is at least as soon as `former` would have been.

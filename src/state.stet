@@ -1,7 +1,7 @@
 // The stored data, and the rules that every change to it has to pass.
 import server/saved_state { Tx }
 import server/store
-import ./contract_clock { longest_promise }
+import ./contract_clock { longest_promise, round_the_clock }
 import ./diary { Agenda, Diary }
 import ./emergency { Assignment, Emergency, EmergencyIndexes, Plan }
 import ./forecast { Forecast, Need }
@@ -159,7 +159,7 @@ fn State.needs(self) -> List<Need> {
           need.site.factory == id
             and need.site.place == factory.place
             and need.model == model
-            and need.promise == promise
+            and need.clock == round_the_clock(promise)
         }
       }
     }
@@ -169,15 +169,15 @@ fn State.needs(self) -> List<Need> {
     @factories.row(need.site.factory) is some(factory)
       and factory.place == need.site.place
       and factory.models.has(need.model)
-      and factory.response_minutes == need.promise
+      and factory.response_minutes == need.clock.minutes
   }
 
   var needs = List<Need>()
   for row in @factories.all() {
     factory = row.value()
-    promise = factory.response_minutes else continue
+    clock = round_the_clock(factory.response_minutes else continue)
     site = Site { factory: row.key(), place: factory.place }
-    for model in factory.models { needs.push(Need { site, model, promise }) }
+    for model in factory.models { needs.push(Need { site, model, clock }) }
   }
 
   needs

@@ -1,6 +1,6 @@
 // Small forecasts for the tests of the core. The time is minute 100, every laser is a tx5, everyone
 // is always on duty, and each factory is named after its place.
-import ./contract_clock { Promise }
+import ./contract_clock { Promise, round_the_clock }
 import ./diary { Agenda, Diary }
 import ./forecast { Exposure, Forecast, Need }
 import ./itinerary { PackUp, Site, Stop }
@@ -36,7 +36,12 @@ pub fn world(promises: List<(Id, Promise)>, agendas: List<Agenda>) -> Forecast {
     }
   }
 
-  needs = promises.map(((place, promise)) => Need { site: site(place), model: "tx5", promise })
+  needs = promises.map(((place, promise)) => Need {
+    site: site(place),
+    model: "tx5",
+    clock: round_the_clock(promise),
+  })
+
   diaries = agendas.map(each_agenda => Diary(travel, each_agenda, now: 100))
   Forecast { now: 100, travel, needs, diaries }
 }

@@ -7,14 +7,14 @@ spec fn Loss.describes(self, change: Change, travel: Travel) -> Bool {
   change.moved?.until == @at_risk.until
     and change.before.has_chances(travel, @need.site, @at_risk, @former)
     and @window.from == @at_risk.from
-    and @window.until >= @at_risk.until + @need.promise
+    and @window.until > @need.clock.deadline(@at_risk.until - 1)
     and every was in @former { @window.until >= @at_risk.until + was.delay }
 }
 
 // A breakdown that waits past its promise for the engineer's plans to change is no worse off than a
 // later one that does.
 proof fn early_harm_lasts(change: Change, ahead: Forecast, need: Need, early: Int, later: Int) {
-  require change.moved is some(span) and early < later and later + need.promise <= span.from
+  require change.moved is some(span) and early < later and need.clock.deadline(later) <= span.from
   require change.harms(ahead, need, early)
   claim change.harms(ahead, need, later)
 
@@ -45,6 +45,7 @@ proof fn remains_is_exact(
   }
 
   spec site = loss.need.site
+  contract_clock.later_is_due_no_sooner(loss.need.clock, breakdown, loss.at_risk.until - 1)
   diary.chances_decide(
     other,
     travel,
@@ -52,7 +53,7 @@ proof fn remains_is_exact(
     loss.window,
     chances,
     breakdown,
-    breakdown + loss.need.promise,
+    loss.need.clock.deadline(breakdown),
   )
   prove every was in loss.former {
     if is_open(was, breakdown) {
