@@ -13,8 +13,18 @@ pub type Id = Text
 
 pub type InstalledModels = List<Id> where it.size <= 10
 
-// A factory without a contract has no `response_minutes`.
-pub data Factory { place: Id, models: InstalledModels, response_minutes: Promise? }
+pub type CoverHours = List<Shift> where 1 <= it.size <= 28
+
+// When a contract's clock runs, by the clocks of `zone`. `at_most` is in elapsed minutes.
+pub data Cover { zone: Text, hours: CoverHours, holidays: List<Span>, at_most: Promise }
+
+// A factory without a contract has no `response_minutes`. Without `cover`, every minute counts.
+pub data Factory {
+  place: Id,
+  models: InstalledModels,
+  response_minutes: Promise?,
+  cover: Cover? = none,
+}
 
 pub fn Factory.promise_for(self, model: Str) -> Promise? {
   if @models.any(installed => installed == model) { @response_minutes } else { none }

@@ -24,6 +24,34 @@ pub fn add_factory(desk: TestClient, id: Str, place: Str, promise: Int) {
   expect desk.put("/factories/{id}", body.finish()).status() == 204
 }
 
+pub const office_hours = `[{"days":["mon","tue","wed","thu","fri"],"from":"08:00","until":"17:00"}]`
+
+// Ada keeps office hours, in ulm. `leave` is JSON.
+pub fn add_office_engineer(desk: TestClient, leave: Str = "[]") {
+  body = """
+    \{"base":"ulm","models":["tx5"],"zone":"UTC","duty":{office_hours},"leave":{leave}}
+    """
+  expect desk.put("/engineers/ada", body).status() == 204
+}
+
+// A contract's `cover`. `more` has any other fields, each after a comma.
+pub fn cover(zone: Str = "UTC", hours: Str = office_hours, more: Str = "") -> Text {
+  "\{\"zone\":\"{zone}\",\"hours\":{hours}{more}}"
+}
+
+// The field of a `cover` that gives it one holiday.
+pub fn holiday(from: Str, until: Str) -> Text {
+  ",\"holidays\":[{json.object().put("from", march(from)).put("until", march(until)).finish()}]"
+}
+
+// Saves a factory that has one laser, a tx5. `promise` and `terms` are JSON.
+pub fn put_contract(desk: TestClient, id: Str, place: Str, promise: Str, terms: Str) -> Int {
+  body = """
+    \{"place":"{place}","models":["tx5"],"response_minutes":{promise},"cover":{terms}}
+    """
+  desk.put("/factories/{id}", body).status()
+}
+
 pub fn add_leg(desk: TestClient, from: Str, to: Str, minutes: Int) {
   leg = json.object().put("from", from).put("to", to).put("minutes", minutes).finish()
   expect desk.post("/travel", "\{\"legs\":[{leg}]}").status() == 204

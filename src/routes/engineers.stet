@@ -1,12 +1,10 @@
 // Engineers, with their training, duty hours and leave.
-import error
 import json { Json }
-import tzdata
 import server/http { Request, Response, SignedIn }
 import server/verbs { Verbs }
 import ../roster { Engineer, Id, Shifts, Training }
 import ../state { database }
-import ./wire { Period, WholeMinute }
+import ./wire { Absences, Period }
 
 pub fn add_routes(edit router: http.Router<Text>) {
   router.read("GET /engineers", list)
@@ -35,14 +33,12 @@ fn list(_: SignedIn<Text>, request: Request) -> Engineers {
   })
 }
 
-data Absence { from: WholeMinute, until: WholeMinute }
-type Leave = List<Absence> where it.size <= 200
-data NewEngineer is Json { base: Id, models: Training, zone: Text, duty: Shifts, leave: Leave }
+data NewEngineer is Json { base: Id, models: Training, zone: Text, duty: Shifts, leave: Absences }
 
 // `leave` has no default, so that forgetting it can't put someone who is away back on duty.
 fn put(caller: SignedIn<Text>, request: Request, id: Id, new: NewEngineer) -> Response {
-  _ = error.check_field("zone", tzdata.load(new.zone), "must be a time zone, such as Europe/Berlin")
-  leave = new.leave.map(absence => wire.span_of(absence.from, absence.until))
+  wire.check_zone(new.zone)
+  leave = wire.spans_of(new.leave)
   engineer = Engineer {
     base: new.base,
     models: new.models,

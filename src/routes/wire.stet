@@ -2,6 +2,7 @@
 import error
 import json { Json }
 import time { Timestamp }
+import tzdata
 import ../duty
 import ../forecast { Exposure }
 import ../itinerary { PackUp }
@@ -24,6 +25,18 @@ pub fn time_of(minute: Int) -> Timestamp { Timestamp.of(duty.moment_of(minute)) 
 pub fn span_of(from: WholeMinute, until: WholeMinute) -> Span {
   error.check(from < until, "until has to be later than from")
   Span { from: minute_of(from), until: minute_of(until) }
+}
+
+// An engineer's leave, or a factory's holidays.
+pub data Absence { from: WholeMinute, until: WholeMinute }
+pub type Absences = List<Absence> where it.size <= 200
+
+pub fn spans_of(absences: Absences) -> List<Span> {
+  absences.map(absence => span_of(absence.from, absence.until))
+}
+
+pub fn check_zone(name: Str) {
+  _ = error.check_field("zone", tzdata.load(name), "must be a time zone, such as Europe/Berlin")
 }
 
 pub data Period is Json { from: Timestamp, until: Timestamp }
