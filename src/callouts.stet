@@ -18,9 +18,9 @@ import ./visit { longest_visit }
 import ./waiting { Risk }
 
 // A callout may abandon a visit, which changes the diary for as long as that would have lasted.
-pub fn forecast_from(state: State, now: Int) -> Forecast {
-  state.forecast(now, Span { from: now, until: now + longest_visit })
-}
+fn span_from(now: Int) -> Span { Span { from: now, until: now + longest_visit } }
+
+pub fn forecast_from(state: State, now: Int) -> Forecast { state.forecast(now, span_from(now)) }
 
 // Sends an engineer if it can, and saves the emergency either way.
 pub fn record(edit state: State, id: Str, take emergency: Emergency, named: Text?, now: Int) {
@@ -48,7 +48,7 @@ spec fn is_recorded(
     and saved.model == model
     and saved.reported == reported.reported
     and saved.repair == repair
-    and is_promised_as_covered(ahead, saved)
+    and is_promised_as_covered(before.needs(span_from(saved.reported)), saved)
     and match saved.answer {
       :nobody(_) => choose(before, ahead, id, reported, named) fails _
         and saved.exposed == reported.exposed
@@ -64,14 +64,14 @@ spec fn is_recorded(
     }
 }
 
-// It has a deadline exactly if coverage counts its factory and model, and that's the same promise.
-spec fn is_promised_as_covered(ahead: Forecast, saved: Emergency) -> Bool {
-  (every need in ahead.needs {
+// It has a deadline exactly if coverage counts its factory and model, and that's the same deadline.
+spec fn is_promised_as_covered(needs: [Need], saved: Emergency) -> Bool {
+  (every need in needs {
     if need.site.factory == saved.factory and need.model == saved.model {
       saved.promised_by == need.clock.deadline(saved.reported)
     }
   })
-    and (saved.promised_by is none or any need in ahead.needs {
+    and (saved.promised_by is none or any need in needs {
       need.site.factory == saved.factory and need.model == saved.model
     })
 }
@@ -87,8 +87,10 @@ fn answer(edit state: State, id: Str, take emergency: Emergency, named: Text?, n
     and is_recorded(old state, id, old emergency, named, now, saved)
 
   ahead = forecast_from(state, now)
-  promise = state.factories.get(emergency.factory)?.promise_for(emergency.model)
-  promised_by = promise.map(minutes => emergency.reported + minutes)
+
+  // A second try may come so long after the report that this forecast doesn't reach back to it.
+  reported = emergency.reported
+  promised_by = state.due(emergency.factory, emergency.model, reported, span_from(reported))
   sending = choose(state, ahead, id, emergency, named) catch why {
     state.emergencies.put(id, Emergency { ..emergency, promised_by, answer: :nobody(why) })
     return

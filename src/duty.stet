@@ -1,4 +1,4 @@
-// Weekly duty hours, which follow the clocks in an engineer's own time zone.
+// Weekly hours of duty or cover, which follow the clocks in an engineer's or a factory's time zone.
 import time
 import tzdata
 import zone { LocalTime, Zone }

@@ -1,7 +1,8 @@
 // What coordinators tell the service about the world.
-import ./contract_clock { Promise }
+import ./contract_clock { ContractClock, Promise, round_the_clock }
 import ./duty { Shift }
 import ./spans { Span, includes }
+import ./stopwatch { Stopwatch }
 
 const id_characters = ascii_set("abcdefghijklmnopqrstuvwxyz0123456789-_")
 
@@ -26,8 +27,27 @@ pub data Factory {
   cover: Cover? = none,
 }
 
-pub fn Factory.promise_for(self, model: Str) -> Promise? {
-  if @models.any(installed => installed == model) { @response_minutes } else { none }
+// The clock is right for deadlines within `horizon`. Outside that it never stops.
+pub fn Factory.clock(self, horizon: Span) -> ContractClock? {
+  require not horizon.is_empty()
+  claim result?.minutes == @response_minutes
+
+  // Rule 12 of NOTES.md.
+  claim if result is some(clock) and @cover is none {
+    every breakdown: Int { clock.deadline(breakdown) == breakdown + clock.minutes }
+  }
+
+  claim if result is some(clock) and @cover is some(cover) {
+    clock.at_most == cover.at_most and every minute: Int {
+      if horizon.has(minute) and includes(cover.holidays, minute) { clock.cover.is_paused(minute) }
+    }
+  }
+
+  minutes = try @response_minutes
+  cover = @cover else return round_the_clock(minutes)
+  var paused: List<Span> = [horizon]
+  spans.cut_all(edit paused, time_on(cover.hours, cover.zone, cover.holidays, horizon))
+  ContractClock { minutes, at_most: cover.at_most, cover: Frozen.of(Stopwatch(paused)) }
 }
 
 pub type Training = List<Id> where it.size <= 100
@@ -42,8 +62,12 @@ pub fn Engineer.on_duty(self, horizon: Span) -> List<Span> {
     if includes(@leave, minute) { not includes(result, minute) }
   }
 
+  time_on(@shifts, @zone, @leave, horizon)
+}
+
+fn time_on(shifts: [Shift], zone: Str, away: [Span], horizon: Span) -> List<Span> {
   var on: List<Span> = [horizon]
-  spans.cut_all(edit on, duty.time_off(@shifts, duty.stored_zone(@zone), horizon))
-  spans.cut_all(edit on, @leave)
+  spans.cut_all(edit on, duty.time_off(shifts, duty.stored_zone(zone), horizon))
+  spans.cut_all(edit on, away)
   on
 }

@@ -1,7 +1,7 @@
 // The stored data, and the rules that every change to it has to pass.
 import server/saved_state { Tx }
 import server/store
-import ./contract_clock { longest_promise, round_the_clock }
+import ./contract_clock { longest_promise }
 import ./diary { Agenda, Diary }
 import ./emergency { Assignment, Emergency, EmergencyIndexes, Plan }
 import ./forecast { Forecast, Need }
@@ -38,15 +38,19 @@ pub fn State.save_travel(edit self, travel: Travel) {
 // the effect further. Whereabouts out there hang on work up to two more legs away.
 const forecast_margin = longest_promise + 4 * longest_leg
 
+fn horizon_of(span: Span) -> Span {
+  Span { from: span.from - forecast_margin, until: span.until + forecast_margin }
+}
+
 // Returns a forecast that can answer for breakdowns in `span`, and for changes to work in it.
 pub fn State.forecast(self, now: Int, span: Span) -> Forecast {
-  claim result.now == now and result.needs == @needs()
+  claim result.now == now and result.needs == @needs(span)
 
-  horizon = Span { from: span.from - forecast_margin, until: span.until + forecast_margin }
+  horizon = horizon_of(span)
   travel = @travel()
   diaries =
     @engineers.all().map(row => Diary(travel, @agenda(row.key(), row.value(), horizon, now), now))
-  Forecast { now, travel, needs: @needs(), diaries }
+  Forecast { now, travel, needs: @needs(span), diaries }
 }
 
 // Returns a forecast from now with no promises and only this diary, which is much quicker to make.
@@ -150,16 +154,24 @@ pub fn State.site(self, factory: Id) -> Site {
   Site { factory, place: found.place }
 }
 
-fn State.needs(self) -> List<Need> {
+// When a breakdown is due, by the clock that a forecast for `span` gives the factory. It's none
+// unless the factory has a contract that lists the model.
+pub fn State.due(self, factory: Str, model: Str, breakdown: Int, span: Span) -> Int? {
+  found = try @factories.get(factory)
+  if not found.models.any(installed => installed == model) { return none }
+  (try found.clock(horizon_of(span))).due(breakdown)
+}
+
+pub fn State.needs(self, span: Span) -> List<Need> {
   // No contract is left out, and none is made up.
   claim every id: Text {
-    if @factories.row(id) is some(factory) and factory.response_minutes is some(promise) {
+    if @factories.row(id) is some(factory) and factory.response_minutes is not none {
       every model in factory.models {
         any need in result {
           need.site.factory == id
             and need.site.place == factory.place
             and need.model == model
-            and need.clock == round_the_clock(promise)
+            and factory.clock(horizon_of(span)) == need.clock
         }
       }
     }
@@ -169,13 +181,13 @@ fn State.needs(self) -> List<Need> {
     @factories.row(need.site.factory) is some(factory)
       and factory.place == need.site.place
       and factory.models.has(need.model)
-      and factory.response_minutes == need.clock.minutes
+      and factory.clock(horizon_of(span)) == need.clock
   }
 
   var needs = List<Need>()
   for row in @factories.all() {
     factory = row.value()
-    clock = round_the_clock(factory.response_minutes else continue)
+    clock = factory.clock(horizon_of(span)) else continue
     site = Site { factory: row.key(), place: factory.place }
     for model in factory.models { needs.push(Need { site, model, clock }) }
   }
