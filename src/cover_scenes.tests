@@ -1,5 +1,5 @@
 // Contracts whose clocks run only in their hours of cover.
-import server/scenarios { TestClient }
+import server/scenarios { Reply, TestClient }
 import ./scenes {
   add_engineer, add_factory, add_leg, add_office_engineer, at_risk, breakdown, cover, exposed_in,
   holiday, latest, log_in, march, put_contract, set_clock, visit_body, with_server,
@@ -18,9 +18,17 @@ fn office_company(press: Str = cover()) -> TestClient {
   desk
 }
 
-fn press_is_due(desk: TestClient, reported: Str) -> Text {
+// Reports a breakdown of the press, which has to be due when its reach said beforehand.
+fn break_press(desk: TestClient, reported: Str) -> Reply {
+  owed = desk.get("/factories/press/reach?from={march(reported)}").text_at("promised_by")
   set_clock(reported)
-  breakdown(desk, "press").text_at("promised_by")
+  reply = breakdown(desk, "press")
+  expect reply.text_at("promised_by") == owed
+  reply
+}
+
+fn press_is_due(desk: TestClient, reported: Str) -> Text {
+  break_press(desk, reported).text_at("promised_by")
 }
 
 fn gaps(desk: TestClient, from: Str, until: Str) -> Text {
@@ -38,10 +46,24 @@ test "a breakdown is due once its working hours have passed" with scenarios {
     )
     desk = office_company()
 
-    set_clock(reported)
-    reply = breakdown(desk, "press")
+    reply = break_press(desk, reported)
     expect reply.text_at("arrives") == march(arrives) and reply.text_at("promised_by") == march(due)
     expect reply.json_at("in_time") == "true" and at_risk(desk) == ""
+  })
+}
+
+test "reach gives a deadline only with a contract, and a response in elapsed time" with scenarios {
+  with_server(() => {
+    desk = office_company()
+    path = "/factories/press/reach?from={march("05T20:00")}"
+    expect desk.get(path).text_at("promised_by") == march("08T12:00")
+    expect desk.get(path).int_at("models.0.engineers.0.response_minutes") == 62 * 60
+    expect desk.get(path).int_at("models.0.engineers.0.in_reach.size") == 1
+
+    add_factory(desk, "press", "bonn", 240)
+    expect desk.get(path).text_at("promised_by") == march("06T00:00")
+    expect put_contract(desk, "press", "bonn", "null", "null") == 204
+    expect desk.get(path).json_at("promised_by") == "null"
   })
 }
 

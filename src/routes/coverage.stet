@@ -1,6 +1,7 @@
 // Who can reach each factory, and when nobody can.
 import error
 import json { Json }
+import time { Timestamp }
 import server/http { Request, SignedIn }
 import server/verbs { Verbs }
 import ../booking
@@ -76,7 +77,10 @@ data Responder { engineer: Text, response_minutes: Int?, in_reach: List<Period> 
 Responder is Json { writes_null = true }
 
 data ModelReach { model: Text, engineers: List<Responder> }
-data Reach is Json { period: Period, models: List<ModelReach> }
+
+// `promised_by` is for a breakdown at the start of the period too, and is the same for each model.
+data Reach { period: Period, promised_by: Timestamp?, models: List<ModelReach> }
+Reach is Json { writes_null = true }
 
 fn show_reach(_: SignedIn<Text>, request: Request, id: Str, wanted: Wanted) -> Reach {
   now = duty.minute_of(Clock.now())
@@ -85,7 +89,11 @@ fn show_reach(_: SignedIn<Text>, request: Request, id: Str, wanted: Wanted) -> R
     _ = error.found(state.factories.get(id))
     ahead = state.forecast(now, span)
     needs = ahead.needs.filter(need => need.site.factory == id)
-    Reach { period: wire.period_of(span), models: needs.map(need => reach_of(ahead, need, span)) }
+    Reach {
+      period: wire.period_of(span),
+      promised_by: needs.first().map(need => wire.time_of(need.clock.due(span.from))),
+      models: needs.map(need => reach_of(ahead, need, span)),
+    }
   })
 }
 
