@@ -37,6 +37,13 @@ pub table Plant | place: Int {
   forge         | 170
 }
 
+// A contract's clock runs only in `hours`, and not in the minutes from `closes` until `reopens`.
+pub data Terms { plant: Plant, hours: Hours, closes: Int, reopens: Int, at_most: Int }
+
+pub fn Terms.counts(self, minute: Int) -> Bool {
+  @hours.has(minute) and not (@closes <= minute < @reopens)
+}
+
 // Nobody has given a travel time for the pairs of places in `unknown`.
 pub data Roads { base: Int, unknown: List<(Int, Int)> }
 
@@ -119,6 +126,7 @@ data LastJob { plant: Plant, ended: Int, free_at: Int }
 pub data Ada {
   hours: Hours,
   roads: Roads,
+  terms: List<Terms> = [],  // The other plants' promises run round the clock.
   now: Int,
   place: Int,
   came: Int = 0,

@@ -8,7 +8,7 @@ import ./dates { Wish }
 import ./duty { Shift, Weekday }
 import ./forecast { Exposure }
 import ./itinerary { Itinerary, PackUp, Stint, Whereabouts }
-import ./roster { Engineer, Factory, Id }
+import ./roster { Cover, Engineer, Factory, Id }
 import ./schedule
 import ./travel { Travel }
 import ./visit { Visit }
@@ -62,11 +62,49 @@ fn random_company(edit rng: Rng) -> State {
   state
 }
 
+// Gives most factories one or two shifts of cover, which may overlap, and a holiday.
+fn add_cover(edit state: State, edit rng: Rng) {
+  for (id, factory) in state.factories.all().to_list() {
+    if rng.below(5) == 0 { continue }
+    hours = List.filled_by(1 + rng.below(2), _ => {
+      (from, until) = one_of(edit rng, [(8, 17), (8, 12), (13, 17), (22, 6), (6, 20)])
+      Shift { days: copy Weekday.all, from: o_clock(from), until: o_clock(until) }
+    })
+
+    closes = monday + rng.below(3 * day)
+    holiday = Span { from: closes, until: closes + 1 + rng.below(2 * day) }
+    at_most = one_of(edit rng, [day, 7 * day])
+    cover = Cover { zone: "UTC", hours, holidays: [holiday], at_most }
+    state.factories.put(id, Factory { ..factory, cover })
+  }
+}
+
+fn is_in(shifts: [Shift], except: [Span], minute: Int) -> Bool {
+  hour = minute % day / 60
+  in_shift = shifts.any(shift => {
+    (from, until) = (shift.from.hour, shift.until.hour)
+    if from < until { from <= hour < until } else { hour >= from or hour < until }
+  })
+
+  in_shift and not except.any(away => away.from <= minute < away.until)
+}
+
 fn is_on_duty(engineer: Engineer, minute: Int) -> Bool {
-  (from, until, hour) =
-    (engineer.shifts[0].from.hour, engineer.shifts[0].until.hour, minute % day / 60)
-  in_shift = if from < until { from <= hour < until } else { hour >= from or hour < until }
-  in_shift and not engineer.leave.any(away => away.from <= minute < away.until)
+  is_in(engineer.shifts, engineer.leave, minute)
+}
+
+// Whether the promised minutes of cover, or the limit, ran out before this arrival.
+fn is_late(factory: Factory, breakdown: Int, arrives: Int) -> Bool {
+  promise = factory.response_minutes else panic("all have contracts")
+  cover = factory.cover else return arrives > breakdown + promise
+  if arrives > breakdown + cover.at_most { return true }
+  var counted = 0
+  for minute in breakdown..arrives {
+    if counted == promise { return true }
+    if is_in(cover.hours, cover.holidays, minute) { counted += 1 }
+  }
+
+  false
 }
 
 fn minutes_to(whereabouts: Whereabouts, factory: Str, place: Str) -> Int? {
@@ -115,10 +153,11 @@ fn harm(before: State, after: State, now: Int) -> List<Exposure> {
   var found = List<Exposure>()
   for (factory, model), arrival in arrivals(after, now) {
     was = earlier.get((factory, model)) else panic("the factories don't change")
-    promise = after.factories.get(factory)?.response_minutes else panic("all have contracts")
+    contract = after.factories.get(factory) else panic("the factories don't change")
     var runs = List<Span>()
     for minute in now..now + checked_minutes {
-      if arrival[minute - now] <= max(minute + promise, was[minute - now]) { continue }
+      arrives = arrival[minute - now]
+      if arrives <= was[minute - now] or not is_late(contract, minute, arrives) { continue }
       if runs.last()?.until != minute { runs.push(Span { from: minute, until: minute }) }
       runs[runs.size - 1].until += 1
     }
@@ -316,8 +355,9 @@ fn take_step(edit state: State, edit rng: Rng, id: Str, now: Int) {
   }
 }
 
-fn play(seed: Int) {
+fn play(seed: Int, has_cover: Bool = false) {
   var rng = random.new(seed), state = random_company(edit rng), now = monday
+  if has_cover { add_cover(edit state, edit rng) }
   for step in 0..30 {
     now += one_of(edit rng, [0, 1, 30, 45, rng.below(400)])
     take_step(edit state, edit rng, step.zero_pad(2), now)
@@ -328,6 +368,11 @@ fn play(seed: Int) {
 test "every answer agrees with a model that tries each minute" (seed: u32) {
   set_time_limit(5m)
   play(seed)
+}
+
+test "with hours of cover, every answer agrees with that model too" (seed: u32) {
+  set_time_limit(5m)
+  play(seed, has_cover: true)
 }
 
 // They're at work for the whole of each repair, and between two there's time for the drive,
@@ -435,14 +480,24 @@ fn spans_like(one: Exposure, others: [Exposure]) -> List<Span> {
   others.filter(gap => gap.factory == one.factory and gap.model == one.model).map(gap => gap.span)
 }
 
-test "the advice accounts for everything that an open emergency exposed" (seed: u32) {
-  set_time_limit(5m)
+fn play_advice(seed: Int, has_cover: Bool) {
   var rng = random.new(seed), state = random_company(edit rng), now = monday
+  if has_cover { add_cover(edit state, edit rng) }
   for step in 0..40 {
     now += one_of(edit rng, [0, 1, 30, 45, rng.below(400)])
     take_quick_step(edit state, edit rng, step.zero_pad(2), now)
     for (id, emergency) in open_emergencies(state) { check_advice(state, id, emergency, now) }
   }
+}
+
+test "the advice accounts for everything that an open emergency exposed" (seed: u32) {
+  set_time_limit(5m)
+  play_advice(seed, has_cover: false)
+}
+
+test "with hours of cover, the advice accounts for everything too" (seed: u32) {
+  set_time_limit(5m)
+  play_advice(seed, has_cover: true)
 }
 
 // The milestones between which the engineer has to be at `now`, if all that the service has said

@@ -3,7 +3,7 @@
 import error
 import random { Rng }
 import time
-import ./acting { Ada, Clocks, Hours, Outlook, Plant, Roads, Stay, day, friday }
+import ./acting { Ada, Clocks, Hours, Outlook, Plant, Roads, Stay, Terms, day, friday }
 import ./booking
 import ./callouts { CalloutAtRisk }
 import ./contract_clock { Promise }
@@ -11,7 +11,7 @@ import ./dates { Offer, Wish }
 import ./duty { Shift, Weekday }
 import ./emergency { Emergency }
 import ./forecast { Exposure }
-import ./roster { Engineer, Factory }
+import ./roster { Cover, Engineer, Factory }
 import ./schedule
 import ./spans { Span }
 import ./state { State }
@@ -30,9 +30,44 @@ fn one_of<T: Copy>(edit rng: Rng, choices: [T]) -> T { choices[rng.below(choices
 
 fn o_clock(hour: Int) -> time.TimeOfDay { time.TimeOfDay.of(hour, 0, 0) else panic("not an hour") }
 
-fn random_ada(edit rng: Rng) -> Ada {
+// When a breakdown is due, for each minute from `from` to `until`.
+fn deadlines(ada: Ada, plant: Plant, from: Int, until: Int) -> List<Int> {
+  terms = ada.terms.first_where(one => one.plant == plant)
+    else return List.filled_by(until - from, later => from + later + promise_to(plant))
+
+  var counted = Deque<Int>(), found = List<Int>()
+  for minute in from..until + terms.at_most {
+    if terms.counts(minute) { counted.push_back(minute) }
+  }
+
+  for minute in from..until {
+    limit = minute + terms.at_most
+    found.push(min(counted.get(promise_to(plant) - 1).map(last => last + 1) else limit, limit))
+    if counted.first() == minute { _ = counted.pop_front() }
+  }
+
+  found
+}
+
+fn random_hours(edit rng: Rng) -> Hours {
   (from, until) = one_of(edit rng, [(8, 17), (8, 17), (6, 5), (20, 6), (0, 0)])
-  hours = Hours { clocks: one_of(edit rng, Clocks.all), from, until, rests: rng.below(4) == 0 }
+  Hours { clocks: one_of(edit rng, Clocks.all), from, until, rests: rng.below(4) == 0 }
+}
+
+// Most plants get hours of cover, which are often her own.
+fn add_terms(edit ada: Ada, edit rng: Rng) {
+  for plant in Plant.all {
+    if rng.below(5) == 0 { continue }
+    hours = if rng.below(2) == 0 { ada.hours } else { random_hours(edit rng) }
+    closes = friday + rng.below(5 * day)
+    reopens = closes + 1 + rng.below(one_of(edit rng, [100, day, 10 * day]))
+    at_most = one_of(edit rng, [7 * day, 7 * day, day, promise_to(plant) + rng.below(day)])
+    ada.terms.push(Terms { plant, hours, closes, reopens, at_most })
+  }
+}
+
+fn random_ada(edit rng: Rng) -> Ada {
+  hours = random_hours(edit rng)
   var roads = Roads { base: one_of(edit rng, places), unknown: [] }
   for a in places {
     for b in places {
@@ -63,6 +98,20 @@ fn random_visits(edit rng: Rng, hours: Hours, roads: Roads, now: Int) -> List<St
   visits
 }
 
+fn shift_of(hours: Hours) -> Shift {
+  days = Weekday.all.filter(weekday => not (hours.rests and weekday is :sat))
+  Shift { days, from: o_clock(hours.from), until: o_clock(hours.until) }
+}
+
+fn cover_of(terms: Terms) -> Cover {
+  Cover {
+    zone: terms.hours.clocks.zone,
+    hours: [shift_of(terms.hours)],
+    holidays: [Span { from: terms.closes, until: terms.reopens }],
+    at_most: terms.at_most,
+  }
+}
+
 fn company_of(ada: Ada) -> State {
   var state = State {}, travel = Travel.new()
   for a in places {
@@ -77,16 +126,15 @@ fn company_of(ada: Ada) -> State {
       place: "{plant.place}",
       models: ["tx5"],
       response_minutes: promise_to(plant),
+      cover: ada.terms.first_where(terms => terms.plant == plant).map(cover_of),
     })
   }
 
-  Hours { clocks, from, until, rests } = ada.hours
-  days = Weekday.all.filter(weekday => not (rests and weekday is :sat))
   state.engineers.put("ada", Engineer {
     base: "{ada.roads.base}",
     models: ["tx5"],
-    zone: clocks.zone,
-    shifts: [Shift { days, from: o_clock(from), until: o_clock(until) }],
+    zone: ada.hours.clocks.zone,
+    shifts: [shift_of(ada.hours)],
     leave: [],
   })
 
@@ -114,10 +162,11 @@ fn gaps_in(outlook: Outlook, before: Outlook?, until: Int) -> List<Exposure> {
   var found = List<Exposure>()
   for plant in Plant.all.sorted_by(plant => plant.name) {
     formerly = before.map(earlier => earlier.arrivals(plant, until)) else []
+    due = deadlines(outlook.ada, plant, outlook.ada.now, until)
     var runs = List<Span>()
     for later, arrives in outlook.arrivals(plant, until) {
       minute = outlook.ada.now + later
-      if arrives <= max(minute + promise_to(plant), formerly.get(later) else 0) { continue }
+      if arrives <= max(due[later], formerly.get(later) else 0) { continue }
       if runs.last()?.until != minute { runs.push(Span { from: minute, until: minute }) }
       runs[runs.size - 1].until += 1
     }
@@ -149,9 +198,10 @@ fn check_expected(state: State, ada: Ada) {
     (job, arrives) = (ada.queue[at], outlook.expected(at))
     expect found.get(job.id).map(minute => max(minute, ada.now)) == arrives
     reported = state.emergencies.get(job.id)?.reported else panic("it was lost")
+    due = deadlines(ada, job.plant, reported, reported + 1)[0]
     if outlook.starts_off_duty(at) {
       at_risk.push(CalloutAtRisk { emergency: job.id, reason: :off_duty })
-    } else if arrives > max(ada.now, reported + promise_to(job.plant)) {
+    } else if arrives > max(ada.now, due) {
       at_risk.push(CalloutAtRisk { emergency: job.id, reason: :late })
     }
   }
@@ -197,6 +247,7 @@ fn break_down(edit state: State, edit ada: Ada, id: Str, plant: Plant, repair: I
   emergency = Emergency { factory: plant.name, model: "tx5", reported: ada.now, repair }
   callouts.record(edit state, id, emergency, none, ada.now)
   saved = state.emergencies.get(id) else panic("it wasn't recorded")
+  expect saved.promised_by == deadlines(ada, plant, ada.now, ada.now + 1)[0]
   before = ada.outlook()
   arrives = ada.report(id, plant, repair)
   expect arrives
@@ -224,8 +275,10 @@ fn take_step(edit state: State, edit ada: Ada, edit rng: Rng, id: Str) {
   ada.close(at)
 }
 
-fn play(seed: Int) {
-  var rng = random.new(seed), ada = random_ada(edit rng), state = company_of(ada)
+fn play(seed: Int, has_cover: Bool = false) {
+  var rng = random.new(seed), ada = random_ada(edit rng)
+  if has_cover { add_terms(edit ada, edit rng) }
+  var state = company_of(ada)
   ada.arrive()
   for step in 0..16 {
     for _ in 0..one_of(edit rng, [0, 1, 20, rng.below(200), rng.below(700)]) { ada.tick() }
@@ -240,6 +293,13 @@ fn play(seed: Int) {
 test "arrivals, exposures and coverage are as acting out her week gives" (seed: u32) {
   set_time_limit(5m)
   play(seed)
+}
+
+test "with hours of cover, deadlines and all that follows from them are as the model gives" (
+  seed: u32,
+) {
+  set_time_limit(5m)
+  play(seed, has_cover: true)
 }
 
 test "weeks in which the service once had her where she couldn't be" {
@@ -276,12 +336,9 @@ fn is_booked(state: State, stay: Stay, now: Int) -> Bool {
   true
 }
 
-test "a visit is booked, and its date is offered, exactly if the model could keep every promise" (
-  seed: u32,
-) {
-  set_time_limit(5m)
-  var rng = random.new(seed)
-  ada = random_ada(edit rng)
+fn check_dates(seed: Int, has_cover: Bool) {
+  var rng = random.new(seed), ada = random_ada(edit rng)
+  if has_cover { add_terms(edit ada, edit rng) }
   (state, plant) = (company_of(ada), one_of(edit rng, Plant.all))
   (minutes, pack_up) = (1 + rng.below(400), one_of(edit rng, [none, some(0), some(30)]))
   hour = one_of(edit rng, [5, 7, 12, 19])
@@ -315,6 +372,18 @@ test "a visit is booked, and its date is offered, exactly if the model could kee
   limit = 1 + rng.below(4)
   expect dates.find(callouts.forecast_from(state, ada.now), wish, week, limit)
     == expected.first_items(limit)
+}
+
+test "a visit is booked, and its date is offered, exactly if the model could keep every promise" (
+  seed: u32,
+) {
+  set_time_limit(5m)
+  check_dates(seed, has_cover: false)
+}
+
+test "with hours of cover, bookings and offers are as the model gives" (seed: u32) {
+  set_time_limit(5m)
+  check_dates(seed, has_cover: true)
 }
 
 // When the service expects her at each callout. A run of repairs in one factory has one arrival.
