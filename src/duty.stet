@@ -36,15 +36,15 @@ pub fn days_after(date: time.Date, days: Int) -> time.Date {
 // Returns the parts of `horizon` that no shift covers.
 pub fn time_off(shifts: [Shift], clocks: Zone, horizon: Span) -> List<Span> {
   eve = days_after(clocks.to_local(moment_of(horizon.from)).date, -1)
-  var off: List<Span> = [horizon]
+  var on = List<Span>()
   for date in eve.through(clocks.to_local(moment_of(horizon.until)).date) {
     for shift in shifts {
       if not shift.days.has(Weekday.all[date.weekday() - 1]) { continue }
       last_date = if shift.from < shift.until { date } else { days_after(date, 1) }
       from = minute_at(clocks, date, shift.from)
-      spans.cut(edit off, Span { from, until: minute_at(clocks, last_date, shift.until) })
+      on.push(Span { from, until: minute_at(clocks, last_date, shift.until) })
     }
   }
 
-  off
+  spans.outside(horizon, on)
 }

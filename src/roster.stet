@@ -29,7 +29,6 @@ pub data Factory {
 
 // The clock is right for deadlines within `horizon`. Outside that it never stops.
 pub fn Factory.clock(self, horizon: Span) -> ContractClock? {
-  require not horizon.is_empty()
   claim result?.minutes == @response_minutes
 
   // Rule 12 of NOTES.md.
@@ -45,8 +44,7 @@ pub fn Factory.clock(self, horizon: Span) -> ContractClock? {
 
   minutes = try @response_minutes
   cover = @cover else return round_the_clock(minutes)
-  var paused: List<Span> = [horizon]
-  spans.cut_all(edit paused, time_on(cover.hours, cover.zone, cover.holidays, horizon))
+  paused = spans.outside(horizon, time_on(cover.hours, cover.zone, cover.holidays, horizon))
   ContractClock { minutes, at_most: cover.at_most, cover: Frozen.of(Stopwatch(paused)) }
 }
 
@@ -66,8 +64,5 @@ pub fn Engineer.on_duty(self, horizon: Span) -> List<Span> {
 }
 
 fn time_on(shifts: [Shift], zone: Str, away: [Span], horizon: Span) -> List<Span> {
-  var on: List<Span> = [horizon]
-  spans.cut_all(edit on, duty.time_off(shifts, duty.stored_zone(zone), horizon))
-  spans.cut_all(edit on, away)
-  on
+  spans.outside(horizon, duty.time_off(shifts, duty.stored_zone(zone), horizon) + away)
 }

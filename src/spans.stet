@@ -70,11 +70,28 @@ pub fn cut_all(edit spans: List<Span>, holes: [Span]) {
   for hole in holes { cut(edit spans, hole) }
 }
 
+// Returns the minutes of `whole` that are in none of `holes`. It takes one pass, where `cut_all`
+// takes one for each hole.
+pub fn outside(whole: Span, holes: [Span]) -> List<Span> {
+  claim every minute: Int {
+    includes(result, minute) == (whole.has(minute) and not includes(holes, minute))
+  }
+
+  claim are_in_order(result)
+
+  sorted = holes.filter(hole => hole.overlaps(whole)).sorted_by(hole => hole.from)
+  var left = List<Span>(), from = whole.from
+  for hole in sorted {
+    if from < hole.from { left.push(Span { from, until: hole.from }) }
+    from = max(from, hole.until)
+  }
+
+  if from < whole.until { left.push(Span { ..whole, from }) }
+  left
+}
+
 // Returns the same minutes, in order, with spans that overlap or meet joined up.
 pub fn merged(spans: [Span]) -> List<Span> {
   all_time = Span { from: Int.min_value(), until: Int.max_value() }
-  var outside: List<Span> = [all_time], inside: List<Span> = [all_time]
-  cut_all(edit outside, spans)
-  cut_all(edit inside, outside)
-  inside
+  outside(all_time, outside(all_time, spans))
 }

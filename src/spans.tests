@@ -13,6 +13,8 @@ test "cutting leaves the other minutes, in spans that are in order, apart and no
 
   expect left.all(span => span.from < span.until)
   for i in 1..left.size { expect left[i - 1].until < left[i].from }
+  expect outside(Span { from: 2, until: 18 }, holes.map(((from, until)) => Span { from, until }))
+    == left
 }
 
 test "merging keeps just the same minutes, in spans that are in order and apart" (
