@@ -119,13 +119,14 @@ fn ContractClock.stretch(self, span: Span, delay: Int) -> (Bool, Int) {
     stopwatch.keeps_time(@cover.value, span.from + delay - 1, minute + delay - 1)
   }
 
-  (arrives, due) = (span.from + delay, @due(span.from))
-  if arrives <= due {
+  arrives = span.from + delay
+  served = @earliest_served(arrives)
+  if span.from >= served {
     // No later breakdown is due sooner, and none has less time to wait while the clock runs.
-    return (true, min(max(due - delay, @cover.runs_until(span)) + 1, span.until))
+    return (true, min(max(@due(span.from) - delay, @cover.runs_until(span)) + 1, span.until))
   }
 
   // No later one is reached sooner, and none gains until a pause begins before its arrival.
   pause = @cover.runs_until(Span { from: arrives - 1, until: span.until + delay })
-  (false, min(max(@earliest_served(arrives), pause + 2 - delay), span.until))
+  (false, min(max(served, pause + 2 - delay), span.until))
 }

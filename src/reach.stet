@@ -99,24 +99,24 @@ pub fn cut_as_soon(edit breakdowns: List<Span>, chances: [Chance], former: [Chan
         == (includes(breakdowns, minute) and is_as_soon(chances, former[..at], minute))
     }
 
-    slower = slower_than(as_soon, chances, was)
-    cut_all(edit as_soon, slower)
+    // One span is much quicker to cut up than many short ones.
+    extent = spans.extent(as_soon) else break
+    cut_all(edit as_soon, slower_than(extent, chances, was))
   }
 
   cut_all(edit breakdowns, as_soon)
 }
 
-// Returns the breakdowns for which `was` beats every one of `chances`.
-fn slower_than(breakdowns: [Span], chances: [Chance], was: Chance) -> List<Span> {
+// Returns the breakdowns in `span` for which `was` beats every one of `chances`.
+fn slower_than(span: Span, chances: [Chance], was: Chance) -> List<Span> {
   claim every minute: Int {
     includes(result, minute)
-      == (includes(breakdowns, minute)
+      == (span.has(minute)
         and is_open(was, minute)
         and not arrives_by(chances, minute, arrival(was, minute)))
   }
 
-  var slower = copy breakdowns
-  cut(edit slower, Span { from: was.span.until, until: Int.max_value() })
+  var slower: List<Span> = [Span { ..span, until: min(span.until, was.span.until) }]
   for chance in chances {
     if slower.is_empty() { break }
     cut(edit slower, chance.as_soon_as(was))

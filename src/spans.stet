@@ -26,6 +26,20 @@ pub spec fn are_in_order(spans: [Span]) -> Bool {
   }
 }
 
+// Returns the shortest span that holds them all.
+pub fn extent(spans: [Span]) -> Span? {
+  claim every minute: Int {
+    if includes(spans, minute) { result is some(whole) and whole.has(minute) }
+  }
+
+  var whole = try spans.first()
+  for span in spans {
+    whole = Span { from: min(whole.from, span.from), until: max(whole.until, span.until) }
+  }
+
+  whole
+}
+
 // Takes the minutes of `hole` out of `spans`, which stay in order.
 pub fn cut(edit spans: List<Span>, hole: Span) {
   claim every minute: Int {
