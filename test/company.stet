@@ -7,7 +7,7 @@ import web
 
 pub const factory_count = 1_000
 pub const engineer_count = 200
-const models: List<Text> = List.filled_by(10, i => "m{i}")
+pub const models: List<Text> = List.filled_by(10, i => "m{i}")
 
 data Session is Json { token: Text }
 data Leg is Json { from: Text, to: Text, minutes: Int }
