@@ -14,6 +14,7 @@ fn main() {
   api = company.sign_in()
   cover.give_to_all(api, 30, cover.largest(minutes: 11))
   days: List<Text> = ["mon", "tue", "wed", "thu", "fri", "sat", "sun"]
+  always: List<Shift> = [Shift { days, from: "00:00", until: "00:00" }]
   for i in 0..engineer_count {
     minutes = if i == 0 { 10 } else { 130 + i }
     legs = List.filled_by(factory_count, place => Leg { from: "b{i}", to: "p{place}", minutes })
@@ -22,7 +23,7 @@ fn main() {
       .put("base", "b{i}")
       .put("models", models)
       .put("zone", "UTC")
-      .put("duty", [Shift { days, from: "00:00", until: "00:00" }])
+      .put("duty", always)
       .put("leave", List<Text>())
     send(api, "PUT", "/engineers/e{i}", engineer)
   }

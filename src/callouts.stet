@@ -89,8 +89,7 @@ fn answer(edit state: State, id: Str, take emergency: Emergency, named: Text?, n
   ahead = forecast_from(state, now)
 
   // A second try may come so long after the report that this forecast doesn't reach back to it.
-  reported = emergency.reported
-  promised_by = state.due(emergency.factory, emergency.model, reported, span_from(reported))
+  promised_by = due_by(state.needs(span_from(emergency.reported)), emergency)
   sending = choose(state, ahead, id, emergency, named) catch why {
     state.emergencies.put(id, Emergency { ..emergency, promised_by, answer: :nobody(why) })
     return
@@ -115,6 +114,14 @@ fn answer(edit state: State, id: Str, take emergency: Emergency, named: Text?, n
   })
 
   state.emergencies.put(id, emergency)
+}
+
+fn due_by(needs: [Need], emergency: Emergency) -> Int? {
+  need = try needs.first_where(one => {
+    one.site.factory == emergency.factory and one.model == emergency.model
+  })
+
+  need.clock.due(emergency.reported)
 }
 
 fn abandon(edit state: State, stop: Stop) {

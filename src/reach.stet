@@ -76,7 +76,14 @@ fn cut_served(edit breakdowns: List<Span>, chance: Chance, clock: ContractClock)
 
   // A longer trip is in time only for the breakdowns whose clock will stop for long enough.
   var in_time = List<Span>()
-  for gap in breakdowns {
+  for at, gap in breakdowns {
+    invariant every minute: Int {
+      includes(in_time, minute)
+        == (includes(breakdowns[..at], minute)
+          and served.has(minute)
+          and minute + delay <= clock.deadline(minute))
+    }
+
     if gap.overlaps(served) { in_time.append(clock.can_wait(gap.within(served), delay)) }
   }
 

@@ -37,8 +37,10 @@ pub fn Factory.clock(self, horizon: Span) -> ContractClock? {
   }
 
   claim if result is some(clock) and @cover is some(cover) {
+    closed = duty.time_off(cover.hours, duty.stored_zone(cover.zone), horizon)
     clock.at_most == cover.at_most and every minute: Int {
-      if horizon.has(minute) and includes(cover.holidays, minute) { clock.cover.is_paused(minute) }
+      clock.cover.is_paused(minute)
+        == (horizon.has(minute) and (includes(closed, minute) or includes(cover.holidays, minute)))
     }
   }
 

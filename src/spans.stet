@@ -94,8 +94,23 @@ pub fn outside(whole: Span, holes: [Span]) -> List<Span> {
   claim are_in_order(result)
 
   sorted = holes.filter(hole => hole.overlaps(whole)).sorted_by(hole => hole.from)
+  prove every minute: Int {
+    if whole.has(minute) { includes(sorted, minute) == includes(holes, minute) }
+  }
+
   var left = List<Span>(), from = whole.from
-  for hole in sorted {
+  for at, hole in sorted {
+    invariant from >= whole.from
+      and are_in_order(left)
+      and every kept in left { kept.until <= from }
+    invariant every minute: Int {
+      if minute < from {
+        includes(left, minute) == (whole.has(minute) and not includes(sorted, minute))
+      } else {
+        not includes(sorted[..at], minute)
+      }
+    }
+
     if from < hole.from { left.push(Span { from, until: hole.from }) }
     from = max(from, hole.until)
   }

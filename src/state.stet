@@ -154,14 +154,7 @@ pub fn State.site(self, factory: Id) -> Site {
   Site { factory, place: found.place }
 }
 
-// When a breakdown is due, by the clock that a forecast for `span` gives the factory. It's none
-// unless the factory has a contract that lists the model.
-pub fn State.due(self, factory: Str, model: Str, breakdown: Int, span: Span) -> Int? {
-  found = try @factories.get(factory)
-  if not found.models.any(installed => installed == model) { return none }
-  (try found.clock(horizon_of(span))).due(breakdown)
-}
-
+// What a forecast for `span` has to cover.
 pub fn State.needs(self, span: Span) -> List<Need> {
   // No contract is left out, and none is made up.
   claim every id: Text {
