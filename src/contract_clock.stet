@@ -37,6 +37,7 @@ proof fn readings_decide(cover: Stopwatch, now: Int, of_cover: Int, in_all: Int,
       or (arrives <= now + in_all and cover.shows(arrives - 1) < cover.shows(now) + of_cover))
   decreases in_all
 
+  // Each step of `runs_out` uses up just what the stopwatch counts in that minute.
   stopwatch.counts_each_minute(cover, now)
   if now < arrives { stopwatch.keeps_time(cover, now, arrives - 1) }
   if of_cover > 0 and in_all > 0 {
@@ -51,9 +52,6 @@ proof fn in_time_if(clock: ContractClock, breakdown: Int, arrives: Int) {
       and clock.cover.shows(arrives - 1) < clock.cover.shows(breakdown) + clock.minutes)
 
   readings_decide(clock.cover.value, breakdown, clock.minutes, clock.at_most, arrives)
-  if arrives <= breakdown {
-    stopwatch.keeps_time(clock.cover.value, arrives - 1, breakdown)
-  }
 }
 
 pub proof fn later_is_due_no_sooner(clock: ContractClock, early: Int, later: Int) {
@@ -112,8 +110,6 @@ fn ContractClock.stretch(self, span: Span, delay: Int) -> (Bool, Int) {
   claim every minute: Int {
     if span.from <= minute < result.1 { (minute + delay <= @deadline(minute)) == result.0 }
   } by {
-    later_is_due_no_sooner(self, span.from, minute)
-    in_time_if(self, span.from, span.from + delay)
     in_time_if(self, minute, minute + delay)
     stopwatch.keeps_time(@cover.value, span.from, minute)
     stopwatch.keeps_time(@cover.value, span.from + delay - 1, minute + delay - 1)

@@ -94,10 +94,6 @@ pub fn outside(whole: Span, holes: [Span]) -> List<Span> {
   claim are_in_order(result)
 
   sorted = holes.filter(hole => hole.overlaps(whole)).sorted_by(hole => hole.from)
-  prove every minute: Int {
-    if whole.has(minute) { includes(sorted, minute) == includes(holes, minute) }
-  }
-
   var left = List<Span>(), from = whole.from
   for at, hole in sorted {
     invariant from >= whole.from
