@@ -1,15 +1,17 @@
 # Notes
 
 ## Open questions
-None.
+- Should a coordinator be able to force an extension? Its ticket names no refusal for what the added
+  time would do, but rules 1, 2, 3 and 8 outrank it. So for now one that would break them gets 409, as
+  a booking would, even on the day and with the engineer on site.
 
 ## Rules that must always hold
-1. No booking leaves my factory without an engineer who is trained on my laser and can get here by
-   the deadline, whenever it breaks down.
+1. No booking or extension leaves my factory without an engineer who is trained on my laser and can
+   get here by the deadline, whenever it breaks down.
 2. Response time counts waiting for duty, packing up and travel, and nobody is counted on to leave
    a visit that can't be abandoned, or to get anywhere sooner than packing up and travel allow.
-3. A visit goes only to an engineer who is trained, on duty and able to get there. Nobody is booked
-   in two places at once.
+3. A visit, or more time for one, goes only to an engineer who is trained, on duty and able to get
+   there. Nobody is booked in two places at once.
 4. A date that I'm offered can be booked, if nothing has changed since.
 5. An emergency is always recorded, and names exactly the factories that it leaves exposed. That
    record is never lost.
@@ -24,6 +26,8 @@ None.
 11. My breakdown is due exactly when my promised minutes of cover have run out, or at my limit if
     that's sooner. Bookings, coverage and the emergency's record all use that one deadline.
 12. If I have no `cover`, every minute counts, so it's due `response_minutes` after it happens.
+13. An extended visit is still the same visit. Only its end has changed, and never to an earlier one.
+14. Once it's extended, reach, offers, bookings and new emergencies all go by the new end.
 
 ## Other rules that a user would notice
 
@@ -76,6 +80,18 @@ None.
   one that's stopped finishes the trip, and then goes home.
 - Postponing or canceling is allowed even if a factory was covered from that visit. The reply says so.
 - An exposure is traced back at most a week before the engineer's plans change.
+
+### Extensions
+- Only the added time is judged. It may span nights, but has to end on duty. A visit that's at risk
+  for something in its earlier part, such as leave or a late start, can be extended, and stays at risk.
+- The engineer has to be in the factory for all of the added time, on the visit or on a repair there.
+  So a visit that a callout elsewhere would make them miss altogether is `busy`.
+- It never moves a callout, even one that would still be in time, or makes them later for another
+  visit. That's `busy` too, whether or not the visit can be abandoned.
+- A callout may end early. So if one is to end after the visit's present end, the added time also has
+  to expose nobody with that engineer's callouts left out.
+- `no_travel_time` is only for a visit that has yet to start.
+- `wrong_status` and then `already_over` come before the 400 for an end that's too early or too late.
 
 ### Emergencies
 - Any well-formed report is recorded, even for an unknown factory, model or engineer.
