@@ -101,7 +101,7 @@ pub fn fit_in(ahead: Forecast, diary: Diary, model: Str, stop: Stop) -> Change {
 }
 
 // A visit that a callout would make them miss counts too, since the callout may end early.
-fn has_time_to_travel(ahead: Forecast, agenda: Agenda, stop: Stop) -> Bool {
+pub fn has_time_to_travel(ahead: Forecast, agenda: Agenda, stop: Stop) -> Bool {
   to_come = agenda.stops.filter(other => other.span.until > ahead.now)
   last_end = to_come.map(other => other.span.until).filter(end => end <= stop.span.from).max()
   next_start = to_come.map(other => other.span.from).filter(start => start >= stop.span.until).min()

@@ -20,6 +20,7 @@ fn set_up_desk(name: Str) -> Customer {
   _ = desk.get("/factories/{name}/reach")
   visit = desk.post("/visits", visit_body(name, name, "02T09:00", "02T15:00", 30)).text_at("id")
   _ = desk.get("/visits/{visit}")
+  _ = desk.post("/visits/{visit}/extend", json.object().put("until", march("02T16:00")).finish())
   _ = desk.post("/visits/{visit}/postpone", "")
   new_date = json.object()
     .put("engineer", name)

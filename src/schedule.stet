@@ -1,8 +1,11 @@
 // Every change to the stored visits.
 import error
 import ./booking
+import ./extension
 import ./forecast { Exposure }
+import ./itinerary { Stop }
 import ./missed
+import ./spans { Span }
 import ./state { State }
 import ./visit { Kind, Status, Visit, VisitSpan }
 import ./withdrawal
@@ -89,6 +92,28 @@ pub fn rebook(
   state.visits.put(id, Visit { ..earlier, status: :rebooked })
 }
 
+// Gives a booked visit a later end, or fails with a `booking.Refusal`.
+pub fn extend(edit state: State, id: Str, until: Int, now: Int) {
+  visit = error.found(state.visits.get(id))
+  if visit.status != :booked { fail wrong_status(visit.status) }
+  if now >= visit.planned.until { fail already_over() }
+  error.check(until > visit.planned.until, "until has to be later than the visit's present end")
+  planned = error.check_field(
+    "until",
+    VisitSpan.of(Span { ..visit.planned, until }),
+    "must be within 30 days of the visit's start",
+  )
+
+  ahead = state.forecast(now, planned)
+  (diary, added) = (ahead.diary_of(visit.engineer), added_time(state, id, visit, until))
+  if extension.refusal(ahead, diary, visit.model, added) is some(refusal) { fail refusal }
+  state.visits.put(id, Visit { ..visit, planned, on_site: planned })
+}
+
+fn added_time(state: State, id: Str, visit: Visit, until: Int) -> Stop {
+  Stop { ..state.planned_stop(id, visit), span: Span { from: visit.planned.until, until } }
+}
+
 // Returns the factories that were only in reach from the visit. They don't stop it, since a
 // customer who calls a visit off can't be refused.
 pub fn postpone(edit state: State, id: Str, now: Int) -> List<Exposure> {
@@ -104,7 +129,7 @@ pub fn postpone(edit state: State, id: Str, now: Int) -> List<Exposure> {
   ahead = state.forecast(now, visit.planned)
   withdrawn = withdrawal.withdraw(ahead, ahead.diary_of(visit.engineer), id) catch hindrance {
     fail match hindrance {
-      :already_over => error.conflict("The visit is over.", code: "already_over")
+      :already_over => already_over()
       :cannot_abandon =>
         error.conflict("The visit has begun, and can't be abandoned.", code: "cannot_abandon")
     }
@@ -122,6 +147,8 @@ pub fn cancel(edit state: State, id: Str, now: Int) -> List<Exposure> {
   _ = state.visits.update(id, visit => { visit.status = :canceled })
   exposed
 }
+
+fn already_over() -> error.Error { error.conflict("The visit is over.", code: "already_over") }
 
 fn wrong_status(status: Status) -> error.Error {
   error.conflict("The visit is {status}.", code: "wrong_status")

@@ -239,11 +239,14 @@ pub State is saved_state.Stored {
     has_same_terms = visits.all_changes(before.visits, (_, earlier, later) => {
       was = earlier else return true
       kept = later else return false
-      kept.has_terms_of(was) and (was.status is :booked or kept.status is not :booked)
+      kept.is_extension_of(was)
+        or (kept.has_terms_of(was) and (was.status is :booked or kept.status is not :booked))
     })
 
-    kept_same_terms =
-      tx.keeps_rule("a visit keeps its terms, and is booked only once", has_same_terms)
+    kept_same_terms = tx.keeps_rule(
+      "a visit keeps its terms but for a later end, and is booked only once",
+      has_same_terms,
+    )
     proved require kept_same_terms
 
     is_kept = emergencies.all_changes(before.emergencies, (_, earlier, later) => {

@@ -41,6 +41,11 @@ fn add_visit(edit state: State, engineer: Str, from: Int, until: Int) {
   })
 }
 
+fn with_times(visit: Visit, from: Int, until: Int) -> Visit {
+  planned = Span { from, until }
+  Visit { ..visit, planned, on_site: planned }
+}
+
 test "no engineer is booked for two visits at once" {
   var before = State {}
   add_visit(edit before, "ada", 100, 100 + longest_visit)
@@ -49,7 +54,7 @@ test "no engineer is booked for two visits at once" {
   expect not is_allowed(before, state => add_visit(edit state, "ada", 50, 101))
 }
 
-test "a visit keeps its terms, and is booked only once" {
+test "a visit keeps its terms but for a later end, and is booked only once" {
   var before = State {}
   add_visit(edit before, "ada", 100, 200)
   booked = before.visits.get("ada-100") else panic("it was just added")
@@ -57,9 +62,16 @@ test "a visit keeps its terms, and is booked only once" {
   expect is_allowed(before, state => state.visits.put("ada-100", postponed))
   expect not is_allowed(before, state => state.visits.remove("ada-100"))
 
-  longer = Span { from: 100, until: 201 }
+  extended = with_times(booked, 100, 201)
+  expect is_allowed(before, state => state.visits.put("ada-100", extended))
+
   altered = each(
-    Visit { ..booked, planned: longer, on_site: longer },
+    with_times(booked, 100, 199),
+    with_times(booked, 99, 200),
+    with_times(booked, 101, 201),
+    Visit { ..extended, engineer: "bo" },
+    Visit { ..extended, pack_up: 30 },
+    Visit { ..extended, status: :postponed },
     Visit { ..booked, engineer: "bo" },
     Visit { ..booked, pack_up: 30 },
   )
@@ -68,6 +80,11 @@ test "a visit keeps its terms, and is booked only once" {
 
   before.visits.put("ada-100", postponed)
   expect not is_allowed(before, state => state.visits.put("ada-100", booked))
+  expect not is_allowed(before, state => state.visits.put("ada-100", extended))
+  expect not is_allowed(before, state => state.visits.put("ada-100", Visit {
+    ..postponed,
+    planned: extended.planned,
+  }))
 }
 
 test "an emergency stays on record, with its arrival and what it exposed" {

@@ -41,6 +41,14 @@ pub fn Visit.has_terms_of(self, other: Visit) -> Bool {
     and @pack_up == pack_up
 }
 
+// Whether it's the booked visit `other` with a later end, and is otherwise just the same.
+pub fn Visit.is_extension_of(self, other: Visit) -> Bool {
+  other.status is :booked
+    and @planned.from == other.planned.from
+    and @planned.until > other.planned.until
+    and self == Visit { ..other, planned: @planned, on_site: @planned }
+}
+
 pub data VisitIndexes { start: store.Index<Int>, diary: store.Index<(Text, Int)> }
 
 pub VisitIndexes is store.Indexes<Text, Visit> {

@@ -1,4 +1,4 @@
-// Booking, postponing and canceling installations and routine visits.
+// Booking, extending, postponing and canceling installations and routine visits.
 import error
 import json { Json }
 import time { Timestamp }
@@ -17,6 +17,7 @@ pub fn add_routes(edit router: http.Router<Text>) {
   router.read("GET /visits", list)
   router.read("GET /visits/:id", show)
   router.write("POST /visits", book)
+  router.write("POST /visits/:id/extend", extend)
   router.write("POST /visits/:id/postpone", postpone)
   router.write("POST /visits/:id/cancel", cancel)
   router.write("POST /visits/:id/rebook", rebook)
@@ -130,6 +131,19 @@ fn rebook(caller: SignedIn<Text>, request: Request, id: Str, new: NewDate) -> Re
     }
 
     http.json_of(201, find(state, new_id))
+  })
+}
+
+data NewEnd is Json { until: WholeMinute }
+
+fn extend(caller: SignedIn<Text>, request: Request, id: Str, new: NewEnd) -> Response {
+  until = wire.minute_of(new.until)
+  database.write(request, caller, (state, tx) => {
+    schedule.extend(edit state, id, until, duty.minute_of(tx.now)) catch Refusal(refusal) {
+      return refused(refusal)
+    }
+
+    http.json_of(200, find(state, id))
   })
 }
 

@@ -1,0 +1,65 @@
+// Whether a visit may be given more time. `added` is the visit with only that time as its span. The
+// rest isn't judged again, since it's booked already and may be past.
+import ./booking { Obstacle, Refusal }
+import ./change { Change }
+import ./diary { Agenda, Diary }
+import ./forecast { Forecast }
+import ./itinerary { Itinerary, Lateness, Stop }
+
+// Returns none if the visit may be extended.
+pub fn refusal(ahead: Forecast, diary: Diary, model: Str, added: Stop) -> Refusal? {
+  longer = fit_in(ahead, diary, model, added) catch obstacle { return :impossible(obstacle) }
+  exposed = longer.exposures(ahead)
+  if exposed.is_empty() { none } else { :would_expose(exposed) }
+}
+
+// Adds the time to the engineer's diary, or fails with what would keep them from staying.
+pub fn fit_in(ahead: Forecast, diary: Diary, model: Str, added: Stop) -> Change {
+  agenda = diary.agenda
+  if unsuited(ahead, diary, model, added) is some(obstacle) { fail obstacle }
+  if agenda.stops.any(other => other.span.overlaps(added.span)) { fail Obstacle.busy }
+  if not booking.has_time_to_travel(ahead, agenda, added) { fail Obstacle.busy }
+  if diary.route.repairs.any(repair => repair.ends > added.span.from) { fail Obstacle.busy }
+
+  longer = lengthened(ahead, diary, added)
+  (was, route) = (diary.route, longer.after.route)
+  if not works_through(route, added) { fail Obstacle.busy }
+  if late_for_others(route, added) != late_for_others(was, added) { fail Obstacle.busy }
+  longer
+}
+
+fn lengthened(ahead: Forecast, diary: Diary, added: Stop) -> Change {
+  var stops = copy diary.agenda.stops
+  stops[position_in(diary.agenda, added)].span.until = added.span.until
+  Change(ahead, diary, Agenda { ..diary.agenda, stops })
+}
+
+fn position_in(agenda: Agenda, added: Stop) -> Size {
+  agenda.stops.find_where(stop => stop.visit == added.visit) else panic("it's in this diary")
+}
+
+// What keeps an engineer from staying, apart from their other work.
+fn unsuited(ahead: Forecast, diary: Diary, model: Str, added: Stop) -> Obstacle? {
+  agenda = diary.agenda
+  if not diary.knows(model) { return :untrained }
+
+  has_started = agenda.stops[position_in(agenda, added)].span.from <= ahead.now
+  if not has_started and ahead.travel.between(agenda.base, added.site.place) is none {
+    return :no_travel_time
+  }
+
+  if agenda.leave.any(away => away.overlaps(added.span)) { return :on_leave }
+  if not agenda.is_on_duty(added.span.until - 1) { return :off_duty }
+  none
+}
+
+fn works_through(route: Itinerary, added: Stop) -> Bool {
+  route.stints.all(stint => {
+    not stint.span.overlaps(added.span)
+      or (stint.whereabouts is :working(site, _) and site == added.site)
+  })
+}
+
+fn late_for_others(route: Itinerary, added: Stop) -> List<Lateness> {
+  route.late.filter(late => late.visit != added.visit)
+}

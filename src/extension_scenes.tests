@@ -1,0 +1,168 @@
+// Scenes in which a visit is given more time.
+import json
+import server/scenarios { Reply, TestClient }
+import ./scenes {
+  add_engineer, exposed_in, march, set_clock, small_company, visit_body, with_server,
+}
+
+// Ben lives in bonn, and Ada has a visit at the mill from 09:00 until 12:00 on the 2nd. Returns
+// its path.
+fn company_with_a_visit(pack_up: Int? = none) -> (TestClient, Text) {
+  desk = small_company()
+  add_engineer(desk, "ben", "bonn")
+  (desk, book(desk, visit_body("ada", "mill", "02T09:00", "02T12:00", pack_up)))
+}
+
+fn book(desk: TestClient, body: Str) -> Text {
+  "/visits/{desk.post("/visits", body).text_at("id")}"
+}
+
+fn extend_to(desk: TestClient, visit: Str, timestamp: Str) -> Reply {
+  desk.post("{visit}/extend", json.object().put("until", timestamp).finish())
+}
+
+fn extend(desk: TestClient, visit: Str, until: Str) -> Reply {
+  extend_to(desk, visit, march(until))
+}
+
+// Returns "extended", or the code of a 409, which has to leave the visit as it was.
+fn verdict(desk: TestClient, visit: Str, until: Str) -> Text {
+  (before, reply) = (desk.get(visit), extend(desk, visit, until))
+  if reply.status() == 200 {
+    expect reply.text_at("until") == march(until) and desk.get(visit).body == reply.body
+    return "extended"
+  }
+
+  expect reply.status() == 409 and desk.get(visit).body == before.body
+  reply.text_at("error")
+}
+
+fn call_ada(desk: TestClient, factory: Str, repair: Int = 240) -> Reply {
+  report = json.object().put("factory", factory).put("model", "tx5").put("engineer", "ada")
+  desk.post("/emergencies", report.put("repair_minutes", repair).finish())
+}
+
+test "an extended visit is the same visit with a later end, even after a restart" with scenarios {
+  with_server(() => {
+    desk = small_company()
+    add_engineer(desk, "ben", "bonn")
+    body = visit_body("ada", "mill", "02T09:00", "02T12:00")
+    visit = book(desk, body.replace("routine", each("routine", "installation")))
+    before = desk.get(visit)
+    reply = extend(desk, visit, "02T15:00")
+    expect reply.status() == 200 and reply.body == before.body.replace("T12:00", "T15:00")
+    expect reply.text_at("status") == "booked" and reply.text_at("until") == march("02T15:00")
+
+    listed = desk.get("/visits")
+    expect listed.int_at("visits.size") == 1 and listed.contains(reply.body)
+    scenarios.power_loss()
+    scenarios.start([])
+    expect desk.get("/visits").body == listed.body and desk.get(visit).body == reply.body
+  })
+}
+
+test "reach goes by the new end" with scenarios {
+  with_server(() => {
+    (desk, visit) = company_with_a_visit()
+    reach = "/factories/press/reach?from={march("02T10:00")}"
+    expect desk.get(reach).text_at("models.0.engineers.0.engineer") == "ada"
+    expect desk.get(reach).int_at("models.0.engineers.0.response_minutes") == 300
+    expect verdict(desk, visit, "02T15:00") == "extended"
+    expect desk.get(reach).int_at("models.0.engineers.0.response_minutes") == 480
+  })
+}
+
+test "offers and bookings go by the new end" with scenarios {
+  with_server(() => {
+    (desk, visit) = company_with_a_visit()
+    ask = "/offers?factory=mill&model=tx5&minutes=60&engineer=ada&from=2027-03-02&earliest=09:00"
+    expect desk.get(ask).text_at("offers.0.from") == march("02T12:00")
+    expect verdict(desk, visit, "02T15:00") == "extended"
+    expect desk.get(ask).text_at("offers.0.from") == march("02T15:00")
+    expect desk.post("/visits", visit_body("ada", "mill", "02T13:00", "02T14:00")).text_at("error")
+      == "busy"
+  })
+}
+
+test "a visit that's under way is extended twice, and a callout waits for its new end"
+    with scenarios {
+  with_server(() => {
+    (desk, visit) = company_with_a_visit()
+    set_clock("02T11:59")
+    expect verdict(desk, visit, "02T13:00") == "extended"
+    set_clock("02T12:30")
+    expect verdict(desk, visit, "02T14:00") == "extended"
+    set_clock("02T13:30")
+    expect call_ada(desk, "press").text_at("arrives") == march("02T17:00")
+    expect desk.get(visit).text_at("status") == "booked"
+  })
+}
+
+test "a visit can still be abandoned in its added time" with scenarios {
+  with_server(() => {
+    (desk, visit) = company_with_a_visit(pack_up: 30)
+    set_clock("02T11:00")
+    expect extend(desk, visit, "02T15:00").int_at("pack_up_minutes") == 30
+    set_clock("02T13:30")
+    expect call_ada(desk, "press").text_at("arrives") == march("02T17:00")
+    expect desk.get(visit).text_at("status") == "abandoned"
+    expect verdict(desk, visit, "02T16:00") == "wrong_status"
+  })
+}
+
+test "the new end is a later whole minute, within 30 days of the start" with scenarios {
+  with_server(() => {
+    (desk, visit) = company_with_a_visit()
+    for until in ["03-02T12:00:00", "03-02T11:00:00", "03-02T13:00:30", "04-01T09:01:00"] {
+      expect extend_to(desk, visit, "2027-{until}Z").status() == 400
+      expect desk.get(visit).text_at("until") == march("02T12:00")
+    }
+
+    expect extend_to(desk, visit, "2027-04-01T09:00:00Z").status() == 200
+  })
+}
+
+test "a visit whose end has come is over, even if it was missed" with scenarios {
+  with_server(() => {
+    (desk, visit) = company_with_a_visit()
+    is_missed = each(false, true)
+    set_clock("02T07:00")
+    if is_missed { _ = call_ada(desk, "press") }
+    set_clock("02T12:00")
+    expect desk.get("/coverage").contains("missed") == is_missed
+    expect verdict(desk, visit, "02T15:00") == "already_over"
+  })
+}
+
+test "only a booked visit is extended" with scenarios {
+  with_server(() => {
+    (desk, visit) = company_with_a_visit()
+    expect desk.post("{visit}/{each("postpone", "cancel")}", "").status() == 200
+    expect verdict(desk, visit, "02T15:00") == "wrong_status"
+    expect extend(desk, "/visits/nothing", "02T15:00").status() == 404
+  })
+}
+
+test "any coordinator can extend a visit, and retry with an idempotency key" with scenarios {
+  with_server(() => {
+    (admin, visit) = company_with_a_visit()
+    _ = scenes.add_coordinator(admin, "cleo")
+    desk = scenes.log_in("cleo")
+    keyed = desk.with_header("idempotency-key", "more-time")
+    (first, again) = (extend(keyed, visit, "02T15:00"), extend(keyed, visit, "02T15:00"))
+    expect first.status() == 200 and again.status() == 200 and again.body == first.body
+    expect extend(desk, visit, "02T15:00").status() == 400
+  })
+}
+
+test "an extension is refused if it would leave a factory out of reach" with scenarios {
+  with_server(() => {
+    desk = small_company()
+    visit = book(desk, visit_body("ada", "mill", "02T09:00", "02T10:00"))
+    set_clock(each("01T10:00", "02T09:01"))
+    expect verdict(desk, visit, "02T10:01") == "extended"
+    expect verdict(desk, visit, "02T15:00") == "would_expose"
+    expect exposed_in(extend(desk, visit, "02T15:00")) == "press tx5 02T09:01 02T14:00"
+    expect exposed_in(desk.get("/coverage")) == ""
+  })
+}
