@@ -1,5 +1,6 @@
 // Scenes in which a visit is given more time.
 import json
+import tasks
 import server/scenarios { Reply, TestClient }
 import ./scenes {
   add_engineer, exposed_in, march, set_clock, small_company, visit_body, with_server,
@@ -164,5 +165,114 @@ test "an extension is refused if it would leave a factory out of reach" with sce
     expect verdict(desk, visit, "02T15:00") == "would_expose"
     expect exposed_in(extend(desk, visit, "02T15:00")) == "press tx5 02T09:01 02T14:00"
     expect exposed_in(desk.get("/coverage")) == ""
+  })
+}
+
+test "there has to be time to get to her next visit" with scenarios {
+  with_server(() => {
+    (desk, visit) = company_with_a_visit(each(none, some(30)))
+    (factory, from) = each(("mill", "02T14:00"), ("press", "02T17:00"))
+    _ = book(desk, visit_body("ada", factory, from, "02T18:00"))
+    for until in ["02T14:01", "02T17:30", "03T12:00"] {
+      expect verdict(desk, visit, until) == "busy"
+    }
+
+    expect verdict(desk, visit, "02T14:00") == "extended"
+    expect desk.get("/coverage").json_at("visits_at_risk") == "[]"
+  })
+}
+
+test "the added time may span a night, but has to end on duty and keep clear of leave"
+    with scenarios {
+  with_server(() => {
+    (desk, visit) = company_with_a_visit()
+    add_engineer(desk, "ada", "ulm", "08:00", "17:00", leave: [("04T10:00", "04T11:00")])
+    expect verdict(desk, visit, "02T17:01") == "off_duty"
+    expect verdict(desk, visit, "02T17:00") == "extended"
+    expect verdict(desk, visit, "03T08:00") == "off_duty"
+    expect verdict(desk, visit, "04T12:00") == "on_leave"
+    expect verdict(desk, visit, "04T10:00") == "extended"
+  })
+}
+
+test "only the added time is judged by her duty hours and leave" with scenarios {
+  with_server(() => {
+    (desk, visit) = company_with_a_visit()
+    set_clock(each("01T10:00", "02T11:30"))
+    add_engineer(desk, "ada", "ulm", "10:00", "17:00", leave: [("02T10:30", "02T11:00")])
+    expect verdict(desk, visit, "02T15:00") == "extended"
+  })
+}
+
+test "she has to be trained still, and to have a way there unless it has started" with scenarios {
+  with_server(() => {
+    (desk, visit) = company_with_a_visit()
+    scenes.add_leg(desk, "kiel", "bonn", 600)
+    add_engineer(desk, "ada", "kiel")
+    expect verdict(desk, visit, "02T15:00") == "no_travel_time"
+    set_clock("02T10:00")
+    expect verdict(desk, visit, "02T15:00") == "extended"
+
+    untrained = """
+      \{"base":"ulm","models":["uv9"],"zone":"UTC","duty":{scenes.office_hours},"leave":[]}
+      """
+    expect desk.put("/engineers/ada", untrained).status() == 204
+    expect verdict(desk, visit, "02T16:00") == "untrained"
+  })
+}
+
+test "a callout that's waiting for the visit to end isn't kept waiting" with scenarios {
+  with_server(() => {
+    (desk, visit) = company_with_a_visit(each(none, some(30)))
+    set_clock("02T11:45")
+    reported = call_ada(desk, "press")
+    arrives = scenes.expected(desk, reported)
+    expect verdict(desk, visit, "02T12:01") == "busy"
+    expect scenes.expected(desk, reported) == arrives
+
+    scenes.close_emergency(desk, reported)
+    expect verdict(desk, visit, "02T15:00") == "extended"
+  })
+}
+
+test "a visit that she'll be late for is extended, unless she'd miss it altogether" with scenarios {
+  with_server(() => {
+    (desk, visit) = company_with_a_visit()
+    set_clock("02T05:00")
+    reported = call_ada(desk, "press", repair: 120)
+    expect verdict(desk, visit, "02T15:00") == "busy"
+    scenes.estimate(desk, reported, 119)
+    expect verdict(desk, visit, "02T15:00") == "extended"
+    expect desk.get("/coverage").text_at("visits_at_risk.0.reason") == "busy"
+  })
+}
+
+test "two coordinators can't each take more time from one of the last two engineers"
+    with scenarios {
+  with_server(() => {
+    desk = small_company()
+    add_engineer(desk, "ben", "ulm")
+    visits =
+      ["ada", "ben"].map(name => book(desk, visit_body(name, "mill", "02T09:00", "02T10:00")))
+    statuses = simulate(only: [], () => {
+      tasks.map_index(2, i => extend(desk, visits[i], "02T15:00").status())
+    })
+
+    expect statuses.has(200) and statuses.has(409)
+    expect exposed_in(desk.get("/coverage")) == ""
+  })
+}
+
+test "whatever fails, an acknowledged extension is kept, and another doesn't shorten it"
+    with scenarios {
+  set_time_limit(5m)
+  with_server(() => {
+    (desk, visit) = company_with_a_visit()
+    ends: List<Text> = ["02T15:00", "02T13:00"]
+    replies = simulate(() => tasks.map_index(2, i => extend(desk, visit, ends[i])))
+    saved = desk.get(visit).text_at("until")
+    for i, reply in replies {
+      if reply.end is :status(200) { expect saved >= march(ends[i]) }
+    }
   })
 }
