@@ -10,7 +10,16 @@ import ./itinerary { Itinerary, Lateness, Stop }
 pub fn refusal(ahead: Forecast, diary: Diary, model: Str, added: Stop) -> Refusal? {
   longer = fit_in(ahead, diary, model, added) catch obstacle { return :impossible(obstacle) }
   exposed = longer.exposures(ahead)
-  if exposed.is_empty() { none } else { :would_expose(exposed) }
+  if not exposed.is_empty() { return :would_expose(exposed) }
+  if not diary.route.repairs.any(repair => repair.ends > added.span.from) { return none }
+
+  // A callout hides what the added time would expose, but only until it's closed.
+  hidden = without_callouts(ahead, diary, added).exposures(ahead)
+  if hidden.is_empty() { none } else { :would_expose(hidden) }
+}
+
+fn without_callouts(ahead: Forecast, diary: Diary, added: Stop) -> Change {
+  lengthened(ahead, Diary(ahead.travel, Agenda { ..diary.agenda, callouts: [] }, ahead.now), added)
 }
 
 // Adds the time to the engineer's diary, or fails with what would keep them from staying.
@@ -19,13 +28,22 @@ pub fn fit_in(ahead: Forecast, diary: Diary, model: Str, added: Stop) -> Change 
   if unsuited(ahead, diary, model, added) is some(obstacle) { fail obstacle }
   if agenda.stops.any(other => other.span.overlaps(added.span)) { fail Obstacle.busy }
   if not booking.has_time_to_travel(ahead, agenda, added) { fail Obstacle.busy }
-  if diary.route.repairs.any(repair => repair.ends > added.span.from) { fail Obstacle.busy }
 
   longer = lengthened(ahead, diary, added)
   (was, route) = (diary.route, longer.after.route)
   if not works_through(route, added) { fail Obstacle.busy }
   if late_for_others(route, added) != late_for_others(was, added) { fail Obstacle.busy }
+  if route.repairs != was.repairs or not can_get_away(ahead, diary, added) { fail Obstacle.busy }
   longer
+}
+
+// An itinerary keeps a callout's times even if a visit that has begun leaves no time to get to
+// where its trip begins. One that begins on a road may count on the visit's present end.
+fn can_get_away(ahead: Forecast, diary: Diary, added: Stop) -> Bool {
+  until = added.span.until
+  way = diary.route.repairs.first_where(repair => repair.way.leaves >= until)?.way else return true
+  origin = way.origin else return false
+  until + itinerary.journey(ahead.travel, diary.agenda.base, added.site.place, origin) <= way.leaves
 }
 
 fn lengthened(ahead: Forecast, diary: Diary, added: Stop) -> Change {

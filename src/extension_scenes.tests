@@ -247,6 +247,64 @@ test "a visit that she'll be late for is extended, unless she'd miss it altogeth
   })
 }
 
+test "a visit is extended through a repair in the same factory" with scenarios {
+  with_server(() => {
+    (desk, visit) = company_with_a_visit()
+    set_clock(each("02T07:00", "02T10:00"))
+    reported = call_ada(desk, "mill", repair: 360)
+    expect verdict(desk, visit, "02T12:30") == "extended"
+    expect verdict(desk, visit, "02T18:00") == "extended"
+    set_clock("02T17:00")
+    scenes.close_emergency(desk, reported)
+    expect call_ada(desk, "press").text_at("arrives") == march("02T21:00")
+  })
+}
+
+test "a callout that follows a repair beside the visit isn't kept waiting" with scenarios {
+  with_server(() => {
+    (desk, visit) = company_with_a_visit(each(none, some(30)))
+    set_clock("02T10:00")
+    _ = call_ada(desk, "mill")
+    waiting = call_ada(desk, "press")
+    expect verdict(desk, visit, "02T14:01") == "busy"
+    expect verdict(desk, visit, "02T14:00") == "extended"
+    expect scenes.expected(desk, waiting) == march("02T17:00")
+  })
+}
+
+test "a repair that may end early doesn't hide what the added time would expose" with scenarios {
+  with_server(() => {
+    desk = small_company()
+    visit = book(desk, visit_body("ada", "mill", "02T09:00", "02T10:00"))
+    set_clock("02T09:30")
+    reported = call_ada(desk, "mill", repair: 600)
+    expect exposed_in(extend(desk, visit, "02T15:00")) == "press tx5 02T09:30 02T14:00"
+    expect verdict(desk, visit, "02T10:30") == "extended"
+    scenes.close_emergency(desk, reported)
+    expect exposed_in(desk.get("/coverage")) == ""
+  })
+}
+
+test "she has to be home in time for a callout that waits for the morning" with scenarios {
+  with_server(() => {
+    (desk, visit) = company_with_a_visit()
+    add_engineer(desk, "ben", "bonn", leave: [("02T00:00", "04T00:00")])
+    add_engineer(desk, "ada", "ulm", "08:00", "11:00")
+    set_clock("02T10:00")
+    reported = scenes.breakdown(desk, "press")
+    expect reported.text_at("arrives") == march("03T10:00")
+
+    add_engineer(desk, "ben", "bonn")
+    add_engineer(desk, "ada", "ulm")
+    for until in ["03T07:01", "03T08:00", "03T20:00"] {
+      expect verdict(desk, visit, until) == "busy"
+    }
+
+    expect verdict(desk, visit, "03T07:00") == "extended"
+    expect scenes.expected(desk, reported) == march("03T10:00")
+  })
+}
+
 test "two coordinators can't each take more time from one of the last two engineers"
     with scenarios {
   with_server(() => {
