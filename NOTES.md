@@ -86,10 +86,11 @@
   for something in its earlier part, such as leave or a late start, can be extended, and stays at risk.
 - The engineer has to be in the factory for all of the added time, on the visit or on a repair there.
   So a visit that a callout elsewhere would make them miss altogether is `busy`.
-- It never moves a callout, even one that would still be in time, or makes them later for another
-  visit. That's `busy` too, whether or not the visit can be abandoned.
-- A callout may end early. So if one is to end after the visit's present end, the added time also has
-  to expose nobody with that engineer's callouts left out.
+- No time is added ahead of a callout that they're to leave the factory for, even one that would still
+  be in time, or if it would make them later for another visit. That's `busy` too, whether or not the
+  visit can be abandoned.
+- A repair may end early. So if one in the same factory is to end after the visit's present end, the
+  added time also has to expose nobody with that engineer's callouts left out.
 - `no_travel_time` is only for a visit that has yet to start.
 - `wrong_status` and then `already_over` come before the 400 for an end that's too early or too late.
 

@@ -505,6 +505,26 @@ fn Ada.break_off(edit self, to: Plant, leaves: Int) -> Int? {
   packing
 }
 
+// Gives the visit that starts at `from` a later end.
+pub fn Ada.extend(edit self, from: Int, until: Int) {
+  if edit @visit is some(visit) and visit.from == from { visit.until = until }
+  for edit visit in @visits {
+    if visit.from == from { visit.until = until }
+  }
+}
+
+// Whether a job has her anywhere but this plant, at any time after `minute`.
+pub fn Outlook.is_called_away(self, plant: Plant, minute: Int) -> Bool {
+  any at, job in @ada.queue {
+    Turn { drive, ends } = @turns[at]
+    (job.plant != plant and minute < ends) or (drive.from != plant.place and minute < drive.arrives)
+  }
+}
+
+pub fn Outlook.is_at_work(self, plant: Plant, from: Int, until: Int) -> Bool {
+  every minute in from..until { @at(minute) is :working(there, _) and there == plant }
+}
+
 pub fn Ada.open_jobs(self) -> List<Int> {
   List.filled_by(@queue.size, at => at).filter(at => not @queue[at].is_closed)
 }

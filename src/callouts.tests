@@ -3,11 +3,13 @@
 // service, but checks that those are physically possible, and works out the rest by itself.
 import random { Rng }
 import time
+import server/saved_state
 import ./booking
 import ./dates { Wish }
 import ./duty { Shift, Weekday }
+import ./extension
 import ./forecast { Exposure }
-import ./itinerary { Itinerary, PackUp, Stint, Whereabouts }
+import ./itinerary { Itinerary, PackUp, Stint, Stop, Whereabouts }
 import ./roster { Cover, Engineer, Factory, Id }
 import ./schedule
 import ./travel { Travel }
@@ -250,6 +252,37 @@ fn try_booking(edit state: State, id: Str, visit: Visit, now: Int) {
   expect harm(before, state, now).is_empty()
 }
 
+// A visit that could be extended, with its id and a new end.
+fn random_extension(state: State, edit rng: Rng, now: Int) -> (Text, Visit, Int)? {
+  booked = state.visits.all()
+    .to_list()
+    .filter(((_, visit)) => visit.status is :booked and now < visit.planned.until)
+  if booked.is_empty() { return none }
+  (id, visit) = one_of(edit rng, booked)
+  (id, visit, visit.planned.until + 1 + rng.below(one_of(edit rng, [30, 200, 1000])))
+}
+
+fn with_end(visit: Visit, until: Int) -> Visit {
+  planned = Span { ..visit.planned, until }
+  Visit { ..visit, planned, on_site: planned }
+}
+
+fn try_extension(edit state: State, edit rng: Rng, now: Int) {
+  (id, visit, until) = random_extension(state, edit rng, now) else return
+  var longer = copy state
+  longer.visits.put(id, with_end(visit, until))
+  before = copy state
+  schedule.extend(edit state, id, until, now) catch booking.Refusal(refusal) {
+    :would_expose(exposed) = refusal else return
+    harmed = harm(before, longer, now)
+    is_hidden = harmed.is_empty() and state.called_out().has(visit.engineer)
+    expect is_hidden or checked_part(exposed, now) == harmed
+    return
+  }
+
+  expect state.visits.get(id) == longer.visits.get(id) and harm(before, state, now).is_empty()
+}
+
 // Tries to book the visit today at every half hour, with each engineer from the nearest on.
 fn first_bookable(state: State, visit: Visit, now: Int) -> (Text, Int)? {
   (place, midnight) = (state.site(visit.factory).place, now - now % day)
@@ -360,6 +393,7 @@ fn play(seed: Int, has_cover: Bool = false) {
   if has_cover { add_cover(edit state, edit rng) }
   for step in 0..30 {
     now += one_of(edit rng, [0, 1, 30, 45, rng.below(400)])
+    if rng.below(4) == 0 { try_extension(edit state, edit rng, now) }
     take_step(edit state, edit rng, step.zero_pad(2), now)
     check_whereabouts(state, now)
   }
@@ -402,9 +436,25 @@ fn try_to_fit(edit state: State, id: Str, visit: Visit, now: Int) -> Bool {
   true
 }
 
+// Extends a visit if its engineer could stay, whatever that exposes. No callout may notice, and the
+// store has to accept it.
+fn try_to_stay(edit state: State, edit rng: Rng, now: Int) {
+  (id, visit, until) = random_extension(state, edit rng, now) else return
+  (before, ahead) = (copy state, forecast_from(state, now))
+  added = Stop { ..state.planned_stop(id, visit), span: Span { from: visit.planned.until, until } }
+  _ = extension.fit_in(ahead, ahead.diary_of(visit.engineer), "tx5", added) catch _ { return }
+  state.visits.put(id, with_end(visit, until))
+  expect arrivals_of(state, visit.engineer, now) == arrivals_of(before, visit.engineer, now)
+
+  var tx = saved_state.fake_tx("ann", Moment.epoch())
+  saved_state.run_rules(before, state, edit tx)
+  expect tx.broken_rule is none
+}
+
 // Leaves out the slow model, so that there's time for many more callouts.
 fn take_quick_step(edit state: State, edit rng: Rng, id: Str, now: Int) {
   open = open_emergencies(state)
+  if rng.below(3) == 0 { try_to_stay(edit state, edit rng, now) }
   if rng.below(3) == 0 {
     _ = try_to_fit(edit state, id, random_visit(edit rng, now), now)
   } else if rng.below(8) >= open.size {
@@ -541,7 +591,7 @@ fn change_plans(edit state: State, edit rng: Rng, id: Str, now: Int) {
   }
 }
 
-fn play_changes(seed: Int) {
+fn play_changes(seed: Int, extends: Bool = false) {
   var rng = random.new(seed), state = random_company(edit rng), now = monday
   for other in names[1..3] { state.engineers.remove(other) }
   base = milestone(state.engineers.get("a")?.base else panic("no engineer"))
@@ -549,6 +599,11 @@ fn play_changes(seed: Int) {
   for step in 0..40 {
     now += one_of(edit rng, [0, 10, 30, 60, rng.below(200)])
     bounds.narrow(forecast_from(state, now).diary_of("a").route, now)
+    if extends {
+      try_to_stay(edit state, edit rng, now)
+      bounds.narrow(forecast_from(state, now).diary_of("a").route, now)
+    }
+
     change_plans(edit state, edit rng, step.zero_pad(2), now)
     bounds.narrow(forecast_from(state, now).diary_of("a").route, now)
   }
@@ -557,6 +612,15 @@ fn play_changes(seed: Int) {
 test "however plans change, there's always somewhere that the engineer could be" (seed: u32) {
   set_time_limit(5m)
   for story in 0..5 { play_changes(5 * Int(seed) + story) }
+}
+
+test "there's somewhere that the engineer could be when visits are extended, too" (seed: u32) {
+  set_time_limit(5m)
+  for story in 0..5 { play_changes(5 * Int(seed) + story, extends: true) }
+}
+
+test "days on which an extension was once allowed that couldn't be saved or kept" {
+  play_changes(each(517, 1864), extends: true)
 }
 
 test "days on which the service once had the engineer where they couldn't be" {

@@ -26,24 +26,30 @@ fn without_callouts(ahead: Forecast, diary: Diary, added: Stop) -> Change {
 pub fn fit_in(ahead: Forecast, diary: Diary, model: Str, added: Stop) -> Change {
   agenda = diary.agenda
   if unsuited(ahead, diary, model, added) is some(obstacle) { fail obstacle }
-  if agenda.stops.any(other => other.span.overlaps(added.span)) { fail Obstacle.busy }
+  if agenda.stops.any(other => is_in_the_way(other, added)) { fail Obstacle.busy }
   if not booking.has_time_to_travel(ahead, agenda, added) { fail Obstacle.busy }
+  if is_ahead_of_a_callout(diary, added) { fail Obstacle.busy }
 
   longer = lengthened(ahead, diary, added)
   (was, route) = (diary.route, longer.after.route)
   if not works_through(route, added) { fail Obstacle.busy }
   if late_for_others(route, added) != late_for_others(was, added) { fail Obstacle.busy }
-  if route.repairs != was.repairs or not can_get_away(ahead, diary, added) { fail Obstacle.busy }
+  if route.repairs != was.repairs { fail Obstacle.busy }
   longer
 }
 
-// An itinerary keeps a callout's times even if a visit that has begun leaves no time to get to
-// where its trip begins. One that begins on a road may count on the visit's present end.
-fn can_get_away(ahead: Forecast, diary: Diary, added: Stop) -> Bool {
-  until = added.span.until
-  way = diary.route.repairs.first_where(repair => repair.way.leaves >= until)?.way else return true
-  origin = way.origin else return false
-  until + itinerary.journey(ahead.travel, diary.agenda.base, added.site.place, origin) <= way.leaves
+// That includes a visit with no time on site, which was stopped when they were on the way to it.
+fn is_in_the_way(other: Stop, added: Stop) -> Bool {
+  other.span.from < added.span.until and added.span.from < other.span.until
+}
+
+// Whether they're to leave the factory for a callout once the visit is over. It counts even if a
+// repair there holds them for all the added time, since that may end early.
+fn is_ahead_of_a_callout(diary: Diary, added: Stop) -> Bool {
+  any at, callout in diary.agenda.callouts {
+    way = diary.route.repairs[at].way
+    way.leaves >= added.span.from and (callout.site != added.site or way.origin != added.site.place)
+  }
 }
 
 fn lengthened(ahead: Forecast, diary: Diary, added: Stop) -> Change {

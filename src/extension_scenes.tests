@@ -266,9 +266,20 @@ test "a callout that follows a repair beside the visit isn't kept waiting" with 
     set_clock("02T10:00")
     _ = call_ada(desk, "mill")
     waiting = call_ada(desk, "press")
-    expect verdict(desk, visit, "02T14:01") == "busy"
-    expect verdict(desk, visit, "02T14:00") == "extended"
+    expect verdict(desk, visit, each("02T14:00", "02T14:01")) == "busy"
     expect scenes.expected(desk, waiting) == march("02T17:00")
+  })
+}
+
+test "nor is one that a repair has held up, since that may end early" with scenarios {
+  with_server(() => {
+    (desk, visit) = company_with_a_visit()
+    set_clock("02T10:00")
+    (waiting, beside) = (call_ada(desk, "press"), call_ada(desk, "mill"))
+    expect scenes.expected(desk, waiting) == march("02T17:00")
+    expect verdict(desk, visit, "02T13:00") == "busy"
+    scenes.close_emergency(desk, beside)
+    expect scenes.expected(desk, waiting) == march("02T15:00")
   })
 }
 
@@ -285,23 +296,35 @@ test "a repair that may end early doesn't hide what the added time would expose"
   })
 }
 
-test "she has to be home in time for a callout that waits for the morning" with scenarios {
+test "no time is added ahead of a callout that waits for the morning" with scenarios {
   with_server(() => {
     (desk, visit) = company_with_a_visit()
     add_engineer(desk, "ben", "bonn", leave: [("02T00:00", "04T00:00")])
     add_engineer(desk, "ada", "ulm", "08:00", "11:00")
-    set_clock("02T10:00")
-    reported = scenes.breakdown(desk, "press")
-    expect reported.text_at("arrives") == march("03T10:00")
+    set_clock("02T11:30")
+    (factory, arrives) = each(("press", "03T10:00"), ("mill", "03T09:00"))
+    reported = scenes.breakdown(desk, factory)
+    expect reported.text_at("arrives") == march(arrives)
 
     add_engineer(desk, "ben", "bonn")
     add_engineer(desk, "ada", "ulm")
-    for until in ["03T07:01", "03T08:00", "03T20:00"] {
+    for until in ["02T13:00", "03T07:01", "03T08:00", "03T20:00"] {
       expect verdict(desk, visit, until) == "busy"
     }
 
-    expect verdict(desk, visit, "03T07:00") == "extended"
-    expect scenes.expected(desk, reported) == march("03T10:00")
+    expect scenes.expected(desk, reported) == march(arrives)
+  })
+}
+
+test "a visit is extended though packing up the one before it runs into its start" with scenarios {
+  with_server(() => {
+    (desk, _) = company_with_a_visit(pack_up: 30)
+    visit = book(desk, visit_body("ada", "mill", "02T12:00", "02T18:00"))
+    set_clock("02T10:00")
+    (beside, false_alarm) = (call_ada(desk, "mill", repair: 60), call_ada(desk, "press"))
+    scenes.estimate(desk, beside, 180)
+    scenes.close_emergency(desk, false_alarm)
+    expect verdict(desk, visit, "02T19:00") == "extended"
   })
 }
 

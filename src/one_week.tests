@@ -275,14 +275,72 @@ fn take_step(edit state: State, edit ada: Ada, edit rng: Rng, id: Str) {
   ada.close(at)
 }
 
-fn play(seed: Int, has_cover: Bool = false) {
+// Rules 2, 3 and 8. Returns her week with more time for this visit, or none if she couldn't stay.
+fn stay_on(before: Outlook, stay: Stay, until: Int) -> Outlook? {
+  var ada = copy before.ada
+  if not ada.hours.has(until - 1) { return none }
+  if before.is_called_away(stay.plant, stay.until) { return none }
+  if ada.visits.first_where(later => later.from >= stay.until) is some(next)
+      and until + ada.roads.journey(stay.plant.place, next.plant.place) > next.from {
+    return none
+  }
+
+  ada.extend(stay.from, until)
+  after = ada.outlook()
+  if after.turns == before.turns and after.is_at_work(stay.plant, stay.until, until) {
+    after
+  } else {
+    none
+  }
+}
+
+fn visits_to_extend(state: State, now: Int) -> List<(Text, Visit)> {
+  state.visits.all()
+    .to_list()
+    .filter(((_, visit)) => visit.status is :booked and now < visit.planned.until)
+    .sorted_by(((_, visit)) => visit.planned.from)
+}
+
+// One of her next two visits gets more time if she can stay, whatever that exposes.
+fn extend(edit state: State, edit ada: Ada, edit rng: Rng) {
+  booked = visits_to_extend(state, ada.now)
+  if booked.is_empty() { return }
+  (id, visit) = one_of(edit rng, booked.first_items(2))
+  Span { from, until: was } = visit.planned
+  plant = Plant.from_name(visit.factory) else panic("not a plant")
+  stay = Stay { plant, from, until: was, pack_up: visit.pack_up }
+  until = was + 1 + rng.below(one_of(edit rng, [30, 300, day]))
+
+  var trial = copy state, exposed = List<Exposure>()
+  before = ada.outlook()
+  stayed = stay_on(before, stay, until)
+  _ = schedule.extend(edit trial, id, until, ada.now) catch booking.Refusal(refusal) {
+    expect (refusal is :impossible(_)) == (stayed is none)
+    :would_expose(listed) = refusal else return
+    exposed = listed
+  }
+
+  after = stayed else panic("she couldn't have stayed")
+
+  // A refusal may be for what an open callout hides, which this model doesn't work out.
+  is_hidden = not ada.queue.is_empty() and gaps_in(after, before, after.end()).is_empty()
+  if not is_hidden { check_exposed(exposed, before, after) }
+  state.visits.put(id, visit_of(Stay { ..stay, until }))
+  ada = after.ada
+}
+
+fn play(seed: Int, has_cover: Bool = false, extends: Bool = false) {
   var rng = random.new(seed), ada = random_ada(edit rng)
   if has_cover { add_terms(edit ada, edit rng) }
   var state = company_of(ada)
   ada.arrive()
   for step in 0..16 {
     for _ in 0..one_of(edit rng, [0, 1, 20, rng.below(200), rng.below(700)]) { ada.tick() }
-    take_step(edit state, edit ada, edit rng, step.zero_pad(2))
+    if extends { extend(edit state, edit ada, edit rng) }
+    if not extends or rng.below(2) == 0 {
+      take_step(edit state, edit ada, edit rng, step.zero_pad(2))
+    }
+
     check_coverage(state, ada)
     check_expected(state, ada)
     check_stopping(state, ada)
@@ -300,6 +358,13 @@ test "with hours of cover, deadlines and all that follows from them are as the m
 ) {
   set_time_limit(5m)
   play(seed, has_cover: true)
+}
+
+test "a visit is extended exactly if the model can stay, and the rest of her week goes by that" (
+  seed: u32,
+) {
+  set_time_limit(5m)
+  play(seed, has_cover: seed % 2 == 0, extends: true)
 }
 
 test "weeks in which the service once had her where she couldn't be" {
@@ -417,9 +482,32 @@ fn check_closing(state: State, open: [Text], now: Int) {
   }
 }
 
+// Her next visit gets more time if she can stay, whatever that exposes. Whichever emergency is then
+// closed, she's no later for another than it was told, or than she'd have been without that time.
+fn check_extending(edit state: State, edit rng: Rng, open: [Text], now: Int) {
+  (id, visit) = visits_to_extend(state, now).first() else return
+  (before, until) = (copy state, visit.planned.until + 1 + rng.below(one_of(edit rng, [30, 300])))
+  schedule.extend(edit state, id, until, now) catch booking.Refusal(refusal) {
+    if refusal is :impossible(_) { return }
+    planned = Span { ..visit.planned, until }
+    state.visits.put(id, Visit { ..visit, planned, on_site: planned })
+  }
+
+  for closed in open {
+    var without = copy before, trial = copy state
+    callouts.close(edit without, closed, now)
+    callouts.close(edit trial, closed, now)
+    for other, arrives in callouts.arrivals_of(trial, "ada", now) {
+      expect state.emergencies.get(other)?.answer is some(:sent(assignment))
+        and callouts.arrivals_of(without, "ada", now).get(other) is some(was)
+        and arrives <= max(was, assignment.trip.arrives)
+    }
+  }
+}
+
 // Repairs are left open, so that they overrun. Every travel time is known, since otherwise the only
 // known way to one factory may be through another that's closed.
-fn play_overruns(seed: Int) {
+fn play_overruns(seed: Int, extends: Bool = false) {
   var rng = random.new(seed), ada = random_ada(edit rng), open = List<Text>()
   ada.roads.unknown = []
   var state = company_of(ada), now = ada.now
@@ -433,13 +521,26 @@ fn play_overruns(seed: Int) {
     emergency = Emergency { factory, model: "tx5", reported: now, repair: 1 + rng.below(600) }
     callouts.record(edit state, id, emergency, none, now)
     open.push(id)
-    check_closing(state, open, now)
+    if extends {
+      check_extending(edit state, edit rng, open, now)
+    } else {
+      check_closing(state, open, now)
+    }
   }
 }
 
 test "having less to do never makes her later than a factory was told" (seed: u32) {
   set_time_limit(5m)
   for week in 0..5 { play_overruns(5 * Int(seed) + week) }
+}
+
+test "more time for a visit never makes her later than a factory was told" (seed: u32) {
+  set_time_limit(5m)
+  for week in 0..5 { play_overruns(5 * Int(seed) + week, extends: true) }
+}
+
+test "a week in which more time for a visit once made her late for a callout" {
+  play_overruns(694, extends: true)
 }
 
 test "weeks in which closing one emergency once made her late for another" {

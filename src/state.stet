@@ -227,10 +227,12 @@ pub State is saved_state.Stored {
     // A new table won't compile until it's listed here.
     State { factories, engineers, places, visits, emergencies, new_plans: _ } = after
 
-    is_alone = visits.all_changes(before.visits, (id, _, changed) => {
+    is_alone = visits.all_changes(before.visits, (id, earlier, changed) => {
       visit = changed else return true
-      visit.status != :booked
-        or after.stops(visit.engineer, visit.planned).all(stop => stop.visit == id)
+
+      // Packing up an abandoned visit may have run into the time that this one had already.
+      added = Span { ..visit.planned, from: earlier?.planned.until else visit.planned.from }
+      visit.status != :booked or after.stops(visit.engineer, added).all(stop => stop.visit == id)
     })
 
     tx.guard_rule("no engineer is booked for two visits at once", is_alone)

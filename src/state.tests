@@ -52,6 +52,12 @@ test "no engineer is booked for two visits at once" {
   expect is_allowed(before, state => add_visit(edit state, "ada", 50, 100))
   expect is_allowed(before, state => add_visit(edit state, "bo", 50, 101))
   expect not is_allowed(before, state => add_visit(edit state, "ada", 50, 101))
+
+  add_visit(edit before, "ada", 50, 60)
+  first = before.visits.get("ada-50") else panic("it was just added")
+  until = each(100, 101)
+  expect is_allowed(before, state => state.visits.put("ada-50", with_times(first, 50, until)))
+    == (until == 100)
 }
 
 test "a visit keeps its terms but for a later end, and is booked only once" {
