@@ -19,7 +19,7 @@ pub fn visits_of(state: State, engineer: Str, now: Int) -> List<Text> {
     visit = state.visits.get(stop.visit) else panic("visits are never removed")
     visit.status is :booked
       and (visit.was_missed
-        or (misses(diary.route, stop) and callouts_kept_from(ahead, diary.agenda, stop)))
+        or (misses(diary.route, stop) and callouts_kept_from(state, ahead, diary.agenda, stop)))
   })
 
   missed.map(stop => stop.visit)
@@ -41,10 +41,16 @@ fn misses(route: Itinerary, stop: Stop) -> Bool {
 }
 
 // An itinerary is no record of the past, so this leaves out the callouts that came after the visit.
-fn callouts_kept_from(ahead: Forecast, agenda: Agenda, stop: Stop) -> Bool {
+fn callouts_kept_from(state: State, ahead: Forecast, agenda: Agenda, stop: Stop) -> Bool {
   Agenda { base, stops, callouts, .. } = agenda
   if callouts.any(callout => callout.during == stop.visit) { return false }
   last = callouts.find_last_where(callout => callout.sent < stop.span.until) else return false
   misses(itinerary.plan(ahead.travel, base, stops, callouts[..=last], ahead.now), stop)
-    and not misses(itinerary.plan(ahead.travel, base, stops), stop)
+    and not misses(itinerary.plan(ahead.travel, base, stops.map(one => on_time(state, one))), stop)
+}
+
+// Only a repair keeps an engineer at a visit past its end, by putting off the packing up.
+fn on_time(state: State, stop: Stop) -> Stop {
+  visit = state.visits.get(stop.visit) else panic("visits are never removed")
+  Stop { ..stop, span: Span { ..stop.span, until: min(stop.span.until, visit.planned.until) } }
 }

@@ -133,3 +133,18 @@ test "a visit that she passed over for a false alarm is still missed once that's
     expect is_missed(desk, visit)
   })
 }
+
+test "a visit is missed if a repair kept her from packing up the one before it" with scenarios {
+  with_server(() => {
+    (desk, visit) = company_with_a_visit()
+    expect desk.post("/visits", visit_body("ada", "press", "02T06:00", "02T10:00", 0)).status()
+      == 201
+    set_clock("02T07:00")
+    (beside, false_alarm) = (breakdown(desk, "press", 60), breakdown(desk, "mill"))
+    set_clock("02T14:30")
+    close_emergency(desk, false_alarm)
+    set_clock("02T16:00")
+    close_emergency(desk, beside)
+    expect is_missed(desk, visit)
+  })
+}

@@ -367,6 +367,10 @@ test "a visit is extended exactly if the model can stay, and the rest of her wee
   play(seed, has_cover: seed % 2 == 0, extends: true)
 }
 
+test "a week in which a missed visit was once put down to the one before it" {
+  play(3388, extends: true)
+}
+
 test "weeks in which the service once had her where she couldn't be" {
   play(each(443, 582, 2483, 2917, 3305))
 }

@@ -232,7 +232,9 @@ pub State is saved_state.Stored {
 
       // Packing up an abandoned visit may have run into the time that this one had already.
       added = Span { ..visit.planned, from: earlier?.planned.until else visit.planned.from }
-      visit.status != :booked or after.stops(visit.engineer, added).all(stop => stop.visit == id)
+      visit.status != :booked
+        or added.is_empty()
+        or after.stops(visit.engineer, added).all(stop => stop.visit == id)
     })
 
     tx.guard_rule("no engineer is booked for two visits at once", is_alone)
