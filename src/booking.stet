@@ -26,7 +26,7 @@ spec fn has_time_between(travel: Travel, base: Str, first: Stop, next: Stop) -> 
 }
 
 // Each visit that isn't over, and would be the last before this one or the first after it.
-spec fn leaves_time_to_travel(ahead: Forecast, agenda: Agenda, stop: Stop) -> Bool {
+pub spec fn leaves_time_to_travel(ahead: Forecast, agenda: Agenda, stop: Stop) -> Bool {
   every other in agenda.stops {
     is_last = ahead.now < other.span.until <= stop.span.from
       and not any later in agenda.stops { other.span.until < later.span.until <= stop.span.from }

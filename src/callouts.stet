@@ -25,6 +25,7 @@ pub fn forecast_from(state: State, now: Int) -> Forecast { state.forecast(now, s
 // Sends an engineer if it can, and saves the emergency either way.
 pub fn record(edit state: State, id: Str, take emergency: Emergency, named: Text?, now: Int) {
   require not state.emergencies.has(id)
+  claim state.keeps_visits_of(old state)
   claim state.emergencies.row(id) is some(saved)
     and is_recorded(old state, id, old emergency, named, now, saved)
 
@@ -192,6 +193,7 @@ fn open_emergency(state: State, id: Str) -> Emergency {
 
 // Tries again to send someone to an emergency that has nobody.
 pub fn retry(edit state: State, id: Str, named: Text?, now: Int) {
+  claim state.keeps_visits_of(old state)
   claim if succeeds {
     (old state).emergencies.row(id) is some(reported)
       and state.emergencies.row(id) is some(saved)
@@ -208,6 +210,7 @@ pub fn retry(edit state: State, id: Str, named: Text?, now: Int) {
 
 pub fn revise(edit state: State, id: Str, repair: RepairMinutes, now: Int) {
   claim saves_only(old state, state, id)
+  claim state.keeps_visits_of(old state)
   claim if succeeds {
     ahead = forecast_from(old state, now)
     (old state).emergencies.row(id) is some(was)

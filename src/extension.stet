@@ -5,9 +5,39 @@ import ./change { Change }
 import ./diary { Agenda, Diary }
 import ./forecast { Forecast }
 import ./itinerary { Itinerary, Lateness, Stop }
+import ./spans { Span, includes }
+
+// Rule 3 of NOTES.md.
+pub spec fn can_stay(ahead: Forecast, agenda: Agenda, model: Str, added: Stop) -> Bool {
+  agenda.models.has(model)
+    and includes(agenda.on_duty, added.span.until - 1)
+    and (every away in agenda.leave { not away.overlaps(added.span) })
+    and (every other in agenda.stops { not other.span.overlaps(added.span) })
+    and (added.span.is_empty() or booking.leaves_time_to_travel(ahead, agenda, added))
+}
+
+// The visit has its new end, and the rest of their work is the same.
+spec fn adds_time(change: Change, diary: Diary, added: Stop) -> Bool {
+  (was, stops) = (diary.agenda.stops, change.after.agenda.stops)
+  identical(change.before, diary)
+    and change.after.agenda.callouts == diary.agenda.callouts
+    and stops.size == was.size
+    and any at, stop in was {
+      stop.visit == added.visit
+        and stops[at] == Stop { ..stop, span: Span { ..stop.span, until: added.span.until } }
+        and every other in 0..was.size { other == at or stops[other] == was[other] }
+    }
+}
 
 // Returns none if the visit may be extended.
 pub fn refusal(ahead: Forecast, diary: Diary, model: Str, added: Stop) -> Refusal? {
+  require ahead.now < added.span.from
+  claim if result is none {
+    fit_in(ahead, diary, model, added) returns longer and longer.exposes_nobody(ahead)
+  }
+
+  claim if result is none { can_stay(ahead, diary.agenda, model, added) }
+
   longer = fit_in(ahead, diary, model, added) catch obstacle { return :impossible(obstacle) }
   exposed = longer.exposures(ahead)
   if not exposed.is_empty() { return :would_expose(exposed) }
@@ -24,6 +54,21 @@ fn without_callouts(ahead: Forecast, diary: Diary, added: Stop) -> Change {
 
 // Adds the time to the engineer's diary, or fails with what would keep them from staying.
 pub fn fit_in(ahead: Forecast, diary: Diary, model: Str, added: Stop) -> Change {
+  require ahead.now < added.span.from
+  claim if succeeds { can_stay(ahead, diary.agenda, model, added) }
+  claim if succeeds { adds_time(result, diary, added) }
+
+  // They're in that factory for every added minute, and each callout's times are as they were.
+  claim if succeeds {
+    every minute: Int {
+      if added.span.has(minute) and result.after.route.whereabouts_at(minute) is some(whereabouts) {
+        whereabouts is :working(site, _) and site == added.site
+      }
+    }
+  }
+
+  claim if succeeds { result.after.route.repairs == diary.route.repairs }
+
   agenda = diary.agenda
   if unsuited(ahead, diary, model, added) is some(obstacle) { fail obstacle }
   if agenda.stops.any(other => is_in_the_way(other, added)) { fail Obstacle.busy }

@@ -40,6 +40,7 @@ spec fn may_book(state: State, id: Str, visit: Visit, now: Int) -> Bool {
 // Saves the visit, or fails with a `booking.Refusal`.
 pub fn book(edit state: State, id: Str, visit: Visit, now: Int) {
   claim if succeeds { may_book(old state, id, visit, now) } else { identical(state, old state) }
+  claim state.keeps_visits_of(old state)
   claim if succeeds {
     state.visits.row(id) == visit and state.visits.differs_only_at((old state).visits, id)
   }
@@ -66,6 +67,7 @@ pub fn rebook(
   now: Int,
 ) {
   claim if fails { identical(state, old state) }
+  claim state.keeps_visits_of(old state)
   claim if succeeds {
     (old state).visits.row(id) is some(earlier)
       and earlier.status is :postponed | :abandoned
@@ -92,8 +94,34 @@ pub fn rebook(
   state.visits.put(id, Visit { ..earlier, status: :rebooked })
 }
 
+// As `may_book`, for the time from a visit's present end to `until`.
+spec fn may_extend(state: State, id: Str, visit: Visit, until: Int, now: Int) -> Bool {
+  ahead = state.forecast(now, Span { ..visit.planned, until })
+  diary = ahead.diary_of(visit.engineer)
+  added = Stop { ..state.planned_stop(id, visit), span: Span { from: visit.planned.until, until } }
+  extension.can_stay(ahead, diary.agenda, visit.model, added)
+    and extension.fit_in(ahead, diary, visit.model, added) returns longer
+    and every need in ahead.needs {
+      every minute: Int {
+        if minute >= now { longer.keeps_promise(ahead, need, minute) }
+      }
+    }
+}
+
 // Gives a booked visit a later end, or fails with a `booking.Refusal`.
 pub fn extend(edit state: State, id: Str, until: Int, now: Int) {
+  claim if fails { identical(state, old state) }
+  claim if succeeds {
+    (old state).visits.row(id) is some(was)
+      and was.status is :booked
+      and now < was.planned.until < until <= was.planned.from + 30 * 24 * 60
+      and state.visits.row(id) is some(saved)
+      and saved.planned == Span { ..was.planned, until }
+      and saved == Visit { ..was, planned: saved.planned, on_site: saved.planned }
+      and state.visits.differs_only_at((old state).visits, id)
+      and may_extend(old state, id, was, until, now)
+  }
+
   visit = error.found(state.visits.get(id))
   if visit.status != :booked { fail wrong_status(visit.status) }
   if now >= visit.planned.until { fail already_over() }
@@ -105,18 +133,17 @@ pub fn extend(edit state: State, id: Str, until: Int, now: Int) {
   )
 
   ahead = state.forecast(now, planned)
-  (diary, added) = (ahead.diary_of(visit.engineer), added_time(state, id, visit, until))
+  diary = ahead.diary_of(visit.engineer)
+  added = Stop { ..state.planned_stop(id, visit), span: Span { from: visit.planned.until, until } }
   if extension.refusal(ahead, diary, visit.model, added) is some(refusal) { fail refusal }
   state.visits.put(id, Visit { ..visit, planned, on_site: planned })
-}
-
-fn added_time(state: State, id: Str, visit: Visit, until: Int) -> Stop {
-  Stop { ..state.planned_stop(id, visit), span: Span { from: visit.planned.until, until } }
 }
 
 // Returns the factories that were only in reach from the visit. They don't stop it, since a
 // customer who calls a visit off can't be refused.
 pub fn postpone(edit state: State, id: Str, now: Int) -> List<Exposure> {
+  claim state.keeps_visits_of(old state)
+
   visit = error.found(state.visits.get(id))
   if visit.status != :booked { fail wrong_status(visit.status) }
 
@@ -142,6 +169,8 @@ pub fn postpone(edit state: State, id: Str, now: Int) -> List<Exposure> {
 }
 
 pub fn cancel(edit state: State, id: Str, now: Int) -> List<Exposure> {
+  claim state.keeps_visits_of(old state)
+
   needs_date = error.found(state.visits.get(id)).status.needs_date()
   exposed = if needs_date { List<Exposure>() } else { postpone(edit state, id, now) }
   _ = state.visits.update(id, visit => { visit.status = :canceled })

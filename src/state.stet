@@ -188,7 +188,7 @@ pub fn State.needs(self, span: Span) -> List<Need> {
   needs
 }
 
-// What the rule about visits' terms needs of a function that edits several of them.
+// The rule about visits' terms, with no end moved either. Each change but an extension claims it.
 pub spec fn State.keeps_visits_of(self, before: State) -> Bool {
   every id: Text {
     if before.visits.row(id) is some(was) {
