@@ -11,6 +11,7 @@ data Offers is Json { offers: List<Offer> }
 data Exposure { factory: Text, model: Text, from: Text, until: Text }
 data Coverage is Json { exposed: List<Exposure> }
 data Emergency is Json { id: Text, arrives: Text, exposed: List<Exposure> }
+data Visit is Json { id: Text }
 data Advice is Json { still_exposed: List<Exposure> }
 
 fn book_a_month(api: web.Client) {
@@ -21,6 +22,20 @@ fn book_a_month(api: web.Client) {
   for offer in found.offers {
     visit = json.object().put("factory", "f1").put("model", "m0").put("engineer", offer.engineer)
     send(api, "POST", "/visits", visit.put("from", offer.from).put("until", offer.until))
+  }
+}
+
+// An hour's visit is made as long as it can be. That's too long to do without the night engineer.
+fn extend_to_a_month(api: web.Client) {
+  from = time.date(Clock.now() + 24h * 40).start_of_day() + 9h
+  longest = json.object().put("until", time.format(from + 24h * 30)).finish()
+  for (engineer, status) in [("e1", 200), ("e0", 409)] {
+    new = json.object().put("factory", "f1").put("model", "m0").put("engineer", engineer)
+    hour = new.put("from", time.format(from)).put("until", time.format(from + 1h))
+    visit = api.post_json<Visit>("/visits", hour.finish())
+    reply =
+      api.send("/visits/{visit.id}/extend", web.Request { method: "POST", body: :json(longest) })
+    if reply.status() != status { panic("a month's extension got the wrong answer") }
   }
 }
 
@@ -42,6 +57,7 @@ fn main() {
   api = company.set_up()
   book_a_month(api)
   if not api.get_json<Coverage>("/coverage").exposed.is_empty() { panic("a booking left a gap") }
+  extend_to_a_month(api)
   queue_and_stand_down(api)
 
   report = `{"factory":"f5","model":"m0","engineer":"e0","repair_minutes":10080}`
