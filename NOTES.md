@@ -4,6 +4,9 @@
 - Should a coordinator be able to force an extension? Its ticket names no refusal for what the added
   time would do, but rules 1, 2, 3 and 8 outrank it. So for now one that would break them gets 409, as
   a booking would, even on the day and with the engineer on site.
+- Should an engineer take up a visit if packing it up would delay a callout further down their queue?
+  Today only the next callout counts, and one in the same factory never stops them. So closing a
+  callout can, rarely, free them for a visit and make a later one wait for the packing up.
 
 ## Rules that must always hold
 1. No booking or extension leaves my factory without an engineer who is trained on my laser and can
