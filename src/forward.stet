@@ -40,11 +40,13 @@ fn may_gain(diary: Diary, at: Size, now: Int) -> Bool {
     )
 }
 
-// One that the early end has itself made sooner than it `was` gains by coming to follow the repair.
+// One that the early end has itself made sooner than it `was` gains by coming to follow the repair,
+// unless that's closed and so can't move again.
 fn gains(diary: Diary, trial: Diary, at: Size, was: Int) -> Bool {
   (arrives, follows) = (expected(trial, at), trial.agenda.callouts[at].follows)
+  is_open = trial.agenda.callouts.any(one => one.emergency == follows and one.closed is none)
   arrives < expected(diary, at)
-    or (arrives < was and follows is not none and follows != diary.agenda.callouts[at].follows)
+    or (arrives < was and is_open and follows != diary.agenda.callouts[at].follows)
 }
 
 // The diary in which this callout has the trip that a new report would get, in the same turn.

@@ -606,3 +606,5 @@ test "when a repair ends early, the next breakdown waits no longer than a new re
 test "weeks in which a callout is brought forward beside a visit that another will leave" {
   play(each(4078, 14_480))
 }
+
+test "a week in which packing up after an overrun was once counted as work" { play(2_417_026_347) }
