@@ -67,3 +67,64 @@ the copy with a clock.
 
 I couldn't bring about two gaps that NOTES.md names: a callout that waits for packing up once another is
 closed, and one that loses its only known way.
+
+## 2027-01-09, of 8c527e3
+
+A second look at the same code, where the review above didn't go. The times and the company are as there.
+
+### What I tried
+- On the built server: long visits, data saved by two earlier versions, a journal cut short, a travel
+  time between every two of 2,000 places, 200 holidays in every contract, paging, and misspelled reports.
+- On a copy whose only change was a clock that I could set: shifts in 13 time zones up to the year 2150,
+  against Python's zoneinfo, and a queue of 300 callouts. Then 10,000 random runs, with 29-day visits,
+  factories that share a place, rebooking, and following the advice. They compared each reply's
+  `exposed` with `/coverage` before and after, and led to bug 3.
+
+### Bugs
+All three were seen in the program as it's committed: 2 on the built server, and 1 and 3 in scenes.
+
+**1. A postponed visit keeps its engineer at the factory until it would have started.** The only factory
+is the yard, in oslo, which is 600 minutes from ulm and is promised 240. Ada has two visits there, from
+09:00 until 16:00 on the 2nd and on the 3rd. At 16:05 on the 2nd, the second is postponed.
+- Right: she goes home. NOTES.md has her finish the trip first, but this one takes no time. So the yard
+  is exposed from then on, and she gets to a breakdown at 08:00 on the 3rd at 18:00. The program gives
+  that if the visit is postponed five minutes sooner.
+- Seen: the reply and `/coverage` have the yard covered until 09:01 on the 3rd. The breakdown at 08:00 is
+  told that she `arrives` at 08:00, which is ten hours too soon.
+- Rebooking the visit for 08:00 until 15:00 on the 3rd gets `busy`, though she has no other work. That
+  too works if it was postponed at 16:00.
+
+**2. A long visit is listed as `off_duty`, though its engineer is always on duty.** Ben is based in bonn,
+and is always on duty too. Ada is booked for an installation at the mill, from the 2nd at 09:00 until
+the 27th at 17:00. Nothing else happens.
+- Right: `visits_at_risk` is empty, since nothing has come in the way of the visit.
+- Seen: `/coverage` lists it as `off_duty` from the 1st until the 8th, and from the 20th until the 27th.
+  From the 10th until the 17th, or the 1st until the 28th, it doesn't. The default week shows it too, and
+  a visit of 17 days is enough if one day is asked for. A coordinator could postpone it for nothing.
+
+**3. The advice leaves out part of what following it exposes.** Here ulm is 300 minutes from bonn and 200
+from graz, and bonn is 120 from graz. Ben is based in ulm too, and is always on duty. Ada's visit at the
+mill on the 2nd, from 13:00 until 23:00, can't be abandoned. The press breaks down at 09:00 that day, she's
+sent, and the advice is to postpone the visit.
+- Right: `still_exposed` has the press from 18:01 until 23:01. README.md says that such a visit "may expose
+  a factory, which the advice then lists", and `/coverage` has the press covered from 18:01 until 20:01.
+- Seen: it's listed only from 20:01. Postponing the visit then replies with 18:01.
+
+Bug 1 of the review above has two more triggers, which I saw on the copy with a clock. One is closing a
+callout elsewhere that's queued between the two in that factory. The other is naming the engineer for a
+third breakdown there.
+
+### For the owner to decide
+Each follows README.md or NOTES.md, but could hurt a user. I saw them on the copy with a clock.
+1. **An emergency that nobody was sent to never shows in `/coverage`.** The press's report names `Ada`
+   for `ada`, and gets 201 with `unknown_engineer`. A day later, 20 hours past its promise, she's still
+   idle and all three lists are empty. Should it be listed as at risk?
+2. **A second breakdown counts as answered behind a week's repair.** Ada begins 10,080 minutes at the
+   mill at 10:00, and it breaks down again at 11:00. That goes to her, `arrives` at 11:00 and is
+   `in_time`, while Ben is idle 60 minutes away.
+3. **An installation is abandoned to save one minute.** Ada is a day into ten at the mill, with 30 minutes
+   to pack up, when the press breaks down. Ben is idle 211 minutes from it, which is in time, but she
+   takes 210 and is sent. Closing the report in the same minute leaves the installation `abandoned`.
+4. **A model that's being installed isn't protected from later bookings.** Ben is based in bonn. Only Ada
+   knows tx6, and is to install one at the press on the 2nd. A visit at the mill on the 4th that can't be
+   abandoned is accepted for her. Adding tx6 to the press gets 204, and exposes it from 09:01 until 16:00.
