@@ -1,12 +1,7 @@
 # Notes
 
 ## Open questions
-- Should a coordinator be able to force an extension? Its ticket names no refusal for what the added
-  time would do, but rules 1, 2, 3 and 8 outrank it. So for now one that would break them gets 409, as
-  a booking would, even on the day and with the engineer on site.
-- Should an engineer take up a visit if packing it up would delay a callout further down their queue?
-  Today only the next callout counts, and one in the same factory never stops them. So closing a
-  callout can, rarely, free them for a visit and make a later one wait for the packing up.
+None.
 
 ## Rules that must always hold
 1. No booking or extension leaves my factory without an engineer who is trained on my laser and can
@@ -85,6 +80,8 @@
 - An exposure is traced back at most a week before the engineer's plans change.
 
 ### Extensions
+- An extension can't be forced. One that would break rule 1, 2, 3 or 8 gets 409, as a booking would,
+  even on the day and with the engineer on site.
 - Only the added time is judged. It may span nights, but has to end on duty. A visit that's at risk
   for something in its earlier part, such as leave or a late start, can be extended, and stays at risk.
 - The engineer has to be in the factory for all of the added time, on the visit or on a repair there.
@@ -118,7 +115,8 @@
   the repair if the next callout breaks it off.
 - A visit that falls due during a repair in the same factory hasn't begun, so a callout that follows
   takes them at once. While a callout waits, they take the visit up if they can still get away in
-  time, and then have to pack up or finish it, even if it's postponed or canceled.
+  time, and then have to pack up or finish it, even if it's postponed or canceled. Only the next
+  callout decides that, and one in the same factory never stops them.
 - If the quickest way to a breakdown begins after a later visit, as when there's no travel time from
   that factory, they do the visit first. No new visit is booked ahead of a callout.
 - A visit that they break off becomes `abandoned` at once, and stays so after a false alarm, even
