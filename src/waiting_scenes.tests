@@ -122,6 +122,69 @@ test "a second breakdown that has to wait for her shift is expected then" with s
   })
 }
 
+// Ada is at the press from 18:00 until 22:00 on the 1st, after her shift, and is to come back for
+// its second breakdown in the morning.
+fn press_twice_in_an_evening() -> (TestClient, Reply, Reply) {
+  desk = company_on_days()
+  set_clock("01T16:00")
+  first = breakdown(desk, "press")
+  set_clock("01T19:00")
+  second = breakdown(desk, "press")
+  expect expected(desk, second) == march("02T10:00") and at_risk(desk) == "press late"
+  set_clock("01T19:30")
+  (desk, first, second)
+}
+
+test "a second breakdown waits for her shift if the first repair comes to run into it"
+    with scenarios {
+  with_server(() => {
+    (desk, first, second) = press_twice_in_an_evening()
+    estimate(desk, first, each(1000, 840))
+    for time in ["01T19:30", "02T01:00", "02T07:59"] {
+      set_clock(time)
+      expect expected(desk, second) == march("02T08:00") and at_risk(desk) == "press late"
+    }
+
+    set_clock("02T08:00")
+    expect expected(desk, second) == march("02T08:00") and at_risk(desk) == ""
+    set_clock("28T12:00")
+    expect expected(log_in(), second) == march("02T08:00")
+  })
+}
+
+test "a second breakdown waits for her shift if the first is just left open" with scenarios {
+  with_server(() => {
+    (desk, _, second) = press_twice_in_an_evening()
+    set_clock("02T07:30")
+    expect expected(desk, second) == march("02T08:00") and at_risk(desk) == "press late"
+  })
+}
+
+test "naming her for a third breakdown answers that one, and not the second" with scenarios {
+  with_server(() => {
+    (desk, _, second) = press_twice_in_an_evening()
+    named = `{"factory":"press","model":"tx5","engineer":"ada","repair_minutes":1000}`
+    expect desk.post("/emergencies", named).text_at("expected") == march("01T19:30")
+    expect expected(desk, second) == march("02T08:00") and at_risk(desk) == "press late"
+  })
+}
+
+test "a second breakdown waits for her shift once a callout between the two is closed"
+    with scenarios {
+  with_server(() => {
+    desk = company_on_days()
+    set_clock("01T16:00")
+    (first, mill) = (breakdown(desk, "press"), breakdown(desk, "mill"))
+    set_clock("01T19:00")
+    second = breakdown(desk, "press")
+    set_clock("01T19:30")
+    estimate(desk, first, 1000)
+    expect expected(desk, second) == march("02T20:40")
+    close_emergency(desk, mill)
+    expect expected(desk, second) == march("02T08:00") and at_risk(desk) == "press late"
+  })
+}
+
 test "a callout isn't off duty for going on from a visit or a repair that ends after her shift"
     with scenarios {
   with_server(() => {
