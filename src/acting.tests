@@ -112,8 +112,8 @@ pub data Job {
   drive: Drive,
   follows: Bool,
   packs: Int?,
-  counts_from: Int,  // Being in the factory answers it from this minute.
   stage: Stage = :waiting,
+  is_seen: Bool = false,  // She has been on duty at a repair in its factory, and hasn't left.
   is_closed: Bool = false,         // She still has to drive there.
   has_cost_a_visit: Bool = false,  // She has gone another way than she would without it.
 }
@@ -172,6 +172,10 @@ fn Ada.doing(self) -> Doing {
 
 // She's still in a place at the minute when she leaves it, so she sets off as that minute ends.
 pub fn Ada.tick(edit self) {
+  repairing = @queue.first_where(job => job.stage is :repairing)?.plant
+  is_on_duty = @hours.has(@now)
+  for edit job in @queue { job.is_seen = repairing == job.plant and (job.is_seen or is_on_duty) }
+
   if @queue.first() is some(job) and job.stage is :waiting and job.drive.sets_off <= @now {
     @drive = job.drive
     @leave_visit()
@@ -377,14 +381,14 @@ fn Outlook.at(self, minute: Int) -> Doing {
 
 pub fn Outlook.end(self) -> Int { @ada.now + @minutes.size }
 
-// When she'll be in a job's factory, to stay until she begins on it. That's now if she's there.
+// When she'll begin on a job, or be on duty in its factory and stay until she does. That's now if
+// it has happened.
 pub fn Outlook.expected(self, at: Int) -> Int {
-  job = @ada.queue[at]
-  var minute = @turns[at].drive.arrives
-  while minute > max(@ada.now, job.counts_from) and @is_repairing(job.plant, minute - 1) {
-    minute -= 1
-  }
-
+  (job, begins) = (@ada.queue[at], @turns[at].drive.arrives)
+  var minute = begins
+  while minute > @ada.now and @is_repairing(job.plant, minute - 1) { minute -= 1 }
+  if minute == @ada.now and job.is_seen { return minute }
+  while minute < begins and not @ada.hours.has(minute) { minute += 1 }
   max(minute, @ada.now)
 }
 
@@ -474,21 +478,7 @@ pub fn Ada.report(edit self, id: Str, plant: Plant, repair: Int, from: Int = 0) 
 
   follows = at > 0 and turns[at - 1].ends >= told.leaves
   packs = @break_off(plant, told.leaves)
-  is_there =
-    told.leaves > @now and outlook.at(told.leaves - 1) is :working(busy, _) and busy == plant
-  counts_from = if is_there { told.arrives } else { @now }
-  @queue.insert(at, Job {
-    id,
-    plant,
-    repair,
-    sent: @now,
-    told,
-    drive: told,
-    follows,
-    packs,
-    counts_from,
-  })
-
+  @queue.insert(at, Job { id, plant, repair, sent: @now, told, drive: told, follows, packs })
   if at == 0 { @take_up_next() }
   @arrive()
   told.arrives

@@ -367,6 +367,33 @@ test "a visit is extended exactly if the model can stay, and the rest of her wee
   play(seed, has_cover: seed % 2 == 0, extends: true)
 }
 
+// The press breaks down again and again, and its repairs are often given a night's more time.
+fn play_repeats(seed: Int) {
+  var rng = random.new(seed), ada = random_ada(edit rng)
+  ada.visits = []
+  var state = company_of(ada)
+  for step in 0..16 {
+    for _ in 0..one_of(edit rng, [0, 30, rng.below(400)]) { ada.tick() }
+    (id, open, kind) = (step.zero_pad(2), ada.open_jobs(), rng.below(3))
+    if kind == 0 and open.size < 4 {
+      break_down(edit state, edit ada, id, :press, 1 + rng.below(300))
+    } else if kind == 1 and not open.is_empty() {
+      revise(edit state, edit ada, one_of(edit rng, open), 1 + rng.below(day))
+    } else {
+      take_step(edit state, edit ada, edit rng, id)
+    }
+
+    check_expected(state, ada)
+  }
+}
+
+test "a second breakdown is answered by her shift or its own repair, whatever comes first" (
+  seed: u32,
+) {
+  set_time_limit(5m)
+  play_repeats(seed)
+}
+
 test "a week in which a missed visit was once put down to the one before it" {
   play(3388, extends: true)
 }
