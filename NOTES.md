@@ -125,8 +125,11 @@ None.
   and a new visit has to leave time to travel to and from each, even one that they'd miss altogether.
 - `arrives` may allow for packing up a visit that turns out not to have begun.
 - A second breakdown in a factory is answered once the engineer is there, though the repair ahead of
-  it may take days. If they were to be there off duty, it's answered when their shift or its own
-  repair begins. They start for both breakdowns when they start for the first.
+  it may take days. If they're there off duty, it's answered when their shift or its own repair begins,
+  whichever is first, unless they were named for it. That holds whatever the order of the reports,
+  estimates and closings. They start for both breakdowns when they start for the first.
+- New hours or leave never make a second breakdown's answer later, or alter one that's past. If it's in
+  time only by the old hours, it's listed as `on_leave` or `off_duty`.
 - In `callouts_at_risk`, a callout follows a repair if the engineer goes straight on to it for any
   reason, such as an overrun. Naming the engineer doesn't keep it off the list. An emergency that
   nobody was sent to isn't a callout.

@@ -113,7 +113,7 @@ pub data Job {
   follows: Bool,
   packs: Int?,
   stage: Stage = :waiting,
-  is_seen: Bool = false,  // She has been on duty at a repair in its factory, and hasn't left.
+  is_seen: Bool = false,           // She has been on duty since she came to its factory.
   is_closed: Bool = false,         // She still has to drive there.
   has_cost_a_visit: Bool = false,  // She has gone another way than she would without it.
 }
@@ -174,7 +174,9 @@ fn Ada.doing(self) -> Doing {
 pub fn Ada.tick(edit self) {
   repairing = @queue.first_where(job => job.stage is :repairing)?.plant
   is_on_duty = @hours.has(@now)
-  for edit job in @queue { job.is_seen = repairing == job.plant and (job.is_seen or is_on_duty) }
+  for edit job in @queue {
+    job.is_seen = repairing == job.plant and (job.is_seen or is_on_duty)
+  }
 
   if @queue.first() is some(job) and job.stage is :waiting and job.drive.sets_off <= @now {
     @drive = job.drive
@@ -324,6 +326,11 @@ fn Job.get_away(self, begun: Stay?, from: Int?, minute: Int, driving: Int) -> Dr
   Drive { from, to: @plant.place, leaves, sets_off, arrives: sets_off + driving }
 }
 
+// Whether a repair still holds her when she was to leave for this job, or has her in its factory.
+fn Job.is_reached_by(self, plant: Plant, ends: Int) -> Bool {
+  if plant == @plant { ends >= @told.leaves } else { ends > @told.leaves }
+}
+
 // She keeps to what she was told if there's still time, and is never sooner unless the job follows.
 fn Ada.take_up_next(edit self) {
   job = copy @queue.first() else return
@@ -340,7 +347,7 @@ fn Ada.take_up_next(edit self) {
     @arrival_for(visit, plant.place, free_at) is not none and @has_time_for(visit, told)
   })
 
-  if job.follows or ended > job.told.leaves {
+  if job.follows or job.is_reached_by(plant, ended) {
     @queue[0].drive = straight
   } else if ended > job.sent and not has_time {
     @queue[0].drive = Drive { ..straight, arrives: max(straight.arrives, told.arrives) }
@@ -473,7 +480,9 @@ pub fn Ada.report(edit self, id: Str, plant: Plant, repair: Int, from: Int = 0) 
 
   // A job ahead that an overrun has her go straight on to is counted on to stay that way.
   for earlier in 1..at {
-    if turns[earlier - 1].ends > @queue[earlier].told.leaves { @queue[earlier].follows = true }
+    if @queue[earlier].is_reached_by(@queue[earlier - 1].plant, turns[earlier - 1].ends) {
+      @queue[earlier].follows = true
+    }
   }
 
   follows = at > 0 and turns[at - 1].ends >= told.leaves

@@ -112,6 +112,7 @@ fn answer(edit state: State, id: Str, take emergency: Emergency, named: Text?, n
     turn: sending.callout.turn,
     origin: sending.callout.origin,
     counts_from: sending.callout.counts_from,
+    is_named: named is not none,
   })
 
   state.emergencies.put(id, emergency)
@@ -134,7 +135,8 @@ fn abandon(edit state: State, stop: Stop) {
 
 // What was recorded when the engineer was sent stays as it is.
 fn save_plan(edit state: State, callout: Callout) {
-  Callout { trip, sent, turn, origin, during, breaks_off, follows, counts_from, .. } = callout
+  Callout { trip, sent, turn, origin, during, breaks_off, follows, counts_from, agreed, .. } =
+    callout
   state.new_plans.put(callout.emergency, Plan {
     trip,
     sent,
@@ -144,6 +146,7 @@ fn save_plan(edit state: State, callout: Callout) {
     breaks_off,
     follows,
     counts_from,
+    agreed,
   })
 }
 
@@ -250,8 +253,8 @@ fn reestimated(ahead: Forecast, engineer: Str, id: Str, repair: RepairMinutes) -
   Change(ahead, diary, revised.agenda)
 }
 
-// Saves the callouts that have been brought forward, and any visit that's broken off for one.
-fn save_changes(edit state: State, was: Agenda, agenda: Agenda) {
+// Saves the callouts that have been planned again, and any visit that's broken off for one.
+pub fn save_changes(edit state: State, was: Agenda, agenda: Agenda) {
   claim state.keeps_visits_of(old state)
 
   for stop in agenda.stops {

@@ -110,7 +110,7 @@ fn send(ahead: Forecast, diary: Diary, breakdown: Breakdown, trip: Trip) -> Send
   origin = diary.route.at(trip.leaves).whereabouts.place()
   follows = itinerary.followed_by(diary.route.repairs[..at], trip)
   var callout = Callout { emergency, site, trip, repair, sent: ahead.now, turn, origin, follows }
-  callout.counts_from = if waits_for_shift(diary, site, trip) { trip.arrives } else { ahead.now }
+  callout.counts_from = ahead.now
   if agenda.callouts.last() is some(previous) and behind.first()?.follows == previous.emergency {
     behind[0].follows = emergency
   }
@@ -137,23 +137,16 @@ fn send(ahead: Forecast, diary: Diary, breakdown: Breakdown, trip: Trip) -> Send
   Sending { engineer: agenda.engineer, callout, abandoned, replanned, change }
 }
 
-// Whether they're already working in the factory before they can be sent to it.
-fn waits_for_shift(diary: Diary, to: Site, trip: Trip) -> Bool {
-  diary.route.at(trip.leaves - 1).whereabouts is :working(site, _)
-    and site == to
-    and trip.arrives == trip.leaves
-}
-
 // A repair that overruns into the next callout's time has them go straight on to that. A new one
 // behind counts on it, so it has to hold even if the repair now ends early. Returns the callouts
 // that are changed.
 fn keep_straight_on(edit queue: List<Callout>, repairs: [Repair]) -> List<Callout> {
   var changed = List<Callout>()
   for at in 1..queue.size {
-    previous = repairs[at - 1]
+    (previous, site) = (repairs[at - 1], queue[at - 1].site)
     edit callout = queue[at]
     if callout.closed is not none or callout.follows == previous.emergency { continue }
-    if previous.ends > callout.trip.leaves {
+    if callout.is_overrun(site, previous.ends) {
       callout.follows = previous.emergency
       changed.push(callout)
     }

@@ -22,6 +22,7 @@ pub data Assignment {
   breaks_off: Bool = false,
   latest_trip: Trip? = none,
   counts_from: Int? = none,
+  is_named: Bool = false,
 }
 
 // The part of a Callout that changes with the queue. It's saved apart from the emergency, since a
@@ -35,6 +36,7 @@ pub data Plan {
   breaks_off: Bool,
   follows: Text?,
   counts_from: Int,
+  agreed: Int? = none,
 }
 
 pub fn Assignment.plan(self, reported: Int) -> Plan {
@@ -47,6 +49,7 @@ pub fn Assignment.plan(self, reported: Int) -> Plan {
     breaks_off: @breaks_off or @abandoned is not none,
     follows: @follows,
     counts_from: @counts_from else min(@sent else reported, @trip.arrives),
+    agreed: @trip.leaves,
   }
 }
 

@@ -24,7 +24,15 @@ pub data Callout {
   during: Text? = none,      // a visit that they were working on when called
   breaks_off: Bool = false,  // whether they abandon that visit for this callout
   follows: Text? = none,     // an emergency that they'll come straight from
-  counts_from: Int = 0,      // the first minute at which being in the factory answers it
+  counts_from: Int = 0,      // the first minute at which being in the factory can answer it
+  is_named: Bool = false,    // whether a coordinator chose them, so that their hours don't count
+  agreed: Int? = none,       // a minute that counts as on duty for it, whatever their hours are now
+}
+
+// Whether the repair before it, at `previous`, lasts so long that they go straight on. They needn't
+// leave a factory to come back to it, so there it's enough that it lasts until they were to leave.
+pub fn Callout.is_overrun(self, previous: Site?, ends: Int) -> Bool {
+  ends > @trip.leaves or (ends == @trip.leaves and previous == @site)
 }
 
 // An engineer stops work at `leaves`, and has packed up by `sets_off`.
@@ -395,7 +403,10 @@ fn Walk.way_to(self, travel: Travel, stops: [Stop], callout: Callout) -> Way {
     _ => callout.way_from(@place, @free_at, @underway, driving)
   }
 
-  if callout.follows == previous.emergency or previous.ends > trip.leaves { return straight }
+  if callout.follows == previous.emergency or callout.is_overrun(@called_to, previous.ends) {
+    return straight
+  }
+
   if previous.ends <= callout.sent { return expected }
 
   // They were to go somewhere else first, such as home for the night.

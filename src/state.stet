@@ -67,7 +67,14 @@ pub fn State.forecast_of(self, engineer: Str, now: Int) -> Forecast {
   }
 
   travel = Travel { places: Map.of_pairs(@places.get_all(names.keys())) }
-  diary = Diary(travel, agenda, now)
+  var diary = Diary(travel, agenda, now)
+
+  // When a callout is answered hangs on their hours then, however long ago or far ahead that is.
+  trips = diary.route.repairs.map(repair => Span { from: repair.way.leaves, until: repair.ends })
+  if spans.extent(trips + [horizon]) is some(whole) and whole != horizon {
+    diary = Diary(travel, Agenda { ..agenda, on_duty: row.on_duty(whole) }, now)
+  }
+
   Forecast { now, travel, needs: [], diaries: [diary] }
 }
 
@@ -120,7 +127,7 @@ fn State.callouts(self, engineer: Str, since: Int) -> List<Callout> {
     Emergency { factory, reported, repair, closed, answer, .. } = row.value()
     :sent(assignment) = answer else panic("only these are indexed")
     plan = @new_plans.get(row.key()) else assignment.plan(reported)
-    Plan { trip, sent, turn, origin, during, breaks_off, follows, counts_from } = plan
+    Plan { trip, sent, turn, origin, during, breaks_off, follows, counts_from, agreed } = plan
     Callout {
       emergency: row.key(),
       site: @site(factory),
@@ -134,6 +141,8 @@ fn State.callouts(self, engineer: Str, since: Int) -> List<Callout> {
       breaks_off,
       follows,
       counts_from,
+      is_named: assignment.is_named,
+      agreed,
     }
   })
 

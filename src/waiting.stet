@@ -1,12 +1,63 @@
 // When a callout's engineer will arrive by present plans, and what could keep them from it. Each
 // function takes the callout's position in the diary's queue.
-import ./diary { Diary }
+import ./diary { Agenda, Diary }
+import ./itinerary { Callout }
+import ./spans { Span, includes }
 
-// A second breakdown in a factory is answered once they're there, though its repair begins later.
+// A second breakdown in a factory is answered once they're on duty there, or when its own repair
+// begins if that's sooner.
 pub fn expected(diary: Diary, at: Size) -> Int {
+  spec callout = diary.agenda.callouts[at]
+  spec wait = wait_in_factory(diary, at)
+
+  // It's never shown as answered while they're there off duty for some other repair.
+  claim result == wait.until
+    or (wait.has(result)
+      and result >= callout.counts_from
+      and (includes(diary.agenda.on_duty, result) or callout.is_named or callout.agreed == result))
+
+  claim every minute: Int {
+    if wait.has(minute) and callout.counts_from <= minute < result {
+      not includes(diary.agenda.on_duty, minute)
+    }
+  }
+
+  answered(diary.agenda.callouts[at], wait_in_factory(diary, at), diary.agenda.on_duty)
+}
+
+fn answered(callout: Callout, wait: Span, on_duty: [Span]) -> Int {
+  there = max(wait.from, callout.counts_from)
+  if callout.is_named { return min(there, wait.until) }
+
+  var first = wait.until
+  if callout.agreed is some(minute) and there <= minute < first { first = minute }
+  for shift in on_duty {
+    if shift.overlaps(Span { from: there, until: first }) { first = max(there, shift.from) }
+  }
+
+  first
+}
+
+// From when they get to its factory until they begin on it.
+fn wait_in_factory(diary: Diary, at: Size) -> Span {
   repairs = diary.route.repairs
-  in_factory = repairs[first_in_factory(diary, at)].way.arrives
-  min(max(in_factory, diary.agenda.callouts[at].counts_from), repairs[at].way.arrives)
+  Span { from: repairs[first_in_factory(diary, at)].way.arrives, until: repairs[at].way.arrives }
+}
+
+// Takes their diary from before and after their hours change, and returns the agenda in which that
+// makes no callout later, and alters no answer in the past.
+pub fn keep_answers(before: Diary, after: Diary, now: Int) -> Agenda {
+  var agenda = copy after.agenda
+  for at, edit callout in agenda.callouts {
+    if callout.closed is not none { continue }
+    was = expected(before, at)
+    (callout.counts_from, callout.agreed) = (min(was, now), none)
+    if answered(callout, wait_in_factory(after, at), after.agenda.on_duty) > was {
+      callout.agreed = was
+    }
+  }
+
+  agenda
 }
 
 // The callout that brings them to this one's factory.
@@ -48,9 +99,22 @@ pub fn risk_to(diary: Diary, at: Size, promised_by: Int?, now: Int) -> Risk? {
   (arrives, starts) = (expected(diary, at), start_for(diary, at))
   if arrives <= now { return none }
   if starts > now {
-    if diary.agenda.leave.any(away => away.has(starts)) { return :on_leave }
+    if is_on_leave(diary, starts) { return :on_leave }
     if not (diary.agenda.is_on_duty(starts) or follows_a_repair(diary, at)) { return :off_duty }
   }
 
-  if promised_by is some(due) and arrives > due { :late } else { none }
+  deadline = try promised_by
+  if arrives > deadline { return :late }
+
+  // A second breakdown may be in time only by hours that they no longer work.
+  unagreed = Callout { ..diary.agenda.callouts[at], agreed: none }
+  if answered(unagreed, wait_in_factory(diary, at), diary.agenda.on_duty) <= deadline {
+    return none
+  }
+
+  if is_on_leave(diary, arrives) { :on_leave } else { :off_duty }
+}
+
+fn is_on_leave(diary: Diary, minute: Int) -> Bool {
+  diary.agenda.leave.any(away => away.has(minute))
 }

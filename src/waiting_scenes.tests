@@ -185,6 +185,46 @@ test "a second breakdown waits for her shift once a callout between the two is c
   })
 }
 
+test "new hours don't alter when a second breakdown was answered" with scenarios {
+  with_server(() => {
+    (desk, first, second) = press_twice_in_an_evening()
+    estimate(desk, first, 1000)
+    set_clock("02T09:00")
+    add_engineer(desk, "ada", "ulm", each("00:00", "10:00"), "00:00")
+    expect expected(desk, second) == march("02T08:00") and at_risk(desk) == ""
+  })
+}
+
+test "a second breakdown is listed if only her old hours would answer it in time" with scenarios {
+  with_server(() => {
+    desk = company_on_days()
+    set_clock("01T16:00")
+    _ = breakdown(desk, "mill", 3000)
+    set_clock("01T19:00")
+    second = breakdown(desk, "mill")
+    (from, back, listed) = each(
+      ("19:00", "02T01:00", ""),
+      ("19:01", "02T01:00", "mill off_duty"),
+      ("08:00", "03T00:00", "mill on_leave"),
+    )
+
+    add_engineer(desk, "ada", "ulm", from, "00:00", leave: [("01T19:00", back)])
+    expect expected(desk, second) == march("02T08:00") and at_risk(desk) == listed
+  })
+}
+
+test "a second breakdown is answered by her shift, however long the queue" with scenarios {
+  with_server(() => {
+    desk = company_on_days()
+    set_clock("01T10:00")
+    mills = List.filled_by(8, _ => breakdown(desk, "mill", 1))
+    (first, second) = (breakdown(desk, "press"), breakdown(desk, "press"))
+    for mill in mills { estimate(desk, mill, 10_080) }
+    expect expected(desk, first) == "2027-04-26T14:00:00Z"
+    expect expected(desk, second) == expected(desk, first)
+  })
+}
+
 test "a callout isn't off duty for going on from a visit or a repair that ends after her shift"
     with scenarios {
   with_server(() => {

@@ -2,6 +2,8 @@
 import json { Json }
 import server/http { Request, Response, SignedIn }
 import server/verbs { Verbs }
+import ../duty
+import ../replanning
 import ../roster { Engineer, Id, Shifts, Training }
 import ../state { database }
 import ./wire { Absences, Period }
@@ -47,8 +49,8 @@ fn put(caller: SignedIn<Text>, request: Request, id: Id, new: NewEngineer) -> Re
     leave,
   }
 
-  database.write(request, caller, (state, _) => {
-    state.engineers.put(id, engineer)
+  database.write(request, caller, (state, tx) => {
+    replanning.save_engineer(edit state, id, engineer, duty.minute_of(tx.now))
     http.empty(204)
   })
 }
