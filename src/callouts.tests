@@ -627,6 +627,42 @@ test "days on which the service once had the engineer where they couldn't be" {
   play_changes(each(15, 36, 332, 456, 527, 584, 650, 1231, 3730, 4003, 16571))
 }
 
+// When she's home, if she only packs up or finishes this drive first.
+fn home_by(stint: Stint, base: Str, now: Int) -> Int {
+  (place, minutes) = match stint.whereabouts {
+    :free(place) => (place, 0)
+    :road(from, to, _) => (to, distance(from, to))
+    :working(site, pack_up) => (site.place, pack_up else (stint.span.until - now))
+    :committed => panic("she has no callouts")
+  }
+
+  min(now + minutes, stint.span.until) + distance(place, base)
+}
+
+test "once her visits are called off, in any order, she waits for none of them" (seed: u32) {
+  set_time_limit(5m)
+  var rng = random.new(seed), state = random_company(edit rng)
+  for id in 0..20 {
+    visit = Visit { ..random_visit(edit rng, monday), engineer: "a" }
+    _ = try_to_fit(edit state, "{id}", visit, monday)
+  }
+
+  for _ in 0..10 {
+    now = monday + rng.below(day)
+    var freed = copy state, visits = state.visits.all().keys()
+    rng.shuffle(edit visits)
+    for visit in visits {
+      _ = schedule.cancel(edit freed, visit, now) catch error.Error { status: 409, .. } { [] }
+    }
+
+    (before, after) = (state.forecast_of("a", now), freed.forecast_of("a", now))
+    base = before.diary_of("a").agenda.base
+    away = after.diary_of("a").route.stints.last_where(stint => stint.whereabouts != :free(base))
+    expect max(now, away?.span.until else now)
+      == home_by(before.diary_of("a").route.at(now), base, now)
+  }
+}
+
 // Each route loads a forecast for the dates that it's asked about, and they all have to agree.
 fn check_forecasts_agree(state: State, now: Int, days_ahead: Int) {
   span = Span { from: now + days_ahead * day, until: now + (days_ahead + 1) * day }
