@@ -26,6 +26,7 @@ None.
 12. If I have no `cover`, every minute counts, so it's due `response_minutes` after it happens.
 13. An extended visit is still the same visit. Only its end has changed, and never to an earlier one.
 14. Once it's extended, reach, offers, bookings and new emergencies all go by the new end.
+15. Nobody is counted on to wait around for a visit that has been called off.
 
 ## Other rules that a user would notice
 
@@ -75,7 +76,8 @@ None.
 - An installation may be for a model that the factory doesn't have. That model is promised a response
   only once it's added to the factory.
 - A visit that has begun can be stopped only if it can be abandoned. An engineer who is on the way to
-  one that's stopped finishes the trip, and then goes home.
+  one that's stopped finishes only the drive itself, and then goes home. The drive ends its travel time
+  from now, or when they were to arrive if that's sooner. Within one place it takes no time.
 - Postponing or canceling is allowed even if a factory was covered from that visit. The reply says so.
 - An exposure is traced back at most a week before the engineer's plans change.
 

@@ -27,10 +27,16 @@ fn what_is_left(ahead: Forecast, diary: Diary, stop: Stop) -> Span? {
     return Span { ..stop.span, until: min(until, now + pack_up) }
   }
 
-  // They haven't begun, but they finish the trip if they're on the way.
+  // They haven't begun, but they finish the drive if they're on the way. Any time that they had to
+  // spare may have been spent at either end, so all of the drive may be left.
   going = meantime.doing_now(ahead, diary)
   if going.visit != stop.visit { return none }
-  arrives = if going.whereabouts is :road(_, _, _) { going.span.until } else { now }
+  arrives = if going.whereabouts is :road(_, _, minutes) {
+    min(now + minutes, going.span.until)
+  } else {
+    now
+  }
+
   Span { from: arrives, until: arrives }
 }
 
