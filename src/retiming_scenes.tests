@@ -1,8 +1,9 @@
 // Scenes in which a travel time, Ada's base or a factory's place changes while a callout waits.
+import random { Rng }
 import server/scenarios { Reply, TestClient, power_loss, start }
 import ./scenes {
   add_engineer, add_factory, add_leg, at_risk, breakdown, expected, latest, march, response_at,
-  set_clock, small_company, visit_body, with_server,
+  set_clock, small_company, visit_body, when, with_server,
 }
 
 fn put_on_days(desk: TestClient, base: Str = "ulm") {
@@ -72,5 +73,98 @@ test "reach and bookings go by a callout's new time" with scenarios {
     expect response_at(desk, "mill") == 11 * 60 + 420
     visit = desk.post("/visits", visit_body("ada", "mill", "02T14:00", "02T15:00", 0))
     expect visit.text_at("error") == "busy"
+  })
+}
+
+// What the service has been told about where things are.
+type Atlas { base: Text = "ulm", places: Map<Text, Text>, legs: Map<(Text, Text), Int> = Map() }
+
+fn Atlas.place(self, factory: Str) -> Text { @places.get(factory) else panic("no such factory") }
+
+fn Atlas.leg(self, from: Str, to: Str) -> Int? {
+  if from == to { 0 } else { @legs.get((from, to)) }
+}
+
+fn Atlas.by_base(self, from: Str, to: Str) -> Int {
+  (@leg(from, @base) else 2880) + (@leg(@base, to) else 2880)
+}
+
+fn Atlas.set_leg(edit self, desk: TestClient, from: Str, to: Str, minutes: Int) {
+  @legs[(from, to)] = minutes
+  @legs[(to, from)] = minutes
+  add_leg(desk, from, to, minutes)
+}
+
+fn Atlas.change(edit self, desk: TestClient, edit rng: Rng) {
+  var towns: List<Text> = ["ulm", "bonn", "graz", "kiel"]
+  rng.shuffle(edit towns)
+  match rng.below(4) {
+    0 => {
+      @base = towns[0]
+      put_on_days(desk, @base)
+    }
+    1 => {
+      factory = @places.keys()[rng.below(@places.size)]
+      @places[factory] = towns[0]
+      add_factory(desk, factory, towns[0], 1440)
+    }
+    else => @set_leg(desk, towns[0], towns[1], rng.below(900))
+  }
+}
+
+// She starts at 08:00, from her base or a visit at the kiln, and goes straight on after each
+// repair. All of them are due at 20:00.
+fn check_morning(desk: TestClient, atlas: Atlas, queue: [Reply], pack_up: Int?) {
+  var place = if pack_up is none { atlas.base } else { atlas.place("kiln") }
+  var minute = 8 * 60 + (pack_up else 0), late = List<Text>()
+  for at, reported in queue {
+    factory = reported.text_at("factory")
+    to = atlas.place(factory)
+    driving = atlas.leg(place, to) else atlas.by_base(place, to)
+    minute += if at == 0 { driving } else { min(driving, atlas.by_base(place, to)) }
+    expect expected(desk, reported) == march(when(minute))
+    if minute > 20 * 60 { late.push("{factory} late") }
+    (place, minute) = (to, minute + reported.int_at("repair_minutes"))
+  }
+
+  expect at_risk(desk) == late.join(", ")
+}
+
+test "whatever moves overnight, each of the morning's trips takes its present time" (seed: u32)
+    with scenarios {
+  set_time_limit(5m)
+  with_server(() => {
+    desk = small_company()
+    var rng = random.new(seed)
+    var atlas = Atlas {
+      places: Map.of_pairs([
+        ("kiln", "graz"),
+        ("press", "bonn"),
+        ("mill", "graz"),
+        ("forge", "ulm"),
+      ]),
+    }
+
+    for factory, place in atlas.places { add_factory(desk, factory, place, 1440) }
+    for (from, to) in [("ulm", "bonn"), ("ulm", "graz"), ("bonn", "graz")] {
+      atlas.set_leg(desk, from, to, rng.below(150))
+    }
+
+    pack_up = [none, some(0), some(30)][rng.below(3)]
+    if pack_up is not none {
+      visit = visit_body("ada", "kiln", "01T14:00", "03T14:00", pack_up)
+      expect desk.post("/visits", visit).status() == 201
+    }
+
+    put_on_days(desk)
+    set_clock("01T20:00")
+    var factories: List<Text> = ["press", "mill", "forge"]
+    rng.shuffle(edit factories)
+    queue = factories.map(factory => breakdown(desk, factory, 1 + rng.below(60)))
+    for hour in 0..8 {
+      set_clock(when(60 * hour + 59))
+      atlas.change(desk, edit rng)
+      check_morning(desk, atlas, queue, pack_up)
+    }
   })
 }

@@ -105,6 +105,11 @@ pub fn small_company() -> TestClient {
 // Takes a time in March, such as "02T09:00".
 pub fn march(when: Str) -> Text { "2027-03-{when}:00Z" }
 
+// Takes the minutes since the start of the 2nd.
+pub fn when(minute: Int) -> Text {
+  "{(2 + minute / 1440).zero_pad(2)}T{(minute / 60 % 24).zero_pad(2)}:{(minute % 60).zero_pad(2)}"
+}
+
 // The service rounds its clock up, so it reads as `when` for the next half minute.
 pub fn set_clock(when: Str) {
   target = time.parse(march(when)) else panic("not a time")

@@ -3,7 +3,7 @@ import random
 import server/scenarios { Reply, TestClient }
 import ./scenes {
   add_engineer, add_factory, add_leg, at_risk, breakdown, close_emergency, estimate, expected,
-  latest, log_in, march, response_at, set_clock, small_company, visit_body, with_server,
+  latest, log_in, march, response_at, set_clock, small_company, visit_body, when, with_server,
 }
 
 fn company_on_days() -> TestClient {
@@ -271,11 +271,6 @@ test "when she did arrive is still known weeks later" with scenarios {
     set_clock("28T12:00")
     expect expected(log_in(), press) == march("02T15:00")
   })
-}
-
-// Takes the minutes since the start of the 2nd.
-fn when(minute: Int) -> Text {
-  "{(2 + minute / 1440).zero_pad(2)}T{(minute / 60 % 24).zero_pad(2)}:{(minute % 60).zero_pad(2)}"
 }
 
 // She's always on duty, so a factory's response time says when she'll next be there.
