@@ -110,7 +110,7 @@ None.
   earlier. None goes ahead of another, even where a new report would, and `abandoned_visit` stays as
   recorded. One that was to be early by going straight on from it comes to follow it.
 - A callout that follows a repair does so whenever that ends, even after their shift. Any other keeps
-  its time unless it's brought forward, and they pass over any visit that would keep them from it. If
+  its start unless it's brought forward, and they pass over any visit that would keep them from it. If
   an overrun has them go straight on to it, and another is queued behind on that basis, it counts as
   following the repair from then on.
 - A repair beside a visit doesn't free them from it. They still finish the visit, or pack up after
@@ -130,8 +130,6 @@ None.
   it may take days. If they're there off duty, it's answered when their shift or its own repair begins,
   whichever is first, unless they were named for it. That holds whatever the order of the reports,
   estimates and closings. They start for both breakdowns when they start for the first.
-- New hours or leave never make a second breakdown's answer later, or alter one that's past. If it's in
-  time only by the old hours, it's listed as `on_leave` or `off_duty`.
 - In `callouts_at_risk`, a callout follows a repair if the engineer goes straight on to it for any
   reason, such as an overrun. Naming the engineer doesn't keep it off the list. An emergency that
   nobody was sent to isn't a callout.
@@ -151,3 +149,16 @@ None.
 - Suggestions cover all of that engineer's open callouts, and whatever those listed as exposed, for as
   long as nobody is in reach of it. They prefer routine visits to installations, and then the most
   minutes restored. They aren't always the fewest visits that would do.
+
+### Changes while a callout waits
+- The callout stays that engineer's, and its record stays as it is.
+- A new travel time, base or factory's place moves each callout that they have yet to start for, by
+  packing up or leaving. They start when they were to, or once they're free if that's later, and the trip
+  takes the new time, longer or shorter. Missing travel times are treated as they are between two jobs.
+  Callouts that follow its repair move with it, and no other is brought forward.
+- They have started from the very minute when they were to. The callout then keeps its time, unless it
+  follows a repair.
+- If the trip was to begin at a visit or on the road to one, they may leave earlier for that visit. If
+  it's too late for that, they pass it over.
+- New hours or leave never make a second breakdown's answer later, or alter one that's past. If it's in
+  time only by the old hours, it's listed as `on_leave` or `off_duty`.

@@ -135,13 +135,14 @@ fn abandon(edit state: State, stop: Stop) {
 
 // What was recorded when the engineer was sent stays as it is.
 fn save_plan(edit state: State, callout: Callout) {
-  Callout { trip, sent, turn, origin, during, breaks_off, follows, counts_from, agreed, .. } =
+  Callout { trip, sent, turn, origin, via, during, breaks_off, follows, counts_from, agreed, .. } =
     callout
   state.new_plans.put(callout.emergency, Plan {
     trip,
     sent,
     turn,
     origin,
+    via,
     during,
     breaks_off,
     follows,

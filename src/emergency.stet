@@ -37,6 +37,7 @@ pub data Plan {
   follows: Text?,
   counts_from: Int,
   agreed: Int? = none,
+  via: List<Id> = [],
 }
 
 pub fn Assignment.plan(self, reported: Int) -> Plan {

@@ -2,7 +2,6 @@
 import ./diary { Agenda, Diary }
 import ./dispatch
 import ./forecast { Forecast }
-import ./itinerary { Callout }
 import ./waiting { expected }
 
 // Takes an engineer's diary from before and after an emergency is closed or given a new estimate. A
@@ -65,8 +64,9 @@ fn sent_again(ahead: Forecast, diary: Diary, at: Size) -> Diary? {
 
   sending = try dispatch.send_again(ahead, Diary(ahead.travel, front, ahead.now), callout)
   var agenda = copy sending.change.after.agenda
-  Callout { turn, is_named, agreed, .. } = callout
-  agenda.callouts[at] = Callout { ..agenda.callouts[at], turn, is_named, agreed }
+  agenda.callouts[at].turn = callout.turn
+  agenda.callouts[at].is_named = callout.is_named
+  agenda.callouts[at].agreed = callout.agreed
 
   // A repair beside a visit that they've only taken up mustn't hold them to it, since a callout
   // behind may count on their leaving it.

@@ -21,6 +21,7 @@ pub data Callout {
   sent: Int = 0,
   turn: Int = 0,             // rises along their queue
   origin: Id? = none,        // where the trip begins, unless that's on a road
+  via: List<Id> = [],        // places that the trip passes through
   during: Text? = none,      // a visit that they were working on when called
   breaks_off: Bool = false,  // whether they abandon that visit for this callout
   follows: Text? = none,     // an emergency that they'll come straight from
@@ -214,6 +215,24 @@ pub fn plan(
 ) -> Itinerary {
   claim result.covers_all_time()
 
+  var walk = through_work(travel, base, stops, callouts, now)
+  walk.go_home(travel, until: Int.max_value())
+  walk.itinerary
+}
+
+// Where the last of this work is, and when they can leave it.
+pub fn end_of_work(
+  travel: Travel,
+  base: Id,
+  stops: [Stop],
+  callouts: [Callout],
+  now: Int,
+) -> (Id, Int) {
+  walk = through_work(travel, base, stops, callouts, now)
+  (walk.place, walk.free_at)
+}
+
+fn through_work(travel: Travel, base: Id, stops: [Stop], callouts: [Callout], now: Int) -> Walk {
   var walk = Walk { base, place: base }
   in_order = stops.sorted_by(stop => (stop.span.from, stop.span.until))
   walk.answer(travel, in_order, callouts, now)
@@ -221,8 +240,7 @@ pub fn plan(
     if not walk.finished.has(stop.visit) { walk.attend(travel, walk.left_of(stop)) }
   }
 
-  walk.go_home(travel, until: Int.max_value())
-  walk.itinerary
+  walk
 }
 
 // An itinerary that has been written up to the minute `written`. The engineer's latest work was at

@@ -22,13 +22,13 @@ import ./state { database }
 
 fn add_routes(edit router: http.Router<Text>) {
   accounts.add_routes(edit router)
-  factories.add_routes(edit router)
-  travel_times.add_routes(edit router)
-  engineers.add_routes(edit router)
 
-  // These look at every promise. The usual limit on a change would refuse an emergency in a very
-  // large company, and it's better to record that slowly.
+  // These look at every promise or every open callout. The usual limit on a change would refuse an
+  // emergency or a closed road in a very large company, and it's better to record that slowly.
   router.with(http.Options { cpu: 30s }, group => {
+    factories.add_routes(edit group)
+    travel_times.add_routes(edit group)
+    engineers.add_routes(edit group)
     coverage.add_routes(edit group)
     visits.add_routes(edit group)
     offers.add_routes(edit group)

@@ -11,6 +11,8 @@ import ./dates { Offer, Wish }
 import ./duty { Shift, Weekday }
 import ./emergency { Emergency }
 import ./forecast { Exposure }
+import ./meantime
+import ./replanning
 import ./roster { Cover, Engineer, Factory }
 import ./schedule
 import ./spans { Span }
@@ -635,3 +637,91 @@ test "weeks in which a callout is brought forward beside a visit that another wi
 }
 
 test "a week in which packing up after an overrun was once counted as work" { play(2_417_026_347) }
+
+// Plays breakdowns, closings and postponements, and calls `check` with the time after each.
+fn play_queues(seed: Int, check: fn(State, Ada, Int)) {
+  var rng = random.new(seed), ada = random_ada(edit rng), open = List<Text>()
+  var state = company_of(ada), now = ada.now
+  for step in 0..10 {
+    now += one_of(edit rng, [0, 20, rng.below(200), rng.below(700), rng.below(700)])
+    if rng.below(3) < open.size {
+      callouts.close(edit state, open.remove(rng.below(open.size)), now)
+    } else {
+      (id, factory) = (step.zero_pad(2), one_of(edit rng, Plant.all).name)
+      emergency = Emergency { factory, model: "tx5", reported: now, repair: 1 + rng.below(600) }
+      callouts.record(edit state, id, emergency, none, now)
+      open.push(id)
+    }
+
+    if rng.below(4) == 0 and visits_to_extend(state, now).first() is some((id, _)) {
+      _ = schedule.postpone(edit state, id, now) catch error.Error { status: 409, .. } { [] }
+    }
+
+    now += one_of(edit rng, [0, rng.below(200)])
+    check(state, ada, now)
+  }
+}
+
+// Every known travel time becomes this percentage of its distance.
+fn with_roads(state: State, roads: Roads, percent: Int, now: Int) -> State {
+  var changed = copy state, travel = state.travel()
+  for a in places {
+    for b in places {
+      if a < b and roads.between(a, b) is some(minutes) {
+        travel.set("{a}", "{b}", minutes * percent / 100)
+      }
+    }
+  }
+
+  replanning.save_travel(edit changed, travel, now)
+  changed
+}
+
+// From where she is now, there's time on the slower roads to get to each callout in turn.
+fn check_slower_roads(state: State, ada: Ada, now: Int) {
+  ahead = state.forecast_of("ada", now)
+  before = ahead.diary_of("ada")
+  var place = meantime.doing_now(ahead, before).whereabouts.place()?.to_int() else return
+  var free_at = now
+  slowed = with_roads(state, ada.roads, 800, now).forecast_of("ada", now)
+  for at, callout in before.agenda.callouts {
+    if callout.closed is not none { continue }
+    (was, repair) = (before.route.repairs[at].way, slowed.diary_of("ada").route.repairs[at])
+    waiting = meantime.before_callout(ahead, before, at)
+    has_started = min(was.leaves, callout.trip.leaves) <= now < was.arrives
+    if has_started or meantime.has_had_to_leave(ahead, waiting, callout.site, was) { return }
+
+    to = callout.site.place.to_int() else panic("not a place")
+    if was.arrives > now {
+      expect repair.way.arrives >= free_at + 8 * (to - place).abs()
+    }
+
+    (place, free_at) = (to, repair.ends)
+  }
+}
+
+test "on slower roads, she's never expected sooner than she could drive" (seed: u32) {
+  set_time_limit(5m)
+  play_queues(seed, check_slower_roads)
+}
+
+test "a week in which slower roads once undid her drive to the visit that she was on" {
+  play_queues(200, check_slower_roads)
+}
+
+// One further back may be later, if she no longer goes straight on to it before her shift.
+fn check_faster_roads(state: State, ada: Ada, now: Int) {
+  same = with_roads(state, ada.roads, 100, now).forecast_of("ada", now)
+  expect same.diary_of("ada").agenda == state.forecast_of("ada", now).diary_of("ada").agenda
+  next = callouts.arrivals_of(state, "ada", now).values().first() else return
+  expect callouts.arrivals_of(with_roads(state, ada.roads, 60, now), "ada", now).values()[0] <= next
+}
+
+test "the same travel times move no callout, and shorter ones don't delay the next" (seed: u32) {
+  set_time_limit(5m)
+  play_queues(seed, check_faster_roads)
+}
+
+test "weeks in which a shorter travel time once delayed the next callout" {
+  play_queues(each(1361, 3291, 3678, 6178), check_faster_roads)
+}

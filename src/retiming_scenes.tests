@@ -2,8 +2,8 @@
 import random { Rng }
 import server/scenarios { Reply, TestClient, power_loss, start }
 import ./scenes {
-  add_engineer, add_factory, add_leg, at_risk, breakdown, expected, latest, march, response_at,
-  set_clock, small_company, visit_body, when, with_server,
+  add_engineer, add_factory, add_leg, at_risk, breakdown, close_emergency, estimate, expected,
+  latest, march, response_at, set_clock, small_company, visit_body, when, with_server,
 }
 
 fn put_on_days(desk: TestClient, base: Str = "ulm") {
@@ -73,6 +73,108 @@ test "reach and bookings go by a callout's new time" with scenarios {
     expect response_at(desk, "mill") == 11 * 60 + 420
     visit = desk.post("/visits", visit_body("ada", "mill", "02T14:00", "02T15:00", 0))
     expect visit.text_at("error") == "busy"
+  })
+}
+
+test "a trip that's held up by a repair takes the new time too, if that ends early" with scenarios {
+  with_server(() => {
+    desk = small_company()
+    put_on_days(desk)
+    set_clock("01T16:00")
+    (press, mill) = (breakdown(desk, "press"), breakdown(desk, "mill"))
+    estimate(desk, press, 1000)
+    add_leg(desk, "ulm", "graz", 100)
+    expect expected(desk, mill) == march("02T13:40")
+    set_clock("01T22:00")
+    close_emergency(desk, press)
+    expect expected(desk, mill) == march("02T09:40")
+  })
+}
+
+test "a longer way home holds up the morning's callout, unless she's home already" with scenarios {
+  with_server(() => {
+    desk = small_company()
+    put_on_days(desk)
+    set_clock("01T16:00")
+    (press, mill) = (breakdown(desk, "press"), breakdown(desk, "mill"))
+    set_clock("01T22:00")
+    close_emergency(desk, press)
+    (changed, arrives) = each(("01T23:00", "02T14:00"), ("02T03:00", "02T09:00"))
+    set_clock(changed)
+    add_leg(desk, "ulm", "bonn", 900)
+    expect expected(desk, mill) == march(arrives)
+    add_leg(desk, "ulm", "graz", 90)
+    expect expected(desk, mill) == march(arrives.replace(":00", ":30"))
+    add_leg(desk, "ulm", "bonn", 120)
+    expect expected(desk, mill) == march("02T09:30")
+  })
+}
+
+test "a trip that begins at a visit, or on the road to one, goes by the new times" with scenarios {
+  with_server(() => {
+    desk = small_company()
+    (factory, from, to, minutes, arrives) = each(
+      ("press", "02T09:00", "graz", 900, "02T12:00"),  // She carries on to bonn.
+      ("press", "02T08:00", "bonn", 900, "02T09:00"),  // She can't get to bonn, and goes from ulm.
+      ("mill", "02T08:30", "graz", 300, "02T08:30"),   // She leaves earlier for the visit.
+      ("mill", "02T08:30", "graz", 900, "02T23:30"),   // It's too late for that.
+    )
+
+    expect desk.post("/visits", visit_body("ada", factory, from, "02T12:00", 0)).status() == 201
+    put_on_days(desk)
+    set_clock("01T20:00")
+    mill = breakdown(desk, "mill")
+    add_leg(desk, "ulm", to, minutes)
+    expect expected(desk, mill) == march(arrives)
+  })
+}
+
+test "a trip from where she was staying for a postponed visit takes the new time" with scenarios {
+  with_server(() => {
+    desk = small_company()
+    add_leg(desk, "ulm", "bonn", 600)
+    for day in ["02", "03"] {
+      visit = visit_body("ada", "press", "{day}T09:00", "{day}T16:00", 0)
+      expect desk.post("/visits", visit).status() == 201
+    }
+
+    add_leg(desk, "ulm", "graz", 700)
+    put_on_days(desk)
+    set_clock("02T20:00")
+    mill = breakdown(desk, "mill")
+    second = desk.get("/visits").text_at("visits.1.id")
+    expect desk.post("/visits/{second}/postpone", "").status() == 200
+    set_clock(each("02T20:00", "03T07:00"))
+    expect expected(desk, mill) == march("03T11:00")
+    add_leg(desk, "bonn", "graz", 300)
+    expect expected(desk, mill) == march("03T13:00")
+  })
+}
+
+test "a trip through a false alarm's factory takes the new time of each leg" with scenarios {
+  with_server(() => {
+    (desk, mill) = mill_in_the_morning()
+    add_factory(desk, "forge", "oslo", 1440)
+    add_leg(desk, "graz", "oslo", 30)
+    forge = breakdown(desk, "forge")
+    close_emergency(desk, mill)
+    for (to, minutes, arrives) in [
+      ("bonn", 900, "09:30"),
+      ("graz", 90, "10:00"),
+      ("oslo", 70, "09:10"),
+    ] {
+      add_leg(desk, "ulm", to, minutes)
+      expect expected(desk, forge) == march("02T{arrives}")
+    }
+  })
+}
+
+test "a second breakdown waits for its own repair if she now gets there off duty" with scenarios {
+  with_server(() => {
+    (desk, _) = mill_in_the_morning()
+    second = breakdown(desk, "mill")
+    add_leg(desk, "ulm", "graz", 600)
+    expect expected(desk, second) == march("02T22:00") and at_risk(desk) == "mill late"
   })
 }
 

@@ -65,7 +65,15 @@ pub fn release(ahead: Forecast, diary: Diary, emergency: Str) -> Release {
   } else if next.follows == emergency and released.is_called_off {
     // The quickest way to it is still through this factory, as when a travel time is missing.
     trip = Trip { leaves: way.leaves, arrives: way.arrives + was.arrives - was.leaves }
-    released.moved_up = Callout { ..next, trip, sent: ahead.now, origin: way.origin, follows: none }
+    via = closed.via + [closed.site.place]
+    released.moved_up = Callout {
+      ..next,
+      trip,
+      sent: ahead.now,
+      origin: way.origin,
+      via,
+      follows: none,
+    }
   }
 
   released
@@ -120,7 +128,7 @@ fn move_up(ahead: Forecast, front: Diary, next: Callout, leaves: Int) -> Callout
 
   trip = Trip { leaves: way.leaves, arrives: way.arrives }
   follows = itinerary.followed_by(front.route.repairs, trip)
-  Callout { ..next, trip, sent: now, origin: way.origin, follows }
+  Callout { ..next, trip, sent: now, origin: way.origin, via: [], follows }
 }
 
 // The visit that they're working on at this minute, if they were already at the one before.
@@ -131,7 +139,7 @@ fn begun_by(diary: Diary, minute: Int) -> Stop? {
 }
 
 // They turn off at `minute`, unless it's sooner to finish the trip to `end` and go on from there.
-fn off_the_road(
+pub fn off_the_road(
   ahead: Forecast,
   front: Diary,
   next: Callout,

@@ -64,6 +64,7 @@ pub fn State.forecast_of(self, engineer: Str, now: Int) -> Forecast {
   for callout in agenda.callouts {
     names.add(callout.site.place)
     if callout.origin is some(origin) { names.add(origin) }
+    for place in callout.via { names.add(place) }
   }
 
   travel = Travel { places: Map.of_pairs(@places.get_all(names.keys())) }
@@ -127,7 +128,7 @@ fn State.callouts(self, engineer: Str, since: Int) -> List<Callout> {
     Emergency { factory, reported, repair, closed, answer, .. } = row.value()
     :sent(assignment) = answer else panic("only these are indexed")
     plan = @new_plans.get(row.key()) else assignment.plan(reported)
-    Plan { trip, sent, turn, origin, during, breaks_off, follows, counts_from, agreed } = plan
+    Plan { trip, sent, turn, origin, via, during, breaks_off, follows, counts_from, agreed } = plan
     Callout {
       emergency: row.key(),
       site: @site(factory),
@@ -137,6 +138,7 @@ fn State.callouts(self, engineer: Str, since: Int) -> List<Callout> {
       sent,
       turn,
       origin,
+      via,
       during,
       breaks_off,
       follows,

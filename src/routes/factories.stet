@@ -4,6 +4,8 @@ import json { Json }
 import server/http { Request, Response, SignedIn }
 import server/verbs { Verbs }
 import ../contract_clock { Promise, longest_promise }
+import ../duty
+import ../replanning
 import ../roster { Cover, CoverHours, Factory, Id, InstalledModels }
 import ../state { database }
 import ./wire { Absences, Period }
@@ -70,15 +72,10 @@ fn put(caller: SignedIn<Text>, request: Request, id: Id, new: NewFactory) -> Res
   error.check(Set.of(new.models).size == new.models.size, "a model is listed twice")
   error.check(response_minutes is none or not new.models.is_empty(), "a contract needs a model")
   cover = new.cover.map(sent => cover_of(sent, response_minutes))
+  factory = Factory { place: new.place, models: new.models, response_minutes, cover }
 
-  database.write(request, caller, (state, _) => {
-    state.factories.put(id, Factory {
-      place: new.place,
-      models: new.models,
-      response_minutes,
-      cover,
-    })
-
+  database.write(request, caller, (state, tx) => {
+    replanning.save_factory(edit state, id, factory, duty.minute_of(tx.now))
     http.empty(204)
   })
 }

@@ -3,6 +3,8 @@ import error
 import json { Json }
 import server/http { Request, Response, SignedIn }
 import server/verbs { Verbs }
+import ../duty
+import ../replanning
 import ../roster { Id }
 import ../state { database, max_places }
 import ../travel { LegMinutes }
@@ -22,7 +24,7 @@ type Batch = List<Leg> where it.size <= 5_000
 data NewLegs is Json { legs: Batch }
 
 fn set(caller: SignedIn<Text>, request: Request, new: NewLegs) -> Response {
-  database.write(request, caller, (state, _) => {
+  database.write(request, caller, (state, tx) => {
     var travel = state.travel()
     for leg in new.legs {
       error.check(leg.from != leg.to, "a leg has to join two different places")
@@ -30,7 +32,7 @@ fn set(caller: SignedIn<Text>, request: Request, new: NewLegs) -> Response {
       if travel.places.size > max_places { fail error.conflict("There are too many places.") }
     }
 
-    state.save_travel(travel)
+    replanning.save_travel(edit state, travel, duty.minute_of(tx.now))
     http.empty(204)
   })
 }
