@@ -1,4 +1,4 @@
-// Scenes in which a repair ends early, and the callouts behind it may get Ada sooner.
+// Scenes in which waiting callouts may get Ada sooner: a repair ends early, or her hours change.
 import server/scenarios { Reply, TestClient, power_loss, start }
 import ./scenes {
   add_engineer, add_factory, at_risk, breakdown, close_emergency, estimate, expected, exposed_in,
@@ -117,5 +117,36 @@ test "she still packs up after a repair that overran beside an abandoned visit" 
     set_clock("02T13:00")
     close_emergency(desk, mill)
     expect expected(desk, press) == march("02T16:30")
+  })
+}
+
+test "calling off her leave frees her for a callout that was waiting for it to end" with scenarios {
+  with_server(() => {
+    desk = small_company()
+    add_engineer(desk, "ada", "ulm", leave: [("01T00:00", "06T00:00")])
+    set_clock("01T10:00")
+    mill = breakdown(desk, "mill")
+    expect mill.text_at("arrives") == march("06T01:00") and at_risk(desk) == "mill late"
+
+    set_clock("01T11:00")
+    add_engineer(desk, "ada", "ulm")
+    power_loss()
+    start([])
+    expect expected(desk, mill) == march("01T12:00") and at_risk(desk) == ""
+    expect latest(desk, mill).text_at("arrives") == march("06T01:00")
+    expect breakdown(desk, "press").text_at("arrives") == march("01T19:00")
+  })
+}
+
+test "longer hours bring the morning's callout forward, from a new base too" with scenarios {
+  with_server(() => {
+    desk = small_company()
+    add_engineer(desk, "ada", "ulm", "08:00", "17:00")
+    set_clock("01T20:00")
+    mill = breakdown(desk, "mill")
+    set_clock("01T21:00")
+    (base, arrives) = each(("ulm", "01T22:00"), ("bonn", "02T00:00"))
+    add_engineer(desk, "ada", base)
+    expect expected(desk, mill) == march(arrives)
   })
 }
