@@ -113,6 +113,7 @@ pub data Job {
   follows: Bool,
   packs: Int?,
   stage: Stage = :waiting,
+  kept: Int? = none,               // when she was expected, before her hours became shorter
   is_seen: Bool = false,           // She has been on duty since she came to its factory.
   is_closed: Bool = false,         // She still has to drive there.
   has_cost_a_visit: Bool = false,  // She has gone another way than she would without it.
@@ -395,7 +396,7 @@ pub fn Outlook.expected(self, at: Int) -> Int {
   var minute = begins
   while minute > @ada.now and @is_repairing(job.plant, minute - 1) { minute -= 1 }
   if minute == @ada.now and job.is_seen { return minute }
-  while minute < begins and not @ada.hours.has(minute) { minute += 1 }
+  while minute < begins and not @ada.hours.has(minute) and minute != job.kept { minute += 1 }
   max(minute, @ada.now)
 }
 
@@ -551,21 +552,38 @@ fn Ada.bring_forward(edit self, before: Outlook) {
       if present.turns[at - 1].ends >= before.turns[was_at - 1].ends { continue }
     }
 
-    if present.expected(at) == @now or present.turns[at].drive.leaves < @now { continue }
-    again = present.reported_again(at) else continue
-    arrives = again.expected(at)
-    comes_to_follow = again.ada.queue[at].follows and not @queue[at].follows
-    is_sooner =
-      arrives < present.expected(at) or (comes_to_follow and arrives < before.expected(was_at))
-    if is_sooner and @open_jobs().all(job => again.expected(job) <= present.expected(job)) {
-      self = again.ada
-    }
+    @try_sooner(at, present, before.expected(was_at))
+  }
+}
+
+// New hours make no job later, and each may get her sooner just as if a repair had ended early.
+pub fn Ada.change_hours(edit self, hours: Hours) {
+  before = @outlook()
+  @hours = hours
+  for at in @open_jobs() {
+    was = before.expected(at)
+    (@queue[at].is_seen, @queue[at].kept) = (was == @now, none)
+    if @outlook().expected(at) > was { @queue[at].kept = was }
+  }
+
+  for at in @open_jobs() { @try_sooner(at, @outlook(), before.expected(at)) }
+}
+
+// She `was` expected at this job at that minute, before the change that may have freed her.
+fn Ada.try_sooner(edit self, at: Int, present: Outlook, was: Int) {
+  if present.expected(at) == @now or present.turns[at].drive.leaves < @now { return }
+  again = present.reported_again(at) else return
+  arrives = again.expected(at)
+  comes_to_follow = again.ada.queue[at].follows and not @queue[at].follows
+  is_sooner = arrives < present.expected(at) or (comes_to_follow and arrives < was)
+  if is_sooner and @open_jobs().all(job => again.expected(job) <= present.expected(job)) {
+    self = again.ada
   }
 }
 
 // It keeps its turn, and a job behind that's to be early by going straight on still does so.
 fn Outlook.reported_again(self, at: Int) -> Outlook? {
-  Job { id, plant, repair, .. } = @ada.queue[at]
+  Job { id, plant, repair, kept, .. } = @ada.queue[at]
   var front = Ada { ..copy @ada, queue: copy @ada.queue[..=at] }
   front.call_off(at, @turns[at].drive)
   if at == 0 { front.arrive() }
@@ -576,6 +594,8 @@ fn Outlook.reported_again(self, at: Int) -> Outlook? {
     ada = front
     _ = try ada.report(id, plant, repair, from: @turns[at - 1].drive.leaves)
   }
+
+  ada.queue[at].kept = kept
 
   // A visit beside it that she wasn't going to finish is still one that she has only taken up.
   was_to_finish =

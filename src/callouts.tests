@@ -10,6 +10,7 @@ import ./duty { Shift, Weekday }
 import ./extension
 import ./forecast { Exposure }
 import ./itinerary { Itinerary, PackUp, Stint, Stop, Whereabouts }
+import ./replanning
 import ./roster { Cover, Engineer, Factory, Id }
 import ./schedule
 import ./travel { Travel }
@@ -591,7 +592,15 @@ fn change_plans(edit state: State, edit rng: Rng, id: Str, now: Int) {
   }
 }
 
-fn play_changes(seed: Int, extends: Bool = false) {
+fn change_hours(edit state: State, edit rng: Rng, now: Int) {
+  was = state.engineers.get("a") else panic("no engineer")
+  (from, until) = one_of(edit rng, [(0, 0), (8, 17), (20, 6)])
+  shift = Shift { days: copy Weekday.all, from: o_clock(from), until: o_clock(until) }
+  away = Span { from: now - 1, until: now + one_of(edit rng, [0, rng.below(day)]) }
+  replanning.save_engineer(edit state, "a", Engineer { ..was, shifts: [shift], leave: [away] }, now)
+}
+
+fn play_changes(seed: Int, extends: Bool = false, changes_hours: Bool = false) {
   var rng = random.new(seed), state = random_company(edit rng), now = monday
   for other in names[1..3] { state.engineers.remove(other) }
   base = milestone(state.engineers.get("a")?.base else panic("no engineer"))
@@ -601,6 +610,11 @@ fn play_changes(seed: Int, extends: Bool = false) {
     bounds.narrow(forecast_from(state, now).diary_of("a").route, now)
     if extends {
       try_to_stay(edit state, edit rng, now)
+      bounds.narrow(forecast_from(state, now).diary_of("a").route, now)
+    }
+
+    if changes_hours and rng.below(2) == 0 {
+      change_hours(edit state, edit rng, now)
       bounds.narrow(forecast_from(state, now).diary_of("a").route, now)
     }
 
@@ -617,6 +631,11 @@ test "however plans change, there's always somewhere that the engineer could be"
 test "there's somewhere that the engineer could be when visits are extended, too" (seed: u32) {
   set_time_limit(5m)
   for story in 0..5 { play_changes(5 * Int(seed) + story, extends: true) }
+}
+
+test "there's somewhere that the engineer could be when their hours change, too" (seed: u32) {
+  set_time_limit(5m)
+  for story in 0..5 { play_changes(5 * Int(seed) + story, changes_hours: true) }
 }
 
 test "days on which an extension was once allowed that couldn't be saved or kept" {

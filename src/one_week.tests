@@ -114,6 +114,16 @@ fn cover_of(terms: Terms) -> Cover {
   }
 }
 
+fn engineer_of(ada: Ada) -> Engineer {
+  Engineer {
+    base: "{ada.roads.base}",
+    models: ["tx5"],
+    zone: ada.hours.clocks.zone,
+    shifts: [shift_of(ada.hours)],
+    leave: [],
+  }
+}
+
 fn company_of(ada: Ada) -> State {
   var state = State {}, travel = Travel.new()
   for a in places {
@@ -132,14 +142,7 @@ fn company_of(ada: Ada) -> State {
     })
   }
 
-  state.engineers.put("ada", Engineer {
-    base: "{ada.roads.base}",
-    models: ["tx5"],
-    zone: ada.hours.clocks.zone,
-    shifts: [shift_of(ada.hours)],
-    leave: [],
-  })
-
+  state.engineers.put("ada", engineer_of(ada))
   for at, stay in ada.visits { state.visits.insert("{at}", visit_of(stay)) }
   state
 }
@@ -394,6 +397,41 @@ test "a second breakdown is answered by her shift or its own repair, whatever co
 ) {
   set_time_limit(5m)
   play_repeats(seed)
+}
+
+fn change_hours(edit state: State, edit ada: Ada, hours: Hours) {
+  if hours == ada.hours { return }
+  before = callouts.arrivals_of(state, "ada", ada.now)
+  ada.change_hours(hours)
+  replanning.save_engineer(edit state, "ada", engineer_of(ada), ada.now)
+  for id, arrives in callouts.arrivals_of(state, "ada", ada.now) {
+    expect before.get(id) is some(was) and min(was, ada.now) <= arrives <= was
+  }
+}
+
+fn play_new_hours(seed: Int) {
+  var rng = random.new(seed), ada = random_ada(edit rng), state = company_of(ada)
+  ada.arrive()
+  for step in 0..16 {
+    for _ in 0..one_of(edit rng, [0, 20, rng.below(200), rng.below(700)]) { ada.tick() }
+    if rng.below(3) == 0 {
+      change_hours(edit state, edit ada, random_hours(edit rng))
+    } else {
+      take_step(edit state, edit ada, edit rng, step.zero_pad(2))
+    }
+
+    (outlook, found) = (ada.outlook(), callouts.arrivals_of(state, "ada", ada.now))
+    for at in ada.open_jobs() {
+      expect found.get(ada.queue[at].id).map(minute => max(minute, ada.now)) == outlook.expected(at)
+    }
+
+    check_coverage(state, ada)
+  }
+}
+
+test "new hours bring callouts forward as the model does, and make none later" (seed: u32) {
+  set_time_limit(5m)
+  play_new_hours(seed)
 }
 
 test "a week in which a missed visit was once put down to the one before it" {
