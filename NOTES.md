@@ -160,5 +160,8 @@ None.
   follows a repair.
 - If the trip was to begin at a visit or on the road to one, they may leave earlier for that visit. If
   it's too late for that, they pass it over.
-- New hours or leave never make a second breakdown's answer later, or alter one that's past. If it's in
-  time only by the old hours, it's listed as `on_leave` or `off_duty`.
+- A change to their leave, duty hours or time zone brings their waiting callouts forward, by the same
+  rules as when a repair ends early. It never makes one later, or alters an answer that's past. One that
+  now falls in leave or off duty is listed. So is a second breakdown in a factory, if it's in time only
+  by the old hours.
+- If the base and the hours change together, the base changes first.

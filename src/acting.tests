@@ -176,7 +176,7 @@ pub fn Ada.tick(edit self) {
   repairing = @queue.first_where(job => job.stage is :repairing)?.plant
   is_on_duty = @hours.has(@now)
   for edit job in @queue {
-    job.is_seen = repairing == job.plant and (job.is_seen or is_on_duty)
+    job.is_seen = repairing == job.plant and (job.is_seen or is_on_duty or job.kept == @now)
   }
 
   if @queue.first() is some(job) and job.stage is :waiting and job.drive.sets_off <= @now {
@@ -598,12 +598,14 @@ fn Outlook.reported_again(self, at: Int) -> Outlook? {
   ada.queue[at].kept = kept
 
   // A visit beside it that she wasn't going to finish is still one that she has only taken up.
-  was_to_finish =
-    @ada.visit is some(visit) and (visit.was_called or visit.until <= @turns[0].drive.leaves)
+  was_on_it = @ada.visit?.from == ada.visit?.from
+  was_to_finish = was_on_it
+    and @ada.visit is some(visit)
+    and (visit.was_called or visit.until <= @turns[0].drive.leaves)
   if copy ada.visit is some(visit) and visit.plant == plant and not was_to_finish {
     ada.visit = Stay { ..visit, was_called: false }
     ada.attended = @ada.attended
-    if visit.unpacked == @ada.now {
+    if visit.unpacked == @ada.now or not was_on_it {
       ada.visits.insert(0, ada.visit.take() else panic("it was just set"))
     }
   }
@@ -661,9 +663,17 @@ fn Ada.set_off_now(edit self) {
   @drive = if drive.arrives > @now { drive } else { none }
 }
 
+// With only her first `count` jobs. If she has been waiting at a visit, she then counts as on it.
+fn Ada.with_only(self, count: Int) -> Ada {
+  ada = Ada { ..copy self, queue: copy @queue[..count] }
+  var begun = copy ada
+  begun.arrive()
+  if begun.visit is some(visit) and visit.unpacked < @now { begun } else { ada }
+}
+
 // The job at `at` takes the turn of the one that was closed, if it would gain by that.
 fn Ada.move_up(edit self, at: Int, closed: Turn, was: Turn, due: Int, is_called_off: Bool) {
-  (next, front) = (@queue[at], Ada { ..copy self, queue: copy @queue[..at] }.outlook())
+  (next, front) = (@queue[at], @with_only(at).outlook())
   is_driving = front.at(@now) is :driving(_, _, _)
   minute = if is_driving and @hours.has(@now) { @now } else { max(@now, closed.drive.leaves) }
   if front.drive_to(next, minute, closed) is some(told) and told.arrives <= due {

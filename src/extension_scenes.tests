@@ -307,10 +307,7 @@ test "no time is added ahead of a callout that waits for the morning" with scena
     expect reported.text_at("arrives") == march(arrives)
 
     add_engineer(desk, "ben", "bonn")
-    add_engineer(desk, "ada", "ulm")
-    for until in ["02T13:00", "03T07:01", "03T08:00", "03T20:00"] {
-      expect verdict(desk, visit, until) == "busy"
-    }
+    for until in ["03T08:01", "03T11:00"] { expect verdict(desk, visit, until) == "busy" }
 
     expect scenes.expected(desk, reported) == march(arrives)
   })

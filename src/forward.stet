@@ -1,7 +1,10 @@
-// Bringing waiting callouts forward, when a repair ahead of them ends early.
+// Bringing waiting callouts forward, when a repair ahead of them ends early or an engineer's hours
+// change.
 import ./diary { Agenda, Diary }
 import ./dispatch
 import ./forecast { Forecast }
+import ./itinerary { Stop }
+import ./meantime
 import ./waiting { expected }
 
 // Takes an engineer's diary from before and after an emergency is closed or given a new estimate. A
@@ -14,14 +17,40 @@ pub fn bring_forward(ahead: Forecast, before: Diary, after: Diary) -> Diary {
     if still is some(repair) and repair.ends >= previous.ends { continue }
 
     at = diary.agenda.callouts.find_where(one => one.emergency == callout.emergency) else continue
-    if not may_gain(diary, at, ahead.now) { continue }
-    trial = sent_again(ahead, diary, at) else continue
-    if gains(diary, trial, at, expected(before, was_at)) and delays_nobody(diary, trial) {
-      diary = trial
-    }
+    diary = sooner(ahead, diary, at, expected(before, was_at)) else continue
   }
 
   diary
+}
+
+// Takes an engineer's diary from before and after their duty hours or leave change.
+pub fn fit_to_hours(ahead: Forecast, before: Diary, after: Diary) -> Diary {
+  var diary = Diary(ahead.travel, waiting.keep_answers(before, after, ahead.now), ahead.now)
+  for at in 0..before.agenda.callouts.size {
+    if not may_gain(diary, at, ahead.now) { continue }
+    (site, way) = (diary.agenda.callouts[at].site, diary.route.repairs[at].way)
+    meanwhile = meantime.before_callout(ahead, diary, at)
+    if meantime.has_had_to_leave(ahead, meanwhile, site, way) { continue }
+    forgone = forgone_visits(ahead, diary, meanwhile)
+    diary = sooner(ahead, diary, at, expected(before, at), forgone) else continue
+  }
+
+  diary
+}
+
+// The visits that they pass over `meanwhile`, if they'd be somewhere else by now but for that.
+fn forgone_visits(ahead: Forecast, diary: Diary, meanwhile: Diary) -> List<Stop> {
+  (stops, now) = (diary.agenda.stops, ahead.now)
+  supposed = Diary(ahead.travel, Agenda { ..meanwhile.agenda, stops }, now)
+  if supposed.route.at(now).whereabouts == meanwhile.route.at(now).whereabouts { return [] }
+  stops.filter(stop => not meanwhile.agenda.stops.has(stop))
+}
+
+// The diary in which this callout is brought forward, if it gains by that and no other loses.
+fn sooner(ahead: Forecast, diary: Diary, at: Size, was: Int, forgone: [Stop] = []) -> Diary? {
+  if not may_gain(diary, at, ahead.now) { return none }
+  trial = try sent_again(ahead, diary, at, forgone)
+  if gains(diary, trial, at, was) and delays_nobody(diary, trial) { trial } else { none }
 }
 
 fn delays_nobody(was: Diary, diary: Diary) -> Bool {
@@ -49,13 +78,16 @@ fn gains(diary: Diary, trial: Diary, at: Size, was: Int) -> Bool {
     or (arrives < was and is_open and follows != diary.agenda.callouts[at].follows)
 }
 
-// The diary in which this callout has the trip that a new report would get, in the same turn.
-fn sent_again(ahead: Forecast, diary: Diary, at: Size) -> Diary? {
+// The diary in which this callout has the trip that a new report would get, in the same turn. That
+// trip doesn't begin at any of the `forgone` visits.
+fn sent_again(ahead: Forecast, diary: Diary, at: Size, forgone: [Stop]) -> Diary? {
   (queue, repairs) = (diary.agenda.callouts, diary.route.repairs)
   callout = queue[at]
 
-  // A visit that they were to break off for it still has to be packed up.
   var front = Agenda { ..diary.agenda, callouts: copy queue[..at] }
+  front.stops.retain(stop => not forgone.has(stop))
+
+  // A visit that they were to break off for it still has to be packed up.
   for edit stop in front.stops {
     if callout.breaks_off and callout.during == stop.visit {
       stop.span.until = repairs[at].way.sets_off
@@ -64,6 +96,7 @@ fn sent_again(ahead: Forecast, diary: Diary, at: Size) -> Diary? {
 
   sending = try dispatch.send_again(ahead, Diary(ahead.travel, front, ahead.now), callout)
   var agenda = copy sending.change.after.agenda
+  agenda.stops.extend(forgone)
   agenda.callouts[at].turn = callout.turn
   agenda.callouts[at].is_named = callout.is_named
   agenda.callouts[at].agreed = callout.agreed

@@ -1,8 +1,8 @@
 // Scenes in which waiting callouts may get Ada sooner: a repair ends early, or her hours change.
 import server/scenarios { Reply, TestClient, power_loss, start }
 import ./scenes {
-  add_engineer, add_factory, at_risk, breakdown, close_emergency, estimate, expected, exposed_in,
-  latest, march, set_clock, small_company, visit_body, with_server,
+  add_engineer, add_factory, add_leg, at_risk, breakdown, close_emergency, estimate, expected,
+  exposed_in, latest, march, set_clock, small_company, visit_body, with_server,
 }
 
 // Ada works from 08:00 to 17:00, and will be at the mill from 14:00 until 18:00 on the 2nd. The
@@ -148,5 +148,55 @@ test "longer hours bring the morning's callout forward, from a new base too" wit
     (base, arrives) = each(("ulm", "01T22:00"), ("bonn", "02T00:00"))
     add_engineer(desk, "ada", base)
     expect expected(desk, mill) == march(arrives)
+  })
+}
+
+test "longer hours answer a second breakdown from then, and not from its report" with scenarios {
+  with_server(() => {
+    (desk, mill, press) = mill_and_then_press()
+    close_emergency(desk, press)
+    estimate(desk, mill, 1440)
+    set_clock("02T19:00")
+    second = breakdown(desk, "mill")
+    set_clock("02T21:00")
+    add_engineer(desk, "ada", "ulm")
+    set_clock("02T23:00")
+    expect expected(desk, second) == march("02T21:00")
+  })
+}
+
+test "longer hours have her pack up a visit sooner" with scenarios {
+  with_server(() => {
+    desk = small_company()
+    expect desk.post("/visits", visit_body("ada", "mill", "02T09:00", "04T16:00", 30)).status()
+      == 201
+    add_engineer(desk, "ada", "ulm", "08:00", "17:00")
+    set_clock("02T20:00")
+    press = breakdown(desk, "press")
+    set_clock("02T21:00")
+    add_engineer(desk, "ada", "ulm")
+    expect expected(desk, press) == march("03T00:30")
+  })
+}
+
+test "longer hours don't put her on the road to a visit that she has passed over" with scenarios {
+  with_server(() => {
+    desk = small_company()
+    for (factory, place) in [("press", "ulm"), ("mill", "graz"), ("forge", "kiel")] {
+      add_factory(desk, factory, place, 10_080)
+    }
+
+    add_leg(desk, "ulm", "kiel", 960)
+    add_engineer(desk, "ada", "ulm", "08:00", "17:00")
+    expect desk.post("/visits", visit_body("ada", "forge", "02T16:00", "02T17:00")).status() == 201
+    set_clock("01T10:00")
+    (press, mill) = (breakdown(desk, "press", 1100), breakdown(desk, "mill"))
+    set_clock("01T17:00")
+    close_emergency(desk, press)
+
+    // She'd have had to leave for kiel at midnight.
+    set_clock("02T03:00")
+    add_engineer(desk, "ada", "ulm")
+    expect expected(desk, mill) == march("02T04:00")
   })
 }

@@ -434,6 +434,10 @@ test "new hours bring callouts forward as the model does, and make none later" (
   play_new_hours(seed)
 }
 
+test "weeks in which the model was once at fault about new hours" {
+  play_new_hours(each(75, 623, 810, 1187))
+}
+
 test "a week in which a missed visit was once put down to the one before it" {
   play(3388, extends: true)
 }

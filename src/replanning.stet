@@ -1,11 +1,12 @@
 // Changes to the company, and what they do to the plans for open callouts.
 import ./callouts
+import ./diary { Agenda }
+import ./forward
 import ./missed
 import ./retiming
 import ./roster { Engineer, Factory }
 import ./state { State }
 import ./travel { Travel }
-import ./waiting
 
 pub fn save_travel(edit state: State, travel: Travel, now: Int) {
   claim state.keeps_visits_of(old state)
@@ -46,18 +47,23 @@ pub fn save_engineer(edit state: State, id: Str, engineer: Engineer, now: Int) {
 fn retime(before: State, edit state: State, engineer: Str, now: Int) {
   claim state.keeps_visits_of(old state)
 
-  ahead = state.forecast_of(engineer, now)
-  was = ahead.diary_of(engineer).agenda
-  agenda = retiming.retime(before.forecast_of(engineer, now), ahead, engineer)
-  if agenda != was { missed.note(edit state, engineer, now) }
-  callouts.save_changes(edit state, was, agenda)
+  (was, ahead) = (before.forecast_of(engineer, now), state.forecast_of(engineer, now))
+  save(edit state, ahead.diary_of(engineer).agenda, retiming.retime(was, ahead, engineer), now)
 }
 
 fn fit_to_hours(before: State, edit state: State, engineer: Str, now: Int) {
   claim state.keeps_visits_of(old state)
 
-  (former, ahead) = (before.forecast_of(engineer, now), state.forecast_of(engineer, now))
+  (was, ahead) = (before.forecast_of(engineer, now), state.forecast_of(engineer, now))
   after = ahead.diary_of(engineer)
-  kept = waiting.keep_answers(former.diary_of(engineer), after, now)
-  callouts.save_changes(edit state, after.agenda, kept)
+  fitted = forward.fit_to_hours(ahead, was.diary_of(engineer), after)
+  save(edit state, after.agenda, fitted.agenda, now)
+}
+
+fn save(edit state: State, was: Agenda, agenda: Agenda, now: Int) {
+  claim state.keeps_visits_of(old state)
+
+  if agenda == was { return }
+  missed.note(edit state, agenda.engineer, now)
+  callouts.save_changes(edit state, was, agenda)
 }
