@@ -1,7 +1,7 @@
 import server/scenarios
 import ../scenes {
-  add_engineer, add_factory, add_leg, breakdown, exposed_in, log_in, small_company, visit_body,
-  with_server,
+  add_engineer, add_factory, add_leg, breakdown, exposed_in, log_in, march, set_clock,
+  small_company, visit_body, with_server,
 }
 
 test "a factory is exposed unless a trained engineer is near enough" with scenarios {
@@ -60,5 +60,26 @@ test "a visit is flagged if a callout or sick leave comes in its way" with scena
 
     flagged = json.object().put("visit", id).put("reason", reason).finish()
     expect desk.get("/coverage").json_at("visits_at_risk") == "[{flagged}]"
+  })
+}
+
+test "a long visit is off duty in every period, or in none" with scenarios {
+  with_server(() => {
+    desk = small_company()
+    add_engineer(desk, "ben", "bonn")
+    id = desk.post("/visits", visit_body("ada", "mill", "02T09:00", "27T17:00")).text_at("id")
+    off_duty = json.object().put("visit", id).put("reason", "off_duty").finish()
+    (starts, ends, listed) =
+      each(("00:00", "00:00", ""), ("08:00", "17:00", ""), ("08:00", "16:00", off_duty))
+    add_engineer(desk, "ada", "ulm", starts, ends)
+
+    expect desk.get("/coverage").json_at("visits_at_risk") == "[{listed}]"
+    for (from, until) in [("01", "08"), ("20", "27"), ("10", "17"), ("01", "28")] {
+      period = "from={march("{from}T10:00")}&until={march("{until}T10:00")}"
+      expect desk.get("/coverage?{period}").json_at("visits_at_risk") == "[{listed}]"
+    }
+
+    set_clock("25T09:00")
+    expect log_in().get("/coverage").json_at("visits_at_risk") == "[{listed}]"
   })
 }
