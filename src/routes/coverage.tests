@@ -1,7 +1,8 @@
-import server/scenarios
+import random
+import server/scenarios { TestClient }
 import ../scenes {
   add_engineer, add_factory, add_leg, breakdown, exposed_in, log_in, march, set_clock,
-  small_company, visit_body, with_server,
+  small_company, visit_body, when, with_server,
 }
 
 test "a factory is exposed unless a trained engineer is near enough" with scenarios {
@@ -81,5 +82,47 @@ test "a long visit is off duty in every period, or in none" with scenarios {
 
     set_clock("25T09:00")
     expect log_in().get("/coverage").json_at("visits_at_risk") == "[{listed}]"
+  })
+}
+
+// The times are minutes since the start of the 2nd.
+fn reasons_in(desk: TestClient, period: Span) -> Map<Text, Text> {
+  reply = desk.get("/coverage?from={march(when(period.from))}&until={march(when(period.until))}")
+  Map.of_pairs(List.filled_by(reply.int_at("visits_at_risk.size"), i => {
+    (reply.text_at("visits_at_risk.{i}.visit"), reply.text_at("visits_at_risk.{i}.reason"))
+  }))
+}
+
+test "a visit has the same reason to be at risk, or none, in every period that overlaps it" (
+  seed: u32,
+) with scenarios {
+  set_time_limit(5m)
+  with_server(() => {
+    desk = small_company()
+    add_engineer(desk, "ben", "bonn")
+    month = Span { from: 0, until: 29 * minutes_per_day }
+    var rng = random.new(seed), visits = Map<Text, Span>(), from = 0
+    while from < month.until {
+      minutes = 1 + rng.below([600, 600, month.until][rng.below(3)])
+      until = min(from + minutes, month.until)
+      body = visit_body("ada", ["press", "mill"][rng.below(2)], when(from), when(until))
+      visits[desk.post("/visits", body).text_at("id")] = Span { from, until }
+      from = until + 180 + rng.below(300)
+    }
+
+    away = rng.below(month.until)
+    leave: List<(Text, Text)> = if rng.below(3) == 0 { [(when(away), when(away + 60))] } else { [] }
+    add_engineer(desk, "ada", "ulm", ["00:00", "06:00"][rng.below(2)], "00:00", leave)
+    for place in ["ulm", "bonn"] { add_leg(desk, place, "graz", rng.below(900)) }
+    if rng.below(2) == 0 { _ = breakdown(desk, "mill", 1 + rng.below(10_080)) }
+
+    whole = reasons_in(desk, month)
+    for start in 0..month.until by 2 * minutes_per_day {
+      period = Span { from: start, until: start + 1 + rng.below(minutes_per_day) }
+      part = reasons_in(desk, period)
+      for id, span in visits {
+        expect part.get(id) == if span.overlaps(period) { whole.get(id) } else { none }
+      }
+    }
   })
 }
