@@ -27,6 +27,7 @@ None.
 13. An extended visit is still the same visit. Only its end has changed, and never to an earlier one.
 14. Once it's extended, reach, offers, bookings and new emergencies all go by the new end.
 15. Nobody is counted on to wait around for a visit that has been called off.
+16. A visit has the same reason to be at risk, or none, in every period that overlaps it.
 
 ## Other rules that a user would notice
 

@@ -48,8 +48,10 @@ pub fn State.forecast(self, now: Int, span: Span) -> Forecast {
 
   horizon = horizon_of(span)
   travel = @travel()
-  diaries =
-    @engineers.all().map(row => Diary(travel, @agenda(row.key(), row.value(), horizon, now), now))
+  diaries = @engineers.all().map(row => {
+    Diary(travel, @agenda(row.key(), row.value(), horizon, now, hours: horizon), now)
+  })
+
   Forecast { now, travel, needs: @needs(span), diaries }
 }
 
@@ -57,7 +59,7 @@ pub fn State.forecast(self, now: Int, span: Span) -> Forecast {
 pub fn State.forecast_of(self, engineer: Str, now: Int) -> Forecast {
   row = @engineers.get(engineer) else panic("engineers are never removed")
   horizon = Span { from: now - forecast_margin, until: now + longest_visit + forecast_margin }
-  agenda = @agenda(engineer, row, horizon, now)
+  agenda = @agenda(engineer, row, horizon, now, hours: horizon)
   var names = Set<Text>()
   names.add(agenda.base)
   for stop in agenda.stops { names.add(stop.site.place) }
@@ -79,12 +81,21 @@ pub fn State.forecast_of(self, engineer: Str, now: Int) -> Forecast {
   Forecast { now, travel, needs: [], diaries: [diary] }
 }
 
+// Returns a diary with all the work that the engineer has to come, so that whether they're late for
+// a visit can't depend on which dates are asked about. It says when they're on duty in `hours`.
+pub fn State.whole_diary(self, engineer: Str, travel: Travel, now: Int, hours: Span) -> Diary {
+  row = @engineers.get(engineer) else panic("engineers are never removed")
+  horizon = Span { from: now - forecast_margin, until: Int.max_value() - longest_visit }
+  Diary(travel, @agenda(engineer, row, horizon, now, hours), now)
+}
+
 // The engineers who have an open callout.
 pub fn State.called_out(self) -> List<Text> {
   @engineers.all().keys().filter(id => not @open_callouts(id).is_empty())
 }
 
-fn State.agenda(self, id: Str, engineer: Engineer, horizon: Span, now: Int) -> Agenda {
+// It has the engineer's work in `horizon`, and says when they're on duty in `hours`.
+fn State.agenda(self, id: Str, engineer: Engineer, horizon: Span, now: Int, hours: Span) -> Agenda {
   // A queue can run on for weeks, and its times hang on all the work from before it began.
   first_sent = @open_callouts(id).map(open => open.sent).min()
   since = min(horizon.from, min(now, first_sent else now) - forecast_margin)
@@ -94,7 +105,7 @@ fn State.agenda(self, id: Str, engineer: Engineer, horizon: Span, now: Int) -> A
     base: engineer.base,
     models: Set.of(engineer.models),
     zone: engineer.zone,
-    on_duty: engineer.on_duty(horizon),
+    on_duty: engineer.on_duty(hours),
     leave: engineer.leave,
     stops: @stops(id, if has_queue { Span { ..horizon, from: since } } else { horizon }),
     callouts: @callouts(id, since),

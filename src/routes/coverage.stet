@@ -55,12 +55,16 @@ fn show_gaps(_: SignedIn<Text>, request: Request, wanted: Wanted) -> Coverage {
 
 fn visits_at_risk(state: State, ahead: Forecast, span: Span) -> List<VisitAtRisk> {
   var found = List<VisitAtRisk>()
-  for (id, visit) in state.booked_visits(ahead) {
-    if not visit.planned.overlaps(span) { continue }
-    diary = ahead.diary_of(visit.engineer)
-    stop = state.planned_stop(id, visit)
-    reason = booking.later_obstacle(ahead, diary, visit.model, stop) else continue
-    found.push(VisitAtRisk { visit: id, reason: reason.name })
+  in_period = state.booked_visits(ahead).filter(((_, visit)) => visit.planned.overlaps(span))
+  for engineer, visits in in_period.group_by(((_, visit)) => visit.engineer) {
+    // A visit is judged as a whole, though it may reach far outside the period.
+    hours = spans.extent(visits.map(((_, visit)) => visit.planned)) else panic("no group is empty")
+    diary = state.whole_diary(engineer, ahead.travel, ahead.now, hours)
+    for (id, visit) in visits {
+      stop = state.planned_stop(id, visit)
+      reason = booking.later_obstacle(ahead, diary, visit.model, stop) else continue
+      found.push(VisitAtRisk { visit: id, reason: reason.name })
+    }
   }
 
   for engineer in state.engineers.all().keys() {

@@ -85,6 +85,18 @@ test "a long visit is off duty in every period, or in none" with scenarios {
   })
 }
 
+test "a long visit that she'll be late for is busy even in its last days" with scenarios {
+  with_server(() => {
+    desk = small_company()
+    add_engineer(desk, "ben", "bonn")
+    expect desk.post("/visits", visit_body("ada", "press", "02T04:00", "02T06:00")).status() == 201
+    expect desk.post("/visits", visit_body("ada", "mill", "02T09:00", "27T17:00")).status() == 201
+    for place in ["ulm", "bonn"] { add_leg(desk, place, "graz", 600) }
+    coverage = desk.get("/coverage?from={march(each("01T10:00", "26T10:00"))}")
+    expect coverage.text_at("visits_at_risk.0.reason") == "busy"
+  })
+}
+
 // The times are minutes since the start of the 2nd.
 fn reasons_in(desk: TestClient, period: Span) -> Map<Text, Text> {
   reply = desk.get("/coverage?from={march(when(period.from))}&until={march(when(period.until))}")
