@@ -10,7 +10,7 @@ pub const engineer_count = 200
 pub const models: List<Text> = List.filled_by(10, i => "m{i}")
 
 data Session is Json { token: Text }
-data Leg is Json { from: Text, to: Text, minutes: Int }
+pub data Leg is Json { from: Text, to: Text, minutes: Int }
 pub data Shift is Json { days: List<Text>, from: Text, until: Text }
 
 // Starts the server, and waits until it says that it's ready.
