@@ -1,7 +1,8 @@
 # Notes
 
 ## Open questions
-None.
+- Should a road that closes after an engineer has left get their callout listed? The ticket keeps its
+  time, so rule 9 goes by an arrival that they may no longer make.
 
 ## Rules that must always hold
 1. No booking or extension leaves my factory without an engineer who is trained on my laser and can

@@ -50,7 +50,7 @@ pub fn Assignment.plan(self, reported: Int) -> Plan {
     breaks_off: @breaks_off or @abandoned is not none,
     follows: @follows,
     counts_from: @counts_from else min(@sent else reported, @trip.arrives),
-    agreed: @trip.leaves,
+    agreed: @trip.leaves,  // They were on duty or named then, and older rows don't say which.
   }
 }
 

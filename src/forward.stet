@@ -57,7 +57,8 @@ fn delays_nobody(was: Diary, diary: Diary) -> Bool {
   every at in 0..was.agenda.callouts.size { expected(diary, at) <= expected(was, at) }
 }
 
-// Nothing is sooner than going straight on, unless a visit comes into it or it waits for a shift.
+// Nothing is sooner than going straight on, unless a visit comes into it, or an older version saved
+// the start of a shift as its `counts_from`.
 fn may_gain(diary: Diary, at: Size, now: Int) -> Bool {
   (callout, way) = (diary.agenda.callouts[at], diary.route.repairs[at].way)
   if callout.closed is not none or way.leaves < now or expected(diary, at) <= now { return false }

@@ -1,5 +1,5 @@
 // Timing waiting callouts again, after a new travel time, base or factory's place. A trip keeps the
-// minute when it was to start, so that putting a change back puts the arrival back.
+// minute when it was to start, and any wait until they're free counts as part of it.
 import ./diary { Agenda, Diary }
 import ./forecast { Forecast }
 import ./itinerary { Callout, Site, Stint, Stop }
