@@ -115,7 +115,7 @@ fn starts(before: World, after: World) -> (Start, Start) {
   (before.start(stop), if still_goes { after.start(moved) } else { after.start() })
 }
 
-// The new place of the visit, the repair or the base that was to have them at `origin`.
+// The new place of the visit, the closed callout or the base that was to have them at `origin`.
 fn new_place(before: World, after: World, origin: Id) -> Id {
   (was, agenda, outset) = (before.diary.agenda, after.diary.agenda, before.outset)
   for at, Stop { visit, site, span, .. } in was.stops {
@@ -124,7 +124,7 @@ fn new_place(before: World, after: World, origin: Id) -> Id {
   }
 
   for at, repair in before.diary.route.repairs[..outset.at] {
-    is_there = repair.can_go_on() == outset.leaves
+    is_there = was.callouts[at].closed is not none and repair.can_go_on() == outset.leaves
     if is_there and was.callouts[at].site.place == origin { return agenda.callouts[at].site.place }
   }
 

@@ -191,6 +191,8 @@ fn Atlas.by_base(self, from: Str, to: Str) -> Int {
   (@leg(from, @base) else 2880) + (@leg(@base, to) else 2880)
 }
 
+fn Atlas.drive(self, from: Str, to: Str) -> Int { @leg(from, to) else @by_base(from, to) }
+
 fn Atlas.set_leg(edit self, desk: TestClient, from: Str, to: Str, minutes: Int) {
   @legs[(from, to)] = minutes
   @legs[(to, from)] = minutes
@@ -214,27 +216,50 @@ fn Atlas.change(edit self, desk: TestClient, edit rng: Rng) {
   }
 }
 
-// She starts at 08:00, from her base or a visit at the kiln, and goes straight on after each
-// repair. All of them are due at 20:00.
-fn check_morning(desk: TestClient, atlas: Atlas, queue: [Reply], pack_up: Int?) {
+// If it's quicker to go home first, she's to leave her base for it at the minute `from_base`.
+data Call { reported: Reply, from_base: Int? }
+
+fn report_all(desk: TestClient, atlas: Atlas, edit rng: Rng, pack_up: Int?) -> List<Call> {
+  var factories: List<Text> = ["press", "mill", "forge"], queue = List<Call>()
+  rng.shuffle(edit factories)
+  for factory in factories {
+    (place, free_at) = check_morning(desk, atlas, queue, pack_up)
+    to = atlas.place(factory)
+    goes_home = not queue.is_empty() and atlas.by_base(place, to) < atlas.drive(place, to)
+
+    // She's never in two places at once.
+    home_at = free_at + max(atlas.drive(place, atlas.base), 1)
+    from_base = if goes_home { some(home_at) } else { none }
+    queue.push(Call { reported: breakdown(desk, factory, 1 + rng.below(60)), from_base })
+  }
+
+  queue
+}
+
+// She starts at 08:00, from her base or a visit at the kiln, and all of them are due at 20:00.
+// Returns where and when she finishes.
+fn check_morning(desk: TestClient, atlas: Atlas, queue: [Call], pack_up: Int?) -> (Text, Int) {
   var place = if pack_up is none { atlas.base } else { atlas.place("kiln") }
-  var minute = 8 * 60 + (pack_up else 0), late = List<Text>()
-  for at, reported in queue {
+  var free_at = 8 * 60 + (pack_up else 0), late = List<Text>()
+  for at, Call { reported, from_base } in queue {
     factory = reported.text_at("factory")
     to = atlas.place(factory)
-    driving = atlas.leg(place, to) else atlas.by_base(place, to)
-    minute += if at == 0 { driving } else { min(driving, atlas.by_base(place, to)) }
-    expect expected(desk, reported) == march(when(minute))
-    if minute > 20 * 60 { late.push("{factory} late") }
-    (place, minute) = (to, minute + reported.int_at("repair_minutes"))
+    var arrives = free_at + atlas.drive(place, to)
+    if at > 0 { arrives = min(arrives, free_at + atlas.by_base(place, to)) }
+    if from_base is some(leaves) and free_at <= leaves {
+      arrives = max(arrives, leaves + atlas.drive(atlas.base, to))
+    }
+
+    expect expected(desk, reported) == march(when(arrives))
+    if arrives > 20 * 60 { late.push("{factory} late") }
+    (place, free_at) = (to, arrives + reported.int_at("repair_minutes"))
   }
 
   expect at_risk(desk) == late.join(", ")
+  (place, free_at)
 }
 
-test "whatever moves overnight, each of the morning's trips takes its present time" (seed: u32)
-    with scenarios {
-  set_time_limit(5m)
+fn play_night(seed: Int) {
   with_server(() => {
     desk = small_company()
     var rng = random.new(seed)
@@ -260,13 +285,21 @@ test "whatever moves overnight, each of the morning's trips takes its present ti
 
     put_on_days(desk)
     set_clock("01T20:00")
-    var factories: List<Text> = ["press", "mill", "forge"]
-    rng.shuffle(edit factories)
-    queue = factories.map(factory => breakdown(desk, factory, 1 + rng.below(60)))
+    queue = report_all(desk, atlas, edit rng, pack_up)
     for hour in 0..8 {
       set_clock(when(60 * hour + 59))
       atlas.change(desk, edit rng)
-      check_morning(desk, atlas, queue, pack_up)
+      _ = check_morning(desk, atlas, queue, pack_up)
     }
   })
+}
+
+test "whatever moves overnight, each of the morning's trips takes its present time" (seed: u32)
+    with scenarios {
+  set_time_limit(5m)
+  play_night(seed)
+}
+
+test "nights when her base moves, and she was to go home between two repairs" with scenarios {
+  play_night(each(55, 2_346_080_734))
 }
