@@ -111,6 +111,7 @@ fn answer(edit state: State, id: Str, take emergency: Emergency, named: Text?, n
     sent: sending.callout.sent,
     turn: sending.callout.turn,
     origin: sending.callout.origin,
+    via: sending.callout.via,
     counts_from: sending.callout.counts_from,
     is_named: named is not none,
   })

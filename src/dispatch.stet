@@ -107,9 +107,11 @@ fn send(ahead: Forecast, diary: Diary, breakdown: Breakdown, trip: Trip) -> Send
   var behind = agenda.callouts.split_off(at)
   var replanned = keep_straight_on(edit agenda.callouts, diary.route.repairs)
   var turn = max(ahead.now, (agenda.callouts.last()?.turn else 0) + 1)
-  origin = diary.route.at(trip.leaves).whereabouts.place()
+  outset = diary.route.at(trip.leaves).whereabouts
+  origin = outset.place()
   follows = itinerary.followed_by(diary.route.repairs[..at], trip)
   var callout = Callout { emergency, site, trip, repair, sent: ahead.now, turn, origin, follows }
+  callout.via = outset.way_out_to(ahead.travel, site.place)
   callout.counts_from = ahead.now
   if agenda.callouts.last() is some(previous) and behind.first()?.follows == previous.emergency {
     behind[0].follows = emergency

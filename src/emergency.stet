@@ -23,6 +23,7 @@ pub data Assignment {
   latest_trip: Trip? = none,
   counts_from: Int? = none,
   is_named: Bool = false,
+  via: List<Id> = [],
 }
 
 // The part of a Callout that changes with the queue. It's saved apart from the emergency, since a
@@ -46,6 +47,7 @@ pub fn Assignment.plan(self, reported: Int) -> Plan {
     sent: @sent else reported,
     turn: @turn else @trip.leaves,
     origin: @origin,
+    via: @via,
     during: @during else @abandoned,
     breaks_off: @breaks_off or @abandoned is not none,
     follows: @follows,

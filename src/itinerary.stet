@@ -97,6 +97,13 @@ pub fn Whereabouts.place(self) -> Id? {
   }
 }
 
+// The end of their road that they'd go by to reach `place`, if it has a travel time.
+pub fn Whereabouts.way_out_to(self, travel: Travel, place: Str) -> List<Id> {
+  :road(from, to, _) = self else return []
+  known = [from, to].filter(end => end != place and travel.between(end, place) is not none)
+  [known.min_by(end => travel.between(end, place) else panic("it's known")) else return []]
+}
+
 // `visit` is the one that they're at, or on the way to.
 pub data Stint { span: Span, whereabouts: Whereabouts, visit: Text? }
 
@@ -250,6 +257,7 @@ type Walk {
   place: Id,
   free_at: Int = 0,
   written: Int = 0,
+  released: Int = 0,            // when their latest callout lets them go
   underway: Stop? = none,       // the visit that a callout found them at, up to when they set off
   called_to: Site? = none,      // where their latest work is, if it's a callout
   resumed: Stop? = none,        // a visit there that they took up while a callout was waiting
@@ -297,11 +305,8 @@ fn Walk.answer(edit self, travel: Travel, stops: [Stop], callouts: [Callout], no
     }
 
     // Closing it frees them on the way, but only if it's known which road they're on.
-    ends = if closed is some(minute) and way.origin is not none {
-      max(minute, way.sets_off)
-    } else {
-      @free_at
-    }
+    @released = if closed is some(minute) and way.origin is not none { minute } else { @free_at }
+    ends = max(@released, way.sets_off)
 
     @spend_on_callout(min(way.arrives, ends), :committed)
     @spend_on_callout(ends, :working(site, none))
@@ -421,7 +426,7 @@ fn Walk.way_to(self, travel: Travel, stops: [Stop], callout: Callout) -> Way {
     _ => callout.way_from(@place, @free_at, @underway, driving)
   }
 
-  if callout.follows == previous.emergency or callout.is_overrun(@called_to, previous.ends) {
+  if callout.follows == previous.emergency or callout.is_overrun(@called_to, @released) {
     return straight
   }
 

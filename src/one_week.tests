@@ -751,11 +751,22 @@ test "a week in which slower roads once undid her drive to the visit that she wa
   play_queues(200, check_slower_roads)
 }
 
-// One further back may be later, if she no longer goes straight on to it before her shift.
+test "a week in which the only known way was through a visit that had been postponed" {
+  play_queues(2_379_265_650, check_slower_roads)
+}
+
+test "a week in which slower roads once kept her on the way to a callout that was long closed" {
+  play_queues(121_288_084, check_slower_roads)
+}
+
+// One further back may be later, if she no longer goes straight on to it before her shift. So may
+// the next, if she has started for a callout, since the past is then worked out again.
 fn check_faster_roads(state: State, ada: Ada, now: Int) {
   same = with_roads(state, ada.roads, 100, now).forecast_of("ada", now)
   expect same.diary_of("ada").agenda == state.forecast_of("ada", now).diary_of("ada").agenda
+  ways = same.diary_of("ada").route.repairs.map(repair => repair.way)
   next = callouts.arrivals_of(state, "ada", now).values().first() else return
+  if next <= now or ways.any(way => way.leaves <= now < way.arrives) { return }
   expect callouts.arrivals_of(with_roads(state, ada.roads, 60, now), "ada", now).values()[0] <= next
 }
 

@@ -90,11 +90,16 @@ fn Start.origin(self) -> Id? {
 }
 
 // A trip that the change doesn't touch stays as it is, even if it would now be planned otherwise.
+// Nor does a quicker way make it later.
 fn retimed(before: World, after: World) -> Callout {
   (start, new_start) = starts(before, after)
   via = before.way_round(start)
   (callout, origin, arrives) = (after.callout(), new_start.origin(), after.arrival(new_start, via))
-  if origin == start.origin() and arrives == before.arrival(start, via) { return callout }
+  was = before.arrival(start, via)
+  if origin == start.origin() and min(was, callout.trip.arrives) <= arrives <= was {
+    return callout
+  }
+
   Callout { ..callout, trip: Trip { ..callout.trip, arrives }, origin, via }
 }
 
@@ -155,14 +160,14 @@ fn World.origin(self) -> Id? {
   if has_to_stay { place } else { none }
 }
 
-// The places that the trip passes through. It may be quicker by way of their base, or have a travel
-// time from only one end of the road that it begins on.
+// The places that the trip passes through. If none was saved, that may be an end of the road that
+// it begins on, or their base.
 fn World.way_round(self, start: Start) -> List<Id> {
   Callout { site, trip, via, .. } = @callout()
   if not via.is_empty() { return via }
-  if start is :road(stint, end) and stint.whereabouts is :road(from, _, _) {
-    known = [from, end].filter(place => @ahead.travel.between(place, site.place) is not none)
-    if known.size == 1 { return known }
+  if start is :road(stint, _) {
+    end = stint.whereabouts.way_out_to(@ahead.travel, site.place)
+    if not end.is_empty() { return end }
   }
 
   if trip.arrives < @arrival(start, []) { [@diary.agenda.base] } else { [] }

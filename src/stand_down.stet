@@ -128,7 +128,8 @@ fn move_up(ahead: Forecast, front: Diary, next: Callout, leaves: Int) -> Callout
 
   trip = Trip { leaves: way.leaves, arrives: way.arrives }
   follows = itinerary.followed_by(front.route.repairs, trip)
-  Callout { ..next, trip, sent: now, origin: way.origin, via: [], follows }
+  via = stint.whereabouts.way_out_to(ahead.travel, next.site.place)
+  Callout { ..next, trip, sent: now, origin: way.origin, via, follows }
 }
 
 // The visit that they're working on at this minute, if they were already at the one before.
