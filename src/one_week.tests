@@ -759,6 +759,10 @@ test "a week in which slower roads once kept her on the way to a callout that wa
   play_queues(121_288_084, check_slower_roads)
 }
 
+test "a week in which she was once to go on from a visit that slower roads kept her from" {
+  play_queues(1_908_482_668, check_slower_roads)
+}
+
 // One further back may be later, if she no longer goes straight on to it before her shift. So may
 // the next, if she has started for a callout, since the past is then worked out again.
 fn check_faster_roads(state: State, ada: Ada, now: Int) {
@@ -767,7 +771,11 @@ fn check_faster_roads(state: State, ada: Ada, now: Int) {
   ways = same.diary_of("ada").route.repairs.map(repair => repair.way)
   next = callouts.arrivals_of(state, "ada", now).values().first() else return
   if next <= now or ways.any(way => way.leaves <= now < way.arrives) { return }
-  expect callouts.arrivals_of(with_roads(state, ada.roads, 60, now), "ada", now).values()[0] <= next
+
+  // A faster road may have her somewhere else when she's to start, as it would for a new report.
+  faster = with_roads(state, ada.roads, 60, now)
+  MapEntry { key: id, value: arrives } = callouts.arrivals_of(faster, "ada", now).entry_list()[0]
+  expect arrives <= next or arrives == as_a_new_report(faster, id, now)
 }
 
 test "the same travel times move no callout, and shorter ones don't delay the next" (seed: u32) {
@@ -776,5 +784,5 @@ test "the same travel times move no callout, and shorter ones don't delay the ne
 }
 
 test "weeks in which a shorter travel time once delayed the next callout" {
-  play_queues(each(1361, 3291, 3678, 6178), check_faster_roads)
+  play_queues(each(1361, 3291, 3678, 6178, 2_451_026_674), check_faster_roads)
 }

@@ -46,6 +46,7 @@ data Outset {
   since: Int,          // If they're at a known place now, how they got there no longer matters.
   visits: List<Text>,  // those that they were to finish between `since` and the trip
   has_repairs: Bool,   // whether there's a repair in that time
+  is_home: Bool,       // whether they're at their base now
   is_bound: Bool,      // whether they're where the trip begins, or have left for there
 }
 
@@ -65,6 +66,7 @@ fn Outset.new(ahead: Forecast, diary: Diary, at: Size) -> Outset {
     since,
     visits: finished.map(stop => stop.visit),
     has_repairs: repairs[..at].any(repair => repair.can_go_on() >= since),
+    is_home: doing.whereabouts == :free(diary.agenda.base) and not has_left,
     is_bound: has_left or (doing.visit is not none and doing.visit == stint.visit),
   }
 }
@@ -173,10 +175,14 @@ fn World.way_round(self, start: Start) -> List<Id> {
   if trip.arrives < @arrival(start, []) { [@diary.agenda.base] } else { [] }
 }
 
-// Only the work that leads up to the trip.
+// Only the work that leads up to the trip, without any visit that it's too late to leave home for.
 fn World.leading_up(self) -> Agenda {
   agenda = @diary.agenda
-  stops = agenda.stops.filter(stop => @outset.visits.has(stop.visit))
+  stops = agenda.stops.filter(stop => {
+    soonest = @ahead.now + @journey(agenda.base, stop.site.place)
+    @outset.visits.has(stop.visit) and not (@outset.is_home and soonest > stop.span.until)
+  })
+
   callouts = copy agenda.callouts[..if @outset.has_repairs { @outset.at } else { 0 }]
   Agenda { ..agenda, stops, callouts }
 }
