@@ -1,9 +1,5 @@
 # Notes
 
-## Open questions
-- Should a road that closes after an engineer has left get their callout listed? The ticket keeps its
-  time, so rule 9 goes by an arrival that they may no longer make.
-
 ## Rules that must always hold
 1. No booking or extension leaves my factory without an engineer who is trained on my laser and can
    get here by the deadline, whenever it breaks down.
@@ -18,17 +14,18 @@
 7. An emergency never lists my factory as exposed for a minute when an engineer who is trained on my
    laser is on duty and working in it.
 8. A real breakdown gets the response that coverage counted on.
-9. An open callout that's going to miss its promise is always in `callouts_at_risk`.
+9. An open callout that's going to miss its promise, going by `expected`, is always in
+   `callouts_at_risk`.
 10. Bringing a callout forward delays no other, and that comes first. When a repair ends early, the
     next breakdown waits no longer than a new report would, except that it keeps its turn where
     that report would go ahead of another callout.
 11. My breakdown is due exactly when my promised minutes of cover have run out, or at my limit if
-    that's sooner. Bookings, coverage and the emergency's record all use that one deadline.
-12. If I have no `cover`, every minute counts, so it's due `response_minutes` after it happens.
-13. An extended visit is still the same visit. Only its end has changed, and never to an earlier one.
-14. Once it's extended, reach, offers, bookings and new emergencies all go by the new end.
-15. Nobody is counted on to wait around for a visit that has been called off.
-16. A visit has the same reason to be at risk, or none, in every period that overlaps it.
+    that's sooner. If I have no `cover`, every minute counts. Bookings, coverage and the emergency's
+    record all use that one deadline.
+12. An extended visit is the same visit with a later end, and reach, offers, bookings and new
+    emergencies all go by that end.
+13. Nobody is counted on to wait around for a visit that has been called off.
+14. A visit has the same reason to be at risk, or none, in every period that overlaps it.
 
 ## Other rules that a user would notice
 

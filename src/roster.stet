@@ -31,7 +31,7 @@ pub data Factory {
 pub fn Factory.clock(self, horizon: Span) -> ContractClock? {
   claim result?.minutes == @response_minutes
 
-  // Rule 12 of NOTES.md.
+  // Rule 11 of NOTES.md.
   claim if result is some(clock) and @cover is none {
     every breakdown: Int { clock.deadline(breakdown) == breakdown + clock.minutes }
   }
