@@ -190,3 +190,13 @@ test "a suggestion may free someone on Monday for a breakdown on Friday" with sc
     expect exposed_in(advice, "still_exposed") == ""
   })
 }
+
+test "a visit is booked for the morning when her leave and a factory's holiday both end"
+    with scenarios {
+  with_server(() => {
+    desk = office_company(cover(more: holiday("09T00:00", "15T00:00")))
+    add_office_engineer(desk, `[{"from":"2027-03-09T00:00:00Z","until":"2027-03-15T00:00:00Z"}]`)
+    expect desk.post("/visits", visit_body("ada", "mill", "15T08:00", "15T12:00", 30)).status()
+      == 201
+  })
+}

@@ -200,3 +200,35 @@ test "longer hours don't put her on the road to a visit that she has passed over
     expect expected(desk, mill) == march("02T04:00")
   })
 }
+
+test "callouts that shorter leave brought forward keep those times if it's put back"
+    with scenarios {
+  with_server(() => {
+    desk = small_company()
+    add_engineer(desk, "ada", "ulm", "08:00", "17:00", leave: [("01T00:00", "06T00:00")])
+    set_clock("01T10:00")
+    (mill, press) = (breakdown(desk, "mill"), breakdown(desk, "press"))
+    expect expected(desk, mill) == march("06T09:00") and expected(desk, press) == march("06T16:00")
+
+    set_clock("01T11:00")
+    for (back, reason) in [("03T00:00", "late"), ("06T00:00", "on_leave")] {
+      add_engineer(desk, "ada", "ulm", "08:00", "17:00", leave: [("01T00:00", back)])
+      expect expected(desk, mill) == march("03T09:00")
+      expect expected(desk, press) == march("03T16:00")
+      expect at_risk(desk) == "mill {reason}, press {reason}"
+    }
+  })
+}
+
+test "a new time zone brings the morning's callout forward" with scenarios {
+  with_server(() => {
+    desk = small_company()
+    add_engineer(desk, "ada", "ulm", "08:00", "17:00")
+    set_clock("01T20:00")
+    mill = breakdown(desk, "mill")
+    set_clock("01T21:00")
+    add_engineer(desk, "ada", "ulm", "08:00", "17:00", zone: "Europe/Berlin")
+    expect expected(desk, mill) == march("02T08:00") and at_risk(desk) == ""
+    expect latest(desk, mill).text_at("arrives") == march("02T09:00")
+  })
+}

@@ -66,6 +66,20 @@ test "a callout that she has started for keeps its time" with scenarios {
   })
 }
 
+test "roads that close under her move only the callout that follows the repair" with scenarios {
+  with_server(() => {
+    desk = small_company()
+    set_clock("02T10:00")
+    (press, mill) = (breakdown(desk, "press"), breakdown(desk, "mill"))
+    expect expected(desk, press) == march("02T12:00") and expected(desk, mill) == march("02T19:00")
+
+    set_clock("02T10:30")
+    for place in ["ulm", "graz"] { add_leg(desk, "bonn", place, 900) }
+    expect expected(desk, press) == march("02T12:00") and expected(desk, mill) == march("03T07:00")
+    expect at_risk(desk) == ""
+  })
+}
+
 test "reach and bookings go by a callout's new time" with scenarios {
   with_server(() => {
     (desk, _) = mill_in_the_morning()
@@ -126,6 +140,23 @@ test "a trip that begins at a visit, or on the road to one, goes by the new time
     mill = breakdown(desk, "mill")
     add_leg(desk, "ulm", to, minutes)
     expect expected(desk, mill) == march(arrives)
+  })
+}
+
+test "a trip that a mistaken travel time moved to her base still begins there" with scenarios {
+  with_server(() => {
+    desk = small_company()
+    expect desk.post("/visits", visit_body("ada", "mill", "02T08:30", "02T12:00", 0)).status()
+      == 201
+    put_on_days(desk)
+    set_clock("01T20:00")
+    mill = breakdown(desk, "mill")
+    expect expected(desk, mill) == march("02T08:30")
+
+    for (minutes, arrives) in [(900, "02T23:30"), (60, "02T09:30")] {
+      add_leg(desk, "ulm", "graz", minutes)
+      expect expected(desk, mill) == march(arrives)
+    }
   })
 }
 

@@ -57,7 +57,7 @@ pub fn add_leg(desk: TestClient, from: Str, to: Str, minutes: Int) {
   expect desk.post("/travel", "\{\"legs\":[{leg}]}").status() == 204
 }
 
-// Adds an engineer who is trained on the tx5, and by default is always on duty.
+// Adds an engineer who by default is trained on the tx5, and is always on duty.
 pub fn add_engineer(
   desk: TestClient,
   id: Str,
@@ -65,13 +65,15 @@ pub fn add_engineer(
   from: Str = "00:00",
   until: Str = "00:00",
   leave: List<(Text, Text)> = [],
+  zone: Str = "UTC",
+  models: List<Text> = ["tx5"],
 ) {
   away = leave.map(((starts, ends)) => {
     json.object().put("from", march(starts)).put("until", march(ends)).finish()
   })
 
   body = """
-    \{"base":"{base}","models":["tx5"],"zone":"UTC","leave":[{away.join(",")}],
+    \{"base":"{base}","models":{json.encode(models)},"zone":"{zone}","leave":[{away.join(",")}],
     "duty":[\{"days":["mon","tue","wed","thu","fri","sat","sun"],"from":"{from}","until":"{until}"}]}
     """
   expect desk.put("/engineers/{id}", body).status() == 204

@@ -1,8 +1,8 @@
 import tasks
 import server/scenarios { power_loss, start }
 import ../scenes {
-  add_engineer, add_factory, breakdown, exposed_in, set_clock, small_company, visit_body,
-  with_server,
+  add_engineer, add_factory, at_risk, breakdown, exposed_in, march, set_clock, small_company,
+  visit_body, with_server,
 }
 
 test "an emergency is recorded with what it exposes, and outlasts a power failure" with scenarios {
@@ -48,6 +48,25 @@ test "an emergency that nobody can answer is recorded, and answered later" with 
     late = desk.post(again, `{}`)
     expect late.text_at("engineer") == "ada" and late.json_at("in_time") == "false"
     expect desk.post(again, `{}`).text_at("error") == "already_sent"
+  })
+}
+
+test "an emergency that nobody was sent to is open, but is at risk only once someone is"
+    with scenarios {
+  with_server(() => {
+    desk = small_company()
+    set_clock("01T10:00")
+    reply = desk.post("/emergencies", `{"factory":"press","model":"tx5","engineer":"Ada"}`)
+    expect reply.status() == 201 and reply.text_at("unanswered") == "unknown_engineer"
+
+    set_clock("02T10:00")
+    id = reply.text_at("id")
+    expect at_risk(desk) == ""
+    expect desk.get("/emergencies?open=true").text_at("emergencies.0.id") == id
+
+    sent = desk.post("/emergencies/{id}/dispatch", `{}`)
+    expect sent.text_at("arrives") == march("02T12:00")
+    expect sent.text_at("promised_by") == march("01T14:00") and at_risk(desk) == "press late"
   })
 }
 

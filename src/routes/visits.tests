@@ -112,6 +112,43 @@ test "a visit that has begun is stopped only if it can be abandoned" with scenar
   })
 }
 
+test "a visit that can't be abandoned isn't stopped after its start, even if she's on leave"
+    with scenarios {
+  with_server(() => {
+    desk = small_company()
+    add_engineer(desk, "ben", "bonn")
+    id = desk.post("/visits", visit_body("ada", "mill", "02T09:00", "05T17:00")).text_at("id")
+    set_clock("02T07:00")
+    add_engineer(desk, "ada", "ulm", leave: [("02T00:00", "04T00:00")])
+    on_leave = json.object().put("visit", id).put("reason", "on_leave").finish()
+    expect desk.get("/coverage").json_at("visits_at_risk") == "[{on_leave}]"
+
+    set_clock("02T09:05")
+    expect desk.get("/coverage").json_at("visits_at_risk") == "[{on_leave}]"
+    for action in ["postpone", "cancel"] {
+      expect desk.post("/visits/{id}/{action}", "").text_at("error") == "cannot_abandon"
+    }
+  })
+}
+
+test "a model that's being installed is protected only once the factory lists it" with scenarios {
+  with_server(() => {
+    desk = small_company()
+    add_engineer(desk, "ben", "bonn")
+    add_engineer(desk, "ada", "ulm", models: ["tx5", "tx6"])
+    installation = visit_body("ada", "press", "02T09:00", "02T17:00")
+      .replace("routine", "installation")
+      .replace("tx5", "tx6")
+    for body in [installation, visit_body("ada", "mill", "04T09:00", "04T17:00")] {
+      expect desk.post("/visits", body).status() == 201
+    }
+
+    two_models = `{"place":"bonn","models":["tx5","tx6"],"response_minutes":240}`
+    expect desk.put("/factories/press", two_models).status() == 204
+    expect exposed_in(desk.get("/coverage")) == "press tx6 04T09:01 04T16:00"
+  })
+}
+
 test "canceling says which factories were nearer to the visit than to the base" with scenarios {
   with_server(() => {
     desk = small_company()
