@@ -4,10 +4,11 @@ import ./change { Change }
 import ./contract_clock { ContractClock }
 import ./diary { Agenda, Diary }
 import ./dispatch { Breakdown, Sending }
-import ./emergency { Assignment, Emergency, Plan, RepairMinutes, Revision, Unanswered }
+import ./emergency { Assignment, Emergency, RepairMinutes, Revision, Unanswered }
 import ./forecast { Forecast, Need }
 import ./forward
-import ./itinerary { Callout, Stop }
+import ./itinerary { Stop }
+import ./queue { Callout }
 import ./listing { Listing, most_exposures }
 import ./missed
 import ./relief { Advice }
@@ -56,7 +57,7 @@ spec fn is_recorded(
         and saved.exposed_is_partial == reported.exposed_is_partial
       :sent(assignment) => choose(before, ahead, id, reported, named) returns sending
         and assignment.engineer == sending.engineer
-        and assignment.trip == sending.callout.trip
+        and assignment.trip == sending.callout.plan.trip
         and Listing { exposed: saved.exposed, is_partial: saved.exposed_is_partial }.is_of(
           sending.change,
           ahead,
@@ -104,15 +105,15 @@ fn answer(edit state: State, id: Str, take emergency: Emergency, named: Text?, n
   emergency.exposed_is_partial = is_partial
   emergency.answer = :sent(Assignment {
     engineer: sending.engineer,
-    trip: sending.callout.trip,
-    during: sending.callout.during,
-    follows: sending.callout.follows,
+    trip: sending.callout.plan.trip,
+    during: sending.callout.plan.during,
+    follows: sending.callout.plan.follows,
     abandoned: sending.abandoned?.visit,
-    sent: sending.callout.sent,
-    turn: sending.callout.turn,
-    origin: sending.callout.origin,
-    via: sending.callout.via,
-    counts_from: sending.callout.counts_from,
+    sent: sending.callout.plan.sent,
+    turn: sending.callout.plan.turn,
+    origin: sending.callout.plan.origin,
+    via: sending.callout.plan.via,
+    counts_from: sending.callout.plan.counts_from,
     is_named: named is not none,
   })
 
@@ -136,20 +137,7 @@ fn abandon(edit state: State, stop: Stop) {
 
 // What was recorded when the engineer was sent stays as it is.
 fn save_plan(edit state: State, callout: Callout) {
-  Callout { trip, sent, turn, origin, via, during, breaks_off, follows, counts_from, agreed, .. } =
-    callout
-  state.new_plans.put(callout.emergency, Plan {
-    trip,
-    sent,
-    turn,
-    origin,
-    via,
-    during,
-    breaks_off,
-    follows,
-    counts_from,
-    agreed,
-  })
+  state.new_plans.put(callout.emergency, callout.plan)
 }
 
 fn choose(state: State, ahead: Forecast, id: Str, emergency: Emergency, named: Text?) -> Sending {
@@ -171,7 +159,7 @@ fn choose(state: State, ahead: Forecast, id: Str, emergency: Emergency, named: T
           Need { site: state.site(emergency.factory), model: emergency.model, clock },
           ahead.now,
         ) {
-      succeeds and result.callout.trip.arrives <= clock.deadline(ahead.now)
+      succeeds and result.callout.plan.trip.arrives <= clock.deadline(ahead.now)
     }
   }
 

@@ -1,5 +1,6 @@
 // One engineer's work and duty hours, and the chances that those leave to send them somewhere.
-import ./itinerary { Callout, Itinerary, Site, Stint, Stop }
+import ./itinerary { Itinerary, Site, Stint, Stop }
+import ./queue { Callout }
 import ./reach { Chance, arrival, arrives_by, is_open }
 import ./response
 import ./roster { Id }

@@ -3,7 +3,8 @@ import ./change { Change }
 import ./contract_clock { ContractClock, Promise }
 import ./diary { Agenda, Diary }
 import ./forecast { Forecast, Need }
-import ./itinerary { Callout, Repair, Site, Stop }
+import ./itinerary { Repair, Site, Stop }
+import ./queue { Callout, Plan }
 import ./reach { Trip }
 import ./roster { Id }
 import ./spans { Span }
@@ -37,14 +38,16 @@ pub fn send_soonest(ahead: Forecast, breakdown: Breakdown, model: Id) -> Sending
     any diary in ahead.diaries {
       sending.takes(diary, breakdown)
         and diary.knows(model)
-        and diary.can_reach(ahead.travel, breakdown.site, ahead.now, sending.callout.trip.arrives)
+        and diary.can_reach(
+          ahead.travel, breakdown.site, ahead.now, sending.callout.plan.trip.arrives,
+        )
     }
   }
 
   // A real breakdown gets the response that coverage counted on.
   claim every clock: ContractClock {
     if ahead.covers(Need { site: breakdown.site, model, clock }, ahead.now) {
-      result is some(sending) and sending.callout.trip.arrives <= clock.deadline(ahead.now)
+      result is some(sending) and sending.callout.plan.trip.arrives <= clock.deadline(ahead.now)
     }
   }
 
@@ -99,37 +102,43 @@ pub fn send_again(ahead: Forecast, diary: Diary, callout: Callout) -> Sending? {
 }
 
 fn send(ahead: Forecast, diary: Diary, breakdown: Breakdown, trip: Trip) -> Sending {
-  claim result.takes(diary, breakdown) and result.callout.trip == trip
+  claim result.takes(diary, breakdown) and result.callout.plan.trip == trip
 
   Breakdown { emergency, site, repair } = breakdown
   var agenda = copy diary.agenda
   at = place_in_queue(diary, site, trip)
   var behind = agenda.callouts.split_off(at)
   var replanned = keep_straight_on(edit agenda.callouts, diary.route.repairs)
-  var turn = max(ahead.now, (agenda.callouts.last()?.turn else 0) + 1)
+  var turn = max(ahead.now, (agenda.callouts.last()?.plan.turn else 0) + 1)
   outset = diary.route.at(trip.leaves).whereabouts
-  origin = outset.place()
-  follows = itinerary.followed_by(diary.route.repairs[..at], trip)
-  var callout = Callout { emergency, site, trip, repair, sent: ahead.now, turn, origin, follows }
-  callout.via = outset.way_out_to(ahead.travel, site.place)
-  callout.counts_from = ahead.now
-  if agenda.callouts.last() is some(previous) and behind.first()?.follows == previous.emergency {
-    behind[0].follows = emergency
+  current = diary.route.at(ahead.now)
+  abandoned = broken_off(diary, site, trip, ahead.now)
+  plan = Plan {
+    trip,
+    sent: ahead.now,
+    turn,
+    origin: outset.place(),
+    via: outset.way_out_to(ahead.travel, site.place),
+    during: if current.whereabouts is :working(_, _) { current.visit } else { none },
+    breaks_off: abandoned is not none,
+    follows: itinerary.followed_by(diary.route.repairs[..at], trip),
+    counts_from: ahead.now,
+  }
+
+  callout = Callout { emergency, site, repair, plan }
+  if agenda.callouts.last() is some(previous)
+      and behind.first()?.plan.follows == previous.emergency {
+    behind[0].plan.follows = emergency
   }
 
   for edit later in behind {
     turn += 1
-    later.turn = turn
+    later.plan.turn = turn
   }
 
-  current = diary.route.at(ahead.now)
-  if current.whereabouts is :working(_, _) { callout.during = current.visit }
-
-  abandoned = broken_off(diary, site, trip, ahead.now)
   if abandoned is some(shortened) {
     agenda.stops.retain(stop => stop.visit != shortened.visit)
     agenda.stops.push(shortened)
-    callout.breaks_off = true
   }
 
   agenda.callouts.push(callout)
@@ -147,9 +156,9 @@ fn keep_straight_on(edit queue: List<Callout>, repairs: [Repair]) -> List<Callou
   for at in 1..queue.size {
     (previous, site) = (repairs[at - 1], queue[at - 1].site)
     edit callout = queue[at]
-    if callout.closed is not none or callout.follows == previous.emergency { continue }
+    if callout.closed is not none or callout.plan.follows == previous.emergency { continue }
     if callout.is_overrun(site, previous.ends) {
-      callout.follows = previous.emergency
+      callout.plan.follows = previous.emergency
       changed.push(callout)
     }
   }

@@ -1,6 +1,7 @@
 // A breakdown, as it's stored.
 import server/store
 import ./forecast { Exposure }
+import ./queue { Plan }
 import ./reach { Trip }
 import ./roster { Id }
 import ./spans { minutes_per_day }
@@ -8,7 +9,7 @@ import ./spans { minutes_per_day }
 pub type RepairMinutes = Int where 1 <= it <= 7 * minutes_per_day
 
 // What was decided when the engineer was sent. `abandoned` is a visit's id, and the other fields
-// are as in a Callout. Older rows lack those that have defaults, or have a later plan written over
+// are as in a Plan. Older rows lack those that have defaults, or have a later plan written over
 // them, with its trip in `latest_trip`.
 pub data Assignment {
   engineer: Text,
@@ -23,21 +24,6 @@ pub data Assignment {
   latest_trip: Trip? = none,
   counts_from: Int? = none,
   is_named: Bool = false,
-  via: List<Id> = [],
-}
-
-// The part of a Callout that changes with the queue. It's saved apart from the emergency, since a
-// change writes the whole of each row that it touches, and an emergency's may be very long.
-pub data Plan {
-  trip: Trip,
-  sent: Int,
-  turn: Int,
-  origin: Id?,
-  during: Text?,
-  breaks_off: Bool,
-  follows: Text?,
-  counts_from: Int,
-  agreed: Int? = none,
   via: List<Id> = [],
 }
 

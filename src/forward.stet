@@ -63,8 +63,8 @@ fn may_gain(diary: Diary, at: Size, now: Int) -> Bool {
   (callout, way) = (diary.agenda.callouts[at], diary.route.repairs[at].way)
   if callout.closed is not none or way.leaves < now or expected(diary, at) <= now { return false }
   previous = diary.route.repairs[..at].last() else return true
-  callout.follows != previous.emergency
-    or callout.counts_from > now
+  callout.plan.follows != previous.emergency
+    or callout.plan.counts_from > now
     or diary.agenda.stops.any(
       stop => stop.span.until > previous.ends and stop.span.from < way.arrives
     )
@@ -73,10 +73,10 @@ fn may_gain(diary: Diary, at: Size, now: Int) -> Bool {
 // One that the early end has itself made sooner than it `was` gains by coming to follow the repair,
 // unless that's closed and so can't move again.
 fn gains(diary: Diary, trial: Diary, at: Size, was: Int) -> Bool {
-  (arrives, follows) = (expected(trial, at), trial.agenda.callouts[at].follows)
+  (arrives, follows) = (expected(trial, at), trial.agenda.callouts[at].plan.follows)
   is_open = trial.agenda.callouts.any(one => one.emergency == follows and one.closed is none)
   arrives < expected(diary, at)
-    or (arrives < was and is_open and follows != diary.agenda.callouts[at].follows)
+    or (arrives < was and is_open and follows != diary.agenda.callouts[at].plan.follows)
 }
 
 // The diary in which this callout has the trip that a new report would get, in the same turn. That
@@ -90,7 +90,7 @@ fn sent_again(ahead: Forecast, diary: Diary, at: Size, forgone: [Stop]) -> Diary
 
   // A visit that they were to break off for it still has to be packed up.
   for edit stop in front.stops {
-    if callout.breaks_off and callout.during == stop.visit {
+    if callout.plan.breaks_off and callout.plan.during == stop.visit {
       stop.span.until = repairs[at].way.sets_off
     }
   }
@@ -98,22 +98,26 @@ fn sent_again(ahead: Forecast, diary: Diary, at: Size, forgone: [Stop]) -> Diary
   sending = try dispatch.send_again(ahead, Diary(ahead.travel, front, ahead.now), callout)
   var agenda = copy sending.change.after.agenda
   agenda.stops.extend(forgone)
-  agenda.callouts[at].turn = callout.turn
+  agenda.callouts[at].plan.turn = callout.plan.turn
   agenda.callouts[at].is_named = callout.is_named
-  agenda.callouts[at].agreed = callout.agreed
+  agenda.callouts[at].plan.agreed = callout.plan.agreed
 
   // A repair beside a visit that they've only taken up mustn't hold them to it, since a callout
   // behind may count on their leaving it.
-  is_beside =
-    agenda.stops.any(stop => stop.visit == sending.callout.during and stop.site == callout.site)
+  is_beside = agenda.stops.any(
+    stop => stop.visit == sending.callout.plan.during and stop.site == callout.site
+  )
   if is_beside and diary.route.at(ahead.now).visit is none {
-    agenda.callouts[at].during = callout.during
+    agenda.callouts[at].plan.during = callout.plan.during
   }
 
   // One that's sooner than it was told, by going straight on from an overrun, has to stay so.
   for later in at + 1..queue.size {
     var behind = copy queue[later]
-    if expected(diary, later) < behind.trip.arrives { behind.follows = queue[later - 1].emergency }
+    if expected(diary, later) < behind.plan.trip.arrives {
+      behind.plan.follows = queue[later - 1].emergency
+    }
+
     agenda.callouts.push(behind)
   }
 

@@ -1,4 +1,5 @@
 // Where an engineer will be at each minute, given their work.
+import ./queue { Callout, Plan }
 import ./reach { Trip }
 import ./roster { Id }
 import ./spans { Span, minutes_per_day }
@@ -10,31 +11,6 @@ pub type PackUp = Int where 0 <= it <= minutes_per_day
 
 // Time on site for a visit. One that can't be abandoned has no `pack_up`.
 pub data Stop { visit: Text, site: Site, span: Span, pack_up: PackUp? }
-
-// A breakdown that an engineer has been sent to. `trip` is as it was expected at the minute `sent`.
-pub data Callout {
-  emergency: Text,
-  site: Site,
-  trip: Trip,
-  repair: Int,
-  closed: Int? = none,
-  sent: Int = 0,
-  turn: Int = 0,             // rises along their queue
-  origin: Id? = none,        // where the trip begins, unless that's on a road
-  via: List<Id> = [],        // places that the trip passes through
-  during: Text? = none,      // a visit that they were working on when called
-  breaks_off: Bool = false,  // whether they abandon that visit for this callout
-  follows: Text? = none,     // an emergency that they'll come straight from
-  counts_from: Int = 0,      // the first minute at which being in the factory can answer it
-  is_named: Bool = false,    // whether a coordinator chose them, so that their hours don't count
-  agreed: Int? = none,       // a minute that counts as on duty for it, whatever their hours are now
-}
-
-// Whether the repair before it, at `previous`, lasts so long that they go straight on. They needn't
-// leave a factory to come back to it, so there it's enough that it lasts until they were to leave.
-pub fn Callout.is_overrun(self, previous: Site?, ends: Int) -> Bool {
-  ends > @trip.leaves or (ends == @trip.leaves and previous == @site)
-}
 
 // An engineer stops work at `leaves`, and has packed up by `sets_off`.
 pub data Way { origin: Id?, leaves: Int, sets_off: Int, arrives: Int }
@@ -50,20 +26,6 @@ pub fn Repair.can_go_on(self) -> Int { max(@ends, @way.arrives) }
 pub fn followed_by(repairs: [Repair], trip: Trip) -> Text? {
   last = try repairs.last()
   if last.ends >= max(last.way.arrives, trip.leaves) { last.emergency } else { none }
-}
-
-// The way from `place`, for an engineer whom only the visit that's underway keeps after `free_at`.
-pub fn Callout.way_from(self, place: Id?, free_at: Int, underway: Stop?, driving: Int) -> Way {
-  var leaves = free_at, packing = 0
-  if underway is some(stop) and stop.site != @site {
-    if @breaks_off {
-      packing = stop.pack_up else panic("only a visit that can be abandoned is broken off")
-    } else {
-      leaves = max(free_at, stop.span.until)
-    }
-  }
-
-  Way { origin: place, leaves, sets_off: leaves + packing, arrives: leaves + packing + driving }
 }
 
 // The way from a visit that they began only after they were sent. They pack up at `minute`, unless
@@ -283,7 +245,7 @@ const overrun_minutes = 60
 fn Walk.answer(edit self, travel: Travel, stops: [Stop], callouts: [Callout], now: Int) {
   for callout in callouts {
     Callout { emergency, site, repair, closed, .. } = callout
-    if callout.during is some(visit) { @note_underway(stops, visit) }
+    if callout.plan.during is some(visit) { @note_underway(stops, visit) }
 
     way = @way_to(travel, stops, callout)
 
@@ -415,7 +377,8 @@ fn Walk.is_resumed(self, stop: Stop) -> Bool {
 // They go as was expected, unless they're to come straight from the last repair, or it has kept
 // them too long for that.
 fn Walk.way_to(self, travel: Travel, stops: [Stop], callout: Callout) -> Way {
-  Callout { site, trip, origin, .. } = callout
+  site = callout.site
+  Plan { trip, origin, .. } = callout.plan
   expected = Way { ..callout.way_from(origin, trip.leaves, @underway, 0), arrives: trip.arrives }
   previous = @itinerary.repairs.last() else return expected
   driving = journey(travel, @base, @place, site.place)
@@ -426,11 +389,11 @@ fn Walk.way_to(self, travel: Travel, stops: [Stop], callout: Callout) -> Way {
     _ => callout.way_from(@place, @free_at, @underway, driving)
   }
 
-  if callout.follows == previous.emergency or callout.is_overrun(@called_to, @released) {
+  if callout.plan.follows == previous.emergency or callout.is_overrun(@called_to, @released) {
     return straight
   }
 
-  if previous.ends <= callout.sent { return expected }
+  if previous.ends <= callout.plan.sent { return expected }
 
   // They were to go somewhere else first, such as home for the night.
   has_time = @can_take(travel, stops, expected, site, @place, @free_at)

@@ -2,7 +2,8 @@
 // they're committed.
 import ./diary { Agenda, Diary }
 import ./forecast { Forecast }
-import ./itinerary { Callout, Site, Stint, Stop, Way, Whereabouts }
+import ./itinerary { Site, Stint, Stop, Way, Whereabouts }
+import ./queue { Callout }
 import ./response
 import ./roster { Id }
 import ./travel { Travel }
@@ -65,7 +66,7 @@ fn may_go_on(
 // with no time on site was stopped when they were already on the way.
 fn is_passed_over(diary: Diary, stop: Stop, callout: Callout, way: Way) -> Bool {
   is_origin = stop.span.until > way.leaves and (way.origin is none or way.origin == stop.site.place)
-  stop.span.until > callout.sent
+  stop.span.until > callout.plan.sent
     and not stop.span.is_empty()
     and diary.route.is_late_for(stop.visit, way.leaves)
     and not is_origin

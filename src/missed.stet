@@ -43,8 +43,8 @@ fn misses(route: Itinerary, stop: Stop) -> Bool {
 // An itinerary is no record of the past, so this leaves out the callouts that came after the visit.
 fn callouts_kept_from(state: State, ahead: Forecast, agenda: Agenda, stop: Stop) -> Bool {
   Agenda { base, stops, callouts, .. } = agenda
-  if callouts.any(callout => callout.during == stop.visit) { return false }
-  last = callouts.find_last_where(callout => callout.sent < stop.span.until) else return false
+  if callouts.any(callout => callout.plan.during == stop.visit) { return false }
+  last = callouts.find_last_where(callout => callout.plan.sent < stop.span.until) else return false
   misses(itinerary.plan(ahead.travel, base, stops, callouts[..=last], ahead.now), stop)
     and not misses(itinerary.plan(ahead.travel, base, stops.map(one => on_time(state, one))), stop)
 }

@@ -1,5 +1,4 @@
 import ./contract_clock { Promise }
-import ./itinerary { Callout }
 import ./reach { Trip }
 import ./roster { Id }
 import ./worlds { agenda, stop, told, world }
@@ -12,7 +11,7 @@ fn advice(
   installation: Str = "",
 ) -> Text {
   trip = Trip { leaves: 100, arrives: 700 }
-  callout = Callout { emergency: "e", site: worlds.site("kiel"), trip, repair: 300 }
+  callout = worlds.callout("kiel", trip, repair: 300)
   var agendas: List<Agenda> = [Agenda { ..agenda("ada", "ulm", adas), callouts: [callout] }]
   agendas.extend(others)
 

@@ -2,7 +2,8 @@
 // minute when it was to start, and any wait until they're free counts as part of it.
 import ./diary { Agenda, Diary }
 import ./forecast { Forecast }
-import ./itinerary { Callout, Site, Stint, Stop }
+import ./itinerary { Site, Stint, Stop }
+import ./queue { Callout, Plan }
 import ./meantime
 import ./reach { Trip }
 import ./roster { Id }
@@ -16,13 +17,13 @@ pub fn retime(was: Forecast, ahead: Forecast, engineer: Str) -> Agenda {
     if not has_own_trip_to_come(before, at, ahead.now) { continue }
     outset = Outset(was, before, at)
     var agenda = copy diary.agenda
-    agenda.callouts[at] =
+    agenda.callouts[at].plan =
       retimed(World { ahead: was, diary: before, outset }, World { ahead, diary, outset })
     diary = Diary(ahead.travel, agenda, ahead.now)
 
     // The past is worked out again, but that mustn't have them set off from a repair that's over.
     if at > 0 and diary.route.repairs[at].way.leaves < ahead.now {
-      agenda.callouts[at].sent = diary.route.repairs[at - 1].ends
+      agenda.callouts[at].plan.sent = diary.route.repairs[at - 1].ends
       diary = Diary(ahead.travel, agenda, ahead.now)
     }
   }
@@ -33,8 +34,8 @@ pub fn retime(was: Forecast, ahead: Forecast, engineer: Str) -> Agenda {
 // One that follows a repair is timed by the itinerary, and so moves by itself.
 fn has_own_trip_to_come(diary: Diary, at: Size, now: Int) -> Bool {
   (queue, way) = (diary.agenda.callouts, diary.route.repairs[at].way)
-  follows = at > 0 and queue[at].follows == queue[at - 1].emergency
-  queue[at].closed is none and not follows and min(queue[at].trip.leaves, way.leaves) > now
+  follows = at > 0 and queue[at].plan.follows == queue[at - 1].emergency
+  queue[at].closed is none and not follows and min(queue[at].plan.trip.leaves, way.leaves) > now
 }
 
 // How they were to start for the callout at position `at`, before the change.
@@ -53,7 +54,7 @@ data Outset {
 fn Outset.new(ahead: Forecast, diary: Diary, at: Size) -> Outset {
   (callout, repairs) = (diary.agenda.callouts[at], diary.route.repairs)
   (waiting, doing) = (meantime.before_callout(ahead, diary, at), meantime.doing_now(ahead, diary))
-  leaves = callout.trip.leaves
+  leaves = callout.plan.trip.leaves
   stint = waiting.route.at(leaves)
   has_left = meantime.has_had_to_leave(ahead, waiting, callout.site, repairs[at].way)
   since = if doing.whereabouts.place() is none or has_left { 0 } else { ahead.now }
@@ -73,7 +74,8 @@ fn Outset.new(ahead: Forecast, diary: Diary, at: Size) -> Outset {
 
 // A trip that left no time to pack up is from a visit that they weren't to have begun.
 fn packing_for(ahead: Forecast, agenda: Agenda, callout: Callout, stint: Stint) -> Int? {
-  Callout { site, trip, origin, via, .. } = callout
+  site = callout.site
+  Plan { trip, origin, via, .. } = callout.plan
   stop = try agenda.stops.first_where(stop => stop.visit == stint.visit and stop.site != site)
   if origin != stop.site.place { return none }
   to = via.first() else site.place
@@ -93,16 +95,14 @@ fn Start.origin(self) -> Id? {
 
 // A trip that the change doesn't touch stays as it is, even if it would now be planned otherwise.
 // Nor does a quicker way make it later.
-fn retimed(before: World, after: World) -> Callout {
+fn retimed(before: World, after: World) -> Plan {
   (start, new_start) = starts(before, after)
   via = before.way_round(start)
-  (callout, origin, arrives) = (after.callout(), new_start.origin(), after.arrival(new_start, via))
+  (plan, origin, arrives) =
+    (after.callout().plan, new_start.origin(), after.arrival(new_start, via))
   was = before.arrival(start, via)
-  if origin == start.origin() and min(was, callout.trip.arrives) <= arrives <= was {
-    return callout
-  }
-
-  Callout { ..callout, trip: Trip { ..callout.trip, arrives }, origin, via }
+  if origin == start.origin() and min(was, plan.trip.arrives) <= arrives <= was { return plan }
+  Plan { ..plan, trip: Trip { ..plan.trip, arrives }, origin, via }
 }
 
 // Where the trip begins, before the change and after it. They pass over a visit that it was to
@@ -155,7 +155,7 @@ fn World.journey(self, from: Id, to: Id) -> Int {
 // A trip that was to begin on the road to a visit which has since been stopped may need them to
 // stay where their last work was.
 fn World.origin(self) -> Id? {
-  Callout { origin, trip, via, .. } = @callout()
+  Plan { origin, trip, via, .. } = @callout().plan
   if origin is not none or @outset.stint.visit is not none { return origin }
   (place, _) = @last_work()
   has_to_stay = @arrival(:from(place, 0), via) <= trip.arrives < @arrival(@start(), via)
@@ -165,10 +165,10 @@ fn World.origin(self) -> Id? {
 // The places that the trip passes through. If none was saved, that may be an end of the road that
 // it begins on, or their base.
 fn World.way_round(self, start: Start) -> List<Id> {
-  Callout { site, trip, via, .. } = @callout()
+  Plan { trip, via, .. } = @callout().plan
   if not via.is_empty() { return via }
   if start is :road(stint, _) {
-    end = stint.whereabouts.way_out_to(@ahead.travel, site.place)
+    end = stint.whereabouts.way_out_to(@ahead.travel, @callout().site.place)
     if not end.is_empty() { return end }
   }
 

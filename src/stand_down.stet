@@ -1,7 +1,8 @@
 // Letting an engineer go when their emergency is closed.
 import ./diary { Agenda, Diary }
 import ./forecast { Forecast }
-import ./itinerary { Callout, Stint, Stop, Way }
+import ./itinerary { Stint, Stop, Way }
+import ./queue { Callout, Plan }
 import ./meantime
 import ./reach { Trip }
 import ./response
@@ -31,7 +32,7 @@ pub fn release(ahead: Forecast, diary: Diary, emergency: Str) -> Release {
     front.callouts.push(Callout { ..callout, closed: ahead.now })
   } else if released.is_called_off {
     for edit stop in front.stops {
-      if not (closed.breaks_off and closed.during == stop.visit) { continue }
+      if not (closed.plan.breaks_off and closed.plan.during == stop.visit) { continue }
       stop.span.until = way.sets_off
       released.packed = stop
     }
@@ -42,14 +43,14 @@ pub fn release(ahead: Forecast, diary: Diary, emergency: Str) -> Release {
   }
 
   var next = copy diary.agenda.callouts.get(at + 1) else return released
-  next.during = closed.during else next.during
-  if released.packed is some(stop) and stop.site != next.site { next.breaks_off = true }
+  next.plan.during = closed.plan.during else next.plan.during
+  if released.packed is some(stop) and stop.site != next.site { next.plan.breaks_off = true }
   freed = Diary(ahead.travel, front, ahead.now)
   moved = move_up(ahead, freed, next, way.leaves)
 
   // A second breakdown in the same factory was promised the arrival of the first.
   was = diary.route.repairs[at + 1].way
-  due = if next.follows == emergency and next.site == closed.site {
+  due = if next.plan.follows == emergency and next.site == closed.site {
     way.arrives
   } else {
     was.arrives
@@ -57,23 +58,17 @@ pub fn release(ahead: Forecast, diary: Diary, emergency: Str) -> Release {
 
   // One that wasn't to come straight after, as when it's left for their next shift, moves up only
   // if they're spared a trip, and doesn't take them while they're off duty.
-  if moved is some(callout) and callout.trip.arrives <= due {
+  if moved is some(callout) and callout.plan.trip.arrives <= due {
     is_spared = way.leaves < way.arrives or is_driving(freed, ahead.now)
     is_due =
-      was.leaves <= repair.ends or diary.agenda.is_on_duty(max(ahead.now, callout.trip.leaves))
-    if next.follows == emergency or (is_spared and is_due) { released.moved_up = callout }
-  } else if next.follows == emergency and released.is_called_off {
+      was.leaves <= repair.ends or diary.agenda.is_on_duty(max(ahead.now, callout.plan.trip.leaves))
+    if next.plan.follows == emergency or (is_spared and is_due) { released.moved_up = callout }
+  } else if next.plan.follows == emergency and released.is_called_off {
     // The quickest way to it is still through this factory, as when a travel time is missing.
     trip = Trip { leaves: way.leaves, arrives: way.arrives + was.arrives - was.leaves }
-    via = closed.via + [closed.site.place]
-    released.moved_up = Callout {
-      ..next,
-      trip,
-      sent: ahead.now,
-      origin: way.origin,
-      via,
-      follows: none,
-    }
+    via = closed.plan.via + [closed.site.place]
+    plan = Plan { ..next.plan, trip, sent: ahead.now, origin: way.origin, via, follows: none }
+    released.moved_up = Callout { ..next, plan }
   }
 
   released
@@ -87,15 +82,16 @@ fn from_where_they_wait(ahead: Forecast, diary: Diary, front: Agenda, at: Size) 
   waiting = meantime.before_callout(ahead, diary, at)
   if meantime.has_had_to_leave(ahead, waiting, closed.site, way) {
     trip = Trip { leaves: now, arrives: way.arrives }
-    return Callout { ..closed, trip, sent: now, origin: none, follows: none }
+    plan = Plan { ..closed.plan, trip, sent: now, origin: none, follows: none }
+    return Callout { ..closed, plan }
   }
 
   supposed = Diary(ahead.travel, front, now).route.at(now)
   if waiting.route.at(now).whereabouts == supposed.whereabouts { return none }
 
-  moved = try move_up(ahead, waiting, closed, now)
-  origin = if moved.trip.leaves == now { moved.origin } else { none }
-  Callout { ..moved, trip: Trip { ..moved.trip, leaves: now }, origin }
+  var moved = try move_up(ahead, waiting, closed, now)
+  if moved.plan.trip.leaves != now { (moved.plan.trip.leaves, moved.plan.origin) = (now, none) }
+  moved
 }
 
 fn is_driving(diary: Diary, minute: Int) -> Bool {
@@ -114,7 +110,7 @@ fn move_up(ahead: Forecast, front: Diary, next: Callout, leaves: Int) -> Callout
   } else {
     place = try stint.whereabouts.place()
     underway = front.agenda.stops.first_where(stop => {
-      stop.visit == next.during and (next.breaks_off or stint.visit == stop.visit)
+      stop.visit == next.plan.during and (next.plan.breaks_off or stint.visit == stop.visit)
     })
 
     driving = itinerary.journey(ahead.travel, front.agenda.base, place, next.site.place)
@@ -122,14 +118,14 @@ fn move_up(ahead: Forecast, front: Diary, next: Callout, leaves: Int) -> Callout
       stop.way_out(minute, driving)
     } else {
       // Packing up that has begun doesn't begin again.
-      next.way_from(place, if next.breaks_off { leaves } else { minute }, underway, driving)
+      next.way_from(place, if next.plan.breaks_off { leaves } else { minute }, underway, driving)
     }
   }
 
   trip = Trip { leaves: way.leaves, arrives: way.arrives }
   follows = itinerary.followed_by(front.route.repairs, trip)
   via = stint.whereabouts.way_out_to(ahead.travel, next.site.place)
-  Callout { ..next, trip, sent: now, origin: way.origin, via, follows }
+  Callout { ..next, plan: Plan { ..next.plan, trip, sent: now, origin: way.origin, via, follows } }
 }
 
 // The visit that they're working on at this minute, if they were already at the one before.

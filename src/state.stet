@@ -3,9 +3,10 @@ import server/saved_state { Tx }
 import server/store
 import ./contract_clock { longest_promise }
 import ./diary { Agenda, Diary }
-import ./emergency { Assignment, Emergency, EmergencyIndexes, Plan }
+import ./emergency { Assignment, Emergency, EmergencyIndexes }
 import ./forecast { Forecast, Need }
-import ./itinerary { Callout, Site, Stop }
+import ./itinerary { Site, Stop }
+import ./queue { Callout, Plan }
 import ./roster { Engineer, Factory, Id }
 import ./spans { Span }
 import ./travel { Place, Travel, longest_leg }
@@ -17,7 +18,10 @@ pub type State {
   pub places: store.Table<Text, Place> = store.Table(),
   pub visits: store.Table<Text, Visit, store.InMemory, VisitIndexes> = store.Table(),
   pub emergencies: store.Table<Text, Emergency, store.InMemory, EmergencyIndexes> = store.Table(),
-  pub new_plans: store.Table<Text, Plan> = store.Table(),  // by emergency
+
+  // The plans that have changed since an engineer was sent, by emergency. They're kept apart since
+  // a change writes the whole of each row that it touches, and an emergency's may be very long.
+  pub new_plans: store.Table<Text, Plan> = store.Table(),
 }
 
 pub State is store.Tables
@@ -65,8 +69,8 @@ pub fn State.forecast_of(self, engineer: Str, now: Int) -> Forecast {
   for stop in agenda.stops { names.add(stop.site.place) }
   for callout in agenda.callouts {
     names.add(callout.site.place)
-    if callout.origin is some(origin) { names.add(origin) }
-    for place in callout.via { names.add(place) }
+    if callout.plan.origin is some(origin) { names.add(origin) }
+    for place in callout.plan.via { names.add(place) }
   }
 
   travel = Travel { places: Map.of_pairs(@places.get_all(names.keys())) }
@@ -97,7 +101,7 @@ pub fn State.called_out(self) -> List<Text> {
 // It has the engineer's work in `horizon`, and says when they're on duty in `hours`.
 fn State.agenda(self, id: Str, engineer: Engineer, horizon: Span, now: Int, hours: Span) -> Agenda {
   // A queue can run on for weeks, and its times hang on all the work from before it began.
-  first_sent = @open_callouts(id).map(open => open.sent).min()
+  first_sent = @open_callouts(id).map(open => open.plan.sent).min()
   since = min(horizon.from, min(now, first_sent else now) - forecast_margin)
   has_queue = first_sent is not none
   Agenda {
@@ -139,27 +143,11 @@ fn State.callouts(self, engineer: Str, since: Int) -> List<Callout> {
     Emergency { factory, reported, repair, closed, answer, .. } = row.value()
     :sent(assignment) = answer else panic("only these are indexed")
     plan = @new_plans.get(row.key()) else assignment.plan(reported)
-    Plan { trip, sent, turn, origin, via, during, breaks_off, follows, counts_from, agreed } = plan
-    Callout {
-      emergency: row.key(),
-      site: @site(factory),
-      trip,
-      repair,
-      closed,
-      sent,
-      turn,
-      origin,
-      via,
-      during,
-      breaks_off,
-      follows,
-      counts_from,
-      is_named: assignment.is_named,
-      agreed,
-    }
+    is_named = assignment.is_named
+    Callout { emergency: row.key(), site: @site(factory), repair, plan, closed, is_named }
   })
 
-  queue.sorted_by(callout => callout.turn)
+  queue.sorted_by(callout => callout.plan.turn)
 }
 
 pub fn State.booked_visits(self, ahead: Forecast) -> List<(Text, Visit)> {

@@ -1,7 +1,7 @@
 // When a callout's engineer will arrive by present plans, and what could keep them from it. Each
 // function takes the callout's position in the diary's queue.
 import ./diary { Agenda, Diary }
-import ./itinerary { Callout }
+import ./queue { Callout }
 import ./spans { Span, includes }
 
 // A second breakdown in a factory is answered once they're on duty there, or when its own repair
@@ -13,11 +13,13 @@ pub fn expected(diary: Diary, at: Size) -> Int {
   // It's never shown as answered while they're there off duty for some other repair.
   claim result == wait.until
     or (wait.has(result)
-      and result >= callout.counts_from
-      and (includes(diary.agenda.on_duty, result) or callout.is_named or callout.agreed == result))
+      and result >= callout.plan.counts_from
+      and (includes(diary.agenda.on_duty, result)
+        or callout.is_named
+        or callout.plan.agreed == result))
 
   claim every minute: Int {
-    if wait.has(minute) and callout.counts_from <= minute < result {
+    if wait.has(minute) and callout.plan.counts_from <= minute < result {
       not includes(diary.agenda.on_duty, minute)
     }
   }
@@ -26,11 +28,11 @@ pub fn expected(diary: Diary, at: Size) -> Int {
 }
 
 fn answered(callout: Callout, wait: Span, on_duty: [Span]) -> Int {
-  there = max(wait.from, callout.counts_from)
+  there = max(wait.from, callout.plan.counts_from)
   if callout.is_named { return min(there, wait.until) }
 
   var first = wait.until
-  if callout.agreed is some(minute) and there <= minute < first { first = minute }
+  if callout.plan.agreed is some(minute) and there <= minute < first { first = minute }
   for shift in on_duty {
     if shift.overlaps(Span { from: there, until: first }) { first = max(there, shift.from) }
   }
@@ -51,9 +53,9 @@ pub fn keep_answers(before: Diary, after: Diary, now: Int) -> Agenda {
   for at, edit callout in agenda.callouts {
     if callout.closed is not none { continue }
     was = expected(before, at)
-    (callout.counts_from, callout.agreed) = (min(was, now), none)
+    (callout.plan.counts_from, callout.plan.agreed) = (min(was, now), none)
     if answered(callout, wait_in_factory(after, at), after.agenda.on_duty) > was {
-      callout.agreed = was
+      callout.plan.agreed = was
     }
   }
 
@@ -76,15 +78,15 @@ fn first_in_factory(diary: Diary, at: Size) -> Size {
 fn follows_a_repair(diary: Diary, at: Size) -> Bool {
   (callout, way) = (diary.agenda.callouts[at], diary.route.repairs[at].way)
   previous = diary.route.repairs[..at].last() else return false
-  callout.follows == previous.emergency
-    or previous.can_go_on() >= min(callout.trip.leaves, way.leaves)
+  callout.plan.follows == previous.emergency
+    or previous.can_go_on() >= min(callout.plan.trip.leaves, way.leaves)
 }
 
 // When they pack up or leave for its factory. If they're called as a visit ends, the way begins
 // only after that, but they're already packing up.
 fn start_for(diary: Diary, at: Size) -> Int {
   first = first_in_factory(diary, at)
-  (trip, way) = (diary.agenda.callouts[first].trip, diary.route.repairs[first].way)
+  (trip, way) = (diary.agenda.callouts[first].plan.trip, diary.route.repairs[first].way)
   if follows_a_repair(diary, first) { way.leaves } else { min(trip.leaves, way.leaves) }
 }
 
@@ -107,7 +109,8 @@ pub fn risk_to(diary: Diary, at: Size, promised_by: Int?, now: Int) -> Risk? {
   if arrives > deadline { return :late }
 
   // A second breakdown may be in time only by hours that they no longer work.
-  unagreed = Callout { ..diary.agenda.callouts[at], agreed: none }
+  var unagreed = copy diary.agenda.callouts[at]
+  unagreed.plan.agreed = none
   if answered(unagreed, wait_in_factory(diary, at), diary.agenda.on_duty) <= deadline {
     return none
   }

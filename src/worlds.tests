@@ -4,6 +4,8 @@ import ./contract_clock { Promise, round_the_clock }
 import ./diary { Agenda, Diary }
 import ./forecast { Exposure, Forecast, Need }
 import ./itinerary { PackUp, Site, Stop }
+import ./queue { Callout, Plan }
+import ./reach { Trip }
 import ./roster { Id }
 import ./spans { Span }
 import ./travel { Travel }
@@ -15,6 +17,22 @@ pub fn site(place: Id) -> Site { Site { factory: place, place } }
 
 pub fn stop(place: Id, from: Int, until: Int, pack_up: PackUp? = none) -> Stop {
   Stop { visit: "{place}-{from}", site: site(place), span: Span { from, until }, pack_up }
+}
+
+// The only callout in a queue.
+pub fn callout(place: Id, trip: Trip, repair: Int, origin: Id? = none) -> Callout {
+  plan = Plan {
+    trip,
+    sent: 0,
+    turn: 0,
+    origin,
+    during: none,
+    breaks_off: false,
+    follows: none,
+    counts_from: 0,
+  }
+
+  Callout { emergency: "e", site: site(place), repair, plan }
 }
 
 pub fn agenda(engineer: Str, base: Id, stops: List<Stop> = []) -> Agenda {
