@@ -58,6 +58,7 @@ spec fn is_recorded(
       :sent(assignment) => choose(before, ahead, id, reported, named) returns sending
         and assignment.engineer == sending.engineer
         and assignment.trip == sending.callout.plan.trip
+        and assignment.plan == sending.callout.plan
         and Listing { exposed: saved.exposed, is_partial: saved.exposed_is_partial }.is_of(
           sending.change,
           ahead,
@@ -105,16 +106,10 @@ fn answer(edit state: State, id: Str, take emergency: Emergency, named: Text?, n
   emergency.exposed_is_partial = is_partial
   emergency.answer = :sent(Assignment {
     engineer: sending.engineer,
-    trip: sending.callout.plan.trip,
-    during: sending.callout.plan.during,
-    follows: sending.callout.plan.follows,
-    abandoned: sending.abandoned?.visit,
-    sent: sending.callout.plan.sent,
-    turn: sending.callout.plan.turn,
-    origin: sending.callout.plan.origin,
-    via: sending.callout.plan.via,
-    counts_from: sending.callout.plan.counts_from,
     is_named: named is not none,
+    trip: sending.callout.plan.trip,
+    abandoned: sending.abandoned?.visit,
+    plan: sending.callout.plan,
   })
 
   state.emergencies.put(id, emergency)

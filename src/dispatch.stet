@@ -123,6 +123,7 @@ fn send(ahead: Forecast, diary: Diary, breakdown: Breakdown, trip: Trip) -> Send
     breaks_off: abandoned is not none,
     follows: itinerary.followed_by(diary.route.repairs[..at], trip),
     counts_from: ahead.now,
+    agreed: trip.leaves,  // They're on duty then, or have been named.
   }
 
   callout = Callout { emergency, site, repair, plan }

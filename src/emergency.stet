@@ -1,4 +1,6 @@
 // A breakdown, as it's stored.
+part emergency_v1
+
 import server/store
 import ./forecast { Exposure }
 import ./queue { Plan }
@@ -8,39 +10,9 @@ import ./spans { minutes_per_day }
 
 pub type RepairMinutes = Int where 1 <= it <= 7 * minutes_per_day
 
-// What was decided when the engineer was sent. `abandoned` is a visit's id, and the other fields
-// are as in a Plan. Older rows lack those that have defaults, or have a later plan written over
-// them, with its trip in `latest_trip`.
-pub data Assignment {
-  engineer: Text,
-  trip: Trip,
-  during: Text?,
-  follows: Text?,
-  abandoned: Text?,
-  sent: Int? = none,
-  turn: Int? = none,
-  origin: Id? = none,
-  breaks_off: Bool = false,
-  latest_trip: Trip? = none,
-  counts_from: Int? = none,
-  is_named: Bool = false,
-  via: List<Id> = [],
-}
-
-pub fn Assignment.plan(self, reported: Int) -> Plan {
-  Plan {
-    trip: @latest_trip else @trip,
-    sent: @sent else reported,
-    turn: @turn else @trip.leaves,
-    origin: @origin,
-    via: @via,
-    during: @during else @abandoned,
-    breaks_off: @breaks_off or @abandoned is not none,
-    follows: @follows,
-    counts_from: @counts_from else min(@sent else reported, @trip.arrives),
-    agreed: @trip.leaves,  // They were on duty or named then, and older rows don't say which.
-  }
-}
+// What was decided when the engineer was sent. `trip` is what the factory was told, and `abandoned`
+// is a visit's id. `plan` holds until there's one in `State.new_plans`.
+pub data Assignment { engineer: Text, is_named: Bool, trip: Trip, abandoned: Text?, plan: Plan }
 
 pub type Unanswered = unknown_factory | unknown_engineer | nobody_can_go
 pub type Answer = sent(Assignment) | nobody(Unanswered)
@@ -60,6 +32,11 @@ pub data Emergency {
   closed: Int? = none,
   was_called_off: Bool = false,      // It was closed before the engineer set off.
   exposed_is_partial: Bool = false,  // It has only the earliest for each factory and model.
+}
+
+pub Emergency is store.Row {
+  version = 2
+  fn upgrade(take old: EmergencyV1) -> Emergency { old.upgraded() }
 }
 
 pub fn Emergency.all_exposed(self) -> List<Exposure> {

@@ -4,10 +4,9 @@ import random { Rng }
 import time
 import ./callouts
 import ./duty { Shift, Weekday }
-import ./emergency { Assignment, Emergency }
+import ./emergency { Emergency }
 import ./forecast { Exposure }
 import ./itinerary { PackUp }
-import ./reach { Trip }
 import ./roster { Engineer, Factory, Id }
 import ./spans { Span }
 import ./state { State }
@@ -297,28 +296,4 @@ fn play(seed: Int) {
 test "each factory gets the response that acting out her day gives" (seed: u32) {
   set_time_limit(5m)
   for day in 0..10 { play(10 * Int(seed) + day) }
-}
-
-test "a queue that was saved without turns or origins is kept, and its trip is finished" {
-  visit = Stay { factory: "press", until: monday - 300, pack_up: none }
-  var state = company_of(Ada { now: monday, base: 20, place: 20, visit })
-  queue: List<(Text, Id, Trip, Text?)> = [
-    ("b", "forge", Trip { leaves: monday, arrives: monday + 70 }, none),
-    ("a", "mill", Trip { leaves: monday + 170, arrives: monday + 205 }, "b"),
-  ]
-
-  for (id, factory, trip, follows) in queue {
-    assignment = Assignment { engineer: "ada", trip, during: none, follows, abandoned: none }
-    state.emergencies.put(id, Emergency {
-      factory,
-      model: "tx5",
-      reported: monday,
-      repair: 100,
-      answer: :sent(assignment),
-    })
-  }
-
-  expect arrival_at(state, "forge", monday + 1) == monday + 70
-  callouts.close(edit state, "b", monday + 1)
-  expect arrival_at(state, "mill", monday + 1) == monday + 70 + 35
 }

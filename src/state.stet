@@ -140,9 +140,9 @@ fn State.open_callouts(self, engineer: Str) -> List<Callout> {
 fn State.callouts(self, engineer: Str, since: Int) -> List<Callout> {
   rows = @emergencies.all_by(it => it.diary).under(engineer).from((engineer, since))
   queue = rows.map(row => {
-    Emergency { factory, reported, repair, closed, answer, .. } = row.value()
+    Emergency { factory, repair, closed, answer, .. } = row.value()
     :sent(assignment) = answer else panic("only these are indexed")
-    plan = @new_plans.get(row.key()) else assignment.plan(reported)
+    plan = @new_plans.get(row.key()) else assignment.plan
     is_named = assignment.is_named
     Callout { emergency: row.key(), site: @site(factory), repair, plan, closed, is_named }
   })

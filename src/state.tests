@@ -3,6 +3,7 @@
 import ./emergency { Revision }
 import ./forecast { Exposure }
 import ./reach { Trip }
+import ./worlds
 
 fn is_allowed(before: State, make_edit: fn(edit State)) -> Bool {
   var after = copy before, tx = saved_state.fake_tx("ann", Moment.epoch())
@@ -93,9 +94,14 @@ test "a visit keeps its terms but for a later end, and is booked only once" {
   }))
 }
 
-test "an emergency stays on record, with its arrival and what it exposed" {
+fn sending_ada(abandoned: Text?) -> Assignment {
   trip = Trip { leaves: 0, arrives: 60 }
-  assignment = Assignment { engineer: "ada", trip, during: none, follows: none, abandoned: none }
+  plan = worlds.callout("graz", trip, repair: 60).plan
+  Assignment { engineer: "ada", is_named: false, trip, abandoned, plan }
+}
+
+test "an emergency stays on record, with its arrival and what it exposed" {
+  assignment = sending_ada(abandoned: none)
   exposure = Exposure { factory: "press", model: "tx5", span: Span { from: 0, until: 60 } }
   record = Emergency {
     factory: "mill",
@@ -122,8 +128,7 @@ test "an emergency stays on record, with its arrival and what it exposed" {
 }
 
 test "an emergency keeps its report, its engineer, its revisions and its closing" {
-  trip = Trip { leaves: 0, arrives: 60 }
-  assignment = Assignment { engineer: "ada", trip, during: none, follows: none, abandoned: "v" }
+  assignment = sending_ada(abandoned: "v")
   exposure = Exposure { factory: "press", model: "tx5", span: Span { from: 0, until: 60 } }
   revision = Revision { at: 5, repair: 90, exposed: [exposure] }
   record = Emergency {
