@@ -3,7 +3,7 @@ import ./change { Change }
 import ./contract_clock { ContractClock, Promise }
 import ./diary { Agenda, Diary }
 import ./forecast { Forecast, Need }
-import ./itinerary { Repair, Site, Stop }
+import ./itinerary { Site, Stop }
 import ./queue { Callout, Plan }
 import ./reach { Trip }
 import ./roster { Id }
@@ -93,8 +93,9 @@ pub fn send_named(ahead: Forecast, diary: Diary, breakdown: Breakdown) -> Sendin
 pub fn send_again(ahead: Forecast, diary: Diary, callout: Callout) -> Sending? {
   Callout { emergency, site, repair, .. } = callout
   var trip = try ahead.quickest_trip(diary, site, ahead.now)
-  if diary.route.repairs.last() is some(last)
-      and place_in_queue(diary, site, trip) < diary.route.repairs.size {
+  repairs = diary.route.repairs
+  if repairs.last() is some(last)
+      and queue.position_for(diary.agenda.callouts, repairs, site, trip) < repairs.size {
     trip = try ahead.quickest_trip(diary, site, last.way.leaves)
   }
 
@@ -106,9 +107,9 @@ fn send(ahead: Forecast, diary: Diary, breakdown: Breakdown, trip: Trip) -> Send
 
   Breakdown { emergency, site, repair } = breakdown
   var agenda = copy diary.agenda
-  at = place_in_queue(diary, site, trip)
+  at = queue.position_for(diary.agenda.callouts, diary.route.repairs, site, trip)
   var behind = agenda.callouts.split_off(at)
-  var replanned = keep_straight_on(edit agenda.callouts, diary.route.repairs)
+  var replanned = queue.follow_overruns(edit agenda.callouts, diary.route.repairs)
   var turn = max(ahead.now, (agenda.callouts.last()?.plan.turn else 0) + 1)
   outset = diary.route.at(trip.leaves).whereabouts
   current = diary.route.at(ahead.now)
@@ -121,14 +122,13 @@ fn send(ahead: Forecast, diary: Diary, breakdown: Breakdown, trip: Trip) -> Send
     via: outset.way_out_to(ahead.travel, site.place),
     during: if current.whereabouts is :working(_, _) { current.visit } else { none },
     breaks_off: abandoned is not none,
-    follows: itinerary.followed_by(diary.route.repairs[..at], trip),
+    follows: queue.repair_to_follow(diary.route.repairs[..at], trip),
     counts_from: ahead.now,
     agreed: trip.leaves,  // They're on duty then, or have been named.
   }
 
   callout = Callout { emergency, site, repair, plan }
-  if agenda.callouts.last() is some(previous)
-      and behind.first()?.plan.follows == previous.emergency {
+  if not behind.is_empty() and queue.follows_repair(diary.agenda.callouts, at) {
     behind[0].plan.follows = emergency
   }
 
@@ -147,37 +147,6 @@ fn send(ahead: Forecast, diary: Diary, breakdown: Breakdown, trip: Trip) -> Send
   replanned.append(behind)
   change = Change(ahead, diary, agenda)
   Sending { engineer: agenda.engineer, callout, abandoned, replanned, change }
-}
-
-// A repair that overruns into the next callout's time has them go straight on to that. A new one
-// behind counts on it, so it has to hold even if the repair now ends early. Returns the callouts
-// that are changed.
-fn keep_straight_on(edit queue: List<Callout>, repairs: [Repair]) -> List<Callout> {
-  var changed = List<Callout>()
-  for at in 1..queue.size {
-    (previous, site) = (repairs[at - 1], queue[at - 1].site)
-    edit callout = queue[at]
-    if callout.closed is not none or callout.plan.follows == previous.emergency { continue }
-    if callout.is_overrun(site, previous.ends) {
-      callout.plan.follows = previous.emergency
-      changed.push(callout)
-    }
-  }
-
-  changed
-}
-
-// A trip that begins before the end of the queue is to a factory where they're working. That
-// breakdown is repaired after any others there, but before they leave.
-fn place_in_queue(diary: Diary, site: Site, trip: Trip) -> Size {
-  repairs = diary.route.repairs
-  var at = repairs.count(repair => repair.way.leaves <= trip.leaves)
-  while diary.agenda.callouts.get(at)?.site == site
-      and repairs[..at].last()?.ends == repairs[at].way.arrives {
-    at += 1
-  }
-
-  at
 }
 
 // A visit that hasn't begun stays booked, for a coordinator to postpone.

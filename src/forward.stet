@@ -5,6 +5,7 @@ import ./dispatch
 import ./forecast { Forecast }
 import ./itinerary { Stop }
 import ./meantime
+import ./queue
 import ./waiting { expected }
 
 // Takes an engineer's diary from before and after an emergency is closed or given a new estimate. A
@@ -57,13 +58,13 @@ fn delays_nobody(was: Diary, diary: Diary) -> Bool {
   every at in 0..was.agenda.callouts.size { expected(diary, at) <= expected(was, at) }
 }
 
-// Nothing is sooner than going straight on, unless a visit comes into it, or an older version saved
-// the start of a shift as its `counts_from`.
+// Nothing is sooner than following a repair, unless a visit comes into it, or an older version
+// saved the start of a shift as its `counts_from`.
 fn may_gain(diary: Diary, at: Size, now: Int) -> Bool {
   (callout, way) = (diary.agenda.callouts[at], diary.route.repairs[at].way)
   if callout.closed is not none or way.leaves < now or expected(diary, at) <= now { return false }
   previous = diary.route.repairs[..at].last() else return true
-  callout.plan.follows != previous.emergency
+  not queue.follows_repair(diary.agenda.callouts, at)
     or callout.plan.counts_from > now
     or diary.agenda.stops.any(
       stop => stop.span.until > previous.ends and stop.span.from < way.arrives
@@ -82,10 +83,10 @@ fn gains(diary: Diary, trial: Diary, at: Size, was: Int) -> Bool {
 // The diary in which this callout has the trip that a new report would get, in the same turn. That
 // trip doesn't begin at any of the `forgone` visits.
 fn sent_again(ahead: Forecast, diary: Diary, at: Size, forgone: [Stop]) -> Diary? {
-  (queue, repairs) = (diary.agenda.callouts, diary.route.repairs)
-  callout = queue[at]
+  (callouts, repairs) = (diary.agenda.callouts, diary.route.repairs)
+  callout = callouts[at]
 
-  var front = Agenda { ..diary.agenda, callouts: copy queue[..at] }
+  var front = Agenda { ..diary.agenda, callouts: copy callouts[..at] }
   front.stops.retain(stop => not forgone.has(stop))
 
   // A visit that they were to break off for it still has to be packed up.
@@ -112,10 +113,10 @@ fn sent_again(ahead: Forecast, diary: Diary, at: Size, forgone: [Stop]) -> Diary
   }
 
   // One that's sooner than it was told, by going straight on from an overrun, has to stay so.
-  for later in at + 1..queue.size {
-    var behind = copy queue[later]
+  for later in at + 1..callouts.size {
+    var behind = copy callouts[later]
     if expected(diary, later) < behind.plan.trip.arrives {
-      behind.plan.follows = queue[later - 1].emergency
+      behind.plan.follows = callouts[later - 1].emergency
     }
 
     agenda.callouts.push(behind)

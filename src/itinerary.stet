@@ -1,6 +1,5 @@
 // Where an engineer will be at each minute, given their work.
-import ./queue { Callout, Plan }
-import ./reach { Trip }
+import ./queue { Callout, Plan, Repair, Way }
 import ./roster { Id }
 import ./spans { Span, minutes_per_day }
 import ./travel { Travel, longest_leg }
@@ -11,22 +10,6 @@ pub type PackUp = Int where 0 <= it <= minutes_per_day
 
 // Time on site for a visit. One that can't be abandoned has no `pack_up`.
 pub data Stop { visit: Text, site: Site, span: Span, pack_up: PackUp? }
-
-// An engineer stops work at `leaves`, and has packed up by `sets_off`.
-pub data Way { origin: Id?, leaves: Int, sets_off: Int, arrives: Int }
-
-// A callout's times as they now stand, which may differ from those that were expected. It holds the
-// engineer until `ends`, which is before they arrive if it's closed while they're on a known road.
-pub data Repair { emergency: Text, way: Way, ends: Int }
-
-// When they can leave its factory, which is after `ends` if they have the trip to finish.
-pub fn Repair.can_go_on(self) -> Int { max(@ends, @way.arrives) }
-
-// Returns the last of `repairs`, if an engineer who makes this trip comes straight from it.
-pub fn followed_by(repairs: [Repair], trip: Trip) -> Text? {
-  last = try repairs.last()
-  if last.ends >= max(last.way.arrives, trip.leaves) { last.emergency } else { none }
-}
 
 // The way from a visit that they began only after they were sent. They pack up at `minute`, unless
 // it can't be abandoned or it's as quick to finish.
@@ -243,11 +226,11 @@ const overrun_minutes = 60
 
 // Callouts are answered in turn, so one that runs over or ends early moves the next.
 fn Walk.answer(edit self, travel: Travel, stops: [Stop], callouts: [Callout], now: Int) {
-  for callout in callouts {
+  for at, callout in callouts {
     Callout { emergency, site, repair, closed, .. } = callout
     if callout.plan.during is some(visit) { @note_underway(stops, visit) }
 
-    way = @way_to(travel, stops, callout)
+    way = @way_to(travel, stops, callout, queue.follows_repair(callouts, at))
 
     // They may still be driving to one that's closed.
     @spend(min(@free_at, way.leaves), :committed)
@@ -374,9 +357,9 @@ fn Walk.is_resumed(self, stop: Stop) -> Bool {
   @called_to == stop.site and stop.span.from < @free_at
 }
 
-// They go as was expected, unless they're to come straight from the last repair, or it has kept
-// them too long for that.
-fn Walk.way_to(self, travel: Travel, stops: [Stop], callout: Callout) -> Way {
+// They go as was expected, unless the callout `follows` the last repair, or that has kept them too
+// long.
+fn Walk.way_to(self, travel: Travel, stops: [Stop], callout: Callout, follows: Bool) -> Way {
   site = callout.site
   Plan { trip, origin, .. } = callout.plan
   expected = Way { ..callout.way_from(origin, trip.leaves, @underway, 0), arrives: trip.arrives }
@@ -389,10 +372,7 @@ fn Walk.way_to(self, travel: Travel, stops: [Stop], callout: Callout) -> Way {
     _ => callout.way_from(@place, @free_at, @underway, driving)
   }
 
-  if callout.plan.follows == previous.emergency or callout.is_overrun(@called_to, @released) {
-    return straight
-  }
-
+  if follows or callout.is_overrun(@called_to, @released) { return straight }
   if previous.ends <= callout.plan.sent { return expected }
 
   // They were to go somewhere else first, such as home for the night.

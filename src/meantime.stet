@@ -2,8 +2,8 @@
 // they're committed.
 import ./diary { Agenda, Diary }
 import ./forecast { Forecast }
-import ./itinerary { Site, Stint, Stop, Way, Whereabouts }
-import ./queue { Callout }
+import ./itinerary { Site, Stint, Stop, Whereabouts }
+import ./queue { Callout, Way }
 import ./response
 import ./roster { Id }
 import ./travel { Travel }

@@ -33,9 +33,10 @@ pub fn retime(was: Forecast, ahead: Forecast, engineer: Str) -> Agenda {
 
 // One that follows a repair is timed by the itinerary, and so moves by itself.
 fn has_own_trip_to_come(diary: Diary, at: Size, now: Int) -> Bool {
-  (queue, way) = (diary.agenda.callouts, diary.route.repairs[at].way)
-  follows = at > 0 and queue[at].plan.follows == queue[at - 1].emergency
-  queue[at].closed is none and not follows and min(queue[at].plan.trip.leaves, way.leaves) > now
+  (callout, way) = (diary.agenda.callouts[at], diary.route.repairs[at].way)
+  callout.closed is none
+    and not queue.follows_repair(diary.agenda.callouts, at)
+    and min(callout.plan.trip.leaves, way.leaves) > now
 }
 
 // How they were to start for the callout at position `at`, before the change.

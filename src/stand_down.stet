@@ -1,8 +1,8 @@
 // Letting an engineer go when their emergency is closed.
 import ./diary { Agenda, Diary }
 import ./forecast { Forecast }
-import ./itinerary { Stint, Stop, Way }
-import ./queue { Callout, Plan }
+import ./itinerary { Stint, Stop }
+import ./queue { Callout, Plan, Way }
 import ./meantime
 import ./reach { Trip }
 import ./response
@@ -48,13 +48,11 @@ pub fn release(ahead: Forecast, diary: Diary, emergency: Str) -> Release {
   freed = Diary(ahead.travel, front, ahead.now)
   moved = move_up(ahead, freed, next, way.leaves)
 
+  follows = queue.follows_repair(diary.agenda.callouts, at + 1)
+
   // A second breakdown in the same factory was promised the arrival of the first.
   was = diary.route.repairs[at + 1].way
-  due = if next.plan.follows == emergency and next.site == closed.site {
-    way.arrives
-  } else {
-    was.arrives
-  }
+  due = if follows and next.site == closed.site { way.arrives } else { was.arrives }
 
   // One that wasn't to come straight after, as when it's left for their next shift, moves up only
   // if they're spared a trip, and doesn't take them while they're off duty.
@@ -62,8 +60,8 @@ pub fn release(ahead: Forecast, diary: Diary, emergency: Str) -> Release {
     is_spared = way.leaves < way.arrives or is_driving(freed, ahead.now)
     is_due =
       was.leaves <= repair.ends or diary.agenda.is_on_duty(max(ahead.now, callout.plan.trip.leaves))
-    if next.plan.follows == emergency or (is_spared and is_due) { released.moved_up = callout }
-  } else if next.plan.follows == emergency and released.is_called_off {
+    if follows or (is_spared and is_due) { released.moved_up = callout }
+  } else if follows and released.is_called_off {
     // The quickest way to it is still through this factory, as when a travel time is missing.
     trip = Trip { leaves: way.leaves, arrives: way.arrives + was.arrives - was.leaves }
     via = closed.plan.via + [closed.site.place]
@@ -123,7 +121,7 @@ fn move_up(ahead: Forecast, front: Diary, next: Callout, leaves: Int) -> Callout
   }
 
   trip = Trip { leaves: way.leaves, arrives: way.arrives }
-  follows = itinerary.followed_by(front.route.repairs, trip)
+  follows = queue.repair_to_follow(front.route.repairs, trip)
   via = stint.whereabouts.way_out_to(ahead.travel, next.site.place)
   Callout { ..next, plan: Plan { ..next.plan, trip, sent: now, origin: way.origin, via, follows } }
 }

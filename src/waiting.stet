@@ -43,7 +43,8 @@ fn answered(callout: Callout, wait: Span, on_duty: [Span]) -> Int {
 // From when they get to its factory until they begin on it.
 fn wait_in_factory(diary: Diary, at: Size) -> Span {
   repairs = diary.route.repairs
-  Span { from: repairs[first_in_factory(diary, at)].way.arrives, until: repairs[at].way.arrives }
+  first = queue.first_in_factory(diary.agenda.callouts, repairs, at)
+  Span { from: repairs[first].way.arrives, until: repairs[at].way.arrives }
 }
 
 // Takes their diary from before and after their hours change, and returns the agenda in which that
@@ -62,32 +63,14 @@ pub fn keep_answers(before: Diary, after: Diary, now: Int) -> Agenda {
   agenda
 }
 
-// The callout that brings them to this one's factory.
-fn first_in_factory(diary: Diary, at: Size) -> Size {
-  (queue, repairs) = (diary.agenda.callouts, diary.route.repairs)
-  var first = at
-  while first > 0
-      and queue[first - 1].site == queue[at].site
-      and repairs[first - 1].can_go_on() == repairs[first].way.arrives {
-    first -= 1
-  }
-
-  first
-}
-
-fn follows_a_repair(diary: Diary, at: Size) -> Bool {
-  (callout, way) = (diary.agenda.callouts[at], diary.route.repairs[at].way)
-  previous = diary.route.repairs[..at].last() else return false
-  callout.plan.follows == previous.emergency
-    or previous.can_go_on() >= min(callout.plan.trip.leaves, way.leaves)
-}
-
 // When they pack up or leave for its factory. If they're called as a visit ends, the way begins
 // only after that, but they're already packing up.
 fn start_for(diary: Diary, at: Size) -> Int {
-  first = first_in_factory(diary, at)
-  (trip, way) = (diary.agenda.callouts[first].plan.trip, diary.route.repairs[first].way)
-  if follows_a_repair(diary, first) { way.leaves } else { min(trip.leaves, way.leaves) }
+  (callouts, repairs) = (diary.agenda.callouts, diary.route.repairs)
+  first = queue.first_in_factory(callouts, repairs, at)
+  leaves = repairs[first].way.leaves
+  if queue.goes_straight_on(callouts, repairs, first) { return leaves }
+  min(callouts[first].plan.trip.leaves, leaves)
 }
 
 pub type Risk = on_leave | off_duty | late
@@ -102,7 +85,8 @@ pub fn risk_to(diary: Diary, at: Size, promised_by: Int?, now: Int) -> Risk? {
   if arrives <= now { return none }
   if starts > now {
     if is_on_leave(diary, starts) { return :on_leave }
-    if not (diary.agenda.is_on_duty(starts) or follows_a_repair(diary, at)) { return :off_duty }
+    goes_straight_on = queue.goes_straight_on(diary.agenda.callouts, diary.route.repairs, at)
+    if not (diary.agenda.is_on_duty(starts) or goes_straight_on) { return :off_duty }
   }
 
   deadline = try promised_by
