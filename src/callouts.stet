@@ -11,6 +11,7 @@ import ./itinerary { Stop }
 import ./queue { Callout }
 import ./listing { Listing, most_exposures }
 import ./missed
+import ./moving_up
 import ./relief { Advice }
 import ./spans { Span }
 import ./stand_down
@@ -261,15 +262,21 @@ pub fn close(edit state: State, id: Str, now: Int) {
   missed.note(edit state, assignment.engineer, now)
   ahead = state.forecast_of(assignment.engineer, now)
   before = ahead.diary_of(assignment.engineer)
-  released = stand_down.release(ahead, before, id)
-  if released.packed is some(stop) { abandon(edit state, stop) }
-  if released.set_off is some(callout) { save_plan(edit state, callout) }
-  if released.moved_up is some(callout) { save_plan(edit state, callout) }
-  mark_closed(edit state, id, now, released.is_called_off)
+  at = before.agenda.callouts.find_where(callout => callout.emergency == id)
+    else panic("an open emergency is in its engineer's diary")
 
-  freed = state.forecast_of(assignment.engineer, now)
-  after = freed.diary_of(assignment.engineer)
-  save_changes(edit state, after.agenda, forward.bring_forward(freed, before, after).agenda)
+  release = stand_down.release(ahead, before, at)
+  if release is :called_off(some(packed)) { abandon(edit state, packed) }
+  if release is :sets_off(callout) { save_plan(edit state, callout) }
+  if moving_up.next_callout(ahead, before, at, release) is some(next) {
+    save_plan(edit state, next)
+  }
+
+  mark_closed(edit state, id, now, is_called_off: release is :called_off(_))
+
+  reloaded = state.forecast_of(assignment.engineer, now)
+  after = reloaded.diary_of(assignment.engineer)
+  save_changes(edit state, after.agenda, forward.bring_forward(reloaded, before, after).agenda)
 }
 
 fn mark_closed(edit state: State, id: Str, now: Int, is_called_off: Bool) {

@@ -23,6 +23,11 @@ pub data Agenda {
 
 pub fn Agenda.is_on_duty(self, minute: Int) -> Bool { @on_duty.any(shift => shift.has(minute)) }
 
+// Replaces the stop for the same visit, if there is one.
+pub fn Agenda.update_stop(edit self, stop: Stop) {
+  if @stops.find_where(one => one.visit == stop.visit) is some(at) { @stops[at] = stop }
+}
+
 // `posts` are the parts of the itinerary in which they're on duty.
 pub type Diary { pub readonly agenda: Agenda, pub readonly route: Itinerary, posts: List<Stint> }
   claim @route.covers_all_time()

@@ -1,6 +1,6 @@
 // Bringing waiting callouts forward, when a repair ahead of them ends early or an engineer's hours
 // change.
-import ./diary { Agenda, Diary }
+import ./diary { Diary }
 import ./dispatch
 import ./forecast { Forecast }
 import ./itinerary { Stop }
@@ -32,7 +32,7 @@ pub fn fit_to_hours(ahead: Forecast, before: Diary, after: Diary) -> Diary {
     (site, way) = (diary.agenda.callouts[at].site, diary.route.repairs[at].way)
     meanwhile = meantime.before_callout(ahead, diary, at)
     if meantime.has_had_to_leave(ahead, meanwhile, site, way) { continue }
-    forgone = forgone_visits(ahead, diary, meanwhile)
+    forgone = forgone_visits(ahead, diary, at, meanwhile)
     diary = sooner(ahead, diary, at, expected(before, at), forgone) else continue
   }
 
@@ -40,11 +40,9 @@ pub fn fit_to_hours(ahead: Forecast, before: Diary, after: Diary) -> Diary {
 }
 
 // The visits that they pass over `meanwhile`, if they'd be somewhere else by now but for that.
-fn forgone_visits(ahead: Forecast, diary: Diary, meanwhile: Diary) -> List<Stop> {
-  (stops, now) = (diary.agenda.stops, ahead.now)
-  supposed = Diary(ahead.travel, Agenda { ..meanwhile.agenda, stops }, now)
-  if supposed.route.at(now).whereabouts == meanwhile.route.at(now).whereabouts { return [] }
-  stops.filter(stop => not meanwhile.agenda.stops.has(stop))
+fn forgone_visits(ahead: Forecast, diary: Diary, at: Size, meanwhile: Diary) -> List<Stop> {
+  if not meantime.has_gone_another_way(ahead, diary, at, meanwhile) { return [] }
+  diary.agenda.stops.filter(stop => not meanwhile.agenda.stops.has(stop))
 }
 
 // The diary in which this callout is brought forward, if it gains by that and no other loses.
@@ -83,20 +81,14 @@ fn gains(diary: Diary, trial: Diary, at: Size, was: Int) -> Bool {
 // The diary in which this callout has the trip that a new report would get, in the same turn. That
 // trip doesn't begin at any of the `forgone` visits.
 fn sent_again(ahead: Forecast, diary: Diary, at: Size, forgone: [Stop]) -> Diary? {
-  (callouts, repairs) = (diary.agenda.callouts, diary.route.repairs)
+  callouts = diary.agenda.callouts
   callout = callouts[at]
 
-  var front = Agenda { ..diary.agenda, callouts: copy callouts[..at] }
-  front.stops.retain(stop => not forgone.has(stop))
+  var without = meantime.without_callout(diary, at)
+  without.stops.retain(stop => not forgone.has(stop))
+  if meantime.packed_for(diary, at) is some(stop) { without.update_stop(stop) }
 
-  // A visit that they were to break off for it still has to be packed up.
-  for edit stop in front.stops {
-    if callout.plan.breaks_off and callout.plan.during == stop.visit {
-      stop.span.until = repairs[at].way.sets_off
-    }
-  }
-
-  sending = try dispatch.send_again(ahead, Diary(ahead.travel, front, ahead.now), callout)
+  sending = try dispatch.send_again(ahead, Diary(ahead.travel, without, ahead.now), callout)
   var agenda = copy sending.change.after.agenda
   agenda.stops.extend(forgone)
   agenda.callouts[at].plan.turn = callout.plan.turn

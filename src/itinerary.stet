@@ -91,6 +91,8 @@ pub fn Itinerary.at(self, minute: Int) -> Stint {
   @stints.first_where(stint => stint.span.has(minute)) else panic("the stints cover all time")
 }
 
+pub fn Itinerary.is_driving(self, minute: Int) -> Bool { @at(minute).whereabouts is :road(_, _, _) }
+
 // A visit no longer counts as late once its engineer has got there.
 pub fn Itinerary.is_late_for(self, visit: Str, now: Int) -> Bool {
   @late.any(late => late.visit == visit and late.arrives > now)

@@ -729,9 +729,9 @@ fn check_slower_roads(state: State, ada: Ada, now: Int) {
   for at, callout in before.agenda.callouts {
     if callout.closed is not none { continue }
     (was, repair) = (before.route.repairs[at].way, slowed.diary_of("ada").route.repairs[at])
-    waiting = meantime.before_callout(ahead, before, at)
+    meanwhile = meantime.before_callout(ahead, before, at)
     has_started = min(was.leaves, callout.plan.trip.leaves) <= now < was.arrives
-    if has_started or meantime.has_had_to_leave(ahead, waiting, callout.site, was) { return }
+    if has_started or meantime.has_had_to_leave(ahead, meanwhile, callout.site, was) { return }
 
     to = callout.site.place.to_int() else panic("not a place")
     if was.arrives > now {

@@ -1,13 +1,13 @@
 // Timing waiting callouts again, after a new travel time, base or factory's place. A trip keeps the
 // minute when it was to start, and any wait until they're free counts as part of it.
 import ./diary { Agenda, Diary }
+import ./diversion
 import ./forecast { Forecast }
 import ./itinerary { Site, Stint, Stop }
 import ./queue { Callout, Plan }
 import ./meantime
 import ./reach { Trip }
 import ./roster { Id }
-import ./stand_down
 
 // Takes the forecasts from before and after the change, which have the same work in the same order.
 pub fn retime(was: Forecast, ahead: Forecast, engineer: Str) -> Agenda {
@@ -54,12 +54,12 @@ data Outset {
 
 fn Outset.new(ahead: Forecast, diary: Diary, at: Size) -> Outset {
   (callout, repairs) = (diary.agenda.callouts[at], diary.route.repairs)
-  (waiting, doing) = (meantime.before_callout(ahead, diary, at), meantime.doing_now(ahead, diary))
+  (meanwhile, doing) = (meantime.before_callout(ahead, diary, at), meantime.doing_now(ahead, diary))
   leaves = callout.plan.trip.leaves
-  stint = waiting.route.at(leaves)
-  has_left = meantime.has_had_to_leave(ahead, waiting, callout.site, repairs[at].way)
+  stint = meanwhile.route.at(leaves)
+  has_left = meantime.has_had_to_leave(ahead, meanwhile, callout.site, repairs[at].way)
   since = if doing.whereabouts.place() is none or has_left { 0 } else { ahead.now }
-  finished = waiting.agenda.stops.filter(stop => since <= stop.span.until <= leaves)
+  finished = meanwhile.agenda.stops.filter(stop => since <= stop.span.until <= leaves)
   Outset {
     at,
     leaves,
@@ -243,7 +243,7 @@ fn World.first_leg(self, start: Start, to: Id) -> Int {
       leaves + packing + (@ahead.travel.between(place, to) else @journey(place, to))
     :road(stint, end) => {
       there = Callout { ..callout, site: Site { ..callout.site, place: to } }
-      stand_down.off_the_road(@ahead, @diary, there, stint, end, leaves).arrives
+      diversion.off_the_road(@ahead, @diary, there, stint, end, leaves).arrives
     }
   }
 }
