@@ -6,6 +6,7 @@ import ./queue { Callout, Plan, Way }
 import ./reach { Trip }
 import ./response
 import ./roster { Id }
+import ./travel { Travel }
 
 // Takes their diary `without` the callout, and the minute `leaves` when they were to stop work for
 // another. Returns none if they have a trip to finish first, on a road that isn't known.
@@ -14,8 +15,8 @@ pub fn plan_for(ahead: Forecast, without: Diary, callout: Callout, leaves: Int) 
   can_turn_now = without.route.is_driving(now) and without.agenda.is_on_duty(now)
   minute = if can_turn_now { now } else { max(now, leaves) }
   stint = without.route.at(minute)
-  way = if stint.whereabouts is :road(_, to, _) {
-    off_the_road(ahead, without, callout, stint, to, minute)
+  way = if stint.whereabouts is :road(_, _, _) {
+    off_the_road(ahead.travel, without.agenda.base, stint, minute, callout.site.place)
   } else {
     try from_a_place(ahead, without, callout, minute, leaves)
   }
@@ -55,18 +56,16 @@ fn begun_by(diary: Diary, minute: Int) -> Stop? {
   diary.agenda.stops.first_where(stop => stop.visit == stint.visit)
 }
 
-// They turn off at `minute`, unless it's sooner to finish the trip to `end` and go on from there.
-pub fn off_the_road(
-  ahead: Forecast,
-  without: Diary,
-  next: Callout,
-  road: Stint,
-  end: Id,
-  minute: Int,
-) -> Way {
-  driving = itinerary.journey(ahead.travel, without.agenda.base, end, next.site.place)
-  onward = next.way_from(end, road.span.until, none, driving)
-  worst = response.delay(ahead.travel, road.whereabouts, next.site) else return onward
-  turned = next.way_from(none, minute, none, worst)
-  if onward.arrives < turned.arrives { onward } else { turned }
+// The way to the place `to`, for someone on this `road`. They turn off at `minute`, unless it's
+// sooner to finish the drive and go on from its end.
+pub fn off_the_road(travel: Travel, base: Id, road: Stint, minute: Int, to: Id) -> Way {
+  :road(start, end, length) = road.whereabouts else panic("they aren't on a road")
+  driven = road.span.until
+  arrives = driven + itinerary.journey(travel, base, end, to)
+  worst = response.from_road(length, travel.between(start, to), travel.between(end, to))
+  if worst is some(delay) and minute + delay <= arrives {
+    return Way { origin: none, leaves: minute, sets_off: minute, arrives: minute + delay }
+  }
+
+  Way { origin: end, leaves: driven, sets_off: driven, arrives }
 }

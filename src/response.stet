@@ -50,7 +50,7 @@ pub fn delay(travel: Travel, whereabouts: Whereabouts, to: Site) -> Int? {
 
 // An engineer on the road turns back or carries on, whichever is quicker. Nobody tracks them, so
 // this is the time from the worst point of the road, given the times from its two ends.
-fn from_road(length: Int, from_start: Int?, from_end: Int?) -> Int? {
+pub fn from_road(length: Int, from_start: Int?, from_end: Int?) -> Int? {
   // Wherever they really are, one of the two ways gets them there within the result.
   claim if result is some(allowed) {
     every driven in 0..=length {
