@@ -10,19 +10,13 @@ import ./forward
 import ./itinerary { Stop }
 import ./queue { Callout }
 import ./listing { Listing, most_exposures }
+import ./loading { forecast_from, span_from }
 import ./missed
 import ./moving_up
 import ./relief { Advice }
-import ./spans { Span }
 import ./stand_down
 import ./state { State }
-import ./visit { longest_visit }
 import ./waiting { Risk }
-
-// A callout may abandon a visit, which changes the diary for as long as that would have lasted.
-fn span_from(now: Int) -> Span { Span { from: now, until: now + longest_visit } }
-
-pub fn forecast_from(state: State, now: Int) -> Forecast { state.forecast(now, span_from(now)) }
 
 // Sends an engineer if it can, and saves the emergency either way.
 pub fn record(edit state: State, id: Str, take emergency: Emergency, named: Text?, now: Int) {
@@ -51,7 +45,7 @@ spec fn is_recorded(
     and saved.model == model
     and saved.reported == reported.reported
     and saved.repair == repair
-    and is_promised_as_covered(before.needs(span_from(saved.reported)), saved)
+    and is_promised_as_covered(loading.needs_in(before, span_from(saved.reported)), saved)
     and match saved.answer {
       :nobody(_) => choose(before, ahead, id, reported, named) fails _
         and saved.exposed == reported.exposed
@@ -93,7 +87,7 @@ fn answer(edit state: State, id: Str, take emergency: Emergency, named: Text?, n
   ahead = forecast_from(state, now)
 
   // A second try may come so long after the report that this forecast doesn't reach back to it.
-  promised_by = due_by(state.needs(span_from(emergency.reported)), emergency)
+  promised_by = due_by(loading.needs_in(state, span_from(emergency.reported)), emergency)
   sending = choose(state, ahead, id, emergency, named) catch why {
     state.emergencies.put(id, Emergency { ..emergency, promised_by, answer: :nobody(why) })
     return
@@ -260,7 +254,7 @@ pub fn close(edit state: State, id: Str, now: Int) {
     else return mark_closed(edit state, id, now, is_called_off: false)
 
   missed.note(edit state, assignment.engineer, now)
-  ahead = state.forecast_of(assignment.engineer, now)
+  ahead = loading.forecast_of(state, assignment.engineer, now)
   before = ahead.diary_of(assignment.engineer)
   at = before.agenda.callouts.find_where(callout => callout.emergency == id)
     else panic("an open emergency is in its engineer's diary")
@@ -274,7 +268,7 @@ pub fn close(edit state: State, id: Str, now: Int) {
 
   mark_closed(edit state, id, now, is_called_off: release is :called_off(_))
 
-  reloaded = state.forecast_of(assignment.engineer, now)
+  reloaded = loading.forecast_of(state, assignment.engineer, now)
   after = reloaded.diary_of(assignment.engineer)
   save_changes(edit state, after.agenda, forward.bring_forward(reloaded, before, after).agenda)
 }
@@ -288,7 +282,7 @@ fn mark_closed(edit state: State, id: Str, now: Int, is_called_off: Bool) {
 
 // When the engineer will arrive at each of their open callouts by present plans, or did arrive.
 pub fn arrivals_of(state: State, engineer: Str, now: Int) -> Map<Text, Int> {
-  ahead = state.forecast_of(engineer, now)
+  ahead = loading.forecast_of(state, engineer, now)
   diary = ahead.diary_of(engineer)
   var found = Map<Text, Int>()
   for at, callout in diary.agenda.callouts {
@@ -304,7 +298,7 @@ pub data CalloutAtRisk { emergency: Text, reason: Risk }
 pub fn at_risk(state: State, now: Int) -> List<CalloutAtRisk> {
   var found = List<(Int, CalloutAtRisk)>()
   for engineer in state.called_out() {
-    ahead = state.forecast_of(engineer, now)
+    ahead = loading.forecast_of(state, engineer, now)
     diary = ahead.diary_of(engineer)
     for at, Callout { emergency, closed, .. } in diary.agenda.callouts {
       if closed is not none { continue }
@@ -326,7 +320,8 @@ pub fn advice_for(state: State, id: Str, now: Int) -> Advice {
   if emergency.closed is not none { return Advice {} }
 
   var ahead = forecast_from(state, now)
-  booked = Map.of(state.booked_visits(ahead), ((visit_id, visit)) => (visit_id, visit.kind))
+  booked =
+    Map.of(loading.booked_visits(state, ahead), ((visit_id, visit)) => (visit_id, visit.kind))
   open = ahead.diary_of(assignment.engineer).agenda.callouts.filter(one => one.closed is none)
   listed = state.emergencies.get_all(open.map(callout => callout.emergency))
     .flat_map(((_, saved)) => saved.all_exposed())

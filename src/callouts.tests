@@ -13,6 +13,7 @@ import ./itinerary { Itinerary, PackUp, Stint, Stop, Whereabouts }
 import ./replanning
 import ./roster { Cover, Engineer, Factory, Id }
 import ./schedule
+import ./spans { Span }
 import ./travel { Travel }
 import ./visit { Visit }
 
@@ -674,7 +675,7 @@ test "once her visits are called off, in any order, she waits for none of them" 
       _ = schedule.cancel(edit freed, visit, now) catch error.Error { status: 409, .. } { [] }
     }
 
-    (before, after) = (state.forecast_of("a", now), freed.forecast_of("a", now))
+    (before, after) = (loading.forecast_of(state, "a", now), loading.forecast_of(freed, "a", now))
     base = before.diary_of("a").agenda.base
     away = after.diary_of("a").route.stints.last_where(stint => stint.whereabouts != :free(base))
     expect max(now, away?.span.until else now)
@@ -685,7 +686,7 @@ test "once her visits are called off, in any order, she waits for none of them" 
 // Each route loads a forecast for the dates that it's asked about, and they all have to agree.
 fn check_forecasts_agree(state: State, now: Int, days_ahead: Int) {
   span = Span { from: now + days_ahead * day, until: now + (days_ahead + 1) * day }
-  (whole, part) = (forecast_from(state, now), state.forecast(now, span))
+  (whole, part) = (forecast_from(state, now), loading.forecast_for(state, now, span))
   for diary in whole.diaries {
     route = part.diary_of(diary.agenda.engineer).route
     for minute in span.from..span.until by 60 {

@@ -2,6 +2,7 @@
 import time
 import ./callouts
 import ./duty { Shift, Weekday }
+import ./loading
 import ./roster { Engineer, Factory }
 import ./spans { Span }
 import ./state { State }
@@ -119,7 +120,7 @@ fn company() -> State {
 }
 
 fn arrival_at(state: State, factory: Id, now: Int) -> Int? {
-  ahead = callouts.forecast_from(state, now)
+  ahead = loading.forecast_from(state, now)
   ahead.quickest_trip(ahead.diary_of("ada"), state.site(factory), now)?.arrives
 }
 

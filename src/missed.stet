@@ -2,6 +2,7 @@
 import ./diary { Agenda }
 import ./forecast { Forecast }
 import ./itinerary { Itinerary, Stop }
+import ./loading
 import ./spans { Span, minutes_per_day }
 import ./state { State }
 
@@ -13,7 +14,7 @@ pub fn visits_of(state: State, engineer: Str, now: Int) -> List<Text> {
     .filter(stop => stop.span.until <= now)
   if ended.is_empty() { return [] }
 
-  ahead = state.forecast_of(engineer, now)
+  ahead = loading.forecast_of(state, engineer, now)
   diary = ahead.diary_of(engineer)
   missed = ended.filter(stop => {
     visit = state.visits.get(stop.visit) else panic("visits are never removed")

@@ -7,6 +7,7 @@ import ./duty { Shift, Weekday }
 import ./emergency { Emergency }
 import ./forecast { Exposure }
 import ./itinerary { PackUp }
+import ./loading
 import ./roster { Engineer, Factory, Id }
 import ./spans { Span }
 import ./state { State }
@@ -268,7 +269,7 @@ fn take_step(edit state: State, edit ada: Ada, edit rng: Rng, id: Str) {
 
 // When the service counts on her to get to a breakdown.
 fn arrival_at(state: State, factory: Id, now: Int) -> Int? {
-  ahead = callouts.forecast_from(state, now)
+  ahead = loading.forecast_from(state, now)
   ahead.quickest_trip(ahead.diary_of("ada"), state.site(factory), now)?.arrives
 }
 

@@ -11,6 +11,7 @@ import ./dates { Offer, Wish }
 import ./duty { Shift, Weekday }
 import ./emergency { Emergency }
 import ./forecast { Exposure }
+import ./loading
 import ./meantime
 import ./replanning
 import ./roster { Cover, Engineer, Factory }
@@ -191,7 +192,7 @@ fn check_exposed(exposed: [Exposure], before: Outlook, after: Outlook) {
 }
 
 fn check_coverage(state: State, ada: Ada) {
-  (ahead, outlook) = (callouts.forecast_from(state, ada.now), ada.outlook())
+  (ahead, outlook) = (loading.forecast_from(state, ada.now), ada.outlook())
   until = outlook.end() + day
   expect ahead.gaps(Span { from: ada.now, until }) == gaps_in(outlook, none, until)
 }
@@ -243,8 +244,8 @@ fn check_missed(state: State, ada: Ada) {
     _ = schedule.postpone(edit trial, id, ada.now) catch error.Error { status: 409, .. } { [] }
     is_missed = not ada.attended.has(visit.planned.from) and ada.now < visit.planned.until + 7 * day
     expect trial.visits.get(id)?.status == if is_missed { :postponed } else { :booked }
-    expect trial.forecast_of("ada", ada.now).diary_of("ada").route
-      == state.forecast_of("ada", ada.now).diary_of("ada").route
+    expect loading.forecast_of(trial, "ada", ada.now).diary_of("ada").route
+      == loading.forecast_of(state, "ada", ada.now).diary_of("ada").route
   }
 }
 
@@ -510,7 +511,7 @@ fn check_dates(seed: Int, has_cover: Bool) {
   }
 
   limit = 1 + rng.below(4)
-  expect dates.find(callouts.forecast_from(state, ada.now), wish, week, limit)
+  expect dates.find(loading.forecast_from(state, ada.now), wish, week, limit)
     == expected.first_items(limit)
 }
 
@@ -528,7 +529,7 @@ test "with hours of cover, bookings and offers are as the model gives" (seed: u3
 
 // When the service expects her at each callout. A run of repairs in one factory has one arrival.
 fn arrivals(state: State, now: Int) -> Map<Text, Int> {
-  diary = copy callouts.forecast_from(state, now).diary_of("ada")
+  diary = copy loading.forecast_from(state, now).diary_of("ada")
   (queue, repairs) = (diary.agenda.callouts, diary.route.repairs)
   var found = Map<Text, Int>(), arrives = 0
   for at, repair in repairs {
@@ -628,14 +629,14 @@ test "a week in which she once left a visit that couldn't be abandoned" { play(6
 // again. It's none if that would put it ahead of another callout.
 fn as_a_new_report(state: State, id: Str, now: Int) -> Int? {
   var trial = copy state
-  queue = copy state.forecast_of("ada", now).diary_of("ada").agenda.callouts
+  queue = copy loading.forecast_of(state, "ada", now).diary_of("ada").agenda.callouts
   at = queue.find_where(callout => callout.emergency == id) else panic("it isn't in the queue")
   for callout in reverse queue[at..] { callouts.close(edit trial, callout.emergency, now) }
 
   (factory, repair) = (queue[at].site.factory, queue[at].repair)
   emergency = Emergency { factory, model: "tx5", reported: now, repair }
   callouts.record(edit trial, "new", emergency, none, now)
-  last = try trial.forecast_of("ada", now).diary_of("ada").agenda.callouts.last()
+  last = try loading.forecast_of(trial, "ada", now).diary_of("ada").agenda.callouts.last()
   if last.emergency == "new" { callouts.arrivals_of(trial, "ada", now).get("new") } else { none }
 }
 
@@ -649,7 +650,7 @@ fn play_early_ends(seed: Int) {
     callouts.record(edit state, id, emergency, none, now)
 
     now += one_of(edit rng, [0, rng.below(200)])
-    diary = copy state.forecast_of("ada", now).diary_of("ada")
+    diary = copy loading.forecast_of(state, "ada", now).diary_of("ada")
     if diary.agenda.callouts.is_empty() { continue }
     at = rng.below(diary.agenda.callouts.size)
     (early, arrives) = (diary.agenda.callouts[at], diary.route.repairs[at].way.arrives)
@@ -721,11 +722,11 @@ fn with_roads(state: State, roads: Roads, percent: Int, now: Int) -> State {
 
 // From where she is now, there's time on the slower roads to get to each callout in turn.
 fn check_slower_roads(state: State, ada: Ada, now: Int) {
-  ahead = state.forecast_of("ada", now)
+  ahead = loading.forecast_of(state, "ada", now)
   before = ahead.diary_of("ada")
   var place = meantime.doing_now(ahead, before).whereabouts.place()?.to_int() else return
   var free_at = now
-  slowed = with_roads(state, ada.roads, 800, now).forecast_of("ada", now)
+  slowed = loading.forecast_of(with_roads(state, ada.roads, 800, now), "ada", now)
   for at, callout in before.agenda.callouts {
     if callout.closed is not none { continue }
     (was, repair) = (before.route.repairs[at].way, slowed.diary_of("ada").route.repairs[at])
@@ -766,8 +767,9 @@ test "a week in which she was once to go on from a visit that slower roads kept 
 // One further back may be later, if she no longer goes straight on to it before her shift. So may
 // the next, if she has started for a callout, since the past is then worked out again.
 fn check_faster_roads(state: State, ada: Ada, now: Int) {
-  same = with_roads(state, ada.roads, 100, now).forecast_of("ada", now)
-  expect same.diary_of("ada").agenda == state.forecast_of("ada", now).diary_of("ada").agenda
+  same = loading.forecast_of(with_roads(state, ada.roads, 100, now), "ada", now)
+  expect same.diary_of("ada").agenda
+    == loading.forecast_of(state, "ada", now).diary_of("ada").agenda
   ways = same.diary_of("ada").route.repairs.map(repair => repair.way)
   next = callouts.arrivals_of(state, "ada", now).values().first() else return
   if next <= now or ways.any(way => way.leaves <= now < way.arrives) { return }

@@ -2,6 +2,7 @@
 import ./callouts
 import ./diary { Agenda }
 import ./forward
+import ./loading
 import ./missed
 import ./retiming
 import ./roster { Engineer, Factory }
@@ -47,14 +48,16 @@ pub fn save_engineer(edit state: State, id: Str, engineer: Engineer, now: Int) {
 fn retime(before: State, edit state: State, engineer: Str, now: Int) {
   claim state.keeps_visits_of(old state)
 
-  (was, ahead) = (before.forecast_of(engineer, now), state.forecast_of(engineer, now))
+  (was, ahead) =
+    (loading.forecast_of(before, engineer, now), loading.forecast_of(state, engineer, now))
   save(edit state, ahead.diary_of(engineer).agenda, retiming.retime(was, ahead, engineer), now)
 }
 
 fn fit_to_hours(before: State, edit state: State, engineer: Str, now: Int) {
   claim state.keeps_visits_of(old state)
 
-  (was, ahead) = (before.forecast_of(engineer, now), state.forecast_of(engineer, now))
+  (was, ahead) =
+    (loading.forecast_of(before, engineer, now), loading.forecast_of(state, engineer, now))
   after = ahead.diary_of(engineer)
   fitted = forward.fit_to_hours(ahead, was.diary_of(engineer), after)
   save(edit state, after.agenda, fitted.agenda, now)

@@ -4,6 +4,7 @@ import ./booking
 import ./extension
 import ./forecast { Exposure }
 import ./itinerary { Stop }
+import ./loading
 import ./missed
 import ./spans { Span }
 import ./state { State }
@@ -26,7 +27,7 @@ pub fn check_engineer(state: State, id: Str) {
 // By the forecast from the stored rows, the engineer can do the visit, and every promise that they
 // could keep without it can still be kept, at every minute from now on.
 spec fn may_book(state: State, id: Str, visit: Visit, now: Int) -> Bool {
-  (ahead, stop) = (state.forecast(now, visit.planned), state.planned_stop(id, visit))
+  (ahead, stop) = (loading.forecast_for(state, now, visit.planned), state.planned_stop(id, visit))
   diary = ahead.diary_of(visit.engineer)
   booking.can_do(ahead, diary.agenda, visit.model, stop)
     and booking.fit_in(ahead, diary, visit.model, stop) returns booked
@@ -48,7 +49,7 @@ pub fn book(edit state: State, id: Str, visit: Visit, now: Int) {
   check_laser(state, visit.factory, visit.model, visit.kind)
   check_engineer(state, visit.engineer)
 
-  ahead = state.forecast(now, visit.planned)
+  ahead = loading.forecast_for(state, now, visit.planned)
   stop = state.planned_stop(id, visit)
   if booking.refusal(ahead, ahead.diary_of(visit.engineer), visit.model, stop) is some(refusal) {
     fail refusal
@@ -96,7 +97,7 @@ pub fn rebook(
 
 // As `may_book`, for the time from a visit's present end to `until`.
 spec fn may_extend(state: State, id: Str, visit: Visit, until: Int, now: Int) -> Bool {
-  ahead = state.forecast(now, Span { ..visit.planned, until })
+  ahead = loading.forecast_for(state, now, Span { ..visit.planned, until })
   diary = ahead.diary_of(visit.engineer)
   added = Stop { ..state.planned_stop(id, visit), span: Span { from: visit.planned.until, until } }
   extension.can_stay(ahead, diary.agenda, visit.model, added)
@@ -132,7 +133,7 @@ pub fn extend(edit state: State, id: Str, until: Int, now: Int) {
     "must be within 30 days of the visit's start",
   )
 
-  ahead = state.forecast(now, planned)
+  ahead = loading.forecast_for(state, now, planned)
   diary = ahead.diary_of(visit.engineer)
   added = Stop { ..state.planned_stop(id, visit), span: Span { from: visit.planned.until, until } }
   if extension.refusal(ahead, diary, visit.model, added) is some(refusal) { fail refusal }
@@ -153,7 +154,7 @@ pub fn postpone(edit state: State, id: Str, now: Int) -> List<Exposure> {
     return []
   }
 
-  ahead = state.forecast(now, visit.planned)
+  ahead = loading.forecast_for(state, now, visit.planned)
   withdrawn = withdrawal.withdraw(ahead, ahead.diary_of(visit.engineer), id) catch hindrance {
     fail match hindrance {
       :already_over => already_over()

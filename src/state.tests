@@ -1,6 +1,6 @@
 // These tests break each rule in `State.rules` on purpose. The routes never do, so nothing else
 // would notice if a rule were weakened or removed.
-import ./emergency { Revision }
+import ./emergency { Assignment, Revision }
 import ./forecast { Exposure }
 import ./reach { Trip }
 import ./worlds

@@ -8,6 +8,7 @@ import ../booking
 import ../callouts { CalloutAtRisk }
 import ../duty
 import ../forecast { Forecast, Need }
+import ../loading
 import ../missed
 import ../spans { Span, minutes_per_day }
 import ../state { State, database }
@@ -43,7 +44,7 @@ fn show_gaps(_: SignedIn<Text>, request: Request, wanted: Wanted) -> Coverage {
   now = duty.minute_of(Clock.now())
   span = wanted.span(now)
   database.read(request, state => {
-    ahead = state.forecast(now, span)
+    ahead = loading.forecast_for(state, now, span)
     Coverage {
       period: wire.period_of(span),
       exposed: wire.exposure_views(ahead.gaps(span)),
@@ -55,11 +56,12 @@ fn show_gaps(_: SignedIn<Text>, request: Request, wanted: Wanted) -> Coverage {
 
 fn visits_at_risk(state: State, ahead: Forecast, span: Span) -> List<VisitAtRisk> {
   var found = List<VisitAtRisk>()
-  in_period = state.booked_visits(ahead).filter(((_, visit)) => visit.planned.overlaps(span))
+  in_period =
+    loading.booked_visits(state, ahead).filter(((_, visit)) => visit.planned.overlaps(span))
   for engineer, visits in in_period.group_by(((_, visit)) => visit.engineer) {
     // A visit is judged as a whole, though it may reach far outside the period.
     hours = spans.extent(visits.map(((_, visit)) => visit.planned)) else panic("no group is empty")
-    diary = state.whole_diary(engineer, ahead.travel, ahead.now, hours)
+    diary = loading.whole_diary(state, engineer, ahead.travel, ahead.now, hours)
     for (id, visit) in visits {
       stop = state.planned_stop(id, visit)
       reason = booking.later_obstacle(ahead, diary, visit.model, stop) else continue
@@ -91,7 +93,7 @@ fn show_reach(_: SignedIn<Text>, request: Request, id: Str, wanted: Wanted) -> R
   span = wanted.span(now)
   database.read(request, state => {
     _ = error.found(state.factories.get(id))
-    ahead = state.forecast(now, span)
+    ahead = loading.forecast_for(state, now, span)
     needs = ahead.needs.filter(need => need.site.factory == id)
     Reach {
       period: wire.period_of(span),

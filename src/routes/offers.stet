@@ -7,6 +7,7 @@ import server/verbs { Verbs }
 import ../dates { Offer, Wish }
 import ../duty { ClockTime }
 import ../itinerary { PackUp }
+import ../loading
 import ../roster { Id }
 import ../schedule
 import ../spans { Span, minutes_per_day }
@@ -64,7 +65,8 @@ fn list(_: SignedIn<Text>, request: Request, wanted: Wanted) -> Offers {
     schedule.check_laser(state, factory, model, wanted.kind)
     if engineer is some(id) { schedule.check_engineer(state, id) }
     wish = Wish { site: state.site(factory), model, minutes, pack_up, engineer, earliest, latest }
-    found = dates.find(state.forecast(duty.minute_of(now), span), wish, days, wanted.limit)
+    found =
+      dates.find(loading.forecast_for(state, duty.minute_of(now), span), wish, days, wanted.limit)
     Offers { offers: found.map(view) }
   })
 }
