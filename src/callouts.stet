@@ -5,12 +5,12 @@ import ./contract_clock { ContractClock }
 import ./diary { Agenda, Diary }
 import ./dispatch { Breakdown, Sending }
 import ./emergency { Assignment, Emergency, RepairMinutes, Revision, Unanswered }
-import ./forecast { Forecast, Need }
+import ./forecast { Forecast, Need, SoloForecast }
 import ./forward
 import ./itinerary { Stop }
 import ./queue { Callout }
 import ./listing { Listing, most_exposures }
-import ./loading { forecast_from, span_from }
+import ./loading { forecast_from, forecast_of, needs_in, span_from }
 import ./missed
 import ./moving_up
 import ./relief { Advice }
@@ -45,7 +45,7 @@ spec fn is_recorded(
     and saved.model == model
     and saved.reported == reported.reported
     and saved.repair == repair
-    and is_promised_as_covered(loading.needs_in(before, span_from(saved.reported)), saved)
+    and is_promised_as_covered(needs_in(before, span_from(saved.reported)), saved)
     and match saved.answer {
       :nobody(_) => choose(before, ahead, id, reported, named) fails _
         and saved.exposed == reported.exposed
@@ -87,7 +87,7 @@ fn answer(edit state: State, id: Str, take emergency: Emergency, named: Text?, n
   ahead = forecast_from(state, now)
 
   // A second try may come so long after the report that this forecast doesn't reach back to it.
-  promised_by = due_by(loading.needs_in(state, span_from(emergency.reported)), emergency)
+  promised_by = due_by(needs_in(state, span_from(emergency.reported)), emergency)
   sending = choose(state, ahead, id, emergency, named) catch why {
     state.emergencies.put(id, Emergency { ..emergency, promised_by, answer: :nobody(why) })
     return
@@ -254,8 +254,7 @@ pub fn close(edit state: State, id: Str, now: Int) {
     else return mark_closed(edit state, id, now, is_called_off: false)
 
   missed.note(edit state, assignment.engineer, now)
-  ahead = loading.forecast_of(state, assignment.engineer, now)
-  before = ahead.diary_of(assignment.engineer)
+  SoloForecast { ahead, diary: before } = forecast_of(state, assignment.engineer, now)
   at = before.agenda.callouts.find_where(callout => callout.emergency == id)
     else panic("an open emergency is in its engineer's diary")
 
@@ -268,9 +267,9 @@ pub fn close(edit state: State, id: Str, now: Int) {
 
   mark_closed(edit state, id, now, is_called_off: release is :called_off(_))
 
-  reloaded = loading.forecast_of(state, assignment.engineer, now)
-  after = reloaded.diary_of(assignment.engineer)
-  save_changes(edit state, after.agenda, forward.bring_forward(reloaded, before, after).agenda)
+  after = forecast_of(state, assignment.engineer, now)
+  sooner = forward.bring_forward(after.ahead, before, after.diary)
+  save_changes(edit state, after.diary.agenda, sooner.agenda)
 }
 
 fn mark_closed(edit state: State, id: Str, now: Int, is_called_off: Bool) {
@@ -282,8 +281,7 @@ fn mark_closed(edit state: State, id: Str, now: Int, is_called_off: Bool) {
 
 // When the engineer will arrive at each of their open callouts by present plans, or did arrive.
 pub fn arrivals_of(state: State, engineer: Str, now: Int) -> Map<Text, Int> {
-  ahead = loading.forecast_of(state, engineer, now)
-  diary = ahead.diary_of(engineer)
+  diary = forecast_of(state, engineer, now).diary
   var found = Map<Text, Int>()
   for at, callout in diary.agenda.callouts {
     if callout.closed is none { found[callout.emergency] = waiting.expected(diary, at) }
@@ -298,8 +296,7 @@ pub data CalloutAtRisk { emergency: Text, reason: Risk }
 pub fn at_risk(state: State, now: Int) -> List<CalloutAtRisk> {
   var found = List<(Int, CalloutAtRisk)>()
   for engineer in state.called_out() {
-    ahead = loading.forecast_of(state, engineer, now)
-    diary = ahead.diary_of(engineer)
+    diary = forecast_of(state, engineer, now).diary
     for at, Callout { emergency, closed, .. } in diary.agenda.callouts {
       if closed is not none { continue }
       terms = state.emergencies.read(emergency, saved => (saved.reported, saved.promised_by))

@@ -675,11 +675,10 @@ test "once her visits are called off, in any order, she waits for none of them" 
       _ = schedule.cancel(edit freed, visit, now) catch error.Error { status: 409, .. } { [] }
     }
 
-    (before, after) = (loading.forecast_of(state, "a", now), loading.forecast_of(freed, "a", now))
-    base = before.diary_of("a").agenda.base
-    away = after.diary_of("a").route.stints.last_where(stint => stint.whereabouts != :free(base))
-    expect max(now, away?.span.until else now)
-      == home_by(before.diary_of("a").route.at(now), base, now)
+    (before, after) = (forecast_of(state, "a", now), forecast_of(freed, "a", now))
+    base = before.diary.agenda.base
+    away = after.diary.route.stints.last_where(stint => stint.whereabouts != :free(base))
+    expect max(now, away?.span.until else now) == home_by(before.diary.route.at(now), base, now)
   }
 }
 

@@ -43,13 +43,17 @@ pub fn Emergency.all_exposed(self) -> List<Exposure> {
   @exposed + @revisions.flat_map(revision => revision.exposed)
 }
 
-pub data EmergencyIndexes { diary: store.Index<(Text, Int)> }
+// An open emergency stays in its engineer's diary, however long ago it should have ended. A closed
+// one is found by its engineer and its time of closing.
+pub data EmergencyIndexes { open: store.Index<Text>, closed: store.Index<(Text, Int)> }
 
-// An open emergency stays in its engineer's diary, however long ago it should have ended.
 pub EmergencyIndexes is store.Indexes<Text, Emergency> {
   fn add_keys(edit self, _id: Text, emergency: Emergency) {
-    if emergency.answer is :sent(assignment) and not emergency.was_called_off {
-      @diary.add((assignment.engineer, emergency.closed else Int.max_value()))
+    :sent(assignment) = emergency.answer else return
+    if emergency.was_called_off { return }
+    match emergency.closed {
+      none => @open.add(assignment.engineer)
+      some(minute) => @closed.add((assignment.engineer, minute))
     }
   }
 }

@@ -38,6 +38,10 @@ pub fn Need.window(self, span: Span) -> Span {
 // It says nothing about the minutes before `now`.
 pub data Forecast { now: Int, travel: Travel, needs: List<Need>, diaries: List<Diary> }
 
+// One engineer's diary. `ahead` has only the time and their travel times, which is enough to plan
+// their work but says nothing about cover.
+pub data SoloForecast { ahead: Forecast, diary: Diary }
+
 // Whether some trained engineer could keep the promise, for a breakdown at this minute.
 pub spec fn Forecast.covers(self, need: Need, breakdown: Int) -> Bool {
   any diary in @diaries {

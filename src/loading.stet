@@ -1,7 +1,7 @@
 // Making forecasts and diaries from the stored rows.
 import ./contract_clock { longest_promise }
 import ./diary { Agenda, Diary }
-import ./forecast { Forecast, Need }
+import ./forecast { Forecast, Need, SoloForecast }
 import ./itinerary { Site }
 import ./roster { Engineer }
 import ./spans { Span }
@@ -41,8 +41,8 @@ pub fn forecast_from(state: State, now: Int) -> Forecast {
   forecast_for(state, now, span_from(now))
 }
 
-// Returns a forecast from now with no promises and only this diary, which is much quicker to make.
-pub fn forecast_of(state: State, engineer: Str, now: Int) -> Forecast {
+// Returns one engineer's forecast from now, which is much quicker to make than everyone's.
+pub fn forecast_of(state: State, engineer: Str, now: Int) -> SoloForecast {
   row = state.engineers.get(engineer) else panic("engineers are never removed")
   horizon = horizon_of(span_from(now))
   agenda = agenda_of(state, engineer, row, horizon, now, hours: horizon)
@@ -64,7 +64,7 @@ pub fn forecast_of(state: State, engineer: Str, now: Int) -> Forecast {
     diary = Diary(travel, Agenda { ..agenda, on_duty: row.on_duty(whole) }, now)
   }
 
-  Forecast { now, travel, needs: [], diaries: [diary] }
+  SoloForecast { ahead: Forecast { now, travel, needs: [], diaries: [] }, diary }
 }
 
 // Returns a diary with all the work that the engineer has to come, so that whether they're late for
@@ -85,9 +85,13 @@ fn agenda_of(
   hours: Span,
 ) -> Agenda {
   // A queue can run on for weeks, and its times hang on all the work from before it began.
-  first_sent = state.open_callouts(id).map(open => open.plan.sent).min()
+  open = state.open_callouts(id)
+  first_sent = open.map(callout => callout.plan.sent).min()
   since = min(horizon.from, min(now, first_sent else now) - forecast_margin)
-  has_queue = first_sent is not none
+  stops = state.stops(id, if open.is_empty() { horizon } else { Span { ..horizon, from: since } })
+  var callouts = state.closed_callouts(id, since)
+  callouts.append(open)
+  callouts.sort_by(callout => callout.plan.turn)
   Agenda {
     engineer: id,
     base: engineer.base,
@@ -95,8 +99,8 @@ fn agenda_of(
     zone: engineer.zone,
     on_duty: engineer.on_duty(hours),
     leave: engineer.leave,
-    stops: state.stops(id, if has_queue { Span { ..horizon, from: since } } else { horizon }),
-    callouts: state.callouts(id, since),
+    stops,
+    callouts,
   }
 }
 

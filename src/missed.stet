@@ -1,6 +1,6 @@
 // Visits that callouts kept their engineer from altogether.
 import ./diary { Agenda }
-import ./forecast { Forecast }
+import ./forecast { Forecast, SoloForecast }
 import ./itinerary { Itinerary, Stop }
 import ./loading
 import ./spans { Span, minutes_per_day }
@@ -14,8 +14,7 @@ pub fn visits_of(state: State, engineer: Str, now: Int) -> List<Text> {
     .filter(stop => stop.span.until <= now)
   if ended.is_empty() { return [] }
 
-  ahead = loading.forecast_of(state, engineer, now)
-  diary = ahead.diary_of(engineer)
+  SoloForecast { ahead, diary } = loading.forecast_of(state, engineer, now)
   missed = ended.filter(stop => {
     visit = state.visits.get(stop.visit) else panic("visits are never removed")
     visit.status is :booked

@@ -10,7 +10,7 @@ import ./contract_clock { Promise }
 import ./dates { Offer, Wish }
 import ./duty { Shift, Weekday }
 import ./emergency { Emergency }
-import ./forecast { Exposure }
+import ./forecast { Exposure, SoloForecast }
 import ./loading
 import ./meantime
 import ./replanning
@@ -244,8 +244,8 @@ fn check_missed(state: State, ada: Ada) {
     _ = schedule.postpone(edit trial, id, ada.now) catch error.Error { status: 409, .. } { [] }
     is_missed = not ada.attended.has(visit.planned.from) and ada.now < visit.planned.until + 7 * day
     expect trial.visits.get(id)?.status == if is_missed { :postponed } else { :booked }
-    expect loading.forecast_of(trial, "ada", ada.now).diary_of("ada").route
-      == loading.forecast_of(state, "ada", ada.now).diary_of("ada").route
+    expect loading.forecast_of(trial, "ada", ada.now).diary.route
+      == loading.forecast_of(state, "ada", ada.now).diary.route
   }
 }
 
@@ -629,14 +629,14 @@ test "a week in which she once left a visit that couldn't be abandoned" { play(6
 // again. It's none if that would put it ahead of another callout.
 fn as_a_new_report(state: State, id: Str, now: Int) -> Int? {
   var trial = copy state
-  queue = copy loading.forecast_of(state, "ada", now).diary_of("ada").agenda.callouts
+  queue = copy loading.forecast_of(state, "ada", now).diary.agenda.callouts
   at = queue.find_where(callout => callout.emergency == id) else panic("it isn't in the queue")
   for callout in reverse queue[at..] { callouts.close(edit trial, callout.emergency, now) }
 
   (factory, repair) = (queue[at].site.factory, queue[at].repair)
   emergency = Emergency { factory, model: "tx5", reported: now, repair }
   callouts.record(edit trial, "new", emergency, none, now)
-  last = try loading.forecast_of(trial, "ada", now).diary_of("ada").agenda.callouts.last()
+  last = try loading.forecast_of(trial, "ada", now).diary.agenda.callouts.last()
   if last.emergency == "new" { callouts.arrivals_of(trial, "ada", now).get("new") } else { none }
 }
 
@@ -650,7 +650,7 @@ fn play_early_ends(seed: Int) {
     callouts.record(edit state, id, emergency, none, now)
 
     now += one_of(edit rng, [0, rng.below(200)])
-    diary = copy loading.forecast_of(state, "ada", now).diary_of("ada")
+    diary = copy loading.forecast_of(state, "ada", now).diary
     if diary.agenda.callouts.is_empty() { continue }
     at = rng.below(diary.agenda.callouts.size)
     (early, arrives) = (diary.agenda.callouts[at], diary.route.repairs[at].way.arrives)
@@ -722,14 +722,13 @@ fn with_roads(state: State, roads: Roads, percent: Int, now: Int) -> State {
 
 // From where she is now, there's time on the slower roads to get to each callout in turn.
 fn check_slower_roads(state: State, ada: Ada, now: Int) {
-  ahead = loading.forecast_of(state, "ada", now)
-  before = ahead.diary_of("ada")
+  SoloForecast { ahead, diary: before } = loading.forecast_of(state, "ada", now)
   var place = meantime.doing_now(ahead, before).whereabouts.place()?.to_int() else return
   var free_at = now
   slowed = loading.forecast_of(with_roads(state, ada.roads, 800, now), "ada", now)
   for at, callout in before.agenda.callouts {
     if callout.closed is not none { continue }
-    (was, repair) = (before.route.repairs[at].way, slowed.diary_of("ada").route.repairs[at])
+    (was, repair) = (before.route.repairs[at].way, slowed.diary.route.repairs[at])
     meanwhile = meantime.before_callout(ahead, before, at)
     has_started = min(was.leaves, callout.plan.trip.leaves) <= now < was.arrives
     if has_started or meantime.has_had_to_leave(ahead, meanwhile, callout.site, was) { return }
@@ -768,9 +767,8 @@ test "a week in which she was once to go on from a visit that slower roads kept 
 // the next, if she has started for a callout, since the past is then worked out again.
 fn check_faster_roads(state: State, ada: Ada, now: Int) {
   same = loading.forecast_of(with_roads(state, ada.roads, 100, now), "ada", now)
-  expect same.diary_of("ada").agenda
-    == loading.forecast_of(state, "ada", now).diary_of("ada").agenda
-  ways = same.diary_of("ada").route.repairs.map(repair => repair.way)
+  expect same.diary.agenda == loading.forecast_of(state, "ada", now).diary.agenda
+  ways = same.diary.route.repairs.map(repair => repair.way)
   next = callouts.arrivals_of(state, "ada", now).values().first() else return
   if next <= now or ways.any(way => way.leaves <= now < way.arrives) { return }
 

@@ -2,7 +2,7 @@
 import ./callouts
 import ./diary { Agenda }
 import ./forward
-import ./loading
+import ./loading { forecast_of }
 import ./missed
 import ./retiming
 import ./roster { Engineer, Factory }
@@ -48,19 +48,16 @@ pub fn save_engineer(edit state: State, id: Str, engineer: Engineer, now: Int) {
 fn retime(before: State, edit state: State, engineer: Str, now: Int) {
   claim state.keeps_visits_of(old state)
 
-  (was, ahead) =
-    (loading.forecast_of(before, engineer, now), loading.forecast_of(state, engineer, now))
-  save(edit state, ahead.diary_of(engineer).agenda, retiming.retime(was, ahead, engineer), now)
+  (was, changed) = (forecast_of(before, engineer, now), forecast_of(state, engineer, now))
+  save(edit state, changed.diary.agenda, retiming.retime(was, changed), now)
 }
 
 fn fit_to_hours(before: State, edit state: State, engineer: Str, now: Int) {
   claim state.keeps_visits_of(old state)
 
-  (was, ahead) =
-    (loading.forecast_of(before, engineer, now), loading.forecast_of(state, engineer, now))
-  after = ahead.diary_of(engineer)
-  fitted = forward.fit_to_hours(ahead, was.diary_of(engineer), after)
-  save(edit state, after.agenda, fitted.agenda, now)
+  (was, changed) = (forecast_of(before, engineer, now), forecast_of(state, engineer, now))
+  fitted = forward.fit_to_hours(changed.ahead, was.diary, changed.diary)
+  save(edit state, changed.diary.agenda, fitted.agenda, now)
 }
 
 fn save(edit state: State, was: Agenda, agenda: Agenda, now: Int) {

@@ -12,7 +12,7 @@
 // 5. Put it in the diary, and see that it doesn't now begin in the past (`with_plan`).
 import ./diary { Agenda, Diary }
 import ./diversion
-import ./forecast { Forecast }
+import ./forecast { Forecast, SoloForecast }
 import ./itinerary { Stint, Stop }
 import ./outset { Outset }
 import ./queue { Callout, Plan }
@@ -37,13 +37,13 @@ fn Start.origin(self) -> Id? {
 }
 
 // Takes the forecasts from before and after the change, which have the same work in the same order.
-pub fn retime(was: Forecast, ahead: Forecast, engineer: Str) -> Agenda {
-  old_diary = was.diary_of(engineer)
-  var diary = copy ahead.diary_of(engineer)
-  for at in 0..old_diary.agenda.callouts.size {
-    if not has_own_trip_to_come(old_diary, at, ahead.now) { continue }
-    outset = Outset(was, old_diary, at)
-    before = TripOnMap { ahead: was, diary: old_diary, outset }
+pub fn retime(was: SoloForecast, changed: SoloForecast) -> Agenda {
+  ahead = changed.ahead
+  var diary = copy changed.diary
+  for at in 0..was.diary.agenda.callouts.size {
+    if not has_own_trip_to_come(was.diary, at, ahead.now) { continue }
+    outset = Outset(was.ahead, was.diary, at)
+    before = TripOnMap { ahead: was.ahead, diary: was.diary, outset }
     plan = retimed(before, TripOnMap { ahead, diary, outset })
     diary = with_plan(ahead, diary, at, plan)
   }

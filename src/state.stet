@@ -39,7 +39,7 @@ pub fn State.save_travel(edit self, travel: Travel) {
 
 // The engineers who have an open callout.
 pub fn State.called_out(self) -> List<Text> {
-  @engineers.all().keys().filter(id => not @open_callouts(id).is_empty())
+  @engineers.all().keys().filter(id => @emergencies.count_by(it => it.open, id) > 0)
 }
 
 // Returns the engineer's visits that take up any of `span`.
@@ -60,20 +60,25 @@ pub fn State.stops(self, engineer: Str, span: Span) -> List<Stop> {
 }
 
 pub fn State.open_callouts(self, engineer: Str) -> List<Callout> {
-  @callouts(engineer, Int.max_value())
+  @emergencies.all_with_key(it => it.open, engineer).map(row => @callout(row.key(), row.value()))
 }
 
-pub fn State.callouts(self, engineer: Str, since: Int) -> List<Callout> {
-  rows = @emergencies.all_by(it => it.diary).under(engineer).from((engineer, since))
-  queue = rows.map(row => {
-    Emergency { factory, repair, closed, answer, .. } = row.value()
-    :sent(assignment) = answer else panic("only these are indexed")
-    plan = @new_plans.get(row.key()) else assignment.plan
-    is_named = assignment.is_named
-    Callout { emergency: row.key(), site: @site(factory), repair, plan, closed, is_named }
-  })
+// The engineer's callouts that were closed at `since` or later.
+pub fn State.closed_callouts(self, engineer: Str, since: Int) -> List<Callout> {
+  rows = @emergencies.all_by(it => it.closed).under(engineer).from((engineer, since))
+  rows.map(row => @callout(row.key(), row.value()))
+}
 
-  queue.sorted_by(callout => callout.plan.turn)
+fn State.callout(self, id: Str, emergency: Emergency) -> Callout {
+  :sent(assignment) = emergency.answer else panic("only these are indexed")
+  Callout {
+    emergency: id,
+    site: @site(emergency.factory),
+    repair: emergency.repair,
+    plan: @new_plans.get(id) else assignment.plan,
+    closed: emergency.closed,
+    is_named: assignment.is_named,
+  }
 }
 
 pub fn State.planned_stop(self, id: Str, visit: Visit) -> Stop {
