@@ -6,9 +6,10 @@ import time
 import server/saved_state
 import ./booking
 import ./dates { Wish }
-import ./duty { Shift, Weekday }
+import ./duty { Shift }
 import ./extension
 import ./forecast { Exposure }
+import ./helpers { daily, o_clock, one_of }
 import ./itinerary { Itinerary, PackUp, Stint, Stop, Whereabouts }
 import ./replanning
 import ./roster { Cover, Engineer, Factory, Id }
@@ -28,10 +29,6 @@ const milestones = Map.of_pairs([("a", 0), ("b", 45), ("c", 130), ("d", 301)])
 fn milestone(place: Str) -> Int { milestones.get(place) else panic("no place") }
 
 fn distance(from: Str, to: Str) -> Int { (milestone(from) - milestone(to)).abs() }
-
-fn one_of<T: Copy>(edit rng: Rng, choices: [T]) -> T { choices[rng.below(choices.size)] }
-
-fn o_clock(hour: Int) -> time.TimeOfDay { time.TimeOfDay.of(hour, 0, 0) else panic("not an hour") }
 
 fn random_company(edit rng: Rng) -> State {
   var state = State {}, travel = Travel.new()
@@ -58,7 +55,7 @@ fn random_company(edit rng: Rng) -> State {
       base: one_of(edit rng, names),
       models: copy models[..=rng.below(2)],
       zone: "UTC",
-      shifts: [Shift { days: copy Weekday.all, from: o_clock(from), until: o_clock(until) }],
+      shifts: [daily(from, until)],
       leave: [Span { from: monday + day, until: monday + day + 1 + rng.below(600) }],
     })
   }
@@ -72,7 +69,7 @@ fn add_cover(edit state: State, edit rng: Rng) {
     if rng.below(5) == 0 { continue }
     hours = List.filled_by(1 + rng.below(2), _ => {
       (from, until) = one_of(edit rng, [(8, 17), (8, 12), (13, 17), (22, 6), (6, 20)])
-      Shift { days: copy Weekday.all, from: o_clock(from), until: o_clock(until) }
+      daily(from, until)
     })
 
     closes = monday + rng.below(3 * day)
@@ -596,7 +593,7 @@ fn change_plans(edit state: State, edit rng: Rng, id: Str, now: Int) {
 fn change_hours(edit state: State, edit rng: Rng, now: Int) {
   was = state.engineers.get("a") else panic("no engineer")
   (from, until) = one_of(edit rng, [(0, 0), (8, 17), (20, 6)])
-  shift = Shift { days: copy Weekday.all, from: o_clock(from), until: o_clock(until) }
+  shift = daily(from, until)
   away = Span { from: now - 1, until: now + one_of(edit rng, [0, rng.below(day)]) }
   replanning.save_engineer(edit state, "a", Engineer { ..was, shifts: [shift], leave: [away] }, now)
 }

@@ -162,9 +162,8 @@ test "a change of contract doesn't move the deadline once someone has been sent"
 test "a dispatch counts from the report, however long ago that was" with scenarios {
   with_server(() => {
     desk = office_company()
-    report = `{"factory":"press","model":"tx5","engineer":"nobody"}`
     set_clock("05T16:00")
-    unanswered = desk.post("/emergencies", report)
+    unanswered = breakdown(desk, "press", engineer: "nobody")
     expect unanswered.text_at("promised_by") == march("08T11:00")
 
     set_clock("30T09:00")

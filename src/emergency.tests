@@ -1,7 +1,6 @@
 // Emergencies that earlier versions saved.
-import time
 import ./callouts
-import ./duty { Shift, Weekday }
+import ./helpers { daily }
 import ./loading
 import ./roster { Engineer, Factory }
 import ./spans { Span }
@@ -106,16 +105,8 @@ fn company() -> State {
   state.factories.put("mill", Factory { place: "graz", models: ["tx5"], response_minutes: 9 })
   state.factories.put("forge", Factory { place: "kiel", models: ["tx5"], response_minutes: 9 })
 
-  midnight = time.TimeOfDay.of(0, 0, 0) else panic("not a time")
-  shifts: List<Shift> = [Shift { days: copy Weekday.all, from: midnight, until: midnight }]
-  state.engineers.put("ada", Engineer {
-    base: "ulm",
-    models: ["tx5"],
-    zone: "UTC",
-    shifts,
-    leave: [],
-  })
-
+  ada = Engineer { base: "ulm", models: ["tx5"], zone: "UTC", shifts: [daily(0, 0)], leave: [] }
+  state.engineers.put("ada", ada)
   state
 }
 

@@ -3,12 +3,13 @@ import json
 import tasks
 import server/scenarios { Reply, TestClient }
 import ./scenes {
-  add_engineer, exposed_in, march, set_clock, small_company, visit_body, with_server,
+  add_engineer, call_ada, exposed_in, march, put_on_days, set_clock, small_company, visit_body,
+  with_server,
 }
 
 // Ben lives in bonn, and Ada has a visit at the mill from 09:00 until 12:00 on the 2nd. Returns
 // its path.
-fn company_with_a_visit(pack_up: Int? = none) -> (TestClient, Text) {
+fn company_with_ben_and_a_visit(pack_up: Int? = none) -> (TestClient, Text) {
   desk = small_company()
   add_engineer(desk, "ben", "bonn")
   (desk, book(desk, visit_body("ada", "mill", "02T09:00", "02T12:00", pack_up)))
@@ -38,11 +39,6 @@ fn verdict(desk: TestClient, visit: Str, until: Str) -> Text {
   reply.text_at("error")
 }
 
-fn call_ada(desk: TestClient, factory: Str, repair: Int = 240) -> Reply {
-  report = json.object().put("factory", factory).put("model", "tx5").put("engineer", "ada")
-  desk.post("/emergencies", report.put("repair_minutes", repair).finish())
-}
-
 test "an extended visit is the same visit with a later end, even after a restart" with scenarios {
   with_server(() => {
     desk = small_company()
@@ -64,7 +60,7 @@ test "an extended visit is the same visit with a later end, even after a restart
 
 test "reach goes by the new end" with scenarios {
   with_server(() => {
-    (desk, visit) = company_with_a_visit()
+    (desk, visit) = company_with_ben_and_a_visit()
     reach = "/factories/press/reach?from={march("02T10:00")}"
     expect desk.get(reach).text_at("models.0.engineers.0.engineer") == "ada"
     expect desk.get(reach).int_at("models.0.engineers.0.response_minutes") == 300
@@ -75,7 +71,7 @@ test "reach goes by the new end" with scenarios {
 
 test "offers and bookings go by the new end" with scenarios {
   with_server(() => {
-    (desk, visit) = company_with_a_visit()
+    (desk, visit) = company_with_ben_and_a_visit()
     ask = "/offers?factory=mill&model=tx5&minutes=60&engineer=ada&from=2027-03-02&earliest=09:00"
     expect desk.get(ask).text_at("offers.0.from") == march("02T12:00")
     expect verdict(desk, visit, "02T15:00") == "extended"
@@ -88,7 +84,7 @@ test "offers and bookings go by the new end" with scenarios {
 test "a visit that's under way is extended twice, and a callout waits for its new end"
     with scenarios {
   with_server(() => {
-    (desk, visit) = company_with_a_visit()
+    (desk, visit) = company_with_ben_and_a_visit()
     set_clock("02T11:59")
     expect verdict(desk, visit, "02T13:00") == "extended"
     set_clock("02T12:30")
@@ -101,7 +97,7 @@ test "a visit that's under way is extended twice, and a callout waits for its ne
 
 test "a visit can still be abandoned in its added time" with scenarios {
   with_server(() => {
-    (desk, visit) = company_with_a_visit(pack_up: 30)
+    (desk, visit) = company_with_ben_and_a_visit(pack_up: 30)
     set_clock("02T11:00")
     expect extend(desk, visit, "02T15:00").int_at("pack_up_minutes") == 30
     set_clock("02T13:30")
@@ -113,7 +109,7 @@ test "a visit can still be abandoned in its added time" with scenarios {
 
 test "the new end is a later whole minute, within 30 days of the start" with scenarios {
   with_server(() => {
-    (desk, visit) = company_with_a_visit()
+    (desk, visit) = company_with_ben_and_a_visit()
     for until in ["03-02T12:00:00", "03-02T11:00:00", "03-02T13:00:30", "04-01T09:01:00"] {
       expect extend_to(desk, visit, "2027-{until}Z").status() == 400
       expect desk.get(visit).text_at("until") == march("02T12:00")
@@ -125,7 +121,7 @@ test "the new end is a later whole minute, within 30 days of the start" with sce
 
 test "a visit whose end has come is over, even if it was missed" with scenarios {
   with_server(() => {
-    (desk, visit) = company_with_a_visit()
+    (desk, visit) = company_with_ben_and_a_visit()
     is_missed = each(false, true)
     set_clock("02T07:00")
     if is_missed { _ = call_ada(desk, "press") }
@@ -137,7 +133,7 @@ test "a visit whose end has come is over, even if it was missed" with scenarios 
 
 test "only a booked visit is extended" with scenarios {
   with_server(() => {
-    (desk, visit) = company_with_a_visit()
+    (desk, visit) = company_with_ben_and_a_visit()
     expect desk.post("{visit}/{each("postpone", "cancel")}", "").status() == 200
     expect verdict(desk, visit, "02T15:00") == "wrong_status"
     expect extend(desk, "/visits/nothing", "02T15:00").status() == 404
@@ -146,7 +142,7 @@ test "only a booked visit is extended" with scenarios {
 
 test "any coordinator can extend a visit, and retry with an idempotency key" with scenarios {
   with_server(() => {
-    (admin, visit) = company_with_a_visit()
+    (admin, visit) = company_with_ben_and_a_visit()
     _ = scenes.add_coordinator(admin, "cleo")
     desk = scenes.log_in("cleo")
     keyed = desk.with_header("idempotency-key", "more-time")
@@ -170,7 +166,7 @@ test "an extension is refused if it would leave a factory out of reach" with sce
 
 test "there has to be time to get to her next visit" with scenarios {
   with_server(() => {
-    (desk, visit) = company_with_a_visit(each(none, some(30)))
+    (desk, visit) = company_with_ben_and_a_visit(each(none, some(30)))
     (factory, from) = each(("mill", "02T14:00"), ("press", "02T17:00"))
     _ = book(desk, visit_body("ada", factory, from, "02T18:00"))
     for until in ["02T14:01", "02T17:30", "03T12:00"] {
@@ -185,8 +181,8 @@ test "there has to be time to get to her next visit" with scenarios {
 test "the added time may span a night, but has to end on duty and keep clear of leave"
     with scenarios {
   with_server(() => {
-    (desk, visit) = company_with_a_visit()
-    add_engineer(desk, "ada", "ulm", "08:00", "17:00", leave: [("04T10:00", "04T11:00")])
+    (desk, visit) = company_with_ben_and_a_visit()
+    put_on_days(desk, leave: [("04T10:00", "04T11:00")])
     expect verdict(desk, visit, "02T17:01") == "off_duty"
     expect verdict(desk, visit, "02T17:00") == "extended"
     expect verdict(desk, visit, "03T08:00") == "off_duty"
@@ -197,7 +193,7 @@ test "the added time may span a night, but has to end on duty and keep clear of 
 
 test "only the added time is judged by her duty hours and leave" with scenarios {
   with_server(() => {
-    (desk, visit) = company_with_a_visit()
+    (desk, visit) = company_with_ben_and_a_visit()
     set_clock(each("01T10:00", "02T11:30"))
     add_engineer(desk, "ada", "ulm", "10:00", "17:00", leave: [("02T10:30", "02T11:00")])
     expect verdict(desk, visit, "02T15:00") == "extended"
@@ -206,7 +202,7 @@ test "only the added time is judged by her duty hours and leave" with scenarios 
 
 test "she has to be trained still, and to have a way there unless it has started" with scenarios {
   with_server(() => {
-    (desk, visit) = company_with_a_visit()
+    (desk, visit) = company_with_ben_and_a_visit()
     scenes.add_leg(desk, "kiel", "bonn", 600)
     add_engineer(desk, "ada", "kiel")
     expect verdict(desk, visit, "02T15:00") == "no_travel_time"
@@ -223,7 +219,7 @@ test "she has to be trained still, and to have a way there unless it has started
 
 test "a callout that's waiting for the visit to end isn't kept waiting" with scenarios {
   with_server(() => {
-    (desk, visit) = company_with_a_visit(each(none, some(30)))
+    (desk, visit) = company_with_ben_and_a_visit(each(none, some(30)))
     set_clock("02T11:45")
     reported = call_ada(desk, "press")
     arrives = scenes.expected(desk, reported)
@@ -237,7 +233,7 @@ test "a callout that's waiting for the visit to end isn't kept waiting" with sce
 
 test "a visit that she'll be late for is extended, unless she'd miss it altogether" with scenarios {
   with_server(() => {
-    (desk, visit) = company_with_a_visit()
+    (desk, visit) = company_with_ben_and_a_visit()
     set_clock("02T05:00")
     reported = call_ada(desk, "press", repair: 120)
     expect verdict(desk, visit, "02T15:00") == "busy"
@@ -249,7 +245,7 @@ test "a visit that she'll be late for is extended, unless she'd miss it altogeth
 
 test "a visit is extended through a repair in the same factory" with scenarios {
   with_server(() => {
-    (desk, visit) = company_with_a_visit()
+    (desk, visit) = company_with_ben_and_a_visit()
     set_clock(each("02T07:00", "02T10:00"))
     reported = call_ada(desk, "mill", repair: 360)
     expect verdict(desk, visit, "02T12:30") == "extended"
@@ -262,7 +258,7 @@ test "a visit is extended through a repair in the same factory" with scenarios {
 
 test "a callout that follows a repair beside the visit isn't kept waiting" with scenarios {
   with_server(() => {
-    (desk, visit) = company_with_a_visit(each(none, some(30)))
+    (desk, visit) = company_with_ben_and_a_visit(each(none, some(30)))
     set_clock("02T10:00")
     _ = call_ada(desk, "mill")
     waiting = call_ada(desk, "press")
@@ -273,7 +269,7 @@ test "a callout that follows a repair beside the visit isn't kept waiting" with 
 
 test "nor is one that a repair has held up, since that may end early" with scenarios {
   with_server(() => {
-    (desk, visit) = company_with_a_visit()
+    (desk, visit) = company_with_ben_and_a_visit()
     set_clock("02T10:00")
     (waiting, beside) = (call_ada(desk, "press"), call_ada(desk, "mill"))
     expect scenes.expected(desk, waiting) == march("02T17:00")
@@ -298,7 +294,7 @@ test "a repair that may end early doesn't hide what the added time would expose"
 
 test "no time is added ahead of a callout that waits for the morning" with scenarios {
   with_server(() => {
-    (desk, visit) = company_with_a_visit()
+    (desk, visit) = company_with_ben_and_a_visit()
     add_engineer(desk, "ben", "bonn", leave: [("02T00:00", "04T00:00")])
     add_engineer(desk, "ada", "ulm", "08:00", "11:00")
     set_clock("02T11:30")
@@ -315,7 +311,7 @@ test "no time is added ahead of a callout that waits for the morning" with scena
 
 test "a visit is extended though packing up the one before it runs into its start" with scenarios {
   with_server(() => {
-    (desk, _) = company_with_a_visit(pack_up: 30)
+    (desk, _) = company_with_ben_and_a_visit(pack_up: 30)
     visit = book(desk, visit_body("ada", "mill", "02T12:00", "02T18:00"))
     set_clock("02T10:00")
     (beside, false_alarm) = (call_ada(desk, "mill", repair: 60), call_ada(desk, "press"))
@@ -345,7 +341,7 @@ test "whatever fails, an acknowledged extension is kept, and another doesn't sho
     with scenarios {
   set_time_limit(5m)
   with_server(() => {
-    (desk, visit) = company_with_a_visit()
+    (desk, visit) = company_with_ben_and_a_visit()
     ends: List<Text> = ["02T15:00", "02T13:00"]
     replies = simulate(() => tasks.map_index(2, i => extend(desk, visit, ends[i])))
     saved = desk.get(visit).text_at("until")

@@ -1,15 +1,15 @@
 // Scenes in which waiting callouts may get Ada sooner: a repair ends early, or her hours change.
 import server/scenarios { Reply, TestClient, power_loss, start }
 import ./scenes {
-  add_engineer, add_factory, add_leg, at_risk, breakdown, close_emergency, estimate, expected,
-  exposed_in, latest, march, set_clock, small_company, visit_body, with_server,
+  add_engineer, add_factory, add_leg, at_risk, breakdown, close_emergency, company_on_days,
+  estimate, expected, exposed_in, latest, march, put_on_days, set_clock, small_company, visit_body,
+  with_server,
 }
 
 // Ada works from 08:00 to 17:00, and will be at the mill from 14:00 until 18:00 on the 2nd. The
 // press waits for the morning.
 fn mill_and_then_press() -> (TestClient, Reply, Reply) {
-  desk = small_company()
-  add_engineer(desk, "ada", "ulm", "08:00", "17:00")
+  desk = company_on_days()
   set_clock("02T13:00")
   (mill, press) = (breakdown(desk, "mill"), breakdown(desk, "press"))
   expect mill.text_at("arrives") == march("02T14:00")
@@ -61,7 +61,7 @@ test "a callout further back gets her sooner too" with scenarios {
   with_server(() => {
     desk = small_company()
     add_factory(desk, "forge", "ulm", 1440)
-    add_engineer(desk, "ada", "ulm", "08:00", "17:00")
+    put_on_days(desk)
     set_clock("02T08:00")
     (mill, forge) = (breakdown(desk, "mill", 420), breakdown(desk, "forge", 60))
     press = breakdown(desk, "press")
@@ -95,7 +95,7 @@ test "she packs up a visit for a callout that's brought forward, as for a new on
   with_server(() => {
     desk = small_company()
     visit = desk.post("/visits", visit_body("ada", "mill", "02T09:00", "02T16:00", 30))
-    add_engineer(desk, "ada", "ulm", "08:00", "17:00")
+    put_on_days(desk)
     set_clock("02T10:00")
     (mill, press) = (breakdown(desk, "mill", each(390, 600)), breakdown(desk, "press"))
     expect press.json_at("abandoned_visit") == "null"
@@ -140,8 +140,7 @@ test "calling off her leave frees her for a callout that was waiting for it to e
 
 test "longer hours bring the morning's callout forward, from a new base too" with scenarios {
   with_server(() => {
-    desk = small_company()
-    add_engineer(desk, "ada", "ulm", "08:00", "17:00")
+    desk = company_on_days()
     set_clock("01T20:00")
     mill = breakdown(desk, "mill")
     set_clock("01T21:00")
@@ -170,7 +169,7 @@ test "longer hours have her pack up a visit sooner" with scenarios {
     desk = small_company()
     expect desk.post("/visits", visit_body("ada", "mill", "02T09:00", "04T16:00", 30)).status()
       == 201
-    add_engineer(desk, "ada", "ulm", "08:00", "17:00")
+    put_on_days(desk)
     set_clock("02T20:00")
     press = breakdown(desk, "press")
     set_clock("02T21:00")
@@ -187,7 +186,7 @@ test "longer hours don't put her on the road to a visit that she has passed over
     }
 
     add_leg(desk, "ulm", "kiel", 960)
-    add_engineer(desk, "ada", "ulm", "08:00", "17:00")
+    put_on_days(desk)
     expect desk.post("/visits", visit_body("ada", "forge", "02T16:00", "02T17:00")).status() == 201
     set_clock("01T10:00")
     (press, mill) = (breakdown(desk, "press", 1100), breakdown(desk, "mill"))
@@ -205,14 +204,14 @@ test "callouts that shorter leave brought forward keep those times if it's put b
     with scenarios {
   with_server(() => {
     desk = small_company()
-    add_engineer(desk, "ada", "ulm", "08:00", "17:00", leave: [("01T00:00", "06T00:00")])
+    put_on_days(desk, leave: [("01T00:00", "06T00:00")])
     set_clock("01T10:00")
     (mill, press) = (breakdown(desk, "mill"), breakdown(desk, "press"))
     expect expected(desk, mill) == march("06T09:00") and expected(desk, press) == march("06T16:00")
 
     set_clock("01T11:00")
     for (back, reason) in [("03T00:00", "late"), ("06T00:00", "on_leave")] {
-      add_engineer(desk, "ada", "ulm", "08:00", "17:00", leave: [("01T00:00", back)])
+      put_on_days(desk, leave: [("01T00:00", back)])
       expect expected(desk, mill) == march("03T09:00")
       expect expected(desk, press) == march("03T16:00")
       expect at_risk(desk) == "mill {reason}, press {reason}"
@@ -222,12 +221,11 @@ test "callouts that shorter leave brought forward keep those times if it's put b
 
 test "a new time zone brings the morning's callout forward" with scenarios {
   with_server(() => {
-    desk = small_company()
-    add_engineer(desk, "ada", "ulm", "08:00", "17:00")
+    desk = company_on_days()
     set_clock("01T20:00")
     mill = breakdown(desk, "mill")
     set_clock("01T21:00")
-    add_engineer(desk, "ada", "ulm", "08:00", "17:00", zone: "Europe/Berlin")
+    put_on_days(desk, zone: "Europe/Berlin")
     expect expected(desk, mill) == march("02T08:00") and at_risk(desk) == ""
     expect latest(desk, mill).text_at("arrives") == march("02T09:00")
   })

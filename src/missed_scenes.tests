@@ -7,7 +7,7 @@ import ./scenes {
 }
 
 // Ada has a visit at the mill from 13:00 until 15:00 on the 2nd. Returns its id.
-fn company_with_a_visit() -> (TestClient, Text) {
+fn company_with_an_afternoon_visit() -> (TestClient, Text) {
   desk = small_company()
   (desk, desk.post("/visits", visit_body("ada", "mill", "02T13:00", "02T15:00", 0)).text_at("id"))
 }
@@ -28,7 +28,7 @@ fn is_missed(desk: TestClient, visit: Str, path: Str = "/coverage") -> Bool {
 
 test "a missed visit is listed, and can be postponed and rebooked" with scenarios {
   with_server(() => {
-    (desk, visit) = company_with_a_visit()
+    (desk, visit) = company_with_an_afternoon_visit()
     repair(desk, "press", "02T10:00", "02T16:00")
     set_clock("03T09:00")
     expect is_missed(desk, visit, each("/coverage", "/coverage?from=2028-01-01T00:00:00Z"))
@@ -47,7 +47,7 @@ test "a missed visit is listed, and can be postponed and rebooked" with scenario
 
 test "a missed visit is over seven days after its end" with scenarios {
   with_server(() => {
-    (desk, visit) = company_with_a_visit()
+    (desk, visit) = company_with_an_afternoon_visit()
     repair(desk, "press", "02T10:00", "02T16:00")
     set_clock("09T14:59")
     expect is_missed(desk, visit)
@@ -60,7 +60,7 @@ test "a missed visit is over seven days after its end" with scenarios {
 
 test "a visit is missed from its end, and canceling it leaves her where she is" with scenarios {
   with_server(() => {
-    (desk, visit) = company_with_a_visit()
+    (desk, visit) = company_with_an_afternoon_visit()
     set_clock("02T10:00")
     _ = breakdown(desk, "press")
     set_clock("02T14:59")
@@ -75,7 +75,7 @@ test "a visit is missed from its end, and canceling it leaves her where she is" 
 
 test "a visit that she attended, even in part, is over" with scenarios {
   with_server(() => {
-    (desk, visit) = company_with_a_visit()
+    (desk, visit) = company_with_an_afternoon_visit()
     (factory, from, until) = each(
       ("mill", "02T10:00", "02T14:00"),   // She goes on to it after a repair there.
       ("mill", "02T14:00", "02T20:00"),   // She has begun it before one.
@@ -92,7 +92,7 @@ test "a visit that she attended, even in part, is over" with scenarios {
 
 test "a visit is missed if a repair in the same factory takes all of it" with scenarios {
   with_server(() => {
-    (desk, visit) = company_with_a_visit()
+    (desk, visit) = company_with_an_afternoon_visit()
     repair(desk, "mill", "02T10:00", "02T15:00")
     expect is_missed(desk, visit)
   })
@@ -100,7 +100,7 @@ test "a visit is missed if a repair in the same factory takes all of it" with sc
 
 test "a visit that a new travel time kept her from isn't put down to a callout" with scenarios {
   with_server(() => {
-    (desk, visit) = company_with_a_visit()
+    (desk, visit) = company_with_an_afternoon_visit()
     expect desk.post("/visits", visit_body("ada", "press", "02T08:00", "02T10:00", 0)).status()
       == 201
     repair(desk, "mill", "01T10:00", "01T12:00")
@@ -136,7 +136,7 @@ test "a visit that she passed over for a false alarm is still missed once that's
 
 test "a visit is missed if a repair kept her from packing up the one before it" with scenarios {
   with_server(() => {
-    (desk, visit) = company_with_a_visit()
+    (desk, visit) = company_with_an_afternoon_visit()
     expect desk.post("/visits", visit_body("ada", "press", "02T06:00", "02T10:00", 0)).status()
       == 201
     set_clock("02T07:00")

@@ -1,11 +1,10 @@
 // Plays random days of breakdowns against a model of one engineer, who is always on duty. The model
 // acts out the rules a minute at a time, and takes nothing from the service.
 import random { Rng }
-import time
 import ./callouts
-import ./duty { Shift, Weekday }
 import ./emergency { Emergency }
 import ./forecast { Exposure }
+import ./helpers { daily, one_of }
 import ./itinerary { PackUp }
 import ./loading
 import ./roster { Engineer, Factory, Id }
@@ -183,8 +182,6 @@ fn Ada.response_to(self, factory: Id) -> Int {
   ada.outlook().find_where(working => working == factory) else panic("she never got there")
 }
 
-fn one_of<T: Copy>(edit rng: Rng, choices: [T]) -> T { choices[rng.below(choices.size)] }
-
 fn company_of(ada: Ada) -> State {
   var state = State {}, travel = Travel.new()
   for from in places {
@@ -202,13 +199,11 @@ fn company_of(ada: Ada) -> State {
     })
   }
 
-  midnight = time.TimeOfDay.of(0, 0, 0) else panic("not a time")
-  always = Shift { days: copy Weekday.all, from: midnight, until: midnight }
   state.engineers.put("ada", Engineer {
     base: "{ada.base}",
     models: ["tx5"],
     zone: "UTC",
-    shifts: [always],
+    shifts: [daily(0, 0)],
     leave: [],
   })
 

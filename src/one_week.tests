@@ -11,6 +11,7 @@ import ./dates { Offer, Wish }
 import ./duty { Shift, Weekday }
 import ./emergency { Emergency }
 import ./forecast { Exposure, SoloForecast }
+import ./helpers { o_clock, one_of }
 import ./loading
 import ./meantime
 import ./replanning
@@ -28,10 +29,6 @@ table promise_to(plant: Plant) -> Promise {
   :kiln  => 1440
   _      => 240
 }
-
-fn one_of<T: Copy>(edit rng: Rng, choices: [T]) -> T { choices[rng.below(choices.size)] }
-
-fn o_clock(hour: Int) -> time.TimeOfDay { time.TimeOfDay.of(hour, 0, 0) else panic("not an hour") }
 
 // When a breakdown is due, for each minute from `from` to `until`.
 fn deadlines(ada: Ada, plant: Plant, from: Int, until: Int) -> List<Int> {

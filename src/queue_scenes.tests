@@ -1,8 +1,9 @@
 // Scenes in which Ada has more to do than one callout, or is stood down from one.
 import server/scenarios { Reply, TestClient, power_loss, start }
 import ./scenes {
-  add_engineer, add_factory, add_leg, breakdown, close_emergency, estimate, exposed_in, latest,
-  log_in, march, response_at, set_clock, small_company, visit_body, with_server,
+  add_engineer, add_factory, add_leg, breakdown, call_ada, close_emergency, company_on_days,
+  estimate, exposed_in, latest, log_in, march, put_on_days, response_at, set_clock, small_company,
+  visit_body, with_server,
 }
 
 // Puts Ada on a visit from 09:00 on the 2nd, and the clock at 10:00. Returns the visit's id.
@@ -62,8 +63,7 @@ test "she packs up after a repair beside the visit that she abandons" with scena
 
 test "a repair that leaves no time to get home holds up the morning's callout" with scenarios {
   with_server(() => {
-    desk = small_company()
-    add_engineer(desk, "ada", "ulm", "08:00", "17:00")
+    desk = company_on_days()
     set_clock("01T10:00")
     press = breakdown(desk, "press", 360)
     expect breakdown(desk, "mill").text_at("arrives") == march("02T09:00")
@@ -158,7 +158,7 @@ test "a factory is covered during a visit that she goes on to after a repair the
 test "once she's off duty, she stays for another repair only if she's named" with scenarios {
   with_server(() => {
     desk = company_in_bonn()
-    add_engineer(desk, "ada", "bonn", "08:00", "17:00")
+    put_on_days(desk, "bonn")
     set_clock("02T16:00")
     _ = breakdown(desk, "press")
     expect breakdown(desk, "mill").text_at("arrives") == march("03T09:00")
@@ -166,7 +166,7 @@ test "once she's off duty, she stays for another repair only if she's named" wit
 
     set_clock("02T17:00")
     expect response_at(desk, "press") == 21 * 60
-    named = desk.post("/emergencies", `{"factory":"press","model":"tx5","engineer":"ada"}`)
+    named = call_ada(desk, "press")
     expect named.text_at("arrives") == march("02T17:00")
     expect response_at(desk, "mill") == 16 * 60
   })
@@ -242,8 +242,7 @@ test "if she was sent from a road, she finishes the trip first" with scenarios {
 
 test "a callout that was to wait for the morning gets her only if she's on duty" with scenarios {
   with_server(() => {
-    desk = small_company()
-    add_engineer(desk, "ada", "ulm", "08:00", "17:00")
+    desk = company_on_days()
     set_clock("02T16:00")
     press = breakdown(desk, "press")
     expect breakdown(desk, "mill").text_at("arrives") == march("03T09:00")
@@ -253,15 +252,14 @@ test "a callout that was to wait for the morning gets her only if she's on duty"
     close_emergency(desk, press)
 
     // Naming her shows when she'll be at the mill, even if that's after her shift.
-    named = desk.post("/emergencies", `{"factory":"mill","model":"tx5","engineer":"ada"}`)
+    named = call_ada(desk, "mill")
     expect named.text_at("arrives") == march(arrives)
   })
 }
 
 test "the morning's callout gets her from the road once two alarms are closed" with scenarios {
   with_server(() => {
-    desk = small_company()
-    add_engineer(desk, "ada", "ulm", "08:00", "17:00")
+    desk = company_on_days()
     set_clock("02T10:00")
     alarms = List.filled_by(2, _ => breakdown(desk, "press"))
     expect breakdown(desk, "mill").text_at("arrives") == march("03T09:00")
@@ -280,7 +278,7 @@ fn company_with_a_missing_leg() -> (TestClient, Text) {
   desk = log_in()
   add_factory(desk, "press", "bonn", 1440)
   add_factory(desk, "mill", "graz", 60)
-  add_engineer(desk, "ada", "ulm", "08:00", "17:00")
+  put_on_days(desk)
   add_leg(desk, "ulm", "bonn", 120)
   add_leg(desk, "ulm", "graz", 60)
   (desk, desk.post("/visits", visit_body("ada", "mill", "02T08:00", "02T12:00")).text_at("id"))
@@ -306,8 +304,7 @@ test "a callout that waits for a later visit leaves her at work on it" with scen
 
 test "she packs up a visit that she went on to while a callout was waiting" with scenarios {
   with_server(() => {
-    desk = small_company()
-    add_engineer(desk, "ada", "ulm", "08:00", "17:00")
+    desk = company_on_days()
     expect desk.post("/visits", visit_body("ada", "press", "02T16:30", "03T12:00", 30)).status()
       == 201
     add_factory(desk, "forge", "ulm", 1440)
@@ -330,7 +327,7 @@ test "closing a callout doesn't put her on the road to a visit that she passed o
   with_server(() => {
     desk = log_in()
     for place in ["ulm", "graz", "kiel"] { add_factory(desk, place, place, 10_080) }
-    add_engineer(desk, "ada", "ulm", "08:00", "17:00")
+    put_on_days(desk)
     add_leg(desk, "ulm", "graz", 60)
     add_leg(desk, "ulm", "kiel", 960)
     expect desk.post("/visits", visit_body("ada", "kiel", "02T16:00", "02T17:00")).status() == 201
@@ -352,8 +349,7 @@ test "closing a callout doesn't put her on the road to a visit that she passed o
 test "she drives through a false alarm's factory if that's the only way to the next"
     with scenarios {
   with_server(() => {
-    desk = small_company()
-    add_engineer(desk, "ada", "ulm", "08:00", "17:00")
+    desk = company_on_days()
     add_factory(desk, "forge", "oslo", 1440)
     add_leg(desk, "graz", "oslo", 30)
     set_clock("02T03:00")
@@ -375,7 +371,7 @@ test "she drives through a false alarm's factory if that's the only way to the n
 fn company_with_an_early_visit() -> (TestClient, Text) {
   desk = small_company()
   visit = desk.post("/visits", visit_body("ada", "press", "02T08:00", "02T10:00", 0)).text_at("id")
-  add_engineer(desk, "ada", "ulm", "08:00", "17:00")
+  put_on_days(desk)
   (desk, visit)
 }
 
@@ -454,7 +450,7 @@ test "a visit that she took up while a callout was waiting has begun" with scena
   with_server(() => {
     desk = small_company()
     visit = desk.post("/visits", visit_body("ada", "press", "02T16:30", "03T12:00", 30))
-    add_engineer(desk, "ada", "ulm", "08:00", "17:00")
+    put_on_days(desk)
     set_clock("02T13:00")
     press = breakdown(desk, "press", 300)
     mill = breakdown(desk, "mill")
@@ -465,7 +461,7 @@ test "a visit that she took up while a callout was waiting has begun" with scena
     set_clock("02T23:00")
     stopped = desk.post("/visits/{visit.text_at("id")}/postpone", "")
     close_emergency(desk, mill)
-    named = desk.post("/emergencies", `{"factory":"mill","model":"tx5","engineer":"ada"}`)
+    named = call_ada(desk, "mill")
     expect named.text_at("arrives") == march("03T02:30")
     expect stopped.text_at("visit.status") == "abandoned"
   })
@@ -476,7 +472,7 @@ test "a repair that ends early doesn't make her late for a callout further down 
   with_server(() => {
     desk = small_company()
     add_factory(desk, "forge", "bonn", 240)
-    add_engineer(desk, "ada", "ulm", "08:00", "17:00")
+    put_on_days(desk)
     set_clock("01T14:00")
     long_repair = breakdown(desk, "press", 900)
     set_clock("01T22:00")

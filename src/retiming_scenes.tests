@@ -2,18 +2,13 @@
 import random { Rng }
 import server/scenarios { Reply, TestClient, power_loss, start }
 import ./scenes {
-  add_engineer, add_factory, add_leg, at_risk, breakdown, close_emergency, estimate, expected,
-  latest, march, response_at, set_clock, small_company, visit_body, when, with_server,
-}
-
-fn put_on_days(desk: TestClient, base: Str = "ulm") {
-  add_engineer(desk, "ada", base, "08:00", "17:00")
+  add_factory, add_leg, at_risk, breakdown, close_emergency, company_on_days, estimate, expected,
+  latest, march, put_on_days, response_at, set_clock, small_company, visit_body, when, with_server,
 }
 
 // It's 21:00 on the 1st, and she's to leave for the mill at 08:00.
 fn mill_in_the_morning() -> (TestClient, Reply) {
-  desk = small_company()
-  put_on_days(desk)
+  desk = company_on_days()
   set_clock("01T20:00")
   mill = breakdown(desk, "mill")
   set_clock("01T21:00")
@@ -92,8 +87,7 @@ test "reach and bookings go by a callout's new time" with scenarios {
 
 test "a trip that's held up by a repair takes the new time too, if that ends early" with scenarios {
   with_server(() => {
-    desk = small_company()
-    put_on_days(desk)
+    desk = company_on_days()
     set_clock("01T16:00")
     (press, mill) = (breakdown(desk, "press"), breakdown(desk, "mill"))
     estimate(desk, press, 1000)
@@ -107,8 +101,7 @@ test "a trip that's held up by a repair takes the new time too, if that ends ear
 
 test "a longer way home holds up the morning's callout, unless she's home already" with scenarios {
   with_server(() => {
-    desk = small_company()
-    put_on_days(desk)
+    desk = company_on_days()
     set_clock("01T16:00")
     (press, mill) = (breakdown(desk, "press"), breakdown(desk, "mill"))
     set_clock("01T22:00")

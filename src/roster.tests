@@ -1,5 +1,6 @@
 import time
 import ./duty { Weekday }
+import ./helpers { o_clock }
 
 fn at(text: Str) -> Int {
   duty.minute_of(time.parse("2027-{text}:00Z") else panic("not a time"))
@@ -8,11 +9,7 @@ fn at(text: Str) -> Int {
 fn span(from: Str, until: Str) -> Span { Span { from: at(from), until: at(until) } }
 
 fn shift(day: Weekday, from: Int, until: Int) -> Shift {
-  Shift {
-    days: [day],
-    from: time.TimeOfDay.of(from, 0, 0) else panic("not an hour"),
-    until: time.TimeOfDay.of(until, 0, 0) else panic("not an hour"),
-  }
+  Shift { days: [day], from: o_clock(from), until: o_clock(until) }
 }
 
 fn berliner(shifts: Shifts, leave: List<Span> = []) -> Engineer {

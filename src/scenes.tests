@@ -79,6 +79,16 @@ pub fn add_engineer(
   expect desk.put("/engineers/{id}", body).status() == 204
 }
 
+// Ada is on duty every day from 08:00 to 17:00.
+pub fn put_on_days(
+  desk: TestClient,
+  base: Str = "ulm",
+  leave: List<(Text, Text)> = [],
+  zone: Str = "UTC",
+) {
+  add_engineer(desk, "ada", base, "08:00", "17:00", leave, zone)
+}
+
 // Returns a reply's exposures in short, as in "press tx5 02T10:00 02T11:30", for times in March.
 pub fn exposed_in(reply: Reply, field: Str = "exposed") -> Text {
   lines = List.filled_by(reply.int_at("{field}.size"), i => {
@@ -101,6 +111,12 @@ pub fn small_company() -> TestClient {
   add_leg(desk, "ulm", "bonn", 120)
   add_leg(desk, "ulm", "graz", 60)
   add_leg(desk, "bonn", "graz", 180)
+  desk
+}
+
+pub fn company_on_days() -> TestClient {
+  desk = small_company()
+  put_on_days(desk)
   desk
 }
 
@@ -137,10 +153,21 @@ pub fn visit_body(
     .finish()
 }
 
-pub fn breakdown(desk: TestClient, factory: Str, repair: Int? = none) -> Reply {
+pub fn breakdown(
+  desk: TestClient,
+  factory: Str,
+  repair: Int? = none,
+  engineer: Str? = none,
+) -> Reply {
   var body = json.object().put("factory", factory).put("model", "tx5")
+  if engineer is some(name) { body = body.put("engineer", name) }
   if repair is some(minutes) { body = body.put("repair_minutes", minutes) }
   desk.post("/emergencies", body.finish())
+}
+
+// Reports a breakdown, and names Ada for it.
+pub fn call_ada(desk: TestClient, factory: Str, repair: Int? = none) -> Reply {
+  breakdown(desk, factory, repair, engineer: "ada")
 }
 
 pub fn close_emergency(desk: TestClient, reported: Reply) {

@@ -2,14 +2,9 @@
 import random
 import server/scenarios { Reply, TestClient }
 import ./scenes {
-  add_engineer, add_factory, add_leg, at_risk, breakdown, close_emergency, estimate, expected,
-  latest, log_in, march, response_at, set_clock, small_company, visit_body, when, with_server,
-}
-
-fn company_on_days() -> TestClient {
-  desk = small_company()
-  add_engineer(desk, "ada", "ulm", "08:00", "17:00")
-  desk
+  add_engineer, add_factory, add_leg, at_risk, breakdown, call_ada, close_emergency,
+  company_on_days, estimate, expected, latest, log_in, march, put_on_days, response_at, set_clock,
+  small_company, visit_body, when, with_server,
 }
 
 test "a longer estimate puts a waiting callout at risk, and its record stays" with scenarios {
@@ -42,7 +37,7 @@ test "a callout is at risk if she would leave for it on leave or off duty" with 
 
     reason = each("on_leave", "off_duty")
     if reason == "on_leave" {
-      add_engineer(desk, "ada", "ulm", "08:00", "17:00", leave: [("03T00:00", "04T00:00")])
+      put_on_days(desk, leave: [("03T00:00", "04T00:00")])
     } else {
       add_engineer(desk, "ada", "ulm", "10:00", "17:00")
     }
@@ -163,8 +158,7 @@ test "a second breakdown waits for her shift if the first is just left open" wit
 test "naming her for a third breakdown answers that one, and not the second" with scenarios {
   with_server(() => {
     (desk, _, second) = press_twice_in_an_evening()
-    named = `{"factory":"press","model":"tx5","engineer":"ada","repair_minutes":1000}`
-    expect desk.post("/emergencies", named).text_at("expected") == march("01T19:30")
+    expect call_ada(desk, "press", 1000).text_at("expected") == march("01T19:30")
     expect expected(desk, second) == march("02T08:00") and at_risk(desk) == "press late"
   })
 }

@@ -56,7 +56,7 @@ test "an emergency that nobody was sent to is open, but is at risk only once som
   with_server(() => {
     desk = small_company()
     set_clock("01T10:00")
-    reply = desk.post("/emergencies", `{"factory":"press","model":"tx5","engineer":"Ada"}`)
+    reply = breakdown(desk, "press", engineer: "Ada")
     expect reply.status() == 201 and reply.text_at("unanswered") == "unknown_engineer"
 
     set_clock("02T10:00")

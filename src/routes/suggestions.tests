@@ -1,7 +1,7 @@
 import server/scenarios { TestClient }
 import ../scenes {
-  add_engineer, add_factory, add_leg, breakdown, exposed_in, log_in, set_clock, small_company,
-  visit_body, with_server,
+  add_engineer, add_factory, add_leg, breakdown, call_ada, exposed_in, log_in, set_clock,
+  small_company, visit_body, with_server,
 }
 
 test "following the suggestions after a callout restores every promise" with scenarios {
@@ -51,12 +51,10 @@ fn company_that_counts_on_a_visit() -> (TestClient, Text) {
   (desk, bos)
 }
 
-const ada_to_the_mill = `{"factory":"mill","model":"tx5","engineer":"ada"}`
-
 test "cover that was counted on from a lost visit is restored too" with scenarios {
   with_server(() => {
     (desk, bos) = company_that_counts_on_a_visit()
-    reported = desk.post("/emergencies", ada_to_the_mill)
+    reported = call_ada(desk, "mill")
     expect exposed_in(reported) == "forge tx5 03T05:01 03T18:00"
 
     advice = desk.get("/emergencies/{reported.text_at("id")}/suggestions")
@@ -69,8 +67,8 @@ test "cover that was counted on from a lost visit is restored too" with scenario
 test "the suggestions cover what another of the engineer's callouts listed" with scenarios {
   with_server(() => {
     (desk, bos) = company_that_counts_on_a_visit()
-    first = desk.post("/emergencies", ada_to_the_mill)
-    second = desk.post("/emergencies", ada_to_the_mill)
+    first = call_ada(desk, "mill")
+    second = call_ada(desk, "mill")
     expect exposed_in(first) == "forge tx5 03T05:01 03T18:00" and exposed_in(second) == ""
 
     advice = desk.get("/emergencies/{second.text_at("id")}/suggestions")

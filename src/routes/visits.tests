@@ -1,8 +1,8 @@
 import tasks
 import server/scenarios
 import ../scenes {
-  add_engineer, add_factory, breakdown, close_emergency, exposed_in, set_clock, small_company,
-  visit_body, with_server,
+  add_engineer, add_factory, breakdown, close_emergency, company_on_days, exposed_in, set_clock,
+  small_company, visit_body, with_server,
 }
 
 test "a visit is refused unless its engineer could still keep the promise" with scenarios {
@@ -175,8 +175,7 @@ test "a visit that a callout would make her miss still needs time to travel from
 
 test "no visit is fitted in ahead of a callout that waits for the morning" with scenarios {
   with_server(() => {
-    desk = small_company()
-    add_engineer(desk, "ada", "ulm", "08:00", "17:00")
+    desk = company_on_days()
     set_clock("01T10:00")
     long_repair = breakdown(desk, "mill", 600)
     _ = breakdown(desk, "press")
