@@ -3,31 +3,22 @@
 import error
 import random { Rng }
 import time
-import ./acting { Ada, Clocks, Hours, Outlook, Plant, Roads, Stay, Terms, day, friday }
+import ./acting { Ada, Hours, Outlook, Plant, Stay, day, friday }
 import ./booking
 import ./callouts { CalloutAtRisk }
-import ./contract_clock { Promise }
 import ./dates { Offer, Wish }
-import ./duty { Shift, Weekday }
+import ./duty
 import ./emergency { Emergency }
-import ./forecast { Exposure, SoloForecast }
+import ./forecast { Exposure }
 import ./helpers { o_clock, one_of }
 import ./loading
-import ./meantime
 import ./replanning
-import ./roster { Cover, Engineer, Factory }
 import ./schedule
 import ./spans { Span }
 import ./state { State }
-import ./travel { Travel }
-import ./visit { Visit }
-
-const places: List<Int> = [0, 20, 55, 170]
-
-table promise_to(plant: Plant) -> Promise {
-  :press => 60
-  :kiln  => 1440
-  _      => 240
+import ./weeks {
+  add_terms, company_of, engineer_of, promise_to, random_ada, random_hours, visit_of,
+  visits_to_extend,
 }
 
 // When a breakdown is due, for each minute from `from` to `until`.
@@ -47,116 +38,6 @@ fn deadlines(ada: Ada, plant: Plant, from: Int, until: Int) -> List<Int> {
   }
 
   found
-}
-
-fn random_hours(edit rng: Rng) -> Hours {
-  (from, until) = one_of(edit rng, [(8, 17), (8, 17), (6, 5), (20, 6), (0, 0)])
-  Hours { clocks: one_of(edit rng, Clocks.all), from, until, rests: rng.below(4) == 0 }
-}
-
-// Most plants get hours of cover, which are often her own.
-fn add_terms(edit ada: Ada, edit rng: Rng) {
-  for plant in Plant.all {
-    if rng.below(5) == 0 { continue }
-    hours = if rng.below(2) == 0 { ada.hours } else { random_hours(edit rng) }
-    closes = friday + rng.below(5 * day)
-    reopens = closes + 1 + rng.below(one_of(edit rng, [100, day, 10 * day]))
-    at_most = one_of(edit rng, [7 * day, 7 * day, day, promise_to(plant) + rng.below(day)])
-    ada.terms.push(Terms { plant, hours, closes, reopens, at_most })
-  }
-}
-
-fn random_ada(edit rng: Rng) -> Ada {
-  hours = random_hours(edit rng)
-  var roads = Roads { base: one_of(edit rng, places), unknown: [] }
-  for a in places {
-    for b in places {
-      odds = if a == roads.base or b == roads.base { 15 } else { 3 }
-      if a < b and rng.below(odds) == 0 { roads.unknown.push((a, b)) }
-    }
-  }
-
-  now = friday + rng.below(2 * day)
-  Ada { hours, roads, now, place: roads.base, visits: random_visits(edit rng, hours, roads, now) }
-}
-
-// Visits that she could have been booked for, some of them back to back.
-fn random_visits(edit rng: Rng, hours: Hours, roads: Roads, now: Int) -> List<Stay> {
-  var visits = List<Stay>(), free_at = now, place = roads.base
-  for _ in 0..one_of(edit rng, [0, 3, 10, 10]) {
-    plant = one_of(edit rng, Plant.all)
-    var from =
-      free_at + roads.journey(place, plant.place) + one_of(edit rng, [0, 30, rng.below(700)])
-    while not hours.has(from) { from += 1 }
-    until = from + 1 + rng.below(one_of(edit rng, [200, 500, 2 * day]))
-    if roads.between(roads.base, plant.place) is none or not hours.has(until - 1) { continue }
-    pack_up = one_of(edit rng, [none, none, some(0), some(30), some(90)])
-    visits.push(Stay { plant, from, until, pack_up })
-    (free_at, place) = (until, plant.place)
-  }
-
-  visits
-}
-
-fn shift_of(hours: Hours) -> Shift {
-  days = Weekday.all.filter(weekday => not (hours.rests and weekday is :sat))
-  Shift { days, from: o_clock(hours.from), until: o_clock(hours.until) }
-}
-
-fn cover_of(terms: Terms) -> Cover {
-  Cover {
-    zone: terms.hours.clocks.zone,
-    hours: [shift_of(terms.hours)],
-    holidays: [Span { from: terms.closes, until: terms.reopens }],
-    at_most: terms.at_most,
-  }
-}
-
-fn engineer_of(ada: Ada) -> Engineer {
-  Engineer {
-    base: "{ada.roads.base}",
-    models: ["tx5"],
-    zone: ada.hours.clocks.zone,
-    shifts: [shift_of(ada.hours)],
-    leave: [],
-  }
-}
-
-fn company_of(ada: Ada) -> State {
-  var state = State {}, travel = Travel.new()
-  for a in places {
-    for b in places {
-      if a < b and ada.roads.between(a, b) is some(minutes) { travel.set("{a}", "{b}", minutes) }
-    }
-  }
-
-  state.save_travel(travel)
-  for plant in Plant.all {
-    state.factories.put(plant.name, Factory {
-      place: "{plant.place}",
-      models: ["tx5"],
-      response_minutes: promise_to(plant),
-      cover: ada.terms.first_where(terms => terms.plant == plant).map(cover_of),
-    })
-  }
-
-  state.engineers.put("ada", engineer_of(ada))
-  for at, stay in ada.visits { state.visits.insert("{at}", visit_of(stay)) }
-  state
-}
-
-fn visit_of(stay: Stay) -> Visit {
-  planned = Span { from: stay.from, until: stay.until }
-  Visit {
-    factory: stay.plant.name,
-    model: "tx5",
-    kind: :routine,
-    engineer: "ada",
-    planned,
-    pack_up: stay.pack_up,
-    status: :booked,
-    on_site: planned,
-  }
 }
 
 // The minutes from now to `until` at which a breakdown wouldn't be answered as promised, and would
@@ -295,13 +176,6 @@ fn stay_on(before: Outlook, stay: Stay, until: Int) -> Outlook? {
   } else {
     none
   }
-}
-
-fn visits_to_extend(state: State, now: Int) -> List<(Text, Visit)> {
-  state.visits.all()
-    .to_list()
-    .filter(((_, visit)) => visit.status is :booked and now < visit.planned.until)
-    .sorted_by(((_, visit)) => visit.planned.from)
 }
 
 // One of her next two visits gets more time if she can stay, whatever that exposes.
@@ -450,6 +324,14 @@ test "weeks in which a visit that she had begun was once stopped on the spot" {
   play(each(184, 307, 1486, 8501))
 }
 
+test "a week in which she once left a visit that couldn't be abandoned" { play(6625) }
+
+test "weeks in which a callout is brought forward beside a visit that another will leave" {
+  play(each(4078, 14_480))
+}
+
+test "a week in which packing up after an overrun was once counted as work" { play(2_417_026_347) }
+
 // Rules 1 and 3, for an engineer who is at her base.
 fn may_book(ada: Ada, stay: Stay) -> Bool {
   if ada.roads.between(ada.roads.base, stay.plant.place) is none { return false }
@@ -522,264 +404,4 @@ test "a visit is booked, and its date is offered, exactly if the model could kee
 test "with hours of cover, bookings and offers are as the model gives" (seed: u32) {
   set_time_limit(5m)
   check_dates(seed, has_cover: true)
-}
-
-// When the service expects her at each callout. A run of repairs in one factory has one arrival.
-fn arrivals(state: State, now: Int) -> Map<Text, Int> {
-  diary = copy loading.forecast_from(state, now).diary_of("ada")
-  (queue, repairs) = (diary.agenda.callouts, diary.route.repairs)
-  var found = Map<Text, Int>(), arrives = 0
-  for at, repair in repairs {
-    is_there =
-      at > 0 and queue[at - 1].site == queue[at].site and repairs[at - 1].ends == repair.way.arrives
-    if not is_there { arrives = max(now, repair.way.arrives) }
-    found[repair.emergency] = arrives
-  }
-
-  found
-}
-
-// Whichever emergency is closed, she's no later for another than it was told, or than she was going
-// to be.
-fn check_closing(state: State, open: [Text], now: Int) {
-  expected = arrivals(state, now)
-  for closed in open {
-    var trial = copy state
-    callouts.close(edit trial, closed, now)
-    for id, arrives in arrivals(trial, now) {
-      if id == closed or not open.has(id) { continue }
-      expect state.emergencies.get(id)?.answer is some(:sent(assignment))
-        and expected.get(id) is some(was)
-        and arrives <= max(was, assignment.trip.arrives)
-    }
-  }
-}
-
-// Her next visit gets more time if she can stay, whatever that exposes. Whichever emergency is then
-// closed, she's no later for another than it was told, or than she'd have been without that time.
-fn check_extending(edit state: State, edit rng: Rng, open: [Text], now: Int) {
-  (id, visit) = visits_to_extend(state, now).first() else return
-  (before, until) = (copy state, visit.planned.until + 1 + rng.below(one_of(edit rng, [30, 300])))
-  schedule.extend(edit state, id, until, now) catch booking.Refusal(refusal) {
-    if refusal is :impossible(_) { return }
-    planned = Span { ..visit.planned, until }
-    state.visits.put(id, Visit { ..visit, planned, on_site: planned })
-  }
-
-  for closed in open {
-    var without = copy before, trial = copy state
-    callouts.close(edit without, closed, now)
-    callouts.close(edit trial, closed, now)
-    for other, arrives in callouts.arrivals_of(trial, "ada", now) {
-      expect state.emergencies.get(other)?.answer is some(:sent(assignment))
-        and callouts.arrivals_of(without, "ada", now).get(other) is some(was)
-        and arrives <= max(was, assignment.trip.arrives)
-    }
-  }
-}
-
-// Repairs are left open, so that they overrun. Every travel time is known, since otherwise the only
-// known way to one factory may be through another that's closed.
-fn play_overruns(seed: Int, extends: Bool = false) {
-  var rng = random.new(seed), ada = random_ada(edit rng), open = List<Text>()
-  ada.roads.unknown = []
-  var state = company_of(ada), now = ada.now
-  for step in 0..10 {
-    now += one_of(edit rng, [0, 20, rng.below(200), rng.below(700), rng.below(700)])
-    if rng.below(6) < open.size {
-      callouts.close(edit state, open.remove(rng.below(open.size)), now)
-    }
-
-    (id, factory) = (step.zero_pad(2), one_of(edit rng, Plant.all).name)
-    emergency = Emergency { factory, model: "tx5", reported: now, repair: 1 + rng.below(600) }
-    callouts.record(edit state, id, emergency, none, now)
-    open.push(id)
-    if extends {
-      check_extending(edit state, edit rng, open, now)
-    } else {
-      check_closing(state, open, now)
-    }
-  }
-}
-
-test "having less to do never makes her later than a factory was told" (seed: u32) {
-  set_time_limit(5m)
-  for week in 0..5 { play_overruns(5 * Int(seed) + week) }
-}
-
-test "more time for a visit never makes her later than a factory was told" (seed: u32) {
-  set_time_limit(5m)
-  for week in 0..5 { play_overruns(5 * Int(seed) + week, extends: true) }
-}
-
-test "a week in which more time for a visit once made her late for a callout" {
-  play_overruns(694, extends: true)
-}
-
-test "weeks in which closing one emergency once made her late for another" {
-  play_overruns(each(18, 64, 90, 917, 3922, 4858))
-}
-
-test "a week in which she once left a visit that couldn't be abandoned" { play(6625) }
-
-// When she'd be expected if this callout and those behind it were closed, and it were reported
-// again. It's none if that would put it ahead of another callout.
-fn as_a_new_report(state: State, id: Str, now: Int) -> Int? {
-  var trial = copy state
-  queue = copy loading.forecast_of(state, "ada", now).diary.agenda.callouts
-  at = queue.find_where(callout => callout.emergency == id) else panic("it isn't in the queue")
-  for callout in reverse queue[at..] { callouts.close(edit trial, callout.emergency, now) }
-
-  (factory, repair) = (queue[at].site.factory, queue[at].repair)
-  emergency = Emergency { factory, model: "tx5", reported: now, repair }
-  callouts.record(edit trial, "new", emergency, none, now)
-  last = try loading.forecast_of(trial, "ada", now).diary.agenda.callouts.last()
-  if last.emergency == "new" { callouts.arrivals_of(trial, "ada", now).get("new") } else { none }
-}
-
-// After each breakdown, some open repair is closed or cut short.
-fn play_early_ends(seed: Int) {
-  var rng = random.new(seed), ada = random_ada(edit rng), state = company_of(ada), now = ada.now
-  for step in 0..8 {
-    now += one_of(edit rng, [0, 20, rng.below(200), rng.below(700)])
-    (id, factory) = (step.zero_pad(2), one_of(edit rng, Plant.all).name)
-    emergency = Emergency { factory, model: "tx5", reported: now, repair: 2 + rng.below(900) }
-    callouts.record(edit state, id, emergency, none, now)
-
-    now += one_of(edit rng, [0, rng.below(200)])
-    diary = copy loading.forecast_of(state, "ada", now).diary
-    if diary.agenda.callouts.is_empty() { continue }
-    at = rng.below(diary.agenda.callouts.size)
-    (early, arrives) = (diary.agenda.callouts[at], diary.route.repairs[at].way.arrives)
-    shorter = 1 + rng.below(early.repair)
-    if early.closed is not none { continue }
-    if shorter < early.repair and arrives + shorter > now and rng.below(2) == 0 {
-      callouts.revise(edit state, early.emergency, shorter, now)
-    } else {
-      callouts.close(edit state, early.emergency, now)
-    }
-
-    next = diary.agenda.callouts.get(at + 1)?.emergency else continue
-    soonest = as_a_new_report(state, next, now) else continue
-    expect callouts.arrivals_of(state, "ada", now).get(next) is some(minute) and minute <= soonest
-  }
-}
-
-test "when a repair ends early, the next breakdown waits no longer than a new report would" (
-  seed: u32,
-) {
-  set_time_limit(5m)
-  for week in 0..5 { play_early_ends(5 * Int(seed) + week) }
-}
-
-test "weeks in which a callout is brought forward beside a visit that another will leave" {
-  play(each(4078, 14_480))
-}
-
-test "a week in which packing up after an overrun was once counted as work" { play(2_417_026_347) }
-
-// Plays breakdowns, closings and postponements, and calls `check` with the time after each.
-fn play_queues(seed: Int, check: fn(State, Ada, Int)) {
-  var rng = random.new(seed), ada = random_ada(edit rng), open = List<Text>()
-  var state = company_of(ada), now = ada.now
-  for step in 0..10 {
-    now += one_of(edit rng, [0, 20, rng.below(200), rng.below(700), rng.below(700)])
-    if rng.below(3) < open.size {
-      callouts.close(edit state, open.remove(rng.below(open.size)), now)
-    } else {
-      (id, factory) = (step.zero_pad(2), one_of(edit rng, Plant.all).name)
-      emergency = Emergency { factory, model: "tx5", reported: now, repair: 1 + rng.below(600) }
-      callouts.record(edit state, id, emergency, none, now)
-      open.push(id)
-    }
-
-    if rng.below(4) == 0 and visits_to_extend(state, now).first() is some((id, _)) {
-      _ = schedule.postpone(edit state, id, now) catch error.Error { status: 409, .. } { [] }
-    }
-
-    now += one_of(edit rng, [0, rng.below(200)])
-    check(state, ada, now)
-  }
-}
-
-// Every known travel time becomes this percentage of its distance.
-fn with_roads(state: State, roads: Roads, percent: Int, now: Int) -> State {
-  var changed = copy state, travel = state.travel()
-  for a in places {
-    for b in places {
-      if a < b and roads.between(a, b) is some(minutes) {
-        travel.set("{a}", "{b}", minutes * percent / 100)
-      }
-    }
-  }
-
-  replanning.save_travel(edit changed, travel, now)
-  changed
-}
-
-// From where she is now, there's time on the slower roads to get to each callout in turn.
-fn check_slower_roads(state: State, ada: Ada, now: Int) {
-  SoloForecast { ahead, diary: before } = loading.forecast_of(state, "ada", now)
-  var place = meantime.doing_now(ahead, before).whereabouts.place()?.to_int() else return
-  var free_at = now
-  slowed = loading.forecast_of(with_roads(state, ada.roads, 800, now), "ada", now)
-  for at, callout in before.agenda.callouts {
-    if callout.closed is not none { continue }
-    (was, repair) = (before.route.repairs[at].way, slowed.diary.route.repairs[at])
-    meanwhile = meantime.before_callout(ahead, before, at)
-    has_started = min(was.leaves, callout.plan.trip.leaves) <= now < was.arrives
-    if has_started or meantime.has_had_to_leave(ahead, meanwhile, callout.site, was) { return }
-
-    to = callout.site.place.to_int() else panic("not a place")
-    if was.arrives > now {
-      expect repair.way.arrives >= free_at + 8 * (to - place).abs()
-    }
-
-    (place, free_at) = (to, repair.ends)
-  }
-}
-
-test "on slower roads, she's never expected sooner than she could drive" (seed: u32) {
-  set_time_limit(5m)
-  play_queues(seed, check_slower_roads)
-}
-
-test "a week in which slower roads once undid her drive to the visit that she was on" {
-  play_queues(200, check_slower_roads)
-}
-
-test "a week in which the only known way was through a visit that had been postponed" {
-  play_queues(2_379_265_650, check_slower_roads)
-}
-
-test "a week in which slower roads once kept her on the way to a callout that was long closed" {
-  play_queues(121_288_084, check_slower_roads)
-}
-
-test "a week in which she was once to go on from a visit that slower roads kept her from" {
-  play_queues(1_908_482_668, check_slower_roads)
-}
-
-// One further back may be later, if she no longer goes straight on to it before her shift. So may
-// the next, if she has started for a callout, since the past is then worked out again.
-fn check_faster_roads(state: State, ada: Ada, now: Int) {
-  same = loading.forecast_of(with_roads(state, ada.roads, 100, now), "ada", now)
-  expect same.diary.agenda == loading.forecast_of(state, "ada", now).diary.agenda
-  ways = same.diary.route.repairs.map(repair => repair.way)
-  next = callouts.arrivals_of(state, "ada", now).values().first() else return
-  if next <= now or ways.any(way => way.leaves <= now < way.arrives) { return }
-
-  // A faster road may have her somewhere else when she's to start, as it would for a new report.
-  faster = with_roads(state, ada.roads, 60, now)
-  MapEntry { key: id, value: arrives } = callouts.arrivals_of(faster, "ada", now).entry_list()[0]
-  expect arrives <= next or arrives == as_a_new_report(faster, id, now)
-}
-
-test "the same travel times move no callout, and shorter ones don't delay the next" (seed: u32) {
-  set_time_limit(5m)
-  play_queues(seed, check_faster_roads)
-}
-
-test "weeks in which a shorter travel time once delayed the next callout" {
-  play_queues(each(1361, 3291, 3678, 6178, 2_451_026_674), check_faster_roads)
 }
