@@ -5,63 +5,20 @@ import random { Rng }
 import time
 import server/saved_state
 import ./booking
+import ./companies {
+  day, distance, milestone, monday, names, random_company, random_visit, try_to_fit,
+}
 import ./dates { Wish }
 import ./duty { Shift }
 import ./extension
 import ./forecast { Exposure }
 import ./helpers { daily, o_clock, one_of }
-import ./itinerary { Itinerary, PackUp, Stint, Stop, Whereabouts }
+import ./itinerary { Itinerary, Stint, Stop, Whereabouts }
 import ./replanning
 import ./roster { Cover, Engineer, Factory, Id }
 import ./schedule
 import ./spans { Span }
-import ./travel { Travel }
 import ./visit { Visit }
-
-const day = 1440
-const monday = 30_064_320  // 2027-03-01
-const names: List<Id> = ["a", "b", "c", "d"]
-const models: List<Id> = ["tx5", "uv9"]
-
-// The places lie along one road, so many minutes from its start.
-const milestones = Map.of_pairs([("a", 0), ("b", 45), ("c", 130), ("d", 301)])
-
-fn milestone(place: Str) -> Int { milestones.get(place) else panic("no place") }
-
-fn distance(from: Str, to: Str) -> Int { (milestone(from) - milestone(to)).abs() }
-
-fn random_company(edit rng: Rng) -> State {
-  var state = State {}, travel = Travel.new()
-  for from in names {
-    for to in names {
-      if from < to { travel.set(from, to, distance(from, to)) }
-    }
-  }
-
-  state.save_travel(travel)
-  for id in names {
-    place = one_of(edit rng, names)
-    response_minutes = one_of(edit rng, [100, 240, 240, day])
-    state.factories.put(id, Factory {
-      place,
-      models: copy models[..=rng.below(2)],
-      response_minutes,
-    })
-  }
-
-  for id in names[..3] {
-    (from, until) = one_of(edit rng, [(0, 0), (0, 0), (6, 20), (18, 10)])
-    state.engineers.put(id, Engineer {
-      base: one_of(edit rng, names),
-      models: copy models[..=rng.below(2)],
-      zone: "UTC",
-      shifts: [daily(from, until)],
-      leave: [Span { from: monday + day, until: monday + day + 1 + rng.below(600) }],
-    })
-  }
-
-  state
-}
 
 // Gives most factories one or two shifts of cover, which may overlap, and a holiday.
 fn add_cover(edit state: State, edit rng: Rng) {
@@ -220,21 +177,6 @@ fn check_whereabouts(state: State, now: Int) {
         :road(_, _, _) | :committed => false
       }
     }
-  }
-}
-
-fn random_visit(edit rng: Rng, now: Int) -> Visit {
-  from = now + rng.below(day)
-  planned = Span { from, until: from + 1 + rng.below(one_of(edit rng, [200, 500, 1500])) }
-  Visit {
-    factory: one_of(edit rng, names),
-    model: "tx5",
-    kind: :routine,
-    engineer: one_of(edit rng, names[..3]),
-    planned,
-    pack_up: PackUp.of(rng.below(200) - 100),
-    status: :booked,
-    on_site: planned,
   }
 }
 
@@ -425,14 +367,6 @@ fn check_queues(state: State, now: Int) {
       }
     }
   }
-}
-
-// Books the visit if its engineer could do it, whatever it exposes.
-fn try_to_fit(edit state: State, id: Str, visit: Visit, now: Int) -> Bool {
-  (ahead, stop) = (forecast_from(state, now), state.planned_stop(id, visit))
-  _ = booking.fit_in(ahead, ahead.diary_of(visit.engineer), "tx5", stop) catch _ { return false }
-  state.visits.insert(id, visit)
-  true
 }
 
 // Extends a visit if its engineer could stay, whatever that exposes. No callout may notice, and the
@@ -642,41 +576,6 @@ test "days on which an extension was once allowed that couldn't be saved or kept
 
 test "days on which the service once had the engineer where they couldn't be" {
   play_changes(each(15, 36, 332, 456, 527, 584, 650, 1231, 3730, 4003, 16571))
-}
-
-// When she's home, if she only packs up or finishes this drive first.
-fn home_by(stint: Stint, base: Str, now: Int) -> Int {
-  (place, minutes) = match stint.whereabouts {
-    :free(place) => (place, 0)
-    :road(from, to, _) => (to, distance(from, to))
-    :working(site, pack_up) => (site.place, pack_up else (stint.span.until - now))
-    :committed => panic("she has no callouts")
-  }
-
-  min(now + minutes, stint.span.until) + distance(place, base)
-}
-
-test "once her visits are called off, in any order, she waits for none of them" (seed: u32) {
-  set_time_limit(5m)
-  var rng = random.new(seed), state = random_company(edit rng)
-  for id in 0..20 {
-    visit = Visit { ..random_visit(edit rng, monday), engineer: "a" }
-    _ = try_to_fit(edit state, "{id}", visit, monday)
-  }
-
-  for _ in 0..10 {
-    now = monday + rng.below(day)
-    var freed = copy state, visits = state.visits.all().keys()
-    rng.shuffle(edit visits)
-    for visit in visits {
-      _ = schedule.cancel(edit freed, visit, now) catch error.Error { status: 409, .. } { [] }
-    }
-
-    (before, after) = (forecast_of(state, "a", now), forecast_of(freed, "a", now))
-    base = before.diary.agenda.base
-    away = after.diary.route.stints.last_where(stint => stint.whereabouts != :free(base))
-    expect max(now, away?.span.until else now) == home_by(before.diary.route.at(now), base, now)
-  }
 }
 
 // Each route loads a forecast for the dates that it's asked about, and they all have to agree.

@@ -1,21 +1,9 @@
-// Scenes in which Ada has more to do than one callout, or is stood down from one.
-import server/scenarios { Reply, TestClient, power_loss, start }
+// Scenes in which Ada has more to do than one callout.
+import server/scenarios { TestClient }
 import ./scenes {
-  add_engineer, add_factory, add_leg, breakdown, call_ada, close_emergency, company_on_days,
-  estimate, exposed_in, latest, log_in, march, put_on_days, response_at, set_clock, small_company,
-  visit_body, with_server,
-}
-
-// Puts Ada on a visit from 09:00 on the 2nd, and the clock at 10:00. Returns the visit's id.
-fn begin_visit(desk: TestClient, factory: Str, until: Str, pack_up: Int? = none) -> Text {
-  visit = desk.post("/visits", visit_body("ada", factory, "02T09:00", until, pack_up))
-  set_clock("02T10:00")
-  visit.text_at("id")
-}
-
-// All of an emergency but when its engineer is now expected.
-fn as_recorded(reply: Reply) -> Text {
-  reply.body.replace("\"expected\":{reply.json_at("expected")},", "")
+  add_engineer, add_factory, add_leg, as_recorded, begin_visit, breakdown, call_ada,
+  close_emergency, company_on_days, estimate, exposed_in, latest, log_in, march, put_on_days,
+  response_at, set_clock, small_company, visit_body, with_server,
 }
 
 test "a new callout joins the end of a queue that has moved up" with scenarios {
@@ -172,104 +160,6 @@ test "once she's off duty, she stays for another repair only if she's named" wit
   })
 }
 
-test "she's free from the minute when an emergency is closed on her way to it" with scenarios {
-  with_server(() => {
-    desk = small_company()
-    set_clock("02T10:00")
-    press = breakdown(desk, "press")
-    set_clock("02T10:01")
-    close_emergency(desk, press)
-    expect breakdown(desk, "mill").text_at("arrives") == march("02T13:01")
-  })
-}
-
-test "a waiting callout gets her from the road, or by finishing the trip" with scenarios {
-  with_server(() => {
-    desk = small_company()
-    add_factory(desk, "forge", "bonn", 1440)
-    set_clock("02T10:00")
-    press = breakdown(desk, "press")
-    (factory, response) = each(("mill", 180), ("forge", 119))
-    waiting = breakdown(desk, factory)
-    set_clock("02T10:01")
-    close_emergency(desk, press)
-
-    power_loss()
-    start([])
-    expect response_at(desk, factory) == response
-    expect as_recorded(latest(desk, waiting)) == as_recorded(waiting)
-  })
-}
-
-test "she never sets off if it's closed while she's packing up" with scenarios {
-  with_server(() => {
-    desk = small_company()
-    visit = begin_visit(desk, "mill", "02T15:00", 30)
-    press = breakdown(desk, "press")
-    set_clock("02T10:01")
-    close_emergency(desk, press)
-    expect breakdown(desk, "mill").text_at("arrives") == march("02T10:01")
-    expect desk.get("/visits/{visit}").text_at("status") == "abandoned"
-  })
-}
-
-test "she finishes packing up for the callout behind one that's closed" with scenarios {
-  with_server(() => {
-    desk = small_company()
-    add_factory(desk, "forge", "ulm", 1440)
-    _ = begin_visit(desk, "mill", "02T15:00", 30)
-    press = breakdown(desk, "press")
-    _ = breakdown(desk, "forge")
-    set_clock("02T10:10")
-    close_emergency(desk, press)
-    expect response_at(desk, "forge") == 20 + 60
-  })
-}
-
-test "if she was sent from a road, she finishes the trip first" with scenarios {
-  with_server(() => {
-    desk = small_company()
-    set_clock("02T10:00")
-    press = breakdown(desk, "press")
-    set_clock("02T10:01")
-    close_emergency(desk, press)
-    mill = breakdown(desk, "mill")
-    set_clock("02T10:02")
-    close_emergency(desk, mill)
-    expect breakdown(desk, "press").text_at("arrives") == march("02T16:01")
-  })
-}
-
-test "a callout that was to wait for the morning gets her only if she's on duty" with scenarios {
-  with_server(() => {
-    desk = company_on_days()
-    set_clock("02T16:00")
-    press = breakdown(desk, "press")
-    expect breakdown(desk, "mill").text_at("arrives") == march("03T09:00")
-
-    (closed, arrives) = each(("02T16:59", "02T19:59"), ("02T17:00", "03T09:00"))
-    set_clock(closed)
-    close_emergency(desk, press)
-
-    // Naming her shows when she'll be at the mill, even if that's after her shift.
-    named = call_ada(desk, "mill")
-    expect named.text_at("arrives") == march(arrives)
-  })
-}
-
-test "the morning's callout gets her from the road once two alarms are closed" with scenarios {
-  with_server(() => {
-    desk = company_on_days()
-    set_clock("02T10:00")
-    alarms = List.filled_by(2, _ => breakdown(desk, "press"))
-    expect breakdown(desk, "mill").text_at("arrives") == march("03T09:00")
-
-    set_clock("02T10:01")
-    for alarm in each(alarms, alarms.reversed()) { close_emergency(desk, alarm) }
-    expect response_at(desk, "mill") == 180
-  })
-}
-
 // Ada works from 08:00 to 17:00, and has a visit at the mill from 08:00 to 12:00 on the 2nd.
 // There's no travel time from there to the press.
 //
@@ -299,171 +189,6 @@ test "a callout that waits for a later visit leaves her at work on it" with scen
     expect desk.post("/visits/{visit}/postpone", "").text_at("error") == "cannot_abandon"
     expect breakdown(desk, "mill", 30).text_at("arrives") == march("02T09:00")
     expect response_at(desk, "press") == 6 * 60
-  })
-}
-
-test "she packs up a visit that she went on to while a callout was waiting" with scenarios {
-  with_server(() => {
-    desk = company_on_days()
-    expect desk.post("/visits", visit_body("ada", "press", "02T16:30", "03T12:00", 30)).status()
-      == 201
-    add_factory(desk, "forge", "ulm", 1440)
-    set_clock("02T13:00")
-    press = breakdown(desk, "press", 300)
-    mill = breakdown(desk, "mill")
-    expect mill.text_at("arrives") == march("03T11:30")
-    _ = breakdown(desk, "forge")
-
-    // She'll stop work at 08:00.
-    set_clock("02T20:00")
-    close_emergency(desk, press)
-    close_emergency(desk, mill)
-    expect response_at(desk, "forge") == 12 * 60 + 30 + 120
-  })
-}
-
-test "closing a callout doesn't put her on the road to a visit that she passed over for it"
-    with scenarios {
-  with_server(() => {
-    desk = log_in()
-    for place in ["ulm", "graz", "kiel"] { add_factory(desk, place, place, 10_080) }
-    put_on_days(desk)
-    add_leg(desk, "ulm", "graz", 60)
-    add_leg(desk, "ulm", "kiel", 960)
-    expect desk.post("/visits", visit_body("ada", "kiel", "02T16:00", "02T17:00")).status() == 201
-    set_clock("01T10:00")
-    long_repair = breakdown(desk, "ulm", 1100)
-    graz = breakdown(desk, "graz")
-    expect graz.text_at("arrives") == march("02T09:00")
-    set_clock("01T17:00")
-    close_emergency(desk, long_repair)
-
-    // She'd have had to leave for kiel at midnight.
-    (closed, at_risk) = each(("02T00:00", 0), ("02T00:01", 1))
-    set_clock(closed)
-    close_emergency(desk, graz)
-    expect desk.get("/coverage").int_at("visits_at_risk.size") == at_risk
-  })
-}
-
-test "she drives through a false alarm's factory if that's the only way to the next"
-    with scenarios {
-  with_server(() => {
-    desk = company_on_days()
-    add_factory(desk, "forge", "oslo", 1440)
-    add_leg(desk, "graz", "oslo", 30)
-    set_clock("02T03:00")
-    mill = breakdown(desk, "mill", 60)
-    forge = breakdown(desk, "forge")
-    expect forge.text_at("arrives") == march("02T10:30")
-    close_emergency(desk, mill)
-    expect response_at(desk, "forge") == 5 * 60 + 60 + 30
-
-    // She's somewhere on those 90 minutes of road, and not at her base.
-    set_clock("02T09:00")
-    close_emergency(desk, forge)
-    expect response_at(desk, "press") == 90 + 120
-  })
-}
-
-// Ada works from 08:00 to 17:00, and has a visit at the press from 08:00 on the 2nd, so she leaves
-// her base at 06:00.
-fn company_with_an_early_visit() -> (TestClient, Text) {
-  desk = small_company()
-  visit = desk.post("/visits", visit_body("ada", "press", "02T08:00", "02T10:00", 0)).text_at("id")
-  put_on_days(desk)
-  (desk, visit)
-}
-
-test "closing a callout doesn't put her back at her base once she has had to leave for it"
-    with scenarios {
-  with_server(() => {
-    (desk, visit) = company_with_an_early_visit()
-    set_clock(each("02T03:00", "02T07:00"))
-    press = breakdown(desk, "press")
-    expect press.text_at("arrives") == march("02T08:00")
-    expect desk.get("/emergencies/{press.text_at("id")}/suggestions").contains(visit)
-    expect desk.post("/visits/{visit}/postpone", "").status() == 200
-
-    // She's ten minutes from the press, and so over three hours from the mill by way of it.
-    set_clock("02T07:50")
-    close_emergency(desk, press)
-    expect breakdown(desk, "mill").text_at("arrives") == march("02T11:00")
-  })
-}
-
-test "she stays at her base if it's closed before she has to leave" with scenarios {
-  with_server(() => {
-    (desk, visit) = company_with_an_early_visit()
-    set_clock("02T03:00")
-    press = breakdown(desk, "press")
-    expect desk.post("/visits/{visit}/postpone", "").status() == 200
-    set_clock("02T06:00")
-    close_emergency(desk, press)
-    expect breakdown(desk, "mill").text_at("arrives") == march("02T09:00")
-  })
-}
-
-test "closing a callout doesn't undo her drive to a visit that was stopped on the way"
-    with scenarios {
-  with_server(() => {
-    (desk, visit) = company_with_an_early_visit()
-    set_clock("02T07:00")
-    expect desk.post("/visits/{visit}/postpone", "").status() == 200
-    mill = breakdown(desk, "mill")
-    expect mill.text_at("arrives") == march("02T11:00")
-    close_emergency(desk, mill)
-    expect breakdown(desk, "mill").text_at("arrives") == march("02T11:00")
-  })
-}
-
-test "she has had to leave for where a trip begins, however long the rest of it is" with scenarios {
-  with_server(() => {
-    (desk, visit) = company_with_an_early_visit()
-    set_clock("02T03:00")
-    mill = breakdown(desk, "mill")
-    expect mill.text_at("arrives") == march("02T11:00")
-    expect desk.post("/visits/{visit}/postpone", "").status() == 200
-
-    // The trip to the mill begins at the press, and she's ten minutes from there.
-    set_clock("02T07:50")
-    close_emergency(desk, mill)
-    expect breakdown(desk, "mill").text_at("arrives") == march("02T11:00")
-  })
-}
-
-test "she finishes the drive to a stopped visit while a callout waits for her shift"
-    with scenarios {
-  with_server(() => {
-    (desk, visit) = company_with_an_early_visit()
-    add_engineer(desk, "ada", "ulm", "09:00", "17:00")
-    set_clock("02T07:00")
-    expect desk.post("/visits/{visit}/postpone", "").status() == 200
-    mill = breakdown(desk, "mill")
-    set_clock("02T07:30")
-    close_emergency(desk, mill)
-    expect breakdown(desk, "mill").text_at("arrives") == march("02T11:00")
-  })
-}
-
-test "a visit that she took up while a callout was waiting has begun" with scenarios {
-  with_server(() => {
-    desk = small_company()
-    visit = desk.post("/visits", visit_body("ada", "press", "02T16:30", "03T12:00", 30))
-    put_on_days(desk)
-    set_clock("02T13:00")
-    press = breakdown(desk, "press", 300)
-    mill = breakdown(desk, "mill")
-    set_clock("02T20:00")
-    close_emergency(desk, press)
-
-    // She has been working on it since the repair, so she has to pack up before she drives home.
-    set_clock("02T23:00")
-    stopped = desk.post("/visits/{visit.text_at("id")}/postpone", "")
-    close_emergency(desk, mill)
-    named = call_ada(desk, "mill")
-    expect named.text_at("arrives") == march("03T02:30")
-    expect stopped.text_at("visit.status") == "abandoned"
   })
 }
 

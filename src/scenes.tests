@@ -153,6 +153,13 @@ pub fn visit_body(
     .finish()
 }
 
+// Puts Ada on a visit from 09:00 on the 2nd, and the clock at 10:00. Returns the visit's id.
+pub fn begin_visit(desk: TestClient, factory: Str, until: Str, pack_up: Int? = none) -> Text {
+  visit = desk.post("/visits", visit_body("ada", factory, "02T09:00", until, pack_up))
+  set_clock("02T10:00")
+  visit.text_at("id")
+}
+
 pub fn breakdown(
   desk: TestClient,
   factory: Str,
@@ -182,6 +189,11 @@ pub fn estimate(desk: TestClient, reported: Reply, repair: Int) {
 // An emergency as it now stands.
 pub fn latest(desk: TestClient, reported: Reply) -> Reply {
   desk.get("/emergencies/{reported.text_at("id")}")
+}
+
+// All of an emergency but when its engineer is now expected.
+pub fn as_recorded(reply: Reply) -> Text {
+  reply.body.replace("\"expected\":{reply.json_at("expected")},", "")
 }
 
 pub fn expected(desk: TestClient, reported: Reply) -> Text {

@@ -1,8 +1,8 @@
-// Scenes in which a visit is called off while Ada is going straight on to it from another.
+// Scenes in which a visit is called off once Ada has begun it, or is on her way to it.
 import server/scenarios { TestClient }
 import ./scenes {
-  add_engineer, add_factory, add_leg, breakdown, exposed_in, log_in, march, set_clock, visit_body,
-  with_server,
+  add_engineer, add_factory, add_leg, breakdown, call_ada, close_emergency, exposed_in, log_in,
+  march, put_on_days, set_clock, small_company, visit_body, with_server,
 }
 
 // She has just finished at the yard, and it's too far to go home before the next day's visit.
@@ -55,5 +55,26 @@ test "she finishes only the drive to a visit that's called off" with scenarios {
 
     set_clock("03T08:00")
     expect breakdown(desk, "dock").text_at("arrives") == march("03T18:00")
+  })
+}
+
+test "a visit that she took up while a callout was waiting has begun" with scenarios {
+  with_server(() => {
+    desk = small_company()
+    visit = desk.post("/visits", visit_body("ada", "press", "02T16:30", "03T12:00", 30))
+    put_on_days(desk)
+    set_clock("02T13:00")
+    press = breakdown(desk, "press", 300)
+    mill = breakdown(desk, "mill")
+    set_clock("02T20:00")
+    close_emergency(desk, press)
+
+    // She has been working on it since the repair, so she has to pack up before she drives home.
+    set_clock("02T23:00")
+    stopped = desk.post("/visits/{visit.text_at("id")}/postpone", "")
+    close_emergency(desk, mill)
+    named = call_ada(desk, "mill")
+    expect named.text_at("arrives") == march("03T02:30")
+    expect stopped.text_at("visit.status") == "abandoned"
   })
 }
