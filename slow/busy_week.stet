@@ -1,15 +1,12 @@
 // Asks for suggestions in the largest company, when all of its day staff are booked every day for a
 // week. README.md says how to run it.
 import exec
-import json { Json }
+import json
 import random
 import time
 import web
-import ../test/company { engineer_count, factory_count, send, start }
-
-data Emergency is Json { id: Text }
-data Suggestion { reason: Text }
-data Advice is Json { suggestions: List<Suggestion> }
+import ../test/client { Advice, Emergency, send, start }
+import ../test/company { engineer_count, factory_count }
 
 fn book_a_week(api: web.Client) {
   var rng = random.new(1)

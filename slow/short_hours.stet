@@ -2,30 +2,20 @@
 // near is called out for a week. The others are in time only where a clock will stop for long
 // enough, so each of them has to be tried for each gap. README.md says how to run it.
 import exec
-import json { Json }
-import ../test/company { Shift, engineer_count, factory_count, models, send, start }
+import json
+import ../test/client { Emergency, Leg, always, put_engineer, send, start }
+import ../test/company { engineer_count, factory_count, models }
 import ../test/cover
-
-data Leg is Json { from: Text, to: Text, minutes: Int }
-data Emergency is Json { exposed_is_partial: Bool }
 
 fn main() {
   server = start()
-  api = company.sign_in()
+  api = client.sign_in()
   cover.give_to_all(api, 30, cover.largest(minutes: 11))
-  days: List<Text> = ["mon", "tue", "wed", "thu", "fri", "sat", "sun"]
-  always: List<Shift> = [Shift { days, from: "00:00", until: "00:00" }]
   for i in 0..engineer_count {
     minutes = if i == 0 { 10 } else { 130 + i }
     legs = List.filled_by(factory_count, place => Leg { from: "b{i}", to: "p{place}", minutes })
     send(api, "POST", "/travel", json.object().put("legs", legs))
-    engineer = json.object()
-      .put("base", "b{i}")
-      .put("models", models)
-      .put("zone", "UTC")
-      .put("duty", always)
-      .put("leave", List<Text>())
-    send(api, "PUT", "/engineers/e{i}", engineer)
+    put_engineer(api, "e{i}", "b{i}", models, always)
   }
 
   report = `{"factory":"f5","model":"m0","repair_minutes":10080}`

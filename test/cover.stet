@@ -2,25 +2,18 @@
 import json { Json }
 import time
 import web
-import ./company { Shift, factory_count, models, send }
+import ./client { Absence, Shift, daily, send }
+import ./company { factory_count, models }
 
-pub data Holiday { from: Text, until: Text }
-pub data Cover is Json { zone: Text = "Europe/Berlin", hours: List<Shift>, holidays: List<Holiday> }
-
-fn clock(minute: Int) -> Text { "{(minute / 60).zero_pad(2)}:{(minute % 60).zero_pad(2)}" }
+pub data Cover is Json { zone: Text = "Europe/Berlin", hours: List<Shift>, holidays: List<Absence> }
 
 // The most that a contract can have: 28 shifts of `minutes` every day, and 200 holidays this month.
 pub fn largest(minutes: Int) -> Cover {
-  days: List<Text> = ["mon", "tue", "wed", "thu", "fri", "sat", "sun"]
   today = time.date(Clock.now()).start_of_day()
   Cover {
-    hours: List.filled_by(28, i => Shift {
-      days,
-      from: clock(51 * i),
-      until: clock(51 * i + minutes),
-    }),
+    hours: List.filled_by(28, i => daily(51 * i, 51 * i + minutes)),
     holidays: List.filled_by(200, i => {
-      Holiday { from: time.format(today + 200m * i), until: time.format(today + 200m * i + 7m) }
+      Absence { from: time.format(today + 200m * i), until: time.format(today + 200m * i + 7m) }
     }),
   }
 }

@@ -4,15 +4,13 @@ import exec
 import json { Json }
 import time
 import web
-import ./company { send, start }
+import ./client { Advice, Emergency, Exposure, send, start }
+import ./company
 
 data Offer { engineer: Text, from: Text, until: Text }
 data Offers is Json { offers: List<Offer> }
-data Exposure { factory: Text, model: Text, from: Text, until: Text }
 data Coverage is Json { exposed: List<Exposure> }
-data Emergency is Json { id: Text, arrives: Text, exposed: List<Exposure> }
 data Visit is Json { id: Text }
-data Advice is Json { still_exposed: List<Exposure> }
 
 fn book_a_month(api: web.Client) {
   first = time.date(Clock.now() + 48h)

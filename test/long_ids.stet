@@ -1,38 +1,29 @@
 // A company whose emergencies have very long records. It has 1,000 factories in one place, with ten
 // models each, and their ids are as long as they may be. Ada is always on duty, and Bo in spells.
-import json { Json }
+import json
 import web
-import ./company { Shift, factory_count, send }
-
-pub data Exposure { factory: Text, model: Text, from: Text, until: Text }
-pub data Emergency is Json { id: Text, exposed: List<Exposure>, exposed_is_partial: Bool }
+import ./client { Emergency, Shift, always, daily, put_engineer, send }
+import ./company { factory_count }
 
 pub fn long(id: Str) -> Text { id.pad_end(40, 'x') }
 
 pub const models: List<Text> = List.filled_by(10, i => long("m{i}"))
 
-pub fn add_engineer(api: web.Client, id: Str, hours: [(Text, Text)]) {
-  days: List<Text> = ["mon", "tue", "wed", "thu", "fri", "sat", "sun"]
-  engineer = json.object()
-    .put("base", "ulm")
-    .put("models", models)
-    .put("zone", "UTC")
-    .put("duty", hours.map(((from, until)) => Shift { days, from, until }))
-    .put("leave", List<Text>())
-  send(api, "PUT", "/engineers/{id}", engineer)
+pub fn add_engineer(api: web.Client, id: Str, duty: List<Shift>) {
+  put_engineer(api, id, "ulm", models, duty)
 }
 
 // Signs in to the server that has been started, and gives it the company. Bo is on duty for the
 // first half of each of `hours`.
 pub fn set_up(promise: Int, hours: [Int]) -> web.Client {
-  api = company.sign_in()
+  api = client.sign_in()
   for i in 0..factory_count {
     factory = json.object().put("place", "ulm").put("models", models)
     send(api, "PUT", "/factories/{long("f{i}")}", factory.put("response_minutes", promise))
   }
 
-  add_engineer(api, "ada", [("00:00", "00:00")])
-  add_engineer(api, "bo", hours.map(hour => ("{hour.zero_pad(2)}:00", "{hour.zero_pad(2)}:30")))
+  add_engineer(api, "ada", always)
+  add_engineer(api, "bo", hours.map(hour => daily(60 * hour, 60 * hour + 30)))
   api
 }
 

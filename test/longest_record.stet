@@ -1,7 +1,7 @@
 // Records and closes emergencies with very long lists of exposures. Once Ada is called out for a
 // week, the only cover is five short spells a day.
 import exec
-import ./company { start }
+import ./client { start }
 import ./long_ids { close, send_ada }
 
 fn main() {

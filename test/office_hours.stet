@@ -1,13 +1,11 @@
 // Runs the largest company with every factory on office hours, and then with the largest cover.
 import exec
-import json { Json }
+import json
 import time
 import web
-import ./company { Shift, send, start }
+import ./client { Emergency, Shift, send, start }
+import ./company
 import ./cover { Cover }
-
-data Exposure { factory: Text }
-data Emergency is Json { id: Text, exposed: List<Exposure> }
 
 // It takes the quickest of a week's bookings, so that a busy machine doesn't fail the test.
 fn book_a_week(api: web.Client, engineer: Str) {

@@ -1,8 +1,8 @@
 // Records an emergency whose list of exposures is too long to save. Once Ada is called out for a
 // week, the only cover is twelve short spells a day, which leaves about 840,000 gaps.
 import exec
-import ./company { start }
-import ./long_ids { Emergency, close, long, send_ada }
+import ./client { Emergency, start }
+import ./long_ids { close, long, send_ada }
 
 fn main() {
   var server = start()

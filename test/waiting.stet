@@ -4,22 +4,14 @@ import exec
 import json { Json }
 import time
 import web
-import ./company { Leg, Shift, engineer_count, factory_count, models, send, start }
+import ./client { Absence, Emergency, Leg, always, send, start }
+import ./company { engineer_count, factory_count, models }
 
-data Absence is Json { from: Text, until: Text }
-data Emergency is Json { id: Text, expected: Moment }
 data Uncontracted { place: Text, models: List<Text>, response_minutes: Int? = none }
 Uncontracted is Json { writes_null = true }
 
 fn put_engineer(api: web.Client, number: Int, base: Int, leave: List<Absence>) {
-  days: List<Text> = ["mon", "tue", "wed", "thu", "fri", "sat", "sun"]
-  engineer = json.object()
-    .put("base", "p{base}")
-    .put("models", ["only{number}"])
-    .put("zone", "UTC")
-    .put("duty", [Shift { days, from: "00:00", until: "00:00" }])
-    .put("leave", leave)
-  send(api, "PUT", "/engineers/e{number}", engineer)
+  client.put_engineer(api, "e{number}", "p{base}", ["only{number}"], always, leave)
 }
 
 fn put_factory(api: web.Client, number: Int, place: Int) {
@@ -28,7 +20,8 @@ fn put_factory(api: web.Client, number: Int, place: Int) {
 }
 
 fn check(api: web.Client, emergency: Emergency, from: Moment, until: Moment) {
-  expected = api.get_json<Emergency>("/emergencies/{emergency.id}").expected
+  expected =
+    api.get_json<Emergency>("/emergencies/{emergency.id}").expected else panic("nobody is expected")
   if not (from <= expected <= until) { panic("a callout didn't move as it should") }
 }
 
