@@ -1,4 +1,5 @@
-// Every change to the stored emergencies, and the advice that follows from them.
+// Every change to the stored emergencies and their plans, and the warnings and advice that follow
+// from them.
 import error
 import ./change { Change }
 import ./contract_clock { ContractClock }

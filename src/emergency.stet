@@ -14,6 +14,10 @@ pub type RepairMinutes = Int where 1 <= it <= 7 * minutes_per_day
 // is a visit's id. `plan` holds until there's one in `State.new_plans`.
 pub data Assignment { engineer: Text, is_named: Bool, trip: Trip, abandoned: Text?, plan: Plan }
 
+pub fn Assignment.is_in_time(self, promised_by: Int?) -> Bool {
+  not (promised_by is some(due) and @trip.arrives > due)
+}
+
 pub type Unanswered = unknown_factory | unknown_engineer | nobody_can_go
 pub type Answer = sent(Assignment) | nobody(Unanswered)
 

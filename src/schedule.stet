@@ -1,8 +1,9 @@
-// Every change to the stored visits.
+// What coordinators do to the stored visits, and which of those are at risk. Callouts change visits
+// too, in `callouts.abandon` and `missed.note`.
 import error
 import ./booking
 import ./extension
-import ./forecast { Exposure }
+import ./forecast { Exposure, Forecast }
 import ./itinerary { Stop }
 import ./loading
 import ./missed
@@ -182,4 +183,32 @@ fn already_over() -> error.Error { error.conflict("The visit is over.", code: "a
 
 fn wrong_status(status: Status) -> error.Error {
   error.conflict("The visit is {status}.", code: "wrong_status")
+}
+
+// `reason` is "missed", or the name of an Obstacle.
+pub data VisitAtRisk { visit: Text, reason: Text }
+
+// The booked visits in `span` that something has come in the way of, and then every missed one.
+pub fn at_risk(state: State, ahead: Forecast, span: Span) -> List<VisitAtRisk> {
+  var found = List<VisitAtRisk>()
+  in_period =
+    loading.booked_visits(state, ahead).filter(((_, visit)) => visit.planned.overlaps(span))
+  for engineer, visits in in_period.group_by(((_, visit)) => visit.engineer) {
+    // A visit is judged as a whole, though it may reach far outside the period.
+    hours = spans.extent(visits.map(((_, visit)) => visit.planned)) else panic("no group is empty")
+    diary = loading.whole_diary(state, engineer, ahead.travel, ahead.now, hours)
+    for (id, visit) in visits {
+      stop = state.planned_stop(id, visit)
+      reason = booking.later_obstacle(ahead, diary, visit.model, stop) else continue
+      found.push(VisitAtRisk { visit: id, reason: reason.name })
+    }
+  }
+
+  for engineer in state.engineers.all().keys() {
+    for visit in missed.visits_of(state, engineer, ahead.now) {
+      found.push(VisitAtRisk { visit, reason: "missed" })
+    }
+  }
+
+  found
 }

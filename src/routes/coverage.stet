@@ -4,14 +4,13 @@ import json { Json }
 import time { Timestamp }
 import server/http { Request, SignedIn }
 import server/verbs { Verbs }
-import ../booking
 import ../callouts { CalloutAtRisk }
 import ../duty
 import ../forecast { Forecast, Need }
 import ../loading
-import ../missed
+import ../schedule { VisitAtRisk }
 import ../spans { Span, minutes_per_day }
-import ../state { State, database }
+import ../state { database }
 import ./wire { ExposureView, Period, WholeMinute }
 
 pub fn add_routes(edit router: http.Router<Text>) {
@@ -30,9 +29,6 @@ fn Wanted.span(self, now: Int) -> Span {
   Span { from, until }
 }
 
-// `reason` is "missed", or the name of an Obstacle.
-data VisitAtRisk { visit: Text, reason: Text }
-
 data Coverage is Json {
   period: Period,
   exposed: List<ExposureView>,
@@ -48,34 +44,10 @@ fn show_gaps(_: SignedIn<Text>, request: Request, wanted: Wanted) -> Coverage {
     Coverage {
       period: wire.period_of(span),
       exposed: wire.exposure_views(ahead.gaps(span)),
-      visits_at_risk: visits_at_risk(state, ahead, span),
+      visits_at_risk: schedule.at_risk(state, ahead, span),
       callouts_at_risk: callouts.at_risk(state, now),
     }
   })
-}
-
-fn visits_at_risk(state: State, ahead: Forecast, span: Span) -> List<VisitAtRisk> {
-  var found = List<VisitAtRisk>()
-  in_period =
-    loading.booked_visits(state, ahead).filter(((_, visit)) => visit.planned.overlaps(span))
-  for engineer, visits in in_period.group_by(((_, visit)) => visit.engineer) {
-    // A visit is judged as a whole, though it may reach far outside the period.
-    hours = spans.extent(visits.map(((_, visit)) => visit.planned)) else panic("no group is empty")
-    diary = loading.whole_diary(state, engineer, ahead.travel, ahead.now, hours)
-    for (id, visit) in visits {
-      stop = state.planned_stop(id, visit)
-      reason = booking.later_obstacle(ahead, diary, visit.model, stop) else continue
-      found.push(VisitAtRisk { visit: id, reason: reason.name })
-    }
-  }
-
-  for engineer in state.engineers.all().keys() {
-    for visit in missed.visits_of(state, engineer, ahead.now) {
-      found.push(VisitAtRisk { visit, reason: "missed" })
-    }
-  }
-
-  found
 }
 
 // `response_minutes` is for a breakdown at the start of the period.

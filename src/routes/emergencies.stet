@@ -82,7 +82,7 @@ fn view(state: State, id: Str, emergency: Emergency, edit arrivals: Arrivals) ->
     :sent(assignment) => {
       shown.engineer = assignment.engineer
       shown.arrives = wire.time_of(assignment.trip.arrives)
-      shown.in_time = not (emergency.promised_by is some(due) and assignment.trip.arrives > due)
+      shown.in_time = assignment.is_in_time(emergency.promised_by)
       shown.abandoned_visit = assignment.abandoned
       if emergency.closed is none {
         shown.expected = wire.time_of(arrivals.expected(state, assignment.engineer, id))
